@@ -1,0 +1,15 @@
+# Notes
+
+## Open questions about the spec
+- **Should a move steer around forbidden sky?** The spec has one lane for each target and turning direction, so the planner compares two moves, one each way round, in which each axis goes as fast as it can. It tries no detours and never waits. So "the quickest clear move" is the quicker clear one of those two, and a refusal means that neither is clear.
+- **How does a target drift?** At a steady speed on each axis. A real star's path bends a little during a move.
+- **Which steps are checked?** Every controller tick, including the first and the last.
+
+## Rules that must always hold
+1. The mount is never asked for more speed, acceleration or jerk than an axis has.
+2. The cables are never overwound, and neither axis passes its limits, even for a moment.
+3. The telescope never points at forbidden sky at any tick of a move.
+4. A move starts from what the mount is doing, and ends on the target, moving with it.
+5. I get the quicker clear way round, and a refusal only if neither way is clear, with the true reason.
+6. A duration is a whole number of ticks, rounded up and never down.
+7. Every target gets exactly one result, and the other targets in the batch make no difference to it.
