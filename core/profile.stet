@@ -1,0 +1,107 @@
+// The motion of one axis during a move. It ramps from its starting speed to a peak, cruises if
+// that peak is the speed limit, ramps to the target's speed, and then follows the target.
+//
+// A ramp is the quickest change of speed that starts and ends with no acceleration: full jerk,
+// then full acceleration if there's time to reach it, then full jerk the other way.
+//
+// These functions are inlined into loops over lanes, so each `if` only chooses between values.
+
+import ./mount { Axis }
+
+pub data AxisState { position: F64, speed: F64, acceleration: F64 }
+
+// An axis's limits, with the quotients that every ramp needs.
+pub data Drive {
+  max_speed: F64,
+  max_acceleration: F64,
+  max_jerk: F64,
+  per_acceleration: F64,
+  per_jerk: F64,
+
+  // How long full jerk takes to reach full acceleration.
+  jerk_time: F64,
+}
+
+pub fn Drive.new(axis: Axis) -> Drive {
+  Drive {
+    max_speed: axis.max_speed,
+    max_acceleration: axis.max_acceleration,
+    max_jerk: axis.max_jerk,
+    per_acceleration: 1.0 / axis.max_acceleration,
+    per_jerk: 1.0 / axis.max_jerk,
+    jerk_time: axis.max_acceleration / axis.max_jerk,
+  }
+}
+
+// The four instants at which a ramp starts or ends. The first is at time 0.
+pub data Profile {
+  // This is 1 if the first ramp raises the speed and the second lowers it, or else -1.
+  direction: F64,
+
+  start: F64,
+  start_speed: F64,
+  cruise_start_time: F64,
+  cruise_start: F64,
+  peak_speed: F64,
+  cruise_end_time: F64,
+  cruise_end: F64,
+  meeting_time: F64,
+  meeting: F64,
+  target_speed: F64,
+}
+
+// Unlike `min` and `max`, these are one instruction each, since they take no care over a NaN.
+pub inline fn lesser(a: F64, b: F64) -> F64 {
+  if a < b { a } else { b }
+}
+
+pub inline fn greater(a: F64, b: F64) -> F64 {
+  if a > b { a } else { b }
+}
+
+// How long a ramp takes to change the speed by `change`.
+pub inline fn Drive.ramp_time(self, change: F64) -> F64 {
+  by_jerk_alone = 2.0 * (change * @per_jerk).sqrt()
+  with_full_acceleration = change * @per_acceleration + @jerk_time
+  if by_jerk_alone < 2.0 * @jerk_time { by_jerk_alone } else { with_full_acceleration }
+}
+
+// What an axis at rest has gained `time` into the first half of a ramp.
+pub inline fn Drive.gain(self, time: F64) -> AxisState {
+  rising = lesser(time, @jerk_time)
+  holding = time - rising
+  acceleration = lesser(@max_jerk * rising, @max_acceleration)
+  squares = rising * rising * (1.0 / 6.0) + 0.5 * holding * time
+  AxisState {
+    position: acceleration * squares,
+    speed: acceleration * (0.5 * rising + holding),
+    acceleration,
+  }
+}
+
+// Works from whichever of the four instants is nearest, forward or backward. So the ends are
+// exact, and rounding doesn't carry the axis past a limit that a ramp starts or ends on.
+pub inline fn Profile.at(self, drive: Drive, time: F64) -> AxisState {
+  is_late = 2.0 * time >= @cruise_start_time + @cruise_end_time
+  ramp_start = if is_late { @cruise_end_time } else { 0.0 }
+  ramp_end = if is_late { @meeting_time } else { @cruise_start_time }
+  position_before = if is_late { @cruise_end } else { @start }
+  position_after = if is_late { @meeting } else { @cruise_start }
+  speed_before = if is_late { @peak_speed } else { @start_speed }
+  speed_after = if is_late { @target_speed } else { @peak_speed }
+  push = if is_late { -@direction } else { @direction }
+
+  since_start = time - ramp_start
+  until_end = ramp_end - time
+  is_backward = until_end <= since_start
+  position = if is_backward { position_after } else { position_before }
+  speed = if is_backward { speed_after } else { speed_before }
+  elapsed = if is_backward { -until_end } else { since_start }
+  gain = drive.gain(greater(lesser(since_start, until_end), 0.0))
+
+  AxisState {
+    position: position + (speed * elapsed + push * gain.position),
+    speed: speed + gain.speed * if is_backward { -push } else { push },
+    acceleration: push * gain.acceleration,
+  }
+}
