@@ -10,6 +10,9 @@ const min_rate = 1e-6
 const max_rate = 1e9
 const max_ticks_per_second = 1e6
 
+// How far a computed position has to stay from a limit, so that rounding can't take it across.
+pub const rounding_margin = 1e-9
+
 // The limits of one axis. It stays between `low` and `high`, which for the azimuth are the cable
 // limits, and may be more than a turn apart.
 pub data Axis { low: F64, high: F64, max_speed: F64, max_acceleration: F64, max_jerk: F64 }

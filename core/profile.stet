@@ -6,7 +6,7 @@
 //
 // These functions are inlined into loops over lanes, so each `if` only chooses between values.
 
-import ./mount { Axis }
+import ./mount { Axis, rounding_margin }
 
 pub data AxisState { position: F64, speed: F64, acceleration: F64 }
 
@@ -103,5 +103,33 @@ pub inline fn Profile.at(self, drive: Drive, time: F64) -> AxisState {
     position: position + (speed * elapsed + push * gain.position),
     speed: speed + gain.speed * if is_backward { -push } else { push },
     acceleration: push * gain.acceleration,
+  }
+}
+
+pub data Span { lowest: F64, highest: F64 }
+
+// Everywhere that the axis goes until `end_time`, between ticks as well as on them.
+pub inline fn Profile.span(self, drive: Drive, end_time: F64) -> Span {
+  end = @meeting + @target_speed * (end_time - @meeting_time)
+  first = ramp_span(drive, @start, @start_speed, @cruise_start, @peak_speed)
+  second = ramp_span(drive, @cruise_end, @peak_speed, @meeting, @target_speed)
+  Span {
+    lowest: lesser(lesser(first.lowest, second.lowest), end),
+    highest: greater(greater(first.highest, second.highest), end),
+  }
+}
+
+// A ramp stays between its ends unless the axis reverses in it. That happens in the half with the
+// slower end, so the distance to the turning point is measured from there.
+inline fn ramp_span(drive: Drive, from: F64, from_speed: F64, to: F64, to_speed: F64) -> Span {
+  slower = lesser(from_speed.abs(), to_speed.abs())
+  time = 0.5 * drive.ramp_time(2.0 * slower)
+  overrun = slower * time - drive.gain(time).position + rounding_margin
+  nearer_end = if from_speed.abs() < to_speed.abs() { from } else { to }
+  dips = (from_speed < 0.0) & (to_speed > 0.0)
+  crests = (from_speed > 0.0) & (to_speed < 0.0)
+  Span {
+    lowest: lesser(lesser(from, to), if dips { nearer_end - overrun } else { from }),
+    highest: greater(greater(from, to), if crests { nearer_end + overrun } else { from }),
   }
 }

@@ -1,0 +1,97 @@
+// What the planner returns for a target: a move, or the reason there is none.
+
+import ./mount { AxisName, Pointing }
+import ./profile { AxisState, Drive, Profile }
+
+// Seen from above, clockwise is toward greater azimuths.
+pub type Turn = clockwise | counterclockwise
+
+pub data Setpoint { azimuth: AxisState, elevation: AxisState }
+
+pub type Move {
+  pub readonly turn: Turn,
+
+  // The first tick at which both axes are on the target, and moving with it.
+  pub readonly ticks: Size,
+
+  internal ticks_per_second: F64,
+  internal azimuth: Profile,
+  internal elevation: Profile,
+  internal azimuth_drive: Drive,
+  internal elevation_drive: Drive,
+}
+
+pub Move is Equal
+
+internal fn Move.new(
+  turn: Turn,
+  ticks: Size,
+  ticks_per_second: F64,
+  azimuth: Profile,
+  elevation: Profile,
+  azimuth_drive: Drive,
+  elevation_drive: Drive,
+) -> Move {
+  Move { turn, ticks, ticks_per_second, azimuth, elevation, azimuth_drive, elevation_drive }
+}
+
+pub fn Move.seconds(self) -> F64 { F64(@ticks) / @ticks_per_second }
+
+// What the controller should command at a tick. Tick 0 is the start.
+pub fn Move.at(self, tick: Int) -> Setpoint {
+  require 0 <= tick <= @ticks
+
+  time = F64(tick) / @ticks_per_second
+  Setpoint {
+    azimuth: @azimuth.at(@azimuth_drive, time),
+    elevation: @elevation.at(@elevation_drive, time),
+  }
+}
+
+// The mount's state at the last tick, from which another move can be planned.
+pub fn Move.end(self) -> Pointing {
+  last = @at(@ticks)
+  Pointing {
+    azimuth: last.azimuth.position,
+    elevation: last.elevation.position,
+    azimuth_speed: last.azimuth.speed,
+    elevation_speed: last.elevation.speed,
+  }
+}
+
+// What rules out one turning direction. If several apply, it's the first of these.
+pub type Obstacle = elevation_limit | cable_limit
+
+Obstacle is Shown {
+  fn text(self) -> Text {
+    match self {
+      :elevation_limit => "passes an elevation limit"
+      :cable_limit => "overwinds the cables"
+    }
+  }
+}
+
+pub data Obstacles { clockwise: Obstacle, counterclockwise: Obstacle }
+
+pub type Refusal =
+  // One of the target's numbers isn't finite, or an angle is more than 3600 degrees from 0.
+  | invalid_target
+  // The target drifts at least as fast as this axis can go.
+  | too_fast(AxisName)
+  // Whichever way the mount turned, it would pass an elevation limit.
+  | elevation_limit
+  | obstructed(Obstacles)
+
+Refusal is Shown {
+  fn text(self) -> Text {
+    match self {
+      :invalid_target =>
+        "the target's numbers must be finite, and its angles within 3600 degrees of 0"
+      :too_fast(axis) => "the target drifts too fast for the {axis.name} axis"
+      :elevation_limit => "the move passes an elevation limit"
+      :obstructed(by) => "clockwise {by.clockwise}, and counterclockwise {by.counterclockwise}"
+    }
+  }
+}
+
+pub type Outcome = move(Move) | refused(Refusal)

@@ -1,0 +1,153 @@
+// Works out the two ways to each target, one for each turning direction, and holds them to the
+// mount's limits.
+
+import ./mount { Axis, Mount, Pointing, full_turn, max_angle }
+import ./move { Move, Obstacle, Refusal, Turn }
+import ./profile { Drive, Span, greater }
+import ./solve { Lane, Profiles, Row, braking_distance, lanes, solve }
+
+pub type Way = open(Move) | closed(Obstacle)
+
+// Why a target isn't worth solving for.
+pub fn screen(mount: Mount, target: Pointing) -> Refusal? {
+  has_angles = target.azimuth.abs() <= max_angle and target.elevation.abs() <= max_angle
+  has_speeds = target.azimuth_speed.is_finite() and target.elevation_speed.is_finite()
+  if not (has_angles and has_speeds) { return :invalid_target }
+  if target.azimuth_speed.abs() >= mount.azimuth.max_speed { return :too_fast(:azimuth) }
+  if target.elevation_speed.abs() >= mount.elevation.max_speed { return :too_fast(:elevation) }
+  none
+}
+
+// Adds a way for each target to each list. The targets have to have passed `screen`.
+pub fn add_ways(
+  mount: Mount,
+  start: Pointing,
+  targets: [Pointing],
+  edit clockwise: List<Way>,
+  edit counterclockwise: List<Way>,
+) {
+  for chunk in targets.chunks(lanes) {
+    block = Block(mount, start, chunk)
+    block.add_ways(:clockwise, edit clockwise)
+    block.add_ways(:counterclockwise, edit counterclockwise)
+  }
+}
+
+// Up to a row of targets, with what both turning directions have in common.
+type Block {
+  mount: Mount,
+  start: Pointing,
+  azimuth_drive: Drive,
+  elevation_drive: Drive,
+  size: Size,
+  azimuth: Row,
+  azimuth_speed: Row,
+  elevation: Profiles,
+} where size <= lanes
+
+fn Block.new(mount: Mount, start: Pointing, targets: [Pointing]) -> Block {
+  require targets.size <= lanes
+
+  // Spare lanes aim at a fixed point, and their answers are dropped.
+  var azimuth = [0.0; lanes], azimuth_speed = [0.0; lanes]
+  var elevation = [0.0; lanes], elevation_speed = [0.0; lanes]
+  for k, target in targets {
+    azimuth[k] = target.azimuth
+    azimuth_speed[k] = target.azimuth_speed
+    elevation[k] = target.elevation
+    elevation_speed[k] = target.elevation_speed
+  }
+
+  elevation_drive = Drive(mount.elevation)
+  Block {
+    mount,
+    start,
+    azimuth_drive: Drive(mount.azimuth),
+    elevation_drive,
+    size: targets.size,
+    azimuth,
+    azimuth_speed,
+    elevation: solve(
+      elevation_drive, start.elevation, start.elevation_speed, elevation, elevation_speed,
+    ),
+  }
+}
+
+fn Block.add_ways(self, turn: Turn, edit ways: List<Way>) {
+  var extra_turns = [0.0; lanes]
+  var attempt = @attempt(turn, extra_turns)
+
+  // A target beside the cable's end can drift off it behind the mount. It's then a turn further on.
+  var has_drifted_off = false
+  for k in 0..lanes {
+    is_behind = match turn {
+      :clockwise => attempt.end[k] < @mount.azimuth.low
+      :counterclockwise => attempt.end[k] > @mount.azimuth.high
+    }
+
+    extra_turns[k] = if is_behind { 1.0 } else { 0.0 }
+    has_drifted_off = has_drifted_off or is_behind
+  }
+
+  if has_drifted_off { attempt = @attempt(turn, extra_turns) }
+  for k in 0..@size { ways.push(@way(turn, attempt, k)) }
+}
+
+// An overrun is how far an axis passes its limits, and is positive only if it does.
+data Attempt { azimuth: Profiles, ticks: Row, end: Row, cable_overrun: Row, elevation_overrun: Row }
+
+simd fn Block.attempt(self, turn: Turn, extra_turns: Row) -> Attempt {
+  // The quickest copies of a target are the two on either side of where braking would end up.
+  (first_turn, sign) = if turn is :clockwise { (0.0, 1.0) } else { (-1.0, -1.0) }
+  var goal = [0.0; lanes]
+  for k in 0..lanes {
+    braking = braking_distance(@azimuth_drive, @start.azimuth_speed - @azimuth_speed[k])
+    turns = ((@start.azimuth + braking - @azimuth[k]) / full_turn).ceil()
+    goal[k] = @azimuth[k] + full_turn * (turns + first_turn + sign * extra_turns[k])
+  }
+
+  azimuth = solve(@azimuth_drive, @start.azimuth, @start.azimuth_speed, goal, @azimuth_speed)
+
+  var ticks = [0.0; lanes], end = [0.0; lanes]
+  var cable_overrun = [0.0; lanes], elevation_overrun = [0.0; lanes]
+  for k in 0..lanes {
+    meeting_time = greater(azimuth.meeting_time[k], @elevation.meeting_time[k])
+    ticks[k] = ticks_for(meeting_time, @mount.ticks_per_second)
+    end_time = ticks[k] / @mount.ticks_per_second
+    end[k] = goal[k] + @azimuth_speed[k] * end_time
+    cable_overrun[k] = overrun(@mount.azimuth, azimuth.get(k).span(@azimuth_drive, end_time))
+    elevation_overrun[k] =
+      overrun(@mount.elevation, @elevation.get(k).span(@elevation_drive, end_time))
+  }
+
+  Attempt { azimuth, ticks, end, cable_overrun, elevation_overrun }
+}
+
+fn Block.way(self, turn: Turn, attempt: Attempt, k: Lane) -> Way {
+  if attempt.elevation_overrun[k] > 0.0 { return :closed(:elevation_limit) }
+  if attempt.cable_overrun[k] > 0.0 { return :closed(:cable_limit) }
+
+  :open(
+    Move(
+      turn,
+      ticks: attempt.ticks[k].to_int(0, 1 << 53)
+        else panic("a mount's ranges bound a move inside its limits"),
+      ticks_per_second: @mount.ticks_per_second,
+      azimuth: attempt.azimuth.get(k),
+      elevation: @elevation.get(k),
+      azimuth_drive: @azimuth_drive,
+      elevation_drive: @elevation_drive,
+    )
+  )
+}
+
+// The first tick whose time isn't before `seconds`. Multiplying and rounding up could be off by one
+// either way, since the product is itself rounded.
+inline fn ticks_for(seconds: F64, ticks_per_second: F64) -> F64 {
+  nearest = (seconds * ticks_per_second).round_half_even()
+  if nearest / ticks_per_second < seconds { nearest + 1.0 } else { nearest }
+}
+
+inline fn overrun(axis: Axis, span: Span) -> F64 {
+  greater(axis.low - span.lowest, span.highest - axis.high)
+}

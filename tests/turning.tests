@@ -1,0 +1,115 @@
+// Which way the mount turns, how long it takes, and when its limits refuse a target.
+
+import slew { Axis, Mount, Planner, Pointing, Turn }
+
+import ./helpers { azimuth, elevation, fixed, mount, move_of, obstructed, outcome }
+
+test "it takes the short way round, unless that would overwind the cables" {
+  (from, to, turn, end, ticks) = each(
+    (0.0, 100.0, Turn.clockwise, 100.0, 2800),
+    (0.0, 260.0, Turn.counterclockwise, -100.0, 2800),
+    (0.0, 260.0 + 720.0, Turn.counterclockwise, -100.0, 2800),
+    (0.0, 180.0, Turn.clockwise, 180.0, 4800),   // A tie goes clockwise.
+    (250.0, 270.0, Turn.clockwise, 270.0, 800),  // It may stop right on the limit.
+    (250.0, 290.0, Turn.counterclockwise, -70.0, 8300),
+    (-250.0, 70.0, Turn.clockwise, 70.0, 8300),
+    (270.0, 270.0, Turn.clockwise, 270.0, 0),
+    (-270.0, 90.0, Turn.clockwise, -270.0, 0),
+  )
+
+  move = move_of(outcome(fixed(from, 45.0), fixed(to, 45.0)))
+  expect (move.turn, move.end(), move.ticks) == (turn, fixed(end, 45.0), ticks)
+}
+
+test "a duration is rounded up to a whole tick" {
+  (to, ticks) = each((99.9999, 2800), (100.0, 2800), (100.0001, 2801), (100.039, 2801), (1e-12, 1))
+  move = move_of(outcome(fixed(0.0, 45.0), fixed(to, 45.0)))
+  expect move.ticks == ticks
+  expect move.seconds() == F64(ticks) / 100.0
+}
+
+test "the slower axis sets the time, and the azimuth still takes the shorter turn" {
+  move = move_of(outcome(fixed(0.0, 20.0), fixed(340.0, 80.0)))
+  expect (move.turn, move.ticks) == (Turn.counterclockwise, 1800)
+
+  slow = Mount { ..mount, elevation: Axis { ..elevation, max_speed: 0.5 } }
+  tied = move_of(Planner(slow).plan(fixed(0.0, 20.0), [fixed(200.0, 80.0)])[0])
+  expect (tied.turn, tied.ticks) == (Turn.counterclockwise, 12100)
+}
+
+test "the mount's speed and the target's drift can make the longer turn quicker" {
+  turning = Pointing { ..fixed(0.0, 45.0), azimuth_speed: 4.0 }
+  expect move_of(outcome(turning, fixed(184.0, 45.0))).turn == :clockwise
+
+  approaching = Pointing { ..fixed(200.0, 45.0), azimuth_speed: -1.0 }
+  move = move_of(outcome(fixed(0.0, 45.0), approaching))
+  expect move.turn == :clockwise
+  expect move.end().azimuth.is_near(200.0 - move.seconds(), 1e-12)
+  expect move.end().azimuth_speed == -1.0
+}
+
+test "a target that drifts off the cable's end during the move is met a turn further on" {
+  side = each(1.0, -1.0)
+  target = Pointing { ..fixed(-269.98 * side, 80.0), azimuth_speed: -0.004 * side }
+  move = move_of(outcome(fixed(-269.99 * side, 20.0), target))
+  expect move.end().azimuth.is_near((90.02 - 0.004 * move.seconds()) * side, 1e-12)
+}
+
+test "overshooting a limit on the way is refused, though both ends are inside it" {
+  // Stopping from full speed and turning back takes 5.917 degrees.
+  side = each(1.0, -1.0)
+  target = fixed(200.0 * side, 45.0)
+  expect outcome(Pointing { ..fixed(264.08 * side, 45.0), azimuth_speed: 4.0 * side }, target)
+    is :move(_)
+  expect outcome(Pointing { ..fixed(264.09 * side, 45.0), azimuth_speed: 4.0 * side }, target)
+    == obstructed(:cable_limit, :cable_limit)
+}
+
+test "running up to a drifting target can't dip under the elevation limit" {
+  // The mount turns 1.9 degrees below where they meet, which from 20 degrees is at about 16.
+  rising = Pointing { ..fixed(0.0, 5.0), elevation_speed: 2.0 }
+  expect outcome(fixed(0.0, 20.0), rising) == :refused(:elevation_limit)
+  expect outcome(fixed(0.0, 24.0), rising) is :move(_)
+}
+
+test "a target that sets while the azimuth is still turning is refused" {
+  setting = Pointing { ..fixed(100.0, 15.1), elevation_speed: -0.004 }
+  expect outcome(fixed(90.0, 20.0), setting) is :move(_)
+  expect outcome(fixed(0.0, 20.0), setting) == :refused(:elevation_limit)
+}
+
+test "cables of less than a turn leave some sky out of reach" {
+  planner = Planner(Mount { ..mount, azimuth: Axis { ..azimuth, low: -100.0, high: 100.0 } })
+  expect planner.plan(fixed(0.0, 45.0), [fixed(180.0, 45.0)])
+    == [obstructed(:cable_limit, :cable_limit)]
+}
+
+test "a bad target gets its own refusal, in its place among the others" {
+  good = fixed(100.0, 45.0)
+  bad = each(F64.nan(), F64.infinity(), -F64.infinity())
+  targets = [
+    Pointing { ..good, azimuth: bad },
+    Pointing { ..good, elevation: bad },
+    Pointing { ..good, azimuth_speed: bad },
+    Pointing { ..good, elevation_speed: bad },
+    fixed(3601.0, 45.0),
+    good,
+    Pointing { ..good, azimuth_speed: -4.0 },
+    Pointing { ..good, elevation_speed: 1e300 },
+    fixed(100.0, 14.0),
+  ]
+
+  start = fixed(0.0, 45.0)
+  outcomes = Planner(mount).plan(start, targets)
+  expect outcomes[..5].all(found => found == :refused(:invalid_target))
+  expect outcomes[5..] == [
+    outcome(start, good),
+    :refused(:too_fast(:azimuth)),
+    :refused(:too_fast(:elevation)),
+    :refused(:elevation_limit),
+  ]
+}
+
+expect Planner(mount).plan(fixed(0.0, 45.0), []).is_empty()
+expect Planner(mount).plan(fixed(271.0, 45.0), []) fails :outside_limits(:azimuth)
+expect Planner(Mount { ..mount, ticks_per_second: 0.0 }) fails :bad_tick_rate
