@@ -59,14 +59,19 @@ pub fn Move.end(self) -> Pointing {
   }
 }
 
+// The first tick at which a move would be in forbidden sky, and the index of the patch that it
+// would be in. Where patches overlap, that's the lowest.
+pub data Intrusion { patch: Size, tick: Size }
+
 // What rules out one turning direction. If several apply, it's the first of these.
-pub type Obstacle = elevation_limit | cable_limit
+pub type Obstacle = elevation_limit | cable_limit | forbidden_sky(Intrusion)
 
 Obstacle is Shown {
   fn text(self) -> Text {
     match self {
       :elevation_limit => "passes an elevation limit"
       :cable_limit => "overwinds the cables"
+      :forbidden_sky(at) => "enters forbidden patch {at.patch} at tick {at.tick}"
     }
   }
 }

@@ -25,9 +25,9 @@ BadPatch is Shown {
 
 // The patches, in the forms that are quickest to test. Each keeps its index in the builder's list,
 // and has been grown by the rounding margin.
-pub data Sky { cones: List<Cone> = [], blocks: List<Block> = [] }
+pub data Sky { cones: List<Cone> = [], bands: List<Band> = [] }
 pub data Cone { index: F64, center: Direction, chord: F64 }
-pub data Block { index: F64, azimuth: F64, half_width: F64, low: F64, high: F64 }
+pub data Band { index: F64, azimuth: F64, half_width: F64, low: F64, high: F64 }
 
 pub fn Sky.new(patches: [Patch]) -> Sky fails BadPatch {
   var sky = Sky {}
@@ -35,7 +35,7 @@ pub fn Sky.new(patches: [Patch]) -> Sky fails BadPatch {
     if not is_valid(patch) { fail BadPatch { index } }
     match patch {
       :circle(circle) => sky.cones.push(Cone(index, circle))
-      :rectangle(rectangle) => sky.blocks.push(Block(index, rectangle))
+      :rectangle(rectangle) => sky.bands.push(Band(index, rectangle))
     }
   }
 
@@ -60,7 +60,7 @@ fn Cone.new(index: Size, circle: Circle) -> Cone {
   }
 }
 
-fn Block.new(index: Size, rectangle: Rectangle) -> Block {
+fn Band.new(index: Size, rectangle: Rectangle) -> Band {
   apart = rectangle.to_azimuth - rectangle.from_azimuth
   width = if apart.abs() >= full_turn {
     full_turn
@@ -70,7 +70,7 @@ fn Block.new(index: Size, rectangle: Rectangle) -> Block {
     apart
   }
 
-  Block {
+  Band {
     index: F64(index),
     azimuth: rectangle.from_azimuth + 0.5 * width,
     half_width: 0.5 * width + rounding_margin,
@@ -86,12 +86,12 @@ pub inline fn Cone.gap(self, to: Direction) -> F64 {
   ((x * x + y * y + z * z).sqrt() - @chord) * (180.0 / pi)
 }
 
-pub inline fn Block.azimuth_gap(self, azimuth: F64) -> F64 {
+pub inline fn Band.azimuth_gap(self, azimuth: F64) -> F64 {
   offset = azimuth - @azimuth
   (offset - full_turn * (offset * (1.0 / full_turn)).round_half_even()).abs() - @half_width
 }
 
-pub inline fn Block.elevation_gap(self, elevation: F64) -> F64 {
+pub inline fn Band.elevation_gap(self, elevation: F64) -> F64 {
   greater(@low - elevation, elevation - @high)
 }
 

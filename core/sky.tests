@@ -25,8 +25,8 @@ test "a rectangle runs clockwise, on every turn of the cables" {
     (20.0, 20.0, 21.0, false),
   )
 
-  block = Block(0, Rectangle { from_azimuth, to_azimuth, low: 0.0, high: 30.0 })
-  expect (block.azimuth_gap(azimuth + each(-720.0, 0.0, 360.0)) <= 0.0) == is_inside
+  band = Band(0, Rectangle { from_azimuth, to_azimuth, low: 0.0, high: 30.0 })
+  expect (band.azimuth_gap(azimuth + each(-720.0, 0.0, 360.0)) <= 0.0) == is_inside
 }
 
 test "a circle is measured on the sky, so it can reach over the zenith" {

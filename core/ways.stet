@@ -7,6 +7,28 @@ import ./profile { Drive, Span, greater }
 import ./solve { Lane, Profiles, Row, braking_distance, lanes, solve }
 
 pub type Way = open(Move) | closed(Obstacle)
+pub data Ways { clockwise: Way, counterclockwise: Way }
+
+// Both ways have the same elevation profile, so the one whose azimuth arrives first never takes
+// more ticks. Comparing that also settles a tie in ticks in favor of the shorter turn.
+pub fn Ways.quickest(self) -> read Move? {
+  match @clockwise {
+    :open(a) => if @counterclockwise is :open(b)
+        and b.azimuth.meeting_time < a.azimuth.meeting_time {
+      b
+    } else {
+      a
+    }
+    :closed(_) => if @counterclockwise is :open(b) { b } else { none }
+  }
+}
+
+pub fn Ways.close(edit self, turn: Turn, obstacle: Obstacle) {
+  match turn {
+    :clockwise => @clockwise = :closed(obstacle)
+    :counterclockwise => @counterclockwise = :closed(obstacle)
+  }
+}
 
 // Why a target isn't worth solving for.
 pub fn screen(mount: Mount, target: Pointing) -> Refusal? {
@@ -18,18 +40,18 @@ pub fn screen(mount: Mount, target: Pointing) -> Refusal? {
   none
 }
 
-// Adds a way for each target to each list. The targets have to have passed `screen`.
-pub fn add_ways(
-  mount: Mount,
-  start: Pointing,
-  targets: [Pointing],
-  edit clockwise: List<Way>,
-  edit counterclockwise: List<Way>,
-) {
+// Adds the ways to each target to `found`. The targets have to have passed `screen`.
+pub fn add_ways(mount: Mount, start: Pointing, targets: [Pointing], edit found: List<Ways>) {
   for chunk in targets.chunks(lanes) {
     block = Block(mount, start, chunk)
-    block.add_ways(:clockwise, edit clockwise)
-    block.add_ways(:counterclockwise, edit counterclockwise)
+    clockwise = block.best_attempt(:clockwise)
+    counterclockwise = block.best_attempt(:counterclockwise)
+    for k in 0..chunk.size {
+      found.push(Ways {
+        clockwise: block.way(:clockwise, clockwise, k),
+        counterclockwise: block.way(:counterclockwise, counterclockwise, k),
+      })
+    }
   }
 }
 
@@ -39,11 +61,10 @@ type Block {
   start: Pointing,
   azimuth_drive: Drive,
   elevation_drive: Drive,
-  size: Size,
   azimuth: Row,
   azimuth_speed: Row,
   elevation: Profiles,
-} where size <= lanes
+}
 
 fn Block.new(mount: Mount, start: Pointing, targets: [Pointing]) -> Block {
   require targets.size <= lanes
@@ -64,7 +85,6 @@ fn Block.new(mount: Mount, start: Pointing, targets: [Pointing]) -> Block {
     start,
     azimuth_drive: Drive(mount.azimuth),
     elevation_drive,
-    size: targets.size,
     azimuth,
     azimuth_speed,
     elevation: solve(
@@ -73,7 +93,7 @@ fn Block.new(mount: Mount, start: Pointing, targets: [Pointing]) -> Block {
   }
 }
 
-fn Block.add_ways(self, turn: Turn, edit ways: List<Way>) {
+fn Block.best_attempt(self, turn: Turn) -> Attempt {
   var extra_turns = [0.0; lanes]
   var attempt = @attempt(turn, extra_turns)
 
@@ -90,7 +110,7 @@ fn Block.add_ways(self, turn: Turn, edit ways: List<Way>) {
   }
 
   if has_drifted_off { attempt = @attempt(turn, extra_turns) }
-  for k in 0..@size { ways.push(@way(turn, attempt, k)) }
+  attempt
 }
 
 // An overrun is how far an axis passes its limits, and is positive only if it does.

@@ -1,0 +1,80 @@
+// Moves that meet forbidden sky.
+
+import slew {
+  Circle, Intrusion, Mount, Obstacle, Outcome, Patch, Planner, Pointing, Rectangle, Turn,
+}
+
+import ./helpers { fixed, mount, move_of, obstructed }
+
+fn wall(from_azimuth: F64, to_azimuth: F64) -> Patch {
+  :rectangle(Rectangle { from_azimuth, to_azimuth, low: 0.0, high: 60.0 })
+}
+
+fn disk(azimuth: F64, elevation: F64, radius: F64) -> Patch {
+  :circle(Circle { azimuth, elevation, radius })
+}
+
+fn enters(patch: Size, tick: Size) -> Obstacle { :forbidden_sky(Intrusion { patch, tick }) }
+
+// Moves start due north, at an elevation of 45. They pass 6 degrees at tick 300, and then cruise at
+// 25 ticks a degree.
+fn plan(forbidden: [Patch], target: Pointing) -> Outcome {
+  Planner(mount, forbidden).plan(fixed(0.0, 45.0), [target])[0]
+}
+
+test "it goes the long way round if the short way is blocked" {
+  move = move_of(plan([each(wall(40.0, 50.0), disk(50.0, 48.0, 5.0))], fixed(100.0, 45.0)))
+  expect (move.turn, move.ticks) == (Turn.counterclockwise, 6800)
+}
+
+test "a refusal says what's in the way in each direction" {
+  expect plan([wall(40.0, 50.0)], fixed(80.0, 45.0)) == obstructed(enters(0, 1150), :cable_limit)
+
+  refused = plan([wall(300.0, 310.0), wall(40.0, 50.0)], fixed(100.0, 45.0))
+  expect refused == obstructed(enters(1, 1150), enters(0, 1400))
+  expect refused is :refused(why)
+    and "{why}"
+      == "clockwise enters forbidden patch 1 at tick 1150, and counterclockwise enters forbidden patch 0 at tick 1400"
+}
+
+test "the first and last ticks are checked, and of overlapping patches the first is named" {
+  at_start = obstructed(enters(1, 0), enters(1, 0))
+  around_start: List<Patch> = [disk(0.0, 45.0, 1.0), wall(359.0, 1.0)]
+  expect plan([wall(90.0, 91.0)] + each(around_start, around_start.reversed()), fixed(100.0, 45.0))
+    == at_start
+
+  expect plan([wall(80.0, 81.0)], fixed(80.0, 45.0)) == obstructed(enters(0, 2300), :cable_limit)
+  expect plan([disk(80.0, 45.0, 0.0)], fixed(80.0, 45.0))
+    == obstructed(enters(0, 2300), :cable_limit)
+  expect plan([disk(0.0, 45.0, 0.0)], fixed(0.0, 45.0)) == obstructed(enters(0, 0), :cable_limit)
+}
+
+test "no tick is passed over, however thin the patch" {
+  tick = each(300, 301, 1000, 1999)
+  azimuth = 6.0 + F64(tick - 300) / 25.0
+  patch = each(wall(azimuth, azimuth), disk(azimuth, 45.0, 0.0))
+  expect plan([patch], fixed(80.0, 45.0)) == obstructed(enters(0, tick), :cable_limit)
+}
+
+test "a move may skim a patch" {
+  expect plan([disk(0.0, 90.0, 44.999999), disk(40.0, 35.0, 9.999999)], fixed(80.0, 45.0))
+    is :move(_)
+
+  roof: Patch =
+    :rectangle(Rectangle { from_azimuth: 0.0, to_azimuth: 360.0, low: 0.0, high: 44.999999 })
+  expect plan([roof], fixed(80.0, 45.0)) is :move(_)
+}
+
+test "an axis that has arrived can still drift into a patch" {
+  // The elevation follows the target down from the start, and reaches 44.9 after 10 seconds.
+  start = Pointing { ..fixed(0.0, 45.0), elevation_speed: -0.01 }
+  roof: Patch = :rectangle(Rectangle { from_azimuth: 0.0, to_azimuth: 360.0, low: 0.0, high: 44.9 })
+  expect Planner(mount, [roof]).plan(start, [Pointing { ..start, azimuth: 100.0 }])
+    == [obstructed(enters(0, 1000), enters(0, 1000))]
+}
+
+test "a move of millions of ticks is checked in a few steps" {
+  planner =
+    Planner(Mount { ..mount, ticks_per_second: 1e6 }, [wall(40.0, 50.0), disk(200.0, 80.0, 5.0)])
+  expect move_of(planner.plan(fixed(0.0, 45.0), [fixed(100.0, 45.0)])[0]).ticks == 68_000_000
+}
