@@ -1,0 +1,196 @@
+// A slow, plain planner to compare with. It calls nothing in the package. It lists each axis's
+// phases of constant jerk, finds them by bisection, and looks at the sky at every tick.
+
+import slew {
+  Axis, AxisState, Intrusion, Mount, Obstacle, Obstacles, Patch, Pointing, Refusal, Turn,
+}
+
+data Phase { seconds: F64, jerk: F64 }
+pub data Motion { start: AxisState, phases: List<Phase> }
+pub data PlainMove { turn: Turn, ticks: Int, azimuth: Motion, elevation: Motion }
+pub type PlainOutcome = move(PlainMove) | refused(Refusal)
+
+fn advance(state: AxisState, jerk: F64, t: F64) -> AxisState {
+  AxisState {
+    position: state.position
+      + state.speed * t
+      + state.acceleration * t * t / 2.0
+      + jerk * t * t * t / 6.0,
+    speed: state.speed + state.acceleration * t + jerk * t * t / 2.0,
+    acceleration: state.acceleration + jerk * t,
+  }
+}
+
+fn Motion.seconds(self) -> F64 { @phases.sum(phase => phase.seconds) }
+
+pub fn state_at(motion: Motion, time: F64) -> AxisState {
+  var state = motion.start, left = time
+  for phase in motion.phases {
+    state = advance(state, phase.jerk, min(left, phase.seconds))
+    left -= min(left, phase.seconds)
+  }
+
+  advance(state, 0.0, left)
+}
+
+fn ramp(axis: Axis, from: F64, to: F64) -> List<Phase> {
+  change = (to - from).abs()
+  jerk = axis.max_jerk.copysign(to - from)
+  rise = min((change / axis.max_jerk).sqrt(), axis.max_acceleration / axis.max_jerk)
+  hold = max(change / axis.max_acceleration - axis.max_acceleration / axis.max_jerk, 0.0)
+  [
+    Phase { seconds: rise, jerk },
+    Phase { seconds: hold, jerk: 0.0 },
+    Phase { seconds: rise, jerk: -jerk },
+  ]
+}
+
+// The number between `yes` and `no` at which `holds` stops being true, or `no` if it never does.
+fn bisect(yes: F64, no: F64, holds: fn(F64) -> Bool) -> F64 {
+  var good = yes, bad = no
+  for _ in 0..70 {
+    middle = (good + bad) / 2.0
+    if holds(middle) { good = middle } else { bad = middle }
+  }
+
+  bad
+}
+
+data Chase { axis: Axis, start: F64, start_speed: F64, target: F64, target_speed: F64 }
+
+fn Chase.through(self, peak: F64, cruise: F64) -> Motion {
+  Motion {
+    start: AxisState { position: @start, speed: @start_speed, acceleration: 0.0 },
+    phases: ramp(@axis, @start_speed, peak)
+      + [Phase { seconds: cruise, jerk: 0.0 }]
+      + ramp(@axis, peak, @target_speed),
+  }
+}
+
+// How far beyond the target a motion ends.
+fn Chase.miss(self, peak: F64, cruise: F64) -> F64 {
+  motion = @through(peak, cruise)
+  state_at(motion, motion.seconds()).position - (@target + @target_speed * motion.seconds())
+}
+
+fn Chase.falls_short(self) -> Bool { @miss(@target_speed, 0.0) <= 0.0 }
+
+fn Chase.quickest(self) -> Motion {
+  sign = if @falls_short() { 1.0 } else { -1.0 }
+  limit = sign * @axis.max_speed
+  if sign * @miss(limit, 0.0) < 0.0 {
+    return @through(limit, -@miss(limit, 0.0) / (limit - @target_speed))
+  }
+
+  least = sign * max(sign * @start_speed, sign * @target_speed)
+  @through(bisect(least, limit, peak => sign * @miss(peak, 0.0) < 0.0), 0.0)
+}
+
+// The speed only rises or only falls in a phase, so the axis turns back at most once in each.
+fn stays_inside(axis: Axis, motion: Motion, end_time: F64) -> Bool {
+  var state = motion.start, positions: List<F64> = [state_at(motion, end_time).position]
+  for phase in motion.phases {
+    turning =
+      bisect(0.0, phase.seconds, t => advance(state, phase.jerk, t).speed * state.speed > 0.0)
+    if state.speed != 0.0 { positions.push(advance(state, phase.jerk, turning).position) }
+    state = advance(state, phase.jerk, phase.seconds)
+    positions.push(state.position)
+  }
+
+  positions.all(position => axis.low <= position <= axis.high)
+}
+
+pub fn is_in(patch: Patch, azimuth: F64, elevation: F64) -> Bool {
+  match patch {
+    :circle(c) => {
+      (a, b) = (elevation.to_radians(), c.elevation.to_radians())
+      cosine = a.sin() * b.sin() + a.cos() * b.cos() * (azimuth - c.azimuth).to_radians().cos()
+      cosine >= c.radius.to_radians().cos()
+    }
+    :rectangle(r) => {
+      width = r.to_azimuth - r.from_azimuth
+      is_between = (azimuth - r.from_azimuth).floor_mod(360.0) <= width.floor_mod(360.0)
+      (is_between or width.abs() >= 360.0) and r.low <= elevation <= r.high
+    }
+  }
+}
+
+pub data Scene { mount: Mount, forbidden: List<Patch>, start: Pointing }
+
+fn Scene.azimuth_chase(self, target: Pointing, turns: Int) -> Chase {
+  Chase {
+    axis: @mount.azimuth,
+    start: @start.azimuth,
+    start_speed: @start.azimuth_speed,
+    target: target.azimuth + 360.0 * F64(turns),
+    target_speed: target.azimuth_speed,
+  }
+}
+
+// The move to the copy of a target that's a number of turns from the azimuth it was given with.
+pub fn move_to(scene: Scene, target: Pointing, turns: Int) -> PlainMove {
+  around = scene.azimuth_chase(target, turns)
+  azimuth = around.quickest()
+  elevation = Chase {
+    axis: scene.mount.elevation,
+    start: scene.start.elevation,
+    start_speed: scene.start.elevation_speed,
+    target: target.elevation,
+    target_speed: target.elevation_speed,
+  }.quickest()
+
+  ticks = (max(azimuth.seconds(), elevation.seconds()) * scene.mount.ticks_per_second).ceil()
+  PlainMove {
+    turn: if around.falls_short() { :clockwise } else { :counterclockwise },
+    ticks: ticks.to_int() else panic("it's finite"),
+    azimuth,
+    elevation,
+  }
+}
+
+pub fn obstacle_to(scene: Scene, move: PlainMove) -> Obstacle? {
+  end_time = F64(move.ticks) / scene.mount.ticks_per_second
+  if not stays_inside(scene.mount.elevation, move.elevation, end_time) { return :elevation_limit }
+  if not stays_inside(scene.mount.azimuth, move.azimuth, end_time) { return :cable_limit }
+  if scene.forbidden.is_empty() { return none }
+  for tick in 0..=move.ticks {
+    time = F64(tick) / scene.mount.ticks_per_second
+    (azimuth, elevation) =
+      (state_at(move.azimuth, time).position, state_at(move.elevation, time).position)
+    if scene.forbidden.find_where(patch => is_in(patch, azimuth, elevation)) is some(patch) {
+      return :forbidden_sky(Intrusion { patch, tick })
+    }
+  }
+
+  none
+}
+
+fn Scene.end_of(self, move: PlainMove) -> F64 {
+  state_at(move.azimuth, F64(move.ticks) / @mount.ticks_per_second).position
+}
+
+// The target has to be valid, and slower than the mount.
+pub fn plan(scene: Scene, target: Pointing) -> PlainOutcome {
+  var turns = 0
+  while scene.azimuth_chase(target, turns).falls_short() { turns -= 1 }
+  while not scene.azimuth_chase(target, turns).falls_short() { turns += 1 }
+
+  var right = move_to(scene, target, turns), left = move_to(scene, target, turns - 1)
+  if scene.end_of(right) < scene.mount.azimuth.low { right = move_to(scene, target, turns + 1) }
+  if scene.end_of(left) > scene.mount.azimuth.high { left = move_to(scene, target, turns - 2) }
+
+  match (obstacle_to(scene, right), obstacle_to(scene, left)) {
+    (none, none) => :move(
+      if (left.ticks, left.azimuth.seconds()) < (right.ticks, right.azimuth.seconds()) {
+        left
+      } else {
+        right
+      }
+    )
+    (none, some(_)) => :move(right)
+    (some(_), none) => :move(left)
+    (some(:elevation_limit), some(:elevation_limit)) => :refused(:elevation_limit)
+    (some(clockwise), some(counterclockwise)) =>
+      :refused(:obstructed(Obstacles { clockwise, counterclockwise }))
+  }
+}

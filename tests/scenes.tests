@@ -1,0 +1,89 @@
+// Random mounts, skies and targets. Their numbers are continuous, so none lands on a tie.
+
+import random { Rng }
+import slew { Axis, Circle, Mount, Patch, Pointing, Rectangle }
+
+import ./plain { Scene }
+
+pub fn between(edit rng: Rng, low: F64, high: F64) -> F64 { low + (high - low) * rng.float() }
+
+pub fn log_between(edit rng: Rng, low: F64, high: F64) -> F64 {
+  low * (high / low).pow(rng.float())
+}
+
+fn any_axis(edit rng: Rng, low: F64, high: F64) -> Axis {
+  Axis {
+    low,
+    high,
+    max_speed: log_between(edit rng, 2.0, 30.0),
+    max_acceleration: log_between(edit rng, 0.5, 30.0),
+    max_jerk: log_between(edit rng, 0.2, 100.0),
+  }
+}
+
+// A standstill, a star's drift or a satellite's.
+fn any_speed(edit rng: Rng, axis: Axis) -> F64 {
+  scales = [0.0, 0.01, 0.01, 0.9 * axis.max_speed]
+  scales[rng.below(4)] * between(edit rng, -1.0, 1.0)
+}
+
+fn any_position(edit rng: Rng, axis: Axis) -> F64 {
+  match rng.below(8) {
+    0 => axis.low + log_between(edit rng, 0.001, 5.0)
+    1 => axis.high - log_between(edit rng, 0.001, 5.0)
+    else => between(edit rng, axis.low, axis.high)
+  }
+}
+
+fn any_patch(edit rng: Rng) -> Patch {
+  (azimuth, elevation) = (between(edit rng, -360.0, 360.0), between(edit rng, 0.0, 90.0))
+  size = log_between(edit rng, 0.05, 40.0)
+  if rng.chance(0.5) { return :circle(Circle { azimuth, elevation, radius: size }) }
+
+  to_azimuth = if rng.chance(0.05) { azimuth + 361.0 } else { (azimuth + size).floor_mod(360.0) }
+  :rectangle(Rectangle {
+    from_azimuth: azimuth,
+    to_azimuth,
+    low: elevation - log_between(edit rng, 0.05, 60.0),
+    high: elevation,
+  })
+}
+
+pub fn any_scene(edit rng: Rng) -> Scene {
+  azimuth = any_axis(edit rng, between(edit rng, -450.0, -100.0), between(edit rng, 100.0, 450.0))
+  elevation = any_axis(edit rng, between(edit rng, -5.0, 20.0), between(edit rng, 85.0, 90.0))
+  var forbidden = List<Patch>()
+  for _ in 0..rng.below(7) { forbidden.push(any_patch(edit rng)) }
+
+  Scene {
+    mount: Mount { azimuth, elevation, ticks_per_second: log_between(edit rng, 0.5, 30.0) },
+    forbidden,
+    start: Pointing {
+      azimuth: any_position(edit rng, azimuth),
+      elevation: any_position(edit rng, elevation),
+      azimuth_speed: any_speed(edit rng, azimuth),
+      elevation_speed: any_speed(edit rng, elevation),
+    },
+  }
+}
+
+// Some targets are close by, some are near a limit and some are past it.
+pub fn any_targets(edit rng: Rng, scene: Scene, count: Size) -> List<Pointing> {
+  var targets = List<Pointing>()
+  for _ in 0..count {
+    targets.push(Pointing {
+      azimuth: any_aim(edit rng, scene.mount.azimuth, scene.start.azimuth)
+        + 360.0 * F64(rng.below(3) - 1),
+      elevation: any_aim(edit rng, scene.mount.elevation, scene.start.elevation),
+      azimuth_speed: any_speed(edit rng, scene.mount.azimuth),
+      elevation_speed: any_speed(edit rng, scene.mount.elevation),
+    })
+  }
+
+  targets
+}
+
+fn any_aim(edit rng: Rng, axis: Axis, start: F64) -> F64 {
+  base = if rng.chance(0.25) { start } else { any_position(edit rng, axis) }
+  base + log_between(edit rng, 0.001, 10.0) * if rng.chance(0.5) { 1.0 } else { -1.0 }
+}
