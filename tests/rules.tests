@@ -1,0 +1,160 @@
+// The rules in NOTES.md, checked on the moves that come back, without any other planner.
+
+import random { Rng }
+import slew { Axis, AxisState, Mount, Move, Planner, Pointing }
+
+import ./plain { Scene, is_in }
+import ./scenes { any_scene, any_targets, between, log_between }
+
+// These allow nothing for rounding.
+fn expect_within(axis: Axis, state: AxisState) {
+  expect axis.low <= state.position <= axis.high
+  expect state.speed.abs() <= axis.max_speed
+  expect state.acceleration.abs() <= axis.max_acceleration
+}
+
+fn expect_safe(scene: Scene, move: Move, tick: Int) {
+  now = move.at(tick)
+  expect_within(scene.mount.azimuth, now.azimuth)
+  expect_within(scene.mount.elevation, now.elevation)
+  expect not scene.forbidden.any(
+    patch => is_in(patch, now.azimuth.position, now.elevation.position)
+  )
+}
+
+fn expect_ends(start: Pointing, target: Pointing, move: Move) {
+  first = move.at(0)
+  expect first.azimuth
+    == AxisState { position: start.azimuth, speed: start.azimuth_speed, acceleration: 0.0 }
+  expect first.elevation
+    == AxisState { position: start.elevation, speed: start.elevation_speed, acceleration: 0.0 }
+
+  last = move.at(move.ticks)
+  turns = (last.azimuth.position - target.azimuth - target.azimuth_speed * move.seconds()) / 360.0
+  expect turns.is_near(turns.round(), 1e-13)
+  expect last.elevation.position.is_near(
+    target.elevation + target.elevation_speed * move.seconds(),
+    1e-11,
+  )
+  expect (last.azimuth.speed, last.azimuth.acceleration) == (target.azimuth_speed, 0.0)
+  expect (last.elevation.speed, last.elevation.acceleration) == (target.elevation_speed, 0.0)
+}
+
+// A controller that's only given positions sees these differences.
+fn expect_smooth(axis: Axis, step: F64, p: [F64]) {
+  expect (p[1] - p[0]).abs() <= axis.max_speed * step + 1e-11
+  expect (p[2] - 2.0 * p[1] + p[0]).abs() <= axis.max_acceleration * step * step + 1e-11
+  expect (p[3] - 3.0 * p[2] + 3.0 * p[1] - p[0]).abs() <= axis.max_jerk * step * step * step + 1e-11
+}
+
+test "every tick of a move is smooth, inside the limits and in clear sky" (seed: u32) {
+  var rng = random.new(seed)
+  scene = any_scene(edit rng)
+  targets = any_targets(edit rng, scene, 12)
+  for index, outcome in Planner(scene.mount, scene.forbidden).plan(scene.start, targets) {
+    :move(move) = outcome else continue
+    expect_ends(scene.start, targets[index], move)
+    for tick in 0..=move.ticks { expect_safe(scene, move, tick) }
+
+    step = 1.0 / scene.mount.ticks_per_second
+    azimuths = List.filled_by(move.ticks + 1, tick => move.at(tick).azimuth.position)
+    elevations = List.filled_by(move.ticks + 1, tick => move.at(tick).elevation.position)
+    for tick in 3..=move.ticks {
+      expect_smooth(scene.mount.azimuth, step, azimuths[tick - 3..])
+      expect_smooth(scene.mount.elevation, step, elevations[tick - 3..])
+    }
+  }
+}
+
+fn extreme_rate(edit rng: Rng, highest: F64) -> F64 {
+  [1e-6, highest, log_between(edit rng, 1e-6, highest), log_between(edit rng, 0.1, 10.0)][rng.below(
+    4
+  )]
+}
+
+fn extreme_axis(edit rng: Rng, reach: F64) -> Axis {
+  Axis {
+    low: if rng.chance(0.5) { -reach } else { between(edit rng, -reach, 0.0) },
+    high: if rng.chance(0.5) { reach } else { between(edit rng, 0.0, reach) },
+    max_speed: extreme_rate(edit rng, 1e9),
+    max_acceleration: extreme_rate(edit rng, 1e9),
+    max_jerk: extreme_rate(edit rng, 1e9),
+  }
+}
+
+fn extreme_position(edit rng: Rng, axis: Axis) -> F64 {
+  inset = if rng.chance(0.5) {
+    0.0
+  } else {
+    log_between(edit rng, 1e-16, 0.9) * (axis.high - axis.low)
+  }
+
+  if rng.chance(0.5) { axis.low + inset } else { axis.high - inset }
+}
+
+fn extreme_speed(edit rng: Rng, axis: Axis) -> F64 {
+  fractions = [0.0, 0.0, 0.0, 1e-300, log_between(edit rng, 1e-20, 1.0), 1.0 - 1e-15, 1.0]
+  axis.max_speed * fractions[rng.below(7)] * if rng.chance(0.5) { 1.0 } else { -1.0 }
+}
+
+fn extreme_pointing(edit rng: Rng, mount: Mount) -> Pointing {
+  Pointing {
+    azimuth: extreme_position(edit rng, mount.azimuth),
+    elevation: extreme_position(edit rng, mount.elevation),
+    azimuth_speed: extreme_speed(edit rng, mount.azimuth),
+    elevation_speed: extreme_speed(edit rng, mount.elevation),
+  }
+}
+
+test "the rules hold for the most extreme mounts, on moves that start or end on a limit" (
+  seed: u32,
+) {
+  var rng = random.new(seed)
+  mount = Mount {
+    azimuth: extreme_axis(edit rng, 3600.0),
+    elevation: extreme_axis(edit rng, 90.0),
+    ticks_per_second: extreme_rate(edit rng, 1e6),
+  }
+
+  scene = Scene {
+    mount,
+    forbidden: any_scene(edit rng).forbidden,
+    start: extreme_pointing(edit rng, mount),
+  }
+
+  var targets = List<Pointing>()
+  for _ in 0..30 { targets.push(extreme_pointing(edit rng, mount)) }
+
+  for index, outcome in Planner(mount, scene.forbidden).plan(scene.start, targets) {
+    :move(move) = outcome else continue
+    expect_ends(scene.start, targets[index], move)
+    for shift in 0..54 {
+      expect_safe(scene, move, move.ticks >> shift)
+      expect_safe(scene, move, move.ticks - (move.ticks >> shift))
+    }
+  }
+}
+
+fn expect_independent(seed: u32, count: Size) {
+  var rng = random.new(seed)
+  scene = any_scene(edit rng)
+  planner = Planner(scene.mount, scene.forbidden)
+  var targets = any_targets(edit rng, scene, count)
+  for edit target in targets {
+    if rng.chance(0.05) { target.azimuth = F64.nan() }
+    if rng.chance(0.05) { target.elevation_speed = 1e300 }
+  }
+
+  alone = targets.flat_map(target => planner.plan(scene.start, [target]))
+  expect alone.size == count
+  expect planner.plan(scene.start, targets) == alone
+  expect planner.plan(scene.start, targets.reversed()) == alone.reversed()
+}
+
+test "a target gets exactly the same result alone as in a batch" (seed: u32, count: u8) {
+  expect_independent(seed, count)
+}
+
+test "a target gets exactly the same result alone as in a batch of thousands" {
+  expect_independent(each(1, 2, 3), 2049)
+}
