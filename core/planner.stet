@@ -19,7 +19,14 @@ pub fn Planner.new(mount: Mount, forbidden: [Patch] = []) -> Planner fails Mount
 
 // Returns an outcome for each target, in the same order.
 pub fn Planner.plan(self, start: Pointing, targets: [Pointing]) -> List<Outcome> fails StartError {
-  tested claim if succeeds { result.size == targets.size }
+  claim if succeeds { result.size == targets.size }
+
+  // Only the start can fail a call, so no target can spoil the batch.
+  claim succeeds
+    == (@mount.azimuth.low <= start.azimuth <= @mount.azimuth.high
+      and @mount.elevation.low <= start.elevation <= @mount.elevation.high
+      and start.azimuth_speed.abs() <= @mount.azimuth.max_speed
+      and start.elevation_speed.abs() <= @mount.elevation.max_speed)
 
   check_start(@mount, start)
 
@@ -50,6 +57,9 @@ pub fn Planner.plan(self, start: Pointing, targets: [Pointing]) -> List<Outcome>
 }
 
 fn outcome_of(ways: Ways) -> Outcome {
+  claim (result is :refused(_))
+    == (ways.clockwise is :closed(_) and ways.counterclockwise is :closed(_))
+
   if ways.quickest() is some(move) { return :move(move) }
   :closed(clockwise) = ways.clockwise else panic("neither way is open")
   :closed(counterclockwise) = ways.counterclockwise else panic("neither way is open")
