@@ -52,24 +52,29 @@ fn patches(count: Size) -> List<Patch> {
   found
 }
 
-fn time_batch(target_count: Size, patch_count: Size) {
-  planner = Planner(mount, patches(patch_count))
-  targets = stars(target_count)
+fn time_batch(sky: Str, forbidden: [Patch], from: Pointing, targets: [Pointing]) {
+  planner = Planner(mount, forbidden)
   var best = 1h, moves = 0, ticks = 0
-  for _ in 0..max(3, 1_000_000 / target_count) {
+  for _ in 0..max(3, 200_000 / targets.size) {
     began = Clock.monotonic()
-    outcomes = planner.plan(start, targets)
+    outcomes = planner.plan(from, targets)
     best = min(best, Clock.monotonic() - began)
     moves = outcomes.count(outcome => outcome is :move(_))
     ticks = outcomes.sum(outcome => if outcome is :move(move) { move.ticks } else { 0 })
   }
 
-  Console.print(
-    "{target_count} targets, {patch_count} patches: {best} for {moves} moves of {ticks} ticks in all"
-  )
+  Console.print("{targets.size} targets, {sky}: {best} for {moves} moves of {ticks} ticks in all")
 }
 
 fn main() {
-  for patch_count in [0, 8, 64] { time_batch(10_000, patch_count) }
-  time_batch(1_000_000, 8)
+  for count in [0, 8, 64] {
+    time_batch("{count} patches", patches(count), start, stars(10_000))
+  }
+
+  time_batch("8 patches", patches(8), start, stars(1_000_000))
+
+  // Few ticks can be passed over by distance alone when every move runs along a patch's edge.
+  zenith: Patch = :circle(Circle { azimuth: 0.0, elevation: 90.0, radius: 5.0 })
+  rim = stars(10_000).map(star => Pointing { azimuth: star.azimuth, elevation: 84.999 })
+  time_batch("skimming the zenith", [zenith], Pointing { azimuth: 0.0, elevation: 84.999 }, rim)
 }

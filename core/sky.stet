@@ -26,8 +26,9 @@ BadPatch is Shown {
 // The patches, in the forms that are quickest to test. Each keeps its index in the builder's list,
 // and has been grown by the rounding margin.
 pub data Sky { cones: List<Cone> = [], bands: List<Band> = [] }
-pub data Cone { index: F64, center: Direction, chord: F64 }
-pub data Band { index: F64, azimuth: F64, half_width: F64, low: F64, high: F64 }
+pub data Cone { index: F64, center: Direction, chord: F64, elevations: Elevations }
+pub data Band { index: F64, azimuth: F64, half_width: F64, elevations: Elevations }
+pub data Elevations { low: F64, high: F64 }
 
 pub fn Sky.new(patches: [Patch]) -> Sky fails BadPatch {
   var sky = Sky {}
@@ -57,6 +58,7 @@ fn Cone.new(index: Size, circle: Circle) -> Cone {
     index: F64(index),
     center: Direction(circle.azimuth, circle.elevation),
     chord: 2.0 * (0.5 * circle.radius).to_radians().sin() + rounding_margin.to_radians(),
+    elevations: Elevations(circle.elevation - circle.radius, circle.elevation + circle.radius),
   }
 }
 
@@ -74,9 +76,12 @@ fn Band.new(index: Size, rectangle: Rectangle) -> Band {
     index: F64(index),
     azimuth: rectangle.from_azimuth + 0.5 * width,
     half_width: 0.5 * width + rounding_margin,
-    low: rectangle.low - rounding_margin,
-    high: rectangle.high + rounding_margin,
+    elevations: Elevations(rectangle.low, rectangle.high),
   }
+}
+
+fn Elevations.new(low: F64, high: F64) -> Elevations {
+  Elevations { low: low - rounding_margin, high: high + rounding_margin }
 }
 
 // Each gap is in degrees, and is positive only outside the patch. This one can be less than the
@@ -91,7 +96,7 @@ pub inline fn Band.azimuth_gap(self, azimuth: F64) -> F64 {
   (offset - full_turn * (offset * (1.0 / full_turn)).round_half_even()).abs() - @half_width
 }
 
-pub inline fn Band.elevation_gap(self, elevation: F64) -> F64 {
+pub inline fn Elevations.gap(self, elevation: F64) -> F64 {
   greater(@low - elevation, elevation - @high)
 }
 

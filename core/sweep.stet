@@ -91,29 +91,26 @@ fn whole(number: F64) -> Size {
 simd fn Walkers.walk(edit self, sky: Sky, busy: u64) -> u64 {
   loop {
     var azimuth = [0.0; lanes], elevation = [0.0; lanes]
-    var azimuth_speed = [0.0; lanes], elevation_speed = [0.0; lanes]
+    var azimuth_speed = [0.0; lanes], elevation_speed = [0.0; lanes], elevation_pace = [0.0; lanes]
     for k in 0..lanes {
       time = @tick[k] / @ticks_per_second
       azimuth[k] = @azimuth.get(k).at(@azimuth_drive, time).position
       elevation[k] = @elevation.get(k).at(@elevation_drive, time).position
       azimuth_speed[k] = top_speed_after(@azimuth.get(k), time)
       elevation_speed[k] = top_speed_after(@elevation.get(k), time)
+      elevation_pace[k] = 1.0 / elevation_speed[k]
     }
 
-    // `safe` is the least time in which a lane could reach a patch.
+    // `safe` is the least time in which a lane could reach a patch, and a pace is seconds a degree.
     var safe = [F64.infinity(); lanes], patch = [no_patch; lanes]
     if not sky.bands.is_empty() {
-      var azimuth_pace = [0.0; lanes], elevation_pace = [0.0; lanes]
-      for k in 0..lanes {
-        azimuth_pace[k] = 1.0 / azimuth_speed[k]
-        elevation_pace[k] = 1.0 / elevation_speed[k]
-      }
-
+      var azimuth_pace = [0.0; lanes]
+      for k in 0..lanes { azimuth_pace[k] = 1.0 / azimuth_speed[k] }
       for band in sky.bands {
         for k in 0..lanes {
           time = greater(
             band.azimuth_gap(azimuth[k]) * azimuth_pace[k],
-            band.elevation_gap(elevation[k]) * elevation_pace[k],
+            band.elevations.gap(elevation[k]) * elevation_pace[k],
           )
           safe[k] = lesser(safe[k], time)
           patch[k] = lesser(patch[k], if time <= 0.0 { band.index } else { no_patch })
@@ -132,7 +129,12 @@ simd fn Walkers.walk(edit self, sky: Sky, busy: u64) -> u64 {
 
       for cone in sky.cones {
         for k in 0..lanes {
-          time = cone.gap(Direction { x: x[k], y: y[k], z: z[k] }) * pace[k]
+          // The second bound lets a move along the edge of a circle around the zenith take long
+          // steps.
+          time = greater(
+            cone.gap(Direction { x: x[k], y: y[k], z: z[k] }) * pace[k],
+            cone.elevations.gap(elevation[k]) * elevation_pace[k],
+          )
           safe[k] = lesser(safe[k], time)
           patch[k] = lesser(patch[k], if time <= 0.0 { cone.index } else { no_patch })
         }
