@@ -15,7 +15,7 @@
 7. Every target gets exactly one result, and the other targets in the batch make no difference to it.
 
 ## Other rules
-- Each way goes to the nearest copy of the target in its direction, counting from where the mount would be if it braked. If that copy drifts off the cable's end behind the mount, it goes one turn further.
+- Each way goes to the nearest copy of the target in its direction, counting from where the mount would be if it braked. If that would pass the cable limit behind the mount, it goes to the first further copy that fits the cables. It never goes further to miss a patch.
 - If both ways take the same number of ticks, the one whose azimuth arrives first wins, and then clockwise.
 - The axis that arrives first follows the target until the move ends, and has to stay inside its limits meanwhile. How long the target can be tracked after the move isn't checked.
 - A target that the mount is already tracking takes 0 ticks.

@@ -44,7 +44,7 @@ pub fn sweep(
       finished = masks.clear_first_set_bit(finished)
       intrusion = walkers.intrusion(k) else continue
       edit ways = targets[target_of[k]]
-      ways.close(turn_of[k], :forbidden_sky(intrusion))
+      ways.set(turn_of[k], :closed(:forbidden_sky(intrusion)))
       if ways.quickest() is some(move) {
         walkers.begin(k, move)
         turn_of[k] = move.turn

@@ -23,10 +23,10 @@ pub fn Ways.quickest(self) -> read Move? {
   }
 }
 
-pub fn Ways.close(edit self, turn: Turn, obstacle: Obstacle) {
+pub fn Ways.set(edit self, turn: Turn, way: Way) {
   match turn {
-    :clockwise => @clockwise = :closed(obstacle)
-    :counterclockwise => @counterclockwise = :closed(obstacle)
+    :clockwise => @clockwise = way
+    :counterclockwise => @counterclockwise = way
   }
 }
 
@@ -44,14 +44,18 @@ pub fn screen(mount: Mount, target: Pointing) -> Refusal? {
 pub fn add_ways(mount: Mount, start: Pointing, targets: [Pointing], edit found: List<Ways>) {
   for chunk in targets.chunks(lanes) {
     block = Block(mount, start, chunk)
-    clockwise = block.best_attempt(:clockwise)
-    counterclockwise = block.best_attempt(:counterclockwise)
+    clockwise = block.attempt(:clockwise, 0)
+    counterclockwise = block.attempt(:counterclockwise, 0)
     for k in 0..chunk.size {
       found.push(Ways {
         clockwise: block.way(:clockwise, clockwise, k),
         counterclockwise: block.way(:counterclockwise, counterclockwise, k),
       })
     }
+
+    first = found.size - chunk.size
+    block.try_further(:clockwise, clockwise, edit found[first..])
+    block.try_further(:counterclockwise, counterclockwise, edit found[first..])
   }
 }
 
@@ -93,54 +97,73 @@ fn Block.new(mount: Mount, start: Pointing, targets: [Pointing]) -> Block {
   }
 }
 
-fn Block.best_attempt(self, turn: Turn) -> Attempt {
-  var extra_turns = [0.0; lanes]
-  var attempt = @attempt(turn, extra_turns)
+// A way that passes the cable limit behind it may fit if it goes whole turns further. Its target
+// may have drifted off that end, or the mount may be heading there, and brakes harder for a longer
+// turn. If no further copy of the target fits, the nearest one's obstacle stands.
+fn Block.try_further(self, turn: Turn, nearest: Attempt, edit found: [Ways]) {
+  require found.size <= lanes
 
-  // A target beside the cable's end can drift off it behind the mount. It's then a turn further on.
-  var has_drifted_off = false
-  for k in 0..lanes {
-    is_behind = match turn {
-      :clockwise => attempt.end[k] < @mount.azimuth.low
-      :counterclockwise => attempt.end[k] > @mount.azimuth.high
-    }
-
-    extra_turns[k] = if is_behind { 1.0 } else { 0.0 }
-    has_drifted_off = has_drifted_off or is_behind
+  var waiting: u64 = 0
+  for k in 0..found.size {
+    if nearest.overrun_behind[k] > 0.0 { waiting |= u64(1) << k }
   }
 
-  if has_drifted_off { attempt = @attempt(turn, extra_turns) }
-  attempt
+  var extra_turns = 0
+  while waiting != 0 and F64(extra_turns) * full_turn <= @mount.azimuth.high - @mount.azimuth.low {
+    extra_turns += 1
+    further = @attempt(turn, extra_turns)
+    for k, edit ways in found {
+      bit = u64(1) << k
+      if waiting & bit != 0 and further.cable_overrun[k] <= 0.0 {
+        ways.set(turn, @way(turn, further, k))
+        waiting &= ~bit
+      }
+    }
+  }
 }
 
-// An overrun is how far an axis passes its limits, and is positive only if it does.
-data Attempt { azimuth: Profiles, ticks: Row, end: Row, cable_overrun: Row, elevation_overrun: Row }
+// An overrun is how far an axis passes its limits, and is positive only if it does. The cable
+// limit that's behind is the one that the mount is turning away from.
+data Attempt {
+  azimuth: Profiles,
+  ticks: Row,
+  overrun_behind: Row,
+  cable_overrun: Row,
+  elevation_overrun: Row,
+}
 
-simd fn Block.attempt(self, turn: Turn, extra_turns: Row) -> Attempt {
+simd fn Block.attempt(self, turn: Turn, extra_turns: Int) -> Attempt {
   // The quickest copies of a target are the two on either side of where braking would end up.
-  (first_turn, sign) = if turn is :clockwise { (0.0, 1.0) } else { (-1.0, -1.0) }
+  is_clockwise = turn is :clockwise
+  offset = F64(if is_clockwise { extra_turns } else { -1 - extra_turns })
   var goal = [0.0; lanes]
   for k in 0..lanes {
     braking = braking_distance(@azimuth_drive, @start.azimuth_speed - @azimuth_speed[k])
     turns = ((@start.azimuth + braking - @azimuth[k]) / full_turn).ceil()
-    goal[k] = @azimuth[k] + full_turn * (turns + first_turn + sign * extra_turns[k])
+    goal[k] = @azimuth[k] + full_turn * (turns + offset)
   }
 
   azimuth = solve(@azimuth_drive, @start.azimuth, @start.azimuth_speed, goal, @azimuth_speed)
 
-  var ticks = [0.0; lanes], end = [0.0; lanes]
+  var ticks = [0.0; lanes], overrun_behind = [0.0; lanes]
   var cable_overrun = [0.0; lanes], elevation_overrun = [0.0; lanes]
   for k in 0..lanes {
     meeting_time = greater(azimuth.meeting_time[k], @elevation.meeting_time[k])
     ticks[k] = ticks_for(meeting_time, @mount.ticks_per_second)
     end_time = ticks[k] / @mount.ticks_per_second
-    end[k] = goal[k] + @azimuth_speed[k] * end_time
-    cable_overrun[k] = overrun(@mount.azimuth, azimuth.get(k).span(@azimuth_drive, end_time))
+    span = azimuth.get(k).span(@azimuth_drive, end_time)
+    overrun_behind[k] = if is_clockwise {
+      @mount.azimuth.low - span.lowest
+    } else {
+      span.highest - @mount.azimuth.high
+    }
+
+    cable_overrun[k] = overrun(@mount.azimuth, span)
     elevation_overrun[k] =
       overrun(@mount.elevation, @elevation.get(k).span(@elevation_drive, end_time))
   }
 
-  Attempt { azimuth, ticks, end, cable_overrun, elevation_overrun }
+  Attempt { azimuth, ticks, overrun_behind, cable_overrun, elevation_overrun }
 }
 
 fn Block.way(self, turn: Turn, attempt: Attempt, k: Lane) -> Way {

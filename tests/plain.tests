@@ -165,8 +165,28 @@ pub fn obstacle_to(scene: Scene, move: PlainMove) -> Obstacle? {
   none
 }
 
-fn Scene.end_of(self, move: PlainMove) -> F64 {
-  state_at(move.azimuth, F64(move.ticks) / @mount.ticks_per_second).position
+// The move to the nearest copy of the target in a direction, or to a further one that fits the
+// cables if the nearest passes the limit that it's turning away from.
+fn Scene.way(self, target: Pointing, turns: Int, step: Int) -> PlainMove {
+  cables = @mount.azimuth
+  behind = if step > 0 {
+    Axis { ..cables, high: F64.infinity() }
+  } else {
+    Axis { ..cables, low: -F64.infinity() }
+  }
+
+  nearest = move_to(self, target, turns)
+  if @fits(behind, nearest) { return nearest }
+  for extra in 1..=((cables.high - cables.low) / 360.0).to_int_clamped(0, 20) + 1 {
+    further = move_to(self, target, turns + step * extra)
+    if @fits(cables, further) { return further }
+  }
+
+  nearest
+}
+
+fn Scene.fits(self, cables: Axis, move: PlainMove) -> Bool {
+  stays_inside(cables, move.azimuth, F64(move.ticks) / @mount.ticks_per_second)
 }
 
 // The target has to be valid, and slower than the mount.
@@ -175,10 +195,7 @@ pub fn plan(scene: Scene, target: Pointing) -> PlainOutcome {
   while scene.azimuth_chase(target, turns).falls_short() { turns -= 1 }
   while not scene.azimuth_chase(target, turns).falls_short() { turns += 1 }
 
-  var right = move_to(scene, target, turns), left = move_to(scene, target, turns - 1)
-  if scene.end_of(right) < scene.mount.azimuth.low { right = move_to(scene, target, turns + 1) }
-  if scene.end_of(left) > scene.mount.azimuth.high { left = move_to(scene, target, turns - 2) }
-
+  (right, left) = (scene.way(target, turns, 1), scene.way(target, turns - 1, -1))
   match (obstacle_to(scene, right), obstacle_to(scene, left)) {
     (none, none) => :move(
       if (left.ticks, left.azimuth.seconds()) < (right.ticks, right.azimuth.seconds()) {

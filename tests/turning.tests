@@ -55,6 +55,23 @@ test "a target that drifts off the cable's end during the move is met a turn fur
   expect move.end().azimuth.is_near((90.02 - 0.004 * move.seconds()) * side, 1e-12)
 }
 
+test "a mount that's heading for the cable's end goes a turn further, if only that brakes in time" {
+  // Easing into the near copy of the target takes the mount past -313.5, and braking for the far
+  // one doesn't.
+  cables = Axis {
+    low: -313.5147,
+    high: 171.5,
+    max_speed: 2.52,
+    max_acceleration: 5.23,
+    max_jerk: 4.506,
+  }
+
+  start = Pointing { ..fixed(-313.0637, 45.0), azimuth_speed: -0.9964 }
+  target = Pointing { ..fixed(46.548, 45.0), azimuth_speed: 0.005 }
+  move = move_of(Planner(Mount { ..mount, azimuth: cables }).plan(start, [target])[0])
+  expect move.end().azimuth.is_near(46.548 + 0.005 * move.seconds(), 1e-12)
+}
+
 test "overshooting a limit on the way is refused, though both ends are inside it" {
   // Stopping from full speed and turning back takes 5.917 degrees.
   side = each(1.0, -1.0)
