@@ -1,7 +1,8 @@
 // What the planner returns for a target: a move, or the reason there is none.
 
+import ./course { Course }
 import ./mount { AxisName, Pointing }
-import ./profile { AxisState, Drive, Profile }
+import ./profile { AxisState }
 
 // Seen from above, clockwise is toward greater azimuths.
 pub type Turn = clockwise | counterclockwise
@@ -15,37 +16,30 @@ pub type Move {
   pub readonly ticks: Size,
 
   internal ticks_per_second: F64,
-  internal azimuth: Profile,
-  internal elevation: Profile,
-  internal azimuth_drive: Drive,
-  internal elevation_drive: Drive,
+  internal azimuth: Course,
+  internal elevation: Course,
 }
 
 pub Move is Equal
 
-internal fn Move.new(
+internal inline fn Move.new(
   turn: Turn,
   ticks: Size,
   ticks_per_second: F64,
-  azimuth: Profile,
-  elevation: Profile,
-  azimuth_drive: Drive,
-  elevation_drive: Drive,
+  azimuth: Course,
+  elevation: Course,
 ) -> Move {
-  Move { turn, ticks, ticks_per_second, azimuth, elevation, azimuth_drive, elevation_drive }
+  Move { turn, ticks, ticks_per_second, azimuth, elevation }
 }
 
 pub fn Move.seconds(self) -> F64 { F64(@ticks) / @ticks_per_second }
 
 // What the controller should command at a tick. Tick 0 is the start.
-pub fn Move.at(self, tick: Int) -> Setpoint {
+pub inline fn Move.at(self, tick: Int) -> Setpoint {
   require 0 <= tick <= @ticks
 
   time = F64(tick) / @ticks_per_second
-  Setpoint {
-    azimuth: @azimuth.at(@azimuth_drive, time),
-    elevation: @elevation.at(@elevation_drive, time),
-  }
+  Setpoint { azimuth: @azimuth.at(time), elevation: @elevation.at(time) }
 }
 
 // The mount's state at the last tick, from which another move can be planned.

@@ -33,7 +33,7 @@ pub fn Drive.new(axis: Axis) -> Drive {
   }
 }
 
-// The four instants at which a ramp starts or ends. The first is at time 0.
+// The first ramp starts at time 0.
 pub data Profile {
   // This is 1 if the first ramp raises the speed and the second lowers it, or else -1.
   direction: F64,
@@ -41,13 +41,21 @@ pub data Profile {
   start: F64,
   start_speed: F64,
   cruise_start_time: F64,
-  cruise_start: F64,
   peak_speed: F64,
   cruise_end_time: F64,
-  cruise_end: F64,
-  meeting_time: F64,
+  last_ramp_time: F64,
   meeting: F64,
   target_speed: F64,
+}
+
+pub inline fn Profile.meeting_time(self) -> F64 { @cruise_end_time + @last_ramp_time }
+
+pub inline fn Profile.cruise_start(self) -> F64 {
+  @start + 0.5 * (@start_speed + @peak_speed) * @cruise_start_time
+}
+
+pub inline fn Profile.cruise_end(self) -> F64 {
+  @meeting - 0.5 * (@peak_speed + @target_speed) * @last_ramp_time
 }
 
 // Unlike `min` and `max`, these are one instruction each, since they take no care over a NaN.
@@ -66,8 +74,21 @@ pub inline fn Drive.ramp_time(self, change: F64) -> F64 {
   if by_jerk_alone < 2.0 * @jerk_time { by_jerk_alone } else { with_full_acceleration }
 }
 
-// What an axis at rest has gained `time` into the first half of a ramp.
+// The limits that shape a ramp.
+pub data Thrust { max_acceleration: F64, max_jerk: F64, jerk_time: F64 }
+
+pub inline fn Thrust.new(max_acceleration: F64, max_jerk: F64) -> Thrust {
+  Thrust { max_acceleration, max_jerk, jerk_time: max_acceleration / max_jerk }
+}
+
 pub inline fn Drive.gain(self, time: F64) -> AxisState {
+  Thrust { max_acceleration: @max_acceleration, max_jerk: @max_jerk, jerk_time: @jerk_time }.gain(
+    time
+  )
+}
+
+// What an axis at rest has gained `time` into the first half of a ramp.
+pub inline fn Thrust.gain(self, time: F64) -> AxisState {
   rising = lesser(time, @jerk_time)
   holding = time - rising
   acceleration = lesser(@max_jerk * rising, @max_acceleration)
@@ -84,9 +105,9 @@ pub inline fn Drive.gain(self, time: F64) -> AxisState {
 pub inline fn Profile.at(self, drive: Drive, time: F64) -> AxisState {
   is_late = 2.0 * time >= @cruise_start_time + @cruise_end_time
   ramp_start = if is_late { @cruise_end_time } else { 0.0 }
-  ramp_end = if is_late { @meeting_time } else { @cruise_start_time }
-  position_before = if is_late { @cruise_end } else { @start }
-  position_after = if is_late { @meeting } else { @cruise_start }
+  ramp_end = if is_late { @meeting_time() } else { @cruise_start_time }
+  position_before = if is_late { @cruise_end() } else { @start }
+  position_after = if is_late { @meeting } else { @cruise_start() }
   speed_before = if is_late { @peak_speed } else { @start_speed }
   speed_after = if is_late { @target_speed } else { @peak_speed }
   push = if is_late { -@direction } else { @direction }
@@ -97,12 +118,12 @@ pub inline fn Profile.at(self, drive: Drive, time: F64) -> AxisState {
   position = if is_backward { position_after } else { position_before }
   speed = if is_backward { speed_after } else { speed_before }
   elapsed = if is_backward { -until_end } else { since_start }
-  gain = drive.gain(greater(lesser(since_start, until_end), 0.0))
+  gained = drive.gain(greater(lesser(since_start, until_end), 0.0))
 
   AxisState {
-    position: position + (speed * elapsed + push * gain.position),
-    speed: speed + gain.speed * if is_backward { -push } else { push },
-    acceleration: push * gain.acceleration,
+    position: position + (speed * elapsed + push * gained.position),
+    speed: speed + gained.speed * if is_backward { -push } else { push },
+    acceleration: push * gained.acceleration,
   }
 }
 
@@ -110,9 +131,9 @@ pub data Span { lowest: F64, highest: F64 }
 
 // Everywhere that the axis goes until `end_time`, between ticks as well as on them.
 pub inline fn Profile.span(self, drive: Drive, end_time: F64) -> Span {
-  end = @meeting + @target_speed * (end_time - @meeting_time)
-  first = ramp_span(drive, @start, @start_speed, @cruise_start, @peak_speed)
-  second = ramp_span(drive, @cruise_end, @peak_speed, @meeting, @target_speed)
+  end = @meeting + @target_speed * (end_time - @meeting_time())
+  first = ramp_span(drive, @start, @start_speed, @cruise_start(), @peak_speed)
+  second = ramp_span(drive, @cruise_end(), @peak_speed, @meeting, @target_speed)
   Span {
     lowest: lesser(lesser(first.lowest, second.lowest), end),
     highest: greater(greater(first.highest, second.highest), end),

@@ -26,11 +26,9 @@ pub data Profiles {
   start: Row = [0.0; lanes],
   start_speed: Row = [0.0; lanes],
   cruise_start_time: Row = [0.0; lanes],
-  cruise_start: Row = [0.0; lanes],
   peak_speed: Row = [0.0; lanes],
   cruise_end_time: Row = [0.0; lanes],
-  cruise_end: Row = [0.0; lanes],
-  meeting_time: Row = [0.0; lanes],
+  last_ramp_time: Row = [0.0; lanes],
   meeting: Row = [0.0; lanes],
   target_speed: Row = [0.0; lanes],
 }
@@ -41,11 +39,9 @@ pub inline fn Profiles.get(self, k: Lane) -> Profile {
     start: @start[k],
     start_speed: @start_speed[k],
     cruise_start_time: @cruise_start_time[k],
-    cruise_start: @cruise_start[k],
     peak_speed: @peak_speed[k],
     cruise_end_time: @cruise_end_time[k],
-    cruise_end: @cruise_end[k],
-    meeting_time: @meeting_time[k],
+    last_ramp_time: @last_ramp_time[k],
     meeting: @meeting[k],
     target_speed: @target_speed[k],
   }
@@ -56,11 +52,9 @@ pub inline fn Profiles.set(edit self, k: Lane, profile: Profile) {
   @start[k] = profile.start
   @start_speed[k] = profile.start_speed
   @cruise_start_time[k] = profile.cruise_start_time
-  @cruise_start[k] = profile.cruise_start
   @peak_speed[k] = profile.peak_speed
   @cruise_end_time[k] = profile.cruise_end_time
-  @cruise_end[k] = profile.cruise_end
-  @meeting_time[k] = profile.meeting_time
+  @last_ramp_time[k] = profile.last_ramp_time
   @meeting[k] = profile.meeting
   @target_speed[k] = profile.target_speed
 }
@@ -130,11 +124,9 @@ pub simd fn solve(
       start,
       start_speed,
       cruise_start_time: first,
-      cruise_start: start + 0.5 * (start_speed + peak) * first,
       peak_speed: peak,
       cruise_end_time: first + cruise,
-      cruise_end: meeting - 0.5 * (peak + target_speed[k]) * second,
-      meeting_time,
+      last_ramp_time: second,
       meeting,
       target_speed: target_speed[k],
     })

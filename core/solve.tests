@@ -1,5 +1,6 @@
 import random
 
+import ./course { Course }
 import ./mount { Axis }
 
 const axis = Axis { low: -270.0, high: 270.0, max_speed: 4.0, max_acceleration: 2.0, max_jerk: 2.0 }
@@ -25,7 +26,7 @@ test "meeting times agree with cases worked out by hand" {
 
   mirror = each(1.0, -1.0)
   found = solve_one(Drive(axis), mirror * start_speed, mirror * target, mirror * target_speed)
-  expect found.meeting_time.is_near(seconds, 1e-12)
+  expect found.meeting_time().is_near(seconds, 1e-12)
 }
 
 fn log_uniform(edit rng: random.Rng, low: F64, high: F64) -> F64 {
@@ -55,25 +56,26 @@ test "on any axis that's allowed, the pieces of a profile join up and keep to th
     target = any_speed(edit rng, 360.0)
     found = solve_one(drive, start_speed, target, target_speed)
 
-    expect 0.0 <= found.cruise_start_time <= found.cruise_end_time <= found.meeting_time
+    expect 0.0 <= found.cruise_start_time <= found.cruise_end_time <= found.meeting_time()
     expect found.peak_speed.abs() <= drive.max_speed
 
     cruised = found.peak_speed * (found.cruise_end_time - found.cruise_start_time)
     travel = greater(found.peak_speed.abs(), greater(start_speed.abs(), target_speed.abs()))
-      * found.meeting_time
-    expect (found.cruise_start + cruised - found.cruise_end).abs() <= 1e-13 * travel
+      * found.meeting_time()
+    expect (found.cruise_start() + cruised - found.cruise_end()).abs() <= 1e-13 * travel
 
     first = found.at(drive, 0.0)
     expect first == profile.AxisState { position: 0.0, speed: start_speed, acceleration: 0.0 }
-    last = found.at(drive, found.meeting_time)
+    last = found.at(drive, found.meeting_time())
     expect last == profile.AxisState {
-      position: target + target_speed * found.meeting_time,
+      position: target + target_speed * found.meeting_time(),
       speed: target_speed,
       acceleration: 0.0,
     }
 
     for step in 0..20 {
-      state = found.at(drive, found.meeting_time * F64(step) / 20.0)
+      state = found.at(drive, found.meeting_time() * F64(step) / 20.0)
+      expect Course(found, drive).at(found.meeting_time() * F64(step) / 20.0) == state
       expect state.speed.abs() <= drive.max_speed
       expect state.acceleration.abs() <= drive.max_acceleration
     }
@@ -89,9 +91,10 @@ test "position, speed and acceleration are each other's integrals" (seed: u32) {
   // These bounds on the trapezoid rule's error follow from the limit on jerk.
   step = 0.01
   var before = found.at(drive, 0.0), time = 0.0
-  while time <= found.meeting_time + 0.1 {
+  while time <= found.meeting_time() + 0.1 {
     time += step
     now = found.at(drive, time)
+    expect Course(found, drive).at(time) == now
     kick = drive.max_jerk * step
     moved = 0.5 * (now.speed + before.speed) * step
     sped = 0.5 * (now.acceleration + before.acceleration) * step

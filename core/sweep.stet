@@ -72,8 +72,8 @@ type Walkers {
 }
 
 fn Walkers.begin(edit self, k: Lane, move: Move) {
-  @azimuth.set(k, move.azimuth)
-  @elevation.set(k, move.elevation)
+  @azimuth.set(k, move.azimuth.profile())
+  @elevation.set(k, move.elevation.profile())
   @tick[k] = 0.0
   @last_tick[k] = F64(move.ticks)
 }
@@ -160,5 +160,5 @@ simd fn Walkers.walk(edit self, sky: Sky, busy: u64) -> u64 {
 inline fn top_speed_after(profile: Profile, time: F64) -> F64 {
   slewing = greater(profile.start_speed.abs(), profile.peak_speed.abs())
   tracking = greater(profile.target_speed.abs(), 1e-30)
-  if time < profile.meeting_time { greater(slewing, tracking) } else { tracking }
+  if time < profile.meeting_time() { greater(slewing, tracking) } else { tracking }
 }

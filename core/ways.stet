@@ -1,6 +1,7 @@
 // Works out the two ways to each target, one for each turning direction, and holds them to the
 // mount's limits.
 
+import ./course { Course }
 import ./mount { Axis, Mount, Pointing, full_turn, max_angle }
 import ./move { Move, Obstacle, Refusal, Turn }
 import ./profile { Drive, Span, greater }
@@ -14,7 +15,7 @@ pub data Ways { clockwise: Way, counterclockwise: Way }
 pub fn Ways.quickest(self) -> read Move? {
   match @clockwise {
     :open(a) => if @counterclockwise is :open(b)
-        and b.azimuth.meeting_time < a.azimuth.meeting_time {
+        and b.azimuth.profile().meeting_time() < a.azimuth.profile().meeting_time() {
       b
     } else {
       a
@@ -148,7 +149,7 @@ simd fn Block.attempt(self, turn: Turn, extra_turns: Int) -> Attempt {
   var ticks = [0.0; lanes], overrun_behind = [0.0; lanes]
   var cable_overrun = [0.0; lanes], elevation_overrun = [0.0; lanes]
   for k in 0..lanes {
-    meeting_time = greater(azimuth.meeting_time[k], @elevation.meeting_time[k])
+    meeting_time = greater(azimuth.get(k).meeting_time(), @elevation.get(k).meeting_time())
     ticks[k] = ticks_for(meeting_time, @mount.ticks_per_second)
     end_time = ticks[k] / @mount.ticks_per_second
     span = azimuth.get(k).span(@azimuth_drive, end_time)
@@ -176,10 +177,8 @@ fn Block.way(self, turn: Turn, attempt: Attempt, k: Lane) -> Way {
       ticks: attempt.ticks[k].to_int(0, 1 << 53)
         else panic("a mount's ranges bound a move inside its limits"),
       ticks_per_second: @mount.ticks_per_second,
-      azimuth: attempt.azimuth.get(k),
-      elevation: @elevation.get(k),
-      azimuth_drive: @azimuth_drive,
-      elevation_drive: @elevation_drive,
+      azimuth: Course(attempt.azimuth.get(k), @azimuth_drive),
+      elevation: Course(@elevation.get(k), @elevation_drive),
     )
   )
 }
