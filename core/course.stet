@@ -35,7 +35,7 @@ pub inline fn Course.new(profile: Profile, drive: Drive) -> Course {
   }
 }
 
-pub inline fn Course.profile(self) -> Profile {
+inline fn Course.profile(self) -> Profile {
   Profile {
     direction: if @first_jerk > 0.0 { 1.0 } else { -1.0 },
     start: @start,

@@ -1,14 +1,13 @@
 // Plans a batch of targets, and chooses between the two ways to each.
 
+import ./course { Course }
+import ./lanes { Slot, Slots, group_size, lanes }
 import ./mount { Mount, MountError, Pointing, StartError, check_mount, check_start }
-import ./move { Obstacles, Outcome }
-import ./profile { Drive }
+import ./move { Move, Obstacle, Obstacles, Outcome }
 import ./sky { BadPatch, Patch, Sky }
-import ./sweep { sweep }
-import ./ways { Ways, add_ways, screen }
-
-// Targets are planned this many at a time, so that the ways being compared stay in the cache.
-const group_size = 512
+import ./solve { Profiles }
+import ./sweep { Sweep, whole }
+import ./ways { Batch, Side, Ways }
 
 pub type Planner { mount: Mount, sky: Sky }
 
@@ -30,42 +29,112 @@ pub fn Planner.plan(self, start: Pointing, targets: [Pointing]) -> List<Outcome>
 
   check_start(@mount, start)
 
-  var outcomes = List<Outcome>(), sound = List<Pointing>(), found = List<Ways>()
-  outcomes.reserve(targets.size)
-  for group in targets.chunks(group_size) {
-    sound.clear()
-    found.clear()
-    for target in group {
-      if screen(@mount, target) is none { sound.push(target) }
-    }
-
-    add_ways(@mount, start, sound, edit found)
-    sweep(@sky, Drive(@mount.azimuth), Drive(@mount.elevation), @mount.ticks_per_second, edit found)
-
-    var next = 0
-    for target in group {
-      if screen(@mount, target) is some(refusal) {
-        outcomes.push(:refused(refusal))
-      } else {
-        outcomes.push(outcome_of(found[next]))
-        next += 1
-      }
-    }
+  batch = Batch(@mount, start)
+  var outcomes = List.filled_by(targets.size, _ => Outcome.refused(:elevation_limit))
+  for first in 0..targets.size by group_size {
+    end = min(first + group_size, targets.size)
+    plan_group(batch, @sky, targets[first..end], edit outcomes[first..end])
   }
 
   outcomes
 }
 
-fn outcome_of(ways: Ways) -> Outcome {
-  claim (result is :refused(_))
-    == (ways.clockwise is :closed(_) and ways.counterclockwise is :closed(_))
+// Each outcome starts as a refusal for an elevation limit, and is replaced unless that's right.
+fn plan_group(batch: Batch, sky: Sky, targets: [Pointing], edit outcomes: [Outcome]) {
+  require targets.size == outcomes.size <= group_size
 
-  if ways.quickest() is some(move) { return :move(move) }
-  :closed(clockwise) = ways.clockwise else panic("neither way is open")
-  :closed(counterclockwise) = ways.counterclockwise else panic("neither way is open")
-  if clockwise is :elevation_limit and counterclockwise is :elevation_limit {
-    return :refused(:elevation_limit)
+  var places = [u16(0); group_size], count = 0
+  for place, target in targets {
+    if batch.screen(target) is some(refusal) {
+      outcomes[place] = :refused(refusal)
+    } else {
+      places[count] = u16(place)
+      count += 1
+    }
   }
 
-  :refused(:obstructed(Obstacles { clockwise, counterclockwise }))
+  ways = Ways(batch, targets, places[..count])
+  (right, left) = (ways.clockwise, ways.counterclockwise)
+  is_left_quicker = ways.quicker_counterclockwise(batch)
+  var right_sky = Sweep {}, left_sky = Sweep {}
+
+  // A target's other way is only swept if its quicker one turns out to be blocked.
+  first = choose(right.open, left.open, is_left_quicker)
+  right_sky.walk(batch, sky, ways.elevation, right, first.clockwise)
+  left_sky.walk(batch, sky, ways.elevation, left, first.counterclockwise)
+  right_sky.walk(
+    batch,
+    sky,
+    ways.elevation,
+    right,
+    right.open.among(left_sky.blocked).without(first.clockwise),
+  )
+  left_sky.walk(
+    batch,
+    sky,
+    ways.elevation,
+    left,
+    left.open.among(right_sky.blocked).without(first.counterclockwise),
+  )
+  chosen = choose(
+    right.open.without(right_sky.blocked),
+    left.open.without(left_sky.blocked),
+    is_left_quicker,
+  )
+
+  chosen.clockwise.each(slot => {
+    outcomes[places[slot]] = :move(move_of(batch, ways.elevation, right, slot))
+  })
+
+  chosen.counterclockwise.each(slot => {
+    outcomes[places[slot]] = :move(move_of(batch, ways.elevation, left, slot))
+  })
+
+  out_of_reach = right.past_elevation_limit.among(left.past_elevation_limit)
+  chosen.neither.among(Slots.first(count)).without(out_of_reach).each(slot => {
+    outcomes[places[slot]] = :refused(:obstructed(Obstacles {
+      clockwise: obstacle_to(right, right_sky, slot),
+      counterclockwise: obstacle_to(left, left_sky, slot),
+    }))
+  })
+}
+
+data Choice { clockwise: Slots, counterclockwise: Slots, neither: Slots }
+
+// Chooses the quicker of each slot's ways that are open.
+fn choose(clockwise: Slots, counterclockwise: Slots, is_counterclockwise_quicker: Slots) -> Choice {
+  // A target gets neither way only if both are closed, and otherwise gets one that's open.
+  tested claim every slot: Slot {
+    result.neither.has(slot) == not (clockwise.has(slot) or counterclockwise.has(slot))
+  }
+
+  tested claim every slot: Slot {
+    Int(result.clockwise.has(slot) and clockwise.has(slot))
+        + Int(result.counterclockwise.has(slot) and counterclockwise.has(slot))
+        + Int(result.neither.has(slot))
+      == 1
+  }
+
+  right = clockwise.without(counterclockwise.among(is_counterclockwise_quicker))
+  Choice {
+    clockwise: right,
+    counterclockwise: counterclockwise.without(right),
+    neither: Slots.first(group_size).without(clockwise).without(counterclockwise),
+  }
+}
+
+inline fn move_of(batch: Batch, elevation: [Profiles], side: Side, slot: Slot) -> Move {
+  (row, k) = (slot / lanes, slot % lanes)
+  Move(
+    side.turn,
+    ticks: whole(side.ticks[row][k]),
+    ticks_per_second: batch.ticks_per_second,
+    azimuth: Course(side.azimuth[row].get(batch.azimuth, k), batch.azimuth.drive),
+    elevation: Course(elevation[row].get(batch.elevation, k), batch.elevation.drive),
+  )
+}
+
+inline fn obstacle_to(side: Side, swept: Sweep, slot: Slot) -> Obstacle {
+  if swept.blocked.has(slot) { return :forbidden_sky(swept.intrusions[slot]) }
+  if side.past_elevation_limit.has(slot) { :elevation_limit } else { :cable_limit }
 }

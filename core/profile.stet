@@ -33,6 +33,13 @@ pub fn Drive.new(axis: Axis) -> Drive {
   }
 }
 
+// An axis as a batch's moves begin.
+pub data Departure { low: F64, high: F64, drive: Drive, start: F64, start_speed: F64 }
+
+pub fn Departure.new(axis: Axis, start: F64, start_speed: F64) -> Departure {
+  Departure { low: axis.low, high: axis.high, drive: Drive(axis), start, start_speed }
+}
+
 // The first ramp starts at time 0.
 pub data Profile {
   // This is 1 if the first ramp raises the speed and the second lowers it, or else -1.

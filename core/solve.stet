@@ -8,11 +8,8 @@
 // The unknown is the time of the shorter ramp. The distance covered is convex and increasing in
 // it, so Newton's method falls steadily to the answer from any guess that's too long.
 
-import ./profile { Drive, Profile, greater, lesser }
-
-pub const lanes = 8
-pub type Lane = Int where 0 <= it < lanes
-pub type Row = [F64; lanes]
+import ./lanes { Lane, Row, lanes }
+import ./profile { Departure, Drive, Profile, greater, lesser }
 
 // A lane stops once its error in distance is this fraction of the distances involved.
 const tolerance = 1e-15
@@ -20,11 +17,12 @@ const tolerance = 1e-15
 // Real mounts take about six rounds, and the tests' most extreme ones a few dozen.
 const max_rounds = 200
 
-// A profile for each lane, stored by field.
+// Where each lane's target is at time 0, and how fast it drifts.
+pub data Goals { position: Row, speed: Row }
+
+// A profile for each lane, stored by field, without the start that they share.
 pub data Profiles {
   direction: Row = [0.0; lanes],
-  start: Row = [0.0; lanes],
-  start_speed: Row = [0.0; lanes],
   cruise_start_time: Row = [0.0; lanes],
   peak_speed: Row = [0.0; lanes],
   cruise_end_time: Row = [0.0; lanes],
@@ -33,11 +31,11 @@ pub data Profiles {
   target_speed: Row = [0.0; lanes],
 }
 
-pub inline fn Profiles.get(self, k: Lane) -> Profile {
+pub inline fn Profiles.get(self, from: Departure, k: Lane) -> Profile {
   Profile {
     direction: @direction[k],
-    start: @start[k],
-    start_speed: @start_speed[k],
+    start: from.start,
+    start_speed: from.start_speed,
     cruise_start_time: @cruise_start_time[k],
     peak_speed: @peak_speed[k],
     cruise_end_time: @cruise_end_time[k],
@@ -49,8 +47,6 @@ pub inline fn Profiles.get(self, k: Lane) -> Profile {
 
 pub inline fn Profiles.set(edit self, k: Lane, profile: Profile) {
   @direction[k] = profile.direction
-  @start[k] = profile.start
-  @start_speed[k] = profile.start_speed
   @cruise_start_time[k] = profile.cruise_start_time
   @peak_speed[k] = profile.peak_speed
   @cruise_end_time[k] = profile.cruise_end_time
@@ -65,13 +61,9 @@ pub inline fn braking_distance(drive: Drive, relative_speed: F64) -> F64 {
 }
 
 // Each target has to be slower than the axis's speed limit, and the start no faster than it.
-pub simd fn solve(
-  drive: Drive,
-  start: F64,
-  start_speed: F64,
-  target: Row,
-  target_speed: Row,
-) -> Profiles {
+pub simd fn solve(from: Departure, goals: Goals) -> Profiles {
+  (drive, start, start_speed) = (from.drive, from.start, from.start_speed)
+  (target, target_speed) = (goals.position, goals.speed)
   var direction = [0.0; lanes], gap = [0.0; lanes], closing = [0.0; lanes], slack = [0.0; lanes]
   var longest = [0.0; lanes], short_ramp = [0.0; lanes]
   for k in 0..lanes {

@@ -6,7 +6,8 @@ import ./mount { Axis }
 const axis = Axis { low: -270.0, high: 270.0, max_speed: 4.0, max_acceleration: 2.0, max_jerk: 2.0 }
 
 fn solve_one(drive: Drive, start_speed: F64, target: F64, target_speed: F64) -> Profile {
-  solve(drive, 0.0, start_speed, [target; lanes], [target_speed; lanes]).get(0)
+  from = Departure { low: axis.low, high: axis.high, drive, start: 0.0, start_speed }
+  solve(from, Goals { position: [target; lanes], speed: [target_speed; lanes] }).get(from, 0)
 }
 
 test "meeting times agree with cases worked out by hand" {

@@ -5,35 +5,39 @@
 
 import masks
 
-import ./move { Intrusion, Move, Turn }
-import ./profile { Drive, Profile, greater, lesser }
+import ./lanes { Lane, Row, Slot, Slots, group_size, lanes }
+import ./move { Intrusion }
+import ./profile { Profile, greater, lesser }
 import ./sky { Direction, Sky }
-import ./solve { Lane, Profiles, Row, lanes }
-import ./ways { Ways }
+import ./solve { Profiles }
+import ./ways { Batch, Side }
 
-// Closes each target's quickest way if it enters forbidden sky, and then does the same for its
-// other way. Afterward, each target's quickest open way is clear.
-pub fn sweep(
+// What's been found in the sky along one side's ways.
+pub data Sweep {
+  blocked: Slots = Slots {},
+  intrusions: [Intrusion; group_size] = [Intrusion { patch: 0, tick: 0 }; group_size],
+}
+
+// Finds which of the `wanted` ways enter forbidden sky.
+pub fn Sweep.walk(
+  edit self,
+  batch: Batch,
   sky: Sky,
-  azimuth_drive: Drive,
-  elevation_drive: Drive,
-  ticks_per_second: F64,
-  edit targets: [Ways],
+  elevation: [Profiles],
+  side: Side,
+  wanted: Slots,
 ) {
-  var walkers = Walkers { azimuth_drive, elevation_drive, ticks_per_second }
-  var target_of = [0; lanes], turn_of = [Turn.clockwise; lanes]
-  var busy: u64 = 0, next = 0
+  var waiting = List<Slot>()
+  wanted.each(slot => waiting.push(slot))
+
+  var walkers = Walkers { batch }, slot_of = [0; lanes], busy: u64 = 0
   loop {
     // Moves take very different numbers of steps, so a lane is refilled as soon as it's free.
-    while busy != all_lanes and next < targets.size {
-      if targets[next].quickest() is some(move) {
-        k = masks.first_set_bit(~busy)
-        walkers.begin(k, move)
-        (target_of[k], turn_of[k]) = (next, move.turn)
-        busy |= u64(1) << k
-      }
-
-      next += 1
+    while busy != all_lanes and waiting.pop() is some(slot) {
+      k = masks.first_set_bit(~busy)
+      walkers.begin(k, elevation, side, slot)
+      slot_of[k] = slot
+      busy |= u64(1) << k
     }
 
     if busy == 0 { return }
@@ -42,14 +46,8 @@ pub fn sweep(
     while finished != 0 {
       k = masks.first_set_bit(finished)
       finished = masks.clear_first_set_bit(finished)
-      intrusion = walkers.intrusion(k) else continue
-      edit ways = targets[target_of[k]]
-      ways.set(turn_of[k], :closed(:forbidden_sky(intrusion)))
-      if ways.quickest() is some(move) {
-        walkers.begin(k, move)
-        turn_of[k] = move.turn
-        busy |= u64(1) << k
-      }
+      @intrusions[slot_of[k]] = walkers.intrusion(k) else continue
+      @blocked.add(slot_of[k])
     }
   }
 }
@@ -59,9 +57,7 @@ const no_patch = F64.infinity()
 
 // Ticks and patch indexes are whole numbers, kept as floats so that all rows have the same width.
 type Walkers {
-  azimuth_drive: Drive,
-  elevation_drive: Drive,
-  ticks_per_second: F64,
+  batch: Batch,
   azimuth: Profiles = Profiles {},
   elevation: Profiles = Profiles {},
   tick: Row = [0.0; lanes],
@@ -71,11 +67,12 @@ type Walkers {
   patch: Row = [no_patch; lanes],
 }
 
-fn Walkers.begin(edit self, k: Lane, move: Move) {
-  @azimuth.set(k, move.azimuth.profile())
-  @elevation.set(k, move.elevation.profile())
+fn Walkers.begin(edit self, k: Lane, elevation: [Profiles], side: Side, slot: Slot) {
+  (row, lane) = (slot / lanes, slot % lanes)
+  @azimuth.set(k, side.azimuth[row].get(@batch.azimuth, lane))
+  @elevation.set(k, elevation[row].get(@batch.elevation, lane))
   @tick[k] = 0.0
-  @last_tick[k] = F64(move.ticks)
+  @last_tick[k] = side.ticks[row][lane]
 }
 
 fn Walkers.intrusion(self, k: Lane) -> Intrusion? {
@@ -83,8 +80,8 @@ fn Walkers.intrusion(self, k: Lane) -> Intrusion? {
   Intrusion { patch: whole(@patch[k]), tick: whole(@tick[k]) }
 }
 
-fn whole(number: F64) -> Size {
-  number.to_int(0, 1 << 53) else panic("it was made from a Size")
+pub inline fn whole(number: F64) -> Size {
+  number.to_int(0, 1 << 53) else panic("a mount's ranges bound a move inside its limits")
 }
 
 // Steps until some busy lanes have entered a patch or reached their ends, and returns those lanes.
@@ -93,11 +90,11 @@ simd fn Walkers.walk(edit self, sky: Sky, busy: u64) -> u64 {
     var azimuth = [0.0; lanes], elevation = [0.0; lanes]
     var azimuth_speed = [0.0; lanes], elevation_speed = [0.0; lanes], elevation_pace = [0.0; lanes]
     for k in 0..lanes {
-      time = @tick[k] / @ticks_per_second
-      azimuth[k] = @azimuth.get(k).at(@azimuth_drive, time).position
-      elevation[k] = @elevation.get(k).at(@elevation_drive, time).position
-      azimuth_speed[k] = top_speed_after(@azimuth.get(k), time)
-      elevation_speed[k] = top_speed_after(@elevation.get(k), time)
+      time = @tick[k] / @batch.ticks_per_second
+      azimuth[k] = @azimuth.get(@batch.azimuth, k).at(@batch.azimuth.drive, time).position
+      elevation[k] = @elevation.get(@batch.elevation, k).at(@batch.elevation.drive, time).position
+      azimuth_speed[k] = top_speed_after(@azimuth.get(@batch.azimuth, k), time)
+      elevation_speed[k] = top_speed_after(@elevation.get(@batch.elevation, k), time)
       elevation_pace[k] = 1.0 / elevation_speed[k]
     }
 
@@ -143,7 +140,7 @@ simd fn Walkers.walk(edit self, sky: Sky, busy: u64) -> u64 {
 
     var finished: u64 = 0
     for k in 0..lanes {
-      next = @tick[k] + greater((safe[k] * @ticks_per_second).ceil(), 1.0)
+      next = @tick[k] + greater((safe[k] * @batch.ticks_per_second).ceil(), 1.0)
       is_finished = (safe[k] <= 0.0) | (next > @last_tick[k])
       @tick[k] = if is_finished { @tick[k] } else { next }
       finished |= if is_finished { u64(1) << k } else { 0 }

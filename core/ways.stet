@@ -1,186 +1,195 @@
-// Works out the two ways to each target, one for each turning direction, and holds them to the
-// mount's limits.
+// Works out the two ways to each target in a group, one for each turning direction, and holds them
+// to the mount's limits.
 
-import ./course { Course }
-import ./mount { Axis, Mount, Pointing, full_turn, max_angle }
-import ./move { Move, Obstacle, Refusal, Turn }
-import ./profile { Drive, Span, greater }
-import ./solve { Lane, Profiles, Row, braking_distance, lanes, solve }
+import ./lanes { Row, Slots, group_size, lanes, lanes_where, row_of }
+import ./mount { Mount, Pointing, full_turn, max_angle }
+import ./move { Refusal, Turn }
+import ./profile { Departure, greater }
+import ./solve { Goals, Profiles, braking_distance, solve }
 
-pub type Way = open(Move) | closed(Obstacle)
-pub data Ways { clockwise: Way, counterclockwise: Way }
+// What all of a batch's moves have in common.
+pub data Batch { azimuth: Departure, elevation: Departure, ticks_per_second: F64 }
 
-// Both ways have the same elevation profile, so the one whose azimuth arrives first never takes
-// more ticks. Comparing that also settles a tie in ticks in favor of the shorter turn.
-pub fn Ways.quickest(self) -> read Move? {
-  match @clockwise {
-    :open(a) => if @counterclockwise is :open(b)
-        and b.azimuth.profile().meeting_time() < a.azimuth.profile().meeting_time() {
-      b
-    } else {
-      a
-    }
-    :closed(_) => if @counterclockwise is :open(b) { b } else { none }
-  }
-}
-
-pub fn Ways.set(edit self, turn: Turn, way: Way) {
-  match turn {
-    :clockwise => @clockwise = way
-    :counterclockwise => @counterclockwise = way
+pub fn Batch.new(mount: Mount, start: Pointing) -> Batch {
+  Batch {
+    azimuth: Departure(mount.azimuth, start.azimuth, start.azimuth_speed),
+    elevation: Departure(mount.elevation, start.elevation, start.elevation_speed),
+    ticks_per_second: mount.ticks_per_second,
   }
 }
 
 // Why a target isn't worth solving for.
-pub fn screen(mount: Mount, target: Pointing) -> Refusal? {
+pub inline fn Batch.screen(self, target: Pointing) -> Refusal? {
   has_angles = target.azimuth.abs() <= max_angle and target.elevation.abs() <= max_angle
+  if has_angles
+      and target.azimuth_speed.abs() < @azimuth.drive.max_speed
+      and target.elevation_speed.abs() < @elevation.drive.max_speed {
+    return none
+  }
+
   has_speeds = target.azimuth_speed.is_finite() and target.elevation_speed.is_finite()
   if not (has_angles and has_speeds) { return :invalid_target }
-  if target.azimuth_speed.abs() >= mount.azimuth.max_speed { return :too_fast(:azimuth) }
-  if target.elevation_speed.abs() >= mount.elevation.max_speed { return :too_fast(:elevation) }
-  none
+  :too_fast(
+    if target.azimuth_speed.abs() >= @azimuth.drive.max_speed { :azimuth } else { :elevation }
+  )
 }
 
-// Adds the ways to each target to `found`. The targets have to have passed `screen`.
-pub fn add_ways(mount: Mount, start: Pointing, targets: [Pointing], edit found: List<Ways>) {
-  for chunk in targets.chunks(lanes) {
-    block = Block(mount, start, chunk)
-    clockwise = block.attempt(:clockwise, 0)
-    counterclockwise = block.attempt(:counterclockwise, 0)
-    for k in 0..chunk.size {
-      found.push(Ways {
-        clockwise: block.way(:clockwise, clockwise, k),
-        counterclockwise: block.way(:counterclockwise, counterclockwise, k),
-      })
+// The ways to a group's targets in one turning direction. A way that isn't open passes an elevation
+// limit, or else overwinds the cables.
+pub data Side {
+  turn: Turn,
+  azimuth: List<Profiles>,
+  ticks: List<Row> = [],
+  open: Slots = Slots {},
+  past_elevation_limit: Slots = Slots {},
+}
+
+// Both ways to a target have the same elevation profile.
+pub data Ways { elevation: List<Profiles>, clockwise: Side, counterclockwise: Side }
+
+// Gives a slot to the target at each of `places`, which has to have passed `screen`.
+pub simd fn Ways.new(batch: Batch, targets: [Pointing], places: [u16]) -> Ways {
+  require places.size <= group_size
+
+  rows = places.size.ceil_div(lanes)
+  var azimuths = List<Azimuths>(), elevations = List<Goals>()
+  azimuths.reserve(rows)
+  elevations.reserve(rows)
+  for row in 0..rows {
+    var azimuth = [0.0; lanes], azimuth_speed = [0.0; lanes]
+    var elevation = [0.0; lanes], elevation_speed = [0.0; lanes]
+    for k in 0..lanes {
+      // Spare lanes repeat the last target, and their answers are dropped.
+      target = targets[places[min(row * lanes + k, places.size - 1)]]
+      (azimuth[k], azimuth_speed[k]) = (target.azimuth, target.azimuth_speed)
+      (elevation[k], elevation_speed[k]) = (target.elevation, target.elevation_speed)
     }
 
-    first = found.size - chunk.size
-    block.try_further(:clockwise, clockwise, edit found[first..])
-    block.try_further(:counterclockwise, counterclockwise, edit found[first..])
+    azimuths.push(Azimuths(batch.azimuth, azimuth, azimuth_speed))
+    elevations.push(Goals { position: elevation, speed: elevation_speed })
+  }
+
+  elevation = elevations.map(goals => solve(batch.elevation, goals))
+  used = Slots.first(places.size)
+  Ways {
+    clockwise: Side(batch, :clockwise, azimuths, elevation, used),
+    counterclockwise: Side(batch, :counterclockwise, azimuths, elevation, used),
+    elevation,
   }
 }
 
-// Up to a row of targets, with what both turning directions have in common.
-type Block {
-  mount: Mount,
-  start: Pointing,
-  azimuth_drive: Drive,
-  elevation_drive: Drive,
-  azimuth: Row,
-  azimuth_speed: Row,
-  elevation: Profiles,
+// Since the elevation is shared, the way whose azimuth arrives first never takes more ticks.
+// Comparing that also settles a tie in ticks in favor of the shorter turn.
+pub simd fn Ways.quicker_counterclockwise(self, batch: Batch) -> Slots {
+  var found = Slots {}
+  for row, clockwise in @clockwise.azimuth {
+    counterclockwise = @counterclockwise.azimuth[row]
+    found.rows[row] = lanes_where(k => {
+      counterclockwise.get(batch.azimuth, k).meeting_time()
+        < clockwise.get(batch.azimuth, k).meeting_time()
+    })
+  }
+
+  found
 }
 
-fn Block.new(mount: Mount, start: Pointing, targets: [Pointing]) -> Block {
-  require targets.size <= lanes
+// The quickest copies of a target are the two on either side of where braking would end up. Adding
+// `turns` to its azimuth gives the clockwise one.
+data Azimuths { position: Row, speed: Row, turns: Row }
 
-  // Spare lanes aim at a fixed point, and their answers are dropped.
-  var azimuth = [0.0; lanes], azimuth_speed = [0.0; lanes]
-  var elevation = [0.0; lanes], elevation_speed = [0.0; lanes]
-  for k, target in targets {
-    azimuth[k] = target.azimuth
-    azimuth_speed[k] = target.azimuth_speed
-    elevation[k] = target.elevation
-    elevation_speed[k] = target.elevation_speed
+inline fn Azimuths.new(from: Departure, position: Row, speed: Row) -> Azimuths {
+  turns = row_of(k => {
+    braking = braking_distance(from.drive, from.start_speed - speed[k])
+    ((from.start + braking - position[k]) / full_turn).ceil()
+  })
+
+  Azimuths { position, speed, turns }
+}
+
+inline fn Azimuths.goals(self, turn: Turn, extra_turns: Int) -> Goals {
+  offset = F64(if turn is :clockwise { extra_turns } else { -1 - extra_turns })
+  Goals { position: row_of(k => @position[k] + full_turn * (@turns[k] + offset)), speed: @speed }
+}
+
+simd fn Side.new(
+  batch: Batch,
+  turn: Turn,
+  azimuths: [Azimuths],
+  elevation: [Profiles],
+  used: Slots,
+) -> Side {
+  var side = Side { turn, azimuth: azimuths.map(row => solve(batch.azimuth, row.goals(turn, 0))) }
+  side.ticks.reserve(azimuths.size)
+  for row, edit azimuth in side.azimuth {
+    var found = check(batch, turn, azimuth, elevation[row])
+    if found.overwound_behind != 0 {
+      try_further(batch, turn, azimuths[row], elevation[row], edit azimuth, edit found)
+    }
+
+    side.ticks.push(found.ticks)
+    side.open.rows[row] = used.rows[row] & ~(found.overwound | found.past_elevation_limit)
+    side.past_elevation_limit.rows[row] = used.rows[row] & found.past_elevation_limit
   }
 
-  elevation_drive = Drive(mount.elevation)
-  Block {
-    mount,
-    start,
-    azimuth_drive: Drive(mount.azimuth),
-    elevation_drive,
-    azimuth,
-    azimuth_speed,
-    elevation: solve(
-      elevation_drive, start.elevation, start.elevation_speed, elevation, elevation_speed,
-    ),
-  }
+  side
 }
 
 // A way that passes the cable limit behind it may fit if it goes whole turns further. Its target
 // may have drifted off that end, or the mount may be heading there, and brakes harder for a longer
 // turn. If no further copy of the target fits, the nearest one's obstacle stands.
-fn Block.try_further(self, turn: Turn, nearest: Attempt, edit found: [Ways]) {
-  require found.size <= lanes
-
-  var waiting: u64 = 0
-  for k in 0..found.size {
-    if nearest.overrun_behind[k] > 0.0 { waiting |= u64(1) << k }
-  }
-
-  var extra_turns = 0
-  while waiting != 0 and F64(extra_turns) * full_turn <= @mount.azimuth.high - @mount.azimuth.low {
+simd fn try_further(
+  batch: Batch,
+  turn: Turn,
+  targets: Azimuths,
+  elevation: Profiles,
+  edit azimuth: Profiles,
+  edit found: Checked,
+) {
+  var waiting = found.overwound_behind, extra_turns = 0
+  while waiting != 0 and F64(extra_turns) * full_turn <= batch.azimuth.high - batch.azimuth.low {
     extra_turns += 1
-    further = @attempt(turn, extra_turns)
-    for k, edit ways in found {
-      bit = u64(1) << k
-      if waiting & bit != 0 and further.cable_overrun[k] <= 0.0 {
-        ways.set(turn, @way(turn, further, k))
-        waiting &= ~bit
+    further = solve(batch.azimuth, targets.goals(turn, extra_turns))
+    checked = check(batch, turn, further, elevation)
+    fitting = waiting & ~checked.overwound
+    for k in 0..lanes {
+      if (fitting >> k) & 1 == 1 {
+        azimuth.set(k, further.get(batch.azimuth, k))
+        found.ticks[k] = checked.ticks[k]
       }
     }
+
+    found.overwound &= ~fitting
+    found.past_elevation_limit =
+      (found.past_elevation_limit & ~fitting) | (checked.past_elevation_limit & fitting)
+    waiting &= ~fitting
   }
 }
 
-// An overrun is how far an axis passes its limits, and is positive only if it does. The cable
-// limit that's behind is the one that the mount is turning away from.
-data Attempt {
-  azimuth: Profiles,
-  ticks: Row,
-  overrun_behind: Row,
-  cable_overrun: Row,
-  elevation_overrun: Row,
-}
+// How long a row's moves take, and a bit for each lane that passes a limit. The cable limit that's
+// behind is the one that the mount is turning away from.
+data Checked { ticks: Row, overwound: u8, overwound_behind: u8, past_elevation_limit: u8 }
 
-simd fn Block.attempt(self, turn: Turn, extra_turns: Int) -> Attempt {
-  // The quickest copies of a target are the two on either side of where braking would end up.
-  is_clockwise = turn is :clockwise
-  offset = F64(if is_clockwise { extra_turns } else { -1 - extra_turns })
-  var goal = [0.0; lanes]
+simd fn check(batch: Batch, turn: Turn, azimuth: Profiles, elevation: Profiles) -> Checked {
+  var ticks = [0.0; lanes], lowest = [0.0; lanes], highest = [0.0; lanes], overrun = [0.0; lanes]
   for k in 0..lanes {
-    braking = braking_distance(@azimuth_drive, @start.azimuth_speed - @azimuth_speed[k])
-    turns = ((@start.azimuth + braking - @azimuth[k]) / full_turn).ceil()
-    goal[k] = @azimuth[k] + full_turn * (turns + offset)
+    (turning, tilting) = (azimuth.get(batch.azimuth, k), elevation.get(batch.elevation, k))
+    ticks[k] =
+      ticks_for(greater(turning.meeting_time(), tilting.meeting_time()), batch.ticks_per_second)
+    end_time = ticks[k] / batch.ticks_per_second
+    wound = turning.span(batch.azimuth.drive, end_time)
+    (lowest[k], highest[k]) = (wound.lowest, wound.highest)
+    tilted = tilting.span(batch.elevation.drive, end_time)
+    overrun[k] = greater(batch.elevation.low - tilted.lowest, tilted.highest - batch.elevation.high)
   }
 
-  azimuth = solve(@azimuth_drive, @start.azimuth, @start.azimuth_speed, goal, @azimuth_speed)
-
-  var ticks = [0.0; lanes], overrun_behind = [0.0; lanes]
-  var cable_overrun = [0.0; lanes], elevation_overrun = [0.0; lanes]
-  for k in 0..lanes {
-    meeting_time = greater(azimuth.get(k).meeting_time(), @elevation.get(k).meeting_time())
-    ticks[k] = ticks_for(meeting_time, @mount.ticks_per_second)
-    end_time = ticks[k] / @mount.ticks_per_second
-    span = azimuth.get(k).span(@azimuth_drive, end_time)
-    overrun_behind[k] = if is_clockwise {
-      @mount.azimuth.low - span.lowest
-    } else {
-      span.highest - @mount.azimuth.high
-    }
-
-    cable_overrun[k] = overrun(@mount.azimuth, span)
-    elevation_overrun[k] =
-      overrun(@mount.elevation, @elevation.get(k).span(@elevation_drive, end_time))
+  under = lanes_where(k => lowest[k] < batch.azimuth.low)
+  over = lanes_where(k => highest[k] > batch.azimuth.high)
+  Checked {
+    ticks,
+    overwound: under | over,
+    overwound_behind: if turn is :clockwise { under } else { over },
+    past_elevation_limit: lanes_where(k => overrun[k] > 0.0),
   }
-
-  Attempt { azimuth, ticks, overrun_behind, cable_overrun, elevation_overrun }
-}
-
-fn Block.way(self, turn: Turn, attempt: Attempt, k: Lane) -> Way {
-  if attempt.elevation_overrun[k] > 0.0 { return :closed(:elevation_limit) }
-  if attempt.cable_overrun[k] > 0.0 { return :closed(:cable_limit) }
-
-  :open(
-    Move(
-      turn,
-      ticks: attempt.ticks[k].to_int(0, 1 << 53)
-        else panic("a mount's ranges bound a move inside its limits"),
-      ticks_per_second: @mount.ticks_per_second,
-      azimuth: Course(attempt.azimuth.get(k), @azimuth_drive),
-      elevation: Course(@elevation.get(k), @elevation_drive),
-    )
-  )
 }
 
 // The first tick whose time isn't before `seconds`. Multiplying and rounding up could be off by one
@@ -188,8 +197,4 @@ fn Block.way(self, turn: Turn, attempt: Attempt, k: Lane) -> Way {
 inline fn ticks_for(seconds: F64, ticks_per_second: F64) -> F64 {
   nearest = (seconds * ticks_per_second).round_half_even()
   if nearest / ticks_per_second < seconds { nearest + 1.0 } else { nearest }
-}
-
-inline fn overrun(axis: Axis, span: Span) -> F64 {
-  greater(axis.low - span.lowest, span.highest - axis.high)
 }
