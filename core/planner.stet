@@ -4,16 +4,16 @@ import ./course { Course }
 import ./lanes { Slot, Slots, group_size, lanes }
 import ./mount { Mount, MountError, Pointing, StartError, check_mount, check_start }
 import ./move { Move, Obstacle, Obstacles, Outcome }
-import ./sky { BadPatch, Patch, Sky }
+import ./sky { BadPatch, Patch, Zone, zones_of }
 import ./solve { Profiles }
 import ./sweep { Sweep, whole }
 import ./ways { Batch, Side, Ways }
 
-pub type Planner { mount: Mount, sky: Sky }
+pub type Planner { mount: Mount, sky: List<Zone> }
 
 pub fn Planner.new(mount: Mount, forbidden: [Patch] = []) -> Planner fails MountError | BadPatch {
   check_mount(mount)
-  Planner { mount, sky: Sky(forbidden) }
+  Planner { mount, sky: zones_of(forbidden) }
 }
 
 // Returns an outcome for each target, in the same order.
@@ -40,7 +40,7 @@ pub fn Planner.plan(self, start: Pointing, targets: [Pointing]) -> List<Outcome>
 }
 
 // Each outcome starts as a refusal for an elevation limit, and is replaced unless that's right.
-fn plan_group(batch: Batch, sky: Sky, targets: [Pointing], edit outcomes: [Outcome]) {
+fn plan_group(batch: Batch, sky: [Zone], targets: [Pointing], edit outcomes: [Outcome]) {
   require targets.size == outcomes.size <= group_size
 
   var places = [u16(0); group_size], count = 0
@@ -56,26 +56,15 @@ fn plan_group(batch: Batch, sky: Sky, targets: [Pointing], edit outcomes: [Outco
   ways = Ways(batch, targets, places[..count])
   (right, left) = (ways.clockwise, ways.counterclockwise)
   is_left_quicker = ways.quicker_counterclockwise(batch)
-  var right_sky = Sweep {}, left_sky = Sweep {}
+  var right_sky = Sweep(batch, sky, ways.elevation, right)
+  var left_sky = Sweep(batch, sky, ways.elevation, left)
 
   // A target's other way is only swept if its quicker one turns out to be blocked.
   first = choose(right.open, left.open, is_left_quicker)
-  right_sky.walk(batch, sky, ways.elevation, right, first.clockwise)
-  left_sky.walk(batch, sky, ways.elevation, left, first.counterclockwise)
-  right_sky.walk(
-    batch,
-    sky,
-    ways.elevation,
-    right,
-    right.open.among(left_sky.blocked).without(first.clockwise),
-  )
-  left_sky.walk(
-    batch,
-    sky,
-    ways.elevation,
-    left,
-    left.open.among(right_sky.blocked).without(first.counterclockwise),
-  )
+  right_sky.walk(first.clockwise)
+  left_sky.walk(first.counterclockwise)
+  right_sky.walk(first.counterclockwise.among(left_sky.blocked))
+  left_sky.walk(first.clockwise.among(right_sky.blocked))
   chosen = choose(
     right.open.without(right_sky.blocked),
     left.open.without(left_sky.blocked),

@@ -7,6 +7,10 @@
 // These functions are inlined into loops over lanes, so each `if` only chooses between values.
 
 import ./mount { Axis, rounding_margin }
+import ./sky { Range }
+
+// What a rough bound on a position allows for rounding, in degrees. It's far more than is needed.
+pub const slack = 1e-6
 
 pub data AxisState { position: F64, speed: F64, acceleration: F64 }
 
@@ -15,6 +19,7 @@ pub data Drive {
   max_speed: F64,
   max_acceleration: F64,
   max_jerk: F64,
+  per_speed: F64,
   per_acceleration: F64,
   per_jerk: F64,
 
@@ -27,6 +32,7 @@ pub fn Drive.new(axis: Axis) -> Drive {
     max_speed: axis.max_speed,
     max_acceleration: axis.max_acceleration,
     max_jerk: axis.max_jerk,
+    per_speed: 1.0 / axis.max_speed,
     per_acceleration: 1.0 / axis.max_acceleration,
     per_jerk: 1.0 / axis.max_jerk,
     jerk_time: axis.max_acceleration / axis.max_jerk,
@@ -38,6 +44,21 @@ pub data Departure { low: F64, high: F64, drive: Drive, start: F64, start_speed:
 
 pub fn Departure.new(axis: Axis, start: F64, start_speed: F64) -> Departure {
   Departure { low: axis.low, high: axis.high, drive: Drive(axis), start, start_speed }
+}
+
+// No move gets the axis into a range of angles sooner than this.
+pub inline fn Departure.soonest_in(self, range: Range) -> F64 {
+  distance = range.gap(@start) - slack
+  if distance <= 0.0 { return 0.0 }
+
+  speed = if range.middle > @start { @start_speed } else { -@start_speed }
+  ramp_time = @drive.ramp_time(@drive.max_speed - speed)
+  ramp = 0.5 * (speed + @drive.max_speed) * ramp_time
+  if distance < ramp {
+    distance * @drive.per_speed
+  } else {
+    ramp_time + (distance - ramp) * @drive.per_speed
+  }
 }
 
 // The first ramp starts at time 0.
@@ -135,6 +156,16 @@ pub inline fn Profile.at(self, drive: Drive, time: F64) -> AxisState {
 }
 
 pub data Span { lowest: F64, highest: F64 }
+
+// How far the axis may go outside the stretch from its start to the meeting. It can only do that
+// before its cruise or after it, and no faster than it starts or the target drifts.
+pub inline fn Profile.stray_at_start(self) -> F64 {
+  @start_speed.abs().mul_add(@cruise_start_time, slack)
+}
+
+pub inline fn Profile.stray_at_meeting(self, end_time: F64) -> F64 {
+  @target_speed.abs().mul_add(end_time - @cruise_end_time, slack)
+}
 
 // Everywhere that the axis goes until `end_time`, between ticks as well as on them.
 pub inline fn Profile.span(self, drive: Drive, end_time: F64) -> Span {

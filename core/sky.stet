@@ -1,9 +1,7 @@
-// Forbidden patches of sky, and how far a direction is from each.
+// Forbidden patches of sky, and the forms in which they're tested.
 
-import math { pi }
-
+import ./angles { sin_cos, small_sin_cos }
 import ./mount { full_turn, max_angle, rounding_margin }
-import ./profile { greater }
 
 // All the sky within `radius` degrees of a direction, such as the Sun's.
 pub data Circle { azimuth: F64, elevation: F64, radius: F64 }
@@ -23,24 +21,23 @@ BadPatch is Shown {
   }
 }
 
-// The patches, in the forms that are quickest to test. Each keeps its index in the builder's list,
-// and has been grown by the rounding margin.
-pub data Sky { cones: List<Cone> = [], bands: List<Band> = [] }
-pub data Cone { index: F64, center: Direction, chord: F64, elevations: Elevations }
-pub data Band { index: F64, azimuth: F64, half_width: F64, elevations: Elevations }
-pub data Elevations { low: F64, high: F64 }
+// A patch that's been grown by the rounding margin, with its index in the builder's list. It's all
+// the sky in its ranges of azimuth and elevation, or for a circle the part that's in its cone.
+pub data Zone { index: Size, azimuths: Range, elevations: Range, cone: Cone? = none }
 
-pub fn Sky.new(patches: [Patch]) -> Sky fails BadPatch {
-  var sky = Sky {}
-  for index, patch in patches {
-    if not is_valid(patch) { fail BadPatch { index } }
-    match patch {
-      :circle(circle) => sky.cones.push(Cone(index, circle))
-      :rectangle(rectangle) => sky.bands.push(Band(index, rectangle))
+pub data Range { middle: F64, half_width: F64 }
+
+// The directions within `chord` of a unit vector at the middle of a zone.
+pub data Cone { sin_elevation: F64, cos_elevation: F64, chord: F64 }
+
+pub fn zones_of(patches: [Patch]) -> List<Zone> fails BadPatch {
+  List.filled_by(patches.size, index => {
+    if not is_valid(patches[index]) { fail BadPatch { index } }
+    match patches[index] {
+      :circle(circle) => circle_zone(index, circle)
+      :rectangle(rectangle) => rectangle_zone(index, rectangle)
     }
-  }
-
-  sky
+  })
 }
 
 fn is_valid(patch: Patch) -> Bool {
@@ -53,16 +50,27 @@ fn is_valid(patch: Patch) -> Bool {
   }
 }
 
-fn Cone.new(index: Size, circle: Circle) -> Cone {
-  Cone {
-    index: F64(index),
-    center: Direction(circle.azimuth, circle.elevation),
-    chord: 2.0 * (0.5 * circle.radius).to_radians().sin() + rounding_margin.to_radians(),
-    elevations: Elevations(circle.elevation - circle.radius, circle.elevation + circle.radius),
+fn circle_zone(index: Size, circle: Circle) -> Zone {
+  (sin_elevation, cos_elevation) = small_sin_cos(circle.elevation)
+
+  // The azimuths only have to hold the cone, so they're a little generous.
+  radius = circle.radius + 1e-6
+  half_width = if circle.elevation.abs() + radius >= 89.0 {
+    0.5 * full_turn
+  } else {
+    (radius.to_radians().sin() / cos_elevation).asin().to_degrees()
+  }
+
+  chord = 2.0 * (0.5 * circle.radius).to_radians().sin() + rounding_margin.to_radians()
+  Zone {
+    index,
+    azimuths: grown(circle.azimuth, half_width),
+    elevations: grown(circle.elevation, circle.radius),
+    cone: Cone { sin_elevation, cos_elevation, chord },
   }
 }
 
-fn Band.new(index: Size, rectangle: Rectangle) -> Band {
+fn rectangle_zone(index: Size, rectangle: Rectangle) -> Zone {
   apart = rectangle.to_azimuth - rectangle.from_azimuth
   width = if apart.abs() >= full_turn {
     full_turn
@@ -72,64 +80,49 @@ fn Band.new(index: Size, rectangle: Rectangle) -> Band {
     apart
   }
 
-  Band {
-    index: F64(index),
-    azimuth: rectangle.from_azimuth + 0.5 * width,
-    half_width: 0.5 * width + rounding_margin,
-    elevations: Elevations(rectangle.low, rectangle.high),
+  Zone {
+    index,
+    azimuths: grown(rectangle.from_azimuth + 0.5 * width, 0.5 * width),
+    elevations: grown(
+      0.5 * (rectangle.low + rectangle.high),
+      0.5 * (rectangle.high - rectangle.low),
+    ),
   }
 }
 
-fn Elevations.new(low: F64, high: F64) -> Elevations {
-  Elevations { low: low - rounding_margin, high: high + rounding_margin }
+fn grown(middle: F64, half_width: F64) -> Range {
+  Range { middle, half_width: half_width + rounding_margin }
 }
 
-// Each gap is in degrees, and is positive only outside the patch. This one can be less than the
-// true angle but never more, since a chord grows no faster than its arc.
-pub inline fn Cone.gap(self, to: Direction) -> F64 {
-  (x, y, z) = (to.x - @center.x, to.y - @center.y, to.z - @center.z)
-  ((x * x + y * y + z * z).sqrt() - @chord) * (180.0 / pi)
-}
+// How far an angle is outside a range. It's positive only outside.
+pub inline fn Range.gap(self, angle: F64) -> F64 { (angle - @middle).abs() - @half_width }
 
-pub inline fn Band.azimuth_gap(self, azimuth: F64) -> F64 {
-  offset = azimuth - @azimuth
-  (offset - full_turn * (offset * (1.0 / full_turn)).round_half_even()).abs() - @half_width
-}
-
-pub inline fn Elevations.gap(self, elevation: F64) -> F64 {
-  greater(@low - elevation, elevation - @high)
-}
-
-// A unit vector.
-pub data Direction { x: F64, y: F64, z: F64 }
-
-pub inline fn Direction.new(azimuth: F64, elevation: F64) -> Direction {
-  half_turns = (azimuth * (1.0 / 180.0)).round_half_even()
-  is_even = half_turns == 2.0 * (0.5 * half_turns).floor()
-  (sin_azimuth, cos_azimuth) = sin_cos(azimuth - 180.0 * half_turns)
-  (sin_elevation, cos_elevation) = sin_cos(elevation)
-  across = if is_even { cos_elevation } else { -cos_elevation }
-  Direction { x: across * cos_azimuth, y: across * sin_azimuth, z: sin_elevation }
-}
-
-// Taylor's series, which need no branches. From -90 to 90 degrees they're within 1e-13, which is
-// less than a hundredth of the rounding margin.
-inline fn sin_cos(degrees: F64) -> (F64, F64) {
-  x = degrees * (pi / 180.0)
-  square = x * x
-  var sin = 0.0, cos = inverse_factorials[18]
-  for n in 0..9 {
-    sin = sin.mul_add(-square, inverse_factorials[17 - 2 * n])
-    cos = cos.mul_add(-square, inverse_factorials[16 - 2 * n])
+// The copies of a range of azimuths, a whole number of turns apart, that may meet the given ones.
+pub inline fn Range.each_copy(self, lowest: F64, highest: F64, visit: fn(Range)) {
+  var turns = ((lowest - @half_width - @middle) * (1.0 / full_turn) - 1e-9).ceil()
+  while @middle + full_turn * turns - @half_width <= highest {
+    visit(Range { ..self, middle: @middle + full_turn * turns })
+    turns += 1.0
   }
-
-  (x * sin, cos)
 }
 
-const inverse_factorials: [F64; 19] = list_inverse_factorials()
+// The straight line from a cone's center to a direction: its length, and the length times how
+// fast that grows as each axis turns, per radian.
+pub data Bearing { distance: F64, by_azimuth: F64, by_elevation: F64 }
 
-fn list_inverse_factorials() -> [F64; 19] {
-  var terms = [1.0; 19]
-  for n in 1..19 { terms[n] = terms[n - 1] / F64(n) }
-  terms
+// The azimuth is measured from the cone's own.
+pub inline fn Cone.bearing(self, azimuth: F64, elevation: F64) -> Bearing {
+  (sin_azimuth, cos_azimuth) = sin_cos(azimuth)
+  (sin_elevation, cos_elevation) = small_sin_cos(elevation)
+  x = cos_elevation.mul_add(cos_azimuth, -@cos_elevation)
+  y = cos_elevation * sin_azimuth
+  z = sin_elevation - @sin_elevation
+  Bearing {
+    distance: x.mul_add(x, y.mul_add(y, z * z)).sqrt(),
+    by_azimuth: @cos_elevation * y,
+    by_elevation: (@cos_elevation * sin_elevation).mul_add(
+      cos_azimuth,
+      -@sin_elevation * cos_elevation,
+    ),
+  }
 }

@@ -1,161 +1,100 @@
-// Steps along moves, one in each lane, to find the first tick at which each is in forbidden sky.
+// Steps along moves to find the first tick at which each is in forbidden sky. A lane takes one way
+// and one zone that it comes near.
 //
-// A lane doesn't visit every tick. It measures its gap to each patch, and passes over the ticks in
-// which it couldn't close any gap at its highest speed. That finds just what visiting them would.
+// A lane doesn't visit every tick. It measures its gap to the zone, and passes over the ticks in
+// which it couldn't close that gap. That finds just what visiting them would.
 
 import masks
 
-import ./lanes { Lane, Row, Slot, Slots, group_size, lanes }
+import ./lanes { Slot, Slots, group_size, lanes }
 import ./move { Intrusion }
-import ./profile { Profile, greater, lesser }
-import ./sky { Direction, Sky }
+import ./near { Near, find_near }
+import ./sky { Zone }
 import ./solve { Profiles }
+import ./walkers { Pair, Walkers }
 import ./ways { Batch, Side }
 
+// Rows take their steps in turn, so that each can work while another waits for a result.
+const rows_at_once = 8
+
 // What's been found in the sky along one side's ways.
-pub data Sweep {
-  blocked: Slots = Slots {},
-  intrusions: [Intrusion; group_size] = [Intrusion { patch: 0, tick: 0 }; group_size],
+pub type Sweep {
+  batch: Batch,
+  elevation: [Profiles],
+  side: read Side,
+  near: List<Near>,
+  pub readonly blocked: Slots = Slots {},
+  pub readonly intrusions: List<Intrusion>,
 }
 
-// Finds which of the `wanted` ways enter forbidden sky.
-pub fn Sweep.walk(
-  edit self,
-  batch: Batch,
-  sky: Sky,
-  elevation: [Profiles],
-  side: Side,
-  wanted: Slots,
-) {
-  var waiting = List<Slot>()
-  wanted.each(slot => waiting.push(slot))
+const no_intrusion = Intrusion { patch: 0, tick: 1 << 54 }
 
-  var walkers = Walkers { batch }, slot_of = [0; lanes], busy: u64 = 0
-  loop {
-    // Moves take very different numbers of steps, so a lane is refilled as soon as it's free.
-    while busy != all_lanes and waiting.pop() is some(slot) {
-      k = masks.first_set_bit(~busy)
-      walkers.begin(k, elevation, side, slot)
-      slot_of[k] = slot
-      busy |= u64(1) << k
+pub fn Sweep.new(batch: Batch, sky: [Zone], elevation: [Profiles], side: Side) -> Sweep {
+  Sweep {
+    batch,
+    elevation,
+    side,
+    near: find_near(batch, sky, elevation, side),
+    intrusions: List.filled(elevation.size * lanes, no_intrusion),
+  }
+}
+
+// Finds which of the `wanted` ways enter forbidden sky, and where.
+pub fn Sweep.walk(edit self, wanted: Slots) {
+  var pairs = List<Pair>(), rows = List<Walkers>()
+  for is_circle in [true, false] {
+    pairs.clear()
+    for index, near in @near {
+      if (near.zone.cone is not none) == is_circle {
+        near.slots.among(wanted).each(slot => pairs.push(Pair { slot, near: index }))
+      }
     }
 
-    if busy == 0 { return }
-    var finished = walkers.walk(sky, busy)
-    busy &= ~finished
-    while finished != 0 {
-      k = masks.first_set_bit(finished)
-      finished = masks.clear_first_set_bit(finished)
-      @intrusions[slot_of[k]] = walkers.intrusion(k) else continue
-      @blocked.add(slot_of[k])
+    for some_pairs in pairs.chunks(rows_at_once * lanes) {
+      @walk_pairs(some_pairs, is_circle, edit rows)
     }
   }
 }
 
-const all_lanes: u64 = (1 << lanes) - 1
-const no_patch = F64.infinity()
+simd fn Sweep.walk_pairs(edit self, pairs: [Pair], is_circle: Bool, edit rows: List<Walkers>) {
+  rows.clear()
+  for row in pairs.chunks(lanes) { rows.push(Walkers(@batch, @elevation, @side, @near, row)) }
 
-// Ticks and patch indexes are whole numbers, kept as floats so that all rows have the same width.
-type Walkers {
-  batch: Batch,
-  azimuth: Profiles = Profiles {},
-  elevation: Profiles = Profiles {},
-  tick: Row = [0.0; lanes],
-  last_tick: Row = [0.0; lanes],
+  var busy = (u64(1) << rows.size) - 1
+  while busy != 0 {
+    var waiting = busy
+    while waiting != 0 {
+      row = masks.first_set_bit(waiting)
+      waiting = masks.clear_first_set_bit(waiting)
+      is_done = if is_circle {
+        rows[row].step_to_circle(@batch)
+      } else {
+        rows[row].step_to_rectangle(@batch)
+      }
 
-  // The first patch in the builder's list that the lane is in.
-  patch: Row = [no_patch; lanes],
+      busy &= ~(u64(is_done) << row)
+    }
+  }
+
+  var inside: u64 = 0
+  for row, walkers in rows { inside |= u64(walkers.inside) << (row * lanes) }
+  inside &= ~u64(0) >> (64 - pairs.size)
+  while inside != 0 {
+    at = masks.first_set_bit(inside)
+    inside = masks.clear_first_set_bit(inside)
+    @note(pairs[at].slot, Intrusion {
+      patch: @near[pairs[at].near].zone.index,
+      tick: whole(rows[at / lanes].tick[at % lanes]),
+    })
+  }
 }
 
-fn Walkers.begin(edit self, k: Lane, elevation: [Profiles], side: Side, slot: Slot) {
-  (row, lane) = (slot / lanes, slot % lanes)
-  @azimuth.set(k, side.azimuth[row].get(@batch.azimuth, lane))
-  @elevation.set(k, elevation[row].get(@batch.elevation, lane))
-  @tick[k] = 0.0
-  @last_tick[k] = side.ticks[row][lane]
-}
-
-fn Walkers.intrusion(self, k: Lane) -> Intrusion? {
-  if @patch[k] == no_patch { return none }
-  Intrusion { patch: whole(@patch[k]), tick: whole(@tick[k]) }
+inline fn Sweep.note(edit self, slot: Slot, found: Intrusion) {
+  known = @intrusions[slot]
+  if (found.tick, found.patch) < (known.tick, known.patch) { @intrusions[slot] = found }
+  @blocked.add(slot)
 }
 
 pub inline fn whole(number: F64) -> Size {
   number.to_int(0, 1 << 53) else panic("a mount's ranges bound a move inside its limits")
-}
-
-// Steps until some busy lanes have entered a patch or reached their ends, and returns those lanes.
-simd fn Walkers.walk(edit self, sky: Sky, busy: u64) -> u64 {
-  loop {
-    var azimuth = [0.0; lanes], elevation = [0.0; lanes]
-    var azimuth_speed = [0.0; lanes], elevation_speed = [0.0; lanes], elevation_pace = [0.0; lanes]
-    for k in 0..lanes {
-      time = @tick[k] / @batch.ticks_per_second
-      azimuth[k] = @azimuth.get(@batch.azimuth, k).at(@batch.azimuth.drive, time).position
-      elevation[k] = @elevation.get(@batch.elevation, k).at(@batch.elevation.drive, time).position
-      azimuth_speed[k] = top_speed_after(@azimuth.get(@batch.azimuth, k), time)
-      elevation_speed[k] = top_speed_after(@elevation.get(@batch.elevation, k), time)
-      elevation_pace[k] = 1.0 / elevation_speed[k]
-    }
-
-    // `safe` is the least time in which a lane could reach a patch, and a pace is seconds a degree.
-    var safe = [F64.infinity(); lanes], patch = [no_patch; lanes]
-    if not sky.bands.is_empty() {
-      var azimuth_pace = [0.0; lanes]
-      for k in 0..lanes { azimuth_pace[k] = 1.0 / azimuth_speed[k] }
-      for band in sky.bands {
-        for k in 0..lanes {
-          time = greater(
-            band.azimuth_gap(azimuth[k]) * azimuth_pace[k],
-            band.elevations.gap(elevation[k]) * elevation_pace[k],
-          )
-          safe[k] = lesser(safe[k], time)
-          patch[k] = lesser(patch[k], if time <= 0.0 { band.index } else { no_patch })
-        }
-      }
-    }
-
-    if not sky.cones.is_empty() {
-      var x = [0.0; lanes], y = [0.0; lanes], z = [0.0; lanes], pace = [0.0; lanes]
-      for k in 0..lanes {
-        direction = Direction(azimuth[k], elevation[k])
-        (x[k], y[k], z[k]) = (direction.x, direction.y, direction.z)
-        pace[k] = 1.0
-          / (azimuth_speed[k] * azimuth_speed[k] + elevation_speed[k] * elevation_speed[k]).sqrt()
-      }
-
-      for cone in sky.cones {
-        for k in 0..lanes {
-          // The second bound lets a move along the edge of a circle around the zenith take long
-          // steps.
-          time = greater(
-            cone.gap(Direction { x: x[k], y: y[k], z: z[k] }) * pace[k],
-            cone.elevations.gap(elevation[k]) * elevation_pace[k],
-          )
-          safe[k] = lesser(safe[k], time)
-          patch[k] = lesser(patch[k], if time <= 0.0 { cone.index } else { no_patch })
-        }
-      }
-    }
-
-    var finished: u64 = 0
-    for k in 0..lanes {
-      next = @tick[k] + greater((safe[k] * @batch.ticks_per_second).ceil(), 1.0)
-      is_finished = (safe[k] <= 0.0) | (next > @last_tick[k])
-      @tick[k] = if is_finished { @tick[k] } else { next }
-      finished |= if is_finished { u64(1) << k } else { 0 }
-    }
-
-    if finished & busy != 0 {
-      @patch = patch
-      return finished & busy
-    }
-  }
-}
-
-// A bound on an axis's speed for the rest of its move. It's never 0, so that it can divide a gap.
-inline fn top_speed_after(profile: Profile, time: F64) -> F64 {
-  slewing = greater(profile.start_speed.abs(), profile.peak_speed.abs())
-  tracking = greater(profile.target_speed.abs(), 1e-30)
-  if time < profile.meeting_time() { greater(slewing, tracking) } else { tracking }
 }

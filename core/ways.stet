@@ -8,13 +8,14 @@ import ./profile { Departure, greater }
 import ./solve { Goals, Profiles, braking_distance, solve }
 
 // What all of a batch's moves have in common.
-pub data Batch { azimuth: Departure, elevation: Departure, ticks_per_second: F64 }
+pub data Batch { azimuth: Departure, elevation: Departure, ticks_per_second: F64, tick_time: F64 }
 
 pub fn Batch.new(mount: Mount, start: Pointing) -> Batch {
   Batch {
     azimuth: Departure(mount.azimuth, start.azimuth, start.azimuth_speed),
     elevation: Departure(mount.elevation, start.elevation, start.elevation_speed),
     ticks_per_second: mount.ticks_per_second,
+    tick_time: 1.0 / mount.ticks_per_second,
   }
 }
 
