@@ -62,6 +62,12 @@ pub fn Slots.first(count: Size) -> Slots {
   found
 }
 
+pub fn Slots.list(self) -> List<Slot> {
+  var found = List<Slot>()
+  @each(slot => found.push(slot))
+  found
+}
+
 pub inline fn Slots.each(self, visit: fn(Slot)) {
   for word in 0..group_size / 64 {
     var left = @rows.load_le64(8 * word)

@@ -98,8 +98,12 @@ pub inline fn greater(a: F64, b: F64) -> F64 {
 // How long a ramp takes to change the speed by `change`.
 pub inline fn Drive.ramp_time(self, change: F64) -> F64 {
   by_jerk_alone = 2.0 * (change * @per_jerk).sqrt()
-  with_full_acceleration = change * @per_acceleration + @jerk_time
+  with_full_acceleration = @long_ramp_time(change)
   if by_jerk_alone < 2.0 * @jerk_time { by_jerk_alone } else { with_full_acceleration }
+}
+
+pub inline fn Drive.long_ramp_time(self, change: F64) -> F64 {
+  change * @per_acceleration + @jerk_time
 }
 
 // The limits that shape a ramp.

@@ -1,14 +1,15 @@
-// Finds the quickest profile that meets a drifting target, for a row of lanes at once.
+// Finds the quickest profile that meets a drifting target, for rows of lanes at once.
 //
 // Seen from the target, the axis has to cover a fixed gap and come to rest. One ramp straight to
 // the target's speed covers the braking distance. To cover more, the peak speed has to exceed both
 // the starting speed and the target's, and to cover less it has to be below both. The second case
 // is the mirror image of the first, so only the first is solved.
 //
-// The unknown is the time of the shorter ramp. The distance covered is convex and increasing in
+// Most moves are long enough to cruise at the speed limit, and need no search. For the rest, the
+// unknown is the time of the shorter ramp. The distance covered is convex and increasing in
 // it, so Newton's method falls steadily to the answer from any guess that's too long.
 
-import ./lanes { Lane, Row, lanes }
+import ./lanes { Lane, Row, Slots, group_size, lanes, lanes_where, row_of }
 import ./profile { Departure, Drive, Profile, greater, lesser }
 
 // A lane stops once its error in distance is this fraction of the distances involved.
@@ -61,70 +62,177 @@ pub inline fn braking_distance(drive: Drive, relative_speed: F64) -> F64 {
 }
 
 // Each target has to be slower than the axis's speed limit, and the start no faster than it.
-pub simd fn solve(from: Departure, goals: Goals) -> Profiles {
-  (drive, start, start_speed) = (from.drive, from.start, from.start_speed)
-  (target, target_speed) = (goals.position, goals.speed)
-  var direction = [0.0; lanes], gap = [0.0; lanes], closing = [0.0; lanes], slack = [0.0; lanes]
-  var longest = [0.0; lanes], short_ramp = [0.0; lanes]
-  for k in 0..lanes {
-    braking = braking_distance(drive, start_speed - target_speed[k])
-    ahead = target[k] - start
-    sign = if ahead >= braking { 1.0 } else { -1.0 }
-    direction[k] = sign
-    gap[k] = sign * ahead
-    closing[k] = sign * (start_speed - target_speed[k])
-    slack[k] = tolerance * (ahead.abs() + braking.abs())
-    longest[k] =
-      drive.ramp_time(drive.max_speed - greater(sign * start_speed, sign * target_speed[k]))
-    short_ramp[k] = lesser(longest[k], first_guess(drive, (ahead - braking).abs()))
+pub simd fn solve(from: Departure, goals: [Goals]) -> List<Profiles> {
+  require goals.size * lanes <= group_size
+
+  var profiles = List<Profiles>(), short = Slots {}
+  profiles.reserve(goals.size)
+  for row, goal in goals {
+    (cruising, too_short) = flat_out(from, goal)
+    profiles.push(cruising)
+    short.rows[row] = too_short
   }
 
-  // A lane that has stopped is left exactly as it is, however long the others take.
-  var rounds = 0
-  loop {
-    var moved: u64 = 0
+  slots = short.list()
+  var searches = List<Search>()
+  searches.reserve(slots.size.ceil_div(lanes))
+  for row in slots.chunks(lanes) {
+    var position = [0.0; lanes], speed = [0.0; lanes]
     for k in 0..lanes {
-      ramps = ramps_for(drive, closing[k], short_ramp[k])
-      excess = ramps.distance - gap[k]
-      next = greater(short_ramp[k] - excess / ramps.slope, 0.0)
-      is_better = (excess > slack[k]) & (next < short_ramp[k])
-      short_ramp[k] = if is_better { next } else { short_ramp[k] }
-      moved |= if is_better { 1 } else { 0 }
+      slot = row[min(k, row.size - 1)]  // Spare lanes repeat the last one.
+      position[k] = goals[slot / lanes].position[slot % lanes]
+      speed[k] = goals[slot / lanes].speed[slot % lanes]
     }
 
-    if moved == 0 { break }
-    rounds += 1
-    if rounds > max_rounds { panic("Newton's method converges on a convex function") }
+    searches.push(Search(from, Goals { position, speed }))
   }
 
-  var profiles = Profiles {}
-  for k in 0..lanes {
-    sign = direction[k]
-    ramps = ramps_for(drive, closing[k], short_ramp[k])
-    is_flat_out = short_ramp[k] >= longest[k]
-    unlimited = greater(sign * start_speed, sign * target_speed[k]) + ramps.boost
-    peak = sign * if is_flat_out { drive.max_speed } else { lesser(unlimited, drive.max_speed) }
-    shortfall = if is_flat_out { greater(gap[k] - ramps.distance, 0.0) } else { 0.0 }
-    cruise = shortfall / (drive.max_speed - sign * target_speed[k])
-    first = if closing[k] >= 0.0 { short_ramp[k] } else { ramps.long_ramp }
-    second = if closing[k] >= 0.0 { ramps.long_ramp } else { short_ramp[k] }
-    meeting_time = first + cruise + second
-    meeting = target[k] + target_speed[k] * meeting_time
+  // Rows take their steps in turn, so that each can work while another waits for a result.
+  for rounds in 0..=max_rounds {
+    if rounds == max_rounds { panic("Newton's method converges on a convex function") }
+    var moved: u8 = 0
+    for edit search in searches { moved |= search.step(from.drive) }
+    if moved == 0 { break }
+  }
 
-    profiles.set(k, Profile {
-      direction: sign,
-      start,
-      start_speed,
-      cruise_start_time: first,
-      peak_speed: peak,
-      cruise_end_time: first + cruise,
-      last_ramp_time: second,
-      meeting,
-      target_speed: target_speed[k],
-    })
+  for row, search in searches {
+    found = search.finish(from)
+    for k, slot in slots[row * lanes..].first_items(lanes) {
+      profiles[slot / lanes].set(slot % lanes, found.get(from, k))
+    }
   }
 
   profiles
+}
+
+// The profiles that cruise at the speed limit, and a bit for each lane whose gap is too short to.
+inline fn flat_out(from: Departure, goals: Goals) -> (Profiles, u8) {
+  drive = from.drive
+  sign = row_of(k => if goals.position[k] >= from.start { 1.0 } else { -1.0 })
+  closing = row_of(k => sign[k] * (from.start_speed - goals.speed[k]))
+  short_ramp = ramp_times(drive, row_of(k => headroom(from, sign[k], goals.speed[k])))
+  boost = row_of(k => 2.0 * drive.gain(0.5 * short_ramp[k]).speed)
+  long_ramp = ramp_times(drive, row_of(k => boost[k] + closing[k].abs()))
+  shortfall = row_of(k => {
+    sign[k] * (goals.position[k] - from.start)
+      - distance_of(closing[k], boost[k], short_ramp[k], long_ramp[k])
+  })
+
+  var profiles = Profiles {}
+  for k in 0..lanes {
+    shape = Shape {
+      sign: sign[k],
+      closing: closing[k],
+      short_ramp: short_ramp[k],
+      long_ramp: long_ramp[k],
+      peak: drive.max_speed,
+      shortfall: shortfall[k],
+    }
+
+    profiles.set(k, shape.profile(from, goals.position[k], goals.speed[k]))
+  }
+
+  (profiles, lanes_where(k => shortfall[k] <= 0.0))
+}
+
+// This is `Drive.ramp_time`, but it skips the square roots if every ramp reaches full acceleration.
+inline fn ramp_times(drive: Drive, change: Row) -> Row {
+  enough = 1.000001 * drive.max_acceleration * drive.jerk_time
+  if lanes_where(k => change[k] < enough) == 0 {
+    row_of(k => drive.long_ramp_time(change[k]))
+  } else {
+    row_of(k => drive.ramp_time(change[k]))
+  }
+}
+
+// How much the shorter ramp can add to the speed.
+inline fn headroom(from: Departure, sign: F64, target_speed: F64) -> F64 {
+  from.drive.max_speed - greater(sign * from.start_speed, sign * target_speed)
+}
+
+// Newton's method on a row of lanes, each mirrored by its `sign`.
+data Search {
+  goals: Goals,
+  sign: Row,
+  gap: Row,
+  closing: Row,
+  slack: Row,
+  longest: Row,
+  short_ramp: Row,
+}
+
+inline fn Search.new(from: Departure, goals: Goals) -> Search {
+  var sign = [0.0; lanes], gap = [0.0; lanes], closing = [0.0; lanes], slack = [0.0; lanes]
+  var longest = [0.0; lanes], short_ramp = [0.0; lanes]
+  for k in 0..lanes {
+    braking = braking_distance(from.drive, from.start_speed - goals.speed[k])
+    ahead = goals.position[k] - from.start
+    sign[k] = if ahead >= braking { 1.0 } else { -1.0 }
+    gap[k] = sign[k] * ahead
+    closing[k] = sign[k] * (from.start_speed - goals.speed[k])
+    slack[k] = tolerance * (ahead.abs() + braking.abs())
+    longest[k] = from.drive.ramp_time(headroom(from, sign[k], goals.speed[k]))
+    short_ramp[k] = lesser(longest[k], first_guess(from.drive, (ahead - braking).abs()))
+  }
+
+  Search { goals, sign, gap, closing, slack, longest, short_ramp }
+}
+
+// Returns the lanes that moved. One that has stopped is left exactly as it is, however long the
+// others take.
+inline fn Search.step(edit self, drive: Drive) -> u8 {
+  next = row_of(k => {
+    ramps = ramps_for(drive, @closing[k], @short_ramp[k])
+    excess = ramps.distance - @gap[k]
+    lower = lesser(greater(@short_ramp[k] - excess / ramps.slope, 0.0), @short_ramp[k])
+    if excess > @slack[k] { lower } else { @short_ramp[k] }
+  })
+
+  moved = lanes_where(k => next[k] < @short_ramp[k])
+  @short_ramp = next
+  moved
+}
+
+inline fn Search.finish(self, from: Departure) -> Profiles {
+  var profiles = Profiles {}
+  for k in 0..lanes {
+    (sign, speed, limit) = (@sign[k], @goals.speed[k], from.drive.max_speed)
+    ramps = ramps_for(from.drive, @closing[k], @short_ramp[k])
+    is_flat_out = @short_ramp[k] >= @longest[k]
+    unlimited = greater(sign * from.start_speed, sign * speed) + ramps.boost
+    shape = Shape {
+      sign,
+      closing: @closing[k],
+      short_ramp: @short_ramp[k],
+      long_ramp: ramps.long_ramp,
+      peak: if is_flat_out { limit } else { lesser(unlimited, limit) },
+      shortfall: if is_flat_out { greater(@gap[k] - ramps.distance, 0.0) } else { 0.0 },
+    }
+
+    profiles.set(k, shape.profile(from, @goals.position[k], speed))
+  }
+
+  profiles
+}
+
+// A solution, mirrored by its `sign`. The shortfall is the part of the gap that's left to cruise.
+data Shape { sign: F64, closing: F64, short_ramp: F64, long_ramp: F64, peak: F64, shortfall: F64 }
+
+inline fn Shape.profile(self, from: Departure, target: F64, target_speed: F64) -> Profile {
+  cruise = @shortfall / (from.drive.max_speed - @sign * target_speed)
+  first = if @closing >= 0.0 { @short_ramp } else { @long_ramp }
+  second = if @closing >= 0.0 { @long_ramp } else { @short_ramp }
+  Profile {
+    direction: @sign,
+    start: from.start,
+    start_speed: from.start_speed,
+    cruise_start_time: first,
+    peak_speed: @sign * @peak,
+    cruise_end_time: first + cruise,
+    last_ramp_time: second,
+    meeting: target + target_speed * (first + cruise + second),
+    target_speed,
+  }
 }
 
 // A time for the shorter ramp that's enough to cover `extra` beyond the braking distance. It's
@@ -156,7 +264,11 @@ inline fn ramps_for(drive: Drive, closing: F64, short_ramp: F64) -> Ramps {
   Ramps {
     boost,
     long_ramp,
-    distance: short_mean * short_ramp + long_mean * long_ramp,
+    distance: distance_of(closing, boost, short_ramp, long_ramp),
     slope: short_mean + half.acceleration * by_boost,
   }
+}
+
+inline fn distance_of(closing: F64, boost: F64, short_ramp: F64, long_ramp: F64) -> F64 {
+  (greater(closing, 0.0) + 0.5 * boost) * short_ramp + 0.5 * (closing + boost) * long_ramp
 }

@@ -7,7 +7,7 @@ const axis = Axis { low: -270.0, high: 270.0, max_speed: 4.0, max_acceleration: 
 
 fn solve_one(drive: Drive, start_speed: F64, target: F64, target_speed: F64) -> Profile {
   from = Departure { low: axis.low, high: axis.high, drive, start: 0.0, start_speed }
-  solve(from, Goals { position: [target; lanes], speed: [target_speed; lanes] }).get(from, 0)
+  solve(from, [Goals { position: [target; lanes], speed: [target_speed; lanes] }])[0].get(from, 0)
 }
 
 test "meeting times agree with cases worked out by hand" {

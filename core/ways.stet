@@ -70,7 +70,7 @@ pub simd fn Ways.new(batch: Batch, targets: [Pointing], places: [u16]) -> Ways {
     elevations.push(Goals { position: elevation, speed: elevation_speed })
   }
 
-  elevation = elevations.map(goals => solve(batch.elevation, goals))
+  elevation = solve(batch.elevation, elevations)
   used = Slots.first(places.size)
   Ways {
     clockwise: Side(batch, :clockwise, azimuths, elevation, used),
@@ -119,7 +119,7 @@ simd fn Side.new(
   elevation: [Profiles],
   used: Slots,
 ) -> Side {
-  var side = Side { turn, azimuth: azimuths.map(row => solve(batch.azimuth, row.goals(turn, 0))) }
+  var side = Side { turn, azimuth: solve(batch.azimuth, azimuths.map(row => row.goals(turn, 0))) }
   side.ticks.reserve(azimuths.size)
   for row, edit azimuth in side.azimuth {
     var found = check(batch, turn, azimuth, elevation[row])
@@ -149,7 +149,7 @@ simd fn try_further(
   var waiting = found.overwound_behind, extra_turns = 0
   while waiting != 0 and F64(extra_turns) * full_turn <= batch.azimuth.high - batch.azimuth.low {
     extra_turns += 1
-    further = solve(batch.azimuth, targets.goals(turn, extra_turns))
+    further = solve(batch.azimuth, [targets.goals(turn, extra_turns)])[0]
     checked = check(batch, turn, further, elevation)
     fitting = waiting & ~checked.overwound
     for k in 0..lanes {
