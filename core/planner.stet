@@ -49,7 +49,7 @@ fn plan_group(batch: Batch, sky: [Zone], targets: [Pointing], edit outcomes: [Ou
       outcomes[place] = :refused(refusal)
     } else {
       places[count] = u16(place)
-      count += 1
+      count += Int(batch.elevation.may_reach(target.elevation, target.elevation_speed))
     }
   }
 

@@ -40,10 +40,28 @@ pub fn Drive.new(axis: Axis) -> Drive {
 }
 
 // An axis as a batch's moves begin.
-pub data Departure { low: F64, high: F64, drive: Drive, start: F64, start_speed: F64 }
+pub data Departure {
+  low: F64,
+  high: F64,
+  drive: Drive,
+  start: F64,
+  start_speed: F64,
+
+  // No profile takes longer than this to meet a target inside the limits.
+  longest_time: F64,
+}
 
 pub fn Departure.new(axis: Axis, start: F64, start_speed: F64) -> Departure {
-  Departure { low: axis.low, high: axis.high, drive: Drive(axis), start, start_speed }
+  // A cruise covers at most the axis's travel, and what two of the longest ramps may have lost.
+  drive = Drive(axis)
+  longest_time =
+    (axis.high - axis.low) * drive.per_speed + 4.0 * drive.ramp_time(2.0 * axis.max_speed)
+  Departure { low: axis.low, high: axis.high, drive, start, start_speed, longest_time }
+}
+
+// If this is false, the target stays outside the limits until after the axis would meet it.
+pub inline fn Departure.may_reach(self, position: F64, speed: F64) -> Bool {
+  greater(@low - position, position - @high) <= speed.abs() * @longest_time + slack
 }
 
 // No move gets the axis into a range of angles sooner than this.

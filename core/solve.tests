@@ -6,7 +6,7 @@ import ./mount { Axis }
 const axis = Axis { low: -270.0, high: 270.0, max_speed: 4.0, max_acceleration: 2.0, max_jerk: 2.0 }
 
 fn solve_one(drive: Drive, start_speed: F64, target: F64, target_speed: F64) -> Profile {
-  from = Departure { low: axis.low, high: axis.high, drive, start: 0.0, start_speed }
+  from = Departure { ..Departure(axis, 0.0, start_speed), drive }
   solve(from, [Goals { position: [target; lanes], speed: [target_speed; lanes] }])[0].get(from, 0)
 }
 

@@ -4,7 +4,7 @@
 import ./lanes { Row, Slots, group_size, lanes, lanes_where, row_of }
 import ./mount { Mount, Pointing, full_turn, max_angle }
 import ./move { Refusal, Turn }
-import ./profile { Departure, greater }
+import ./profile { Departure, Profile, greater, lesser }
 import ./solve { Goals, Profiles, braking_distance, solve }
 
 // What all of a batch's moves have in common.
@@ -101,7 +101,9 @@ data Azimuths { position: Row, speed: Row, turns: Row }
 inline fn Azimuths.new(from: Departure, position: Row, speed: Row) -> Azimuths {
   turns = row_of(k => {
     braking = braking_distance(from.drive, from.start_speed - speed[k])
-    ((from.start + braking - position[k]) / full_turn).ceil()
+    apart = from.start + braking - position[k]
+    nearest = (apart * (1.0 / full_turn)).round_half_even()
+    if apart > full_turn * nearest { nearest + 1.0 } else { nearest }
   })
 
   Azimuths { position, speed, turns }
@@ -150,7 +152,7 @@ simd fn try_further(
   while waiting != 0 and F64(extra_turns) * full_turn <= batch.azimuth.high - batch.azimuth.low {
     extra_turns += 1
     further = solve(batch.azimuth, [targets.goals(turn, extra_turns)])[0]
-    checked = check(batch, turn, further, elevation)
+    checked = check_exactly(batch, turn, further, elevation)
     fitting = waiting & ~checked.overwound
     for k in 0..lanes {
       if (fitting >> k) & 1 == 1 {
@@ -170,7 +172,56 @@ simd fn try_further(
 // behind is the one that the mount is turning away from.
 data Checked { ticks: Row, overwound: u8, overwound_behind: u8, past_elevation_limit: u8 }
 
-simd fn check(batch: Batch, turn: Turn, azimuth: Profiles, elevation: Profiles) -> Checked {
+inline fn Checked.new(
+  turn: Turn,
+  ticks: Row,
+  under: u8,
+  over: u8,
+  past_elevation_limit: u8,
+) -> Checked {
+  overwound_behind = if turn is :clockwise { under } else { over }
+  Checked { ticks, overwound: under | over, overwound_behind, past_elevation_limit }
+}
+
+// Rough bounds settle nearly every row, without the divisions and square roots of the exact check.
+inline fn check(batch: Batch, turn: Turn, azimuth: Profiles, elevation: Profiles) -> Checked {
+  length = row_of(k => {
+    greater(
+      azimuth.get(batch.azimuth, k).meeting_time(),
+      elevation.get(batch.elevation, k).meeting_time(),
+    ) * batch.ticks_per_second
+  })
+
+  ticks = row_of(k => length[k].ceil())
+  is_close = lanes_where(k => {
+    end_time = ticks[k] * batch.tick_time
+    ((length[k] - length[k].round_half_even()).abs() <= 1e-15 * length[k])
+      | is_near_limit(batch.azimuth, azimuth.get(batch.azimuth, k), end_time)
+      | is_near_limit(batch.elevation, elevation.get(batch.elevation, k), end_time)
+  })
+
+  if is_close != 0 { return check_exactly(batch, turn, azimuth, elevation) }
+
+  tilt = elevation.meeting
+  Checked(
+    turn,
+    ticks,
+    under: lanes_where(k => azimuth.meeting[k] < batch.azimuth.low),
+    over: lanes_where(k => azimuth.meeting[k] > batch.azimuth.high),
+    past_elevation_limit: lanes_where(
+      k => (tilt[k] < batch.elevation.low) | (tilt[k] > batch.elevation.high)
+    ),
+  )
+}
+
+// If this is false, the axis passes just the limit that its meeting is past, if any.
+inline fn is_near_limit(from: Departure, profile: Profile, end_time: F64) -> Bool {
+  at_meeting = lesser((profile.meeting - from.low).abs(), (profile.meeting - from.high).abs())
+  (lesser(from.start - from.low, from.high - from.start) <= profile.stray_at_start())
+    | (at_meeting <= profile.stray_at_meeting(end_time))
+}
+
+simd fn check_exactly(batch: Batch, turn: Turn, azimuth: Profiles, elevation: Profiles) -> Checked {
   var ticks = [0.0; lanes], lowest = [0.0; lanes], highest = [0.0; lanes], overrun = [0.0; lanes]
   for k in 0..lanes {
     (turning, tilting) = (azimuth.get(batch.azimuth, k), elevation.get(batch.elevation, k))
@@ -183,14 +234,13 @@ simd fn check(batch: Batch, turn: Turn, azimuth: Profiles, elevation: Profiles) 
     overrun[k] = greater(batch.elevation.low - tilted.lowest, tilted.highest - batch.elevation.high)
   }
 
-  under = lanes_where(k => lowest[k] < batch.azimuth.low)
-  over = lanes_where(k => highest[k] > batch.azimuth.high)
-  Checked {
+  Checked(
+    turn,
     ticks,
-    overwound: under | over,
-    overwound_behind: if turn is :clockwise { under } else { over },
+    under: lanes_where(k => lowest[k] < batch.azimuth.low),
+    over: lanes_where(k => highest[k] > batch.azimuth.high),
     past_elevation_limit: lanes_where(k => overrun[k] > 0.0),
-  }
+  )
 }
 
 // The first tick whose time isn't before `seconds`. Multiplying and rounding up could be off by one

@@ -95,6 +95,13 @@ test "a target that sets while the azimuth is still turning is refused" {
   expect outcome(fixed(0.0, 20.0), setting) == :refused(:elevation_limit)
 }
 
+test "a target that's below the limit is met if it rises in time" {
+  // The elevation takes about 20 seconds to come down.
+  rising = Pointing { ..fixed(0.0, 14.9), elevation_speed: 0.006 }
+  expect outcome(fixed(0.0, 85.0), rising) is :move(_)
+  expect outcome(fixed(0.0, 20.0), rising) == :refused(:elevation_limit)
+}
+
 test "cables of less than a turn leave some sky out of reach" {
   planner = Planner(Mount { ..mount, azimuth: Axis { ..azimuth, low: -100.0, high: 100.0 } })
   expect planner.plan(fixed(0.0, 45.0), [fixed(180.0, 45.0)])
