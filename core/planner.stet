@@ -31,10 +31,9 @@ pub fn Planner.plan(self, start: Pointing, targets: [Pointing]) -> List<Outcome>
 
   batch = Batch(@mount, start)
   var outcomes = List.filled_by(targets.size, _ => Outcome.refused(:elevation_limit))
-  for first in 0..targets.size by group_size {
-    end = min(first + group_size, targets.size)
-    plan_group(batch, @sky, targets[first..end], edit outcomes[first..end])
-  }
+  outcomes.parallel_chunks(group_size, (first, edit group) => {
+    plan_group(batch, @sky, targets[first..first + group.size], edit group)
+  })
 
   outcomes
 }

@@ -1,0 +1,16 @@
+#!/bin/sh
+# Runs the whole survey night through a built program, on one core and on all of them, since tests
+# run parallel loops in order. The totals are those of the planner before it was tuned.
+set -e
+folder=$(mktemp -d)
+trap 'rm -rf "$folder"' EXIT
+stet build bench/night.stet -o "$folder/night"
+
+cat > "$folder/expected" <<END
+3591790 moves of 89822582393 ticks, 2590337 out of reach
+3817873 obstructed, with checksum 119896624004
+24509092 ticks read, with checksum 465811111.5
+END
+
+STET_CORES=1 "$folder/night" | diff "$folder/expected" -
+"$folder/night" | diff "$folder/expected" -
