@@ -70,10 +70,14 @@ pub fn Slots.list(self) -> List<Slot> {
 
 pub inline fn Slots.each(self, visit: fn(Slot)) {
   for word in 0..group_size / 64 {
-    var left = @rows.load_le64(8 * word)
-    while left != 0 {
-      visit(64 * word + masks.first_set_bit(left))
-      left = masks.clear_first_set_bit(left)
-    }
+    each_bit(@rows.load_le64(8 * word), bit => visit(64 * word + bit))
+  }
+}
+
+pub inline fn each_bit(bits: u64, visit: fn(masks.Lane64)) {
+  var left = bits
+  while left != 0 {
+    visit(masks.first_set_bit(left))
+    left = masks.clear_first_set_bit(left)
   }
 }

@@ -6,7 +6,7 @@
 
 import masks
 
-import ./lanes { Slot, Slots, group_size, lanes }
+import ./lanes { Slot, Slots, each_bit, lanes }
 import ./move { Intrusion }
 import ./near { Near, find_near }
 import ./sky { Zone }
@@ -57,27 +57,32 @@ pub fn Sweep.walk(edit self, wanted: Slots) {
 }
 
 simd fn Sweep.walk_pairs(edit self, pairs: [Pair], is_circle: Bool, edit rows: List<Walkers>) {
-  rows.clear()
-  for row in pairs.chunks(lanes) { rows.push(Walkers(@batch, @elevation, @side, @near, row)) }
+  count = pairs.size.ceil_div(lanes)
+  rows.grow_to(count, Walkers {})
+  for at, pair in pairs {
+    rows[at / lanes].load(at % lanes, @batch, @elevation, @side, pair.slot, @near[pair.near])
+  }
 
-  var busy = (u64(1) << rows.size) - 1
+  for row in 0..count { rows[row].begin(@batch, used: pairs.size - row * lanes) }
+
+  batch = @batch
+  var busy = (u64(1) << count) - 1
   while busy != 0 {
-    var waiting = busy
-    while waiting != 0 {
-      row = masks.first_set_bit(waiting)
-      waiting = masks.clear_first_set_bit(waiting)
-      is_done = if is_circle {
-        rows[row].step_to_circle(@batch)
-      } else {
-        rows[row].step_to_rectangle(@batch)
-      }
-
-      busy &= ~(u64(is_done) << row)
+    each_bit(busy, row => rows[row].locate(batch))
+    if is_circle {
+      each_bit(busy, row => rows[row].take_bearing())
+      each_bit(busy, row => rows[row].approach_circle(batch))
+    } else {
+      each_bit(busy, row => rows[row].approach_rectangle(batch))
     }
+
+    var moved: u64 = 0
+    each_bit(busy, row => { moved |= u64(rows[row].advance(batch)) << row })
+    busy = moved
   }
 
   var inside: u64 = 0
-  for row, walkers in rows { inside |= u64(walkers.inside) << (row * lanes) }
+  for row in 0..count { inside |= u64(rows[row].inside()) << (row * lanes) }
   inside &= ~u64(0) >> (64 - pairs.size)
   while inside != 0 {
     at = masks.first_set_bit(inside)
