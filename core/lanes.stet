@@ -7,7 +7,7 @@ pub const lanes = 8
 pub type Lane = Int where 0 <= it < lanes
 pub type Row = [F64; lanes]
 
-pub const group_size = 512
+pub const group_size = 448
 pub type Slot = Int where 0 <= it < group_size
 
 pub inline fn row_of(lane: fn(Lane) -> F64) -> Row {
@@ -31,12 +31,6 @@ pub data Slots { rows: [u8; group_size / lanes] = [0; group_size / lanes] }
 
 pub inline fn Slots.has(self, slot: Slot) -> Bool {
   (@rows[slot / lanes] >> (slot % lanes)) & 1 == 1
-}
-
-pub inline fn Slots.is_empty(self) -> Bool {
-  var any: u64 = 0
-  for word in 0..group_size / 64 { any |= @rows.load_le64(8 * word) }
-  any == 0
 }
 
 pub inline fn Slots.add(edit self, slot: Slot) { @rows[slot / lanes] |= u8(1) << (slot % lanes) }
@@ -64,6 +58,7 @@ pub fn Slots.first(count: Size) -> Slots {
 
 pub fn Slots.list(self) -> List<Slot> {
   var found = List<Slot>()
+  found.reserve(64)
   @each(slot => found.push(slot))
   found
 }

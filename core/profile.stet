@@ -7,7 +7,6 @@
 // These functions are inlined into loops over lanes, so each `if` only chooses between values.
 
 import ./mount { Axis, rounding_margin }
-import ./sky { Range }
 
 // What a rough bound on a position allows for rounding, in degrees. It's far more than is needed.
 pub const slack = 1e-6
@@ -39,6 +38,14 @@ pub fn Drive.new(axis: Axis) -> Drive {
   }
 }
 
+// A range of angles, with its ends.
+pub data Span { lowest: F64, highest: F64 }
+
+pub inline fn Span.middle(self) -> F64 { 0.5 * (@lowest + @highest) }
+
+// How far an angle is outside a span. It's positive only outside.
+pub inline fn Span.gap(self, angle: F64) -> F64 { greater(@lowest - angle, angle - @highest) }
+
 // An axis as a batch's moves begin.
 pub data Departure {
   low: F64,
@@ -65,11 +72,11 @@ pub inline fn Departure.may_reach(self, position: F64, speed: F64) -> Bool {
 }
 
 // No move gets the axis into a range of angles sooner than this.
-pub inline fn Departure.soonest_in(self, range: Range) -> F64 {
+pub inline fn Departure.soonest_in(self, range: Span) -> F64 {
   distance = range.gap(@start) - slack
   if distance <= 0.0 { return 0.0 }
 
-  speed = if range.middle > @start { @start_speed } else { -@start_speed }
+  speed = if range.lowest > @start { @start_speed } else { -@start_speed }
   ramp_time = @drive.ramp_time(@drive.max_speed - speed)
   ramp = 0.5 * (speed + @drive.max_speed) * ramp_time
   if distance < ramp {
@@ -176,8 +183,6 @@ pub inline fn Profile.at(self, drive: Drive, time: F64) -> AxisState {
     acceleration: push * gained.acceleration,
   }
 }
-
-pub data Span { lowest: F64, highest: F64 }
 
 // How far the axis may go outside the stretch from its start to the meeting. It can only do that
 // before its cruise or after it, and no faster than it starts or the target drifts.

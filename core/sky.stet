@@ -2,6 +2,7 @@
 
 import ./angles { sin_cos, small_sin_cos }
 import ./mount { full_turn, max_angle, rounding_margin }
+import ./profile { Span, slack }
 
 // All the sky within `radius` degrees of a direction, such as the Sun's.
 pub data Circle { azimuth: F64, elevation: F64, radius: F64 }
@@ -23,9 +24,7 @@ BadPatch is Shown {
 
 // A patch that's been grown by the rounding margin, with its index in the builder's list. It's all
 // the sky in its ranges of azimuth and elevation, or for a circle the part that's in its cone.
-pub data Zone { index: Size, azimuths: Range, elevations: Range, cone: Cone? = none }
-
-pub data Range { middle: F64, half_width: F64 }
+pub data Zone { index: Size, azimuths: Span, elevations: Span, cone: Cone? = none }
 
 // The directions within `chord` of a unit vector at the middle of a zone.
 pub data Cone { sin_elevation: F64, cos_elevation: F64, chord: F64 }
@@ -64,8 +63,8 @@ fn circle_zone(index: Size, circle: Circle) -> Zone {
   chord = 2.0 * (0.5 * circle.radius).to_radians().sin() + rounding_margin.to_radians()
   Zone {
     index,
-    azimuths: grown(circle.azimuth, half_width),
-    elevations: grown(circle.elevation, circle.radius),
+    azimuths: grown(circle.azimuth - half_width, circle.azimuth + half_width),
+    elevations: grown(circle.elevation - circle.radius, circle.elevation + circle.radius),
     cone: Cone { sin_elevation, cos_elevation, chord },
   }
 }
@@ -82,27 +81,26 @@ fn rectangle_zone(index: Size, rectangle: Rectangle) -> Zone {
 
   Zone {
     index,
-    azimuths: grown(rectangle.from_azimuth + 0.5 * width, 0.5 * width),
-    elevations: grown(
-      0.5 * (rectangle.low + rectangle.high),
-      0.5 * (rectangle.high - rectangle.low),
-    ),
+    azimuths: grown(rectangle.from_azimuth, rectangle.from_azimuth + width),
+    elevations: grown(rectangle.low, rectangle.high),
   }
 }
 
-fn grown(middle: F64, half_width: F64) -> Range {
-  Range { middle, half_width: half_width + rounding_margin }
+fn grown(low: F64, high: F64) -> Span {
+  Span { lowest: low - rounding_margin, highest: high + rounding_margin }
 }
 
-// How far an angle is outside a range. It's positive only outside.
-pub inline fn Range.gap(self, angle: F64) -> F64 { (angle - @middle).abs() - @half_width }
-
-// The copies of a range of azimuths, a whole number of turns apart, that may meet the given ones.
-pub inline fn Range.each_copy(self, lowest: F64, highest: F64, visit: fn(Range)) {
-  var turns = ((lowest - @half_width - @middle) * (1.0 / full_turn) - 1e-9).ceil()
-  while @middle + full_turn * turns - @half_width <= highest {
-    visit(Range { ..self, middle: @middle + full_turn * turns })
-    turns += 1.0
+// Visits the copies of a zone, a whole number of turns apart, whose azimuths may meet `wound`.
+pub inline fn Zone.each_copy(self, wound: Span, visit: fn(Zone)) {
+  first = ((wound.lowest - @azimuths.highest - slack) * (1.0 / full_turn)).ceil()
+  last = ((wound.highest - @azimuths.lowest + slack) * (1.0 / full_turn)).floor()
+  count = (last - first + 1.0).to_int() else panic("azimuths are finite")
+  for step in 0..count {
+    shift = full_turn * (first + F64(step))
+    visit(Zone {
+      ..self,
+      azimuths: Span { lowest: @azimuths.lowest + shift, highest: @azimuths.highest + shift },
+    })
   }
 }
 

@@ -17,7 +17,10 @@ test "a rectangle runs clockwise, on every turn of the cables" {
   zone = rectangle_zone(0, Rectangle { from_azimuth, to_azimuth, low: 0.0, high: 30.0 })
   wound = azimuth + each(-720.0, 0.0, 360.0)
   var is_found = false
-  zone.azimuths.each_copy(wound, wound, range => { is_found = is_found or range.gap(wound) <= 0.0 })
+  zone.each_copy(Span { lowest: wound, highest: wound }, turned => {
+    is_found = is_found or turned.azimuths.gap(wound) <= 0.0
+  })
+
   expect is_found == is_inside
 }
 
@@ -53,7 +56,7 @@ test "a circle's range of azimuths holds all of it" {
     radius: each(0.0, 3.0, 29.0, 120.0),
   }
 
-  half_width = circle_zone(0, circle).azimuths.half_width
+  half_width = circle_zone(0, circle).azimuths.highest
   for step in -900..=900 {
     expect half_width > 180.0 or gap_to(circle, half_width, F64(step) / 10.0) > 0.0
   }

@@ -42,6 +42,7 @@ pub fn Sweep.new(batch: Batch, sky: [Zone], elevation: [Profiles], side: Side) -
 // Finds which of the `wanted` ways enter forbidden sky, and where.
 pub fn Sweep.walk(edit self, wanted: Slots) {
   var pairs = List<Pair>(), rows = List<Walkers>()
+  pairs.reserve(@intrusions.size)
   for is_circle in [true, false] {
     pairs.clear()
     for index, near in @near {

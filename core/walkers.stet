@@ -7,8 +7,8 @@ import math { pi }
 
 import ./lanes { Lane, Row, Slot, lanes, lanes_where, row_of }
 import ./near { Near }
-import ./profile { Departure, Profile, greater, lesser }
-import ./sky { Bearing, Cone, Range }
+import ./profile { Departure, Profile, Span, greater, lesser }
+import ./sky { Bearing, Cone }
 import ./solve { Profiles }
 import ./ways { Batch, Side }
 
@@ -38,19 +38,17 @@ pub data Walkers {
 // One axis's profile, the zone's range on that axis, and the axis's state at this tick.
 pub data Track {
   profiles: Profiles = Profiles {},
-  middle: Row = [0.0; lanes],
-  half_width: Row = [0.0; lanes],
+  lowest: Row = [0.0; lanes],
+  highest: Row = [0.0; lanes],
   position: Row = [0.0; lanes],
   speed: Row = [0.0; lanes],
 }
 
-inline fn Track.range(self, k: Lane) -> Range {
-  Range { middle: @middle[k], half_width: @half_width[k] }
-}
+inline fn Track.range(self, k: Lane) -> Span { Span { lowest: @lowest[k], highest: @highest[k] } }
 
-inline fn Track.load(edit self, k: Lane, profile: Profile, range: Range) {
+inline fn Track.load(edit self, k: Lane, profile: Profile, range: Span) {
   @profiles.set(k, profile)
-  (@middle[k], @half_width[k]) = (range.middle, range.half_width)
+  (@lowest[k], @highest[k]) = (range.lowest, range.highest)
 }
 
 pub inline fn Walkers.load(
@@ -65,7 +63,7 @@ pub inline fn Walkers.load(
   (row, lane) = (slot / lanes, slot % lanes)
   @azimuth.load(k, side.azimuth[row].get(batch.azimuth, lane), near.zone.azimuths)
   @elevation.load(k, elevation[row].get(batch.elevation, lane), near.zone.elevations)
-  (@tick[k], @last_tick[k]) = (near.first_tick, side.ticks[row][lane])
+  (@tick[k], @last_tick[k]) = (near.soonest * batch.ticks_per_second, side.ticks[row][lane])
   if near.zone.cone is some(cone) {
     (@sin_elevation[k], @cos_elevation[k], @chord[k]) =
       (cone.sin_elevation, cone.cos_elevation, cone.chord)
@@ -80,7 +78,7 @@ pub inline fn Walkers.begin(edit self, batch: Batch, used: Int) {
       @azimuth.gone_by(k, batch.azimuth, end_time),
       @elevation.gone_by(k, batch.elevation, end_time),
     )
-    @tick[k] = lesser(@tick[k], @last_tick[k])
+    @tick[k] = lesser(@tick[k].floor(), @last_tick[k])
     @last_tick[k] = if k < used {
       lesser(@last_tick[k], gone * batch.ticks_per_second)
     } else {
@@ -144,7 +142,7 @@ pub inline fn Walkers.approach_rectangle(edit self, batch: Batch) {
 
 inline fn Track.approach(self, k: Lane, from: Departure, time: F64) -> Approach {
   profile = @profiles.get(from, k)
-  toward = if @position[k] < @middle[k] { 1.0 } else { -1.0 }
+  toward = if @position[k] < @lowest[k] { 1.0 } else { -1.0 }
   peak = if time < profile.cruise_start_time { profile.peak_speed } else { @speed[k] }
   top_speed = greater(greater(toward * @speed[k], toward * peak), toward * profile.target_speed)
   Approach(@range(k).gap(@position[k]), toward * @speed[k], from.drive.max_acceleration, top_speed)
@@ -158,7 +156,8 @@ pub inline fn Walkers.take_bearing(edit self) {
       chord: @chord[k],
     }
 
-    bearing = cone.bearing(@azimuth.position[k] - @azimuth.middle[k], @elevation.position[k])
+    bearing =
+      cone.bearing(@azimuth.position[k] - @azimuth.range(k).middle(), @elevation.position[k])
     (@distance[k], @by_azimuth[k], @by_elevation[k]) =
       (bearing.distance, bearing.by_azimuth, bearing.by_elevation)
   }
