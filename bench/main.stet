@@ -66,12 +66,37 @@ fn time_batch(sky: Str, forbidden: [Patch], from: Pointing, targets: [Pointing])
   Console.print("{targets.size} targets, {sky}: {best} for {moves} moves of {ticks} ticks in all")
 }
 
+// A call this short has to be timed over many.
+fn time_small_batches(size: Size) {
+  planner = Planner(mount, patches(8))
+  targets = stars(100_000)
+  began = Clock.monotonic()
+  var moves = 0
+  for batch in targets.chunks(size) {
+    moves += planner.plan(start, batch).count(outcome => outcome is :move(_))
+  }
+
+  Console.print("100000 targets, {size} at a time: {Clock.monotonic() - began} for {moves} moves")
+}
+
 fn main() {
-  for count in [0, 8, 64] {
+  for size in [1, 10, 100] { time_small_batches(size) }
+  for count in [0, 8, 64, 1000] {
     time_batch("{count} patches", patches(count), start, stars(10_000))
   }
 
   time_batch("8 patches", patches(8), start, stars(1_000_000))
+
+  // A satellite's drift is too fast for the planner's rough bounds to settle much.
+  satellites = stars(10_000).map(star => {
+    Pointing {
+      ..star,
+      azimuth_speed: 200.0 * star.azimuth_speed,
+      elevation_speed: 200.0 * star.elevation_speed,
+    }
+  })
+
+  time_batch("satellites", patches(8), start, satellites)
 
   // Few ticks can be passed over by distance alone when every move runs along a patch's edge.
   zenith: Patch = :circle(Circle { azimuth: 0.0, elevation: 90.0, radius: 5.0 })

@@ -35,6 +35,16 @@ pub inline fn Slots.has(self, slot: Slot) -> Bool {
 
 pub inline fn Slots.add(edit self, slot: Slot) { @rows[slot / lanes] |= u8(1) << (slot % lanes) }
 
+pub inline fn Slots.remove(edit self, slot: Slot) {
+  @rows[slot / lanes] &= ~(u8(1) << (slot % lanes))
+}
+
+pub inline fn Slots.is_empty(self) -> Bool {
+  var any: u64 = 0
+  for word in 0..group_size / 64 { any |= @rows.load_le64(8 * word) }
+  any == 0
+}
+
 pub inline fn Slots.among(self, other: Slots) -> Slots {
   var both = Slots {}
   for row in 0..group_size / lanes { both.rows[row] = @rows[row] & other.rows[row] }

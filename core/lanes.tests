@@ -8,6 +8,11 @@ test "a set of slots acts like a list of them" (a: List<Slot>, b: List<Slot>) {
   expect all.all(slot => left.has(slot) == a.has(slot))
   expect left.among(right).list() == left.list().filter(slot => b.has(slot))
   expect left.without(right).list() == left.list().filter(slot => not b.has(slot))
+  expect left.is_empty() == a.is_empty()
+
+  rest = left.without(right)
+  for slot in b { left.remove(slot) }
+  expect left == rest
 }
 
 test "the first slots are those below the count" {

@@ -6,6 +6,7 @@ pub const full_turn = 360.0
 // These ranges are far wider than any real mount needs. Inside them an F64 holds each angle to
 // 1e-12 degrees, and counts the ticks of the slowest possible move exactly.
 pub const max_angle = 10.0 * full_turn
+pub const max_ticks = 1 << 53
 const min_rate = 1e-6
 const max_rate = 1e9
 const max_ticks_per_second = 1e6

@@ -4,15 +4,16 @@
 // from then on, each of its axes might still be in the zone's range.
 
 import ./lanes { Lane, Row, Slots, lanes, lanes_where, row_of }
+import ./mount { max_ticks }
 import ./profile { Departure, Span, greater, lesser }
 import ./sky { Zone }
 import ./solve { Profiles }
 import ./ways { Batch, Side }
 
 // The zone is the copy that's on the right turn of the cables.
-pub data Near { zone: Zone, soonest: F64, slots: Slots = Slots {} }
+pub data Near { zone: Zone, soonest: F64, first_tick: Size, slots: Slots = Slots {} }
 
-// Lists the zones in the part of the sky that a side's ways cover, with the ways near each.
+// Lists the zones that any of a side's open ways are near, by their first ticks and then by index.
 pub simd fn find_near(batch: Batch, sky: [Zone], elevation: [Profiles], side: Side) -> List<Near> {
   var found = List<Near>()
   if sky.is_empty() { return found }
@@ -23,7 +24,11 @@ pub simd fn find_near(batch: Batch, sky: [Zone], elevation: [Profiles], side: Si
     tilted = batch.elevation.soonest_in(zone.elevations)
     zone.each_copy(wound, turned => {
       soonest = greater(tilted, batch.azimuth.soonest_in(turned.azimuths))
-      found.push(Near { zone: turned, soonest })
+
+      // A zone that's further off than the longest move can't be reached.
+      if (soonest * batch.ticks_per_second).to_int(0, max_ticks) is some(first_tick) {
+        found.push(Near { zone: turned, soonest, first_tick })
+      }
     })
   }
 
@@ -40,6 +45,8 @@ pub simd fn find_near(batch: Batch, sky: [Zone], elevation: [Profiles], side: Si
     }
   }
 
+  found.retain(near => not near.slots.is_empty())
+  found.sort_by(near => near.first_tick)
   found
 }
 

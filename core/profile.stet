@@ -79,11 +79,11 @@ pub inline fn Departure.soonest_in(self, range: Span) -> F64 {
   speed = if range.lowest > @start { @start_speed } else { -@start_speed }
   ramp_time = @drive.ramp_time(@drive.max_speed - speed)
   ramp = 0.5 * (speed + @drive.max_speed) * ramp_time
-  if distance < ramp {
-    distance * @drive.per_speed
-  } else {
-    ramp_time + (distance - ramp) * @drive.per_speed
-  }
+  if distance >= ramp { return ramp_time + (distance - ramp) * @drive.per_speed }
+
+  ahead = greater(speed, 0.0)
+  arriving = (ahead * ahead + 2.0 * @drive.max_acceleration * distance).sqrt()
+  distance / lesser(0.5 * (ahead + arriving), @drive.max_speed)
 }
 
 // The first ramp starts at time 0.

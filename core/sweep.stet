@@ -4,9 +4,8 @@
 // A lane doesn't visit every tick. It measures its gap to the zone, and passes over the ticks in
 // which it couldn't close that gap. That finds just what visiting them would.
 
-import masks
-
 import ./lanes { Slot, Slots, each_bit, lanes }
+import ./mount { max_ticks }
 import ./move { Intrusion }
 import ./near { Near, find_near }
 import ./sky { Zone }
@@ -14,8 +13,8 @@ import ./solve { Profiles }
 import ./walkers { Pair, Walkers }
 import ./ways { Batch, Side }
 
-// Rows take their steps in turn, so that each can work while another waits for a result.
-const rows_at_once = 8
+// Eight rows take their steps in turn, so that each can work while another waits for a result.
+const pairs_at_once = 8 * lanes
 
 // What's been found in the sky along one side's ways.
 pub type Sweep {
@@ -27,7 +26,7 @@ pub type Sweep {
   pub readonly intrusions: List<Intrusion>,
 }
 
-const no_intrusion = Intrusion { patch: 0, tick: 1 << 54 }
+const no_intrusion = Intrusion { patch: 0, tick: max_ticks + 1 }
 
 pub fn Sweep.new(batch: Batch, sky: [Zone], elevation: [Profiles], side: Side) -> Sweep {
   Sweep {
@@ -41,23 +40,35 @@ pub fn Sweep.new(batch: Batch, sky: [Zone], elevation: [Profiles], side: Side) -
 
 // Finds which of the `wanted` ways enter forbidden sky, and where.
 pub fn Sweep.walk(edit self, wanted: Slots) {
-  var pairs = List<Pair>(), rows = List<Walkers>()
-  pairs.reserve(@intrusions.size)
-  for is_circle in [true, false] {
-    pairs.clear()
-    for index, near in @near {
-      if (near.zone.cone is not none) == is_circle {
-        near.slots.among(wanted).each(slot => pairs.push(Pair { slot, near: index }))
+  var circles = List<Pair>(), rectangles = List<Pair>(), rows = List<Walkers>()
+  var unsettled = wanted
+  for index in 0..@near.size {
+    is_circle = @near[index].zone.cone is not none
+    edit pairs = if is_circle { circles } else { rectangles }
+    soonest = Intrusion { patch: @near[index].zone.index, tick: @near[index].first_tick }
+    @near[index].slots.among(unsettled).each(slot => {
+      // The zones are in order, so a way that's blocked before this one needs no more of them.
+      if is_before(@intrusions[slot], soonest) {
+        unsettled.remove(slot)
+      } else {
+        pairs.push(Pair { slot, near: index })
       }
-    }
+    })
 
-    for some_pairs in pairs.chunks(rows_at_once * lanes) {
-      @walk_pairs(some_pairs, is_circle, edit rows)
+    while pairs.size >= pairs_at_once {
+      rest = pairs.size - pairs_at_once
+      @walk_pairs(pairs[rest..], is_circle, edit rows)
+      pairs.truncate(rest)
     }
   }
+
+  if not circles.is_empty() { @walk_pairs(circles, true, edit rows) }
+  if not rectangles.is_empty() { @walk_pairs(rectangles, false, edit rows) }
 }
 
 simd fn Sweep.walk_pairs(edit self, pairs: [Pair], is_circle: Bool, edit rows: List<Walkers>) {
+  require 1 <= pairs.size <= pairs_at_once
+
   count = pairs.size.ceil_div(lanes)
   rows.grow_to(count, Walkers {})
   for at, pair in pairs {
@@ -84,23 +95,20 @@ simd fn Sweep.walk_pairs(edit self, pairs: [Pair], is_circle: Bool, edit rows: L
 
   var inside: u64 = 0
   for row in 0..count { inside |= u64(rows[row].inside()) << (row * lanes) }
-  inside &= ~u64(0) >> (64 - pairs.size)
-  while inside != 0 {
-    at = masks.first_set_bit(inside)
-    inside = masks.clear_first_set_bit(inside)
-    @note(pairs[at].slot, Intrusion {
+  each_bit(inside & (~u64(0) >> (64 - pairs.size)), at => {
+    slot = pairs[at].slot
+    found = Intrusion {
       patch: @near[pairs[at].near].zone.index,
       tick: whole(rows[at / lanes].tick[at % lanes]),
-    })
-  }
+    }
+
+    if is_before(found, @intrusions[slot]) { @intrusions[slot] = found }
+    @blocked.add(slot)
+  })
 }
 
-inline fn Sweep.note(edit self, slot: Slot, found: Intrusion) {
-  known = @intrusions[slot]
-  if (found.tick, found.patch) < (known.tick, known.patch) { @intrusions[slot] = found }
-  @blocked.add(slot)
-}
+inline fn is_before(a: Intrusion, b: Intrusion) -> Bool { (a.tick, a.patch) < (b.tick, b.patch) }
 
 pub inline fn whole(number: F64) -> Size {
-  number.to_int(0, 1 << 53) else panic("a mount's ranges bound a move inside its limits")
+  number.to_int(0, max_ticks) else panic("a mount's ranges bound a move inside its limits")
 }

@@ -1,10 +1,11 @@
 // The planner against the plain one, in random scenes.
 
 import random
-import slew { AxisState, Planner, Pointing }
+import slew { AxisState, Circle, Mount, Planner, Pointing, Rectangle }
 
+import ./helpers { mount }
 import ./plain { Scene }
-import ./scenes { any_scene, any_targets }
+import ./scenes { any_patch, any_scene, any_targets, between }
 
 fn is_close(a: AxisState, b: AxisState) -> Bool {
   a.position.is_near(b.position, 1e-8)
@@ -12,10 +13,7 @@ fn is_close(a: AxisState, b: AxisState) -> Bool {
     and a.acceleration.is_near(b.acceleration, 1e-6)
 }
 
-test "it gives the plain planner's moves and refusals" (seed: u32) {
-  var rng = random.new(seed)
-  scene = any_scene(edit rng)
-  targets = any_targets(edit rng, scene, 20)
+fn expect_plain(scene: Scene, targets: [Pointing]) {
   outcomes = Planner(scene.mount, scene.forbidden).plan(scene.start, targets)
   for index, target in targets {
     match plain.plan(scene, target) {
@@ -30,6 +28,51 @@ test "it gives the plain planner's moves and refusals" (seed: u32) {
           expect is_close(move.at(tick).elevation, plain.state_at(expected.elevation, time))
         }
       }
+    }
+  }
+}
+
+test "it gives the plain planner's moves and refusals" (seed: u32) {
+  var rng = random.new(seed)
+  scene = any_scene(edit rng)
+  expect_plain(scene, any_targets(edit rng, scene, 20))
+}
+
+test "it does in a crowded sky, where a way meets many patches" {
+  var rng = random.new(each(1, 2, 3, 4))
+  var scene = any_scene(edit rng)
+  scene.mount.ticks_per_second = 2.0
+  for _ in 0..60 { scene.forbidden.push(any_patch(edit rng)) }
+
+  // A start that's in a patch would make every answer the same.
+  start = scene.start
+  scene.forbidden.retain(patch => not plain.is_in(patch, start.azimuth, start.elevation))
+  expect_plain(scene, any_targets(edit rng, scene, 80))
+}
+
+test "it does for real stars at 1,000 ticks a second, each move starting where the last ended" {
+  set_time_limit(120s)
+  var rng = random.new(1)
+  var scene = Scene {
+    mount: Mount { ..mount, ticks_per_second: 1000.0 },
+    forbidden: [
+      :circle(Circle { azimuth: 20.0, elevation: 45.0, radius: 20.0 }),
+      :circle(Circle { azimuth: 130.0, elevation: 62.0, radius: 5.0 }),
+      :rectangle(Rectangle { from_azimuth: 160.0, to_azimuth: 175.0, low: 0.0, high: 35.0 }),
+    ],
+    start: Pointing { azimuth: 100.0, elevation: 50.0 },
+  }
+
+  for _ in 0..4 {
+    var stars = List<Pointing>()
+    for _ in 0..5 {
+      (declination, hour_angle) = (between(edit rng, -90.0, 30.0), between(edit rng, -80.0, 80.0))
+      stars.push(slew.star_target(-30.2, declination, hour_angle) else panic("it's a real star"))
+    }
+
+    expect_plain(scene, stars)
+    for outcome in Planner(scene.mount, scene.forbidden).plan(scene.start, stars) {
+      if outcome is :move(move) { scene.start = move.end() }
     }
   }
 }

@@ -49,6 +49,11 @@ test "the first and last ticks are checked, and of overlapping patches the first
   expect plan([disk(0.0, 45.0, 0.0)], fixed(0.0, 45.0)) == obstructed(enters(0, 0), :cable_limit)
 }
 
+test "the patch that's entered first is named, wherever it is in the list" {
+  walls = List.filled_by(100, index => wall(79.0 - 0.5 * F64(index), 80.0))
+  expect plan(walls + walls, fixed(80.0, 45.0)) == obstructed(enters(99, 888), :cable_limit)
+}
+
 test "no tick is passed over, however thin the patch" {
   tick = each(300, 301, 1000, 1999)
   azimuth = 6.0 + F64(tick - 300) / 25.0

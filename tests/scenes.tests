@@ -35,7 +35,7 @@ fn any_position(edit rng: Rng, axis: Axis) -> F64 {
   }
 }
 
-fn any_patch(edit rng: Rng) -> Patch {
+pub fn any_patch(edit rng: Rng) -> Patch {
   (azimuth, elevation) = (between(edit rng, -360.0, 360.0), between(edit rng, 0.0, 90.0))
   size = log_between(edit rng, 0.05, 40.0)
   if rng.chance(0.5) { return :circle(Circle { azimuth, elevation, radius: size }) }
