@@ -7,7 +7,8 @@ pub const lanes = 8
 pub type Lane = Int where 0 <= it < lanes
 pub type Row = [F64; lanes]
 
-pub const group_size = 448
+// Whole words of bits hold a set of slots. Larger groups leave cores idle at the end of a batch.
+pub const group_size = 7 * 64
 pub type Slot = Int where 0 <= it < group_size
 
 pub inline fn row_of(lane: fn(Lane) -> F64) -> Row {
@@ -68,7 +69,6 @@ pub fn Slots.first(count: Size) -> Slots {
 
 pub fn Slots.list(self) -> List<Slot> {
   var found = List<Slot>()
-  found.reserve(64)
   @each(slot => found.push(slot))
   found
 }

@@ -10,7 +10,8 @@ import ./sky { Zone }
 import ./solve { Profiles }
 import ./ways { Batch, Side }
 
-// The zone is the copy that's on the right turn of the cables.
+// The zone is the copy that's on the right turn of the cables. No way is in it before `soonest`
+// seconds, and so none is before `first_tick`.
 pub data Near { zone: Zone, soonest: F64, first_tick: Size, slots: Slots = Slots {} }
 
 // Lists the zones that any of a side's open ways are near, by their first ticks and then by index.

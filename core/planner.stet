@@ -42,6 +42,8 @@ pub fn Planner.plan(self, start: Pointing, targets: [Pointing]) -> List<Outcome>
 fn plan_group(batch: Batch, sky: [Zone], targets: [Pointing], edit outcomes: [Outcome]) {
   require targets.size == outcomes.size <= group_size
 
+  // `places` says which target has each slot. One that's far outside the elevation limits gets
+  // none.
   var places = [u16(0); group_size], count = 0
   for place, target in targets {
     if batch.screen(target) is some(refusal) {
@@ -91,16 +93,19 @@ data Choice { clockwise: Slots, counterclockwise: Slots, neither: Slots }
 
 // Chooses the quicker of each slot's ways that are open.
 fn choose(clockwise: Slots, counterclockwise: Slots, is_counterclockwise_quicker: Slots) -> Choice {
-  // A target gets neither way only if both are closed, and otherwise gets one that's open.
-  tested claim every slot: Slot {
+  claim every slot: Slot {
     result.neither.has(slot) == not (clockwise.has(slot) or counterclockwise.has(slot))
   }
 
-  tested claim every slot: Slot {
-    Int(result.clockwise.has(slot) and clockwise.has(slot))
-        + Int(result.counterclockwise.has(slot) and counterclockwise.has(slot))
-        + Int(result.neither.has(slot))
-      == 1
+  // A closed way is never chosen.
+  claim every slot: Slot { clockwise.has(slot) or not result.clockwise.has(slot) }
+  claim every slot: Slot {
+    counterclockwise.has(slot) or not result.counterclockwise.has(slot)
+  }
+
+  // Each slot gets just one answer.
+  claim every slot: Slot {
+    [result.clockwise, result.counterclockwise, result.neither].count(set => set.has(slot)) == 1
   }
 
   right = clockwise.without(counterclockwise.among(is_counterclockwise_quicker))

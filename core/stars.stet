@@ -60,6 +60,7 @@ pub inline fn target_for(
   }
 }
 
+// The same, by the standard functions.
 fn plain_target_for(
   latitude: F64,
   declination: F64,

@@ -23,6 +23,8 @@ pub type Sweep {
   side: read Side,
   near: List<Near>,
   pub readonly blocked: Slots = Slots {},
+
+  // Where each blocked way first enters a zone.
   pub readonly intrusions: List<Intrusion>,
 }
 
@@ -78,6 +80,8 @@ simd fn Sweep.walk_pairs(edit self, pairs: [Pair], is_circle: Bool, edit rows: L
   for row in 0..count { rows[row].begin(@batch, used: pairs.size - row * lanes) }
 
   batch = @batch
+
+  // `busy` has a bit for each row in which a lane is still moving.
   var busy = (u64(1) << count) - 1
   while busy != 0 {
     each_bit(busy, row => rows[row].locate(batch))
