@@ -101,9 +101,7 @@ data Azimuths { position: Row, speed: Row, turns: Row }
 inline fn Azimuths.new(from: Departure, position: Row, speed: Row) -> Azimuths {
   turns = row_of(k => {
     braking = braking_distance(from.drive, from.start_speed - speed[k])
-    apart = from.start + braking - position[k]
-    nearest = (apart * (1.0 / full_turn)).round_half_even()
-    if apart > full_turn * nearest { nearest + 1.0 } else { nearest }
+    ((from.start + braking - position[k]) / full_turn).ceil()
   })
 
   Azimuths { position, speed, turns }

@@ -108,6 +108,36 @@ test "cables of less than a turn leave some sky out of reach" {
     == [obstructed(:cable_limit, :cable_limit)]
 }
 
+test "a reason doesn't change when braking would take more turns than an F64 can count" {
+  fast = Mount {
+    azimuth: Axis {
+      low: -1569.4837865800166,
+      high: 3600.0,
+      max_speed: 1e9,
+      max_acceleration: 0.17440563655275867,
+      max_jerk: 7.667989030610997,
+    },
+    elevation: Axis {
+      low: -90.0,
+      high: 90.0,
+      max_speed: 2.5066283449137687,
+      max_acceleration: 1e-6,
+      max_jerk: 1e9,
+    },
+    ticks_per_second: 1e6,
+  }
+
+  target = Pointing {
+    azimuth: 3600.0,
+    elevation: -89.99354976064983,
+    azimuth_speed: -999999999.999999,
+    elevation_speed: 2.881070121931375e-8,
+  }
+
+  expect Planner(fast).plan(fixed(3600.0, -90.0), [target])
+    == [obstructed(:cable_limit, :elevation_limit)]
+}
+
 test "a bad target gets its own refusal, in its place among the others" {
   good = fixed(100.0, 45.0)
   bad = each(F64.nan(), F64.infinity(), -F64.infinity())
