@@ -1,8 +1,6 @@
 // Turns a star's place into a target. A scheduler does that for every star in every batch, so the
 // usual path is one that can be inlined into the caller's loop and vectorized there.
 
-import hint
-
 import ./angles { acute_angle, sin_cos, small_sin_cos }
 import ./mount { Pointing, full_turn }
 
@@ -67,7 +65,6 @@ fn plain_target_for(
   hour_angle: F64,
   exact_after: F64,
 ) -> Pointing? {
-  hint.no_inline()
   angle = hour_angle + degrees_per_second * exact_after
   if not (latitude.abs() <= 90.0 and declination.abs() <= 90.0 and angle.is_finite()) {
     return none
