@@ -58,27 +58,37 @@ A refusal is `:invalid_target`, `:too_fast` with the axis, `:elevation_limit`, o
 - Limits on speed, acceleration and jerk can be from 1e-6 to 1e9, and ticks a second from 1e-6 to 1e6.
 
 ## How it works
-Eight SIMD lanes each take one target and turning direction, and find the meeting time by Newton's method (core/solve.stet). The axis and cable limits are checked over the whole move, including where an axis turns back (core/ways.stet). Lanes then step along the quicker way, and along the other only if that's blocked, passing over ticks that can't be in any patch (core/sweep.stet).
+`plan` shares a batch among all the cores, in groups of 448 targets. In a group, eight SIMD lanes each take one target and turning direction.
+1. They find the meeting time: directly for a move that cruises at full speed, and by Newton's method for a shorter one (core/solve.stet).
+2. They hold the whole move to the axis and cable limits, including where an axis turns back (core/ways.stet).
+3. They rule out the patches that the move can't come near (core/near.stet).
+4. They step along the quicker way toward each remaining patch, and along the other way only if that's blocked, passing over ticks that can't be in the patch (core/sweep.stet, core/walkers.stet).
 
-bench/main.stet gave these times on one core of a Xeon with AVX-512, at 1,000 ticks a second. With only AVX2 they're up to a third longer. An outcome takes about 300 bytes.
+`star_target` is inlined, so that a simple loop over stars is vectorized.
 
-| Targets | Patches | Time |
-|-:|-:|-:|
-| 10,000 | 0 | 2 ms |
-| 10,000 | 8 | 4 ms |
-| 10,000 | 64 | 22 ms |
-| 1,000,000 | 8 | 430 ms |
+These times are from a Xeon with AVX-512, at 1,000 ticks a second. With only AVX2, plans take about a third longer. An outcome takes 192 bytes. Set `STET_CORES` to use fewer cores, which changes no result.
+
+| Targets | Patches | One core | Four cores |
+|-:|-:|-:|-:|
+| 1 | 8 | 0.001 ms | 0.001 ms |
+| 10,000 | 0 | 0.3 ms | 0.1 ms |
+| 10,000 | 8 | 0.6 ms | 0.2 ms |
+| 10,000 | 64 | 1.6 ms | 0.5 ms |
+| 1,000,000 | 8 | 105 ms | 50 ms |
+
+bench/main.stet prints those. bench/night.stet schedules a survey night of 1,000 batches, each of 10,000 stars, with 12 patches. That takes 0.6 s and 5 MB on four cores, or 1.1 s and 4 MB on one.
 
 ## What's proved, and what's tested
 Proved, for calls that return:
 - `plan` returns as many outcomes as it was given targets.
 - It fails exactly when the start is outside the mount's limits on position or speed, whatever the targets are.
-- Once a target's two ways have been checked, it's refused only if both were ruled out. Checking them is only tested.
+- Once a target's two ways have been checked, just one answer is chosen: a way that's open, or neither if both were ruled out. Checking the ways, and turning the choice into an outcome, are only tested.
 
 Everything about the motion is only tested (tests/):
 - In random scenes, moves and refusals match those of a slow, plain planner that shares no code with this one, and looks at every tick.
 - Every tick of a move is inside the limits and in clear sky, and the move ends on the target, moving with it. Jerk is checked from the positions. Mounts at the ends of the allowed ranges are checked at sample ticks.
 - Durations match cases worked out by hand, and are rounded up. That no other shape of motion would be quicker is a known result for a jerk-limited axis, and isn't checked here.
-- A target gets exactly the same result alone as in a batch.
+- A target gets exactly the same result alone as in a batch, and a whole night's totals are the same on one core as on all (test/night.sh).
+- `star_target` agrees with the same formulas worked by the standard functions, to 3e-13 degrees on the sky.
 
 The mount, the patches, the start and each target are checked at run time, as they come in.
