@@ -4,7 +4,8 @@
 // A ramp is the quickest change of speed that starts and ends with no acceleration: full jerk,
 // then full acceleration if there's time to reach it, then full jerk the other way.
 //
-// These functions are inlined into loops over lanes, so each `if` only chooses between values.
+// The methods of Drive and Profile are inlined into loops over lanes, so each `if` in them only
+// chooses between values.
 
 import ./mount { Axis, rounding_margin }
 
