@@ -10,7 +10,7 @@ pub type Course {
   peak_speed: F64,
   cruise_end_time: F64,
   last_ramp_time: F64,
-  meeting: F64,
+  target: F64,
   target_speed: F64,
   max_acceleration: F64,
 
@@ -28,7 +28,7 @@ pub inline fn Course.new(profile: Profile, drive: Drive) -> Course {
     peak_speed: profile.peak_speed,
     cruise_end_time: profile.cruise_end_time,
     last_ramp_time: profile.last_ramp_time,
-    meeting: profile.meeting,
+    target: profile.target,
     target_speed: profile.target_speed,
     max_acceleration: drive.max_acceleration,
     first_jerk: profile.direction * drive.max_jerk,
@@ -44,7 +44,7 @@ inline fn Course.profile(self) -> Profile {
     peak_speed: @peak_speed,
     cruise_end_time: @cruise_end_time,
     last_ramp_time: @last_ramp_time,
-    meeting: @meeting,
+    target: @target,
     target_speed: @target_speed,
   }
 }
@@ -55,18 +55,18 @@ pub inline fn Course.at(self, time: F64) -> AxisState {
   // These come before any branch, so that a loop over ticks works them out only once.
   profile = @profile()
   (cruise_start, cruise_end) = (profile.cruise_start(), profile.cruise_end())
-  meeting_time = profile.meeting_time()
+  (meeting, meeting_time) = (profile.meeting(), profile.meeting_time())
   middle = 0.5 * (@cruise_start_time + @cruise_end_time)
   push = profile.direction
   thrust = Thrust(@max_acceleration, @first_jerk.abs())
 
   if time >= meeting_time {
-    steady(@meeting, @target_speed, time - meeting_time)
+    steady(@target, @target_speed, time)
   } else if time >= middle {
     if time <= @cruise_end_time {
       steady(cruise_end, @peak_speed, time - @cruise_end_time)
     } else if meeting_time - time <= time - @cruise_end_time {
-      before_ramp_end(@meeting, @target_speed, -push, thrust, meeting_time - time)
+      before_ramp_end(meeting, @target_speed, -push, thrust, meeting_time - time)
     } else {
       after_ramp_start(cruise_end, @peak_speed, -push, thrust, time - @cruise_end_time)
     }

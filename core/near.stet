@@ -75,6 +75,7 @@ data Reach { lowest: Row, highest: Row, meeting: Row, stray: Row, cruise: Lines,
 data Lines { at_start: Row, slope: Row }
 
 inline fn Reach.new(from: Departure, profiles: Profiles, end_time: Row) -> Reach {
+  meeting = row_of(k => profiles.get(from, k).meeting())
   stray = row_of(k => profiles.get(from, k).stray_at_meeting(end_time[k]))
   at_start = row_of(k => profiles.get(from, k).stray_at_start())
   speed = row_of(k => greater(from.start_speed.abs(), profiles.peak_speed[k].abs()))
@@ -84,9 +85,9 @@ inline fn Reach.new(from: Departure, profiles: Profiles, end_time: Row) -> Reach
   }
 
   Reach {
-    lowest: row_of(k => lesser(from.start - at_start[k], profiles.meeting[k] - stray[k])),
-    highest: row_of(k => greater(from.start + at_start[k], profiles.meeting[k] + stray[k])),
-    meeting: profiles.meeting,
+    lowest: row_of(k => lesser(from.start - at_start[k], meeting[k] - stray[k])),
+    highest: row_of(k => greater(from.start + at_start[k], meeting[k] + stray[k])),
+    meeting,
     stray,
     cruise: Lines {
       at_start: row_of(

@@ -98,18 +98,24 @@ pub data Profile {
   peak_speed: F64,
   cruise_end_time: F64,
   last_ramp_time: F64,
-  meeting: F64,
+
+  // Where the target is at time 0.
+  target: F64,
   target_speed: F64,
 }
 
 pub inline fn Profile.meeting_time(self) -> F64 { @cruise_end_time + @last_ramp_time }
+
+pub inline fn Profile.target_at(self, time: F64) -> F64 { @target + @target_speed * time }
+
+pub inline fn Profile.meeting(self) -> F64 { @target_at(@meeting_time()) }
 
 pub inline fn Profile.cruise_start(self) -> F64 {
   @start + 0.5 * (@start_speed + @peak_speed) * @cruise_start_time
 }
 
 pub inline fn Profile.cruise_end(self) -> F64 {
-  @meeting - 0.5 * (@peak_speed + @target_speed) * @last_ramp_time
+  @meeting() - 0.5 * (@peak_speed + @target_speed) * @last_ramp_time
 }
 
 // Unlike `min` and `max`, these are one instruction each, since they take no care over a NaN.
@@ -165,7 +171,7 @@ pub inline fn Profile.at(self, drive: Drive, time: F64) -> AxisState {
   ramp_start = if is_late { @cruise_end_time } else { 0.0 }
   ramp_end = if is_late { @meeting_time() } else { @cruise_start_time }
   position_before = if is_late { @cruise_end() } else { @start }
-  position_after = if is_late { @meeting } else { @cruise_start() }
+  position_after = if is_late { @meeting() } else { @cruise_start() }
   speed_before = if is_late { @peak_speed } else { @start_speed }
   speed_after = if is_late { @target_speed } else { @peak_speed }
   push = if is_late { -@direction } else { @direction }
@@ -177,9 +183,10 @@ pub inline fn Profile.at(self, drive: Drive, time: F64) -> AxisState {
   speed = if is_backward { speed_after } else { speed_before }
   elapsed = if is_backward { -until_end } else { since_start }
   gained = drive.gain(greater(lesser(since_start, until_end), 0.0))
+  moved = position + (speed * elapsed + push * gained.position)
 
   AxisState {
-    position: position + (speed * elapsed + push * gained.position),
+    position: if time >= @meeting_time() { @target_at(time) } else { moved },
     speed: speed + gained.speed * if is_backward { -push } else { push },
     acceleration: push * gained.acceleration,
   }
@@ -197,9 +204,9 @@ pub inline fn Profile.stray_at_meeting(self, end_time: F64) -> F64 {
 
 // Everywhere that the axis goes until `end_time`, between ticks as well as on them.
 pub inline fn Profile.span(self, drive: Drive, end_time: F64) -> Span {
-  end = @meeting + @target_speed * (end_time - @meeting_time())
+  end = @target_at(end_time)
   first = ramp_span(drive, @start, @start_speed, @cruise_start(), @peak_speed)
-  second = ramp_span(drive, @cruise_end(), @peak_speed, @meeting, @target_speed)
+  second = ramp_span(drive, @cruise_end(), @peak_speed, @meeting(), @target_speed)
   Span {
     lowest: lesser(lesser(first.lowest, second.lowest), end),
     highest: greater(greater(first.highest, second.highest), end),

@@ -28,7 +28,7 @@ pub data Profiles {
   peak_speed: Row = [0.0; lanes],
   cruise_end_time: Row = [0.0; lanes],
   last_ramp_time: Row = [0.0; lanes],
-  meeting: Row = [0.0; lanes],
+  target: Row = [0.0; lanes],
   target_speed: Row = [0.0; lanes],
 }
 
@@ -41,7 +41,7 @@ pub inline fn Profiles.get(self, from: Departure, k: Lane) -> Profile {
     peak_speed: @peak_speed[k],
     cruise_end_time: @cruise_end_time[k],
     last_ramp_time: @last_ramp_time[k],
-    meeting: @meeting[k],
+    target: @target[k],
     target_speed: @target_speed[k],
   }
 }
@@ -52,7 +52,7 @@ pub inline fn Profiles.set(edit self, k: Lane, profile: Profile) {
   @peak_speed[k] = profile.peak_speed
   @cruise_end_time[k] = profile.cruise_end_time
   @last_ramp_time[k] = profile.last_ramp_time
-  @meeting[k] = profile.meeting
+  @target[k] = profile.target
   @target_speed[k] = profile.target_speed
 }
 
@@ -230,7 +230,7 @@ inline fn Shape.profile(self, from: Departure, target: F64, target_speed: F64) -
     peak_speed: @sign * @peak,
     cruise_end_time: first + cruise,
     last_ramp_time: second,
-    meeting: target + target_speed * (first + cruise + second),
+    target,
     target_speed,
   }
 }

@@ -90,7 +90,7 @@ pub inline fn Walkers.begin(edit self, batch: Batch, used: Int) {
 // After this time, the axis is too close to its meeting to be in the range.
 inline fn Track.gone_by(self, k: Lane, from: Departure, end_time: F64) -> F64 {
   profile = @profiles.get(from, k)
-  apart = @range(k).gap(profile.meeting) - profile.stray_at_meeting(end_time)
+  apart = @range(k).gap(profile.meeting()) - profile.stray_at_meeting(end_time)
   if apart > 0.0 { profile.meeting_time() - apart * from.drive.per_speed } else { F64.infinity() }
 }
 

@@ -200,12 +200,13 @@ inline fn check(batch: Batch, turn: Turn, azimuth: Profiles, elevation: Profiles
 
   if is_close != 0 { return check_exactly(batch, turn, azimuth, elevation) }
 
-  tilt = elevation.meeting
+  wind = row_of(k => azimuth.get(batch.azimuth, k).meeting())
+  tilt = row_of(k => elevation.get(batch.elevation, k).meeting())
   Checked(
     turn,
     ticks,
-    under: lanes_where(k => azimuth.meeting[k] < batch.azimuth.low),
-    over: lanes_where(k => azimuth.meeting[k] > batch.azimuth.high),
+    under: lanes_where(k => wind[k] < batch.azimuth.low),
+    over: lanes_where(k => wind[k] > batch.azimuth.high),
     past_elevation_limit: lanes_where(
       k => (tilt[k] < batch.elevation.low) | (tilt[k] > batch.elevation.high)
     ),
@@ -214,7 +215,7 @@ inline fn check(batch: Batch, turn: Turn, azimuth: Profiles, elevation: Profiles
 
 // If this is false, the axis passes just the limit that its meeting is past, if any.
 inline fn is_near_limit(from: Departure, profile: Profile, end_time: F64) -> Bool {
-  at_meeting = lesser((profile.meeting - from.low).abs(), (profile.meeting - from.high).abs())
+  at_meeting = lesser((profile.meeting() - from.low).abs(), (profile.meeting() - from.high).abs())
   (lesser(from.start - from.low, from.high - from.start) <= profile.stray_at_start())
     | (at_meeting <= profile.stray_at_meeting(end_time))
 }

@@ -95,6 +95,25 @@ test "a target that sets while the azimuth is still turning is refused" {
   expect outcome(fixed(0.0, 20.0), setting) == :refused(:elevation_limit)
 }
 
+test "a move may end on a limit that its target is just drifting onto" {
+  // The target sets onto the limit at the last tick, long after the elevation has met it.
+  planner = Planner(Mount {
+    azimuth: Axis {
+      low: -180.0,
+      high: 90.0,
+      max_speed: 3.0,
+      max_acceleration: 1.0,
+      max_jerk: 10.0,
+    },
+    elevation: Axis { ..elevation, max_speed: 2.0, max_acceleration: 4.0, max_jerk: 4.0 },
+    ticks_per_second: 1.0,
+  })
+
+  start = Pointing { ..fixed(30.0, 40.0), elevation_speed: -0.25 }
+  move = move_of(planner.plan(start, [Pointing { ..fixed(325.0, 40.0), elevation_speed: -1.0 }])[0])
+  expect (move.ticks, move.end().elevation) == (25, 15.0)
+}
+
 test "a target that's below the limit is met if it rises in time" {
   // The elevation takes about 20 seconds to come down.
   rising = Pointing { ..fixed(0.0, 14.9), elevation_speed: 0.006 }
