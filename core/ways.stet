@@ -79,15 +79,19 @@ pub simd fn Ways.new(batch: Batch, targets: [Pointing], places: [u16]) -> Ways {
   }
 }
 
-// Since the elevation is shared, the way whose azimuth arrives first never takes more ticks.
-// Comparing that also settles a tie in ticks in favor of the shorter turn.
+// Arrivals that differ by less than this fraction of their times are a tie, which rounding blurs.
+const tie = 1e-14
+
+// The way with fewer ticks is the quicker, or else the one whose azimuth arrives first.
 pub simd fn Ways.quicker_counterclockwise(self, batch: Batch) -> Slots {
   var found = Slots {}
-  for row, clockwise in @clockwise.azimuth {
-    counterclockwise = @counterclockwise.azimuth[row]
+  for row, right in @clockwise.azimuth {
+    left = @counterclockwise.azimuth[row]
+    (right_ticks, left_ticks) = (@clockwise.ticks[row], @counterclockwise.ticks[row])
     found.rows[row] = lanes_where(k => {
-      counterclockwise.get(batch.azimuth, k).meeting_time()
-        < clockwise.get(batch.azimuth, k).meeting_time()
+      arrives_first = left.get(batch.azimuth, k).meeting_time()
+        < (1.0 - tie) * right.get(batch.azimuth, k).meeting_time()
+      (left_ticks[k] < right_ticks[k]) | ((left_ticks[k] == right_ticks[k]) & arrives_first)
     })
   }
 

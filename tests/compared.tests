@@ -1,10 +1,11 @@
 // The planner against the plain one, in random scenes.
 
 import random
-import slew { AxisState, Circle, Mount, Planner, Pointing, Rectangle }
+import slew { AxisState, Circle, Mount, Outcome, Planner, Pointing, Rectangle, Turn }
 
 import ./helpers { mount }
-import ./plain { Scene }
+import ./plain { PlainOutcome, Scene }
+import ./round { round_scene, round_targets }
 import ./scenes { any_patch, any_scene, any_targets, between }
 
 fn is_close(a: AxisState, b: AxisState) -> Bool {
@@ -13,22 +14,29 @@ fn is_close(a: AxisState, b: AxisState) -> Bool {
     and a.acceleration.is_near(b.acceleration, 1e-6)
 }
 
+fn is_same_answer(found: Outcome, expected: PlainOutcome) -> Bool {
+  match (found, expected) {
+    (:move(a), :move(b)) => (a.turn, a.ticks) == (b.turn, b.ticks)
+    (:refused(a), :refused(b)) => a == b
+    else => false
+  }
+}
+
+fn expect_same(scene: Scene, found: Outcome, plain_outcome: PlainOutcome) {
+  expect is_same_answer(found, plain_outcome)
+  (:move(move), :move(expected)) = (found, plain_outcome) else return
+  for part in 0..=16 {
+    tick = move.ticks * part / 16
+    time = F64(tick) / scene.mount.ticks_per_second
+    expect is_close(move.at(tick).azimuth, plain.state_at(expected.azimuth, time))
+    expect is_close(move.at(tick).elevation, plain.state_at(expected.elevation, time))
+  }
+}
+
 fn expect_plain(scene: Scene, targets: [Pointing]) {
   outcomes = Planner(scene.mount, scene.forbidden).plan(scene.start, targets)
   for index, target in targets {
-    match plain.plan(scene, target) {
-      :refused(why) => expect outcomes[index] == :refused(why)
-      :move(expected) => {
-        :move(move) = outcomes[index] else panic("it refused {target}")
-        expect (move.turn, move.ticks) == (expected.turn, expected.ticks)
-        for part in 0..=16 {
-          tick = move.ticks * part / 16
-          time = F64(tick) / scene.mount.ticks_per_second
-          expect is_close(move.at(tick).azimuth, plain.state_at(expected.azimuth, time))
-          expect is_close(move.at(tick).elevation, plain.state_at(expected.elevation, time))
-        }
-      }
-    }
+    expect_same(scene, outcomes[index], plain.plan(scene, target))
   }
 }
 
@@ -36,6 +44,26 @@ test "it gives the plain planner's moves and refusals" (seed: u32) {
   var rng = random.new(seed)
   scene = any_scene(edit rng)
   expect_plain(scene, any_targets(edit rng, scene, 20))
+}
+
+// Rounding may add a tick to a duration that's exactly whole, and to no other (NOTES.md).
+fn expect_plain_or_late(scene: Scene, targets: [Pointing]) {
+  choices: List<List<Turn>> = [[:clockwise], [:counterclockwise], [:clockwise, :counterclockwise]]
+  for index, found in Planner(scene.mount, scene.forbidden).plan(scene.start, targets) {
+    var expected = plain.plan(scene, targets[index])
+    for late in choices {
+      if is_same_answer(found, expected) { break }
+      expected = plain.plan(Scene { ..scene, late }, targets[index])
+    }
+
+    expect_same(scene, found, expected)
+  }
+}
+
+test "it does in scenes of round numbers, which are full of ties" (seed: u32) {
+  var rng = random.new(seed)
+  scene = round_scene(edit rng)
+  expect_plain_or_late(scene, round_targets(edit rng, scene, 30))
 }
 
 test "it does in a crowded sky, where a way meets many patches" {

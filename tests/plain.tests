@@ -5,6 +5,13 @@ import slew {
   Axis, AxisState, Intrusion, Mount, Obstacle, Obstacles, Patch, Pointing, Refusal, Turn,
 }
 
+// Numbers that are this close are taken as equal, so that a tie in a scene of round numbers is
+// settled as it would be without rounding.
+const hair = 1e-10
+
+// What NOTES.md says a move keeps from a patch, and from a limit at which it turns back.
+const margin = 1e-9
+
 data Phase { seconds: F64, jerk: F64 }
 pub data Motion { start: AxisState, phases: List<Phase> }
 pub data PlainMove { turn: Turn, ticks: Int, azimuth: Motion, elevation: Motion }
@@ -73,9 +80,11 @@ fn Chase.miss(self, peak: F64, cruise: F64) -> F64 {
   state_at(motion, motion.seconds()).position - (@target + @target_speed * motion.seconds())
 }
 
-fn Chase.falls_short(self) -> Bool { @miss(@target_speed, 0.0) <= 0.0 }
+fn Chase.falls_short(self) -> Bool { @miss(@target_speed, 0.0) <= hair }
 
 fn Chase.quickest(self) -> Motion {
+  if @miss(@target_speed, 0.0).abs() <= hair { return @through(@target_speed, 0.0) }
+
   sign = if @falls_short() { 1.0 } else { -1.0 }
   limit = sign * @axis.max_speed
   if sign * @miss(limit, 0.0) < 0.0 {
@@ -89,33 +98,47 @@ fn Chase.quickest(self) -> Motion {
 // The speed only rises or only falls in a phase, so the axis turns back at most once in each.
 fn stays_inside(axis: Axis, motion: Motion, end_time: F64) -> Bool {
   var state = motion.start, positions: List<F64> = [state_at(motion, end_time).position]
+  var heading = state.speed
   for phase in motion.phases {
-    turning =
-      bisect(0.0, phase.seconds, t => advance(state, phase.jerk, t).speed * state.speed > 0.0)
-    if state.speed != 0.0 { positions.push(advance(state, phase.jerk, turning).position) }
-    state = advance(state, phase.jerk, phase.seconds)
+    end = advance(state, phase.jerk, phase.seconds)
+    if end.speed.abs() > hair {
+      if end.speed * heading < 0.0 {
+        turning =
+          bisect(0.0, phase.seconds, t => advance(state, phase.jerk, t).speed * heading > 0.0)
+        positions.push(advance(state, phase.jerk, turning).position + margin.copysign(heading))
+      }
+
+      heading = end.speed
+    }
+
+    state = end
     positions.push(state.position)
   }
 
-  positions.all(position => axis.low <= position <= axis.high)
+  positions.all(position => axis.low - hair <= position <= axis.high + hair)
 }
+
+fn haversine(degrees: F64) -> F64 { (0.5 * degrees).to_radians().sin().powi(2) }
 
 pub fn is_in(patch: Patch, azimuth: F64, elevation: F64) -> Bool {
   match patch {
     :circle(c) => {
-      (a, b) = (elevation.to_radians(), c.elevation.to_radians())
-      cosine = a.sin() * b.sin() + a.cos() * b.cos() * (azimuth - c.azimuth).to_radians().cos()
-      cosine >= c.radius.to_radians().cos()
+      level = elevation.to_radians().cos() * c.elevation.to_radians().cos()
+      haversine(elevation - c.elevation) + level * haversine(azimuth - c.azimuth)
+        <= (haversine(c.radius).sqrt() + 0.5 * margin.to_radians()).powi(2)
     }
     :rectangle(r) => {
       width = r.to_azimuth - r.from_azimuth
-      is_between = (azimuth - r.from_azimuth).floor_mod(360.0) <= width.floor_mod(360.0)
-      (is_between or width.abs() >= 360.0) and r.low <= elevation <= r.high
+      is_between = (azimuth - r.from_azimuth + margin).floor_mod(360.0)
+        <= width.floor_mod(360.0) + 2.0 * margin
+      (is_between or width.abs() >= 360.0) and r.low - margin <= elevation <= r.high + margin
     }
   }
 }
 
-pub data Scene { mount: Mount, forbidden: List<Patch>, start: Pointing }
+// A way that's `late` takes a tick more if its duration is exactly a whole number of ticks, as it
+// may when the planner's rounding puts its meeting just after that tick.
+pub data Scene { mount: Mount, forbidden: List<Patch>, start: Pointing, late: List<Turn> = [] }
 
 fn Scene.azimuth_chase(self, target: Pointing, turns: Int) -> Chase {
   Chase {
@@ -139,13 +162,11 @@ pub fn move_to(scene: Scene, target: Pointing, turns: Int) -> PlainMove {
     target_speed: target.elevation_speed,
   }.quickest()
 
-  ticks = (max(azimuth.seconds(), elevation.seconds()) * scene.mount.ticks_per_second).ceil()
-  PlainMove {
-    turn: if around.falls_short() { :clockwise } else { :counterclockwise },
-    ticks: ticks.to_int() else panic("it's finite"),
-    azimuth,
-    elevation,
-  }
+  seconds = max(azimuth.seconds(), elevation.seconds())
+  turn: Turn = if around.falls_short() { :clockwise } else { :counterclockwise }
+  nudge = if scene.late.has(turn) and seconds > 0.0 { hair } else { -hair }
+  ticks = ((seconds + nudge) * scene.mount.ticks_per_second).ceil()
+  PlainMove { turn, ticks: ticks.to_int() else panic("it's finite"), azimuth, elevation }
 }
 
 pub fn obstacle_to(scene: Scene, move: PlainMove) -> Obstacle? {
@@ -198,7 +219,7 @@ pub fn plan(scene: Scene, target: Pointing) -> PlainOutcome {
   (right, left) = (scene.way(target, turns, 1), scene.way(target, turns - 1, -1))
   match (obstacle_to(scene, right), obstacle_to(scene, left)) {
     (none, none) => :move(
-      if (left.ticks, left.azimuth.seconds()) < (right.ticks, right.azimuth.seconds()) {
+      if (left.ticks, left.azimuth.seconds() + hair) < (right.ticks, right.azimuth.seconds()) {
         left
       } else {
         right

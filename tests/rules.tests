@@ -4,6 +4,7 @@ import random { Rng }
 import slew { Axis, AxisState, Mount, Move, Planner, Pointing }
 
 import ./plain { Scene, is_in }
+import ./round { round_scene, round_targets }
 import ./scenes { any_scene, any_targets, between, log_between }
 
 // These allow nothing for rounding.
@@ -47,10 +48,7 @@ fn expect_smooth(axis: Axis, step: F64, p: [F64]) {
   expect (p[3] - 3.0 * p[2] + 3.0 * p[1] - p[0]).abs() <= axis.max_jerk * step * step * step + 1e-11
 }
 
-test "every tick of a move is smooth, inside the limits and in clear sky" (seed: u32) {
-  var rng = random.new(seed)
-  scene = any_scene(edit rng)
-  targets = any_targets(edit rng, scene, 12)
+fn expect_every_tick(scene: Scene, targets: [Pointing]) {
   for index, outcome in Planner(scene.mount, scene.forbidden).plan(scene.start, targets) {
     :move(move) = outcome else continue
     expect_ends(scene.start, targets[index], move)
@@ -64,6 +62,18 @@ test "every tick of a move is smooth, inside the limits and in clear sky" (seed:
       expect_smooth(scene.mount.elevation, step, elevations[tick - 3..])
     }
   }
+}
+
+test "every tick of a move is smooth, inside the limits and in clear sky" (seed: u32) {
+  var rng = random.new(seed)
+  scene = any_scene(edit rng)
+  expect_every_tick(scene, any_targets(edit rng, scene, 12))
+}
+
+test "every tick is, in scenes of round numbers too" (seed: u32) {
+  var rng = random.new(seed)
+  scene = round_scene(edit rng)
+  expect_every_tick(scene, round_targets(edit rng, scene, 20))
 }
 
 fn extreme_rate(edit rng: Rng, highest: F64) -> F64 {
@@ -138,15 +148,22 @@ test "the rules hold for the most extreme mounts, on moves that start or end on 
 fn expect_independent(seed: u32, count: Size) {
   var rng = random.new(seed)
   scene = any_scene(edit rng)
+  expect_same_alone(edit rng, scene, any_targets(edit rng, scene, count))
+
+  round = round_scene(edit rng)
+  expect_same_alone(edit rng, round, round_targets(edit rng, round, count))
+}
+
+fn expect_same_alone(edit rng: Rng, scene: Scene, take good: List<Pointing>) {
   planner = Planner(scene.mount, scene.forbidden)
-  var targets = any_targets(edit rng, scene, count)
+  var targets = good
   for edit target in targets {
     if rng.chance(0.05) { target.azimuth = F64.nan() }
     if rng.chance(0.05) { target.elevation_speed = 1e300 }
   }
 
   alone = targets.flat_map(target => planner.plan(scene.start, [target]))
-  expect alone.size == count
+  expect alone.size == targets.size
   expect planner.plan(scene.start, targets) == alone
   expect planner.plan(scene.start, targets.reversed()) == alone.reversed()
 }

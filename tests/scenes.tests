@@ -1,4 +1,5 @@
 // Random mounts, skies and targets. Their numbers are continuous, so none lands on a tie.
+// round.tests has scenes that do.
 
 import random { Rng }
 import slew { Axis, Circle, Mount, Patch, Pointing, Rectangle }

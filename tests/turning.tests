@@ -28,6 +28,13 @@ test "a duration is rounded up to a whole tick" {
   expect move.seconds() == F64(ticks) / 100.0
 }
 
+test "a duration of exactly whole ticks gets no more, if its arithmetic is exact" {
+  targets = List.filled_by(169, step => fixed(12.0 + F64(step), 45.0))
+  for step, found in Planner(mount).plan(fixed(0.0, 45.0), targets) {
+    expect move_of(found).ticks == 600 + 25 * step
+  }
+}
+
 test "the slower axis sets the time, and the azimuth still takes the shorter turn" {
   move = move_of(outcome(fixed(0.0, 20.0), fixed(340.0, 80.0)))
   expect (move.turn, move.ticks) == (Turn.counterclockwise, 1800)
@@ -35,6 +42,14 @@ test "the slower axis sets the time, and the azimuth still takes the shorter tur
   slow = Mount { ..mount, elevation: Axis { ..elevation, max_speed: 0.5 } }
   tied = move_of(Planner(slow).plan(fixed(0.0, 20.0), [fixed(200.0, 80.0)])[0])
   expect (tied.turn, tied.ticks) == (Turn.counterclockwise, 12100)
+}
+
+test "a tie goes clockwise, though rounding makes the two ways' times differ" {
+  nimble = Axis { low: -360.0, high: 360.0, max_speed: 10.0, max_acceleration: 0.5, max_jerk: 4.0 }
+  start = Pointing { ..fixed(26.0, 45.0), azimuth_speed: 0.25 }
+  target = Pointing { ..start, azimuth: 206.0 }
+  expect move_of(Planner(Mount { ..mount, azimuth: nimble }).plan(start, [target])[0]).turn
+    == :clockwise
 }
 
 test "the mount's speed and the target's drift can make the longer turn quicker" {
