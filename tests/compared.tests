@@ -6,7 +6,7 @@ import slew { AxisState, Circle, Mount, Outcome, Planner, Pointing, Rectangle, T
 import ./helpers { mount }
 import ./plain { PlainOutcome, Scene }
 import ./round { round_scene, round_targets }
-import ./scenes { any_patch, any_scene, any_targets, between }
+import ./scenes { any_patch, any_scene, any_targets, between, log_between }
 
 fn is_close(a: AxisState, b: AxisState) -> Bool {
   a.position.is_near(b.position, 1e-8)
@@ -76,6 +76,14 @@ test "it does in a crowded sky, where a way meets many patches" {
   start = scene.start
   scene.forbidden.retain(patch => not plain.is_in(patch, start.azimuth, start.elevation))
   expect_plain(scene, any_targets(edit rng, scene, 80))
+}
+
+test "it does at hundreds of ticks a second, where steps along a move are long" (seed: u32) {
+  set_time_limit(120s)
+  var rng = random.new(seed)
+  var scene = any_scene(edit rng)
+  scene.mount.ticks_per_second = log_between(edit rng, 100.0, 2000.0)
+  expect_plain(scene, any_targets(edit rng, scene, 2))
 }
 
 test "it does for real stars at 1,000 ticks a second, each move starting where the last ended" {

@@ -1,0 +1,96 @@
+// The planner rules out patches that aren't near a move, and passes over ticks. These tests plant a
+// patch that one tick of a move only just touches, and expect it to be found. That takes no plain
+// planner, so it works for moves of millions of ticks.
+
+import random { Rng }
+import slew { Circle, Move, Obstacle, Outcome, Patch, Planner, Pointing, Rectangle }
+
+import ./plain { Scene, is_in }
+import ./round { round_scene, round_targets }
+import ./scenes { any_scene, any_targets, between, log_between }
+
+// Favors the ends of the move, where its ramps are.
+fn any_tick(edit rng: Rng, move: Move) -> Int {
+  part = [0.0, rng.float(), rng.float(), log_between(edit rng, 1e-4, 1.0)][rng.below(4)]
+  steps = (part * F64(move.ticks)).to_int() else panic("it's finite")
+  if rng.chance(0.5) { steps } else { move.ticks - steps }
+}
+
+// It's often 0, so that a patch is too thin for any other tick to be in it.
+fn any_size(edit rng: Rng) -> F64 {
+  if rng.chance(0.3) { 0.0 } else { log_between(edit rng, 1e-5, 60.0) }
+}
+
+fn rectangle_touching(edit rng: Rng, azimuth: F64, elevation: F64) -> Patch {
+  (left, right) = (any_size(edit rng), any_size(edit rng))
+  :rectangle(Rectangle {
+    from_azimuth: azimuth - left,
+    to_azimuth: azimuth + right,
+    low: max(elevation - any_size(edit rng), -90.0),
+    high: min(elevation + any_size(edit rng), 90.0),
+  })
+}
+
+// Half of these lie to one side of the move, so that it grazes them.
+fn circle_touching(edit rng: Rng, move: Move, tick: Int) -> Patch {
+  (azimuth, elevation) = (move.at(tick).azimuth, move.at(tick).elevation)
+  (sin, cos) = (elevation.position.to_radians().sin(), elevation.position.to_radians().cos())
+  heading = (azimuth.speed * cos).atan2(elevation.speed).to_degrees()
+  side = if rng.chance(0.5) { between(edit rng, 0.0, 360.0) } else { [90.0, -90.0][rng.below(2)] }
+  bearing = (heading + side).to_radians()
+  radius = any_size(edit rng)
+
+  // The center, as a unit vector.
+  (along, across) = (radius.to_radians().cos(), radius.to_radians().sin())
+  outward = along * cos - across * bearing.cos() * sin
+  sideways = across * bearing.sin()
+  up = along * sin + across * bearing.cos() * cos
+  :circle(Circle {
+    azimuth: azimuth.position + sideways.atan2(outward).to_degrees(),
+    elevation: up.atan2(outward.hypot(sideways)).to_degrees(),
+    radius,
+  })
+}
+
+fn is_in_at(patch: Patch, move: Move, tick: Int) -> Bool {
+  is_in(patch, move.at(tick).azimuth.position, move.at(tick).elevation.position)
+}
+
+fn obstacle_in(found: Outcome, move: Move) -> Obstacle? {
+  :refused(:obstructed(by)) = found else return none
+  if move.turn is :clockwise { by.clockwise } else { by.counterclockwise }
+}
+
+fn expect_found(edit rng: Rng, scene: Scene, target: Pointing) {
+  :move(move) = Planner(scene.mount).plan(scene.start, [target])[0] else return
+  for _ in 0..10 {
+    tick = any_tick(edit rng, move)
+    patch = if rng.chance(0.5) {
+      circle_touching(edit rng, move, tick)
+    } else {
+      rectangle_touching(edit rng, move.at(tick).azimuth.position, move.at(tick).elevation.position)
+    }
+
+    expect is_in_at(patch, move, tick)
+    found = Planner(scene.mount, [patch]).plan(scene.start, [target])[0]
+    if found is :move(other) {
+      expect other.turn != move.turn
+    } else {
+      expect obstacle_in(found, move) is some(:forbidden_sky(at)) and at.tick <= tick
+    }
+  }
+}
+
+test "a patch that one tick touches is found, at up to a million ticks a second" (seed: u32) {
+  var rng = random.new(seed)
+  var scene = any_scene(edit rng)
+  scene.mount.ticks_per_second = log_between(edit rng, 1.0, 1e6)
+  for target in any_targets(edit rng, scene, 10) { expect_found(edit rng, scene, target) }
+}
+
+test "it is on moves that start or end on a limit, or with an axis that stays still" (seed: u32) {
+  var rng = random.new(seed)
+  var scene = round_scene(edit rng)
+  scene.mount.ticks_per_second = [10.0, 1000.0, 1e6][rng.below(3)]
+  for target in round_targets(edit rng, scene, 10) { expect_found(edit rng, scene, target) }
+}
