@@ -8,10 +8,14 @@ pub type Lane = Int where 0 <= it < lanes
 pub type Row = [F64; lanes]
 
 // Whole words of bits hold a set of slots. Larger groups leave cores idle at the end of a batch.
-pub const group_size = 7 * 64
+const words = 7
+pub const group_size = words * 64
+type Word = Int where 0 <= it < words
 pub type Slot = Int where 0 <= it < group_size
 
 pub inline fn row_of(lane: fn(Lane) -> F64) -> Row {
+  claim every k in 0..lanes { identical(result[k], lane(k)) }
+
   var row = [0.0; lanes]
   for k in 0..lanes { row[k] = lane(k) }
   row
@@ -19,6 +23,8 @@ pub inline fn row_of(lane: fn(Lane) -> F64) -> Row {
 
 // A bit for each lane of a row.
 pub inline fn lanes_where(is_set: fn(Lane) -> Bool) -> u8 {
+  claim every k in 0..lanes { has_bit(result, k) == is_set(k) }
+
   var found: u64 = 0
   for k in 0..lanes {
     found |= if is_set(k) { u64(1) << k } else { 0 }
@@ -31,34 +37,60 @@ pub inline fn lanes_where(is_set: fn(Lane) -> Bool) -> u8 {
 pub data Slots { rows: [u8; group_size / lanes] = [0; group_size / lanes] }
 
 pub inline fn Slots.has(self, slot: Slot) -> Bool {
+  claim result == has_bit(@rows[slot / lanes], slot % lanes)
+
   (@rows[slot / lanes] >> (slot % lanes)) & 1 == 1
 }
 
-pub inline fn Slots.add(edit self, slot: Slot) { @rows[slot / lanes] |= u8(1) << (slot % lanes) }
+pub inline fn Slots.add(edit self, slot: Slot) {
+  claim every other: Slot { @has(other) == (other == slot or (old self).has(other)) }
+
+  @rows[slot / lanes] |= u8(1) << (slot % lanes)
+}
 
 pub inline fn Slots.remove(edit self, slot: Slot) {
+  claim every other: Slot { @has(other) == (other != slot and (old self).has(other)) }
+
   @rows[slot / lanes] &= ~(u8(1) << (slot % lanes))
 }
 
+// A bit for each of 64 slots.
+inline fn Slots.word(self, word: Int) -> u64 {
+  require 0 <= word < words
+  claim every bit in 0..64 { has_bit(result, bit) == @has(64 * word + bit) }
+
+  @rows.load_le64(8 * word)
+}
+
 pub inline fn Slots.is_empty(self) -> Bool {
+  claim if result {
+    every slot: Slot { not @has(slot) }
+  }
+
   var any: u64 = 0
-  for word in 0..group_size / 64 { any |= @rows.load_le64(8 * word) }
+  for word in 0..words { any |= @word(word) }
   any == 0
 }
 
 pub inline fn Slots.among(self, other: Slots) -> Slots {
+  claim every slot: Slot { result.has(slot) == (@has(slot) and other.has(slot)) }
+
   var both = Slots {}
   for row in 0..group_size / lanes { both.rows[row] = @rows[row] & other.rows[row] }
   both
 }
 
 pub inline fn Slots.without(self, other: Slots) -> Slots {
+  claim every slot: Slot { result.has(slot) == (@has(slot) and not other.has(slot)) }
+
   var rest = Slots {}
   for row in 0..group_size / lanes { rest.rows[row] = @rows[row] & ~other.rows[row] }
   rest
 }
 
 pub fn Slots.first(count: Size) -> Slots {
+  claim every slot: Slot { result.has(slot) == (slot < count) }
+
   var found = Slots {}
   for row in 0..group_size / lanes {
     found.rows[row] = u8((1 << (count - row * lanes).clamp(0, lanes)) - 1)
@@ -68,21 +100,80 @@ pub fn Slots.first(count: Size) -> Slots {
 }
 
 pub fn Slots.list(self) -> List<Slot> {
+  claim every slot: Slot { result.has(slot) == @has(slot) }
+
   var found = List<Slot>()
-  @each(slot => found.push(slot))
+  for slot in @each() {
+    invariant every other: Slot { @has(other) == (found.has(other) or _rest.has(other)) }
+
+    found.push(slot)
+  }
+
   found
 }
 
-pub inline fn Slots.each(self, visit: fn(Slot)) {
-  for word in 0..group_size / 64 {
-    each_bit(@rows.load_le64(8 * word), bit => visit(64 * word + bit))
+pub inline fn Slots.each(self) -> SlotsLeft {
+  claim every slot: Slot { result.has(slot) == @has(slot) }
+
+  SlotsLeft { slots: self, word: 0, bits: @word(0) }
+}
+
+// The slots that a loop has still to visit: some bits of one word, and all of the later words.
+// There are at most `room` of them, which shows that the loop ends.
+pub type SlotsLeft { slots: Slots, word: Word, bits: u64, room: Size = group_size }
+  claim @room >= group_size - 64 * @word - masks.first_set_bit(@bits)
+
+pub spec fn SlotsLeft.has(self, slot: Slot) -> Bool {
+  if slot / 64 == @word {
+    has_bit(@bits, slot % 64)
+  } else {
+    slot / 64 > @word and @slots.has(slot)
   }
 }
 
-pub inline fn each_bit(bits: u64, visit: fn(masks.Lane64)) {
-  var left = bits
-  while left != 0 {
-    visit(masks.first_set_bit(left))
-    left = masks.clear_first_set_bit(left)
+pub SlotsLeft is Iterator {
+  inline fn next(edit self) -> Slot? {
+    claim every slot: Slot { (old self).has(slot) == (@has(slot) or result == slot) }
+    claim if result is some(slot) {
+      not @has(slot)
+    } else {
+      every slot: Slot { not @has(slot) }
+    }
+
+    claim result is none or @room < old @room
+
+    while @bits == 0 {
+      invariant every slot: Slot { @has(slot) == (old self).has(slot) }
+
+      invariant @room >= group_size - 64 * @word - masks.first_set_bit(@bits)
+
+      if @word == words - 1 { return none }
+      @word += 1
+      @bits = @slots.word(@word)
+    }
+
+    bit = masks.first_set_bit(@bits)
+    @bits = masks.clear_first_set_bit(@bits)
+    if @room == 0 { return none }
+    @room -= 1
+    64 * @word + bit
+  }
+}
+
+// Goes through the positions of a word's set bits.
+pub data Bits { left: u64 }
+
+pub inline fn each_bit(bits: u64) -> Bits { Bits { left: bits } }
+
+pub Bits is Iterator {
+  inline fn next(edit self) -> masks.Lane64? {
+    claim every k in 0..64 { has_bit(old @left, k) == (has_bit(@left, k) or result == k) }
+    claim if result is some(k) { not has_bit(@left, k) } else { @left == 0 }
+    claim result is none or @left < old @left
+
+    if @left == 0 { return none }
+    bit = masks.first_set_bit(@left)
+    @left = masks.clear_first_set_bit(@left)
+    bit
   }
 }

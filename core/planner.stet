@@ -72,21 +72,21 @@ fn plan_group(batch: Batch, sky: [Zone], targets: [Pointing], edit outcomes: [Ou
     is_left_quicker,
   )
 
-  chosen.clockwise.each(slot => {
+  for slot in chosen.clockwise.each() {
     outcomes[places[slot]] = :move(move_of(batch, ways.elevation, right, slot))
-  })
+  }
 
-  chosen.counterclockwise.each(slot => {
+  for slot in chosen.counterclockwise.each() {
     outcomes[places[slot]] = :move(move_of(batch, ways.elevation, left, slot))
-  })
+  }
 
   out_of_reach = right.past_elevation_limit.among(left.past_elevation_limit)
-  chosen.neither.among(Slots.first(count)).without(out_of_reach).each(slot => {
+  for slot in chosen.neither.among(Slots.first(count)).without(out_of_reach).each() {
     outcomes[places[slot]] = :refused(:obstructed(Obstacles {
       clockwise: obstacle_to(right, right_sky, slot),
       counterclockwise: obstacle_to(left, left_sky, slot),
     }))
-  })
+  }
 }
 
 data Choice { clockwise: Slots, counterclockwise: Slots, neither: Slots }

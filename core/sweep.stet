@@ -48,14 +48,14 @@ pub fn Sweep.walk(edit self, wanted: Slots) {
     is_circle = @near[index].zone.cone is not none
     edit pairs = if is_circle { circles } else { rectangles }
     soonest = Intrusion { patch: @near[index].zone.index, tick: @near[index].first_tick }
-    @near[index].slots.among(unsettled).each(slot => {
+    for slot in @near[index].slots.among(unsettled).each() {
       // The zones are in order, so a way that's blocked before this one needs no more of them.
       if is_before(@intrusions[slot], soonest) {
         unsettled.remove(slot)
       } else {
         pairs.push(Pair { slot, near: index })
       }
-    })
+    }
 
     while pairs.size >= pairs_at_once {
       rest = pairs.size - pairs_at_once
@@ -84,22 +84,22 @@ simd fn Sweep.walk_pairs(edit self, pairs: [Pair], is_circle: Bool, edit rows: L
   // `busy` has a bit for each row in which a lane is still moving.
   var busy = (u64(1) << count) - 1
   while busy != 0 {
-    each_bit(busy, row => rows[row].locate(batch))
+    for row in each_bit(busy) { rows[row].locate(batch) }
     if is_circle {
-      each_bit(busy, row => rows[row].take_bearing())
-      each_bit(busy, row => rows[row].approach_circle(batch))
+      for row in each_bit(busy) { rows[row].take_bearing() }
+      for row in each_bit(busy) { rows[row].approach_circle(batch) }
     } else {
-      each_bit(busy, row => rows[row].approach_rectangle(batch))
+      for row in each_bit(busy) { rows[row].approach_rectangle(batch) }
     }
 
     var moved: u64 = 0
-    each_bit(busy, row => { moved |= u64(rows[row].advance(batch)) << row })
+    for row in each_bit(busy) { moved |= u64(rows[row].advance(batch)) << row }
     busy = moved
   }
 
   var inside: u64 = 0
   for row in 0..count { inside |= u64(rows[row].inside()) << (row * lanes) }
-  each_bit(inside & (~u64(0) >> (64 - pairs.size)), at => {
+  for at in each_bit(inside & (~u64(0) >> (64 - pairs.size))) {
     slot = pairs[at].slot
     found = Intrusion {
       patch: @near[pairs[at].near].zone.index,
@@ -108,7 +108,7 @@ simd fn Sweep.walk_pairs(edit self, pairs: [Pair], is_circle: Bool, edit rows: L
 
     if is_before(found, @intrusions[slot]) { @intrusions[slot] = found }
     @blocked.add(slot)
-  })
+  }
 }
 
 inline fn is_before(a: Intrusion, b: Intrusion) -> Bool { (a.tick, a.patch) < (b.tick, b.patch) }
