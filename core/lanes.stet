@@ -99,14 +99,19 @@ pub fn Slots.first(count: Size) -> Slots {
   found
 }
 
-pub fn Slots.list(self) -> List<Slot> {
-  claim every slot: Slot { result.has(slot) == @has(slot) }
+// Lists the slots that are below `count`.
+pub fn Slots.list(self, count: Size = group_size) -> List<Slot> {
+  claim result.all(slot => slot < count)
+  claim every slot: Slot { result.has(slot) == (@has(slot) and slot < count) }
 
   var found = List<Slot>()
   for slot in @each() {
-    invariant every other: Slot { @has(other) == (found.has(other) or _rest.has(other)) }
+    invariant found.all(other => other < count)
+    invariant every other: Slot {
+      if other < count { @has(other) == (found.has(other) or _rest.has(other)) }
+    }
 
-    found.push(slot)
+    if slot < count { found.push(slot) }
   }
 
   found

@@ -131,7 +131,12 @@ pub inline fn greater(a: F64, b: F64) -> F64 {
 pub inline fn Drive.ramp_time(self, change: F64) -> F64 {
   by_jerk_alone = 2.0 * (change * @per_jerk).sqrt()
   with_full_acceleration = @long_ramp_time(change)
-  if by_jerk_alone < 2.0 * @jerk_time { by_jerk_alone } else { with_full_acceleration }
+  if @is_short_ramp(change) { by_jerk_alone } else { with_full_acceleration }
+}
+
+// A short ramp doesn't reach full acceleration.
+pub inline fn Drive.is_short_ramp(self, change: F64) -> Bool {
+  change < @max_acceleration * @jerk_time
 }
 
 pub inline fn Drive.long_ramp_time(self, change: F64) -> F64 {
