@@ -3,7 +3,7 @@
 import ./course { Course }
 import ./lanes { Slot, Slots, group_size, lanes }
 import ./mount { Mount, MountError, Pointing, StartError, check_mount, check_start }
-import ./move { Move, Obstacle, Obstacles, Outcome }
+import ./move { Move, Obstacle, Obstacles, Outcome, Turn }
 import ./sky { BadPatch, Patch, Zone, zones_of }
 import ./solve { Profiles }
 import ./sweep { Sweep, whole }
@@ -73,11 +73,11 @@ fn plan_group(batch: Batch, sky: [Zone], targets: [Pointing], edit outcomes: [Ou
   )
 
   for slot in chosen.clockwise.each() {
-    outcomes[places[slot]] = :move(move_of(batch, ways.elevation, right, slot))
+    outcomes[places[slot]] = :move(move_of(batch, ways.elevation, right, :clockwise, slot))
   }
 
   for slot in chosen.counterclockwise.each() {
-    outcomes[places[slot]] = :move(move_of(batch, ways.elevation, left, slot))
+    outcomes[places[slot]] = :move(move_of(batch, ways.elevation, left, :counterclockwise, slot))
   }
 
   out_of_reach = right.past_elevation_limit.among(left.past_elevation_limit)
@@ -116,10 +116,10 @@ fn choose(clockwise: Slots, counterclockwise: Slots, is_counterclockwise_quicker
   }
 }
 
-inline fn move_of(batch: Batch, elevation: [Profiles], side: Side, slot: Slot) -> Move {
+inline fn move_of(batch: Batch, elevation: [Profiles], side: Side, turn: Turn, slot: Slot) -> Move {
   (row, k) = (slot / lanes, slot % lanes)
   Move(
-    side.turn,
+    turn,
     ticks: whole(side.ticks[row][k]),
     ticks_per_second: batch.ticks_per_second,
     azimuth: Course(side.azimuth[row].get(batch.azimuth, k), batch.azimuth.drive),

@@ -51,6 +51,18 @@ pub inline fn Profiles.set(edit self, k: Lane, profile: Profile) {
   @target_speed[k] = profile.target_speed
 }
 
+// Takes the `chosen` lanes from another row.
+pub inline fn Profiles.replaced(self, from: Departure, chosen: u8, other: Profiles) -> Profiles {
+  claim every k in 0..lanes {
+    identical(
+      result.get(from, k),
+      if has_bit(chosen, k) { other.get(from, k) } else { @get(from, k) },
+    )
+  }
+
+  profiles_of(k => if (chosen >> k) & 1 == 1 { other.get(from, k) } else { @get(from, k) })
+}
+
 inline fn profiles_of(lane: fn(Lane) -> Profile) -> Profiles {
   var profiles = Profiles {}
   for k in 0..lanes { profiles.set(k, lane(k)) }

@@ -1,21 +1,36 @@
 // Works out the two ways to each target in a group, one for each turning direction, and holds them
 // to the mount's limits.
 
-import ./lanes { Row, Slots, group_size, lanes, lanes_where, row_of }
+part limits, proofs/ways
+
+import ./lanes { Lane, Row, Slot, Slots, group_size, lanes, lanes_where, row_of }
 import ./mount { Mount, Pointing, full_turn, max_angle }
 import ./move { Refusal, Turn }
 import ./profile { Departure, Profile, greater, lesser }
-import ./solve { Goals, Profiles, braking_distance, solve }
+import ./solve { Goals, Profiles, braking_distance, profile_for, solve }
 
 // What all of a batch's moves have in common.
-pub data Batch { azimuth: Departure, elevation: Departure, ticks_per_second: F64, tick_time: F64 }
+pub data Batch {
+  azimuth: Departure,
+  elevation: Departure,
+  ticks_per_second: F64,
+  tick_time: F64,
+
+  // No copy of a target that's more turns than this past the nearest can fit the cables.
+  further_turns: Turns,
+}
+
+const max_turns = 20  // Between the widest cable limits.
+type Turns = Int where 0 <= it <= max_turns + 1
 
 pub fn Batch.new(mount: Mount, start: Pointing) -> Batch {
+  travel = mount.azimuth.high - mount.azimuth.low
   Batch {
     azimuth: Departure(mount.azimuth, start.azimuth, start.azimuth_speed),
     elevation: Departure(mount.elevation, start.elevation, start.elevation_speed),
     ticks_per_second: mount.ticks_per_second,
     tick_time: 1.0 / mount.ticks_per_second,
+    further_turns: (travel / full_turn).to_int_clamped(0, max_turns) + 1,
   }
 }
 
@@ -35,28 +50,122 @@ pub inline fn Batch.screen(self, target: Pointing) -> Refusal? {
   )
 }
 
-// The ways to a group's targets in one turning direction. A way that isn't open passes an elevation
-// limit, or else overwinds the cables.
-pub data Side {
+// One way to one target. If it isn't open, it passes an elevation limit or overwinds the cables.
+pub data Way {
+  azimuth: Profile,
+  elevation: Profile,
+  ticks: F64,
+  is_open: Bool,
+  is_past_elevation_limit: Bool,
+}
+
+// The way that one target gets in a direction, whatever else is in its group.
+pub spec fn way_to(batch: Batch, turn: Turn, target: Pointing) -> Way {
+  opaque
+
+  aim = Aim(batch.azimuth, target.azimuth, target.azimuth_speed)
+  way_for(batch, turn, aim, profile_for(batch.elevation, target.elevation, target.elevation_speed))
+}
+
+spec fn way_for(batch: Batch, turn: Turn, aim: Aim, elevation: Profile) -> Way {
+  azimuth = profile_for(batch.azimuth, aim.copy_at(turn, 0), aim.speed)
+  verdict = verdict_on(batch, azimuth, elevation)
+  nearest = way_of(azimuth, elevation, verdict)
+  is_behind = if turn is :clockwise { verdict.is_under } else { verdict.is_over }
+  if is_behind { further_way(batch, turn, aim, elevation, 1) else nearest } else { nearest }
+}
+
+// The way to the first copy of a target that fits the cables, from `extra_turns` on.
+spec fn further_way(
+  batch: Batch,
   turn: Turn,
+  aim: Aim,
+  elevation: Profile,
+  extra_turns: Int,
+) -> Way? {
+  decreases batch.further_turns + 1 - extra_turns
+
+  if not (0 <= extra_turns <= batch.further_turns) { return none }
+  azimuth = profile_for(batch.azimuth, aim.copy_at(turn, extra_turns), aim.speed)
+  verdict = exact_verdict(batch, azimuth, elevation)
+  if not (verdict.is_under or verdict.is_over) { return way_of(azimuth, elevation, verdict) }
+  further_way(batch, turn, aim, elevation, extra_turns + 1)
+}
+
+spec fn way_of(azimuth: Profile, elevation: Profile, verdict: Verdict) -> Way {
+  Way {
+    azimuth,
+    elevation,
+    ticks: verdict.ticks,
+    is_open: not (verdict.is_under or verdict.is_over or verdict.is_past_elevation_limit),
+    is_past_elevation_limit: verdict.is_past_elevation_limit,
+  }
+}
+
+// The ways to a group's targets in one turning direction, stored by field.
+pub data Side {
   azimuth: List<Profiles>,
-  ticks: List<Row> = [],
-  open: Slots = Slots {},
-  past_elevation_limit: Slots = Slots {},
+  ticks: List<Row>,
+  open: Slots,
+  past_elevation_limit: Slots,
+} where azimuth.size == ticks.size <= group_size / lanes
+
+pub inline fn Side.way(self, batch: Batch, elevation: [Profiles], slot: Slot) -> Way {
+  require slot < @azimuth.size * lanes, elevation.size == @azimuth.size
+
+  @way_at(batch, elevation, slot / lanes, slot % lanes)
+}
+
+inline fn Side.way_at(self, batch: Batch, elevation: [Profiles], row: Size, k: Lane) -> Way {
+  require row < @azimuth.size, elevation.size == @azimuth.size
+
+  Way {
+    azimuth: @azimuth[row].get(batch.azimuth, k),
+    elevation: elevation[row].get(batch.elevation, k),
+    ticks: @ticks[row][k],
+    is_open: @open.has(row * lanes + k),
+    is_past_elevation_limit: @past_elevation_limit.has(row * lanes + k),
+  }
 }
 
 // Both ways to a target have the same elevation profile.
 pub data Ways { elevation: List<Profiles>, clockwise: Side, counterclockwise: Side }
+  where clockwise.azimuth.size == elevation.size == counterclockwise.azimuth.size
 
 // Gives a slot to the target at each of `places`, which has to have passed `screen`.
 pub simd fn Ways.new(batch: Batch, targets: [Pointing], places: [u16]) -> Ways {
-  require places.size <= group_size
+  require places.size <= group_size, places.all(place => place < targets.size)
+  claim result.elevation.size == places.size.ceil_div(lanes)
+  claim every slot, place in places {
+    identical(
+      result.clockwise.way(batch, result.elevation, slot),
+      way_to(batch, :clockwise, targets[place]),
+    )
+  }
+
+  claim every slot, place in places {
+    identical(
+      result.counterclockwise.way(batch, result.elevation, slot),
+      way_to(batch, :counterclockwise, targets[place]),
+    )
+  }
 
   rows = places.size.ceil_div(lanes)
-  var azimuths = List<Azimuths>(), elevations = List<Goals>()
-  azimuths.reserve(rows)
+  var aims = List<Aims>(), elevations = List<Goals>()
+  aims.reserve(rows)
   elevations.reserve(rows)
   for row in 0..rows {
+    invariant aims.size == row and elevations.size == row
+    invariant every slot in 0..min(row * lanes, places.size) {
+      is_aimed_at(
+        batch,
+        aims[slot / lanes],
+        elevations[slot / lanes],
+        slot % lanes,
+        targets[places[slot]],
+      )
+    }
+
     var azimuth = [0.0; lanes], azimuth_speed = [0.0; lanes]
     var elevation = [0.0; lanes], elevation_speed = [0.0; lanes]
     for k in 0..lanes {
@@ -66,15 +175,14 @@ pub simd fn Ways.new(batch: Batch, targets: [Pointing], places: [u16]) -> Ways {
       (elevation[k], elevation_speed[k]) = (target.elevation, target.elevation_speed)
     }
 
-    azimuths.push(Azimuths(batch.azimuth, azimuth, azimuth_speed))
+    aims.push(Aims(batch.azimuth, azimuth, azimuth_speed))
     elevations.push(Goals { position: elevation, speed: elevation_speed })
   }
 
   elevation = solve(batch.elevation, elevations)
-  used = Slots.first(places.size)
   Ways {
-    clockwise: Side(batch, :clockwise, azimuths, elevation, used),
-    counterclockwise: Side(batch, :counterclockwise, azimuths, elevation, used),
+    clockwise: Side(batch, :clockwise, aims, elevation, places.size),
+    counterclockwise: Side(batch, :counterclockwise, aims, elevation, places.size),
     elevation,
   }
 }
@@ -83,15 +191,27 @@ pub simd fn Ways.new(batch: Batch, targets: [Pointing], places: [u16]) -> Ways {
 const tie = 1e-14
 
 // The way with fewer ticks is the quicker, or else the one whose azimuth arrives first.
+pub inline fn Way.is_quicker_than(self, other: Way) -> Bool {
+  arrives_first = @azimuth.meeting_time() < (1.0 - tie) * other.azimuth.meeting_time()
+  (@ticks < other.ticks) | ((@ticks == other.ticks) & arrives_first)
+}
+
 pub simd fn Ways.quicker_counterclockwise(self, batch: Batch) -> Slots {
+  claim every slot in 0..@elevation.size * lanes {
+    result.has(slot) == @counterclockwise.way(batch, @elevation, slot)
+      .is_quicker_than(@clockwise.way(batch, @elevation, slot))
+  }
+
   var found = Slots {}
-  for row, right in @clockwise.azimuth {
-    left = @counterclockwise.azimuth[row]
-    (right_ticks, left_ticks) = (@clockwise.ticks[row], @counterclockwise.ticks[row])
+  for row in 0..@elevation.size {
+    invariant every slot in 0..row * lanes {
+      found.has(slot) == @counterclockwise.way(batch, @elevation, slot)
+        .is_quicker_than(@clockwise.way(batch, @elevation, slot))
+    }
+
     found.rows[row] = lanes_where(k => {
-      arrives_first = left.get(batch.azimuth, k).meeting_time()
-        < (1.0 - tie) * right.get(batch.azimuth, k).meeting_time()
-      (left_ticks[k] < right_ticks[k]) | ((left_ticks[k] == right_ticks[k]) & arrives_first)
+      left = @counterclockwise.way_at(batch, @elevation, row, k)
+      left.is_quicker_than(@clockwise.way_at(batch, @elevation, row, k))
     })
   }
 
@@ -100,43 +220,108 @@ pub simd fn Ways.quicker_counterclockwise(self, batch: Batch) -> Slots {
 
 // The quickest copies of a target are the two on either side of where braking would end up. Adding
 // `turns` to its azimuth gives the clockwise one.
-data Azimuths { position: Row, speed: Row, turns: Row }
+data Aim { position: F64, speed: F64, turns: F64 }
 
-inline fn Azimuths.new(from: Departure, position: Row, speed: Row) -> Azimuths {
-  turns = row_of(k => {
-    braking = braking_distance(from.drive, from.start_speed - speed[k])
-    ((from.start + braking - position[k]) / full_turn).ceil()
-  })
-
-  Azimuths { position, speed, turns }
+inline fn Aim.new(from: Departure, position: F64, speed: F64) -> Aim {
+  braking = braking_distance(from.drive, from.start_speed - speed)
+  Aim { position, speed, turns: ((from.start + braking - position) / full_turn).ceil() }
 }
 
-inline fn Azimuths.goals(self, turn: Turn, extra_turns: Int) -> Goals {
+inline fn Aim.copy_at(self, turn: Turn, extra_turns: Turns) -> F64 {
   offset = F64(if turn is :clockwise { extra_turns } else { -1 - extra_turns })
-  Goals { position: row_of(k => @position[k] + full_turn * (@turns[k] + offset)), speed: @speed }
+  @position + full_turn * (@turns + offset)
+}
+
+data Aims { position: Row, speed: Row, turns: Row }
+
+inline fn Aims.new(from: Departure, position: Row, speed: Row) -> Aims {
+  Aims { position, speed, turns: row_of(k => Aim(from, position[k], speed[k]).turns) }
+}
+
+inline fn Aims.get(self, k: Lane) -> Aim {
+  Aim { position: @position[k], speed: @speed[k], turns: @turns[k] }
+}
+
+inline fn Aims.goals(self, turn: Turn, extra_turns: Turns) -> Goals {
+  claim every k in 0..lanes {
+    identical(result.position[k], @get(k).copy_at(turn, extra_turns))
+  }
+
+  claim identical(result.speed, @speed)
+
+  Goals { position: row_of(k => @get(k).copy_at(turn, extra_turns)), speed: @speed }
 }
 
 simd fn Side.new(
   batch: Batch,
   turn: Turn,
-  azimuths: [Azimuths],
+  aims: [Aims],
   elevation: [Profiles],
-  used: Slots,
+  count: Size,
 ) -> Side {
-  var side = Side { turn, azimuth: solve(batch.azimuth, azimuths.map(row => row.goals(turn, 0))) }
-  side.ticks.reserve(azimuths.size)
-  for row, edit azimuth in side.azimuth {
-    var found = check(batch, turn, azimuth, elevation[row])
-    if found.overwound_behind != 0 {
-      try_further(batch, turn, azimuths[row], elevation[row], edit azimuth, edit found)
-    }
-
-    side.ticks.push(found.ticks)
-    side.open.rows[row] = used.rows[row] & ~(found.overwound | found.past_elevation_limit)
-    side.past_elevation_limit.rows[row] = used.rows[row] & found.past_elevation_limit
+  require elevation.size == aims.size <= group_size / lanes
+  claim result.azimuth.size == aims.size
+  claim every slot in 0..min(count, aims.size * lanes) {
+    identical(
+      result.way(batch, elevation, slot),
+      way_in(batch, turn, aims[slot / lanes], elevation[slot / lanes], slot % lanes),
+    )
   }
 
-  side
+  var azimuth = solve(batch.azimuth, aims.map(row => row.goals(turn, 0)))
+  var ticks = List<Row>(), open = Slots {}, past_elevation_limit = Slots {}
+  ticks.reserve(aims.size)
+  for row in 0..aims.size {
+    invariant azimuth.size == aims.size and ticks.size == row
+    invariant every later in row..aims.size { is_nearest(batch, turn, aims[later], azimuth[later]) }
+    invariant every done in 0..row {
+      is_row_of_ways(
+        batch,
+        turn,
+        aims[done],
+        elevation[done],
+        azimuth[done],
+        ticks[done],
+        open.rows[done],
+        past_elevation_limit.rows[done],
+      )
+    }
+
+    found = hold_to_limits(batch, turn, aims[row], elevation[row], edit azimuth[row])
+    ticks.push(found.ticks)
+    open.rows[row] = found.open()
+    past_elevation_limit.rows[row] = found.past_elevation_limit
+  }
+
+  Side { azimuth, ticks, open: open.among(Slots.first(count)), past_elevation_limit }
+}
+
+inline fn hold_to_limits(
+  batch: Batch,
+  turn: Turn,
+  aims: Aims,
+  elevation: Profiles,
+  edit azimuth: Profiles,
+) -> Checked {
+  proved require is_nearest(batch, turn, aims, azimuth)
+  claim is_row_of_ways(
+    batch,
+    turn,
+    aims,
+    elevation,
+    azimuth,
+    result.ticks,
+    result.open(),
+    result.past_elevation_limit,
+  )
+
+  var found = check(batch, azimuth, elevation)
+  behind = if turn is :clockwise { found.under } else { found.over }
+  if behind != 0 {
+    try_further(batch, turn, aims, elevation, behind, edit azimuth, edit found)
+  }
+
+  found
 }
 
 // A way that passes the cable limit behind it may fit if it goes whole turns further. Its target
@@ -145,110 +330,62 @@ simd fn Side.new(
 simd fn try_further(
   batch: Batch,
   turn: Turn,
-  targets: Azimuths,
+  aims: Aims,
   elevation: Profiles,
+  behind: u8,
   edit azimuth: Profiles,
   edit found: Checked,
 ) {
-  var waiting = found.overwound_behind, extra_turns = 0
-  while waiting != 0 and F64(extra_turns) * full_turn <= batch.azimuth.high - batch.azimuth.low {
-    extra_turns += 1
-    further = solve(batch.azimuth, [targets.goals(turn, extra_turns)])[0]
-    checked = check_exactly(batch, turn, further, elevation)
-    fitting = waiting & ~checked.overwound
-    for k in 0..lanes {
-      if (fitting >> k) & 1 == 1 {
-        azimuth.set(k, further.get(batch.azimuth, k))
-        found.ticks[k] = checked.ticks[k]
-      }
+  claim every k in 0..lanes {
+    identical(
+      lane_way(batch, azimuth, elevation, found, k),
+      way_after(batch, turn, aims, elevation, old azimuth, old found, behind, 1, k),
+    )
+  }
+
+  var waiting = behind
+  for extra_turns in 1..batch.further_turns + 1 {
+    invariant every k in 0..lanes {
+      identical(
+        way_after(batch, turn, aims, elevation, azimuth, found, waiting, extra_turns, k),
+        way_after(batch, turn, aims, elevation, old azimuth, old found, behind, 1, k),
+      )
     }
 
-    found.overwound &= ~fitting
-    found.past_elevation_limit =
-      (found.past_elevation_limit & ~fitting) | (checked.past_elevation_limit & fitting)
+    if waiting == 0 { return }
+    further = solve(batch.azimuth, [aims.goals(turn, extra_turns)])[0]
+    checked = check_exactly(batch, further, elevation)
+    fitting = waiting & ~(checked.under | checked.over)
+    (next_azimuth, next_found) =
+      (azimuth.replaced(batch.azimuth, fitting, further), found.replaced(fitting, checked))
+    prove every k in 0..lanes {
+      identical(
+        way_after(
+          batch,
+          turn,
+          aims,
+          elevation,
+          next_azimuth,
+          next_found,
+          waiting & ~fitting,
+          extra_turns + 1,
+          k,
+        ),
+        way_after(batch, turn, aims, elevation, azimuth, found, waiting, extra_turns, k),
+      )
+    } by {
+      prove identical(
+        further.get(batch.azimuth, k),
+        profile_for(batch.azimuth, aims.get(k).copy_at(turn, extra_turns), aims.speed[k]),
+      )
+      prove has_bit(fitting, k)
+        == (has_bit(waiting, k) and not checked.get(k).is_under and not checked.get(k).is_over)
+      prove has_bit(waiting & ~fitting, k) == (has_bit(waiting, k) and not has_bit(fitting, k))
+      unfold further_way(batch, turn, aims.get(k), elevation.get(batch.elevation, k), extra_turns)
+      cases has_bit(waiting, k), has_bit(fitting, k)
+    }
+
+    (azimuth, found) = (next_azimuth, next_found)
     waiting &= ~fitting
   }
-}
-
-// How long a row's moves take, and a bit for each lane that passes a limit. The cable limit that's
-// behind is the one that the mount is turning away from.
-data Checked { ticks: Row, overwound: u8, overwound_behind: u8, past_elevation_limit: u8 }
-
-inline fn Checked.new(
-  turn: Turn,
-  ticks: Row,
-  under: u8,
-  over: u8,
-  past_elevation_limit: u8,
-) -> Checked {
-  overwound_behind = if turn is :clockwise { under } else { over }
-  Checked { ticks, overwound: under | over, overwound_behind, past_elevation_limit }
-}
-
-// Rough bounds settle nearly every row, without the divisions and square roots of the exact check.
-inline fn check(batch: Batch, turn: Turn, azimuth: Profiles, elevation: Profiles) -> Checked {
-  length = row_of(k => {
-    greater(
-      azimuth.get(batch.azimuth, k).meeting_time(),
-      elevation.get(batch.elevation, k).meeting_time(),
-    ) * batch.ticks_per_second
-  })
-
-  ticks = row_of(k => length[k].ceil())
-  is_close = lanes_where(k => {
-    end_time = ticks[k] * batch.tick_time
-    ((length[k] - length[k].round_half_even()).abs() <= 1e-15 * length[k])
-      | is_near_limit(batch.azimuth, azimuth.get(batch.azimuth, k), end_time)
-      | is_near_limit(batch.elevation, elevation.get(batch.elevation, k), end_time)
-  })
-
-  if is_close != 0 { return check_exactly(batch, turn, azimuth, elevation) }
-
-  wind = row_of(k => azimuth.get(batch.azimuth, k).meeting())
-  tilt = row_of(k => elevation.get(batch.elevation, k).meeting())
-  Checked(
-    turn,
-    ticks,
-    under: lanes_where(k => wind[k] < batch.azimuth.low),
-    over: lanes_where(k => wind[k] > batch.azimuth.high),
-    past_elevation_limit: lanes_where(
-      k => (tilt[k] < batch.elevation.low) | (tilt[k] > batch.elevation.high)
-    ),
-  )
-}
-
-// If this is false, the axis passes just the limit that its meeting is past, if any.
-inline fn is_near_limit(from: Departure, profile: Profile, end_time: F64) -> Bool {
-  at_meeting = lesser((profile.meeting() - from.low).abs(), (profile.meeting() - from.high).abs())
-  (lesser(from.start - from.low, from.high - from.start) <= profile.stray_at_start())
-    | (at_meeting <= profile.stray_at_meeting(end_time))
-}
-
-simd fn check_exactly(batch: Batch, turn: Turn, azimuth: Profiles, elevation: Profiles) -> Checked {
-  var ticks = [0.0; lanes], lowest = [0.0; lanes], highest = [0.0; lanes], overrun = [0.0; lanes]
-  for k in 0..lanes {
-    (turning, tilting) = (azimuth.get(batch.azimuth, k), elevation.get(batch.elevation, k))
-    ticks[k] =
-      ticks_for(greater(turning.meeting_time(), tilting.meeting_time()), batch.ticks_per_second)
-    end_time = ticks[k] / batch.ticks_per_second
-    wound = turning.span(batch.azimuth.drive, end_time)
-    (lowest[k], highest[k]) = (wound.lowest, wound.highest)
-    tilted = tilting.span(batch.elevation.drive, end_time)
-    overrun[k] = greater(batch.elevation.low - tilted.lowest, tilted.highest - batch.elevation.high)
-  }
-
-  Checked(
-    turn,
-    ticks,
-    under: lanes_where(k => lowest[k] < batch.azimuth.low),
-    over: lanes_where(k => highest[k] > batch.azimuth.high),
-    past_elevation_limit: lanes_where(k => overrun[k] > 0.0),
-  )
-}
-
-// The first tick whose time isn't before `seconds`. Multiplying and rounding up could be off by one
-// either way, since the product is itself rounded.
-inline fn ticks_for(seconds: F64, ticks_per_second: F64) -> F64 {
-  nearest = (seconds * ticks_per_second).round_half_even()
-  if nearest / ticks_per_second < seconds { nearest + 1.0 } else { nearest }
 }

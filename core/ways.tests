@@ -25,7 +25,6 @@ fn any_axis(edit rng: random.Rng) -> Axis {
   }
 }
 
-// Every lane has the same goal, so that no lane is checked exactly because of another.
 fn any_goals(edit rng: random.Rng, axis: Axis) -> Goals {
   position = [axis.low, 0.0, axis.high][rng.below(3)] + small(edit rng, 50.0)
   Goals { position: [position; lanes], speed: [small(edit rng, 0.99 * axis.max_speed); lanes] }
@@ -50,11 +49,9 @@ test "rough bounds on the limits never disagree with the exact check" (seed: u32
     tilt = any_goals(edit rng, mount.elevation)
     elevation = solve(batch.elevation, [tilt])[0]
     azimuth = solve(batch.azimuth, [any_goals(edit rng, mount.azimuth)])[0]
-    for turn in Turn.all {
-      exact = check_exactly(batch, turn, azimuth, elevation)
-      expect check(batch, turn, azimuth, elevation) == exact
-      expect batch.elevation.may_reach(tilt.position[0], tilt.speed[0])
-        or exact.past_elevation_limit == 255
-    }
+    exact = check_exactly(batch, azimuth, elevation)
+    expect check(batch, azimuth, elevation) == exact
+    expect batch.elevation.may_reach(tilt.position[0], tilt.speed[0])
+      or exact.past_elevation_limit == 255
   }
 }
