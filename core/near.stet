@@ -3,106 +3,272 @@
 // No way can be in a zone until both axes have had time to get there. A way is near the zone if,
 // from then on, each of its axes might still be in the zone's range.
 
-import ./lanes { Lane, Row, Slots, lanes, lanes_where, row_of }
+part proofs/near
+
+import ./lanes { Lane, Row, Slots, group_size, lanes, lanes_where, row_of }
 import ./mount { max_ticks }
-import ./profile { Departure, Span, greater, lesser }
+import ./profile { Departure, Profile, Span, greater, lesser }
 import ./sky { Zone }
 import ./solve { Profiles }
-import ./ways { Batch, Side }
+import ./ways { Batch, Side, Way }
 
-// The zone is the copy that's on the right turn of the cables. No way is in it before `soonest`
-// seconds, and so none is before `first_tick`.
-pub data Near { zone: Zone, soonest: F64, first_tick: Size, slots: Slots = Slots {} }
+// A zone's copy on one turn of the cables. No way is in it before `soonest` seconds, and so none is
+// before `first_tick`.
+pub data Hazard { zone: Zone, soonest: F64, first_tick: Size }
 
-// Lists the zones that any of a side's open ways are near, by their first ticks and then by index.
-pub simd fn find_near(batch: Batch, sky: [Zone], elevation: [Profiles], side: Side) -> List<Near> {
-  var found = List<Near>()
-  if sky.is_empty() { return found }
+pub spec fn are_in_order(hazards: [Hazard]) -> Bool {
+  every j in 0..hazards.size {
+    every i in 0..j {
+      (hazards[i].first_tick, hazards[i].zone.index)
+        <= (hazards[j].first_tick, hazards[j].zone.index)
+    }
+  }
+}
 
-  found.reserve(sky.size)
-  wound = covered(batch.azimuth, side.azimuth, side.ticks, batch.tick_time)
+// Lists the copies that are between the cable limits. They don't depend on any target.
+pub fn hazards_of(batch: Batch, sky: [Zone]) -> List<Hazard> {
+  claim are_in_order(result)
+
+  var found = List<Hazard>()
+  found.reserve(2 * sky.size)
   for zone in sky {
     tilted = batch.elevation.soonest_in(zone.elevations)
-    zone.each_copy(wound, turned => {
+    zone.each_copy(Span { lowest: batch.azimuth.low, highest: batch.azimuth.high }, turned => {
       soonest = greater(tilted, batch.azimuth.soonest_in(turned.azimuths))
 
       // A zone that's further off than the longest move can't be reached.
       if (soonest * batch.ticks_per_second).to_int(0, max_ticks) is some(first_tick) {
-        found.push(Near { zone: turned, soonest, first_tick })
+        found.push(Hazard { zone: turned, soonest, first_tick })
       }
     })
   }
 
-  for row, ticks in side.ticks {
-    end_time = row_of(k => ticks[k] * batch.tick_time)
-    turning = Reach(batch.azimuth, side.azimuth[row], end_time)
-    tilting = Reach(batch.elevation, elevation[row], end_time)
-    open = side.open.rows[row]
-    for edit near in found {
-      near.slots.rows[row] = open & lanes_where(k => {
-        turning.may_be_in(k, near.zone.azimuths, near.soonest)
-          & tilting.may_be_in(k, near.zone.elevations, near.soonest)
-      })
-    }
-  }
-
-  found.retain(near => not near.slots.is_empty())
-  found.sort_by(near => near.first_tick)
+  found.sort_by(hazard => (hazard.first_tick, hazard.zone.index))
   found
 }
 
-// Everywhere inside its limits that an axis may go, in any of these ways.
-inline fn covered(from: Departure, profiles: [Profiles], ticks: [Row], tick_time: F64) -> Span {
-  var lowest = [from.start; lanes], highest = lowest
-  for row, each_ticks in ticks {
-    reach = Reach(from, profiles[row], row_of(k => each_ticks[k] * tick_time))
-    lowest = row_of(k => lesser(lowest[k], reach.lowest[k]))
-    highest = row_of(k => greater(highest[k], reach.highest[k]))
-  }
+// Whether one way is near a hazard, whatever is in the other lanes.
+pub spec fn is_near(batch: Batch, way: Way, hazard: Hazard) -> Bool {
+  opaque
 
-  var low = from.start, high = from.start
-  for k in 0..lanes {
-    (low, high) = (lesser(low, lowest[k]), greater(high, highest[k]))
-  }
-
-  Span { lowest: greater(low, from.low), highest: lesser(high, from.high) }
+  end_time = way.ticks * batch.tick_time
+  F64(hazard.first_tick) <= way.ticks
+    and Reach(way.azimuth, end_time).may_be_in(hazard.zone.azimuths, hazard.soonest)
+    and Reach(way.elevation, end_time).may_be_in(hazard.zone.elevations, hazard.soonest)
 }
 
-// Bounds on where one axis can be, for a row of ways. It's always from `lowest` to `highest`. Its
-// distance from the meeting is at most the greatest of `stray` and two lines that fall with time:
-// one at the axis's top speed, and one at half that for the last ramp.
-data Reach { lowest: Row, highest: Row, meeting: Row, stray: Row, cruise: Lines, ramp: Lines }
-data Lines { at_start: Row, slope: Row }
-
-inline fn Reach.new(from: Departure, profiles: Profiles, end_time: Row) -> Reach {
-  meeting = row_of(k => profiles.get(from, k).meeting())
-  stray = row_of(k => profiles.get(from, k).stray_at_meeting(end_time[k]))
-  at_start = row_of(k => profiles.get(from, k).stray_at_start())
-  speed = row_of(k => greater(from.start_speed.abs(), profiles.peak_speed[k].abs()))
-  ramp = Lines {
-    at_start: row_of(k => (0.5 * speed[k]).mul_add(profiles.get(from, k).meeting_time(), stray[k])),
-    slope: row_of(k => -0.5 * speed[k]),
+// For each hazard, which of a side's ways are near it.
+pub simd fn find_near(
+  batch: Batch,
+  hazards: [Hazard],
+  elevation: [Profiles],
+  side: Side,
+) -> List<Slots> {
+  require elevation.size == side.azimuth.size
+  claim result.size == hazards.size
+  claim every at, hazard in hazards {
+    every slot in 0..elevation.size * lanes {
+      result[at].has(slot) == is_near(batch, side.way(batch, elevation, slot), hazard)
+    }
   }
 
+  var found = List.filled(hazards.size, Slots {})
+  if hazards.is_empty() { return found }
+
+  reached = hazards_in(hazards, covered(batch, side))
+  for row in 0..elevation.size {
+    invariant found.size == hazards.size
+    invariant every at in 0..hazards.size {
+      every other in 0..elevation.size {
+        if other < row {
+          is_near_in_row(batch, hazards[at], elevation, side, other, found[at].rows[other])
+        } else {
+          found[at].rows[other] == 0
+        }
+      }
+    }
+
+    mark_row(batch, hazards, reached, elevation, side, row, edit found)
+  }
+
+  found
+}
+
+// Tests a row against every hazard, while its bounds are in registers.
+inline fn mark_row(
+  batch: Batch,
+  hazards: [Hazard],
+  reached: [Size],
+  elevation: [Profiles],
+  side: Side,
+  row: Size,
+  edit found: [Slots],
+) {
+  require row < elevation.size == side.azimuth.size, found.size == hazards.size
+  require reached.all(at => at < hazards.size)
+  claim every at in 0..hazards.size {
+    every other in 0..group_size / lanes {
+      if other == row and reached.has(at) {
+        is_near_in_row(batch, hazards[at], elevation, side, row, found[at].rows[row])
+      } else {
+        found[at].rows[other] == (old found)[at].rows[other]
+      }
+    }
+  }
+
+  ticks = side.ticks[row]
+  turning = Reaches(batch.azimuth, side.azimuth[row], ticks, batch.tick_time)
+  tilting = Reaches(batch.elevation, elevation[row], ticks, batch.tick_time)
+  for done, index in reached {
+    invariant every at in 0..hazards.size {
+      every other in 0..group_size / lanes {
+        if other == row and reached[..done].has(at) {
+          is_near_in_row(batch, hazards[at], elevation, side, row, found[at].rows[row])
+        } else {
+          found[at].rows[other] == (old found)[at].rows[other]
+        }
+      }
+    }
+
+    hazard = hazards[index]
+    near = lanes_where(k => {
+      (F64(hazard.first_tick) <= ticks[k])
+        & turning.get(k).may_be_in(hazard.zone.azimuths, hazard.soonest)
+        & tilting.get(k).may_be_in(hazard.zone.elevations, hazard.soonest)
+    })
+
+    prove is_near_in_row(batch, hazard, elevation, side, row, near)
+    found[index].rows[row] = near
+  }
+}
+
+// The positions of the hazards that have some of these azimuths.
+fn hazards_in(hazards: [Hazard], wound: Span) -> List<Size> {
+  claim result.all(at => at < hazards.size)
+  claim every at, hazard in hazards { result.has(at) or wound.is_apart_from(hazard.zone.azimuths) }
+
+  var found = List<Size>()
+  found.reserve(hazards.size)
+  for at, hazard in hazards {
+    if not wound.is_apart_from(hazard.zone.azimuths) { found.push(at) }
+  }
+
+  found
+}
+
+// Everywhere that the azimuth may go, in any of a side's ways.
+inline fn covered(batch: Batch, side: Side) -> Span {
+  claim every row in 0..side.azimuth.size {
+    every k in 0..lanes {
+      reach_in(batch, side, row, k).is_within(result.lowest, result.highest)
+    }
+  }
+
+  var lowest = [F64.infinity(); lanes], highest = [-F64.infinity(); lanes]
+  for row in 0..side.azimuth.size {
+    invariant every k in 0..lanes { not lowest[k].is_nan() and not highest[k].is_nan() }
+    invariant every done in 0..row {
+      every k in 0..lanes {
+        reach_in(batch, side, done, k).is_within(lowest[k], highest[k])
+      }
+    }
+
+    reach = Reaches(batch.azimuth, side.azimuth[row], side.ticks[row], batch.tick_time)
+    lowest = row_of(k => lesser(reach.lowest[k], lowest[k]))
+    highest = row_of(k => greater(reach.highest[k], highest[k]))
+  }
+
+  hull(lowest, highest)
+}
+
+inline fn hull(lowest: Row, highest: Row) -> Span {
+  claim every k in 0..lanes {
+    not (lowest[k] < result.lowest or highest[k] > result.highest)
+  }
+
+  var low = F64.infinity(), high = -F64.infinity()
+  for k in 0..lanes {
+    invariant every done in 0..k { not (lowest[done] < low or highest[done] > high) }
+
+    (low, high) = (lesser(lowest[k], low), greater(highest[k], high))
+  }
+
+  Span { lowest: low, highest: high }
+}
+
+// Bounds on where one axis can be. It's always from `lowest` to `highest`. Its distance from the
+// meeting is at most the greatest of `stray` and two lines that fall with time: one at the axis's
+// top speed, and one at half that for the last ramp.
+data Reach {
+  lowest: F64,
+  highest: F64,
+  meeting: F64,
+  stray: F64,
+  speed: F64,
+  cruise: F64,
+  ramp: F64,
+}
+
+inline fn Reach.new(profile: Profile, end_time: F64) -> Reach {
+  (meeting, stray) = (profile.meeting(), profile.stray_at_meeting(end_time))
+  speed = greater(profile.start_speed.abs(), profile.peak_speed.abs())
+  ramp = (0.5 * speed).mul_add(profile.meeting_time(), stray)
   Reach {
-    lowest: row_of(k => lesser(from.start - at_start[k], meeting[k] - stray[k])),
-    highest: row_of(k => greater(from.start + at_start[k], meeting[k] + stray[k])),
+    lowest: lesser(profile.start - profile.stray_at_start(), meeting - stray),
+    highest: greater(profile.start + profile.stray_at_start(), meeting + stray),
     meeting,
     stray,
-    cruise: Lines {
-      at_start: row_of(
-        k => (0.5 * speed[k]).mul_add(profiles.cruise_end_time[k], ramp.at_start[k])
-      ),
-      slope: row_of(k => -speed[k]),
-    },
+    speed,
+    cruise: (0.5 * speed).mul_add(profile.cruise_end_time, ramp),
     ramp,
   }
 }
 
-inline fn Lines.at(self, k: Lane, time: F64) -> F64 { @slope[k].mul_add(time, @at_start[k]) }
+inline fn Reach.may_be_in(self, range: Span, from_time: F64) -> Bool {
+  claim if result { @lowest <= range.highest and @highest >= range.lowest }
 
-inline fn Reach.may_be_in(self, k: Lane, range: Span, from_time: F64) -> Bool {
-  left = greater(greater(@cruise.at(k, from_time), @ramp.at(k, from_time)), @stray[k])
-  (greater(@lowest[k], @meeting[k] - left) <= range.highest)
-    & (lesser(@highest[k], @meeting[k] + left) >= range.lowest)
+  lines = greater((-@speed).mul_add(from_time, @cruise), (-0.5 * @speed).mul_add(from_time, @ramp))
+  left = greater(lines, @stray)
+  (greater(@meeting - left, @lowest) <= range.highest)
+    & (lesser(@meeting + left, @highest) >= range.lowest)
+}
+
+// A reach for each lane, stored by field.
+data Reaches {
+  lowest: Row,
+  highest: Row,
+  meeting: Row,
+  stray: Row,
+  speed: Row,
+  cruise: Row,
+  ramp: Row,
+}
+
+inline fn Reaches.new(from: Departure, profiles: Profiles, ticks: Row, tick_time: F64) -> Reaches {
+  claim every k in 0..lanes {
+    identical(result.get(k), Reach(profiles.get(from, k), ticks[k] * tick_time))
+  }
+
+  var lowest = [0.0; lanes], highest = [0.0; lanes], meeting = [0.0; lanes], stray = [0.0; lanes]
+  var speed = [0.0; lanes], cruise = [0.0; lanes], ramp = [0.0; lanes]
+  for k in 0..lanes {
+    reach = Reach(profiles.get(from, k), ticks[k] * tick_time)
+    (lowest[k], highest[k]) = (reach.lowest, reach.highest)
+    (meeting[k], stray[k]) = (reach.meeting, reach.stray)
+    (speed[k], cruise[k], ramp[k]) = (reach.speed, reach.cruise, reach.ramp)
+  }
+
+  Reaches { lowest, highest, meeting, stray, speed, cruise, ramp }
+}
+
+inline fn Reaches.get(self, k: Lane) -> Reach {
+  Reach {
+    lowest: @lowest[k],
+    highest: @highest[k],
+    meeting: @meeting[k],
+    stray: @stray[k],
+    speed: @speed[k],
+    cruise: @cruise[k],
+    ramp: @ramp[k],
+  }
 }

@@ -4,6 +4,7 @@ import ./course { Course }
 import ./lanes { Slot, Slots, group_size, lanes }
 import ./mount { Mount, MountError, Pointing, StartError, check_mount, check_start }
 import ./move { Move, Obstacle, Obstacles, Outcome, Turn }
+import ./near { Hazard, hazards_of }
 import ./sky { BadPatch, Patch, Zone, zones_of }
 import ./solve { Profiles }
 import ./sweep { Sweep, whole }
@@ -30,16 +31,17 @@ pub fn Planner.plan(self, start: Pointing, targets: [Pointing]) -> List<Outcome>
   check_start(@mount, start)
 
   batch = Batch(@mount, start)
+  hazards = hazards_of(batch, @sky)
   var outcomes = List.filled_by(targets.size, _ => Outcome.refused(:elevation_limit))
   outcomes.parallel_chunks(group_size, (first, edit group) => {
-    plan_group(batch, @sky, targets[first..first + group.size], edit group)
+    plan_group(batch, hazards, targets[first..first + group.size], edit group)
   })
 
   outcomes
 }
 
 // Each outcome starts as a refusal for an elevation limit, and is replaced unless that's right.
-fn plan_group(batch: Batch, sky: [Zone], targets: [Pointing], edit outcomes: [Outcome]) {
+fn plan_group(batch: Batch, hazards: [Hazard], targets: [Pointing], edit outcomes: [Outcome]) {
   require targets.size == outcomes.size <= group_size
 
   // `places` says which target has each slot. One that's far outside the elevation limits gets
@@ -57,8 +59,8 @@ fn plan_group(batch: Batch, sky: [Zone], targets: [Pointing], edit outcomes: [Ou
   ways = Ways(batch, targets, places[..count])
   (right, left) = (ways.clockwise, ways.counterclockwise)
   is_left_quicker = ways.quicker_counterclockwise(batch)
-  var right_sky = Sweep(batch, sky, ways.elevation, right)
-  var left_sky = Sweep(batch, sky, ways.elevation, left)
+  var right_sky = Sweep(batch, hazards, ways.elevation, right)
+  var left_sky = Sweep(batch, hazards, ways.elevation, left)
 
   // A target's other way is only swept if its quicker one turns out to be blocked.
   first = choose(right.open, left.open, is_left_quicker)

@@ -47,6 +47,10 @@ pub inline fn Span.middle(self) -> F64 { 0.5 * (@lowest + @highest) }
 // How far an angle is outside a span. It's positive only outside.
 pub inline fn Span.gap(self, angle: F64) -> F64 { greater(@lowest - angle, angle - @highest) }
 
+pub inline fn Span.is_apart_from(self, other: Span) -> Bool {
+  @lowest > other.highest or @highest < other.lowest
+}
+
 // An axis as a batch's moves begin.
 pub data Departure {
   low: F64,

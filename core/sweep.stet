@@ -7,8 +7,7 @@
 import ./lanes { Slot, Slots, each_bit, lanes }
 import ./mount { max_ticks }
 import ./move { Intrusion }
-import ./near { Near, find_near }
-import ./sky { Zone }
+import ./near { Hazard, find_near }
 import ./solve { Profiles }
 import ./walkers { Pair, Walkers }
 import ./ways { Batch, Side }
@@ -21,7 +20,8 @@ pub type Sweep {
   batch: Batch,
   elevation: [Profiles],
   side: read Side,
-  near: List<Near>,
+  hazards: [Hazard],
+  near: List<Slots>,
   pub readonly blocked: Slots = Slots {},
 
   // Where each blocked way first enters a zone.
@@ -30,25 +30,27 @@ pub type Sweep {
 
 const no_intrusion = Intrusion { patch: 0, tick: max_ticks + 1 }
 
-pub fn Sweep.new(batch: Batch, sky: [Zone], elevation: [Profiles], side: Side) -> Sweep {
+pub fn Sweep.new(batch: Batch, hazards: [Hazard], elevation: [Profiles], side: Side) -> Sweep {
   Sweep {
     batch,
     elevation,
     side,
-    near: find_near(batch, sky, elevation, side),
+    hazards,
+    near: find_near(batch, hazards, elevation, side),
     intrusions: List.filled(elevation.size * lanes, no_intrusion),
   }
 }
 
-// Finds which of the `wanted` ways enter forbidden sky, and where.
+// Finds which of the `wanted` ways that are open enter forbidden sky, and where.
 pub fn Sweep.walk(edit self, wanted: Slots) {
   var circles = List<Pair>(), rectangles = List<Pair>(), rows = List<Walkers>()
-  var unsettled = wanted
+  var unsettled = wanted.among(@side.open)
   for index in 0..@near.size {
-    is_circle = @near[index].zone.cone is not none
+    if @near[index].is_empty() { continue }
+    is_circle = @hazards[index].zone.cone is not none
     edit pairs = if is_circle { circles } else { rectangles }
-    soonest = Intrusion { patch: @near[index].zone.index, tick: @near[index].first_tick }
-    for slot in @near[index].slots.among(unsettled).each() {
+    soonest = Intrusion { patch: @hazards[index].zone.index, tick: @hazards[index].first_tick }
+    for slot in @near[index].among(unsettled).each() {
       // The zones are in order, so a way that's blocked before this one needs no more of them.
       if is_before(@intrusions[slot], soonest) {
         unsettled.remove(slot)
@@ -74,7 +76,7 @@ simd fn Sweep.walk_pairs(edit self, pairs: [Pair], is_circle: Bool, edit rows: L
   count = pairs.size.ceil_div(lanes)
   rows.grow_to(count, Walkers {})
   for at, pair in pairs {
-    rows[at / lanes].load(at % lanes, @batch, @elevation, @side, pair.slot, @near[pair.near])
+    rows[at / lanes].load(at % lanes, @batch, @elevation, @side, pair.slot, @hazards[pair.near])
   }
 
   for row in 0..count { rows[row].begin(@batch, used: pairs.size - row * lanes) }
@@ -102,7 +104,7 @@ simd fn Sweep.walk_pairs(edit self, pairs: [Pair], is_circle: Bool, edit rows: L
   for at in each_bit(inside & (~u64(0) >> (64 - pairs.size))) {
     slot = pairs[at].slot
     found = Intrusion {
-      patch: @near[pairs[at].near].zone.index,
+      patch: @hazards[pairs[at].near].zone.index,
       tick: whole(rows[at / lanes].tick[at % lanes]),
     }
 

@@ -6,7 +6,7 @@
 import math { pi }
 
 import ./lanes { Lane, Row, Slot, lanes, lanes_where, row_of }
-import ./near { Near }
+import ./near { Hazard }
 import ./profile { Departure, Profile, Span, greater, lesser }
 import ./sky { Bearing, Cone }
 import ./solve { Profiles }
@@ -58,7 +58,7 @@ pub inline fn Walkers.load(
   elevation: [Profiles],
   side: Side,
   slot: Slot,
-  near: Near,
+  near: Hazard,
 ) {
   (row, lane) = (slot / lanes, slot % lanes)
   @azimuth.load(k, side.azimuth[row].get(batch.azimuth, lane), near.zone.azimuths)

@@ -116,7 +116,7 @@ pub inline fn Side.way(self, batch: Batch, elevation: [Profiles], slot: Slot) ->
   @way_at(batch, elevation, slot / lanes, slot % lanes)
 }
 
-inline fn Side.way_at(self, batch: Batch, elevation: [Profiles], row: Size, k: Lane) -> Way {
+pub inline fn Side.way_at(self, batch: Batch, elevation: [Profiles], row: Size, k: Lane) -> Way {
   require row < @azimuth.size, elevation.size == @azimuth.size
 
   Way {
