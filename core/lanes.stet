@@ -165,19 +165,26 @@ pub SlotsLeft is Iterator {
   }
 }
 
-// Goes through the positions of a word's set bits.
-pub data Bits { left: u64 }
+// Goes through the positions of a word's set bits that are below `end`.
+pub inline fn each_bit(bits: u64, end: Size) -> Bits { Bits { left: bits, end } }
 
-pub inline fn each_bit(bits: u64) -> Bits { Bits { left: bits } }
+pub data Bits { left: u64, end: Size }
+
+pub spec fn Bits.has(self, k: Int) -> Bool { k < @end and has_bit(@left, k) }
 
 pub Bits is Iterator {
   inline fn next(edit self) -> masks.Lane64? {
-    claim every k in 0..64 { has_bit(old @left, k) == (has_bit(@left, k) or result == k) }
-    claim if result is some(k) { not has_bit(@left, k) } else { @left == 0 }
+    claim every k in 0..64 { (old self).has(k) == (@has(k) or result == k) }
+    claim if result is some(k) {
+      not @has(k)
+    } else {
+      every k in 0..64 { not @has(k) }
+    }
+
     claim result is none or @left < old @left
 
-    if @left == 0 { return none }
     bit = masks.first_set_bit(@left)
+    if bit >= min(@end, 64) { return none }
     @left = masks.clear_first_set_bit(@left)
     bit
   }

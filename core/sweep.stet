@@ -1,19 +1,20 @@
 // Steps along moves to find the first tick at which each is in forbidden sky. A lane takes one way
 // and one zone that it comes near.
-//
-// A lane doesn't visit every tick. It measures its gap to the zone, and passes over the ticks in
-// which it couldn't close that gap. That finds just what visiting them would.
 
 import ./lanes { Slot, Slots, each_bit, lanes }
 import ./mount { max_ticks }
 import ./move { Intrusion }
 import ./near { Hazard, find_near }
 import ./solve { Profiles }
-import ./walkers { Pair, Walkers }
+import ./walk { Walk }
+import ./walkers { Walks, rows_at_once, walk_rows }
 import ./ways { Batch, Side }
 
 // Eight rows take their steps in turn, so that each can work while another waits for a result.
-const pairs_at_once = 8 * lanes
+const pairs_at_once = rows_at_once * lanes
+
+// A way, and the index of a hazard that it's near.
+data Pair { slot: Slot, near: Size }
 
 // What's been found in the sky along one side's ways.
 pub type Sweep {
@@ -43,7 +44,7 @@ pub fn Sweep.new(batch: Batch, hazards: [Hazard], elevation: [Profiles], side: S
 
 // Finds which of the `wanted` ways that are open enter forbidden sky, and where.
 pub fn Sweep.walk(edit self, wanted: Slots) {
-  var circles = List<Pair>(), rectangles = List<Pair>(), rows = List<Walkers>()
+  var circles = List<Pair>(), rectangles = List<Pair>(), rows = List<Walks>()
   var unsettled = wanted.among(@side.open)
   for index in 0..@near.size {
     if @near[index].is_empty() { continue }
@@ -70,42 +71,26 @@ pub fn Sweep.walk(edit self, wanted: Slots) {
   if not rectangles.is_empty() { @walk_pairs(rectangles, false, edit rows) }
 }
 
-simd fn Sweep.walk_pairs(edit self, pairs: [Pair], is_circle: Bool, edit rows: List<Walkers>) {
+simd fn Sweep.walk_pairs(edit self, pairs: [Pair], is_circle: Bool, edit rows: List<Walks>) {
   require 1 <= pairs.size <= pairs_at_once
 
   count = pairs.size.ceil_div(lanes)
-  rows.grow_to(count, Walkers {})
+  rows.grow_to(count, Walks {})
   for at, pair in pairs {
-    rows[at / lanes].load(at % lanes, @batch, @elevation, @side, pair.slot, @hazards[pair.near])
+    hazard = @hazards[pair.near]
+    way = @side.way(@batch, @elevation, pair.slot)
+    rows[at / lanes].set(at % lanes, Walk(way, hazard), F64(hazard.first_tick))
   }
-
-  for row in 0..count { rows[row].begin(@batch, used: pairs.size - row * lanes) }
 
   batch = @batch
+  for row in 0..count { rows[row].trim(batch, used: pairs.size - row * lanes) }
 
-  // `busy` has a bit for each row in which a lane is still moving.
-  var busy = (u64(1) << count) - 1
-  while busy != 0 {
-    for row in each_bit(busy) { rows[row].locate(batch) }
-    if is_circle {
-      for row in each_bit(busy) { rows[row].take_bearing() }
-      for row in each_bit(busy) { rows[row].approach_circle(batch) }
-    } else {
-      for row in each_bit(busy) { rows[row].approach_rectangle(batch) }
-    }
-
-    var moved: u64 = 0
-    for row in each_bit(busy) { moved |= u64(rows[row].advance(batch)) << row }
-    busy = moved
-  }
-
-  var inside: u64 = 0
-  for row in 0..count { inside |= u64(rows[row].inside()) << (row * lanes) }
-  for at in each_bit(inside & (~u64(0) >> (64 - pairs.size))) {
+  stops = walk_rows(batch, rows[..count], is_circle)
+  for at in each_bit(stops.inside, pairs.size) {
     slot = pairs[at].slot
     found = Intrusion {
       patch: @hazards[pairs[at].near].zone.index,
-      tick: whole(rows[at / lanes].tick[at % lanes]),
+      tick: whole(stops.tick[at / lanes][at % lanes]),
     }
 
     if is_before(found, @intrusions[slot]) { @intrusions[slot] = found }
