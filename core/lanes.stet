@@ -105,30 +105,32 @@ pub fn Slots.list(self, count: Size = group_size) -> List<Slot> {
   claim every slot: Slot { result.has(slot) == (@has(slot) and slot < count) }
 
   var found = List<Slot>()
-  for slot in @each() {
+  for slot in @each(count) {
     invariant found.all(other => other < count)
     invariant every other: Slot {
-      if other < count { @has(other) == (found.has(other) or _rest.has(other)) }
+      (@has(other) and other < count) == (found.has(other) or _rest.has(other))
     }
 
-    if slot < count { found.push(slot) }
+    found.push(slot)
   }
 
   found
 }
 
-pub inline fn Slots.each(self) -> SlotsLeft {
-  claim every slot: Slot { result.has(slot) == @has(slot) }
+// Goes through the slots that are below `count`.
+pub inline fn Slots.each(self, count: Size) -> SlotsLeft {
+  claim every slot: Slot { result.has(slot) == (@has(slot) and slot < count) }
 
-  SlotsLeft { slots: self, word: 0, bits: @word(0) }
+  SlotsLeft { slots: self, count, word: 0, bits: @word(0) }
 }
 
 // The slots that a loop has still to visit: some bits of one word, and all of the later words.
 // There are at most `room` of them, which shows that the loop ends.
-pub type SlotsLeft { slots: Slots, word: Word, bits: u64, room: Size = group_size }
+pub type SlotsLeft { slots: Slots, count: Size, word: Word, bits: u64, room: Size = group_size }
   claim @room >= group_size - 64 * @word - masks.first_set_bit(@bits)
 
 pub spec fn SlotsLeft.has(self, slot: Slot) -> Bool {
+  if slot >= @count { return false }
   if slot / 64 == @word {
     has_bit(@bits, slot % 64)
   } else {
@@ -158,8 +160,8 @@ pub SlotsLeft is Iterator {
     }
 
     bit = masks.first_set_bit(@bits)
+    if 64 * @word + bit >= @count or @room == 0 { return none }
     @bits = masks.clear_first_set_bit(@bits)
-    if @room == 0 { return none }
     @room -= 1
     64 * @word + bit
   }
@@ -174,6 +176,7 @@ pub spec fn Bits.has(self, k: Int) -> Bool { k < @end and has_bit(@left, k) }
 
 pub Bits is Iterator {
   inline fn next(edit self) -> masks.Lane64? {
+    claim result is none or @left < old @left
     claim every k in 0..64 { (old self).has(k) == (@has(k) or result == k) }
     claim if result is some(k) {
       not @has(k)
@@ -181,10 +184,9 @@ pub Bits is Iterator {
       every k in 0..64 { not @has(k) }
     }
 
-    claim result is none or @left < old @left
-
+    if @left == 0 { return none }
     bit = masks.first_set_bit(@left)
-    if bit >= min(@end, 64) { return none }
+    if bit >= @end { return none }
     @left = masks.clear_first_set_bit(@left)
     bit
   }

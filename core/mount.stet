@@ -7,6 +7,7 @@ pub const full_turn = 360.0
 // 1e-12 degrees, and counts the ticks of the slowest possible move exactly.
 pub const max_angle = 10.0 * full_turn
 pub const max_ticks = 1 << 53
+pub type Tick = Int where 0 <= it <= max_ticks
 const min_rate = 1e-6
 const max_rate = 1e9
 const max_ticks_per_second = 1e6

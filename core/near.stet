@@ -6,7 +6,7 @@
 part proofs/near
 
 import ./lanes { Lane, Row, Slots, group_size, lanes, lanes_where, row_of }
-import ./mount { max_ticks }
+import ./mount { Tick, max_ticks }
 import ./profile { Departure, Profile, Span, greater, lesser }
 import ./sky { Zone }
 import ./solve { Profiles }
@@ -14,7 +14,7 @@ import ./ways { Batch, Side, Way }
 
 // A zone's copy on one turn of the cables. No way is in it before `soonest` seconds, and so none is
 // before `first_tick`.
-pub data Hazard { zone: Zone, soonest: F64, first_tick: Size }
+pub data Hazard { zone: Zone, soonest: F64, first_tick: Tick }
 
 pub spec fn are_in_order(hazards: [Hazard]) -> Bool {
   every j in 0..hazards.size {

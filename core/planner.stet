@@ -4,10 +4,10 @@ import ./course { Course }
 import ./lanes { Slot, Slots, group_size, lanes }
 import ./mount { Mount, MountError, Pointing, StartError, check_mount, check_start }
 import ./move { Move, Obstacle, Obstacles, Outcome, Turn }
-import ./near { Hazard, hazards_of }
+import ./near { Hazard, are_in_order, hazards_of }
 import ./sky { BadPatch, Patch, Zone, zones_of }
 import ./solve { Profiles }
-import ./sweep { Sweep, whole }
+import ./sweep { Found, Sweep, whole }
 import ./ways { Batch, Side, Ways }
 
 pub type Planner { mount: Mount, sky: List<Zone> }
@@ -43,6 +43,7 @@ pub fn Planner.plan(self, start: Pointing, targets: [Pointing]) -> List<Outcome>
 // Each outcome starts as a refusal for an elevation limit, and is replaced unless that's right.
 fn plan_group(batch: Batch, hazards: [Hazard], targets: [Pointing], edit outcomes: [Outcome]) {
   require targets.size == outcomes.size <= group_size
+  proved require are_in_order(hazards)
 
   // `places` says which target has each slot. One that's far outside the elevation limits gets
   // none.
@@ -59,31 +60,32 @@ fn plan_group(batch: Batch, hazards: [Hazard], targets: [Pointing], edit outcome
   ways = Ways(batch, targets, places[..count])
   (right, left) = (ways.clockwise, ways.counterclockwise)
   is_left_quicker = ways.quicker_counterclockwise(batch)
-  var right_sky = Sweep(batch, hazards, ways.elevation, right)
-  var left_sky = Sweep(batch, hazards, ways.elevation, left)
+  right_sweep = Sweep(batch, hazards, ways.elevation, right)
+  left_sweep = Sweep(batch, hazards, ways.elevation, left)
+  var right_sky = right_sweep.begin(), left_sky = left_sweep.begin()
 
   // A target's other way is only swept if its quicker one turns out to be blocked.
   first = choose(right.open, left.open, is_left_quicker)
-  right_sky.walk(first.clockwise)
-  left_sky.walk(first.counterclockwise)
-  right_sky.walk(first.counterclockwise.among(left_sky.blocked))
-  left_sky.walk(first.clockwise.among(right_sky.blocked))
+  right_sweep.walk(first.clockwise, edit right_sky)
+  left_sweep.walk(first.counterclockwise, edit left_sky)
+  right_sweep.walk(first.counterclockwise.among(left_sky.blocked).among(right.open), edit right_sky)
+  left_sweep.walk(first.clockwise.among(right_sky.blocked).among(left.open), edit left_sky)
   chosen = choose(
     right.open.without(right_sky.blocked),
     left.open.without(left_sky.blocked),
     is_left_quicker,
   )
 
-  for slot in chosen.clockwise.each() {
+  for slot in chosen.clockwise.each(count) {
     outcomes[places[slot]] = :move(move_of(batch, ways.elevation, right, :clockwise, slot))
   }
 
-  for slot in chosen.counterclockwise.each() {
+  for slot in chosen.counterclockwise.each(count) {
     outcomes[places[slot]] = :move(move_of(batch, ways.elevation, left, :counterclockwise, slot))
   }
 
   out_of_reach = right.past_elevation_limit.among(left.past_elevation_limit)
-  for slot in chosen.neither.among(Slots.first(count)).without(out_of_reach).each() {
+  for slot in chosen.neither.without(out_of_reach).each(count) {
     outcomes[places[slot]] = :refused(:obstructed(Obstacles {
       clockwise: obstacle_to(right, right_sky, slot),
       counterclockwise: obstacle_to(left, left_sky, slot),
@@ -129,7 +131,7 @@ inline fn move_of(batch: Batch, elevation: [Profiles], side: Side, turn: Turn, s
   )
 }
 
-inline fn obstacle_to(side: Side, swept: Sweep, slot: Slot) -> Obstacle {
+inline fn obstacle_to(side: Side, swept: Found, slot: Slot) -> Obstacle {
   if swept.blocked.has(slot) { return :forbidden_sky(swept.intrusions[slot]) }
   if side.past_elevation_limit.has(slot) { :elevation_limit } else { :cable_limit }
 }
