@@ -1,14 +1,16 @@
 // Plans a batch of targets, and chooses between the two ways to each.
 
+part proofs/planner
+
 import ./course { Course }
-import ./lanes { Slot, Slots, group_size, lanes }
-import ./mount { Mount, MountError, Pointing, StartError, check_mount, check_start }
+import ./lanes { Slot, Slots, SlotsLeft, group_size, lanes }
+import ./mount { Mount, MountError, Pointing, StartError, check_mount, check_start, max_ticks }
 import ./move { Move, Obstacle, Obstacles, Outcome, Turn }
 import ./near { Hazard, are_in_order, hazards_of }
 import ./sky { BadPatch, Patch, Zone, zones_of }
 import ./solve { Profiles }
-import ./sweep { Found, Sweep, whole }
-import ./ways { Batch, Side, Ways }
+import ./sweep { Found, Sweep, first_intrusion, whole }
+import ./ways { Batch, Side, Way, Ways, way_to }
 
 pub type Planner { mount: Mount, sky: List<Zone> }
 
@@ -20,6 +22,15 @@ pub fn Planner.new(mount: Mount, forbidden: [Patch] = []) -> Planner fails Mount
 // Returns an outcome for each target, in the same order.
 pub fn Planner.plan(self, start: Pointing, targets: [Pointing]) -> List<Outcome> fails StartError {
   claim if succeeds { result.size == targets.size }
+
+  // Each outcome is the one that its own target gets, whatever the others are.
+  claim if succeeds {
+    batch = Batch(@mount, start)
+    hazards = hazards_of(batch, @sky)
+    every place, target in targets {
+      identical(result[place], outcome_for(batch, hazards, target))
+    }
+  }
 
   // Only the start can fail a call, so no target can spoil the batch.
   claim succeeds
@@ -34,30 +45,175 @@ pub fn Planner.plan(self, start: Pointing, targets: [Pointing]) -> List<Outcome>
   hazards = hazards_of(batch, @sky)
   var outcomes = List.filled_by(targets.size, _ => Outcome.refused(:elevation_limit))
   outcomes.parallel_chunks(group_size, (first, edit group) => {
+    invariant every place in 0..targets.size {
+      if place < first {
+        identical(outcomes[place], outcome_for(batch, hazards, targets[place]))
+      } else {
+        outcomes[place] is :refused(:elevation_limit)
+      }
+    }
+
     plan_group(batch, hazards, targets[first..first + group.size], edit group)
   })
 
   outcomes
 }
 
+// The outcome for one target, with no groups, slots or lanes.
+pub spec fn outcome_for(batch: Batch, hazards: [Hazard], target: Pointing) -> Outcome {
+  opaque
+
+  if batch.screen(target) is some(refusal) { return :refused(refusal) }
+  if not batch.may_reach(target) { return :refused(:elevation_limit) }
+  better_of(
+    batch,
+    hazards,
+    way_to(batch, :clockwise, target),
+    way_to(batch, :counterclockwise, target),
+  )
+}
+
+spec fn better_of(batch: Batch, hazards: [Hazard], right: Way, left: Way) -> Outcome {
+  match (obstacle_to(batch, hazards, right), obstacle_to(batch, hazards, left)) {
+    (none, none) => :move(
+      if left.is_quicker_than(right) {
+        move_for(batch, :counterclockwise, left)
+      } else {
+        move_for(batch, :clockwise, right)
+      }
+    )
+    (none, some(_)) => :move(move_for(batch, :clockwise, right))
+    (some(_), none) => :move(move_for(batch, :counterclockwise, left))
+    (some(:elevation_limit), some(:elevation_limit)) => :refused(:elevation_limit)
+    (some(clockwise), some(counterclockwise)) =>
+      :refused(:obstructed(Obstacles { clockwise, counterclockwise }))
+  }
+}
+
+// What closes a way, if anything does.
+pub spec fn obstacle_to(batch: Batch, hazards: [Hazard], way: Way) -> Obstacle? {
+  if way.is_past_elevation_limit { return :elevation_limit }
+  if not way.is_open { return :cable_limit }
+  :forbidden_sky(try first_intrusion(batch, way, hazards))
+}
+
+pub spec fn move_for(batch: Batch, turn: Turn, way: Way) -> Move {
+  opaque
+
+  Move(
+    turn,
+    ticks: way.ticks.to_int_clamped(0, max_ticks),
+    ticks_per_second: batch.ticks_per_second,
+    azimuth: Course(way.azimuth, batch.azimuth.drive),
+    elevation: Course(way.elevation, batch.elevation.drive),
+  )
+}
+
 // Each outcome starts as a refusal for an elevation limit, and is replaced unless that's right.
 fn plan_group(batch: Batch, hazards: [Hazard], targets: [Pointing], edit outcomes: [Outcome]) {
   require targets.size == outcomes.size <= group_size
   proved require are_in_order(hazards)
+  claim if (old outcomes).all(outcome => outcome is :refused(:elevation_limit)) {
+    every place, target in targets {
+      identical(outcomes[place], outcome_for(batch, hazards, target))
+    }
+  }
 
-  // `places` says which target has each slot. One that's far outside the elevation limits gets
-  // none.
-  var places = [u16(0); group_size], count = 0
+  var places = [u16(0); group_size]
+  count = give_slots(batch, targets, edit places, edit outcomes)
+  ways = Ways(batch, targets, places[..count])
+  decision = decide(batch, hazards, ways)
+  spec answers = targets.map(target => outcome_for(batch, hazards, target))
+  prove every slot in 0..count {
+    identical(answers[places[slot]], outcome_in(ways, batch, hazards, slot))
+  }
+
+  write_moves(
+    batch,
+    :clockwise,
+    ways.clockwise,
+    ways.elevation,
+    decision.chosen.clockwise,
+    places[..count],
+    proof_only(answers),
+    edit outcomes,
+  )
+  write_moves(
+    batch,
+    :counterclockwise,
+    ways.counterclockwise,
+    ways.elevation,
+    decision.chosen.counterclockwise,
+    places[..count],
+    proof_only(answers),
+    edit outcomes,
+  )
+  write_refusals(ways, decision, places[..count], proof_only(answers), edit outcomes)
+}
+
+// Has `places` say which target has each slot, and returns how many do. One that's refused
+// outright gets none, and nor does one that's far outside the elevation limits.
+inline fn give_slots(
+  batch: Batch,
+  targets: [Pointing],
+  edit places: [u16; group_size],
+  edit outcomes: [Outcome],
+) -> Size {
+  require targets.size == outcomes.size <= group_size
+  claim result <= targets.size and every slot in 0..result { places[slot] < targets.size }
+  claim every slot in 0..result { needs_slot(batch, targets[places[slot]]) }
+  claim every place, target in targets {
+    if needs_slot(batch, target) {
+      any slot in 0..result { places[slot] == place }
+    }
+  }
+
+  claim every place, target in targets {
+    if batch.screen(target) is some(refusal) {
+      outcomes[place] == :refused(refusal)
+    } else {
+      identical(outcomes[place], (old outcomes)[place])
+    }
+  }
+
+  var count = 0
   for place, target in targets {
+    invariant 0 <= count <= place and every slot in 0..count { places[slot] < targets.size }
+    invariant every slot in 0..count { needs_slot(batch, targets[places[slot]]) }
+    invariant every done in 0..place {
+      if needs_slot(batch, targets[done]) {
+        any slot in 0..count { places[slot] == done }
+      }
+    }
+
+    invariant every other in 0..targets.size {
+      if other < place and batch.screen(targets[other]) is some(refusal) {
+        outcomes[other] == :refused(refusal)
+      } else {
+        identical(outcomes[other], (old outcomes)[other])
+      }
+    }
+
     if batch.screen(target) is some(refusal) {
       outcomes[place] = :refused(refusal)
     } else {
       places[count] = u16(place)
-      count += Int(batch.elevation.may_reach(target.elevation, target.elevation_speed))
+      count += Int(batch.may_reach(target))
     }
   }
 
-  ways = Ways(batch, targets, places[..count])
+  count
+}
+
+// The way that's chosen for each slot, and what was found in the sky on each side.
+data Decision { chosen: Choice, right_sky: Found, left_sky: Found }
+
+inline fn decide(batch: Batch, hazards: [Hazard], ways: Ways) -> Decision {
+  proved require are_in_order(hazards)
+  claim result.right_sky.intrusions.size == ways.elevation.size * lanes
+  claim result.left_sky.intrusions.size == ways.elevation.size * lanes
+  claim every slot in 0..ways.elevation.size * lanes { result.is_right(batch, hazards, ways, slot) }
+
   (right, left) = (ways.clockwise, ways.counterclockwise)
   is_left_quicker = ways.quicker_counterclockwise(batch)
   right_sweep = Sweep(batch, hazards, ways.elevation, right)
@@ -68,7 +224,7 @@ fn plan_group(batch: Batch, hazards: [Hazard], targets: [Pointing], edit outcome
   first = choose(right.open, left.open, is_left_quicker)
   right_sweep.walk(first.clockwise, edit right_sky)
   left_sweep.walk(first.counterclockwise, edit left_sky)
-  right_sweep.walk(first.counterclockwise.among(left_sky.blocked).among(right.open), edit right_sky)
+  right_sweep.walk(right.open.among(left_sky.blocked), edit right_sky)
   left_sweep.walk(first.clockwise.among(right_sky.blocked).among(left.open), edit left_sky)
   chosen = choose(
     right.open.without(right_sky.blocked),
@@ -76,21 +232,7 @@ fn plan_group(batch: Batch, hazards: [Hazard], targets: [Pointing], edit outcome
     is_left_quicker,
   )
 
-  for slot in chosen.clockwise.each(count) {
-    outcomes[places[slot]] = :move(move_of(batch, ways.elevation, right, :clockwise, slot))
-  }
-
-  for slot in chosen.counterclockwise.each(count) {
-    outcomes[places[slot]] = :move(move_of(batch, ways.elevation, left, :counterclockwise, slot))
-  }
-
-  out_of_reach = right.past_elevation_limit.among(left.past_elevation_limit)
-  for slot in chosen.neither.without(out_of_reach).each(count) {
-    outcomes[places[slot]] = :refused(:obstructed(Obstacles {
-      clockwise: obstacle_to(right, right_sky, slot),
-      counterclockwise: obstacle_to(left, left_sky, slot),
-    }))
-  }
+  Decision { chosen, right_sky, left_sky }
 }
 
 data Choice { clockwise: Slots, counterclockwise: Slots, neither: Slots }
@@ -107,6 +249,13 @@ fn choose(clockwise: Slots, counterclockwise: Slots, is_counterclockwise_quicker
     counterclockwise.has(slot) or not result.counterclockwise.has(slot)
   }
 
+  // Of two open ways, the quicker is chosen.
+  claim every slot: Slot {
+    if clockwise.has(slot) and counterclockwise.has(slot) {
+      result.counterclockwise.has(slot) == is_counterclockwise_quicker.has(slot)
+    }
+  }
+
   // Each slot gets just one answer.
   claim every slot: Slot {
     [result.clockwise, result.counterclockwise, result.neither].count(set => set.has(slot)) == 1
@@ -120,18 +269,93 @@ fn choose(clockwise: Slots, counterclockwise: Slots, is_counterclockwise_quicker
   }
 }
 
-inline fn move_of(batch: Batch, elevation: [Profiles], side: Side, turn: Turn, slot: Slot) -> Move {
-  (row, k) = (slot / lanes, slot % lanes)
+// `answers` is what the outcomes should be, which only the proof knows.
+inline fn write_moves(
+  batch: Batch,
+  turn: Turn,
+  side: Side,
+  elevation: [Profiles],
+  chosen: Slots,
+  places: [u16],
+  answers: ProofOnly<List<Outcome>>,
+  edit outcomes: [Outcome],
+) {
+  require places.size <= elevation.size * lanes, elevation.size == side.azimuth.size
+  require places.all(place => place < outcomes.size)
+  proved require answers.size == outcomes.size,
+    every slot, place in places {
+      if chosen.has(slot) {
+        identical(answers[place], :move(move_for(batch, turn, side.way(batch, elevation, slot))))
+      }
+    }
+
+  claim has_written(old outcomes, outcomes, answers, places, chosen)
+
+  for slot in chosen.each(places.size) {
+    invariant is_writing(old outcomes, outcomes, answers, places, chosen, _rest)
+
+    outcomes[places[slot]] = :move(move_of(batch, turn, side.way(batch, elevation, slot)))
+  }
+}
+
+inline fn move_of(batch: Batch, turn: Turn, way: Way) -> Move {
+  claim identical(result, move_for(batch, turn, way))
+
   Move(
     turn,
-    ticks: whole(side.ticks[row][k]),
+    ticks: whole(way.ticks),
     ticks_per_second: batch.ticks_per_second,
-    azimuth: Course(side.azimuth[row].get(batch.azimuth, k), batch.azimuth.drive),
-    elevation: Course(elevation[row].get(batch.elevation, k), batch.elevation.drive),
+    azimuth: Course(way.azimuth, batch.azimuth.drive),
+    elevation: Course(way.elevation, batch.elevation.drive),
   )
 }
 
-inline fn obstacle_to(side: Side, swept: Found, slot: Slot) -> Obstacle {
-  if swept.blocked.has(slot) { return :forbidden_sky(swept.intrusions[slot]) }
+inline fn write_refusals(
+  ways: Ways,
+  decision: Decision,
+  places: [u16],
+  answers: ProofOnly<List<Outcome>>,
+  edit outcomes: [Outcome],
+) {
+  require places.size <= decision.right_sky.intrusions.size,
+    places.size <= decision.left_sky.intrusions.size
+  require places.all(place => place < outcomes.size)
+  proved require answers.size == outcomes.size,
+    every slot, place in places {
+      if decision.obstructed(ways).has(slot) {
+        identical(answers[place], :refused(:obstructed(decision.obstacles(ways, slot))))
+      }
+    }
+
+  claim has_written(old outcomes, outcomes, answers, places, decision.obstructed(ways))
+
+  obstructed = decision.obstructed(ways)
+  for slot in obstructed.each(places.size) {
+    invariant is_writing(old outcomes, outcomes, answers, places, obstructed, _rest)
+
+    outcomes[places[slot]] = :refused(:obstructed(decision.obstacles(ways, slot)))
+  }
+}
+
+// The slots that get no move, apart from those whose ways both pass an elevation limit.
+inline fn Decision.obstructed(self, ways: Ways) -> Slots {
+  @chosen.neither.without(
+    ways.clockwise.past_elevation_limit.among(ways.counterclockwise.past_elevation_limit)
+  )
+}
+
+inline fn Decision.obstacles(self, ways: Ways, slot: Slot) -> Obstacles {
+  require slot < @right_sky.intrusions.size, slot < @left_sky.intrusions.size
+
+  Obstacles {
+    clockwise: obstacle_in(ways.clockwise, @right_sky, slot),
+    counterclockwise: obstacle_in(ways.counterclockwise, @left_sky, slot),
+  }
+}
+
+inline fn obstacle_in(side: Side, swept: Found, slot: Slot) -> Obstacle {
+  require slot < swept.intrusions.size
+
+  if side.open.has(slot) { return :forbidden_sky(swept.intrusions[slot]) }
   if side.past_elevation_limit.has(slot) { :elevation_limit } else { :cable_limit }
 }

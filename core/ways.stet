@@ -50,6 +50,11 @@ pub inline fn Batch.screen(self, target: Pointing) -> Refusal? {
   )
 }
 
+// If this is false, the target stays outside the elevation limits until after they would meet.
+pub inline fn Batch.may_reach(self, target: Pointing) -> Bool {
+  @elevation.may_reach(target.elevation, target.elevation_speed)
+}
+
 // One way to one target. If it isn't open, it passes an elevation limit or overwinds the cables.
 pub data Way {
   azimuth: Profile,
@@ -62,6 +67,8 @@ pub data Way {
 // The way that one target gets in a direction, whatever else is in its group.
 pub spec fn way_to(batch: Batch, turn: Turn, target: Pointing) -> Way {
   opaque
+
+  claim not (result.is_open and result.is_past_elevation_limit)
 
   aim = Aim(batch.azimuth, target.azimuth, target.azimuth_speed)
   way_for(batch, turn, aim, profile_for(batch.elevation, target.elevation, target.elevation_speed))
@@ -84,6 +91,7 @@ spec fn further_way(
   extra_turns: Int,
 ) -> Way? {
   decreases batch.further_turns + 1 - extra_turns
+  claim if result is some(way) { not (way.is_open and way.is_past_elevation_limit) }
 
   if not (0 <= extra_turns <= batch.further_turns) { return none }
   azimuth = profile_for(batch.azimuth, aim.copy_at(turn, extra_turns), aim.speed)
