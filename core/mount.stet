@@ -56,8 +56,21 @@ StartError is Shown {
   }
 }
 
+pub spec fn Mount.is_usable(self) -> Bool {
+  @azimuth.is_usable(3600.0) and @elevation.is_usable(90.0) and 1e-6 <= @ticks_per_second <= 1e6
+}
+
+pub spec fn Axis.is_usable(self, reach: F64) -> Bool {
+  -reach <= @low <= @high <= reach
+    and 1e-6 <= @max_speed <= 1e9
+    and 1e-6 <= @max_acceleration <= 1e9
+    and 1e-6 <= @max_jerk <= 1e9
+}
+
 // Each test is written so that a NaN fails it.
 pub fn check_mount(mount: Mount) fails MountError {
+  claim succeeds == mount.is_usable()
+
   if not mount.azimuth.travels_within(max_angle) { fail :bad_travel(:azimuth) }
 
   // Past the zenith, an axis's angle would no longer be the elevation that patches are given in.

@@ -1,6 +1,6 @@
 // Plans a batch of targets, and chooses between the two ways to each.
 
-part proofs/planner
+part laws, proofs/planner
 
 import ./course { Course }
 import ./lanes { Slot, Slots, SlotsLeft, group_size, lanes }
@@ -13,6 +13,7 @@ import ./sweep { Found, Sweep, first_intrusion, whole }
 import ./ways { Batch, Side, Way, Ways, way_to }
 
 pub type Planner { mount: Mount, sky: List<Zone> }
+  claim @mount.is_usable()
 
 pub fn Planner.new(mount: Mount, forbidden: [Patch] = []) -> Planner fails MountError | BadPatch {
   check_mount(mount)

@@ -27,7 +27,20 @@ pub data Drive {
   jerk_time: F64,
 }
 
+// These ranges follow from those of a mount that's been checked.
+pub spec fn Drive.is_usable(self) -> Bool {
+  1e-6 <= @max_speed <= 1e9
+    and 1e-6 <= @max_acceleration <= 1e9
+    and 1e-6 <= @max_jerk <= 1e9
+    and 1e-10 <= @per_speed <= 2e6
+    and 1e-10 <= @per_acceleration <= 2e6
+    and 1e-10 <= @per_jerk <= 2e6
+    and 1e-16 <= @jerk_time <= 2e15
+}
+
 pub fn Drive.new(axis: Axis) -> Drive {
+  claim if axis.is_usable(3600.0) { result.is_usable() }
+
   Drive {
     max_speed: axis.max_speed,
     max_acceleration: axis.max_acceleration,
@@ -63,7 +76,20 @@ pub data Departure {
   longest_time: F64,
 }
 
+pub spec fn Departure.is_usable(self) -> Bool {
+  @drive.is_usable()
+    and -3600.0 <= @low <= @start <= @high <= 3600.0
+    and @start_speed.abs() <= @drive.max_speed
+    and 0.0 <= @longest_time <= 1e21
+}
+
 pub fn Departure.new(axis: Axis, start: F64, start_speed: F64) -> Departure {
+  claim if axis.is_usable(3600.0)
+      and axis.low <= start <= axis.high
+      and start_speed.abs() <= axis.max_speed {
+    result.is_usable()
+  }
+
   // A cruise covers at most the axis's travel, and what two of the longest ramps may have lost.
   drive = Drive(axis)
   longest_time =
@@ -73,6 +99,12 @@ pub fn Departure.new(axis: Axis, start: F64, start_speed: F64) -> Departure {
 
 // If this is false, the target stays outside the limits until after the axis would meet it.
 pub inline fn Departure.may_reach(self, position: F64, speed: F64) -> Bool {
+  claim if @is_usable() and position.abs() <= 3600.0 and speed.abs() <= 1e9 and not result {
+    every time: F64 {
+      if 0.0 <= time <= @longest_time { not (@low <= position + speed * time <= @high) }
+    }
+  }
+
   greater(@low - position, position - @high) <= speed.abs() * @longest_time + slack
 }
 
@@ -133,6 +165,9 @@ pub inline fn greater(a: F64, b: F64) -> F64 {
 
 // How long a ramp takes to change the speed by `change`.
 pub inline fn Drive.ramp_time(self, change: F64) -> F64 {
+  claim if @is_usable() and change >= 0.0 { result >= 0.0 }
+  claim if @is_usable() and 0.0 <= change <= 1e10 { result <= 1e17 }
+
   by_jerk_alone = 2.0 * (change * @per_jerk).sqrt()
   with_full_acceleration = @long_ramp_time(change)
   if @is_short_ramp(change) { by_jerk_alone } else { with_full_acceleration }

@@ -119,31 +119,51 @@ pub simd fn solve(from: Departure, goals: [Goals]) -> List<Profiles> {
   slots = short.list(goals.size * lanes)
   var searches = begin_searches(from, goals, slots)
   settle(from.drive, edit searches)
-  for row, search in searches {
-    invariant profiles.size == goals.size
-    invariant every slot in 0..goals.size * lanes {
-      short.has(slot) or is_solved(from, goals, profiles, slot)
-    }
+  prove every at, slot in slots {
+    identical(searches[at / lanes].get(at % lanes).finish(from), answer_in(from, goals, slot))
+  }
 
-    invariant every at in 0..min(row * lanes, slots.size) {
-      is_solved(from, goals, profiles, slots[at])
-    }
+  prove every slot in 0..goals.size * lanes {
+    slots.has(slot) or is_solved(from, goals, profiles, slot)
+  }
 
-    found = search.finish(from)
-    for k in 0..min(lanes, slots.size - row * lanes) {
-      invariant profiles.size == goals.size
-      invariant every slot in 0..goals.size * lanes {
-        short.has(slot) or is_solved(from, goals, profiles, slot)
-      }
-
-      invariant every at in 0..row * lanes + k { is_solved(from, goals, profiles, slots[at]) }
-
-      slot = slots[row * lanes + k]
-      profiles[slot / lanes].set(slot % lanes, found.get(from, k))
-    }
+  finish_searches(from, proof_only(goals), searches, slots, edit profiles)
+  prove every row in 0..goals.size {
+    every k in 0..lanes { is_solved(from, goals, profiles, row * lanes + k) }
   }
 
   profiles
+}
+
+// Writes each search's profile in its slot.
+inline fn finish_searches(
+  from: Departure,
+  goals: ProofOnly<List<Goals>>,
+  searches: [Searches],
+  slots: [Slot],
+  edit profiles: [Profiles],
+) {
+  require slots.all(slot => slot < profiles.size * lanes),
+    searches.size == slots.size.ceil_div(lanes)
+  proved require goals.size == profiles.size <= group_size / lanes,
+    every at, slot in slots {
+      identical(searches[at / lanes].get(at % lanes).finish(from), answer_in(from, goals, slot))
+    }
+
+  claim are_solved(from, goals, old profiles, profiles, slots)
+
+  for row, search in searches {
+    invariant are_solved(from, goals, old profiles, profiles, slots[..min(row * lanes, slots.size)])
+
+    found = search.finish(from)
+    for k in 0..min(lanes, slots.size - row * lanes) {
+      invariant are_solved(from, goals, old profiles, profiles, slots[..row * lanes + k])
+
+      slot = slots[row * lanes + k]
+      prove identical(found.get(from, k), answer_in(from, goals, slot))
+      profiles[slot / lanes].set(slot % lanes, found.get(from, k))
+    }
+  }
 }
 
 // The shape of a move that cruises at the speed limit. It has a shortfall unless the gap is too

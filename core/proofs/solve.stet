@@ -2,15 +2,34 @@
 
 part of solve
 
-spec fn is_solved(from: Departure, goals: [Goals], profiles: [Profiles], slot: Int) -> Bool {
-  (row, k) = (slot / lanes, slot % lanes)
-  0 <= slot
-    and row < goals.size
-    and row < profiles.size
-    and identical(
-      profiles[row].get(from, k),
-      profile_for(from, goals[row].position[k], goals[row].speed[k]),
-    )
+// The profile that a slot should get.
+spec fn answer_in(from: Departure, goals: [Goals], slot: Slot) -> Profile {
+  require slot < goals.size * lanes
+
+  profile_for(
+    from,
+    goals[slot / lanes].position[slot % lanes],
+    goals[slot / lanes].speed[slot % lanes],
+  )
+}
+
+spec fn is_solved(from: Departure, goals: [Goals], profiles: [Profiles], slot: Slot) -> Bool {
+  slot < goals.size * lanes
+    and slot < profiles.size * lanes
+    and identical(profiles[slot / lanes].get(from, slot % lanes), answer_in(from, goals, slot))
+}
+
+// These slots are solved, and so are all that were before.
+spec fn are_solved(
+  from: Departure,
+  goals: [Goals],
+  before: [Profiles],
+  now: [Profiles],
+  slots: [Slot],
+) -> Bool {
+  (every slot in slots { is_solved(from, goals, now, slot) }) and every slot: Slot {
+    if is_solved(from, goals, before, slot) { is_solved(from, goals, now, slot) }
+  }
 }
 
 // A slot is solved already, unless it's marked as too short to cruise.
@@ -18,7 +37,7 @@ spec fn is_begun(
   from: Departure,
   goals: [Goals],
   profiles: [Profiles],
-  slot: Int,
+  slot: Slot,
   is_short: Bool,
 ) -> Bool {
   (row, k) = (slot / lanes, slot % lanes)

@@ -1,0 +1,98 @@
+// The rules in NOTES.md that are proved, as they hold of what `plan` returns.
+
+part of planner
+
+// Rule 7. A target's outcome is the same, bit for bit, in any place of any batch.
+pub proof fn others_make_no_difference(
+  planner: Planner,
+  start: Pointing,
+  some_targets: [Pointing],
+  other_targets: [Pointing],
+) {
+  claim if planner.plan(start, some_targets) returns these
+      and planner.plan(start, other_targets) returns those {
+    every i, one in some_targets {
+      every j, other in other_targets {
+        if identical(one, other) { identical(these[i], those[j]) }
+      }
+    }
+  }
+}
+
+// What the planner finds in the way of turning one way to a target, if anything.
+pub spec fn Planner.obstacle(self, start: Pointing, target: Pointing, turn: Turn) -> Obstacle? {
+  batch = Batch(@mount, start)
+  obstacle_to(batch, hazards_of(batch, @sky), way_to(batch, turn, target))
+}
+
+// Its numbers are in range, and it's slower than both axes.
+pub spec fn Planner.accepts(self, target: Pointing) -> Bool {
+  target.azimuth.abs() <= 3600.0
+    and target.elevation.abs() <= 3600.0
+    and target.azimuth_speed.abs() < @mount.azimuth.max_speed
+    and target.elevation_speed.abs() < @mount.elevation.max_speed
+}
+
+// Its ways are worked out. The others stay outside the elevation limits for too long to be met.
+pub spec fn Planner.tries(self, start: Pointing, target: Pointing) -> Bool {
+  @accepts(target) and Batch(@mount, start).may_reach(target)
+}
+
+// So a target that starts inside the elevation limits is always tried.
+pub proof fn targets_in_range_are_tried(planner: Planner, start: Pointing, target: Pointing) {
+  require planner.accepts(target)
+  require planner.mount.elevation.low <= target.elevation <= planner.mount.elevation.high
+  claim if planner.plan(start, [target]) returns _ { planner.tries(start, target) }
+}
+
+// Rule 5. A target is refused exactly when both of its ways are closed, and the reason says why.
+pub proof fn refusals_are_true(planner: Planner, start: Pointing, targets: [Pointing], at: Size) {
+  require at < targets.size
+
+  spec target = targets[at]
+  spec right = planner.obstacle(start, target, :clockwise)
+  spec left = planner.obstacle(start, target, :counterclockwise)
+
+  claim if planner.plan(start, targets) returns outcomes and planner.tries(start, target) {
+    (outcomes[at] is :refused(_)) == (right is not none and left is not none)
+  }
+
+  claim if planner.plan(start, targets) returns outcomes and outcomes[at] is :refused(why) {
+    match why {
+      :invalid_target => not (target.azimuth.abs() <= 3600.0
+        and target.elevation.abs() <= 3600.0
+        and target.azimuth_speed.is_finite()
+        and target.elevation_speed.is_finite())
+      :too_fast(:azimuth) => target.azimuth_speed.abs() >= planner.mount.azimuth.max_speed
+      :too_fast(:elevation) => target.elevation_speed.abs() >= planner.mount.elevation.max_speed
+      :elevation_limit => planner.accepts(target)
+        and (not planner.tries(start, target)
+          or (right is some(:elevation_limit) and left is some(:elevation_limit)))
+      :obstructed(by) => right == by.clockwise and left == by.counterclockwise
+    }
+  }
+}
+
+// Rule 5. A move takes a way that isn't closed, and no such way has fewer ticks.
+pub proof fn moves_are_clear_and_quickest(
+  planner: Planner,
+  start: Pointing,
+  targets: [Pointing],
+  at: Size,
+  turn: Turn,
+) {
+  require at < targets.size
+
+  spec target = targets[at]
+
+  claim if planner.plan(start, targets) returns outcomes and outcomes[at] is :move(move) {
+    planner.tries(start, target) and planner.obstacle(start, target, move.turn) is none
+  }
+
+  claim if planner.plan(start, targets) returns outcomes
+      and outcomes[at] is :move(move)
+      and planner.obstacle(start, target, turn) is none {
+    not (way_to(Batch(planner.mount, start), turn, target).ticks
+      < way_to(Batch(planner.mount, start), move.turn, target).ticks)
+  }
+}
