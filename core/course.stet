@@ -112,3 +112,38 @@ inline fn before_ramp_end(
     acceleration: push * gained.acceleration,
   }
 }
+
+// Once it has met its target, it's on it and moves with it.
+pub proof fn follows_after_meeting(profile: Profile, drive: Drive, time: F64) {
+  require time >= profile.meeting_time()
+  claim identical(Course(profile, drive).at(time), AxisState {
+    position: profile.target + profile.target_speed * time,
+    speed: profile.target_speed,
+    acceleration: 0.0,
+  })
+}
+
+pub proof fn keeps_to_acceleration(profile: Profile, drive: Drive, time: F64) {
+  require drive.is_usable(), time >= 0.0, profile.is_sound(drive)
+  claim Course(profile, drive).at(time).acceleration.abs() <= drive.max_acceleration
+
+  prove profile.direction == 1.0 or profile.direction == -1.0
+
+  thrust = Thrust(drive.max_acceleration, (profile.direction * drive.max_jerk).abs())
+  prove 1e-7 <= thrust.max_jerk <= 2e9
+  prove thrust.jerk_time >= 0.0
+  pushes_within_limit(thrust, time)
+  pushes_within_limit(thrust, profile.cruise_start_time - time)
+  pushes_within_limit(thrust, time - profile.cruise_end_time)
+  pushes_within_limit(thrust, profile.meeting_time() - time)
+}
+
+proof fn pushes_within_limit(thrust: Thrust, time: F64) {
+  require 0.0 <= thrust.max_acceleration <= 1e9,
+    1e-7 <= thrust.max_jerk <= 2e9,
+    thrust.jerk_time >= 0.0
+
+  spec gained = thrust.gain(time).acceleration
+  claim if not (time < 0.0) { 0.0 <= gained <= thrust.max_acceleration }
+  claim identical(1.0 * gained, gained) and identical(-1.0 * gained, -gained)
+}

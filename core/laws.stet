@@ -96,3 +96,93 @@ pub proof fn moves_are_clear_and_quickest(
       < way_to(Batch(planner.mount, start), move.turn, target).ticks)
   }
 }
+
+// The proofs about a move's last tick cover moves of up to a year.
+pub spec fn is_covered(move: Move) -> Bool { move.seconds() <= 366.0 * 86400.0 }
+
+// Rule 6. A move ends at the first tick by which both axes have met the target.
+pub proof fn durations_are_rounded_up(
+  planner: Planner,
+  start: Pointing,
+  targets: [Pointing],
+  at: Size,
+) {
+  require at < targets.size
+
+  claim if planner.plan(start, targets) returns outcomes
+      and outcomes[at] is :move(move)
+      and is_covered(move) {
+    way = way_to(Batch(planner.mount, start), move.turn, targets[at])
+    meeting = max(way.azimuth.meeting_time(), way.elevation.meeting_time())
+    F64(move.ticks - 1) / planner.mount.ticks_per_second < meeting <= move.seconds()
+  } by {
+    is_planned(planner, start, targets, at)
+    if planner.plan(start, targets) returns outcomes and outcomes[at] is :move(move) {
+      batch = Batch(planner.mount, start)
+      last_tick_is_right(batch, move.turn, way_to(batch, move.turn, targets[at]), targets[at])
+    }
+  }
+}
+
+// Rule 4. At its last tick a move is exactly on the target, and moving with it.
+pub proof fn moves_end_on_target(planner: Planner, start: Pointing, targets: [Pointing], at: Size) {
+  require at < targets.size
+
+  spec target = targets[at]
+
+  claim if planner.plan(start, targets) returns outcomes
+      and outcomes[at] is :move(move)
+      and is_covered(move) {
+    last = move.at(move.ticks)
+    wound = way_to(Batch(planner.mount, start), move.turn, target).azimuth.target
+    is_turns_from(wound, target.azimuth)
+      and is_following(last.azimuth, wound, target.azimuth_speed, move.seconds())
+      and is_following(last.elevation, target.elevation, target.elevation_speed, move.seconds())
+  } by {
+    is_planned(planner, start, targets, at)
+    if planner.plan(start, targets) returns outcomes and outcomes[at] is :move(move) {
+      batch = Batch(planner.mount, start)
+      last_tick_is_right(batch, move.turn, way_to(batch, move.turn, targets[at]), targets[at])
+    }
+  }
+}
+
+pub spec fn is_following(state: AxisState, position: F64, speed: F64, seconds: F64) -> Bool {
+  state.position == position + speed * seconds
+    and state.speed == speed
+    and state.acceleration == 0.0
+}
+
+// Rule 1, in part. No tick asks for more acceleration than an axis has.
+pub proof fn acceleration_is_limited(
+  planner: Planner,
+  start: Pointing,
+  targets: [Pointing],
+  at: Size,
+  tick: Size,
+) {
+  require at < targets.size
+
+  claim if planner.plan(start, targets) returns outcomes
+      and outcomes[at] is :move(move)
+      and tick <= move.ticks {
+    move.at(tick).azimuth.acceleration.abs() <= planner.mount.azimuth.max_acceleration
+      and move.at(tick).elevation.acceleration.abs() <= planner.mount.elevation.max_acceleration
+  } by {
+    is_planned(planner, start, targets, at)
+    if planner.plan(start, targets) returns outcomes and outcomes[at] is :move(move) {
+      batch = Batch(planner.mount, start)
+      way = way_to(batch, move.turn, targets[at])
+      course.keeps_to_acceleration(
+        way.azimuth,
+        batch.azimuth.drive,
+        F64(tick) / batch.ticks_per_second,
+      )
+      course.keeps_to_acceleration(
+        way.elevation,
+        batch.elevation.drive,
+        F64(tick) / batch.ticks_per_second,
+      )
+    }
+  }
+}

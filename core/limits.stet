@@ -5,9 +5,30 @@ part of ways
 // How long a way takes, and which limits it passes. It's under or over the cable limits.
 data Verdict { ticks: F64, is_under: Bool, is_over: Bool, is_past_elevation_limit: Bool }
 
+// `ticks` is the first whole tick whose time isn't before `seconds`.
+pub spec fn is_rounded_up(ticks: F64, seconds: F64, ticks_per_second: F64) -> Bool {
+  ticks.to_int(0, max_ticks) is some(whole)
+    and F64(whole) == ticks
+    and F64(whole - 1) / ticks_per_second < seconds <= F64(whole) / ticks_per_second
+}
+
+// The proof covers ways of up to 9e7 seconds, which is nearly three years.
+pub spec fn is_timed(batch: Batch, azimuth: Profile, elevation: Profile, ticks: F64) -> Bool {
+  seconds = duration(azimuth, elevation)
+  not (1e-6 <= batch.ticks_per_second <= 1e6 and seconds >= 0.0)
+    or ticks / batch.ticks_per_second > 9e7
+    or is_rounded_up(ticks, seconds, batch.ticks_per_second)
+}
+
 // The verdict that one way gets, whatever is in the other lanes.
 spec fn verdict_on(batch: Batch, azimuth: Profile, elevation: Profile) -> Verdict {
   opaque
+
+  claim is_timed(batch, azimuth, elevation, result.ticks) by {
+    if has_time(batch, azimuth, elevation) and not is_close_call(batch, azimuth, elevation) {
+      ceiling_is_rounded_up(duration(azimuth, elevation), batch.ticks_per_second)
+    }
+  }
 
   if is_close_call(batch, azimuth, elevation) {
     exact_verdict(batch, azimuth, elevation)
@@ -19,6 +40,8 @@ spec fn verdict_on(batch: Batch, azimuth: Profile, elevation: Profile) -> Verdic
 // This looks at everywhere that the axes go.
 spec fn exact_verdict(batch: Batch, azimuth: Profile, elevation: Profile) -> Verdict {
   opaque
+
+  claim is_timed(batch, azimuth, elevation, result.ticks)
 
   ticks = ticks_for(duration(azimuth, elevation), batch.ticks_per_second)
   wound = azimuth.span(batch.azimuth.drive, ticks / batch.ticks_per_second)
@@ -100,9 +123,14 @@ inline fn check(batch: Batch, azimuth: Profiles, elevation: Profiles) -> Checked
 inline fn is_close_call(batch: Batch, azimuth: Profile, elevation: Profile) -> Bool {
   length = duration(azimuth, elevation) * batch.ticks_per_second
   end_time = length.ceil() * batch.tick_time
-  ((length - length.round_half_even()).abs() <= 1e-15 * length)
+  is_near_tick(length)
     | is_near_limit(batch.azimuth, azimuth, end_time)
     | is_near_limit(batch.elevation, elevation, end_time)
+}
+
+// If this is false, rounding can't have taken a length in ticks across a whole number.
+inline fn is_near_tick(length: F64) -> Bool {
+  (length.ceil() <= length) | (length - (length.ceil() - 1.0) <= 1e-15 * (length + 1.0))
 }
 
 // If this is false, the axis passes just the limit that its meeting is past, if any.
@@ -174,6 +202,14 @@ inline fn passed_limits(from: Departure, profiles: Profiles, end_time: Row) -> (
 // The first tick whose time isn't before `seconds`. Multiplying and rounding up could be off by one
 // either way, since the product is itself rounded.
 inline fn ticks_for(seconds: F64, ticks_per_second: F64) -> F64 {
-  nearest = (seconds * ticks_per_second).round_half_even()
+  claim if 1e-6 <= ticks_per_second <= 1e6 and 0.0 <= seconds <= 1e8 {
+    is_rounded_up(result, seconds, ticks_per_second)
+  } by {
+    nearest_is_within_a_tick(seconds, ticks_per_second)
+  }
+
+  claim if 1e-6 <= ticks_per_second <= 1e6 and seconds > 1e8 { result / ticks_per_second > 9e7 }
+
+  nearest = (seconds * ticks_per_second + 0.5).floor()
   if nearest / ticks_per_second < seconds { nearest + 1.0 } else { nearest }
 }

@@ -140,6 +140,14 @@ pub data Profile {
   target_speed: F64,
 }
 
+// Its phases are in order, and its peak is within the speed limit.
+pub spec fn Profile.is_sound(self, drive: Drive) -> Bool {
+  0.0 <= @cruise_start_time <= @cruise_end_time
+    and @last_ramp_time >= 0.0
+    and @peak_speed.abs() <= drive.max_speed
+    and @direction.abs() == 1.0
+}
+
 pub inline fn Profile.meeting_time(self) -> F64 { @cruise_end_time + @last_ramp_time }
 
 pub inline fn Profile.target_at(self, time: F64) -> F64 { @target + @target_speed * time }
@@ -167,6 +175,7 @@ pub inline fn greater(a: F64, b: F64) -> F64 {
 pub inline fn Drive.ramp_time(self, change: F64) -> F64 {
   claim if @is_usable() and change >= 0.0 { result >= 0.0 }
   claim if @is_usable() and 0.0 <= change <= 1e10 { result <= 1e17 }
+  claim if @is_usable() and 0.0 <= change <= 3e26 { result <= 1e33 }
 
   by_jerk_alone = 2.0 * (change * @per_jerk).sqrt()
   with_full_acceleration = @long_ramp_time(change)
@@ -190,6 +199,8 @@ pub inline fn Thrust.new(max_acceleration: F64, max_jerk: F64) -> Thrust {
 }
 
 pub inline fn Drive.gain(self, time: F64) -> AxisState {
+  claim if @is_usable() and 0.0 <= time <= 6e16 { 0.0 <= result.speed <= 1e26 }
+
   Thrust { max_acceleration: @max_acceleration, max_jerk: @max_jerk, jerk_time: @jerk_time }.gain(
     time
   )

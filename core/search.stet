@@ -42,7 +42,7 @@ inline fn Search.new(from: Departure, position: F64, speed: F64) -> Search {
 // The next time for the shorter ramp. A search that has stopped is left exactly as it is, however
 // long the others take.
 inline fn Search.next(self, drive: Drive) -> F64 {
-  claim result < @short_ramp or identical(result, @short_ramp)
+  claim 0.0 <= result < @short_ramp or identical(result, @short_ramp)
 
   ramps = ramps_for(drive, @closing, @short_ramp)
   excess = ramps.distance - @gap
@@ -51,11 +51,15 @@ inline fn Search.next(self, drive: Drive) -> F64 {
 }
 
 inline fn Search.finish(self, from: Departure) -> Profile {
+  @shape(from).profile(from, @position, @speed)
+}
+
+inline fn Search.shape(self, from: Departure) -> Shape {
   limit = from.drive.max_speed
   ramps = ramps_for(from.drive, @closing, @short_ramp)
   is_flat_out = @short_ramp >= @longest
   unlimited = greater(@sign * from.start_speed, @sign * @speed) + ramps.boost
-  shape = Shape {
+  Shape {
     sign: @sign,
     closing: @closing,
     short_ramp: @short_ramp,
@@ -63,13 +67,13 @@ inline fn Search.finish(self, from: Departure) -> Profile {
     peak: if is_flat_out { limit } else { lesser(unlimited, limit) },
     shortfall: if is_flat_out { greater(@gap - ramps.distance, 0.0) } else { 0.0 },
   }
-
-  shape.profile(from, @position, @speed)
 }
 
 // Where a search stops.
 spec fn settled(drive: Drive, search: Search) -> Search {
   decreases search.short_ramp.ordered_bits()
+  claim identical(result, Search { ..search, short_ramp: result.short_ramp })
+  claim if search.short_ramp >= 0.0 { 0.0 <= result.short_ramp <= search.short_ramp }
 
   next = search.next(drive)
   if next < search.short_ramp {
@@ -209,6 +213,8 @@ inline fn settle(drive: Drive, edit searches: [Searches]) {
 // about what a move from rest to rest would need for twice that, with the cube root that jerk
 // calls for replaced by a power of 5/16, which is a little larger and only takes square roots.
 inline fn first_guess(drive: Drive, extra: F64) -> F64 {
+  claim if drive.is_usable() and 0.0 <= extra <= 1e31 { result >= 0.0 }
+
   size = extra * (drive.per_acceleration / (drive.jerk_time * drive.jerk_time))
   square_root = size.sqrt()
   fourth_root = square_root.sqrt()

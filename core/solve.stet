@@ -71,12 +71,24 @@ inline fn profiles_of(lane: fn(Lane) -> Profile) -> Profiles {
 
 // How much an axis gains on its target while it ramps straight to the target's speed.
 pub inline fn braking_distance(drive: Drive, relative_speed: F64) -> F64 {
+  claim if drive.is_usable() and relative_speed.abs() <= 3e9 { result.abs() <= 1e27 }
+
   0.5 * relative_speed * drive.ramp_time(relative_speed.abs())
+}
+
+pub spec fn is_solvable(from: Departure, position: F64, speed: F64) -> Bool {
+  from.is_usable() and position.abs() <= 1e30 and speed.abs() < from.drive.max_speed
 }
 
 // The profile that one target gets, whatever is in the other lanes.
 pub spec fn profile_for(from: Departure, position: F64, speed: F64) -> Profile {
   opaque
+
+  claim identical(result.target, position) and identical(result.target_speed, speed)
+  claim if is_solvable(from, position, speed) { result.is_sound(from.drive) } by {
+    cruising_is_sound(from, position, speed)
+    search_is_sound(from, position, speed)
+  }
 
   cruising = cruising_shape(from, position, speed)
   if cruising.shortfall <= 0.0 {
@@ -251,5 +263,12 @@ inline fn Shape.profile(self, from: Departure, target: F64, target_speed: F64) -
 }
 
 inline fn distance_of(closing: F64, boost: F64, short_ramp: F64, long_ramp: F64) -> F64 {
+  claim if closing.abs() <= 3e9
+      and 0.0 <= boost <= 2e26
+      and 0.0 <= short_ramp <= 1e17
+      and 0.0 <= long_ramp <= 1e33 {
+    result.abs() <= 5e59
+  }
+
   (greater(closing, 0.0) + 0.5 * boost) * short_ramp + 0.5 * (closing + boost) * long_ramp
 }

@@ -341,7 +341,7 @@ inline fn Found.note(edit self, slot: Slot, intrusion: Intrusion) {
 }
 
 pub inline fn whole(number: F64) -> Tick {
-  claim result == number.to_int_clamped(0, max_ticks)
+  claim number.to_int(0, max_ticks) == result and number.to_int_clamped(0, max_ticks) == result
 
   number.to_int(0, max_ticks) else panic("a mount's ranges bound a move inside its limits")
 }

@@ -4,7 +4,7 @@
 part limits, proofs/ways
 
 import ./lanes { Lane, Row, Slot, Slots, group_size, lanes, lanes_where, row_of }
-import ./mount { Mount, Pointing, full_turn, max_angle }
+import ./mount { Mount, Pointing, full_turn, max_angle, max_ticks }
 import ./move { Refusal, Turn }
 import ./profile { Departure, Profile, greater, lesser }
 import ./solve { Goals, Profiles, braking_distance, profile_for, solve }
@@ -22,6 +22,13 @@ pub data Batch {
 
 const max_turns = 20  // Between the widest cable limits.
 type Turns = Int where 0 <= it <= max_turns + 1
+
+pub spec fn Batch.is_usable(self) -> Bool {
+  @azimuth.is_usable()
+    and @elevation.is_usable()
+    and 1e-6 <= @ticks_per_second <= 1e6
+    and @tick_time == 1.0 / @ticks_per_second
+}
 
 pub fn Batch.new(mount: Mount, start: Pointing) -> Batch {
   travel = mount.azimuth.high - mount.azimuth.low
@@ -64,11 +71,29 @@ pub data Way {
   is_past_elevation_limit: Bool,
 }
 
+// Both axes follow the target, the azimuth a whole number of turns from where it was given.
+pub spec fn Way.leads_to(self, batch: Batch, target: Pointing) -> Bool {
+  is_turns_from(@azimuth.target, target.azimuth)
+    and @azimuth.target_speed == target.azimuth_speed
+    and @elevation.target == target.elevation
+    and @elevation.target_speed == target.elevation_speed
+    and @azimuth.is_sound(batch.azimuth.drive)
+    and @elevation.is_sound(batch.elevation.drive)
+    and is_timed(batch, @azimuth, @elevation, @ticks)
+}
+
+pub spec fn is_turns_from(wound: F64, azimuth: F64) -> Bool {
+  any turns: F64 {
+    any more: Int { wound == azimuth + 360.0 * (turns.ceil() + F64(more)) }
+  }
+}
+
 // The way that one target gets in a direction, whatever else is in its group.
 pub spec fn way_to(batch: Batch, turn: Turn, target: Pointing) -> Way {
   opaque
 
   claim not (result.is_open and result.is_past_elevation_limit)
+  claim if batch.is_usable() and batch.screen(target) is none { result.leads_to(batch, target) }
 
   aim = Aim(batch.azimuth, target.azimuth, target.azimuth_speed)
   way_for(batch, turn, aim, profile_for(batch.elevation, target.elevation, target.elevation_speed))
@@ -92,6 +117,12 @@ spec fn further_way(
 ) -> Way? {
   decreases batch.further_turns + 1 - extra_turns
   claim if result is some(way) { not (way.is_open and way.is_past_elevation_limit) }
+  claim if result is some(way) {
+    any turns in 0..max_turns + 2 {
+      azimuth = profile_for(batch.azimuth, aim.copy_at(turn, turns), aim.speed)
+      identical(way, way_of(azimuth, elevation, exact_verdict(batch, azimuth, elevation)))
+    }
+  }
 
   if not (0 <= extra_turns <= batch.further_turns) { return none }
   azimuth = profile_for(batch.azimuth, aim.copy_at(turn, extra_turns), aim.speed)
@@ -231,11 +262,17 @@ pub simd fn Ways.quicker_counterclockwise(self, batch: Batch) -> Slots {
 data Aim { position: F64, speed: F64, turns: F64 }
 
 inline fn Aim.new(from: Departure, position: F64, speed: F64) -> Aim {
+  claim if from.is_usable() and position.abs() <= 3600.0 and speed.abs() <= 1e9 {
+    result.turns.abs() <= 1e25
+  }
+
   braking = braking_distance(from.drive, from.start_speed - speed)
   Aim { position, speed, turns: ((from.start + braking - position) / full_turn).ceil() }
 }
 
 inline fn Aim.copy_at(self, turn: Turn, extra_turns: Turns) -> F64 {
+  claim if @position.abs() <= 3600.0 and @turns.abs() <= 1e25 { result.abs() <= 1e30 }
+
   offset = F64(if turn is :clockwise { extra_turns } else { -1 - extra_turns })
   @position + full_turn * (@turns + offset)
 }

@@ -89,3 +89,89 @@ spec fn is_writing(
     }
   }
 }
+
+// A move that's returned is made from an open way, which leads to its target.
+proof fn is_planned(planner: Planner, start: Pointing, targets: [Pointing], at: Size) {
+  require at < targets.size
+
+  claim if planner.plan(start, targets) returns outcomes and outcomes[at] is :move(move) {
+    batch = Batch(planner.mount, start)
+    way = way_to(batch, move.turn, targets[at])
+    batch.is_usable()
+      and batch.screen(targets[at]) is none
+      and way.is_open
+      and way.leads_to(batch, targets[at])
+      and identical(move, move_for(batch, move.turn, way))
+  }
+}
+
+proof fn last_tick_is_right(batch: Batch, turn: Turn, way: Way, target: Pointing) {
+  require batch.is_usable(), batch.screen(target) is none, way.leads_to(batch, target)
+
+  spec move = move_for(batch, turn, way)
+  spec meeting = max(way.azimuth.meeting_time(), way.elevation.meeting_time())
+  claim if is_covered(move) {
+    F64(move.ticks) == way.ticks
+      and F64(move.ticks - 1) / batch.ticks_per_second < meeting <= move.seconds()
+  }
+
+  claim if is_covered(move) {
+    last = move.at(move.ticks)
+    is_following(last.azimuth, way.azimuth.target, target.azimuth_speed, move.seconds())
+      and is_following(last.elevation, target.elevation, target.elevation_speed, move.seconds())
+  }
+
+  if not is_covered(move) { return }
+  prove way.azimuth.meeting_time() >= 0.0 and way.elevation.meeting_time() >= 0.0
+  short_ways_convert(way.ticks, batch.ticks_per_second)
+  prove not (way.ticks / batch.ticks_per_second > 9e7)
+  prove is_rounded_up(
+    way.ticks,
+    greater(way.azimuth.meeting_time(), way.elevation.meeting_time()),
+    batch.ticks_per_second,
+  )
+  prove way.azimuth.meeting_time() <= move.seconds()
+    and way.elevation.meeting_time() <= move.seconds()
+  prove identical(
+    move.at(move.ticks).azimuth,
+    Course(way.azimuth, batch.azimuth.drive).at(move.seconds()),
+  )
+  prove identical(
+    move.at(move.ticks).elevation,
+    Course(way.elevation, batch.elevation.drive).at(move.seconds()),
+  )
+  prove way.azimuth.target == way.azimuth.target
+  axis_follows(
+    way.azimuth,
+    batch.azimuth.drive,
+    way.azimuth.target,
+    target.azimuth_speed,
+    move.seconds(),
+  )
+  axis_follows(
+    way.elevation,
+    batch.elevation.drive,
+    target.elevation,
+    target.elevation_speed,
+    move.seconds(),
+  )
+}
+
+proof fn axis_follows(profile: Profile, drive: Drive, position: F64, speed: F64, seconds: F64) {
+  require profile.target == position, profile.target_speed == speed, speed.abs() <= 1e9
+  require 0.0 <= seconds <= 1e8, profile.meeting_time() <= seconds
+  claim is_following(Course(profile, drive).at(seconds), position, speed, seconds)
+
+  course.follows_after_meeting(profile, drive, seconds)
+  prove (speed * seconds).is_finite() and profile.target_speed * seconds == speed * seconds
+}
+
+proof fn short_ways_convert(ticks: F64, rate: F64) {
+  require 1e-6 <= rate <= 1e6
+  claim if ticks / rate > 9e7 { F64(ticks.to_int(0, max_ticks) else max_ticks) / rate > 8e7 }
+
+  if ticks.to_int(0, max_ticks) is some(count) {
+    prove -1.0 <= ticks <= 1e16
+    prove F64(count) >= 0.999 * ticks - 1.0
+  }
+}
