@@ -186,3 +186,33 @@ pub proof fn acceleration_is_limited(
     }
   }
 }
+
+// Rule 2, in part. A move ends inside the limits, however its row was checked. The proof covers
+// targets that drift by up to a million degrees meanwhile.
+pub proof fn moves_end_inside_limits(
+  planner: Planner,
+  start: Pointing,
+  targets: [Pointing],
+  at: Size,
+) {
+  require at < targets.size
+
+  spec target = targets[at]
+  spec cables = planner.mount.azimuth
+  spec tilt = planner.mount.elevation
+
+  claim if planner.plan(start, targets) returns outcomes
+      and outcomes[at] is :move(move)
+      and is_covered(move)
+      and target.azimuth_speed.abs() * move.seconds() <= 1e6
+      and target.elevation_speed.abs() * move.seconds() <= 1e6 {
+    cables.low <= move.at(move.ticks).azimuth.position <= cables.high
+      and tilt.low <= move.at(move.ticks).elevation.position <= tilt.high
+  } by {
+    is_planned(planner, start, targets, at)
+    if planner.plan(start, targets) returns outcomes and outcomes[at] is :move(move) {
+      batch = Batch(planner.mount, start)
+      last_tick_is_inside(batch, move.turn, way_to(batch, move.turn, target), target)
+    }
+  }
+}

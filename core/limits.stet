@@ -20,6 +20,29 @@ pub spec fn is_timed(batch: Batch, azimuth: Profile, elevation: Profile, ticks: 
     or is_rounded_up(ticks, seconds, batch.ticks_per_second)
 }
 
+// The axis isn't past a limit at the last tick. The proof covers targets that drift by up to a
+// million degrees meanwhile.
+pub spec fn ends_inside(batch: Batch, from: Departure, profile: Profile, ticks: F64) -> Bool {
+  opaque
+
+  seconds = ticks / batch.ticks_per_second
+  end = profile.target_at(seconds)
+  is_covered = batch.is_usable()
+    and from.is_usable()
+    and profile.is_sound(from.drive)
+    and ticks >= 0.0
+    and profile.meeting_time() <= seconds <= 9e7
+    and profile.target_speed.abs() <= 1e9
+    and profile.target_speed.abs() * seconds <= 1e6
+    and profile.target.abs() <= 1e30
+  not is_covered or from.low <= end <= from.high
+}
+
+spec fn Verdict.is_safe_at_end(self, batch: Batch, azimuth: Profile, elevation: Profile) -> Bool {
+  (@is_under or @is_over or ends_inside(batch, batch.azimuth, azimuth, @ticks))
+    and (@is_past_elevation_limit or ends_inside(batch, batch.elevation, elevation, @ticks))
+}
+
 // The verdict that one way gets, whatever is in the other lanes.
 spec fn verdict_on(batch: Batch, azimuth: Profile, elevation: Profile) -> Verdict {
   opaque
@@ -27,6 +50,12 @@ spec fn verdict_on(batch: Batch, azimuth: Profile, elevation: Profile) -> Verdic
   claim is_timed(batch, azimuth, elevation, result.ticks) by {
     if has_time(batch, azimuth, elevation) and not is_close_call(batch, azimuth, elevation) {
       ceiling_is_rounded_up(duration(azimuth, elevation), batch.ticks_per_second)
+    }
+  }
+
+  claim result.is_safe_at_end(batch, azimuth, elevation) by {
+    if not is_close_call(batch, azimuth, elevation) {
+      rough_verdict_ends_inside(batch, azimuth, elevation)
     }
   }
 
@@ -42,6 +71,7 @@ spec fn exact_verdict(batch: Batch, azimuth: Profile, elevation: Profile) -> Ver
   opaque
 
   claim is_timed(batch, azimuth, elevation, result.ticks)
+  claim result.is_safe_at_end(batch, azimuth, elevation)
 
   ticks = ticks_for(duration(azimuth, elevation), batch.ticks_per_second)
   wound = azimuth.span(batch.azimuth.drive, ticks / batch.ticks_per_second)

@@ -7,11 +7,11 @@ import ./lanes { Slot, Slots, SlotsLeft, group_size, lanes }
 import ./mount { Mount, MountError, Pointing, StartError, check_mount, check_start, max_ticks }
 import ./move { Move, Obstacle, Obstacles, Outcome, Turn }
 import ./near { Hazard, are_in_order, hazards_of }
-import ./profile { AxisState, Drive, Profile, greater }
+import ./profile { AxisState, Departure, Drive, Profile, greater }
 import ./sky { BadPatch, Patch, Zone, zones_of }
 import ./solve { Profiles }
 import ./sweep { Found, Sweep, first_intrusion, whole }
-import ./ways { Batch, Side, Way, Ways, is_rounded_up, is_turns_from, way_to }
+import ./ways { Batch, Side, Way, Ways, ends_inside, is_rounded_up, is_turns_from, way_to }
 
 pub type Planner { mount: Mount, sky: List<Zone> }
   claim @mount.is_usable()

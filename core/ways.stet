@@ -80,6 +80,9 @@ pub spec fn Way.leads_to(self, batch: Batch, target: Pointing) -> Bool {
     and @azimuth.is_sound(batch.azimuth.drive)
     and @elevation.is_sound(batch.elevation.drive)
     and is_timed(batch, @azimuth, @elevation, @ticks)
+    and @azimuth.target.abs() <= 1e30
+    and (not @is_open or ends_inside(batch, batch.azimuth, @azimuth, @ticks))
+    and (not @is_open or ends_inside(batch, batch.elevation, @elevation, @ticks))
 }
 
 pub spec fn is_turns_from(wound: F64, azimuth: F64) -> Bool {

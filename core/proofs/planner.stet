@@ -175,3 +175,65 @@ proof fn short_ways_convert(ticks: F64, rate: F64) {
     prove F64(count) >= 0.999 * ticks - 1.0
   }
 }
+
+proof fn last_tick_is_inside(batch: Batch, turn: Turn, way: Way, target: Pointing) {
+  require batch.is_usable(), batch.screen(target) is none, way.leads_to(batch, target), way.is_open
+
+  spec move = move_for(batch, turn, way)
+  claim if is_covered(move) and target.azimuth_speed.abs() * move.seconds() <= 1e6 {
+    batch.azimuth.low <= move.at(move.ticks).azimuth.position <= batch.azimuth.high
+  }
+
+  claim if is_covered(move) and target.elevation_speed.abs() * move.seconds() <= 1e6 {
+    batch.elevation.low <= move.at(move.ticks).elevation.position <= batch.elevation.high
+  }
+
+  if not is_covered(move) { return }
+  last_tick_is_right(batch, turn, way, target)
+  prove way.ticks / batch.ticks_per_second == move.seconds()
+  axis_ends_inside(
+    batch,
+    batch.azimuth,
+    way.azimuth,
+    way.ticks,
+    move.seconds(),
+    way.azimuth.target,
+    target.azimuth_speed,
+  )
+  axis_ends_inside(
+    batch,
+    batch.elevation,
+    way.elevation,
+    way.ticks,
+    move.seconds(),
+    target.elevation,
+    target.elevation_speed,
+  )
+}
+
+proof fn axis_ends_inside(
+  batch: Batch,
+  from: Departure,
+  profile: Profile,
+  ticks: F64,
+  seconds: F64,
+  position: F64,
+  speed: F64,
+) {
+  require batch.is_usable(),
+    from.is_usable(),
+    profile.is_sound(from.drive),
+    ends_inside(batch, from, profile, ticks)
+  require ticks >= 0.0,
+    ticks / batch.ticks_per_second == seconds,
+    profile.meeting_time() <= seconds <= 9e7
+  require profile.target == position,
+    position.abs() <= 1e30,
+    profile.target_speed == speed,
+    speed.abs() <= 1e9
+  claim if speed.abs() * seconds <= 1e6 { from.low <= position + speed * seconds <= from.high }
+
+  prove seconds >= 0.0
+  prove profile.target_speed.abs() * (ticks / batch.ticks_per_second) == speed.abs() * seconds
+  prove profile.target_speed * (ticks / batch.ticks_per_second) == speed * seconds
+}

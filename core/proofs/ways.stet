@@ -127,3 +127,118 @@ proof fn ceiling_is_rounded_up(seconds: F64, rate: F64) {
     prove ticks / rate >= 1e8 * rate / rate
   }
 }
+
+proof fn rough_verdict_ends_inside(batch: Batch, azimuth: Profile, elevation: Profile) {
+  require not is_close_call(batch, azimuth, elevation)
+  claim rough_verdict(batch, azimuth, elevation).is_safe_at_end(batch, azimuth, elevation)
+
+  ticks = rough_verdict(batch, azimuth, elevation).ticks
+  far_axis_ends_inside(batch, batch.azimuth, azimuth, ticks)
+  far_axis_ends_inside(batch, batch.elevation, elevation, ticks)
+}
+
+// The stray that's allowed for at the meeting is at least the drift until the last tick.
+proof fn far_axis_ends_inside(batch: Batch, from: Departure, profile: Profile, ticks: F64) {
+  require not is_near_limit(from, profile, ticks * batch.tick_time)
+  claim profile.meeting() < from.low
+    or profile.meeting() > from.high
+    or ends_inside(batch, from, profile, ticks)
+
+  (end, rough_end) = (ticks / batch.ticks_per_second, ticks * batch.tick_time)
+  (speed, meeting) = (profile.target_speed, profile.meeting_time())
+  if not (batch.is_usable()
+      and from.is_usable()
+      and profile.is_sound(from.drive)
+      and ticks >= 0.0) {
+    return
+  }
+
+  if not (meeting <= end <= 9e7
+      and speed.abs() <= 1e9
+      and speed.abs() * end <= 1e6
+      and profile.target.abs() <= 1e30) {
+    return
+  }
+
+  if profile.meeting() < from.low or profile.meeting() > from.high { return }
+
+  prove 0.0 <= profile.cruise_end_time <= meeting
+  end_times_agree(ticks, batch.ticks_per_second, batch.tick_time)
+  drift_is_within_stray(speed.abs(), profile.cruise_end_time, meeting, end, rough_end)
+  drift_has_either_sign(speed, meeting, end)
+  prove (profile.target + speed * meeting).abs() <= 2e30
+  prove from.low <= profile.meeting() <= from.high
+  meeting_is_far_from_both(from, profile, rough_end)
+  stray_stays_inside(
+    profile.target,
+    speed * meeting,
+    speed * end,
+    profile.stray_at_meeting(rough_end),
+    from.low,
+    from.high,
+  )
+}
+
+proof fn meeting_is_far_from_both(from: Departure, profile: Profile, end_time: F64) {
+  require not is_near_limit(from, profile, end_time), profile.stray_at_meeting(end_time) <= 1e18
+  require -3600.0 <= from.low <= profile.meeting() <= from.high <= 3600.0
+  claim (profile.meeting() - from.low).abs() > profile.stray_at_meeting(end_time)
+  claim (profile.meeting() - from.high).abs() > profile.stray_at_meeting(end_time)
+}
+
+proof fn end_times_agree(ticks: F64, rate: F64, tick_time: F64) {
+  require 1e-6 <= rate <= 1e6, tick_time == 1.0 / rate, ticks >= 0.0, ticks / rate <= 9e7
+  claim (ticks * tick_time - ticks / rate).abs() <= 1e-14 * (ticks / rate) + 1e-30
+  claim 0.0 <= ticks * tick_time <= 2e8
+
+  prove ticks <= 2e14 by {
+    prove if ticks > 2e14 { ticks / rate >= 2e14 / rate }
+  }
+}
+
+proof fn drift_is_within_stray(
+  speed: F64,
+  cruise_end: F64,
+  meeting: F64,
+  end: F64,
+  rough_end: F64,
+) {
+  require 0.0 <= cruise_end <= meeting <= end <= 1e8, 0.0 <= speed <= 1e9, speed * end <= 1e6
+  require (rough_end - end).abs() <= 1e-14 * end + 1e-30, 0.0 <= rough_end <= 2e8
+  claim speed * end - speed * meeting + 5e-7 <= speed.mul_add(rough_end - cruise_end, 1e-6) <= 1e18
+
+  prove 0.0 <= speed * cruise_end <= speed * meeting <= speed * end
+  prove rough_end >= 0.99999999999998 * end - 2e-30
+  prove rough_end <= 1.1 * end + 2e-30
+  prove speed * rough_end >= speed * end - 1e-7
+  prove 0.0 <= speed * rough_end <= 2e6
+  prove speed.mul_add(rough_end - cruise_end, 1e-6)
+      >= speed * rough_end - speed * cruise_end + 9e-7 by {
+    cases rough_end - cruise_end >= 0.0
+  }
+}
+
+proof fn drift_has_either_sign(speed: F64, meeting: F64, end: F64) {
+  require speed.abs() <= 1e9, 0.0 <= meeting <= end <= 1e8, speed.abs() * end <= 1e6
+  claim (speed * meeting).abs() <= 2e6 and (speed * end).abs() <= 2e6
+  claim (speed * end - speed * meeting).abs() <= speed.abs() * end - speed.abs() * meeting + 1e-7
+
+  prove 0.0 <= speed.abs() * meeting <= speed.abs() * end
+
+  if speed >= 0.0 {
+    prove (speed * end - speed.abs() * end).abs() <= 1e-8
+    prove (speed * meeting - speed.abs() * meeting).abs() <= 1e-8
+  } else {
+    prove (speed * end + speed.abs() * end).abs() <= 1e-8
+    prove (speed * meeting + speed.abs() * meeting).abs() <= 1e-8
+  }
+}
+
+proof fn stray_stays_inside(target: F64, met: F64, ended: F64, stray: F64, low: F64, high: F64) {
+  require met.abs() <= 2e6, ended.abs() <= 2e6, (ended - met).abs() + 3e-7 <= stray
+  require -3600.0 <= low <= target + met <= high <= 3600.0
+  require (target + met - low).abs() > stray, (target + met - high).abs() > stray
+  claim low <= target + ended <= high
+
+  prove target.abs() <= 3e6
+}
