@@ -2,6 +2,9 @@
 
 pub module
 
+must only panic explicitly
+must terminate
+
 import ./core/mount
 import ./core/move
 import ./core/planner

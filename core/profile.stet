@@ -60,6 +60,8 @@ pub inline fn Span.middle(self) -> F64 { 0.5 * (@lowest + @highest) }
 // How far an angle is outside a span. It's positive only outside.
 pub inline fn Span.gap(self, angle: F64) -> F64 { greater(@lowest - angle, angle - @highest) }
 
+pub spec fn Span.holds(self, angle: F64) -> Bool { -1e6 <= @lowest <= angle <= @highest <= 1e6 }
+
 pub inline fn Span.is_apart_from(self, other: Span) -> Bool {
   @lowest > other.highest or @highest < other.lowest
 }

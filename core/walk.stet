@@ -47,6 +47,9 @@ pub spec fn Walk.stop(self, batch: Batch, is_circle: Bool, tick: F64) -> F64 {
   decreases u64.max_value() - tick.ordered_bits()
   claim identical(result, tick) or tick < result <= @last_tick
 
+  // It never steps on from a tick that's inside.
+  claim if @approach(batch, is_circle, tick).is_inside() { identical(result, tick) }
+
   next = @approach(batch, is_circle, tick).next_tick(batch, tick, @last_tick)
   if next > tick { @stop(batch, is_circle, next) } else { tick }
 }
@@ -115,6 +118,11 @@ inline fn wait_for_both(a: Approach, b: Approach) -> Approach {
 }
 
 pub inline fn Walk.approach_rectangle(self, batch: Batch, time: F64, now: Place) -> Approach {
+  claim if @azimuth.range.holds(now.azimuth.position)
+      and @elevation.range.holds(now.elevation.position) {
+    result.is_inside()
+  }
+
   wait_for_both(
     @azimuth.approach(batch.azimuth, time, now.azimuth),
     @elevation.approach(batch.elevation, time, now.elevation),
@@ -141,6 +149,11 @@ pub inline fn Walk.approach_circle(
   now: Place,
   bearing: Bearing,
 ) -> Approach {
+  claim if 0.0 <= bearing.distance <= @cone.chord <= 3.0
+      and @elevation.range.holds(now.elevation.position) {
+    result.is_inside()
+  }
+
   tilt_speed = @elevation.top_speed_after(time, now.elevation)
   top_speed = @azimuth.top_speed_after(time, now.azimuth) + tilt_speed
   curving = top_speed * top_speed * (pi / 180.0)
