@@ -3,8 +3,9 @@
 // planner, so it works for moves of millions of ticks.
 
 import random { Rng }
-import slew { Circle, Move, Obstacle, Outcome, Patch, Planner, Pointing, Rectangle }
+import slew { Axis, Circle, Mount, Move, Obstacle, Outcome, Patch, Planner, Pointing, Rectangle }
 
+import ./helpers
 import ./plain { Scene, is_in }
 import ./round { round_scene, round_targets }
 import ./scenes { any_scene, any_targets, between, log_between }
@@ -93,4 +94,25 @@ test "it is on moves that start or end on a limit, or with an axis that stays st
   var scene = round_scene(edit rng)
   scene.mount.ticks_per_second = [10.0, 1000.0, 1e6][rng.below(3)]
   for target in round_targets(edit rng, scene, 10) { expect_found(edit rng, scene, target) }
+}
+
+// With no ramp to allow for, only the curve of the sky brings such a move toward a circle sooner.
+test "it is on moves that spin round the sky at a steady speed" (seed: u32) {
+  var rng = random.new(seed)
+  scene = Scene {
+    mount: Mount {
+      azimuth: Axis { ..helpers.azimuth, low: -3600.0, high: 3600.0, max_speed: 100.0 },
+      elevation: Axis { ..helpers.elevation, low: -90.0, max_speed: 0.1, max_acceleration: 0.01 },
+      ticks_per_second: log_between(edit rng, 1.0, 1e6),
+    },
+    forbidden: [],
+    start: Pointing {
+      azimuth: 0.0,
+      elevation: between(edit rng, -89.0, 89.0),
+      azimuth_speed: between(edit rng, -90.0, 90.0),
+    },
+  }
+
+  tilted = scene.start.elevation + between(edit rng, -0.5, 0.5)
+  expect_found(edit rng, scene, Pointing { ..scene.start, elevation: tilted })
 }
