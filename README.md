@@ -59,10 +59,10 @@ A refusal is `:invalid_target`, `:too_fast` with the axis, `:elevation_limit`, o
 
 ## How it works
 `plan` shares a batch among all the cores, in groups of 448 targets. In a group, eight SIMD lanes each take one target and turning direction.
-1. They find the meeting time: directly for a move that cruises at full speed, and by Newton's method for a shorter one (core/solve.stet).
-2. They hold the whole move to the axis and cable limits, including where an axis turns back (core/ways.stet).
+1. They find the meeting time: directly for a move that cruises at full speed, and by Newton's method for a shorter one (core/solve.stet, core/search.stet).
+2. They hold the whole move to the axis and cable limits, including where an axis turns back (core/ways.stet, core/limits.stet).
 3. They rule out the patches that the move can't come near (core/near.stet).
-4. They step along the quicker way toward each remaining patch, and along the other way only if that's blocked, passing over ticks that can't be in the patch (core/sweep.stet, core/walkers.stet).
+4. They step along the quicker way toward each remaining patch, and along the other way only if that's blocked, passing over ticks that can't be in the patch (core/sweep.stet, core/walk.stet, core/walkers.stet).
 
 `star_target` is inlined, so that a simple loop over stars is vectorized.
 
@@ -79,16 +79,29 @@ These times are from a Xeon with AVX-512, at 1,000 ticks a second. With only AVX
 bench/main.stet prints those. bench/night.stet schedules a survey night of 1,000 batches, each of 10,000 stars, with 12 patches. That takes 0.6 s and 5 MB on four cores, or 1.1 s and 4 MB on one.
 
 ## What's proved, and what's tested
-Proved, for calls that return:
-- `plan` returns as many outcomes as it was given targets.
-- It fails exactly when the start is outside the mount's limits on position or speed, whatever the targets are.
-- Once a target's two ways have been checked, just one answer is chosen: a way that's open, or neither if both were ruled out. Checking the ways, and turning the choice into an outcome, are only tested.
+The proofs tie `plan` to a description of how one target is planned by itself, with no groups, lanes or batch (`outcome_for` in core/planner.stet). The rules in core/laws.stet are proved from that. The description shares its formulas with the code, so it doesn't show that they describe the real motion. The tests do that.
 
-Everything about the motion is only tested (tests/):
-- In random scenes, moves and refusals match those of a slow, plain planner that shares no code with this one, and looks at every tick.
-- Every tick of a move is inside the limits and in clear sky, and the move ends on the target, moving with it. Jerk is checked from the positions. Mounts at the ends of the allowed ranges are checked at sample ticks.
-- Durations match cases worked out by hand, and are rounded up. That no other shape of motion would be quicker is a known result for a jerk-limited axis, and isn't checked here.
-- A target gets exactly the same result alone as in a batch, and a whole night's totals are the same on one core as on all (test/night.sh).
+Proved, for calls that return:
+- `plan` fails exactly when the start is outside the mount's limits on position or speed, whatever the targets are. `Planner` accepts no mount outside the ranges above.
+- Each target gets one outcome, in its own place, and it's the same bit for bit in any batch. That assumes that Stet's parallel loop gives a plain loop's result.
+- A target whose ways are worked out is refused exactly when both are found closed, and the refusal gives what was found in each. The ways are worked out for every valid target that's slower than the mount and starts inside the elevation limits. `:invalid_target` and `:too_fast` are always true.
+- A move takes a way that wasn't found closed, and of two such ways, never the one with more ticks.
+- No tick of a move asks for more acceleration than an axis has.
+- For a move of up to a year:
+  - It ends at the first whole tick by which both axes' computed meeting times have passed.
+  - At that tick it's exactly on the target, give or take whole turns, and moving with it.
+  - At that tick both axes are inside their limits, if the target has drifted by no more than a million degrees.
+- Every loop ends, and no index or sum can panic. That leaves `move.at` with a tick that's outside the move, and three calls of `panic` that no test reaches: for a search that doesn't converge, a move of over 2^53 ticks, and a patch's azimuth that isn't finite.
+
+Only tested (tests/, and the .tests files in core/):
+- **That a way is found closed exactly when it really is.** So keeping inside the limits before the last tick, and clear of forbidden sky, are only tested. So are the shortcuts: the rough bounds on the limits, refusing a target that's far outside the elevation limits without working out its ways, ruling out patches as not near, and passing over ticks.
+  - Moves and refusals match those of a slow, plain planner that shares no code with this one, and looks at every tick. The scenes are random ones at up to 2,000 ticks a second, and ones of round numbers, where ways tie and moves end on a tick, a limit or a patch's edge.
+  - A patch that's planted so that one tick just touches it is found, at up to a million ticks a second.
+  - The rough bounds agree with the exact check.
+- **The limits on speed and jerk, and that a move starts from the mount's state and has no jump in it.** Every tick is checked in random and round scenes, with jerk taken from the positions. Mounts at the ends of the allowed ranges are checked at sample ticks.
+- **That the meeting times are the shortest.** They match the plain planner's, and cases worked out by hand. That no other shape of motion would be quicker is a known result for a jerk-limited axis, and isn't checked here.
+- Which way wins a tie in ticks.
+- A whole night's totals are the same on one core as on all (test/night.sh).
 - `star_target` agrees with the same formulas worked by the standard functions, to 3e-13 degrees on the sky.
 
 The mount, the patches, the start and each target are checked at run time, as they come in.
