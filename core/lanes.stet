@@ -106,7 +106,6 @@ pub fn Slots.list(self, count: Size = group_size) -> List<Slot> {
 
   var found = List<Slot>()
   for slot in @each(count) {
-    invariant found.all(other => other < count)
     invariant every other: Slot {
       (@has(other) and other < count) == (found.has(other) or _rest.has(other))
     }
@@ -150,8 +149,6 @@ pub SlotsLeft is Iterator {
     claim result is none or @room < old @room
 
     while @bits == 0 {
-      invariant every slot: Slot { @has(slot) == (old self).has(slot) }
-
       invariant @room >= group_size - 64 * @word - masks.first_set_bit(@bits)
 
       if @word == words - 1 { return none }

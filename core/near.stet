@@ -77,7 +77,6 @@ pub simd fn find_near(
 
   reached = hazards_in(hazards, covered(batch, side))
   for row in 0..elevation.size {
-    invariant found.size == hazards.size
     invariant every at in 0..hazards.size {
       every other in 0..elevation.size {
         if other < row {
@@ -188,8 +187,6 @@ inline fn hull(lowest: Row, highest: Row) -> Span {
 
   var low = F64.infinity(), high = -F64.infinity()
   for k in 0..lanes {
-    invariant every done in 0..k { not (lowest[done] < low or highest[done] > high) }
-
     (low, high) = (lesser(lowest[k], low), greater(highest[k], high))
   }
 

@@ -181,6 +181,8 @@ inline fn give_slots(
   var count = 0
   for place, target in targets {
     invariant 0 <= count <= place and every slot in 0..count { places[slot] < targets.size }
+
+    // The targets so far that need a slot have one, and no others do.
     invariant every slot in 0..count { needs_slot(batch, targets[places[slot]]) }
     invariant every done in 0..place {
       if needs_slot(batch, targets[done]) {
@@ -188,6 +190,7 @@ inline fn give_slots(
       }
     }
 
+    // Only the targets that were refused outright have had their outcomes written.
     invariant every other in 0..targets.size {
       if other < place and batch.screen(targets[other]) is some(refusal) {
         outcomes[other] == :refused(refusal)

@@ -191,7 +191,6 @@ inline fn settle(drive: Drive, edit searches: [Searches]) {
 
     var moved: u8 = 0
     for row in 0..searches.size {
-      invariant are_on_course(drive, searches, old searches)
       invariant if moved == 0 {
         every done in 0..row {
           every k in 0..lanes {

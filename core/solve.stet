@@ -115,13 +115,6 @@ pub simd fn solve(from: Departure, goals: [Goals]) -> List<Profiles> {
   profiles.reserve(goals.size)
   for row, goal in goals {
     invariant profiles.size == row
-    invariant every slot: Slot {
-      if slot < row * lanes {
-        is_begun(from, goals, profiles, slot, short.has(slot))
-      } else {
-        not short.has(slot)
-      }
-    }
 
     (cruising, too_short) = flat_out(from, goal)
     profiles.push(cruising)
@@ -131,13 +124,6 @@ pub simd fn solve(from: Departure, goals: [Goals]) -> List<Profiles> {
   slots = short.list(goals.size * lanes)
   var searches = begin_searches(from, goals, slots)
   settle(from.drive, edit searches)
-  prove every at, slot in slots {
-    identical(searches[at / lanes].get(at % lanes).finish(from), answer_in(from, goals, slot))
-  }
-
-  prove every slot in 0..goals.size * lanes {
-    slots.has(slot) or is_solved(from, goals, profiles, slot)
-  }
 
   finish_searches(from, proof_only(goals), searches, slots, edit profiles)
   prove every row in 0..goals.size {
@@ -165,14 +151,11 @@ inline fn finish_searches(
   claim are_solved(from, goals, old profiles, profiles, slots)
 
   for row, search in searches {
-    invariant are_solved(from, goals, old profiles, profiles, slots[..min(row * lanes, slots.size)])
-
     found = search.finish(from)
     for k in 0..min(lanes, slots.size - row * lanes) {
       invariant are_solved(from, goals, old profiles, profiles, slots[..row * lanes + k])
 
       slot = slots[row * lanes + k]
-      prove identical(found.get(from, k), answer_in(from, goals, slot))
       profiles[slot / lanes].set(slot % lanes, found.get(from, k))
     }
   }

@@ -134,9 +134,6 @@ pub fn Sweep.walk(self, wanted: Slots, edit found: Found) {
   var circles = List<Pair>(), rectangles = List<Pair>(), rows = List<Walks>()
   var unsettled = wanted
   for at, hazard in @hazards {
-    invariant found.intrusions.size == @elevation.size * lanes
-    invariant circles.all(pair => @is_valid(pair)) and rectangles.all(pair => @is_valid(pair))
-    invariant circles.size < pairs_at_once and rectangles.size < pairs_at_once
     invariant @has_improved(old found, found)
       and @are_near(circles, true)
       and @are_near(rectangles, false)
@@ -246,10 +243,7 @@ inline fn Sweep.walk_until(
   claim every pair in old pairs { pairs.has(pair) or @is_met(found, pair) }
 
   while pairs.size > most {
-    invariant found.intrusions.size == old found.intrusions.size
-    invariant pairs.all(pair => @is_valid(pair))
     invariant @has_improved(old found, found) and pairs.is_prefix_of(old pairs)
-    invariant every at in pairs.size..old pairs.size { @is_met(found, (old pairs)[at]) }
 
     rest = max(pairs.size - pairs_at_once, 0)
     @walk_pairs(pairs[rest..], is_circle, edit rows, edit found)
@@ -287,8 +281,6 @@ fn Sweep.note_stops(self, pairs: [Pair], stops: Stops, edit found: Found) {
   claim every pair in pairs { @is_met(found, pair) }
 
   for at in each_bit(stops.inside, pairs.size) {
-    invariant found.intrusions.size == old found.intrusions.size
-    invariant @has_improved(old found, found)
     invariant every other in 0..64 {
       if _rest.has(other) { other < pairs.size and has_bit(stops.inside, other) }
     }

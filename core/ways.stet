@@ -246,11 +246,6 @@ pub simd fn Ways.quicker_counterclockwise(self, batch: Batch) -> Slots {
 
   var found = Slots {}
   for row in 0..@elevation.size {
-    invariant every slot in 0..row * lanes {
-      found.has(slot) == @counterclockwise.way(batch, @elevation, slot)
-        .is_quicker_than(@clockwise.way(batch, @elevation, slot))
-    }
-
     found.rows[row] = lanes_where(k => {
       left = @counterclockwise.way_at(batch, @elevation, row, k)
       left.is_quicker_than(@clockwise.way_at(batch, @elevation, row, k))
@@ -321,19 +316,6 @@ simd fn Side.new(
   ticks.reserve(aims.size)
   for row in 0..aims.size {
     invariant azimuth.size == aims.size and ticks.size == row
-    invariant every later in row..aims.size { is_nearest(batch, turn, aims[later], azimuth[later]) }
-    invariant every done in 0..row {
-      is_row_of_ways(
-        batch,
-        turn,
-        aims[done],
-        elevation[done],
-        azimuth[done],
-        ticks[done],
-        open.rows[done],
-        past_elevation_limit.rows[done],
-      )
-    }
 
     found = hold_to_limits(batch, turn, aims[row], elevation[row], edit azimuth[row])
     ticks.push(found.ticks)
@@ -429,8 +411,6 @@ simd fn try_further(
       prove has_bit(fitting, k)
         == (has_bit(waiting, k) and not checked.get(k).is_under and not checked.get(k).is_over)
       prove has_bit(waiting & ~fitting, k) == (has_bit(waiting, k) and not has_bit(fitting, k))
-      unfold further_way(batch, turn, aims.get(k), elevation.get(batch.elevation, k), extra_turns)
-      cases has_bit(waiting, k), has_bit(fitting, k)
     }
 
     (azimuth, found) = (next_azimuth, next_found)

@@ -162,18 +162,12 @@ proof fn axis_follows(profile: Profile, drive: Drive, position: F64, speed: F64,
   require 0.0 <= seconds <= 1e8, profile.meeting_time() <= seconds
   claim is_following(Course(profile, drive).at(seconds), position, speed, seconds)
 
-  course.follows_after_meeting(profile, drive, seconds)
   prove (speed * seconds).is_finite() and profile.target_speed * seconds == speed * seconds
 }
 
 proof fn short_ways_convert(ticks: F64, rate: F64) {
   require 1e-6 <= rate <= 1e6
   claim if ticks / rate > 9e7 { F64(ticks.to_int(0, max_ticks) else max_ticks) / rate > 8e7 }
-
-  if ticks.to_int(0, max_ticks) is some(count) {
-    prove -1.0 <= ticks <= 1e16
-    prove F64(count) >= 0.999 * ticks - 1.0
-  }
 }
 
 proof fn last_tick_is_inside(batch: Batch, turn: Turn, way: Way, target: Pointing) {
@@ -190,7 +184,6 @@ proof fn last_tick_is_inside(batch: Batch, turn: Turn, way: Way, target: Pointin
 
   if not is_covered(move) { return }
   last_tick_is_right(batch, turn, way, target)
-  prove way.ticks / batch.ticks_per_second == move.seconds()
   axis_ends_inside(
     batch,
     batch.azimuth,

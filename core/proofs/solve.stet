@@ -32,22 +32,6 @@ spec fn are_solved(
   }
 }
 
-// A slot is solved already, unless it's marked as too short to cruise.
-spec fn is_begun(
-  from: Departure,
-  goals: [Goals],
-  profiles: [Profiles],
-  slot: Slot,
-  is_short: Bool,
-) -> Bool {
-  (row, k) = (slot / lanes, slot % lanes)
-  0 <= slot
-    and row < goals.size
-    and is_short
-      == (cruising_shape(from, goals[row].position[k], goals[row].speed[k]).shortfall <= 0.0)
-    and (is_short or is_solved(from, goals, profiles, slot))
-}
-
 spec fn is_search_for(from: Departure, goals: [Goals], slot: Slot, search: Search) -> Bool {
   (row, k) = (slot / lanes, slot % lanes)
   row < goals.size and identical(search, Search(from, goals[row].position[k], goals[row].speed[k]))
@@ -67,8 +51,6 @@ spec fn is_sign(sign: F64) -> Bool { identical(sign, 1.0) or identical(sign, -1.
 proof fn mirroring_keeps_size(sign: F64, speed: F64) {
   require is_sign(sign), speed.abs() <= 1e9
   claim (sign * speed).abs() == speed.abs()
-
-  prove identical(1.0 * speed, speed) and identical(-1.0 * speed, -speed)
 }
 
 proof fn shape_is_sound(from: Departure, position: F64, speed: F64, shape: Shape) {

@@ -191,9 +191,7 @@ proof fn end_times_agree(ticks: F64, rate: F64, tick_time: F64) {
   claim (ticks * tick_time - ticks / rate).abs() <= 1e-14 * (ticks / rate) + 1e-30
   claim 0.0 <= ticks * tick_time <= 2e8
 
-  prove ticks <= 2e14 by {
-    prove if ticks > 2e14 { ticks / rate >= 2e14 / rate }
-  }
+  prove ticks <= 2e14
 }
 
 proof fn drift_is_within_stray(
@@ -206,32 +204,12 @@ proof fn drift_is_within_stray(
   require 0.0 <= cruise_end <= meeting <= end <= 1e8, 0.0 <= speed <= 1e9, speed * end <= 1e6
   require (rough_end - end).abs() <= 1e-14 * end + 1e-30, 0.0 <= rough_end <= 2e8
   claim speed * end - speed * meeting + 5e-7 <= speed.mul_add(rough_end - cruise_end, 1e-6) <= 1e18
-
-  prove 0.0 <= speed * cruise_end <= speed * meeting <= speed * end
-  prove rough_end >= 0.99999999999998 * end - 2e-30
-  prove rough_end <= 1.1 * end + 2e-30
-  prove speed * rough_end >= speed * end - 1e-7
-  prove 0.0 <= speed * rough_end <= 2e6
-  prove speed.mul_add(rough_end - cruise_end, 1e-6)
-      >= speed * rough_end - speed * cruise_end + 9e-7 by {
-    cases rough_end - cruise_end >= 0.0
-  }
 }
 
 proof fn drift_has_either_sign(speed: F64, meeting: F64, end: F64) {
   require speed.abs() <= 1e9, 0.0 <= meeting <= end <= 1e8, speed.abs() * end <= 1e6
   claim (speed * meeting).abs() <= 2e6 and (speed * end).abs() <= 2e6
   claim (speed * end - speed * meeting).abs() <= speed.abs() * end - speed.abs() * meeting + 1e-7
-
-  prove 0.0 <= speed.abs() * meeting <= speed.abs() * end
-
-  if speed >= 0.0 {
-    prove (speed * end - speed.abs() * end).abs() <= 1e-8
-    prove (speed * meeting - speed.abs() * meeting).abs() <= 1e-8
-  } else {
-    prove (speed * end + speed.abs() * end).abs() <= 1e-8
-    prove (speed * meeting + speed.abs() * meeting).abs() <= 1e-8
-  }
 }
 
 proof fn stray_stays_inside(target: F64, met: F64, ended: F64, stray: F64, low: F64, high: F64) {
@@ -239,6 +217,4 @@ proof fn stray_stays_inside(target: F64, met: F64, ended: F64, stray: F64, low: 
   require -3600.0 <= low <= target + met <= high <= 3600.0
   require (target + met - low).abs() > stray, (target + met - high).abs() > stray
   claim low <= target + ended <= high
-
-  prove target.abs() <= 3e6
 }
