@@ -91,7 +91,7 @@ Proved, for calls that return:
   - It ends at the first whole tick by which both axes' computed meeting times have passed.
   - At that tick it's exactly on the target, give or take whole turns, and moving with it.
   - At that tick both axes are inside their limits, if the target has drifted by no more than a million degrees.
-- Every loop ends, and no index or sum can panic. That leaves `move.at` with a tick that's outside the move, and three calls of `panic` that no test reaches: for a search that doesn't converge, a move of over 2^53 ticks, and a patch's azimuth that isn't finite.
+- Every loop ends, and no index or sum can panic. That leaves `move.at` with a tick that's outside the move, and three calls of `panic` that no test reaches: for a search that doesn't converge, a move of over 2^53 ticks, and an angle that isn't finite though it was checked.
 
 Only tested (tests/, and the .tests files in core/):
 - **That a way is found closed exactly when it really is.** So keeping inside the limits before the last tick, and clear of forbidden sky, are only tested. So are the shortcuts: the rough bounds on the limits, refusing a target that's far outside the elevation limits without working out its ways, ruling out patches as not near, and passing over ticks.

@@ -22,7 +22,7 @@ pub proof fn others_make_no_difference(
 // What the planner finds in the way of turning one way to a target, if anything.
 pub spec fn Planner.obstacle(self, start: Pointing, target: Pointing, turn: Turn) -> Obstacle? {
   batch = Batch(@mount, start)
-  obstacle_to(batch, hazards_of(batch, @sky), way_to(batch, turn, target))
+  obstacle_to(batch, @sky, way_to(batch, turn, target))
 }
 
 // Its numbers are in range, and it's slower than both axes.

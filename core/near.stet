@@ -12,9 +12,18 @@ import ./sky { Zone }
 import ./solve { Profiles }
 import ./ways { Batch, Side, Way }
 
-// A zone's copy on one turn of the cables. No way is in it before `soonest` seconds, and so none is
-// before `first_tick`.
+// No way is in the zone before `soonest` seconds, and so none is before `first_tick`.
 pub data Hazard { zone: Zone, soonest: F64, first_tick: Tick }
+
+pub inline fn Hazard.new(batch: Batch, zone: Zone) -> Hazard {
+  soonest =
+    greater(batch.elevation.soonest_in(zone.elevations), batch.azimuth.soonest_in(zone.azimuths))
+  Hazard {
+    zone,
+    soonest,
+    first_tick: (soonest * batch.ticks_per_second).to_int_clamped(0, max_ticks),
+  }
+}
 
 pub spec fn are_in_order(hazards: [Hazard]) -> Bool {
   every j in 0..hazards.size {
@@ -25,22 +34,51 @@ pub spec fn are_in_order(hazards: [Hazard]) -> Bool {
   }
 }
 
-// Lists the copies that are between the cable limits. They don't depend on any target.
-pub fn hazards_of(batch: Batch, sky: [Zone]) -> List<Hazard> {
-  claim are_in_order(result)
+// Lists the hazards on the azimuths that a side's ways cover. No way is near the others.
+pub simd fn hazards_along(
+  batch: Batch,
+  sky: [Zone],
+  elevation: [Profiles],
+  side: Side,
+) -> List<Hazard> {
+  require elevation.size == side.azimuth.size
+  claim are_in_order(result) and are_all_in(batch, sky, result)
+  claim every slot in 0..elevation.size * lanes {
+    every zone in sky {
+      is_listed(batch, zone, result)
+        or not is_near(batch, side.way(batch, elevation, slot), Hazard(batch, zone))
+    }
+  }
+
+  if sky.is_empty() { return [] }
+  hazards_in(batch, sky, covered(batch, side))
+}
+
+pub spec fn are_all_in(batch: Batch, sky: [Zone], hazards: [Hazard]) -> Bool {
+  every hazard in hazards {
+    any zone in sky { identical(hazard, Hazard(batch, zone)) }
+  }
+}
+
+pub spec fn is_listed(batch: Batch, zone: Zone, hazards: [Hazard]) -> Bool {
+  any hazard in hazards { identical(hazard, Hazard(batch, zone)) }
+}
+
+fn hazards_in(batch: Batch, sky: [Zone], wound: Span) -> List<Hazard> {
+  claim are_in_order(result) and are_all_in(batch, sky, result)
+  claim every zone in sky {
+    wound.is_apart_from(zone.azimuths) or is_listed(batch, zone, result)
+  }
 
   var found = List<Hazard>()
-  found.reserve(2 * sky.size)
-  for zone in sky {
-    tilted = batch.elevation.soonest_in(zone.elevations)
-    zone.each_copy(Span { lowest: batch.azimuth.low, highest: batch.azimuth.high }, turned => {
-      soonest = greater(tilted, batch.azimuth.soonest_in(turned.azimuths))
+  found.reserve(sky.count(zone => not wound.is_apart_from(zone.azimuths)))
+  for at, zone in sky {
+    invariant are_all_in(batch, sky, found)
+    invariant every done in 0..at {
+      wound.is_apart_from(sky[done].azimuths) or is_listed(batch, sky[done], found)
+    }
 
-      // A zone that's further off than the longest move can't be reached.
-      if (soonest * batch.ticks_per_second).to_int(0, max_ticks) is some(first_tick) {
-        found.push(Hazard { zone: turned, soonest, first_tick })
-      }
-    })
+    if not wound.is_apart_from(zone.azimuths) { found.push(Hazard(batch, zone)) }
   }
 
   found.sort_by(hazard => (hazard.first_tick, hazard.zone.index))
@@ -75,7 +113,6 @@ pub simd fn find_near(
   var found = List.filled(hazards.size, Slots {})
   if hazards.is_empty() { return found }
 
-  reached = hazards_in(hazards, covered(batch, side))
   for row in 0..elevation.size {
     invariant every at in 0..hazards.size {
       every other in 0..elevation.size {
@@ -87,7 +124,7 @@ pub simd fn find_near(
       }
     }
 
-    mark_row(batch, hazards, reached, elevation, side, row, edit found)
+    mark_row(batch, hazards, elevation, side, row, edit found)
   }
 
   found
@@ -97,17 +134,15 @@ pub simd fn find_near(
 inline fn mark_row(
   batch: Batch,
   hazards: [Hazard],
-  reached: [Size],
   elevation: [Profiles],
   side: Side,
   row: Size,
   edit found: [Slots],
 ) {
   require row < elevation.size == side.azimuth.size, found.size == hazards.size
-  require reached.all(at => at < hazards.size)
   claim every at in 0..hazards.size {
     every other in 0..group_size / lanes {
-      if other == row and reached.has(at) {
+      if other == row {
         is_near_in_row(batch, hazards[at], elevation, side, row, found[at].rows[row])
       } else {
         found[at].rows[other] == (old found)[at].rows[other]
@@ -118,10 +153,10 @@ inline fn mark_row(
   ticks = side.ticks[row]
   turning = Reaches(batch.azimuth, side.azimuth[row], ticks, batch.tick_time)
   tilting = Reaches(batch.elevation, elevation[row], ticks, batch.tick_time)
-  for done, index in reached {
+  for index, hazard in hazards {
     invariant every at in 0..hazards.size {
       every other in 0..group_size / lanes {
-        if other == row and reached[..done].has(at) {
+        if other == row and at < index {
           is_near_in_row(batch, hazards[at], elevation, side, row, found[at].rows[row])
         } else {
           found[at].rows[other] == (old found)[at].rows[other]
@@ -129,7 +164,6 @@ inline fn mark_row(
       }
     }
 
-    hazard = hazards[index]
     near = lanes_where(k => {
       (F64(hazard.first_tick) <= ticks[k])
         & turning.get(k).may_be_in(hazard.zone.azimuths, hazard.soonest)
@@ -139,20 +173,6 @@ inline fn mark_row(
     prove is_near_in_row(batch, hazard, elevation, side, row, near)
     found[index].rows[row] = near
   }
-}
-
-// The positions of the hazards that have some of these azimuths.
-fn hazards_in(hazards: [Hazard], wound: Span) -> List<Size> {
-  claim result.all(at => at < hazards.size)
-  claim every at, hazard in hazards { result.has(at) or wound.is_apart_from(hazard.zone.azimuths) }
-
-  var found = List<Size>()
-  found.reserve(hazards.size)
-  for at, hazard in hazards {
-    if not wound.is_apart_from(hazard.zone.azimuths) { found.push(at) }
-  }
-
-  found
 }
 
 // Everywhere that the azimuth may go, in any of a side's ways.

@@ -5,20 +5,20 @@ part laws, proofs/planner
 import ./course { Course }
 import ./lanes { Slot, Slots, SlotsLeft, group_size, lanes }
 import ./mount { Mount, MountError, Pointing, StartError, check_mount, check_start, max_ticks }
-import ./move { Move, Obstacle, Obstacles, Outcome, Turn }
-import ./near { Hazard, are_in_order, hazards_of }
+import ./move { Intrusion, Move, Obstacle, Obstacles, Outcome, Turn }
 import ./profile { AxisState, Departure, Drive, Profile, greater }
-import ./sky { BadPatch, Patch, Zone, zones_of }
+import ./sky { BadPatch, Patch, Zone, copies_between, zones_of }
 import ./solve { Profiles }
 import ./sweep { Found, Sweep, first_intrusion, whole }
 import ./ways { Batch, Side, Way, Ways, ends_inside, is_rounded_up, is_turns_from, way_to }
 
+// The sky has a copy of each patch for every turn of the cables that it's on.
 pub type Planner { mount: Mount, sky: List<Zone> }
   claim @mount.is_usable()
 
 pub fn Planner.new(mount: Mount, forbidden: [Patch] = []) -> Planner fails MountError | BadPatch {
   check_mount(mount)
-  Planner { mount, sky: zones_of(forbidden) }
+  Planner { mount, sky: copies_between(zones_of(forbidden), mount.azimuth.low, mount.azimuth.high) }
 }
 
 // Returns an outcome for each target, in the same order.
@@ -28,10 +28,7 @@ pub fn Planner.plan(self, start: Pointing, targets: [Pointing]) -> List<Outcome>
   // Each outcome is the one that its own target gets, whatever the others are.
   claim if succeeds {
     batch = Batch(@mount, start)
-    hazards = hazards_of(batch, @sky)
-    every place, target in targets {
-      identical(result[place], outcome_for(batch, hazards, target))
-    }
+    every place, target in targets { identical(result[place], outcome_for(batch, @sky, target)) }
   }
 
   // Only the start can fail a call, so no target can spoil the batch.
@@ -44,39 +41,33 @@ pub fn Planner.plan(self, start: Pointing, targets: [Pointing]) -> List<Outcome>
   check_start(@mount, start)
 
   batch = Batch(@mount, start)
-  hazards = hazards_of(batch, @sky)
   var outcomes = List.filled_by(targets.size, _ => Outcome.refused(:elevation_limit))
   outcomes.parallel_chunks(group_size, (first, edit group) => {
     invariant every place in 0..targets.size {
       if place < first {
-        identical(outcomes[place], outcome_for(batch, hazards, targets[place]))
+        identical(outcomes[place], outcome_for(batch, @sky, targets[place]))
       } else {
         outcomes[place] is :refused(:elevation_limit)
       }
     }
 
-    plan_group(batch, hazards, targets[first..first + group.size], edit group)
+    plan_group(batch, @sky, targets[first..first + group.size], edit group)
   })
 
   outcomes
 }
 
 // The outcome for one target, with no groups, slots or lanes.
-pub spec fn outcome_for(batch: Batch, hazards: [Hazard], target: Pointing) -> Outcome {
+pub spec fn outcome_for(batch: Batch, sky: [Zone], target: Pointing) -> Outcome {
   opaque
 
   if batch.screen(target) is some(refusal) { return :refused(refusal) }
   if not batch.may_reach(target) { return :refused(:elevation_limit) }
-  better_of(
-    batch,
-    hazards,
-    way_to(batch, :clockwise, target),
-    way_to(batch, :counterclockwise, target),
-  )
+  better_of(batch, sky, way_to(batch, :clockwise, target), way_to(batch, :counterclockwise, target))
 }
 
-spec fn better_of(batch: Batch, hazards: [Hazard], right: Way, left: Way) -> Outcome {
-  match (obstacle_to(batch, hazards, right), obstacle_to(batch, hazards, left)) {
+spec fn better_of(batch: Batch, sky: [Zone], right: Way, left: Way) -> Outcome {
+  match (obstacle_to(batch, sky, right), obstacle_to(batch, sky, left)) {
     (none, none) => :move(
       if left.is_quicker_than(right) {
         move_for(batch, :counterclockwise, left)
@@ -93,10 +84,10 @@ spec fn better_of(batch: Batch, hazards: [Hazard], right: Way, left: Way) -> Out
 }
 
 // What closes a way, if anything does.
-pub spec fn obstacle_to(batch: Batch, hazards: [Hazard], way: Way) -> Obstacle? {
+pub spec fn obstacle_to(batch: Batch, sky: [Zone], way: Way) -> Obstacle? {
   if way.is_past_elevation_limit { return :elevation_limit }
   if not way.is_open { return :cable_limit }
-  :forbidden_sky(try first_intrusion(batch, way, hazards))
+  :forbidden_sky(try first_intrusion(batch, way, sky))
 }
 
 pub spec fn move_for(batch: Batch, turn: Turn, way: Way) -> Move {
@@ -112,22 +103,19 @@ pub spec fn move_for(batch: Batch, turn: Turn, way: Way) -> Move {
 }
 
 // Each outcome starts as a refusal for an elevation limit, and is replaced unless that's right.
-fn plan_group(batch: Batch, hazards: [Hazard], targets: [Pointing], edit outcomes: [Outcome]) {
+fn plan_group(batch: Batch, sky: [Zone], targets: [Pointing], edit outcomes: [Outcome]) {
   require targets.size == outcomes.size <= group_size
-  proved require are_in_order(hazards)
   claim if (old outcomes).all(outcome => outcome is :refused(:elevation_limit)) {
-    every place, target in targets {
-      identical(outcomes[place], outcome_for(batch, hazards, target))
-    }
+    every place, target in targets { identical(outcomes[place], outcome_for(batch, sky, target)) }
   }
 
   var places = [u16(0); group_size]
   count = give_slots(batch, targets, edit places, edit outcomes)
   ways = Ways(batch, targets, places[..count])
-  decision = decide(batch, hazards, ways)
-  spec answers = targets.map(target => outcome_for(batch, hazards, target))
+  decision = decide(batch, sky, ways)
+  spec answers = targets.map(target => outcome_for(batch, sky, target))
   prove every slot in 0..count {
-    identical(answers[places[slot]], outcome_in(ways, batch, hazards, slot))
+    identical(answers[places[slot]], outcome_in(ways, batch, sky, slot))
   }
 
   write_moves(
@@ -213,31 +201,79 @@ inline fn give_slots(
 // The way that's chosen for each slot, and what was found in the sky on each side.
 data Decision { chosen: Choice, right_sky: Found, left_sky: Found }
 
-inline fn decide(batch: Batch, hazards: [Hazard], ways: Ways) -> Decision {
-  proved require are_in_order(hazards)
+inline fn decide(batch: Batch, sky: [Zone], ways: Ways) -> Decision {
   claim result.right_sky.intrusions.size == ways.elevation.size * lanes
   claim result.left_sky.intrusions.size == ways.elevation.size * lanes
-  claim every slot in 0..ways.elevation.size * lanes { result.is_right(batch, hazards, ways, slot) }
+  claim every slot in 0..ways.elevation.size * lanes { result.is_right(batch, sky, ways, slot) }
 
   (right, left) = (ways.clockwise, ways.counterclockwise)
   is_left_quicker = ways.quicker_counterclockwise(batch)
-  right_sweep = Sweep(batch, hazards, ways.elevation, right)
-  left_sweep = Sweep(batch, hazards, ways.elevation, left)
+  right_sweep = Sweep(batch, sky, ways.elevation, right)
+  left_sweep = Sweep(batch, sky, ways.elevation, left)
   var right_sky = right_sweep.begin(), left_sky = left_sweep.begin()
 
   // A target's other way is only swept if its quicker one turns out to be blocked.
   first = choose(right.open, left.open, is_left_quicker)
   right_sweep.walk(first.clockwise, edit right_sky)
   left_sweep.walk(first.counterclockwise, edit left_sky)
+  spec first_left = left_sky
   right_sweep.walk(right.open.among(left_sky.blocked), edit right_sky)
   left_sweep.walk(first.clockwise.among(right_sky.blocked).among(left.open), edit left_sky)
+
+  // The second sweeps change nothing that the first ones found.
+  prove every slot in 0..ways.elevation.size * lanes {
+    if first.counterclockwise.has(slot) {
+      left_sky.blocked.has(slot) == first_left.blocked.has(slot)
+    }
+  } by {
+    prove left_sweep.is_settled(first_left, slot) and left_sweep.is_settled(left_sky, slot)
+    prove first_left.intrusions[slot] == left_sky.intrusions[slot]
+  }
+
+  prove every slot in 0..ways.elevation.size * lanes {
+    is_known(
+      right_sky,
+      slot,
+      first_intrusion(batch, right.way(batch, ways.elevation, slot), sky),
+      right_sweep.is_settled(right_sky, slot),
+    )
+  }
+
+  prove every slot in 0..ways.elevation.size * lanes {
+    is_known(
+      left_sky,
+      slot,
+      first_intrusion(batch, left.way(batch, ways.elevation, slot), sky),
+      left_sweep.is_settled(left_sky, slot),
+    )
+  }
+
   chosen = choose(
     right.open.without(right_sky.blocked),
     left.open.without(left_sky.blocked),
     is_left_quicker,
   )
 
-  Decision { chosen, right_sky, left_sky }
+  prove every slot in 0..ways.elevation.size * lanes {
+    if right.open.has(slot) and not chosen.counterclockwise.has(slot) {
+      right_sweep.is_settled(right_sky, slot)
+    }
+  }
+
+  prove every slot in 0..ways.elevation.size * lanes {
+    if left.open.has(slot) and not chosen.clockwise.has(slot) {
+      left_sweep.is_settled(left_sky, slot)
+    }
+  }
+
+  decision = Decision { chosen, right_sky, left_sky }
+  prove every slot in 0..ways.elevation.size * lanes {
+    decision.is_right(batch, sky, ways, slot)
+  } by {
+    decision_is_right(decision, batch, sky, ways, slot)
+  }
+
+  decision
 }
 
 data Choice { clockwise: Slots, counterclockwise: Slots, neither: Slots }
@@ -344,6 +380,12 @@ inline fn write_refusals(
 
 // The slots that get no move, apart from those whose ways both pass an elevation limit.
 inline fn Decision.obstructed(self, ways: Ways) -> Slots {
+  claim every slot: Slot {
+    is_out_of_reach = ways.clockwise.past_elevation_limit.has(slot)
+      and ways.counterclockwise.past_elevation_limit.has(slot)
+    result.has(slot) == (@chosen.neither.has(slot) and not is_out_of_reach)
+  }
+
   @chosen.neither.without(
     ways.clockwise.past_elevation_limit.among(ways.counterclockwise.past_elevation_limit)
   )

@@ -90,8 +90,17 @@ fn grown(low: F64, high: F64) -> Span {
   Span { lowest: low - rounding_margin, highest: high + rounding_margin }
 }
 
+pub fn copies_between(zones: [Zone], low: F64, high: F64) -> List<Zone> {
+  var found = List<Zone>()
+  for zone in zones {
+    zone.each_copy(Span { lowest: low, highest: high }, turned => found.push(turned))
+  }
+
+  found
+}
+
 // Visits the copies of a zone, a whole number of turns apart, whose azimuths may meet `wound`.
-pub inline fn Zone.each_copy(self, wound: Span, visit: fn(Zone)) {
+inline fn Zone.each_copy(self, wound: Span, visit: fn(Zone)) {
   first = ((wound.lowest - @azimuths.highest - slack) * (1.0 / full_turn)).ceil()
   last = ((wound.highest - @azimuths.lowest + slack) * (1.0 / full_turn)).floor()
   count = (last - first + 1.0).to_int() else panic("azimuths are finite")

@@ -6,7 +6,8 @@ part proofs/sweep
 import ./lanes { Lane, Slot, Slots, each_bit, group_size, lanes }
 import ./mount { Tick, max_ticks }
 import ./move { Intrusion }
-import ./near { Hazard, are_in_order, find_near, is_near }
+import ./near { Hazard, are_in_order, are_all_in, find_near, hazards_along, is_listed, is_near }
+import ./sky { Zone }
 import ./solve { Profiles }
 import ./walk { Walk }
 import ./walkers { Stops, Walks, rows_at_once, walk_rows }
@@ -16,25 +17,27 @@ import ./ways { Batch, Side, Way }
 const no_intrusion = Intrusion { patch: 0, tick: max_ticks + 1 }
 
 // Where one way is first found in forbidden sky, whatever else is in its group.
-pub spec fn first_intrusion(batch: Batch, way: Way, hazards: [Hazard]) -> Intrusion? {
-  first = earliest(batch, way, hazards, hazards.size)
+pub spec fn first_intrusion(batch: Batch, way: Way, sky: [Zone]) -> Intrusion? {
+  first = earliest(batch, way, sky, sky.size)
   if first.tick <= max_ticks { first } else { none }
 }
 
-// The earliest intrusion into the first `count` hazards.
-spec fn earliest(batch: Batch, way: Way, hazards: [Hazard], count: Int) -> Intrusion {
-  require 0 <= count <= hazards.size
+// The earliest intrusion into the first `count` zones.
+spec fn earliest(batch: Batch, way: Way, sky: [Zone], count: Int) -> Intrusion {
+  require 0 <= count <= sky.size
   decreases count
   claim every at in 0..count {
-    not is_before(intrusion_into(batch, way, hazards[at]), result)
+    not is_before(intrusion_into(batch, way, Hazard(batch, sky[at])), result)
   }
 
   claim result == no_intrusion
-    or any at in 0..count { result == intrusion_into(batch, way, hazards[at]) }
+    or any at in 0..count { result == intrusion_into(batch, way, Hazard(batch, sky[at])) }
 
   if count == 0 { return no_intrusion }
-  (rest, last) =
-    (earliest(batch, way, hazards, count - 1), intrusion_into(batch, way, hazards[count - 1]))
+  (rest, last) = (
+    earliest(batch, way, sky, count - 1),
+    intrusion_into(batch, way, Hazard(batch, sky[count - 1])),
+  )
   if is_before(last, rest) { last } else { rest }
 }
 
@@ -62,25 +65,36 @@ inline fn is_before(a: Intrusion, b: Intrusion) -> Bool { (a.tick, a.patch) < (b
 // A side's ways, and which of them are near each hazard.
 pub type Sweep {
   pub readonly batch: Batch,
-  pub readonly hazards: [Hazard],
+  pub readonly sky: [Zone],
   pub readonly elevation: [Profiles],
   pub readonly side: read Side,
+  hazards: List<Hazard>,
   near: List<Slots>,
 } where near.size == hazards.size and elevation.size == side.azimuth.size
   claim are_in_order(@hazards)
+  claim every slot in 0..@elevation.size * lanes {
+    stand_for(@batch, @side.way(@batch, @elevation, slot), @hazards, @sky)
+  }
   claim every at, hazard in @hazards {
     every slot in 0..@elevation.size * lanes {
       @near[at].has(slot) == is_near(@batch, @side.way(@batch, @elevation, slot), hazard)
     }
   }
 
-pub fn Sweep.new(batch: Batch, hazards: [Hazard], elevation: [Profiles], side: Side) -> Sweep {
+pub fn Sweep.new(batch: Batch, sky: [Zone], elevation: [Profiles], side: Side) -> Sweep {
   require elevation.size == side.azimuth.size
-  proved require are_in_order(hazards)
-  claim identical(result.batch, batch) and identical(result.hazards, hazards)
+  claim identical(result.batch, batch) and identical(result.sky, sky)
   claim identical(result.elevation, elevation) and identical(result.side, side)
 
-  Sweep { batch, hazards, elevation, side, near: find_near(batch, hazards, elevation, side) }
+  hazards = hazards_along(batch, sky, elevation, side)
+  prove every slot in 0..elevation.size * lanes {
+    stand_for(batch, side.way(batch, elevation, slot), hazards, sky)
+  } by {
+    near_hazards_stand_for_sky(batch, side.way(batch, elevation, slot), hazards, sky)
+  }
+
+  near = find_near(batch, hazards, elevation, side)
+  Sweep { batch, sky, elevation, side, hazards, near }
 }
 
 // The earliest intrusion that's been found for each way.
@@ -110,7 +124,7 @@ pub spec fn Sweep.is_settled(self, found: Found, slot: Int) -> Bool {
 
 spec fn Sweep.earliest_for(self, slot: Int) -> Intrusion {
   if not (0 <= slot < @elevation.size * lanes) { return no_intrusion }
-  earliest(@batch, @side.way(@batch, @elevation, slot), @hazards, @hazards.size)
+  earliest(@batch, @side.way(@batch, @elevation, slot), @sky, @sky.size)
 }
 
 // A way, and the index of a hazard that it's near.

@@ -7,19 +7,19 @@ spec fn needs_slot(batch: Batch, target: Pointing) -> Bool {
 }
 
 // The outcome that a slot's two ways call for.
-spec fn outcome_in(ways: Ways, batch: Batch, hazards: [Hazard], slot: Slot) -> Outcome {
+spec fn outcome_in(ways: Ways, batch: Batch, sky: [Zone], slot: Slot) -> Outcome {
   require slot < ways.elevation.size * lanes
 
   better_of(
     batch,
-    hazards,
+    sky,
     ways.clockwise.way(batch, ways.elevation, slot),
     ways.counterclockwise.way(batch, ways.elevation, slot),
   )
 }
 
 // The decision leads to that outcome.
-spec fn Decision.is_right(self, batch: Batch, hazards: [Hazard], ways: Ways, slot: Slot) -> Bool {
+spec fn Decision.is_right(self, batch: Batch, sky: [Zone], ways: Ways, slot: Slot) -> Bool {
   if not (slot < ways.elevation.size * lanes
       and slot < @right_sky.intrusions.size
       and slot < @left_sky.intrusions.size) {
@@ -33,7 +33,7 @@ spec fn Decision.is_right(self, batch: Batch, hazards: [Hazard], ways: Ways, slo
     return true
   }
 
-  answer = outcome_in(ways, batch, hazards, slot)
+  answer = outcome_in(ways, batch, sky, slot)
   (if @chosen.clockwise.has(slot) {
     identical(answer, :move(move_for(batch, :clockwise, right)))
   } else {
@@ -229,4 +229,45 @@ proof fn axis_ends_inside(
   prove seconds >= 0.0
   prove profile.target_speed.abs() * (ticks / batch.ticks_per_second) == speed.abs() * seconds
   prove profile.target_speed * (ticks / batch.ticks_per_second) == speed * seconds
+}
+
+// A way that's been found blocked really is. If it's been swept, all that's known of it is right.
+spec fn is_known(found: Found, slot: Slot, first: Intrusion?, is_swept: Bool) -> Bool {
+  if slot >= found.intrusions.size { return false }
+  if not found.blocked.has(slot) { return first is none or not is_swept }
+  first is some(at) and (not is_swept or found.intrusions[slot] == at)
+}
+
+proof fn decision_is_right(decision: Decision, batch: Batch, sky: [Zone], ways: Ways, slot: Slot) {
+  require slot < ways.elevation.size * lanes
+
+  spec right = ways.clockwise.way(batch, ways.elevation, slot)
+  spec left = ways.counterclockwise.way(batch, ways.elevation, slot)
+  spec goes_right = decision.chosen.clockwise.has(slot)
+  spec goes_left = decision.chosen.counterclockwise.has(slot)
+  spec is_right_clear = right.is_open and not decision.right_sky.blocked.has(slot)
+  spec is_left_clear = left.is_open and not decision.left_sky.blocked.has(slot)
+
+  require is_known(
+    decision.right_sky,
+    slot,
+    first_intrusion(batch, right, sky),
+    right.is_open and not goes_left,
+  )
+  require is_known(
+    decision.left_sky,
+    slot,
+    first_intrusion(batch, left, sky),
+    left.is_open and not goes_right,
+  )
+  require goes_right == (is_right_clear and not (is_left_clear and left.is_quicker_than(right)))
+  require goes_left == (is_left_clear and not goes_right)
+  require decision.chosen.neither.has(slot) == not (goes_right or goes_left)
+
+  claim decision.is_right(batch, sky, ways, slot)
+
+  prove right.is_open == ways.clockwise.open.has(slot)
+    and left.is_open == ways.counterclockwise.open.has(slot)
+  prove right.is_past_elevation_limit == ways.clockwise.past_elevation_limit.has(slot)
+  prove left.is_past_elevation_limit == ways.counterclockwise.past_elevation_limit.has(slot)
 }
