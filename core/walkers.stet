@@ -66,7 +66,7 @@ pub inline fn Walks.set(edit self, k: Lane, walk: Walk, first_tick: F64) {
 }
 
 // Trims the walks in the first `used` lanes. A spare lane gets no ticks.
-pub inline fn Walks.trim(edit self, batch: Batch, used: Int) {
+pub simd fn Walks.trim(edit self, batch: Batch, used: Int) {
   claim every k in 0..min(used, lanes) {
     identical(@get(batch, k), (old self).get(batch, k).trimmed(batch))
   }
