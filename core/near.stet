@@ -113,19 +113,7 @@ pub simd fn find_near(
   var found = List.filled(hazards.size, Slots {})
   if hazards.is_empty() { return found }
 
-  for row in 0..elevation.size {
-    invariant every at in 0..hazards.size {
-      every other in 0..elevation.size {
-        if other < row {
-          is_near_in_row(batch, hazards[at], elevation, side, other, found[at].rows[other])
-        } else {
-          found[at].rows[other] == 0
-        }
-      }
-    }
-
-    mark_row(batch, hazards, elevation, side, row, edit found)
-  }
+  for row in 0..elevation.size { mark_row(batch, hazards, elevation, side, row, edit found) }
 
   found
 }

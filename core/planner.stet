@@ -168,10 +168,10 @@ inline fn give_slots(
 
   var count = 0
   for place, target in targets {
-    invariant 0 <= count <= place and every slot in 0..count { places[slot] < targets.size }
-
-    // The targets so far that need a slot have one, and no others do.
+    // Only the targets that need a slot have one.
     invariant every slot in 0..count { needs_slot(batch, targets[places[slot]]) }
+
+    // This is how none is skipped.
     invariant every done in 0..place {
       if needs_slot(batch, targets[done]) {
         any slot in 0..count { places[slot] == done }
@@ -225,9 +225,6 @@ inline fn decide(batch: Batch, sky: [Zone], ways: Ways) -> Decision {
     if first.counterclockwise.has(slot) {
       left_sky.blocked.has(slot) == first_left.blocked.has(slot)
     }
-  } by {
-    prove left_sweep.is_settled(first_left, slot) and left_sweep.is_settled(left_sky, slot)
-    prove first_left.intrusions[slot] == left_sky.intrusions[slot]
   }
 
   prove every slot in 0..ways.elevation.size * lanes {

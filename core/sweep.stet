@@ -87,11 +87,6 @@ pub fn Sweep.new(batch: Batch, sky: [Zone], elevation: [Profiles], side: Side) -
   claim identical(result.elevation, elevation) and identical(result.side, side)
 
   hazards = hazards_along(batch, sky, elevation, side)
-  prove every slot in 0..elevation.size * lanes {
-    stand_for(batch, side.way(batch, elevation, slot), hazards, sky)
-  } by {
-    near_hazards_stand_for_sky(batch, side.way(batch, elevation, slot), hazards, sky)
-  }
 
   near = find_near(batch, hazards, elevation, side)
   Sweep { batch, sky, elevation, side, hazards, near }

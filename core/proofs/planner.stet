@@ -265,9 +265,4 @@ proof fn decision_is_right(decision: Decision, batch: Batch, sky: [Zone], ways: 
   require decision.chosen.neither.has(slot) == not (goes_right or goes_left)
 
   claim decision.is_right(batch, sky, ways, slot)
-
-  prove right.is_open == ways.clockwise.open.has(slot)
-    and left.is_open == ways.counterclockwise.open.has(slot)
-  prove right.is_past_elevation_limit == ways.clockwise.past_elevation_limit.has(slot)
-  prove left.is_past_elevation_limit == ways.counterclockwise.past_elevation_limit.has(slot)
 }

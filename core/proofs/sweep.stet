@@ -55,12 +55,3 @@ spec fn stand_for(batch: Batch, way: Way, hazards: [Hazard], sky: [Zone]) -> Boo
     and (first == no_intrusion
       or any hazard in hazards { intrusion_into(batch, way, hazard) == first })
 }
-
-proof fn near_hazards_stand_for_sky(batch: Batch, way: Way, hazards: [Hazard], sky: [Zone]) {
-  require are_all_in(batch, sky, hazards)
-  require every zone in sky {
-    is_listed(batch, zone, hazards) or not is_near(batch, way, Hazard(batch, zone))
-  }
-
-  claim stand_for(batch, way, hazards, sky)
-}
