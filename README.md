@@ -79,7 +79,7 @@ These times are from a Xeon with AVX-512, at 1,000 ticks a second. With only AVX
 bench/main.stet prints those. bench/night.stet schedules a survey night of 1,000 batches, each of 10,000 stars, with 12 patches. That takes 0.6 s and 5 MB on four cores, or 1.1 s and 4 MB on one.
 
 ## What's proved, and what's tested
-The proofs tie `plan` to a description of how one target is planned by itself, with no groups, lanes or batch (`outcome_for` in core/planner.stet). The rules in core/laws.stet are proved from that. The description shares its formulas with the code, so it doesn't show that they describe the real motion. The tests do that.
+The proofs tie `plan` to a description of how one target is planned by itself, with no groups, lanes or batch (`outcome_for` in core/planner.stet). The rules in core/laws.stet are proved from that. The description shares its formulas with the code, so it doesn't show that they describe the real motion. The tests do that. A program that adds the package proves some of this again, which takes about half a minute the first time that it runs `stet prove`.
 
 Proved, for calls that return:
 - `plan` fails exactly when the start is outside the mount's limits on position or speed, whatever the targets are. `Planner` accepts no mount outside the ranges above.
