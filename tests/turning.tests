@@ -70,6 +70,18 @@ test "a target that drifts off the cable's end during the move is met a turn fur
   expect move.end().azimuth.is_near((90.02 - 0.004 * move.seconds()) * side, 1e-12)
 }
 
+test "a fast target is met as many turns further on as it takes" {
+  // Getting up to the target's speed takes 338 degrees, so the mount has to run up from the far end
+  // of the cables. The target goes round nearly five times meanwhile.
+  side = each(1.0, -1.0)
+  heavy = Axis { ..azimuth, max_speed: 30.0, max_acceleration: 1.0 }
+  target = Pointing { ..fixed(-190.0 * side, 45.0), azimuth_speed: -26.0 * side }
+  found = Planner(Mount { ..mount, azimuth: heavy }).plan(fixed(-200.0 * side, 45.0), [target])[0]
+  expect found is :move(move)
+    and move.ticks == 6706
+    and move.end().azimuth.is_near(-133.56 * side, 1e-9)
+}
+
 test "a mount that's heading for the cable's end goes a turn further, if only that brakes in time" {
   // Easing into the near copy of the target takes the mount past -313.5, and braking for the far
   // one doesn't.
