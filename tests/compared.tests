@@ -1,7 +1,7 @@
 // The planner against the plain one, in random scenes.
 
 import random
-import slew { AxisState, Circle, Mount, Outcome, Planner, Pointing, Rectangle, Turn }
+import slew { Axis, AxisState, Circle, Mount, Outcome, Planner, Pointing, Rectangle, Turn }
 
 import ./helpers { mount }
 import ./plain { PlainOutcome, Scene }
@@ -113,20 +113,50 @@ test "it does for real stars at 1,000 ticks a second, each move starting where t
   }
 }
 
-// This doesn't share the rule that picks two copies of a target, so it would notice a poor rule.
+// This tries every winding of the cables, so it would notice a poor rule for picking two of them.
+fn expect_best_winding(scene: Scene, target: Pointing, most_turns: Int) {
+  var clear = List<Int>()
+  for turns in -most_turns..=most_turns {
+    move = plain.move_to(scene, target, turns)
+    if plain.obstacle_to(scene, move) is none { clear.push(move.ticks) }
+  }
+
+  found = Planner(scene.mount).plan(scene.start, [target])[0]
+  ticks = if found is :move(move) { some(Int(move.ticks)) } else { none }
+  expect ticks == clear.min()
+}
+
 test "under an open sky, no other winding of the cables reaches a star sooner" (seed: u32) {
   var rng = random.new(seed)
   scene = Scene { ..any_scene(edit rng), forbidden: [] }
   for target in any_targets(edit rng, scene, 8) {
     star = Pointing { ..target, azimuth_speed: target.azimuth_speed / 100.0 }
-    var clear = List<Int>()
-    for turns in -4..=4 {
-      move = plain.move_to(scene, star, turns)
-      if plain.obstacle_to(scene, move) is none { clear.push(move.ticks) }
-    }
-
-    found = Planner(scene.mount).plan(scene.start, [star])[0]
-    ticks = if found is :move(move) { some(Int(move.ticks)) } else { none }
-    expect ticks == clear.min()
+    expect_best_winding(scene, star, 4)
   }
+}
+
+test "none reaches a fast target sooner, though it goes round many times meanwhile" (seed: u32) {
+  var rng = random.new(seed)
+  var scene = Scene { ..any_scene(edit rng), forbidden: [] }
+
+  // The target drifts toward the end of the cables that the mount starts near. The mount may need
+  // most of them to get up to speed, or to follow the target until the elevation arrives.
+  (reach, side) = (log_between(edit rng, 100.0, 3600.0), [1.0, -1.0][rng.below(2)])
+  speed = scene.mount.azimuth.max_speed
+  scene.mount.azimuth = Axis {
+    ..scene.mount.azimuth,
+    low: -reach,
+    high: reach,
+    max_acceleration: speed * speed / (reach * between(edit rng, 0.1, 4.0)),
+  }
+
+  scene.mount.elevation.max_speed = 30.0 * speed / (reach * between(edit rng, 0.1, 4.0))
+  scene.start = Pointing { azimuth: side * reach * between(edit rng, 0.5, 1.0), elevation: 50.0 }
+  target = Pointing {
+    azimuth: between(edit rng, 0.0, 360.0),
+    elevation: between(edit rng, 20.0, 80.0),
+    azimuth_speed: side * speed * between(edit rng, 0.5, 0.99),
+  }
+
+  expect_best_winding(scene, target, 150)
 }

@@ -190,20 +190,20 @@ pub fn obstacle_to(scene: Scene, move: PlainMove) -> Obstacle? {
 // cables if the nearest passes the limit that it's turning away from.
 fn Scene.way(self, target: Pointing, turns: Int, step: Int) -> PlainMove {
   cables = @mount.azimuth
-  behind = if step > 0 {
-    Axis { ..cables, high: F64.infinity() }
-  } else {
-    Axis { ..cables, low: -F64.infinity() }
-  }
+  (low_only, high_only) =
+    (Axis { ..cables, high: F64.infinity() }, Axis { ..cables, low: -F64.infinity() })
+  (behind, ahead) = if step > 0 { (low_only, high_only) } else { (high_only, low_only) }
 
   nearest = move_to(self, target, turns)
   if @fits(behind, nearest) { return nearest }
-  for extra in 1..=((cables.high - cables.low) / 360.0).to_int_clamped(0, 20) + 1 {
-    further = move_to(self, target, turns + step * extra)
-    if @fits(cables, further) { return further }
-  }
 
-  nearest
+  var further_turns = turns
+  loop {
+    further_turns += step
+    further = move_to(self, target, further_turns)
+    if not @fits(ahead, further) { return nearest }
+    if @fits(behind, further) { return further }
+  }
 }
 
 fn Scene.fits(self, cables: Axis, move: PlainMove) -> Bool {
