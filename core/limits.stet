@@ -5,6 +5,15 @@ part of ways
 // How long a way takes, and which limits it passes. It's under or over the cable limits.
 data Verdict { ticks: F64, is_under: Bool, is_over: Bool, is_past_elevation_limit: Bool }
 
+// The cable limit that a way is turning away from is behind it, and the other is ahead.
+spec fn Verdict.is_behind(self, turn: Turn) -> Bool {
+  if turn is :clockwise { @is_under } else { @is_over }
+}
+
+spec fn Verdict.is_ahead(self, turn: Turn) -> Bool {
+  if turn is :clockwise { @is_over } else { @is_under }
+}
+
 // `ticks` is the first whole tick whose time isn't before `seconds`.
 pub spec fn is_rounded_up(ticks: F64, seconds: F64, ticks_per_second: F64) -> Bool {
   ticks.to_int(0, max_ticks) is some(whole)
@@ -109,6 +118,14 @@ spec fn Checked.get(self, k: Lane) -> Verdict {
 }
 
 inline fn Checked.open(self) -> u8 { ~(@under | @over | @past_elevation_limit) }
+
+inline fn Checked.behind(self, turn: Turn) -> u8 {
+  if turn is :clockwise { @under } else { @over }
+}
+
+inline fn Checked.ahead(self, turn: Turn) -> u8 {
+  if turn is :clockwise { @over } else { @under }
+}
 
 // Takes the `chosen` lanes from another row.
 inline fn Checked.replaced(self, chosen: u8, other: Checked) -> Checked {

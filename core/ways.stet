@@ -10,18 +10,13 @@ import ./profile { Departure, Profile, greater, lesser }
 import ./solve { Goals, Profiles, braking_distance, profile_for, solve }
 
 // What all of a batch's moves have in common.
-pub data Batch {
-  azimuth: Departure,
-  elevation: Departure,
-  ticks_per_second: F64,
-  tick_time: F64,
+pub data Batch { azimuth: Departure, elevation: Departure, ticks_per_second: F64, tick_time: F64 }
 
-  // No copy of a target that's more turns than this past the nearest can fit the cables.
-  further_turns: Turns,
-}
-
-const max_turns = 20  // Between the widest cable limits.
-type Turns = Int where 0 <= it <= max_turns + 1
+// No copy of a target that's more turns than this past the nearest can fit the cables, which are at
+// most 20 turns long. The axis gains their length on the target. The target's drift adds as much
+// again in the cruise, and four times as much in each ramp, as can the braking distance.
+const max_extra_turns = 20 * (1 + 1 + 3 * 4)
+type Turns = Int where 0 <= it <= max_extra_turns
 
 pub spec fn Batch.is_usable(self) -> Bool {
   @azimuth.is_usable()
@@ -31,13 +26,11 @@ pub spec fn Batch.is_usable(self) -> Bool {
 }
 
 pub fn Batch.new(mount: Mount, start: Pointing) -> Batch {
-  travel = mount.azimuth.high - mount.azimuth.low
   Batch {
     azimuth: Departure(mount.azimuth, start.azimuth, start.azimuth_speed),
     elevation: Departure(mount.elevation, start.elevation, start.elevation_speed),
     ticks_per_second: mount.ticks_per_second,
     tick_time: 1.0 / mount.ticks_per_second,
-    further_turns: (travel / full_turn).to_int_clamped(0, max_turns) + 1,
   }
 }
 
@@ -106,11 +99,12 @@ spec fn way_for(batch: Batch, turn: Turn, aim: Aim, elevation: Profile) -> Way {
   azimuth = profile_for(batch.azimuth, aim.copy_at(turn, 0), aim.speed)
   verdict = verdict_on(batch, azimuth, elevation)
   nearest = way_of(azimuth, elevation, verdict)
-  is_behind = if turn is :clockwise { verdict.is_under } else { verdict.is_over }
-  if is_behind { further_way(batch, turn, aim, elevation, 1) else nearest } else { nearest }
+  if not verdict.is_behind(turn) { return nearest }
+  further_way(batch, turn, aim, elevation, 1) else nearest
 }
 
-// The way to the first copy of a target that fits the cables, from `extra_turns` on.
+// The way to the first copy of a target that fits the cables, from `extra_turns` on. Once one
+// passes the cable limit ahead, so do all the rest.
 spec fn further_way(
   batch: Batch,
   turn: Turn,
@@ -118,19 +112,20 @@ spec fn further_way(
   elevation: Profile,
   extra_turns: Int,
 ) -> Way? {
-  decreases batch.further_turns + 1 - extra_turns
+  decreases max_extra_turns + 1 - extra_turns
   claim if result is some(way) { not (way.is_open and way.is_past_elevation_limit) }
   claim if result is some(way) {
-    any turns in 0..max_turns + 2 {
+    any turns in 0..max_extra_turns + 1 {
       azimuth = profile_for(batch.azimuth, aim.copy_at(turn, turns), aim.speed)
       identical(way, way_of(azimuth, elevation, exact_verdict(batch, azimuth, elevation)))
     }
   }
 
-  if not (0 <= extra_turns <= batch.further_turns) { return none }
+  if not (0 <= extra_turns <= max_extra_turns) { return none }
   azimuth = profile_for(batch.azimuth, aim.copy_at(turn, extra_turns), aim.speed)
   verdict = exact_verdict(batch, azimuth, elevation)
-  if not (verdict.is_under or verdict.is_over) { return way_of(azimuth, elevation, verdict) }
+  if verdict.is_ahead(turn) { return none }
+  if not verdict.is_behind(turn) { return way_of(azimuth, elevation, verdict) }
   further_way(batch, turn, aim, elevation, extra_turns + 1)
 }
 
@@ -346,7 +341,7 @@ inline fn hold_to_limits(
   )
 
   var found = check(batch, azimuth, elevation)
-  behind = if turn is :clockwise { found.under } else { found.over }
+  behind = found.behind(turn)
   if behind != 0 {
     try_further(batch, turn, aims, elevation, behind, edit azimuth, edit found)
   }
@@ -374,7 +369,7 @@ simd fn try_further(
   }
 
   var waiting = behind
-  for extra_turns in 1..batch.further_turns + 1 {
+  for extra_turns in 1..max_extra_turns + 1 {
     invariant every k in 0..lanes {
       identical(
         way_after(batch, turn, aims, elevation, azimuth, found, waiting, extra_turns, k),
@@ -386,6 +381,7 @@ simd fn try_further(
     further = solve(batch.azimuth, [aims.goals(turn, extra_turns)])[0]
     checked = check_exactly(batch, further, elevation)
     fitting = waiting & ~(checked.under | checked.over)
+    still_waiting = waiting & checked.behind(turn) & ~checked.ahead(turn)
     (next_azimuth, next_found) =
       (azimuth.replaced(batch.azimuth, fitting, further), found.replaced(fitting, checked))
     prove every k in 0..lanes {
@@ -397,7 +393,7 @@ simd fn try_further(
           elevation,
           next_azimuth,
           next_found,
-          waiting & ~fitting,
+          still_waiting,
           extra_turns + 1,
           k,
         ),
@@ -410,10 +406,13 @@ simd fn try_further(
       )
       prove has_bit(fitting, k)
         == (has_bit(waiting, k) and not checked.get(k).is_under and not checked.get(k).is_over)
-      prove has_bit(waiting & ~fitting, k) == (has_bit(waiting, k) and not has_bit(fitting, k))
+      prove has_bit(still_waiting, k)
+        == (has_bit(waiting, k)
+          and checked.get(k).is_behind(turn)
+          and not checked.get(k).is_ahead(turn))
     }
 
     (azimuth, found) = (next_azimuth, next_found)
-    waiting &= ~fitting
+    waiting = still_waiting
   }
 }
