@@ -70,6 +70,13 @@ test "a move may skim a patch" {
   expect plan([roof], fixed(80.0, 45.0)) is :move(_)
 }
 
+test "a band whose ends are a turn apart goes all the way round, however they're rounded" {
+  // As F64s, these differ by 359.99999999999994.
+  band: Patch =
+    :rectangle(Rectangle { from_azimuth: 512.3, to_azimuth: 152.3, low: 0.0, high: 39.0 })
+  expect plan([band], fixed(80.0, 20.0)) == obstructed(enters(0, 300), :cable_limit)
+}
+
 test "an axis that has arrived can still drift into a patch" {
   // The elevation follows the target down from the start, and reaches 44.9 after 10 seconds.
   start = Pointing { ..fixed(0.0, 45.0), elevation_speed: -0.01 }
