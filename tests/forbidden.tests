@@ -1,10 +1,12 @@
 // Moves that meet forbidden sky.
 
+import random
 import slew {
   Circle, Intrusion, Mount, Obstacle, Outcome, Patch, Planner, Pointing, Rectangle, Turn,
 }
 
 import ./helpers { fixed, mount, move_of, obstructed }
+import ./scenes { between, log_between }
 
 fn wall(from_azimuth: F64, to_azimuth: F64) -> Patch {
   :rectangle(Rectangle { from_azimuth, to_azimuth, low: 0.0, high: 60.0 })
@@ -75,6 +77,30 @@ test "a band whose ends are a turn apart goes all the way round, however they're
   band: Patch =
     :rectangle(Rectangle { from_azimuth: 512.3, to_azimuth: 152.3, low: 0.0, high: 39.0 })
   expect plan([band], fixed(80.0, 20.0)) == obstructed(enters(0, 300), :cable_limit)
+}
+
+fn forbids(patch: Patch, azimuth: F64) -> Bool {
+  here = fixed((azimuth + 180.0).floor_mod(360.0) - 180.0, 45.0)
+  Planner(mount, [patch]).plan(here, [here])[0] is :refused(_)
+}
+
+test "a rectangle covers the azimuths that were meant, however its ends were worked out" (
+  seed: u32,
+) {
+  var rng = random.new(seed)
+  for _ in 0..20 {
+    end = between(edit rng, -1.0, 1.0) * [360.0, 3200.0][rng.below(2)]
+    for band in [wall(end, end + 360.0), wall(end + 360.0, end), wall(end, end - 360.0)] {
+      expect forbids(band, between(edit rng, 0.0, 360.0))
+    }
+
+    sliver = log_between(edit rng, 1e-6, 180.0)
+    width = [sliver, 360.0 - sliver][rng.below(2)]
+    for arc in [wall(end, end + width), wall(end, end + width - 360.0)] {
+      expect forbids(arc, end + width * rng.float())
+      expect not forbids(arc, end - (360.0 - width) * between(edit rng, 0.01, 0.99))
+    }
+  }
 }
 
 test "an axis that has arrived can still drift into a patch" {

@@ -131,7 +131,7 @@ pub fn is_in(patch: Patch, azimuth: F64, elevation: F64) -> Bool {
       width = r.to_azimuth - r.from_azimuth
       is_between = (azimuth - r.from_azimuth + margin).floor_mod(360.0)
         <= width.floor_mod(360.0) + 2.0 * margin
-      (is_between or width.abs() >= 360.0) and r.low - margin <= elevation <= r.high + margin
+      (is_between or width.abs() >= 360.0 - hair) and r.low - margin <= elevation <= r.high + margin
     }
   }
 }
