@@ -24,5 +24,6 @@
 - A tick within 1e-9 degrees of a patch counts as in it. For a circle that margin grows with the radius, and is about 1e-7 at 179 degrees.
 - The tick that a refusal names is only as exact as the positions, which are rounded by about 1e-12 degrees. That shows only if the mount moves less than that in a tick.
 - Patches stay still, so a circle for the Sun needs room for its motion during a move.
+- A rectangle goes all the way round if its azimuths are a turn or more apart, less 1e-9 degrees for rounding.
 - A rectangle is tested on the two axes' angles, even at the zenith.
 - A mount that starts in forbidden sky gets no move, not even one that leads out.

@@ -70,8 +70,9 @@ fn circle_zone(index: Size, circle: Circle) -> Zone {
 }
 
 fn rectangle_zone(index: Size, rectangle: Rectangle) -> Zone {
+  // Without the margin, rounding could turn a whole band into a line.
   apart = rectangle.to_azimuth - rectangle.from_azimuth
-  width = if apart.abs() >= full_turn {
+  width = if apart.abs() >= full_turn - rounding_margin {
     full_turn
   } else if apart < 0.0 {
     apart + full_turn
