@@ -141,6 +141,14 @@ test "a move may end on a limit that its target is just drifting onto" {
   expect (move.ticks, move.end().elevation) == (25, 15.0)
 }
 
+test "a mount that's leaving a limit may brake straight onto its target" {
+  // Braking from full speed takes 6 degrees, and as F64s, 8.1 - 6.0 is less than 2.1.
+  planner = Planner(Mount { ..mount, elevation: Axis { ..elevation, low: 2.1 } })
+  start = Pointing { ..fixed(0.0, 2.1), elevation_speed: 4.0 }
+  expect planner.plan(start, [fixed(0.0, 8.1)])[0] is :move(move)
+    and move.at(0).elevation.position == 2.1
+}
+
 test "a target that's below the limit is met if it rises in time" {
   // The elevation takes about 20 seconds to come down.
   rising = Pointing { ..fixed(0.0, 14.9), elevation_speed: 0.006 }
