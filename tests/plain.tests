@@ -52,6 +52,10 @@ fn ramp(axis: Axis, from: F64, to: F64) -> List<Phase> {
   ]
 }
 
+pub fn ramp_seconds(axis: Axis, change: F64) -> F64 {
+  ramp(axis, 0.0, change).sum(phase => phase.seconds)
+}
+
 // The number between `yes` and `no` at which `holds` stops being true, or `no` if it never does.
 fn bisect(yes: F64, no: F64, holds: fn(F64) -> Bool) -> F64 {
   var good = yes, bad = no

@@ -76,6 +76,35 @@ test "every tick is, in scenes of round numbers too" (seed: u32) {
   expect_every_tick(scene, round_targets(edit rng, scene, 20))
 }
 
+test "a move of one ramp starts from the mount's state, and may start on a limit" (seed: u32) {
+  var rng = random.new(seed)
+  var scene = Scene { ..any_scene(edit rng), forbidden: [] }
+
+  // The mount heads away from the limit throughout. That's near 0, where rounding is finest.
+  (limit, side) = (between(edit rng, -10.0, 10.0), [1.0, -1.0][rng.below(2)])
+  (low, high) = if side > 0.0 { (limit, 3600.0) } else { (-3600.0, limit) }
+  cables = Axis { ..scene.mount.azimuth, low, high }
+  speeds = [0.0; 2].map(_ => side * between(edit rng, 0.01, 0.99) * cables.max_speed)
+  scene.mount.azimuth = cables
+  scene.start = Pointing { azimuth: limit, elevation: 45.0, azimuth_speed: speeds[0] }
+
+  // One ramp between the speeds ends on these targets, give or take rounding.
+  seconds = plain.ramp_seconds(cables, speeds[0] - speeds[1])
+  gained = 0.5 * (speeds[0] - speeds[1]) * seconds
+  targets = List.filled_by(5, nudge => Pointing {
+    azimuth: limit + gained * (1.0 + F64(nudge - 2) * F64.epsilon()),
+    elevation: 45.0,
+    azimuth_speed: speeds[1],
+  })
+
+  for outcome in Planner(scene.mount).plan(scene.start, targets) {
+    expect outcome is :move(move)
+      and F64(move.ticks - 1) / scene.mount.ticks_per_second < seconds + 1e-4
+  }
+
+  expect_every_tick(scene, targets)
+}
+
 fn extreme_rate(edit rng: Rng, highest: F64) -> F64 {
   [1e-6, highest, log_between(edit rng, 1e-6, highest), log_between(edit rng, 0.1, 10.0)][rng.below(
     4
