@@ -160,8 +160,12 @@ pub inline fn Profile.cruise_start(self) -> F64 {
   @start + 0.5 * (@start_speed + @peak_speed) * @cruise_start_time
 }
 
+// A move that only brakes ends its cruise at the start, or very nearly. Working back to there from
+// the meeting could round to the far side of a limit that it starts on.
 pub inline fn Profile.cruise_end(self) -> F64 {
-  @meeting() - 0.5 * (@peak_speed + @target_speed) * @last_ramp_time
+  from_start = @cruise_start() + @peak_speed * (@cruise_end_time - @cruise_start_time)
+  from_meeting = @meeting() - 0.5 * (@peak_speed + @target_speed) * @last_ramp_time
+  if @cruise_end_time < 1e-6 * @last_ramp_time { from_start } else { from_meeting }
 }
 
 // Unlike `min` and `max`, these are one instruction each, since they take no care over a NaN.
