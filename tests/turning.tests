@@ -149,6 +149,14 @@ test "a mount that's leaving a limit may brake straight onto its target" {
     and move.at(0).elevation.position == 2.1
 }
 
+test "the smallest move onto a limit doesn't pass it" {
+  // F64s are closer together below 16 than above it, so a smaller error shows there.
+  tilt = Axis { ..elevation, low: 16.0 }
+  planner = Planner(Mount { azimuth, elevation: tilt, ticks_per_second: 1e6 })
+  move = move_of(planner.plan(fixed(0.0, 16.0.nextafter(90.0)), [fixed(0.0, 16.0)])[0])
+  for tick in 0..=move.ticks { expect move.at(tick).elevation.position >= 16.0 }
+}
+
 test "a target that's below the limit is met if it rises in time" {
   // The elevation takes about 20 seconds to come down.
   rising = Pointing { ..fixed(0.0, 14.9), elevation_speed: 0.006 }
