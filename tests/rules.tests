@@ -105,6 +105,34 @@ test "a move of one ramp starts from the mount's state, and may start on a limit
   expect_every_tick(scene, targets)
 }
 
+test "moves of a few F64 steps to or from a limit stay inside it" (seed: u32) {
+  var rng = random.new(seed)
+  var scene = Scene { ..any_scene(edit rng), forbidden: [] }
+
+  // At a power of two, the steps are finer on one side than on the other.
+  limit = [1.0, -1.0, 1.5][rng.below(3)] * F64(1 << rng.below(12))
+  side = [1.0, -1.0][rng.below(2)]
+  (low, high) = if side > 0.0 { (limit, limit + 1.0) } else { (limit - 1.0, limit) }
+  step = side * limit.abs() * F64.epsilon()
+  scene.mount.azimuth = Axis { ..scene.mount.azimuth, low, high }
+  scene.mount.ticks_per_second = 1e5
+  scene.start = Pointing { azimuth: limit + step * F64(rng.below(3)), elevation: 45.0 }
+
+  var targets = List<Pointing>()
+  for steps in 0..4 {
+    for azimuth_speed in [0.0, step * log_between(edit rng, 1e2, 1e6)] {
+      targets.push(Pointing { azimuth: limit + step * F64(steps), elevation: 45.0, azimuth_speed })
+    }
+  }
+
+  // A target that stands still is never out of reach.
+  for index, outcome in Planner(scene.mount).plan(scene.start, targets) {
+    if targets[index].azimuth_speed == 0.0 { expect outcome is :move(move) and move.ticks < 1000 }
+  }
+
+  expect_every_tick(scene, targets)
+}
+
 fn extreme_rate(edit rng: Rng, highest: F64) -> F64 {
   [1e-6, highest, log_between(edit rng, 1e-6, highest), log_between(edit rng, 0.1, 10.0)][rng.below(
     4
