@@ -1,7 +1,7 @@
 // One axis of a move that's been returned: a profile and its drive, in as few bytes as still let
 // a tick be read quickly.
 
-import ./profile { AxisState, Drive, Profile, Thrust }
+import ./profile { AxisState, Drive, Mark, Profile, Thrust }
 
 pub type Course {
   start: F64,
@@ -55,13 +55,13 @@ pub inline fn Course.at(self, time: F64) -> AxisState {
   // These come before any branch, so that a loop over ticks works them out only once.
   profile = @profile()
   (cruise_start, cruise_end) = (profile.cruise_start(), profile.cruise_end())
-  (meeting, meeting_time) = (profile.meeting(), profile.meeting_time())
+  (meeting, meeting_time) = (Mark { base: profile.meeting() }, profile.meeting_time())
   middle = 0.5 * (@cruise_start_time + @cruise_end_time)
   push = profile.direction
   thrust = Thrust(@max_acceleration, @first_jerk.abs())
 
   if time >= meeting_time {
-    steady(@target, @target_speed, time)
+    AxisState { position: profile.target_at(time), speed: @target_speed, acceleration: 0.0 }
   } else if time >= middle {
     if time <= @cruise_end_time {
       steady(cruise_end, @peak_speed, time - @cruise_end_time)
@@ -75,16 +75,16 @@ pub inline fn Course.at(self, time: F64) -> AxisState {
   } else if @cruise_start_time - time <= time {
     before_ramp_end(cruise_start, @peak_speed, push, thrust, @cruise_start_time - time)
   } else {
-    after_ramp_start(@start, @start_speed, push, thrust, time)
+    after_ramp_start(Mark { base: @start }, @start_speed, push, thrust, time)
   }
 }
 
-inline fn steady(position: F64, speed: F64, elapsed: F64) -> AxisState {
-  AxisState { position: position + speed * elapsed, speed, acceleration: 0.0 }
+inline fn steady(mark: Mark, speed: F64, elapsed: F64) -> AxisState {
+  AxisState { position: mark.plus(speed * elapsed), speed, acceleration: 0.0 }
 }
 
 inline fn after_ramp_start(
-  position: F64,
+  mark: Mark,
   speed: F64,
   push: F64,
   thrust: Thrust,
@@ -92,14 +92,14 @@ inline fn after_ramp_start(
 ) -> AxisState {
   gained = thrust.gain(time)
   AxisState {
-    position: position + (speed * time + push * gained.position),
+    position: mark.plus(speed * time + push * gained.position),
     speed: speed + push * gained.speed,
     acceleration: push * gained.acceleration,
   }
 }
 
 inline fn before_ramp_end(
-  position: F64,
+  mark: Mark,
   speed: F64,
   push: F64,
   thrust: Thrust,
@@ -107,7 +107,7 @@ inline fn before_ramp_end(
 ) -> AxisState {
   gained = thrust.gain(time)
   AxisState {
-    position: position + (push * gained.position - speed * time),
+    position: mark.plus(push * gained.position - speed * time),
     speed: speed - push * gained.speed,
     acceleration: push * gained.acceleration,
   }

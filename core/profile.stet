@@ -156,16 +156,28 @@ pub inline fn Profile.target_at(self, time: F64) -> F64 { @target + @target_spee
 
 pub inline fn Profile.meeting(self) -> F64 { @target_at(@meeting_time()) }
 
-pub inline fn Profile.cruise_start(self) -> F64 {
-  @start + 0.5 * (@start_speed + @peak_speed) * @cruise_start_time
+// A position that's measured from a move's start or its meeting. Rounding it and then stepping from
+// it would round twice, which could take a tiny move past the limit that it starts or ends on.
+pub data Mark { base: F64, offset: F64 = 0.0 }
+
+pub inline fn Mark.position(self) -> F64 { @base + @offset }
+
+pub inline fn Mark.plus(self, step: F64) -> F64 { @base + (@offset + step) }
+
+pub inline fn Profile.cruise_start(self) -> Mark {
+  Mark { base: @start, offset: 0.5 * (@start_speed + @peak_speed) * @cruise_start_time }
 }
 
 // A move that only brakes ends its cruise at the start, or very nearly. Working back to there from
 // the meeting could round to the far side of a limit that it starts on.
-pub inline fn Profile.cruise_end(self) -> F64 {
-  from_start = @cruise_start() + @peak_speed * (@cruise_end_time - @cruise_start_time)
-  from_meeting = @meeting() - 0.5 * (@peak_speed + @target_speed) * @last_ramp_time
-  if @cruise_end_time < 1e-6 * @last_ramp_time { from_start } else { from_meeting }
+pub inline fn Profile.cruise_end(self) -> Mark {
+  from_start = @cruise_start().offset + @peak_speed * (@cruise_end_time - @cruise_start_time)
+  from_meeting = -0.5 * (@peak_speed + @target_speed) * @last_ramp_time
+  only_brakes = @cruise_end_time < 1e-6 * @last_ramp_time
+  Mark {
+    base: if only_brakes { @start } else { @meeting() },
+    offset: if only_brakes { from_start } else { from_meeting },
+  }
 }
 
 // Unlike `min` and `max`, these are one instruction each, since they take no care over a NaN.
@@ -231,8 +243,8 @@ pub inline fn Profile.at(self, drive: Drive, time: F64) -> AxisState {
   is_late = 2.0 * time >= @cruise_start_time + @cruise_end_time
   ramp_start = if is_late { @cruise_end_time } else { 0.0 }
   ramp_end = if is_late { @meeting_time() } else { @cruise_start_time }
-  position_before = if is_late { @cruise_end() } else { @start }
-  position_after = if is_late { @meeting() } else { @cruise_start() }
+  mark_before = if is_late { @cruise_end() } else { Mark { base: @start } }
+  mark_after = if is_late { Mark { base: @meeting() } } else { @cruise_start() }
   speed_before = if is_late { @peak_speed } else { @start_speed }
   speed_after = if is_late { @target_speed } else { @peak_speed }
   push = if is_late { -@direction } else { @direction }
@@ -240,11 +252,11 @@ pub inline fn Profile.at(self, drive: Drive, time: F64) -> AxisState {
   since_start = time - ramp_start
   until_end = ramp_end - time
   is_backward = until_end <= since_start
-  position = if is_backward { position_after } else { position_before }
+  mark = if is_backward { mark_after } else { mark_before }
   speed = if is_backward { speed_after } else { speed_before }
   elapsed = if is_backward { -until_end } else { since_start }
   gained = drive.gain(greater(lesser(since_start, until_end), 0.0))
-  moved = position + (speed * elapsed + push * gained.position)
+  moved = mark.plus(speed * elapsed + push * gained.position)
 
   AxisState {
     position: if time >= @meeting_time() { @target_at(time) } else { moved },
@@ -266,8 +278,8 @@ pub inline fn Profile.stray_at_meeting(self, end_time: F64) -> F64 {
 // Everywhere that the axis goes until `end_time`, between ticks as well as on them.
 pub inline fn Profile.span(self, drive: Drive, end_time: F64) -> Span {
   end = @target_at(end_time)
-  first = ramp_span(drive, @start, @start_speed, @cruise_start(), @peak_speed)
-  second = ramp_span(drive, @cruise_end(), @peak_speed, @meeting(), @target_speed)
+  first = ramp_span(drive, @start, @start_speed, @cruise_start().position(), @peak_speed)
+  second = ramp_span(drive, @cruise_end().position(), @peak_speed, @meeting(), @target_speed)
   Span {
     lowest: lesser(lesser(first.lowest, second.lowest), end),
     highest: greater(greater(first.highest, second.highest), end),

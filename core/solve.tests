@@ -63,7 +63,8 @@ test "on any axis that's allowed, the pieces of a profile join up and keep to th
     cruised = found.peak_speed * (found.cruise_end_time - found.cruise_start_time)
     travel = greater(found.peak_speed.abs(), greater(start_speed.abs(), target_speed.abs()))
       * found.meeting_time()
-    expect (found.cruise_start() + cruised - found.cruise_end()).abs() <= 1e-13 * travel
+    expect (found.cruise_start().plus(cruised) - found.cruise_end().position()).abs()
+      <= 1e-13 * travel
 
     first = found.at(drive, 0.0)
     expect first == profile.AxisState { position: 0.0, speed: start_speed, acceleration: 0.0 }
