@@ -7,7 +7,7 @@ import ./lanes { Slot, Slots, SlotsLeft, group_size, lanes }
 import ./mount { Mount, MountError, Pointing, StartError, check_mount, check_start, max_ticks }
 import ./move { Intrusion, Move, Obstacle, Obstacles, Outcome, Turn }
 import ./profile { AxisState, Departure, Drive, Profile, greater }
-import ./sky { BadPatch, Patch, Zone, copies_between, zones_of }
+import ./sky { BadPatch, Patch, Zone, copies_between, is_valid, zones_of }
 import ./solve { Profiles }
 import ./sweep { Found, Sweep, first_intrusion, whole }
 import ./ways { Batch, Side, Way, Ways, ends_inside, is_rounded_up, is_turns_from, way_to }
@@ -17,6 +17,10 @@ pub type Planner { mount: Mount, sky: List<Zone> }
   claim @mount.is_usable()
 
 pub fn Planner.new(mount: Mount, forbidden: [Patch] = []) -> Planner fails MountError | BadPatch {
+  // The laws are about the mount that's kept, so it has to be the builder's.
+  claim if succeeds { result.mount == mount }
+  claim succeeds == (mount.is_usable() and forbidden.all(patch => is_valid(patch)))
+
   check_mount(mount)
   Planner { mount, sky: copies_between(zones_of(forbidden), mount.azimuth.low, mount.azimuth.high) }
 }

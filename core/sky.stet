@@ -30,6 +30,8 @@ pub data Zone { index: Size, azimuths: Span, elevations: Span, cone: Cone? = non
 pub data Cone { sin_elevation: F64, cos_elevation: F64, chord: F64 }
 
 pub fn zones_of(patches: [Patch]) -> List<Zone> fails BadPatch {
+  claim succeeds == patches.all(patch => is_valid(patch))
+
   List.filled_by(patches.size, index => {
     if not is_valid(patches[index]) { fail BadPatch { index } }
     match patches[index] {
@@ -39,7 +41,7 @@ pub fn zones_of(patches: [Patch]) -> List<Zone> fails BadPatch {
   })
 }
 
-fn is_valid(patch: Patch) -> Bool {
+pub fn is_valid(patch: Patch) -> Bool {
   match patch {
     :circle(c) =>
       c.azimuth.abs() <= max_angle and c.elevation.abs() <= 90.0 and 0.0 <= c.radius <= 180.0
