@@ -52,6 +52,7 @@ A refusal is `:invalid_target`, `:too_fast` with the axis, `:elevation_limit`, o
 
 ## What it assumes
 - Each axis goes as fast as its limits allow, and follows the target once it's there. The planner chooses which way to turn, but it doesn't steer around a patch or wait for a star to rise.
+- Nothing after a move's last tick is checked. A move may end just short of a limit or a patch and heading for it, with no room to stop, so look at `move.end()` before you choose one.
 - A target drifts at a steady speed on each axis. A real star's path bends, by a few arcseconds in a minute and by much more near the zenith. To take that out, pass the move's duration to `star_target` as `exact_after`, and plan again.
 - Forbidden sky is checked at ticks, so a patch that's thinner than one tick's travel can be crossed between two of them.
 - The mount's azimuth counts how far the cables are wound. Cable limits and other azimuths have to be within 3600 degrees of 0, and elevation limits within 90. For a mount with slip rings, give wide limits and a start from 0 to 360.
@@ -82,11 +83,11 @@ bench/main.stet prints those. bench/night.stet schedules a survey night of 1,000
 The proofs tie `plan` to a description of how one target is planned by itself, with no groups, lanes or batch (`outcome_for` in core/planner.stet). The rules in core/laws.stet are proved from that. The description shares its formulas with the code, so it doesn't show that they describe the real motion. The tests do that. A program that adds the package proves some of this again, which takes about half a minute the first time that it runs `stet prove`.
 
 Proved, for calls that return:
-- `plan` fails exactly when the start is outside the mount's limits on position or speed, whatever the targets are. `Planner` accepts no mount outside the ranges above.
+- `plan` fails exactly when the start is outside the mount's limits on position or speed, whatever the targets are. `Planner` fails exactly when the mount is outside the ranges above or a patch is invalid, and it keeps the mount as it was given.
 - Each target gets one outcome, in its own place, and it's the same bit for bit in any batch. That assumes that Stet's parallel loop gives a plain loop's result.
 - A target whose ways are worked out is refused exactly when both are found closed, and the refusal gives what was found in each. The ways are worked out for every valid target that's slower than the mount and starts inside the elevation limits. `:invalid_target` and `:too_fast` are always true.
 - A move takes a way that wasn't found closed, and of two such ways, never the one with more ticks.
-- No tick of a move asks for more acceleration than an axis has.
+- The acceleration that `move.at` gives is never more than the axis has. That its positions and speeds agree with it is only tested.
 - For a move of up to a year:
   - It ends at the first whole tick by which both axes' computed meeting times have passed.
   - At that tick it's exactly on the target, give or take whole turns, and moving with it.
@@ -98,7 +99,8 @@ Only tested (tests/, and the .tests files in core/):
   - Moves and refusals match those of a slow, plain planner that shares no code with this one, and looks at every tick. The scenes are random ones at up to 2,000 ticks a second, and ones of round numbers, where ways tie and moves end on a tick, a limit or a patch's edge.
   - A patch that's planted so that one tick just touches it is found, at up to a million ticks a second.
   - The rough bounds agree with the exact check.
-- **The limits on speed and jerk, and that a move starts from the mount's state and has no jump in it.** Every tick is checked in random and round scenes, with jerk taken from the positions. Mounts at the ends of the allowed ranges are checked at sample ticks.
+- **That the two ways go to the right turns of the cables.** Under an open sky no other winding is quicker, for stars or for fast targets that go round many times during the move.
+- **The limits on speed and jerk, and that a move starts from the mount's state and has no jump in it.** Every tick is checked in random and round scenes, with jerk taken from the positions. So are moves of a single ramp, and of a few F64 steps, at a limit. Mounts at the ends of the allowed ranges are checked at sample ticks.
 - **That the meeting times are the shortest.** They match the plain planner's, and cases worked out by hand. That no other shape of motion would be quicker is a known result for a jerk-limited axis, and isn't checked here.
 - Which way wins a tie in ticks.
 - A whole night's totals are the same on one core as on all (test/night.sh).
