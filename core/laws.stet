@@ -216,3 +216,31 @@ pub proof fn moves_end_inside_limits(
     }
   }
 }
+
+// Where an axis comes to rest, if it brakes from a state with no acceleration.
+pub spec fn resting_place(axis: Axis, state: AxisState) -> F64 {
+  state.position + braking_distance(Drive(axis), state.speed)
+}
+
+// Rule 8, in part. From a move's last tick, both axes can brake to rest inside their limits.
+pub proof fn moves_leave_room_to_stop(
+  planner: Planner,
+  start: Pointing,
+  targets: [Pointing],
+  at: Size,
+) {
+  require at < targets.size
+
+  spec target = targets[at]
+  spec cables = planner.mount.azimuth
+  spec tilt = planner.mount.elevation
+
+  claim if planner.plan(start, targets) returns outcomes
+      and outcomes[at] is :move(move)
+      and is_covered(move)
+      and target.azimuth_speed.abs() * move.seconds() <= 1e6
+      and target.elevation_speed.abs() * move.seconds() <= 1e6 {
+    cables.low <= resting_place(cables, move.at(move.ticks).azimuth) <= cables.high
+      and tilt.low <= resting_place(tilt, move.at(move.ticks).elevation) <= tilt.high
+  }
+}

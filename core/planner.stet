@@ -4,11 +4,13 @@ part laws, proofs/planner
 
 import ./course { Course }
 import ./lanes { Slot, Slots, SlotsLeft, group_size, lanes }
-import ./mount { Mount, MountError, Pointing, StartError, check_mount, check_start, max_ticks }
+import ./mount {
+  Axis, Mount, MountError, Pointing, StartError, check_mount, check_start, max_ticks,
+}
 import ./move { Intrusion, Move, Obstacle, Obstacles, Outcome, Turn }
 import ./profile { AxisState, Departure, Drive, Profile, greater }
 import ./sky { BadPatch, Patch, Zone, copies_between, is_valid, zones_of }
-import ./solve { Profiles }
+import ./solve { Profiles, braking_distance }
 import ./sweep { Found, Sweep, first_intrusion, whole }
 import ./ways { Batch, Side, Way, Ways, ends_inside, is_rounded_up, is_turns_from, way_to }
 

@@ -6,7 +6,9 @@ import slew { Axis, AxisState, Circle, Mount, Outcome, Planner, Pointing, Rectan
 import ./helpers { mount }
 import ./plain { PlainOutcome, Scene }
 import ./round { round_scene, round_targets }
-import ./scenes { any_patch, any_scene, any_targets, between, log_between }
+import ./scenes {
+  any_patch, any_scene, any_targets, between, cramped_scene, fast_targets, log_between,
+}
 
 fn is_close(a: AxisState, b: AxisState) -> Bool {
   a.position.is_near(b.position, 1e-8)
@@ -111,6 +113,12 @@ test "it does for real stars at 1,000 ticks a second, each move starting where t
       if outcome is :move(move) { scene.start = move.end() }
     }
   }
+}
+
+test "it does for fast targets near the limits, where the stop often decides" (seed: u32) {
+  var rng = random.new(seed)
+  scene = cramped_scene(edit rng)
+  expect_plain(scene, fast_targets(edit rng, scene, 20))
 }
 
 // This tries every winding of the cables, so it would notice a poor rule for picking two of them.

@@ -28,7 +28,7 @@ fn advance(state: AxisState, jerk: F64, t: F64) -> AxisState {
   }
 }
 
-fn Motion.seconds(self) -> F64 { @phases.sum(phase => phase.seconds) }
+pub fn Motion.seconds(self) -> F64 { @phases.sum(phase => phase.seconds) }
 
 pub fn state_at(motion: Motion, time: F64) -> AxisState {
   var state = motion.start, left = time
@@ -54,6 +54,11 @@ fn ramp(axis: Axis, from: F64, to: F64) -> List<Phase> {
 
 pub fn ramp_seconds(axis: Axis, change: F64) -> F64 {
   ramp(axis, 0.0, change).sum(phase => phase.seconds)
+}
+
+// An axis that isn't accelerating brakes to rest as quickly as it can, and stays there.
+pub fn stop_from(axis: Axis, state: AxisState) -> Motion {
+  Motion { start: AxisState { ..state, acceleration: 0.0 }, phases: ramp(axis, state.speed, 0.0) }
 }
 
 // The number between `yes` and `no` at which `holds` stops being true, or `no` if it never does.
@@ -122,6 +127,11 @@ fn stays_inside(axis: Axis, motion: Motion, end_time: F64) -> Bool {
   positions.all(position => axis.low - hair <= position <= axis.high + hair)
 }
 
+pub fn can_stop(axis: Axis, state: AxisState) -> Bool {
+  stop = stop_from(axis, state)
+  stays_inside(axis, stop, stop.seconds())
+}
+
 fn haversine(degrees: F64) -> F64 { (0.5 * degrees).to_radians().sin().powi(2) }
 
 pub fn is_in(patch: Patch, azimuth: F64, elevation: F64) -> Bool {
@@ -174,9 +184,8 @@ pub fn move_to(scene: Scene, target: Pointing, turns: Int) -> PlainMove {
 }
 
 pub fn obstacle_to(scene: Scene, move: PlainMove) -> Obstacle? {
-  end_time = F64(move.ticks) / scene.mount.ticks_per_second
-  if not stays_inside(scene.mount.elevation, move.elevation, end_time) { return :elevation_limit }
-  if not stays_inside(scene.mount.azimuth, move.azimuth, end_time) { return :cable_limit }
+  if not scene.fits(scene.mount.elevation, move.elevation, move.ticks) { return :elevation_limit }
+  if not scene.fits(scene.mount.azimuth, move.azimuth, move.ticks) { return :cable_limit }
   if scene.forbidden.is_empty() { return none }
   for tick in 0..=move.ticks {
     time = F64(tick) / scene.mount.ticks_per_second
@@ -199,19 +208,20 @@ fn Scene.way(self, target: Pointing, turns: Int, step: Int) -> PlainMove {
   (behind, ahead) = if step > 0 { (low_only, high_only) } else { (high_only, low_only) }
 
   nearest = move_to(self, target, turns)
-  if @fits(behind, nearest) { return nearest }
+  if @fits(behind, nearest.azimuth, nearest.ticks) { return nearest }
 
   var further_turns = turns
   loop {
     further_turns += step
     further = move_to(self, target, further_turns)
-    if not @fits(ahead, further) { return nearest }
-    if @fits(behind, further) { return further }
+    if not @fits(ahead, further.azimuth, further.ticks) { return nearest }
+    if @fits(behind, further.azimuth, further.ticks) { return further }
   }
 }
 
-fn Scene.fits(self, cables: Axis, move: PlainMove) -> Bool {
-  stays_inside(cables, move.azimuth, F64(move.ticks) / @mount.ticks_per_second)
+fn Scene.fits(self, axis: Axis, motion: Motion, ticks: Int) -> Bool {
+  end_time = F64(ticks) / @mount.ticks_per_second
+  stays_inside(axis, motion, end_time) and can_stop(axis, state_at(motion, end_time))
 }
 
 // The target has to be valid, and slower than the mount.

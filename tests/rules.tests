@@ -3,7 +3,7 @@
 import random { Rng }
 import slew { Axis, AxisState, Mount, Move, Planner, Pointing }
 
-import ./plain { Scene, is_in }
+import ./plain { Scene, can_stop, is_in }
 import ./round { round_scene, round_targets }
 import ./scenes { any_scene, any_targets, between, log_between }
 
@@ -41,6 +41,12 @@ fn expect_ends(start: Pointing, target: Pointing, move: Move) {
   expect (last.elevation.speed, last.elevation.acceleration) == (target.elevation_speed, 0.0)
 }
 
+fn expect_room_to_stop(scene: Scene, move: Move) {
+  last = move.at(move.ticks)
+  expect can_stop(scene.mount.azimuth, last.azimuth)
+  expect can_stop(scene.mount.elevation, last.elevation)
+}
+
 // A controller that's only given positions sees these differences.
 fn expect_smooth(axis: Axis, step: F64, p: [F64]) {
   expect (p[1] - p[0]).abs() <= axis.max_speed * step + 1e-11
@@ -52,6 +58,7 @@ fn expect_every_tick(scene: Scene, targets: [Pointing]) {
   for index, outcome in Planner(scene.mount, scene.forbidden).plan(scene.start, targets) {
     :move(move) = outcome else continue
     expect_ends(scene.start, targets[index], move)
+    expect_room_to_stop(scene, move)
     for tick in 0..=move.ticks { expect_safe(scene, move, tick) }
 
     step = 1.0 / scene.mount.ticks_per_second
@@ -195,6 +202,7 @@ test "the rules hold for the most extreme mounts, on moves that start or end on 
   for index, outcome in Planner(mount, scene.forbidden).plan(scene.start, targets) {
     :move(move) = outcome else continue
     expect_ends(scene.start, targets[index], move)
+    expect_room_to_stop(scene, move)
     for shift in 0..54 {
       expect_safe(scene, move, move.ticks >> shift)
       expect_safe(scene, move, move.ticks - (move.ticks >> shift))

@@ -88,3 +88,53 @@ fn any_aim(edit rng: Rng, axis: Axis, start: F64) -> F64 {
   base = if rng.chance(0.25) { start } else { any_position(edit rng, axis) }
   base + log_between(edit rng, 0.001, 10.0) * if rng.chance(0.5) { 1.0 } else { -1.0 }
 }
+
+// The mount is a few stops' lengths from a limit on each axis.
+pub fn cramped_scene(edit rng: Rng) -> Scene {
+  mount = any_scene(edit rng).mount
+  start = Pointing {
+    azimuth: near_limit(edit rng, mount.azimuth),
+    elevation: near_limit(edit rng, mount.elevation),
+    azimuth_speed: fast_speed(edit rng, mount.azimuth),
+    elevation_speed: fast_speed(edit rng, mount.elevation),
+  }
+
+  Scene { mount, forbidden: [], start }
+}
+
+// They're close to the start, and some are already being tracked.
+pub fn fast_targets(edit rng: Rng, scene: Scene, count: Size) -> List<Pointing> {
+  (mount, start) = (scene.mount, scene.start)
+  var targets = List<Pointing>()
+  for _ in 0..count {
+    var target = start
+    if rng.chance(0.8) {
+      target.azimuth += between(edit rng, -1.0, 1.0) * stop_length(mount.azimuth)
+      target.azimuth_speed = fast_speed(edit rng, mount.azimuth)
+    }
+
+    if rng.chance(0.6) {
+      target.elevation += between(edit rng, -1.0, 1.0) * stop_length(mount.elevation)
+      target.elevation_speed = fast_speed(edit rng, mount.elevation)
+    }
+
+    targets.push(target)
+  }
+
+  targets
+}
+
+// How far a stop from half speed goes, or a fifth of the axis's travel if that's less.
+fn stop_length(axis: Axis) -> F64 {
+  speed = 0.5 * axis.max_speed
+  min(0.5 * speed * plain.ramp_seconds(axis, speed), 0.2 * (axis.high - axis.low))
+}
+
+fn near_limit(edit rng: Rng, axis: Axis) -> F64 {
+  inset = between(edit rng, 0.0, 4.0) * stop_length(axis)
+  if rng.chance(0.5) { axis.low + inset } else { axis.high - inset }
+}
+
+fn fast_speed(edit rng: Rng, axis: Axis) -> F64 {
+  if rng.chance(0.2) { 0.0 } else { between(edit rng, -0.5, 0.5) * axis.max_speed }
+}
