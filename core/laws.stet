@@ -242,5 +242,11 @@ pub proof fn moves_leave_room_to_stop(
       and target.elevation_speed.abs() * move.seconds() <= 1e6 {
     cables.low <= resting_place(cables, move.at(move.ticks).azimuth) <= cables.high
       and tilt.low <= resting_place(tilt, move.at(move.ticks).elevation) <= tilt.high
+  } by {
+    is_planned(planner, start, targets, at)
+    if planner.plan(start, targets) returns outcomes and outcomes[at] is :move(move) {
+      batch = Batch(planner.mount, start)
+      last_tick_is_inside(batch, move.turn, way_to(batch, move.turn, target), target)
+    }
   }
 }

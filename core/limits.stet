@@ -1,4 +1,4 @@
-// Rounds a row of ways up to whole ticks, and holds them to the limits on position.
+// Rounds a row of ways up to whole ticks, and holds them and their stops to the limits on position.
 
 part of ways
 
@@ -29,22 +29,22 @@ pub spec fn is_timed(batch: Batch, azimuth: Profile, elevation: Profile, ticks: 
     or is_rounded_up(ticks, seconds, batch.ticks_per_second)
 }
 
-// The axis isn't past a limit at the last tick. The proof covers targets that drift by up to a
-// million degrees meanwhile.
+// The axis isn't past a limit at the last tick, or once it has stopped. The proof covers targets
+// that drift by up to a million degrees during the move.
 pub spec fn ends_inside(batch: Batch, from: Departure, profile: Profile, ticks: F64) -> Bool {
   opaque
 
   seconds = ticks / batch.ticks_per_second
-  end = profile.target_at(seconds)
+  (end, rest) = (profile.target_at(seconds), profile.rest(from.drive, seconds))
   is_covered = batch.is_usable()
     and from.is_usable()
     and profile.is_sound(from.drive)
     and ticks >= 0.0
     and profile.meeting_time() <= seconds <= 9e7
-    and profile.target_speed.abs() <= 1e9
+    and profile.target_speed.abs() <= from.drive.max_speed
     and profile.target_speed.abs() * seconds <= 1e6
     and profile.target.abs() <= 1e30
-  not is_covered or from.low <= end <= from.high
+  not is_covered or (from.low <= end <= from.high and from.low <= rest <= from.high)
 }
 
 spec fn Verdict.is_safe_at_end(self, batch: Batch, azimuth: Profile, elevation: Profile) -> Bool {
@@ -75,12 +75,15 @@ spec fn verdict_on(batch: Batch, azimuth: Profile, elevation: Profile) -> Verdic
   }
 }
 
-// This looks at everywhere that the axes go.
+// This looks at everywhere that the axes go, until they're at rest.
 spec fn exact_verdict(batch: Batch, azimuth: Profile, elevation: Profile) -> Verdict {
   opaque
 
   claim is_timed(batch, azimuth, elevation, result.ticks)
-  claim result.is_safe_at_end(batch, azimuth, elevation)
+  claim result.is_safe_at_end(batch, azimuth, elevation) by {
+    span_ends_inside(batch, batch.azimuth, azimuth, result.ticks)
+    span_ends_inside(batch, batch.elevation, elevation, result.ticks)
+  }
 
   ticks = ticks_for(duration(azimuth, elevation), batch.ticks_per_second)
   wound = azimuth.span(batch.azimuth.drive, ticks / batch.ticks_per_second)
@@ -184,7 +187,7 @@ inline fn is_near_tick(length: F64) -> Bool {
 inline fn is_near_limit(from: Departure, profile: Profile, end_time: F64) -> Bool {
   at_meeting = lesser((profile.meeting() - from.low).abs(), (profile.meeting() - from.high).abs())
   (lesser(from.start - from.low, from.high - from.start) <= profile.stray_at_start())
-    | (at_meeting <= profile.stray_at_meeting(end_time))
+    | (at_meeting <= profile.stray_at_meeting(from, end_time))
 }
 
 inline fn check_roughly(batch: Batch, azimuth: Profiles, elevation: Profiles) -> Checked {

@@ -91,8 +91,9 @@ pub spec fn is_near(batch: Batch, way: Way, hazard: Hazard) -> Bool {
 
   end_time = way.ticks * batch.tick_time
   F64(hazard.first_tick) <= way.ticks
-    and Reach(way.azimuth, end_time).may_be_in(hazard.zone.azimuths, hazard.soonest)
-    and Reach(way.elevation, end_time).may_be_in(hazard.zone.elevations, hazard.soonest)
+    and Reach(batch.azimuth, way.azimuth, end_time).may_be_in(hazard.zone.azimuths, hazard.soonest)
+    and Reach(batch.elevation, way.elevation, end_time)
+      .may_be_in(hazard.zone.elevations, hazard.soonest)
 }
 
 // For each hazard, which of a side's ways are near it.
@@ -214,8 +215,8 @@ data Reach {
   ramp: F64,
 }
 
-inline fn Reach.new(profile: Profile, end_time: F64) -> Reach {
-  (meeting, stray) = (profile.meeting(), profile.stray_at_meeting(end_time))
+inline fn Reach.new(from: Departure, profile: Profile, end_time: F64) -> Reach {
+  (meeting, stray) = (profile.meeting(), profile.stray_at_meeting(from, end_time))
   speed = greater(profile.start_speed.abs(), profile.peak_speed.abs())
   ramp = (0.5 * speed).mul_add(profile.meeting_time(), stray)
   Reach {
@@ -251,13 +252,13 @@ data Reaches {
 
 inline fn Reaches.new(from: Departure, profiles: Profiles, ticks: Row, tick_time: F64) -> Reaches {
   claim every k in 0..lanes {
-    identical(result.get(k), Reach(profiles.get(from, k), ticks[k] * tick_time))
+    identical(result.get(k), Reach(from, profiles.get(from, k), ticks[k] * tick_time))
   }
 
   var lowest = [0.0; lanes], highest = [0.0; lanes], meeting = [0.0; lanes], stray = [0.0; lanes]
   var speed = [0.0; lanes], cruise = [0.0; lanes], ramp = [0.0; lanes]
   for k in 0..lanes {
-    reach = Reach(profiles.get(from, k), ticks[k] * tick_time)
+    reach = Reach(from, profiles.get(from, k), ticks[k] * tick_time)
     (lowest[k], highest[k]) = (reach.lowest, reach.highest)
     (meeting[k], stray[k]) = (reach.meeting, reach.stray)
     (speed[k], cruise[k], ramp[k]) = (reach.speed, reach.cruise, reach.ramp)

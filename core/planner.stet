@@ -8,9 +8,9 @@ import ./mount {
   Axis, Mount, MountError, Pointing, StartError, check_mount, check_start, max_ticks,
 }
 import ./move { Intrusion, Move, Obstacle, Obstacles, Outcome, Turn }
-import ./profile { AxisState, Departure, Drive, Profile, greater }
+import ./profile { AxisState, Departure, Drive, Profile, braking_distance, greater }
 import ./sky { BadPatch, Patch, Zone, copies_between, is_valid, zones_of }
-import ./solve { Profiles, braking_distance }
+import ./solve { Profiles }
 import ./sweep { Found, Sweep, first_intrusion, whole }
 import ./ways { Batch, Side, Way, Ways, ends_inside, is_rounded_up, is_turns_from, way_to }
 

@@ -1,11 +1,14 @@
 // The motion of one axis during a move. It ramps from its starting speed to a peak, cruises if
-// that peak is the speed limit, ramps to the target's speed, and then follows the target.
+// that peak is the speed limit, ramps to the target's speed, and then follows the target. There
+// has to be room after the move for a stop, which is a ramp from the target's speed to rest.
 //
 // A ramp is the quickest change of speed that starts and ends with no acceleration: full jerk,
 // then full acceleration if there's time to reach it, then full jerk the other way.
 //
 // The methods of Drive and Profile are inlined into loops over lanes, so each `if` in them only
 // chooses between values.
+
+part proofs/profile
 
 import ./mount { Axis, rounding_margin }
 
@@ -76,6 +79,9 @@ pub data Departure {
 
   // No profile takes longer than this to meet a target inside the limits.
   longest_time: F64,
+
+  // How long it takes to stop from full speed.
+  longest_stop: F64,
 }
 
 pub spec fn Departure.is_usable(self) -> Bool {
@@ -83,6 +89,17 @@ pub spec fn Departure.is_usable(self) -> Bool {
     and -3600.0 <= @low <= @start <= @high <= 3600.0
     and @start_speed.abs() <= @drive.max_speed
     and 0.0 <= @longest_time <= 1e21
+    and @bounds_every_stop()
+}
+
+pub spec fn Departure.bounds_every_stop(self) -> Bool {
+  opaque
+
+  every speed: F64 {
+    if speed.abs() <= @drive.max_speed {
+      braking_distance(@drive, speed).abs() <= @max_stop_distance(speed) <= 1e27
+    }
+  }
 }
 
 pub fn Departure.new(axis: Axis, start: F64, start_speed: F64) -> Departure {
@@ -90,13 +107,33 @@ pub fn Departure.new(axis: Axis, start: F64, start_speed: F64) -> Departure {
       and axis.low <= start <= axis.high
       and start_speed.abs() <= axis.max_speed {
     result.is_usable()
+  } by {
+    stops_are_bounded(axis, result)
   }
 
   // A cruise covers at most the axis's travel, and what two of the longest ramps may have lost.
   drive = Drive(axis)
   longest_time =
     (axis.high - axis.low) * drive.per_speed + 4.0 * drive.ramp_time(2.0 * axis.max_speed)
-  Departure { low: axis.low, high: axis.high, drive, start, start_speed, longest_time }
+  longest_stop = drive.ramp_time(axis.max_speed)
+  Departure {
+    low: axis.low,
+    high: axis.high,
+    drive,
+    start,
+    start_speed,
+    longest_time,
+    longest_stop,
+  }
+}
+
+// A stop from this speed takes no longer, even with rounding. The exact time takes a square root.
+pub inline fn Departure.max_stop_time(self, speed: F64) -> F64 {
+  1.01 * lesser(@drive.long_ramp_time(speed.abs()), @longest_stop)
+}
+
+pub inline fn Departure.max_stop_distance(self, speed: F64) -> F64 {
+  (0.5 * speed * @max_stop_time(speed)).abs()
 }
 
 // If this is false, the target stays outside the limits until after the axis would meet it.
@@ -209,6 +246,13 @@ pub inline fn Drive.long_ramp_time(self, change: F64) -> F64 {
   change * @per_acceleration + @jerk_time
 }
 
+// How much an axis gains on its target while it ramps straight to the target's speed.
+pub inline fn braking_distance(drive: Drive, relative_speed: F64) -> F64 {
+  claim if drive.is_usable() and relative_speed.abs() <= 3e9 { result.abs() <= 1e27 }
+
+  0.5 * relative_speed * drive.ramp_time(relative_speed.abs())
+}
+
 // The limits that shape a ramp.
 pub data Thrust { max_acceleration: F64, max_jerk: F64, jerk_time: F64 }
 
@@ -271,18 +315,25 @@ pub inline fn Profile.stray_at_start(self) -> F64 {
   @start_speed.abs().mul_add(@cruise_start_time, slack)
 }
 
-pub inline fn Profile.stray_at_meeting(self, end_time: F64) -> F64 {
+// This includes the stop that begins at `end_time`.
+pub inline fn Profile.stray_at_meeting(self, from: Departure, end_time: F64) -> F64 {
   @target_speed.abs().mul_add(end_time - @cruise_end_time, slack)
+    + from.max_stop_distance(@target_speed)
 }
 
-// Everywhere that the axis goes until `end_time`, between ticks as well as on them.
+// Where the axis comes to rest, if it follows the target until `end_time` and then stops.
+pub inline fn Profile.rest(self, drive: Drive, end_time: F64) -> F64 {
+  @target_at(end_time) + braking_distance(drive, @target_speed)
+}
+
+// Everywhere that the axis goes, between ticks as well as on them, if it stops from `end_time`.
 pub inline fn Profile.span(self, drive: Drive, end_time: F64) -> Span {
-  end = @target_at(end_time)
+  (end, rest) = (@target_at(end_time), @rest(drive, end_time))
   first = ramp_span(drive, @start, @start_speed, @cruise_start().position(), @peak_speed)
   second = ramp_span(drive, @cruise_end().position(), @peak_speed, @meeting(), @target_speed)
   Span {
-    lowest: lesser(lesser(first.lowest, second.lowest), end),
-    highest: greater(greater(first.highest, second.highest), end),
+    lowest: lesser(lesser(first.lowest, second.lowest), lesser(end, rest)),
+    highest: greater(greater(first.highest, second.highest), greater(end, rest)),
   }
 }
 

@@ -11,7 +11,7 @@
 part search, proofs/solve
 
 import ./lanes { Lane, Row, Slot, Slots, group_size, lanes, lanes_where, row_of }
-import ./profile { Departure, Drive, Profile, greater, lesser }
+import ./profile { Departure, Drive, Profile, braking_distance, greater, lesser }
 
 // Where each lane's target is at time 0, and how fast it drifts.
 pub data Goals { position: Row, speed: Row }
@@ -67,13 +67,6 @@ inline fn profiles_of(lane: fn(Lane) -> Profile) -> Profiles {
   var profiles = Profiles {}
   for k in 0..lanes { profiles.set(k, lane(k)) }
   profiles
-}
-
-// How much an axis gains on its target while it ramps straight to the target's speed.
-pub inline fn braking_distance(drive: Drive, relative_speed: F64) -> F64 {
-  claim if drive.is_usable() and relative_speed.abs() <= 3e9 { result.abs() <= 1e27 }
-
-  0.5 * relative_speed * drive.ramp_time(relative_speed.abs())
 }
 
 pub spec fn is_solvable(from: Departure, position: F64, speed: F64) -> Bool {

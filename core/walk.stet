@@ -38,7 +38,7 @@ pub inline fn Walk.trimmed(self, batch: Batch) -> Walk {
 
 // After this time, the axis is too close to its meeting to be in the range.
 inline fn Track.gone_by(self, from: Departure, end_time: F64) -> F64 {
-  apart = @range.gap(@profile.meeting()) - @profile.stray_at_meeting(end_time)
+  apart = @range.gap(@profile.meeting()) - @profile.stray_at_meeting(from, end_time)
   if apart > 0.0 { @profile.meeting_time() - apart * from.drive.per_speed } else { F64.infinity() }
 }
 

@@ -6,8 +6,8 @@ part limits, proofs/ways
 import ./lanes { Lane, Row, Slot, Slots, group_size, lanes, lanes_where, row_of }
 import ./mount { Mount, Pointing, full_turn, max_angle, max_ticks }
 import ./move { Refusal, Turn }
-import ./profile { Departure, Profile, greater, lesser }
-import ./solve { Goals, Profiles, braking_distance, profile_for, solve }
+import ./profile { Departure, Profile, braking_distance, greater, lesser }
+import ./solve { Goals, Profiles, profile_for, solve }
 
 // What all of a batch's moves have in common.
 pub data Batch { azimuth: Departure, elevation: Departure, ticks_per_second: F64, tick_time: F64 }
@@ -55,7 +55,8 @@ pub inline fn Batch.may_reach(self, target: Pointing) -> Bool {
   @elevation.may_reach(target.elevation, target.elevation_speed)
 }
 
-// One way to one target. If it isn't open, it passes an elevation limit or overwinds the cables.
+// One way to one target. If it isn't open, its move or the stop after that passes an elevation
+// limit or overwinds the cables.
 pub data Way {
   azimuth: Profile,
   elevation: Profile,
@@ -350,8 +351,8 @@ inline fn hold_to_limits(
 }
 
 // A way that passes the cable limit behind it may fit if it goes whole turns further. Its target
-// may have drifted off that end, or the mount may be heading there, and brakes harder for a longer
-// turn. If no further copy of the target fits, the nearest one's obstacle stands.
+// may have drifted off that end or too near it to stop, or the mount may be heading there, and
+// brakes harder for a longer turn. If no further copy fits, the nearest one's obstacle stands.
 simd fn try_further(
   batch: Batch,
   turn: Turn,

@@ -1,14 +1,15 @@
 #!/bin/sh
 # Runs the whole survey night through a built program, on one core and on all of them, since tests
-# run parallel loops in order. The totals are those of the planner before it was tuned.
+# run parallel loops in order. The totals are those of the planner before it was tuned, apart from
+# the few outcomes that a stop changes, each of which the plain planner agreed with.
 set -e
 folder=$(mktemp -d)
 trap 'rm -rf "$folder"' EXIT
 stet build bench/night.stet -o "$folder/night"
 
 cat > "$folder/expected" <<END
-3591790 moves of 89822582393 ticks, 2590337 out of reach
-3817873 obstructed, with checksum 119896624004
+3591788 moves of 89822522906 ticks, 2590348 out of reach
+3817864 obstructed, with checksum 119896461032
 24509092 ticks read, with checksum 465811111.5
 END
 

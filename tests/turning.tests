@@ -72,12 +72,17 @@ test "a target that drifts off the cable's end during the move is met a turn fur
 
 test "a fast target is met as many turns further on as it takes" {
   // Getting up to the target's speed takes 338 degrees, so the mount has to run up from the far end
-  // of the cables. The target goes round nearly five times meanwhile.
-  side = each(1.0, -1.0)
+  // of the cables. The target goes round nearly five times meanwhile. Stopping takes as far again,
+  // which only the longer cables have room for.
+  (side, low, high) = each((1.0, -480.0, 270.0), (-1.0, -270.0, 480.0))
   heavy = Axis { ..azimuth, max_speed: 30.0, max_acceleration: 1.0 }
   target = Pointing { ..fixed(-190.0 * side, 45.0), azimuth_speed: -26.0 * side }
-  found = Planner(Mount { ..mount, azimuth: heavy }).plan(fixed(-200.0 * side, 45.0), [target])[0]
-  expect found is :move(move)
+  start = fixed(-200.0 * side, 45.0)
+  expect Planner(Mount { ..mount, azimuth: heavy }).plan(start, [target])
+    == [obstructed(:cable_limit, :cable_limit)]
+
+  longer = Planner(Mount { ..mount, azimuth: Axis { ..heavy, low, high } })
+  expect longer.plan(start, [target])[0] is :move(move)
     and move.ticks == 6706
     and move.end().azimuth.is_near(-133.56 * side, 1e-9)
 }
@@ -122,8 +127,10 @@ test "a target that sets while the azimuth is still turning is refused" {
   expect outcome(fixed(0.0, 20.0), setting) == :refused(:elevation_limit)
 }
 
-test "a move may end on a limit that its target is just drifting onto" {
-  // The target sets onto the limit at the last tick, long after the elevation has met it.
+test "a move's stop may end on a limit that its target is drifting toward, but the move may not" {
+  // The target sets to 15 at the last tick, long after the elevation has met it. The stop takes
+  // half a degree.
+  low = each(14.5, 14.500001, 15.0)
   planner = Planner(Mount {
     azimuth: Axis {
       low: -180.0,
@@ -132,13 +139,17 @@ test "a move may end on a limit that its target is just drifting onto" {
       max_acceleration: 1.0,
       max_jerk: 10.0,
     },
-    elevation: Axis { ..elevation, max_speed: 2.0, max_acceleration: 4.0, max_jerk: 4.0 },
+    elevation: Axis { ..elevation, low, max_speed: 2.0, max_acceleration: 4.0, max_jerk: 4.0 },
     ticks_per_second: 1.0,
   })
 
   start = Pointing { ..fixed(30.0, 40.0), elevation_speed: -0.25 }
-  move = move_of(planner.plan(start, [Pointing { ..fixed(325.0, 40.0), elevation_speed: -1.0 }])[0])
-  expect (move.ticks, move.end().elevation) == (25, 15.0)
+  found = planner.plan(start, [Pointing { ..fixed(325.0, 40.0), elevation_speed: -1.0 }])[0]
+  if low == 14.5 {
+    expect found is :move(move) and (move.ticks, move.end().elevation) == (25, 15.0)
+  } else {
+    expect found == :refused(:elevation_limit)
+  }
 }
 
 test "a mount that's leaving a limit may brake straight onto its target" {

@@ -18,7 +18,11 @@ spec fn is_near_in_row(
 spec fn reach_in(batch: Batch, side: Side, row: Size, k: Lane) -> Reach {
   require row < side.azimuth.size
 
-  Reach(side.azimuth[row].get(batch.azimuth, k), side.ticks[row][k] * batch.tick_time)
+  Reach(
+    batch.azimuth,
+    side.azimuth[row].get(batch.azimuth, k),
+    side.ticks[row][k] * batch.tick_time,
+  )
 }
 
 spec fn Reach.is_within(self, low: F64, high: F64) -> Bool {

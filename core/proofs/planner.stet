@@ -170,16 +170,22 @@ proof fn short_ways_convert(ticks: F64, rate: F64) {
   claim if ticks / rate > 9e7 { F64(ticks.to_int(0, max_ticks) else max_ticks) / rate > 8e7 }
 }
 
+// A stop from this state begins and ends inside the limits.
+spec fn stops_inside(from: Departure, state: AxisState) -> Bool {
+  from.low <= state.position <= from.high
+    and from.low <= state.position + braking_distance(from.drive, state.speed) <= from.high
+}
+
 proof fn last_tick_is_inside(batch: Batch, turn: Turn, way: Way, target: Pointing) {
   require batch.is_usable(), batch.screen(target) is none, way.leads_to(batch, target), way.is_open
 
   spec move = move_for(batch, turn, way)
   claim if is_covered(move) and target.azimuth_speed.abs() * move.seconds() <= 1e6 {
-    batch.azimuth.low <= move.at(move.ticks).azimuth.position <= batch.azimuth.high
+    stops_inside(batch.azimuth, move.at(move.ticks).azimuth)
   }
 
   claim if is_covered(move) and target.elevation_speed.abs() * move.seconds() <= 1e6 {
-    batch.elevation.low <= move.at(move.ticks).elevation.position <= batch.elevation.high
+    stops_inside(batch.elevation, move.at(move.ticks).elevation)
   }
 
   if not is_covered(move) { return }
@@ -223,12 +229,29 @@ proof fn axis_ends_inside(
   require profile.target == position,
     position.abs() <= 1e30,
     profile.target_speed == speed,
-    speed.abs() <= 1e9
-  claim if speed.abs() * seconds <= 1e6 { from.low <= position + speed * seconds <= from.high }
+    speed.abs() <= from.drive.max_speed
+  claim if speed.abs() * seconds <= 1e6 {
+    stops_inside(from, Course(profile, from.drive).at(seconds))
+  }
 
   prove seconds >= 0.0
   prove profile.target_speed.abs() * (ticks / batch.ticks_per_second) == speed.abs() * seconds
   prove profile.target_speed * (ticks / batch.ticks_per_second) == speed * seconds
+
+  course.follows_after_meeting(profile, from.drive, seconds)
+  prove profile.target_at(ticks / batch.ticks_per_second) == profile.target_at(seconds)
+  prove braking_distance(from.drive, profile.target_speed).abs() <= 1e27
+  prove profile.target_at(seconds).abs() <= 2e30
+  sums_agree(
+    profile.target_at(ticks / batch.ticks_per_second),
+    profile.target_at(seconds),
+    braking_distance(from.drive, profile.target_speed),
+  )
+}
+
+proof fn sums_agree(end: F64, same_end: F64, braking: F64) {
+  require end == same_end, same_end.abs() <= 2e30, braking.abs() <= 1e27
+  claim end + braking == same_end + braking
 }
 
 // A way that's been found blocked really is. If it's been swept, all that's known of it is right.

@@ -137,7 +137,8 @@ proof fn rough_verdict_ends_inside(batch: Batch, azimuth: Profile, elevation: Pr
   far_axis_ends_inside(batch, batch.elevation, elevation, ticks)
 }
 
-// The stray that's allowed for at the meeting is at least the drift until the last tick.
+// The stray that's allowed for at the meeting is at least the drift until the last tick, and the
+// stop after it.
 proof fn far_axis_ends_inside(batch: Batch, from: Departure, profile: Profile, ticks: F64) {
   require not is_near_limit(from, profile, ticks * batch.tick_time)
   claim profile.meeting() < from.low
@@ -154,7 +155,7 @@ proof fn far_axis_ends_inside(batch: Batch, from: Departure, profile: Profile, t
   }
 
   if not (meeting <= end <= 9e7
-      and speed.abs() <= 1e9
+      and speed.abs() <= from.drive.max_speed
       and speed.abs() * end <= 1e6
       and profile.target.abs() <= 1e30) {
     return
@@ -168,22 +169,34 @@ proof fn far_axis_ends_inside(batch: Batch, from: Departure, profile: Profile, t
   drift_has_either_sign(speed, meeting, end)
   prove (profile.target + speed * meeting).abs() <= 2e30
   prove from.low <= profile.meeting() <= from.high
+  prove braking_distance(from.drive, speed).abs() <= from.max_stop_distance(speed) <= 1e27
   meeting_is_far_from_both(from, profile, rough_end)
   stray_stays_inside(
     profile.target,
     speed * meeting,
     speed * end,
-    profile.stray_at_meeting(rough_end),
+    braking_distance(from.drive, speed),
+    speed.abs().mul_add(rough_end - profile.cruise_end_time, 1e-6),
+    from.max_stop_distance(speed),
     from.low,
     from.high,
   )
 }
 
 proof fn meeting_is_far_from_both(from: Departure, profile: Profile, end_time: F64) {
-  require not is_near_limit(from, profile, end_time), profile.stray_at_meeting(end_time) <= 1e18
+  require not is_near_limit(from, profile, end_time),
+    profile.stray_at_meeting(from, end_time) <= 1e28
   require -3600.0 <= from.low <= profile.meeting() <= from.high <= 3600.0
-  claim (profile.meeting() - from.low).abs() > profile.stray_at_meeting(end_time)
-  claim (profile.meeting() - from.high).abs() > profile.stray_at_meeting(end_time)
+  claim (profile.meeting() - from.low).abs() > profile.stray_at_meeting(from, end_time)
+  claim (profile.meeting() - from.high).abs() > profile.stray_at_meeting(from, end_time)
+
+  nearer_is_far(profile.meeting(), from.low, from.high, profile.stray_at_meeting(from, end_time))
+}
+
+proof fn nearer_is_far(meeting: F64, low: F64, high: F64, stray: F64) {
+  require -3600.0 <= low <= meeting <= high <= 3600.0, stray <= 1e28
+  require not (lesser((meeting - low).abs(), (meeting - high).abs()) <= stray)
+  claim (meeting - low).abs() > stray and (meeting - high).abs() > stray
 }
 
 proof fn end_times_agree(ticks: F64, rate: F64, tick_time: F64) {
@@ -212,9 +225,44 @@ proof fn drift_has_either_sign(speed: F64, meeting: F64, end: F64) {
   claim (speed * end - speed * meeting).abs() <= speed.abs() * end - speed.abs() * meeting + 1e-7
 }
 
-proof fn stray_stays_inside(target: F64, met: F64, ended: F64, stray: F64, low: F64, high: F64) {
-  require met.abs() <= 2e6, ended.abs() <= 2e6, (ended - met).abs() + 3e-7 <= stray
+proof fn stray_stays_inside(
+  target: F64,
+  met: F64,
+  ended: F64,
+  braking: F64,
+  max_drift: F64,
+  max_braking: F64,
+  low: F64,
+  high: F64,
+) {
+  spec stray = max_drift + max_braking
+
+  require met.abs() <= 2e6, ended.abs() <= 2e6, (ended - met).abs() + 3e-7 <= max_drift <= 1e18
+  require braking.abs() <= max_braking <= 1e27
   require -3600.0 <= low <= target + met <= high <= 3600.0
   require (target + met - low).abs() > stray, (target + met - high).abs() > stray
-  claim low <= target + ended <= high
+
+  claim low <= target + ended <= high and low <= target + ended + braking <= high
+}
+
+proof fn span_ends_inside(batch: Batch, from: Departure, profile: Profile, ticks: F64) {
+  spec seconds = ticks / batch.ticks_per_second
+  spec span = profile.span(from.drive, seconds)
+  claim span.lowest < from.low
+    or span.highest > from.high
+    or ends_inside(batch, from, profile, ticks)
+
+  if not (from.is_usable()
+      and 0.0 <= seconds <= 9e7
+      and profile.target_speed.abs() <= from.drive.max_speed
+      and profile.target.abs() <= 1e30) {
+    return
+  }
+
+  (end, rest) = (profile.target_at(seconds), profile.rest(from.drive, seconds))
+  prove end.abs() <= 2e30
+  prove braking_distance(from.drive, profile.target_speed).abs() <= 1e27
+  prove rest.abs() <= 3e30
+  prove span.lowest <= end and span.lowest <= rest
+  prove span.highest >= end and span.highest >= rest
 }
