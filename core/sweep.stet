@@ -10,7 +10,7 @@ import ./near { Hazard, are_in_order, are_all_in, find_near, hazards_along, is_l
 import ./sky { Zone }
 import ./solve { Profiles }
 import ./walk { Walk }
-import ./walkers { Stops, Walks, rows_at_once, walk_rows }
+import ./walkers { Finishes, Walks, rows_at_once, walk_rows }
 import ./ways { Batch, Side, Way }
 
 // This comes after every real intrusion.
@@ -48,9 +48,9 @@ spec fn intrusion_into(batch: Batch, way: Way, hazard: Hazard) -> Intrusion {
   claim result == no_intrusion or result.tick <= max_ticks
 
   (walk, is_circle) = (Walk(way, hazard).trimmed(batch), hazard.zone.cone is not none)
-  stop = walk.stop(batch, is_circle, F64(hazard.first_tick))
-  if is_near(batch, way, hazard) and walk.approach(batch, is_circle, stop).is_inside() {
-    Intrusion { patch: hazard.zone.index, tick: stop.to_int_clamped(0, max_ticks) }
+  finish = walk.finish(batch, is_circle, F64(hazard.first_tick))
+  if is_near(batch, way, hazard) and walk.approach(batch, is_circle, finish).is_inside() {
+    Intrusion { patch: hazard.zone.index, tick: finish.to_int_clamped(0, max_ticks) }
   } else {
     no_intrusion
   }
@@ -277,27 +277,27 @@ simd fn Sweep.walk_pairs(
   count = pairs.size.ceil_div(lanes)
   rows.grow_to(count, Walks {})
   @load(pairs, edit rows[..count])
-  stops = walk_rows(@batch, rows[..count], is_circle)
-  @note_stops(pairs, stops, edit found)
+  finishes = walk_rows(@batch, rows[..count], is_circle)
+  @note_finishes(pairs, finishes, edit found)
 }
 
-fn Sweep.note_stops(self, pairs: [Pair], stops: Stops, edit found: Found) {
+fn Sweep.note_finishes(self, pairs: [Pair], finishes: Finishes, edit found: Found) {
   require pairs.size <= pairs_at_once, found.intrusions.size == @elevation.size * lanes
   require pairs.all(pair => @is_valid(pair))
-  proved require @is_true(found), @are_stops_of(pairs, stops)
+  proved require @is_true(found), @are_finishes_of(pairs, finishes)
   claim found.intrusions.size == old found.intrusions.size
   claim @has_improved(old found, found)
   claim every pair in pairs { @is_met(found, pair) }
 
-  for at in each_bit(stops.inside, pairs.size) {
+  for at in each_bit(finishes.inside, pairs.size) {
     invariant every other in 0..64 {
-      if _rest.has(other) { other < pairs.size and has_bit(stops.inside, other) }
+      if _rest.has(other) { other < pairs.size and has_bit(finishes.inside, other) }
     }
 
     invariant every other, pair in pairs { _rest.has(other) or @is_met(found, pair) }
 
     pair = pairs[at]
-    tick = whole(stops.tick[at / lanes][at % lanes])
+    tick = whole(finishes.tick[at / lanes][at % lanes])
     found.note(pair.slot, Intrusion { patch: @hazards[pair.hazard].zone.index, tick })
   }
 }

@@ -42,8 +42,8 @@ inline fn Track.gone_by(self, from: Departure, end_time: F64) -> F64 {
   if apart > 0.0 { @profile.meeting_time() - apart * from.drive.per_speed } else { F64.infinity() }
 }
 
-// The tick at which a walk stops: in its zone, or with no ticks left to look at.
-pub spec fn Walk.stop(self, batch: Batch, is_circle: Bool, tick: F64) -> F64 {
+// The tick at which a walk finishes: in its zone, or with no ticks left to look at.
+pub spec fn Walk.finish(self, batch: Batch, is_circle: Bool, tick: F64) -> F64 {
   decreases u64.max_value() - tick.ordered_bits()
   claim identical(result, tick) or tick < result <= @last_tick
 
@@ -51,7 +51,7 @@ pub spec fn Walk.stop(self, batch: Batch, is_circle: Bool, tick: F64) -> F64 {
   claim if @approach(batch, is_circle, tick).is_inside() { identical(result, tick) }
 
   next = @approach(batch, is_circle, tick).next_tick(batch, tick, @last_tick)
-  if next > tick { @stop(batch, is_circle, next) } else { tick }
+  if next > tick { @finish(batch, is_circle, next) } else { tick }
 }
 
 // How the gap to the zone can close, from a tick on.

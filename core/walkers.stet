@@ -1,4 +1,4 @@
-// Takes rows of walks to their stops, a walk in each lane.
+// Takes rows of walks to their finishes, a walk in each lane.
 //
 // A step is a long chain of results that each wait for the last. So it's cut into stages, and
 // several rows go through one stage before any starts the next.
@@ -176,7 +176,7 @@ inline fn approaches_of(lane: fn(Lane) -> Approach) -> Approaches {
   found
 }
 
-// Returns false once every lane has stopped.
+// Returns false once every lane has finished.
 inline fn Walks.advance(
   self,
   batch: Batch,
@@ -187,7 +187,7 @@ inline fn Walks.advance(
   proved require @have_approaches(batch, is_circle, tick, approaches),
     @are_on_course(batch, is_circle, tick)
   claim @are_on_course(batch, is_circle, tick)
-  claim result or @have_stopped(batch, is_circle, tick, approaches)
+  claim result or @have_finished(batch, is_circle, tick, approaches)
   claim floats_left(tick) <= floats_left(old tick) - if result { 1 } else { 0 }
 
   next = row_of(k => approaches.get(k).next_tick(batch, tick[k], @last_tick[k]))
@@ -196,18 +196,18 @@ inline fn Walks.advance(
   moved != 0
 }
 
-// Where each lane of each row stopped, and a bit for each that's in its zone there.
-pub data Stops { tick: [Row; rows_at_once], inside: u64 }
+// Where each lane of each row finished, and a bit for each that's in its zone there.
+pub data Finishes { tick: [Row; rows_at_once], inside: u64 }
 
 // The zones are all circles, or else all rectangles.
-pub simd fn walk_rows(batch: Batch, rows: [Walks], is_circle: Bool) -> Stops {
+pub simd fn walk_rows(batch: Batch, rows: [Walks], is_circle: Bool) -> Finishes {
   require rows.size <= rows_at_once
   claim every at in 0..rows.size * lanes {
     (row, k) = (at / lanes, at % lanes)
     walk = rows[row].get(batch, k)
-    stop = walk.stop(batch, is_circle, rows[row].first_tick[k])
-    identical(result.tick[row][k], stop)
-      and has_bit(result.inside, at) == walk.approach(batch, is_circle, stop).is_inside()
+    finish = walk.finish(batch, is_circle, rows[row].first_tick[k])
+    identical(result.tick[row][k], finish)
+      and has_bit(result.inside, at) == walk.approach(batch, is_circle, finish).is_inside()
   }
 
   var tick = [[0.0; lanes]; rows_at_once], approaches = [Approaches {}; rows_at_once]
@@ -221,7 +221,8 @@ pub simd fn walk_rows(batch: Batch, rows: [Walks], is_circle: Bool) -> Stops {
     invariant busy == 0 or rounds_left > all_floats_left(tick)
     invariant every row, walks in rows {
       walks.are_on_course(batch, is_circle, tick[row])
-        and (has_bit(busy, row) or walks.have_stopped(batch, is_circle, tick[row], approaches[row]))
+        and (has_bit(busy, row)
+          or walks.have_finished(batch, is_circle, tick[row], approaches[row]))
     }
 
     spec before = approaches
@@ -266,7 +267,7 @@ pub simd fn walk_rows(batch: Batch, rows: [Walks], is_circle: Bool) -> Stops {
           and if _rest.has(at) {
             walks.have_approaches(batch, is_circle, tick[at], approaches[at])
           } else {
-            has_bit(moved, at) or walks.have_stopped(batch, is_circle, tick[at], approaches[at])
+            has_bit(moved, at) or walks.have_finished(batch, is_circle, tick[at], approaches[at])
           }
       }
 
@@ -278,7 +279,7 @@ pub simd fn walk_rows(batch: Batch, rows: [Walks], is_circle: Bool) -> Stops {
     rounds_left -= 1
   }
 
-  Stops {
+  Finishes {
     tick,
     inside: masks.bitmask_x64(at => approaches[at / lanes].get(at % lanes).is_inside()),
   }

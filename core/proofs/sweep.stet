@@ -35,12 +35,12 @@ spec fn Sweep.is_loaded(self, walks: Walks, k: Lane, pair: Pair, is_trimmed: Boo
     and identical(walks.first_tick[k], F64(@hazards[pair.hazard].first_tick))
 }
 
-spec fn Sweep.are_stops_of(self, pairs: [Pair], stops: Stops) -> Bool {
+spec fn Sweep.are_finishes_of(self, pairs: [Pair], finishes: Finishes) -> Bool {
   pairs.size <= pairs_at_once and every at, pair in pairs {
-    tick = stops.tick[at / lanes][at % lanes].to_int_clamped(0, max_ticks)
+    tick = finishes.tick[at / lanes][at % lanes].to_int_clamped(0, max_ticks)
     @is_valid(pair)
       and @intrusion_of(pair)
-        == if has_bit(stops.inside, at) {
+        == if has_bit(finishes.inside, at) {
           Intrusion { patch: @hazards[pair.hazard].zone.index, tick }
         } else {
           no_intrusion

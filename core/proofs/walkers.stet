@@ -32,17 +32,17 @@ spec fn Walks.have_approaches(
   }
 }
 
-// Each lane will stop where it would have from its first tick.
+// Each lane will finish where it would have from its first tick.
 spec fn Walks.are_on_course(self, batch: Batch, is_circle: Bool, tick: Row) -> Bool {
   opaque
 
   every k in 0..lanes {
     walk = @get(batch, k)
-    identical(walk.stop(batch, is_circle, tick[k]), walk.stop(batch, is_circle, @first_tick[k]))
+    identical(walk.finish(batch, is_circle, tick[k]), walk.finish(batch, is_circle, @first_tick[k]))
   }
 }
 
-spec fn Walks.have_stopped(
+spec fn Walks.have_finished(
   self,
   batch: Batch,
   is_circle: Bool,
@@ -52,7 +52,7 @@ spec fn Walks.have_stopped(
   opaque
 
   @have_approaches(batch, is_circle, tick, approaches) and every k in 0..lanes {
-    identical(@get(batch, k).stop(batch, is_circle, tick[k]), tick[k])
+    identical(@get(batch, k).finish(batch, is_circle, tick[k]), tick[k])
   }
 }
 
