@@ -1,7 +1,9 @@
 // A move has to leave the mount room to stop. These cases use the mount in README.md, whose azimuth
 // takes 3.75 degrees to stop from 3 degrees a second.
 
-import slew { Axis, Mount, Outcome, Planner, Pointing, Turn }
+import slew {
+  Axis, Circle, Intrusion, Mount, Obstacle, Outcome, Patch, Planner, Pointing, Rectangle, Turn,
+}
 
 import ./helpers { azimuth, fixed, move_of, obstructed }
 
@@ -70,4 +72,52 @@ test "a still target may be on both limits, and a star needs no time for trackin
   expect (corner.turn, corner.ticks, corner.end()) == (Turn.clockwise, 20500, fixed(270.0, 15.0))
 
   expect_move(outcome(start, drifting(269.9, 0.004)), :clockwise, 20493, 269.981972)
+}
+
+const sun: Patch = :circle(Circle { azimuth: 50.0, elevation: 45.0, radius: 10.0 })
+
+test "it goes the long way round if the short way's stop would enter a patch" {
+  (start, target) = (fixed(0.0, 45.0), drifting(3.3, 3.0))
+  expect_move(outcome(start, target), :clockwise, 10008, 33.324)
+  expect_move(Planner(mount, [sun]).plan(start, [target])[0], :counterclockwise, 54065, -194.505)
+}
+
+test "a refusal may name a tick of the stop" {
+  planner = Planner(Mount { ..mount, azimuth: Axis { ..azimuth, low: -90.0 } }, [sun])
+  expect planner.plan(fixed(0.0, 45.0), [drifting(3.3, 3.0)])[0] is :refused(why)
+    and "{why}"
+      == "clockwise enters forbidden patch 0 at tick 10936, and counterclockwise overwinds the cables"
+}
+
+fn enters_at(tick: Size) -> Obstacle { :forbidden_sky(Intrusion { patch: 0, tick }) }
+
+// The mount is tracking its target, on cables that are too short to go the other way.
+fn tracking(start: Pointing, ticks_per_second: F64, patch: Rectangle) -> Outcome {
+  short = Mount { ..mount, azimuth: Axis { ..azimuth, low: -90.0, high: 90.0 }, ticks_per_second }
+  Planner(short, [:rectangle(patch)]).plan(start, [start])[0]
+}
+
+test "a stop is checked at ticks, up to the first at which both axes are at rest" {
+  // At a tick a second, the stop is at 2.667, 3.708 and then 3.75.
+  start = drifting(0.0, 3.0)
+  wall = Rectangle { from_azimuth: 3.75, to_azimuth: 10.0, low: 0.0, high: 90.0 }
+  expect tracking(start, 1.0, wall) == obstructed(enters_at(3), :cable_limit)
+  expect tracking(start, 1.0, Rectangle { ..wall, from_azimuth: 3.750001 }) is :move(_)
+  expect tracking(start, 1.0, Rectangle { ..wall, from_azimuth: 2.7, to_azimuth: 3.7 }) is :move(_)
+}
+
+test "an axis that has stopped stays there while the other is still braking" {
+  // The elevation rests at 44.25 after 1.5 seconds, and the azimuth passes 3.7 after 2.
+  start = Pointing { ..drifting(0.0, 3.0), elevation_speed: -1.0 }
+  ledge = Rectangle { from_azimuth: 3.7, to_azimuth: 10.0, low: 44.25, high: 44.25 }
+  expect tracking(start, 10.0, ledge) is :refused(:obstructed(by)) and by.clockwise == enters_at(20)
+  expect tracking(start, 10.0, Rectangle { ..ledge, low: 0.0, high: 44.249999 }) is :move(_)
+}
+
+test "a stop that overwinds the cables is named before a patch that the move enters" {
+  wall: Patch =
+    :rectangle(Rectangle { from_azimuth: 220.0, to_azimuth: 230.0, low: 0.0, high: 90.0 })
+  planner = Planner(Mount { ..mount, azimuth: Axis { ..azimuth, low: 90.0 } }, [wall])
+  expect planner.plan(fixed(200.0, 45.0), [drifting(212.0, 3.0)])
+    == [obstructed(:cable_limit, :cable_limit)]
 }
