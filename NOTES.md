@@ -23,7 +23,7 @@ The examples use the mount in README.md.
 5. I get the quicker clear way round, and a refusal only if neither way is clear, with the true reason.
 6. A duration is a whole number of ticks, rounded up and never down.
 7. Every target gets exactly one result, and the other targets in the batch make no difference to it.
-8. At the end of any move that I'm given, the mount can still stop without passing a limit.
+8. At the end of any move that I'm given, the mount can still stop without passing a limit or pointing at forbidden sky at any tick.
 
 ## Other rules
 - Each way goes to the nearest copy of the target in its direction, counting from where the mount would be if it braked. If that would pass the cable limit behind the mount, it goes to the first further copy that fits the cables, however many turns on that is.

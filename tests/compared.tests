@@ -115,7 +115,7 @@ test "it does for real stars at 1,000 ticks a second, each move starting where t
   }
 }
 
-test "it does for fast targets near the limits, where the stop often decides" (seed: u32) {
+test "it does for fast targets near limits and patches, where the stop often decides" (seed: u32) {
   var rng = random.new(seed)
   scene = cramped_scene(edit rng)
   expect_plain(scene, fast_targets(edit rng, scene, 20))

@@ -2,7 +2,7 @@
 // phases of constant jerk, finds them by bisection, and looks at the sky at every tick.
 
 import slew {
-  Axis, AxisState, Intrusion, Mount, Obstacle, Obstacles, Patch, Pointing, Refusal, Turn,
+  Axis, AxisState, Intrusion, Mount, Obstacle, Obstacles, Patch, Pointing, Refusal, Setpoint, Turn,
 }
 
 // Numbers that are this close are taken as equal, so that a tie in a scene of round numbers is
@@ -28,7 +28,7 @@ fn advance(state: AxisState, jerk: F64, t: F64) -> AxisState {
   }
 }
 
-pub fn Motion.seconds(self) -> F64 { @phases.sum(phase => phase.seconds) }
+fn Motion.seconds(self) -> F64 { @phases.sum(phase => phase.seconds) }
 
 pub fn state_at(motion: Motion, time: F64) -> AxisState {
   var state = motion.start, left = time
@@ -57,8 +57,31 @@ pub fn ramp_seconds(axis: Axis, change: F64) -> F64 {
 }
 
 // An axis that isn't accelerating brakes to rest as quickly as it can, and stays there.
-pub fn stop_from(axis: Axis, state: AxisState) -> Motion {
+fn stop_from(axis: Axis, state: AxisState) -> Motion {
   Motion { start: AxisState { ..state, acceleration: 0.0 }, phases: ramp(axis, state.speed, 0.0) }
+}
+
+// Its ticks count from the move's last, up to the first at which both axes are at rest.
+pub data Stop { ticks: Int, ticks_per_second: F64, azimuth: Motion, elevation: Motion }
+
+pub fn Stop.new(mount: Mount, last: Setpoint) -> Stop {
+  (azimuth, elevation) =
+    (stop_from(mount.azimuth, last.azimuth), stop_from(mount.elevation, last.elevation))
+  ticks = (max(azimuth.seconds(), elevation.seconds()) * mount.ticks_per_second).ceil()
+  Stop {
+    ticks: ticks.to_int() else panic("it's finite"),
+    ticks_per_second: mount.ticks_per_second,
+    azimuth,
+    elevation,
+  }
+}
+
+pub fn Stop.at(self, tick: Int) -> Setpoint {
+  setpoint_at(@azimuth, @elevation, F64(tick) / @ticks_per_second)
+}
+
+fn setpoint_at(azimuth: Motion, elevation: Motion, time: F64) -> Setpoint {
+  Setpoint { azimuth: state_at(azimuth, time), elevation: state_at(elevation, time) }
 }
 
 // The number between `yes` and `no` at which `holds` stops being true, or `no` if it never does.
@@ -187,10 +210,17 @@ pub fn obstacle_to(scene: Scene, move: PlainMove) -> Obstacle? {
   if not scene.fits(scene.mount.elevation, move.elevation, move.ticks) { return :elevation_limit }
   if not scene.fits(scene.mount.azimuth, move.azimuth, move.ticks) { return :cable_limit }
   if scene.forbidden.is_empty() { return none }
-  for tick in 0..=move.ticks {
-    time = F64(tick) / scene.mount.ticks_per_second
-    (azimuth, elevation) =
-      (state_at(move.azimuth, time).position, state_at(move.elevation, time).position)
+
+  rate = scene.mount.ticks_per_second
+  stop = Stop(scene.mount, setpoint_at(move.azimuth, move.elevation, F64(move.ticks) / rate))
+  for tick in 0..=move.ticks + stop.ticks {
+    now = if tick <= move.ticks {
+      setpoint_at(move.azimuth, move.elevation, F64(tick) / rate)
+    } else {
+      stop.at(tick - move.ticks)
+    }
+
+    (azimuth, elevation) = (now.azimuth.position, now.elevation.position)
     if scene.forbidden.find_where(patch => is_in(patch, azimuth, elevation)) is some(patch) {
       return :forbidden_sky(Intrusion { patch, tick })
     }

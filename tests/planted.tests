@@ -1,20 +1,22 @@
 // The planner rules out patches that aren't near a move, and passes over ticks. These tests plant a
-// patch that one tick of a move only just touches, and expect it to be found. That takes no plain
-// planner, so it works for moves of millions of ticks.
+// patch that one tick of a move or its stop only just touches, and expect it to be found. That
+// takes no plain planner, so it works for moves of millions of ticks.
 
 import random { Rng }
-import slew { Axis, Circle, Mount, Move, Obstacle, Outcome, Patch, Planner, Pointing, Rectangle }
+import slew {
+  Axis, Circle, Mount, Move, Obstacle, Outcome, Patch, Planner, Pointing, Rectangle, Setpoint,
+}
 
 import ./helpers
-import ./plain { Scene, is_in }
+import ./plain { Scene, Stop, is_in }
 import ./round { round_scene, round_targets }
-import ./scenes { any_scene, any_targets, between, log_between }
+import ./scenes { any_scene, any_targets, between, cramped_scene, fast_targets, log_between }
 
-// Favors the ends of the move, where its ramps are.
-fn any_tick(edit rng: Rng, move: Move) -> Int {
+// Favors the ends, where a move's ramps are.
+fn any_tick(edit rng: Rng, ticks: Int) -> Int {
   part = [0.0, rng.float(), rng.float(), log_between(edit rng, 1e-4, 1.0)][rng.below(4)]
-  steps = (part * F64(move.ticks)).to_int() else panic("it's finite")
-  if rng.chance(0.5) { steps } else { move.ticks - steps }
+  steps = (part * F64(ticks)).to_int() else panic("it's finite")
+  if rng.chance(0.5) { steps } else { ticks - steps }
 }
 
 // It's often 0, so that a patch is too thin for any other tick to be in it.
@@ -33,8 +35,8 @@ fn rectangle_touching(edit rng: Rng, azimuth: F64, elevation: F64) -> Patch {
 }
 
 // Half of these lie to one side of the move, so that it grazes them.
-fn circle_touching(edit rng: Rng, move: Move, tick: Int) -> Patch {
-  (azimuth, elevation) = (move.at(tick).azimuth, move.at(tick).elevation)
+fn circle_touching(edit rng: Rng, now: Setpoint) -> Patch {
+  (azimuth, elevation) = (now.azimuth, now.elevation)
   (sin, cos) = (elevation.position.to_radians().sin(), elevation.position.to_radians().cos())
   heading = (azimuth.speed * cos).atan2(elevation.speed).to_degrees()
   side = if rng.chance(0.5) { between(edit rng, 0.0, 360.0) } else { [90.0, -90.0][rng.below(2)] }
@@ -53,10 +55,6 @@ fn circle_touching(edit rng: Rng, move: Move, tick: Int) -> Patch {
   })
 }
 
-fn is_in_at(patch: Patch, move: Move, tick: Int) -> Bool {
-  is_in(patch, move.at(tick).azimuth.position, move.at(tick).elevation.position)
-}
-
 fn obstacle_in(found: Outcome, move: Move) -> Obstacle? {
   :refused(:obstructed(by)) = found else return none
   if move.turn is :clockwise { by.clockwise } else { by.counterclockwise }
@@ -64,15 +62,22 @@ fn obstacle_in(found: Outcome, move: Move) -> Obstacle? {
 
 fn expect_found(edit rng: Rng, scene: Scene, target: Pointing) {
   :move(move) = Planner(scene.mount).plan(scene.start, [target])[0] else return
-  for _ in 0..10 {
-    tick = any_tick(edit rng, move)
-    patch = if rng.chance(0.5) {
-      circle_touching(edit rng, move, tick)
+  stop = Stop(scene.mount, move.at(move.ticks))
+  for draw in 0..15 {
+    tick = if draw < 10 {
+      any_tick(edit rng, move.ticks)
     } else {
-      rectangle_touching(edit rng, move.at(tick).azimuth.position, move.at(tick).elevation.position)
+      move.ticks + any_tick(edit rng, stop.ticks)
     }
 
-    expect is_in_at(patch, move, tick)
+    now = if tick <= move.ticks { move.at(tick) } else { stop.at(tick - move.ticks) }
+    patch = if rng.chance(0.5) {
+      circle_touching(edit rng, now)
+    } else {
+      rectangle_touching(edit rng, now.azimuth.position, now.elevation.position)
+    }
+
+    expect is_in(patch, now.azimuth.position, now.elevation.position)
     found = Planner(scene.mount, [patch]).plan(scene.start, [target])[0]
     if found is :move(other) {
       expect other.turn != move.turn
@@ -94,6 +99,13 @@ test "it is on moves that start or end on a limit, or with an axis that stays st
   var scene = round_scene(edit rng)
   scene.mount.ticks_per_second = [10.0, 1000.0, 1e6][rng.below(3)]
   for target in round_targets(edit rng, scene, 10) { expect_found(edit rng, scene, target) }
+}
+
+test "it is on short moves to fast targets, whose stops are as long" (seed: u32) {
+  var rng = random.new(seed)
+  var scene = cramped_scene(edit rng)
+  scene.mount.ticks_per_second = log_between(edit rng, 1.0, 1e6)
+  for target in fast_targets(edit rng, scene, 10) { expect_found(edit rng, scene, target) }
 }
 
 // With no ramp to allow for, only the curve of the sky brings such a move toward a circle sooner.

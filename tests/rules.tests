@@ -1,11 +1,11 @@
 // The rules in NOTES.md, checked on the moves that come back, without any other planner.
 
 import random { Rng }
-import slew { Axis, AxisState, Mount, Move, Planner, Pointing }
+import slew { Axis, AxisState, Mount, Move, Planner, Pointing, Setpoint }
 
-import ./plain { Scene, can_stop, is_in }
+import ./plain { Scene, Stop, can_stop, is_in }
 import ./round { round_scene, round_targets }
-import ./scenes { any_scene, any_targets, between, log_between }
+import ./scenes { any_scene, any_targets, between, cramped_scene, fast_targets, log_between }
 
 // These allow nothing for rounding.
 fn expect_within(axis: Axis, state: AxisState) {
@@ -18,6 +18,10 @@ fn expect_safe(scene: Scene, move: Move, tick: Int) {
   now = move.at(tick)
   expect_within(scene.mount.azimuth, now.azimuth)
   expect_within(scene.mount.elevation, now.elevation)
+  expect_clear(scene, now)
+}
+
+fn expect_clear(scene: Scene, now: Setpoint) {
   expect not scene.forbidden.any(
     patch => is_in(patch, now.azimuth.position, now.elevation.position)
   )
@@ -61,6 +65,9 @@ fn expect_every_tick(scene: Scene, targets: [Pointing]) {
     expect_room_to_stop(scene, move)
     for tick in 0..=move.ticks { expect_safe(scene, move, tick) }
 
+    stop = Stop(scene.mount, move.at(move.ticks))
+    for tick in 1..=stop.ticks { expect_clear(scene, stop.at(tick)) }
+
     step = 1.0 / scene.mount.ticks_per_second
     azimuths = List.filled_by(move.ticks + 1, tick => move.at(tick).azimuth.position)
     elevations = List.filled_by(move.ticks + 1, tick => move.at(tick).elevation.position)
@@ -71,7 +78,9 @@ fn expect_every_tick(scene: Scene, targets: [Pointing]) {
   }
 }
 
-test "every tick of a move is smooth, inside the limits and in clear sky" (seed: u32) {
+test "every tick of a move is smooth, inside the limits and in clear sky, with room to stop" (
+  seed: u32,
+) {
   var rng = random.new(seed)
   scene = any_scene(edit rng)
   expect_every_tick(scene, any_targets(edit rng, scene, 12))
@@ -81,6 +90,12 @@ test "every tick is, in scenes of round numbers too" (seed: u32) {
   var rng = random.new(seed)
   scene = round_scene(edit rng)
   expect_every_tick(scene, round_targets(edit rng, scene, 20))
+}
+
+test "every tick is, for fast targets near limits and patches" (seed: u32) {
+  var rng = random.new(seed)
+  scene = cramped_scene(edit rng)
+  expect_every_tick(scene, fast_targets(edit rng, scene, 12))
 }
 
 test "a move of one ramp starts from the mount's state, and may start on a limit" (seed: u32) {
@@ -203,9 +218,12 @@ test "the rules hold for the most extreme mounts, on moves that start or end on 
     :move(move) = outcome else continue
     expect_ends(scene.start, targets[index], move)
     expect_room_to_stop(scene, move)
+    stop = Stop(mount, move.at(move.ticks))
     for shift in 0..54 {
       expect_safe(scene, move, move.ticks >> shift)
       expect_safe(scene, move, move.ticks - (move.ticks >> shift))
+      expect_clear(scene, stop.at(stop.ticks >> shift))
+      expect_clear(scene, stop.at(stop.ticks - (stop.ticks >> shift)))
     }
   }
 }
@@ -217,6 +235,9 @@ fn expect_independent(seed: u32, count: Size) {
 
   round = round_scene(edit rng)
   expect_same_alone(edit rng, round, round_targets(edit rng, round, count))
+
+  cramped = cramped_scene(edit rng)
+  expect_same_alone(edit rng, cramped, fast_targets(edit rng, cramped, count))
 }
 
 fn expect_same_alone(edit rng: Rng, scene: Scene, take good: List<Pointing>) {

@@ -89,7 +89,7 @@ fn any_aim(edit rng: Rng, axis: Axis, start: F64) -> F64 {
   base + log_between(edit rng, 0.001, 10.0) * if rng.chance(0.5) { 1.0 } else { -1.0 }
 }
 
-// The mount is a few stops' lengths from a limit on each axis.
+// The mount is a few stops' lengths from a limit on each axis, and from some patches.
 pub fn cramped_scene(edit rng: Rng) -> Scene {
   mount = any_scene(edit rng).mount
   start = Pointing {
@@ -99,7 +99,27 @@ pub fn cramped_scene(edit rng: Rng) -> Scene {
     elevation_speed: fast_speed(edit rng, mount.elevation),
   }
 
-  Scene { mount, forbidden: [], start }
+  var forbidden = List<Patch>()
+  for _ in 0..rng.below(6) { forbidden.push(nearby_patch(edit rng, mount, start)) }
+  forbidden.retain(patch => not plain.is_in(patch, start.azimuth, start.elevation))
+  Scene { mount, forbidden, start }
+}
+
+fn nearby_patch(edit rng: Rng, mount: Mount, start: Pointing) -> Patch {
+  (across, up) = (stop_length(mount.azimuth), stop_length(mount.elevation))
+  azimuth = start.azimuth + between(edit rng, -4.0, 4.0) * across
+  elevation = (start.elevation + between(edit rng, -3.0, 3.0) * up).clamp(-60.0, 90.0)
+  size = log_between(edit rng, 0.05, 1.5)
+  if rng.chance(0.5) {
+    return :circle(Circle { azimuth, elevation, radius: size * up })
+  }
+
+  :rectangle(Rectangle {
+    from_azimuth: azimuth,
+    to_azimuth: azimuth + size * across,
+    low: elevation - log_between(edit rng, 0.05, 1.5) * up,
+    high: elevation,
+  })
 }
 
 // They're close to the start, and some are already being tracked.
