@@ -54,10 +54,12 @@ pub fn Move.end(self) -> Pointing {
 }
 
 // The first tick at which a move would be in forbidden sky, and the index of the patch that it
-// would be in. Where patches overlap, that's the lowest.
+// would be in. Where patches overlap, that's the lowest. The tick may be in the stop after the
+// move, whose ticks count on from the move's.
 pub data Intrusion { patch: Size, tick: Size }
 
-// What rules out one turning direction. If several apply, it's the first of these.
+// What rules out one turning direction, in its move or its stop. If several apply, it's the first
+// of these.
 pub type Obstacle = elevation_limit | cable_limit | forbidden_sky(Intrusion)
 
 Obstacle is Shown {

@@ -1,7 +1,7 @@
 // Finds which ways come near each forbidden zone, so that only those have to be stepped along.
 //
 // No way can be in a zone until both axes have had time to get there. A way is near the zone if,
-// from then on, each of its axes might still be in the zone's range.
+// from then on, each of its axes might still be in the zone's range, in the move or its stop.
 
 part proofs/near
 
@@ -90,8 +90,7 @@ pub spec fn is_near(batch: Batch, way: Way, hazard: Hazard) -> Bool {
   opaque
 
   end_time = way.ticks * batch.tick_time
-  F64(hazard.first_tick) <= way.ticks
-    and Reach(batch.azimuth, way.azimuth, end_time).may_be_in(hazard.zone.azimuths, hazard.soonest)
+  Reach(batch.azimuth, way.azimuth, end_time).may_be_in(hazard.zone.azimuths, hazard.soonest)
     and Reach(batch.elevation, way.elevation, end_time)
       .may_be_in(hazard.zone.elevations, hazard.soonest)
 }
@@ -154,8 +153,7 @@ inline fn mark_row(
     }
 
     near = lanes_where(k => {
-      (F64(hazard.first_tick) <= ticks[k])
-        & turning.get(k).may_be_in(hazard.zone.azimuths, hazard.soonest)
+      turning.get(k).may_be_in(hazard.zone.azimuths, hazard.soonest)
         & tilting.get(k).may_be_in(hazard.zone.elevations, hazard.soonest)
     })
 

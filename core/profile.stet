@@ -326,6 +326,21 @@ pub inline fn Profile.rest(self, drive: Drive, end_time: F64) -> F64 {
   @target_at(end_time) + braking_distance(drive, @target_speed)
 }
 
+// That stop, as a profile that only brakes. Its time 0 is `end_time`.
+pub inline fn Profile.stop(self, drive: Drive, end_time: F64) -> Profile {
+  Profile {
+    direction: if @target_speed >= 0.0 { 1.0 } else { -1.0 },
+    start: @target_at(end_time),
+    start_speed: @target_speed,
+    cruise_start_time: 0.0,
+    peak_speed: @target_speed,
+    cruise_end_time: 0.0,
+    last_ramp_time: drive.ramp_time(@target_speed.abs()),
+    target: @rest(drive, end_time),
+    target_speed: 0.0,
+  }
+}
+
 // Everywhere that the axis goes, between ticks as well as on them, if it stops from `end_time`.
 pub inline fn Profile.span(self, drive: Drive, end_time: F64) -> Span {
   (end, rest) = (@target_at(end_time), @rest(drive, end_time))

@@ -1,5 +1,5 @@
-// Finds the first tick at which each of a side's ways is in forbidden sky. A lane takes one way and
-// one hazard that it comes near.
+// Finds the first tick at which each of a side's ways is in forbidden sky, in its move or its stop.
+// A lane takes one way and one hazard that it comes near.
 
 part proofs/sweep
 

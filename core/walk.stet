@@ -1,4 +1,5 @@
-// Steps along one way toward one hazard, to find the first tick at which it's inside.
+// Steps along one way toward one hazard, to find the first tick at which it's inside. That may be
+// a tick of the move or of the stop after it.
 //
 // A walk doesn't visit every tick. It measures its gap to the zone, and passes over the ticks in
 // which it couldn't close that gap. That finds just what visiting them would.
@@ -16,24 +17,31 @@ import ./ways { Batch, Way }
 // One axis's profile, and the zone's range on that axis.
 pub data Track { profile: Profile, range: Span }
 
-// A rectangle has no use for the cone.
-pub data Walk { azimuth: Track, elevation: Track, cone: Cone, last_tick: F64 }
+// A rectangle has no use for the cone. The move ends at `end_tick`, and the walk at `last_tick`.
+pub data Walk { azimuth: Track, elevation: Track, cone: Cone, end_tick: F64, last_tick: F64 }
 
 pub inline fn Walk.new(way: Way, hazard: Hazard) -> Walk {
   Walk {
     azimuth: Track { profile: way.azimuth, range: hazard.zone.azimuths },
     elevation: Track { profile: way.elevation, range: hazard.zone.elevations },
     cone: hazard.zone.cone else Cone { sin_elevation: 0.0, cos_elevation: 0.0, chord: 0.0 },
-    last_tick: way.ticks,
+    end_tick: way.ticks,
+    last_tick: F64.infinity(),
   }
 }
 
-// Leaves out the ticks after either axis has gone past the zone.
+// Leaves out the ticks after either axis has gone past the zone, or both are sure to be at rest.
 pub inline fn Walk.trimmed(self, batch: Batch) -> Walk {
-  end_time = @last_tick * batch.tick_time
+  end_time = @end_tick * batch.tick_time
   gone =
     lesser(@azimuth.gone_by(batch.azimuth, end_time), @elevation.gone_by(batch.elevation, end_time))
-  Walk { ..self, last_tick: lesser(gone * batch.ticks_per_second, @last_tick) }
+  stop_time = greater(
+    batch.azimuth.max_stop_time(@azimuth.profile.target_speed),
+    batch.elevation.max_stop_time(@elevation.profile.target_speed),
+  )
+
+  at_rest = @end_tick + (stop_time * batch.ticks_per_second).ceil()
+  Walk { ..self, last_tick: lesser(gone * batch.ticks_per_second, at_rest) }
 }
 
 // After this time, the axis is too close to its meeting to be in the range.
@@ -50,15 +58,30 @@ pub spec fn Walk.finish(self, batch: Batch, is_circle: Bool, tick: F64) -> F64 {
   // It never steps on from a tick that's inside.
   claim if @approach(batch, is_circle, tick).is_inside() { identical(result, tick) }
 
-  next = @approach(batch, is_circle, tick).next_tick(batch, tick, @last_tick)
+  next = @next_tick(batch, tick, @approach(batch, is_circle, tick))
   if next > tick { @finish(batch, is_circle, next) } else { tick }
 }
 
-// How the gap to the zone can close, from a tick on.
+// How the gap to the zone can close, from a tick to the end of the move or stop that it's in.
 pub spec fn Walk.approach(self, batch: Batch, is_circle: Bool, tick: F64) -> Approach {
   opaque
 
-  time = tick * batch.tick_time
+  if @is_stopping(tick) { return @approach_in_stop(batch, is_circle, tick) }
+  @approach_at(batch, is_circle, tick * batch.tick_time)
+}
+
+pub inline fn Walk.is_stopping(self, tick: F64) -> Bool { tick > @end_tick }
+
+// The stop is walked like a move of its own.
+pub inline fn Walk.approach_in_stop(self, batch: Batch, is_circle: Bool, tick: F64) -> Approach {
+  end_time = @end_tick / batch.ticks_per_second
+  var stop = self
+  stop.azimuth.profile = @azimuth.profile.stop(batch.azimuth.drive, end_time)
+  stop.elevation.profile = @elevation.profile.stop(batch.elevation.drive, end_time)
+  stop.approach_at(batch, is_circle, (tick - @end_tick) * batch.tick_time)
+}
+
+pub inline fn Walk.approach_at(self, batch: Batch, is_circle: Bool, time: F64) -> Approach {
   now = @locate(batch, time)
   if is_circle {
     @approach_circle(batch, time, now, @bearing(now))
@@ -76,7 +99,7 @@ pub inline fn Track.locate(self, from: Departure, time: F64) -> Motion {
   Motion { position: now.position, speed: now.speed }
 }
 
-pub spec fn Walk.locate(self, batch: Batch, time: F64) -> Place {
+pub inline fn Walk.locate(self, batch: Batch, time: F64) -> Place {
   Place {
     azimuth: @azimuth.locate(batch.azimuth, time),
     elevation: @elevation.locate(batch.elevation, time),
@@ -101,11 +124,13 @@ inline fn Approach.new(gap: F64, speed: F64, acceleration: F64, top_speed: F64) 
 pub inline fn Approach.is_inside(self) -> Bool { @gap <= 0.0 }
 
 // A walk that's finished stays where it is, so more steps make no difference to it.
-pub inline fn Approach.next_tick(self, batch: Batch, tick: F64, last_tick: F64) -> F64 {
-  claim identical(result, tick) or tick < result <= last_tick
+pub inline fn Walk.next_tick(self, batch: Batch, tick: F64, approach: Approach) -> F64 {
+  claim identical(result, tick) or tick < result <= @last_tick
 
-  later = tick + greater((@gap * batch.ticks_per_second / @speed).ceil(), 1.0)
-  if (@gap > 0.0) & (later <= last_tick) { later } else { tick }
+  // What bounds the move doesn't bound its stop, so no step passes the stop's first tick.
+  leap = tick + greater((approach.gap * batch.ticks_per_second / approach.speed).ceil(), 1.0)
+  later = if @is_stopping(tick) { leap } else { lesser(@end_tick + 1.0, leap) }
+  if (approach.gap > 0.0) & (later <= @last_tick) { later } else { tick }
 }
 
 // A way is only in a zone once both gaps have closed.

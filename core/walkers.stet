@@ -24,6 +24,7 @@ pub data Walks {
   cos_elevation: Row = [0.0; lanes],
   chord: Row = [0.0; lanes],
   first_tick: Row = [0.0; lanes],
+  end_tick: Row = [0.0; lanes],
   last_tick: Row = [0.0; lanes],
 }
 
@@ -54,6 +55,7 @@ pub inline fn Walks.get(self, batch: Batch, k: Lane) -> Walk {
       cos_elevation: @cos_elevation[k],
       chord: @chord[k],
     },
+    end_tick: @end_tick[k],
     last_tick: @last_tick[k],
   }
 }
@@ -62,7 +64,8 @@ pub inline fn Walks.set(edit self, k: Lane, walk: Walk, first_tick: F64) {
   @azimuth.set(k, walk.azimuth)
   @elevation.set(k, walk.elevation)
   (@sin_elevation[k], @cos_elevation[k]) = (walk.cone.sin_elevation, walk.cone.cos_elevation)
-  (@chord[k], @first_tick[k], @last_tick[k]) = (walk.cone.chord, first_tick, walk.last_tick)
+  @chord[k] = walk.cone.chord
+  (@first_tick[k], @end_tick[k], @last_tick[k]) = (first_tick, walk.end_tick, walk.last_tick)
 }
 
 // Trims the walks in the first `used` lanes. A spare lane gets no ticks.
@@ -149,19 +152,52 @@ inline fn Walks.approach_circles(
   proved require @are_at(batch, tick, now), @have_bearings(batch, now, bearings)
   claim @have_approaches(batch, true, tick, result)
 
-  approaches_of(
+  moving = approaches_of(
     k => @get(batch, k)
       .approach_circle(batch, tick[k] * batch.tick_time, now.get(k), bearings.get(k))
   )
+
+  @with_stops(batch, true, tick, moving)
 }
 
 inline fn Walks.approach_rectangles(self, batch: Batch, tick: Row, now: Places) -> Approaches {
   proved require @are_at(batch, tick, now)
   claim @have_approaches(batch, false, tick, result)
 
-  approaches_of(
+  moving = approaches_of(
     k => @get(batch, k).approach_rectangle(batch, tick[k] * batch.tick_time, now.get(k))
   )
+
+  @with_stops(batch, false, tick, moving)
+}
+
+// Replaces the approach in each lane that's past the end of its move. Few rows have one, since it
+// takes a target that's close to the zone and a move that wasn't blocked.
+inline fn Walks.with_stops(
+  self,
+  batch: Batch,
+  is_circle: Bool,
+  tick: Row,
+  moving: Approaches,
+) -> Approaches {
+  claim every k in 0..lanes {
+    walk = @get(batch, k)
+    identical(
+      result.get(k),
+      if walk.is_stopping(tick[k]) {
+        walk.approach_in_stop(batch, is_circle, tick[k])
+      } else {
+        moving.get(k)
+      },
+    )
+  }
+
+  if lanes_where(k => @get(batch, k).is_stopping(tick[k])) == 0 { return moving }
+  approaches_of(k => {
+    walk = @get(batch, k)
+    stopping = walk.approach_in_stop(batch, is_circle, tick[k])
+    if walk.is_stopping(tick[k]) { stopping } else { moving.get(k) }
+  })
 }
 
 inline fn approaches_of(lane: fn(Lane) -> Approach) -> Approaches {
@@ -190,7 +226,7 @@ inline fn Walks.advance(
   claim result or @have_finished(batch, is_circle, tick, approaches)
   claim floats_left(tick) <= floats_left(old tick) - if result { 1 } else { 0 }
 
-  next = row_of(k => approaches.get(k).next_tick(batch, tick[k], @last_tick[k]))
+  next = row_of(k => @get(batch, k).next_tick(batch, tick[k], approaches.get(k)))
   moved = lanes_where(k => next[k] > tick[k])
   tick = next
   moved != 0

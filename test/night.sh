@@ -8,8 +8,8 @@ trap 'rm -rf "$folder"' EXIT
 stet build bench/night.stet -o "$folder/night"
 
 cat > "$folder/expected" <<END
-3591788 moves of 89822522906 ticks, 2590348 out of reach
-3817864 obstructed, with checksum 119896461032
+3591787 moves of 89822510595 ticks, 2590348 out of reach
+3817865 obstructed, with checksum 119896485762
 24509092 ticks read, with checksum 465811111.5
 END
 
