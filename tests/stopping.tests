@@ -121,3 +121,13 @@ test "a stop that overwinds the cables is named before a patch that the move ent
   expect planner.plan(fixed(200.0, 45.0), [drifting(212.0, 3.0)])
     == [obstructed(:cable_limit, :cable_limit)]
 }
+
+test "a stop can swerve into a circle that the move was leaving" {
+  // The azimuth stops almost at once, and the elevation carries on up toward the circle.
+  nimble = Axis { ..azimuth, max_acceleration: 100.0, max_jerk: 1000.0 }
+  behind: Patch = :circle(Circle { azimuth: -10.0, elevation: 52.0, radius: 9.4 })
+  planner = Planner(Mount { ..mount, azimuth: nimble, ticks_per_second: 1.0 }, [behind])
+  start = Pointing { ..drifting(0.0, 3.0), elevation_speed: 1.0 }
+  expect planner.plan(start, [start])[0] is :refused(:obstructed(by))
+    and by.clockwise == enters_at(1)
+}
