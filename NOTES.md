@@ -3,7 +3,6 @@
 ## Open questions about the spec
 The examples use the mount in README.md.
 
-- **Should a move have to leave room to stop, or to track?** Nothing after its last tick is checked. From azimuth 200, a target at 212 that drifts at 3 degrees a second is met at 268.1, too late to stop before the cable limit at 270, though the other way round leaves room. A star at 269.9 is met 19 seconds before it reaches the limit. The alternative is to require a braking distance, or a tracking time that the caller gives.
 - **Should a mount that's in forbidden sky get a move that leads out?** It gets none, so one that has tracked into the Moon's circle is refused every target. The caller has to use a planner without that patch, which then doesn't stop it from going deeper.
 - **Should a move steer around forbidden sky?** The spec has one lane for each target and turning direction, so the planner compares two moves, one each way round, in which each axis goes as fast as it can. It tries no detours and never waits. So "the quickest clear move" is the quicker clear one of those two, and a refusal means that neither is clear. It doesn't mean that no clear move exists:
   - A way never goes a turn further to miss a patch. From (-100, 30), with a circle of radius 5 at (260, 45), the target (259, 60) is reached the long way round, but (261, 60) is refused, though that way is clear too. Under the survey night's sky, that's about 4 in 1,000 obstructed targets.
@@ -20,17 +19,19 @@ The examples use the mount in README.md.
 2. The cables are never overwound, and neither axis passes its limits, even for a moment.
 3. The telescope never points at forbidden sky at any tick of a move.
 4. A move starts from what the mount is doing, and ends on the target, moving with it.
-5. I get the quicker clear way round, and a refusal only if neither way is clear, with the true reason.
+5. I get the quicker way that's clear and leaves room to stop, and a refusal only if neither way is clear, with the true reason.
 6. A duration is a whole number of ticks, rounded up and never down.
 7. Every target gets exactly one result, and the other targets in the batch make no difference to it.
 8. At the end of any move that I'm given, the mount can still stop without passing a limit or pointing at forbidden sky at any tick.
 
 ## Other rules
-- Each way goes to the nearest copy of the target in its direction, counting from where the mount would be if it braked. If that would pass the cable limit behind the mount, it goes to the first further copy that fits the cables, however many turns on that is.
+- Each way goes to the nearest copy of the target in its direction, counting from where the mount would be if it braked. If that move or its stop would pass the cable limit behind the mount, it goes to the first further copy that fits the cables, stop included, however many turns on that is.
 - If both ways take the same number of ticks, the one whose azimuth arrives first wins, and then clockwise. Arrivals within 1e-14 of each other, as a fraction, are a tie.
 - The axis that arrives first follows the target until the move ends, and has to stay inside its limits meanwhile.
 - A target that the mount is already tracking takes 0 ticks. If their azimuths differ by rounding, as -0.1 and 359.9 do, it takes a move of a fraction of a millisecond, rounded up.
-- A move may start or end exactly on a limit. Where an axis turns back, it keeps 1e-9 degrees from one.
+- A move of 0 ticks needs room to stop too.
+- A closed way gets the first of these reasons that its move or its stop has: an elevation limit, the cables, and then the first tick in forbidden sky.
+- A move may start exactly on a limit, and end on one unless its target is drifting past it. Where an axis turns back, it keeps 1e-9 degrees from one.
 - A tick within 1e-9 degrees of a patch counts as in it. For a circle that margin grows with the radius, and is about 1e-7 at 179 degrees.
 - The tick that a refusal names is only as exact as the positions, which are rounded by about 1e-12 degrees. That shows only if the mount moves less than that in a tick.
 - Patches stay still, so a circle for the Sun needs room for its motion during a move.

@@ -48,11 +48,18 @@ demo/main.stet plans moves to some bright stars. To build and run it: `stet buil
 | `move.end()` | The mount's state at the last tick, to plan the next move from. |
 | `slew.star_target(latitude, declination, hour_angle)` | Makes a target from a star's place, with no refraction or other correction. |
 
-A refusal is `:invalid_target`, `:too_fast` with the axis, `:elevation_limit`, or `:obstructed` with what's in the way in each direction: a limit, or a patch and the tick at which the move would enter it.
+A refusal is `:invalid_target`, `:too_fast` with the axis, `:elevation_limit`, or `:obstructed` with what's in the way in each direction: a limit, or a patch and the tick at which the move or its stop would enter it.
+
+## Room to stop
+A way is only clear if it would still be clear with a stop added to its end. In that stop, each axis brakes to rest from the move's last tick, as quickly as its acceleration and jerk allow, and stays there.
+- The stop keeps inside the cable and elevation limits. It may end exactly on one, as far as rounding allows.
+- It's clear of forbidden sky at every tick, until both axes are at rest. Its ticks count on from the move's, so a refusal may name a tick after the target would have been met.
+- It isn't part of the returned move, and doesn't count in comparing the two ways.
+
+With the mount above at azimuth 200, a target at 212 that drifts at 3 degrees a second could be met clockwise at 268.1. Stopping takes 3.75 degrees and the cables end at 270, so the move goes the other way round.
 
 ## What it assumes
 - Each axis goes as fast as its limits allow, and follows the target once it's there. The planner chooses which way to turn, but it doesn't steer around a patch or wait for a star to rise.
-- Nothing after a move's last tick is checked. A move may end just short of a limit or a patch and heading for it, with no room to stop, so look at `move.end()` before you choose one.
 - A target drifts at a steady speed on each axis. A real star's path bends, by a few arcseconds in a minute and by much more near the zenith. To take that out, pass the move's duration to `star_target` as `exact_after`, and plan again.
 - Forbidden sky is checked at ticks, so a patch that's thinner than one tick's travel can be crossed between two of them.
 - The mount's azimuth counts how far the cables are wound. Cable limits and other azimuths have to be within 3600 degrees of 0, and elevation limits within 90. For a mount with slip rings, give wide limits and a start from 0 to 360.
@@ -61,9 +68,9 @@ A refusal is `:invalid_target`, `:too_fast` with the axis, `:elevation_limit`, o
 ## How it works
 `plan` shares a batch among all the cores, in groups of 448 targets. In a group, eight SIMD lanes each take one target and turning direction.
 1. They find the meeting time: directly for a move that cruises at full speed, and by Newton's method for a shorter one (core/solve.stet, core/search.stet).
-2. They hold the whole move to the axis and cable limits, including where an axis turns back (core/ways.stet, core/limits.stet).
-3. They rule out the patches that the move can't come near (core/near.stet).
-4. They step along the quicker way toward each remaining patch, and along the other way only if that's blocked, passing over ticks that can't be in the patch (core/sweep.stet, core/walk.stet, core/walkers.stet).
+2. They hold the whole move and its stop to the axis and cable limits, including where an axis turns back (core/ways.stet, core/limits.stet).
+3. They rule out the patches that the move and its stop can't come near (core/near.stet).
+4. They step along the quicker way and its stop toward each remaining patch, and along the other way only if that's blocked, passing over ticks that can't be in the patch (core/sweep.stet, core/walk.stet, core/walkers.stet).
 
 `star_target` is inlined, so that a simple loop over stars is vectorized.
 
@@ -91,13 +98,14 @@ Proved, for calls that return:
 - For a move of up to a year:
   - It ends at the first whole tick by which both axes' computed meeting times have passed.
   - At that tick it's exactly on the target, give or take whole turns, and moving with it.
-  - At that tick both axes are inside their limits, if the target has drifted by no more than a million degrees.
+  - At that tick both axes are inside their limits, if the target has drifted by no more than a million degrees. So is the place where each would come to rest, by the planner's formula for the braking distance. That the formula gives the real stop is only tested.
 - Every loop ends, and no index or sum can panic. That leaves `move.at` with a tick that's outside the move, and three calls of `panic` that no test reaches: for a search that doesn't converge, a move of over 2^53 ticks, and an angle that isn't finite though it was checked.
 
 Only tested (tests/, and the .tests files in core/):
-- **That a way is found closed exactly when it really is.** So keeping inside the limits before the last tick, and clear of forbidden sky, are only tested. So are the shortcuts: the rough bounds on the limits, refusing a target that's far outside the elevation limits without working out its ways, ruling out patches as not near, and passing over ticks.
-  - Moves and refusals match those of a slow, plain planner that shares no code with this one, and looks at every tick. The scenes are random ones at up to 2,000 ticks a second, and ones of round numbers, where ways tie and moves end on a tick, a limit or a patch's edge.
-  - A patch that's planted so that one tick just touches it is found, at up to a million ticks a second.
+- **That a way is found closed exactly when it really is.** So keeping inside the limits before the last tick, and clear of forbidden sky in the move and its stop, are only tested. So are the shortcuts: the rough bounds on the limits, refusing a target that's far outside the elevation limits without working out its ways, ruling out patches as not near, and passing over ticks.
+  - Moves and refusals match those of a slow, plain planner that shares no code with this one, and looks at every tick of each move and stop. The scenes are random ones at up to 2,000 ticks a second, ones with fast targets near limits and patches, and ones of round numbers, where ways tie and moves end on a tick, a limit or a patch's edge.
+  - A patch that's planted so that one tick of a move or its stop just touches it is found, at up to a million ticks a second.
+  - A stop that's worked out separately, from the last state of a returned move, stays inside the limits and in clear sky.
   - The rough bounds agree with the exact check.
 - **That the two ways go to the right turns of the cables.** Under an open sky no other winding is quicker, for stars or for fast targets that go round many times during the move.
 - **The limits on speed and jerk, and that a move starts from the mount's state and has no jump in it.** Every tick is checked in random and round scenes, with jerk taken from the positions. So are moves of a single ramp, and of a few F64 steps, at a limit. Mounts at the ends of the allowed ranges are checked at sample ticks.
