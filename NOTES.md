@@ -1,18 +1,7 @@
 # Notes
 
 ## Open questions about the spec
-The examples use the mount in README.md.
-
-- **Should a mount that's in forbidden sky get a move that leads out?** It gets none, so one that has tracked into the Moon's circle is refused every target. The caller has to use a planner without that patch, which then doesn't stop it from going deeper.
-- **Should a move steer around forbidden sky?** The spec has one lane for each target and turning direction, so the planner compares two moves, one each way round, in which each axis goes as fast as it can. It tries no detours and never waits. So "the quickest clear move" is the quicker clear one of those two, and a refusal means that neither is clear. It doesn't mean that no clear move exists:
-  - A way never goes a turn further to miss a patch. From (-100, 30), with a circle of radius 5 at (260, 45), the target (259, 60) is reached the long way round, but (261, 60) is refused, though that way is clear too. Under the survey night's sky, that's about 4 in 1,000 obstructed targets.
-  - The elevation doesn't wait for a star to rise, even if the azimuth takes longer. From (0, 20), a star at (170, 14.9) that rises at 0.004 degrees a second is refused, though it's up 20 seconds before the azimuth would arrive.
-  - An axis doesn't brake harder than its quickest move does. A mount at elevation 17.49 that's falling at full speed is refused a target on the limit at 15, though it could stop above that and ease down.
-- **How does a target drift?** At a steady speed on each axis. A real star's path bends a little during a move.
-- **Which steps are checked?** Every controller tick, including the first and the last, and nothing between them. At 5 ticks a second, a move can cross a circle the size of the Sun's disk.
-- **Should a target that's past a limit only by rounding count as on it?** It doesn't, since no limit is ever passed. If the cables end at -75.1, a target at -75.1 is on the limit, but as F64s 284.9 is 3e-14 degrees past it, and is refused or met a turn away. A move that would only just brake onto a limit can be refused in the same way. The alternative is to end up to 1e-12 degrees off the target.
-- **Is the zenith in every rectangle that reaches it?** A rectangle is tested on the two axes' angles, so the mount may point straight up at an azimuth that's outside it. A circle has no such gap.
-- **May a duration that's exactly a whole number of ticks take one more?** It does where rounding puts the computed meeting just after that tick, which is about 1 in 1,000 targets in scenes of round numbers. The planner can't tell that from a meeting that really is later, and never rounds down. The extra tick is checked like any other, so a target that passes a limit in it is refused.
+None.
 
 ## Rules that must always hold
 1. The mount is never asked for more speed, acceleration or jerk than an axis has.
@@ -25,6 +14,14 @@ The examples use the mount in README.md.
 8. At the end of any move that I'm given, the mount can still stop without passing a limit or pointing at forbidden sky at any tick.
 
 ## Other rules
+- Room to stop is all that's required after a move. No time for tracking is.
+- A mount that starts in forbidden sky gets no move.
+- The planner compares just two ways, one each way round, in which each axis goes as fast as it can. It doesn't steer around a patch, go a turn further to miss one, wait for a star to rise or ease onto a limit.
+- A target drifts at a steady speed on each axis.
+- Forbidden sky is checked at every tick, including a move's first and last, and not between ticks.
+- A target that's past a limit only by rounding is past it.
+- A rectangle is tested on the axes' angles, even at the zenith.
+- A duration that's exactly a whole number of ticks may take one more, since never rounding down matters more. The extra tick is checked like any other.
 - Each way goes to the nearest copy of the target in its direction, counting from where the mount would be if it braked. If that move or its stop would pass the cable limit behind the mount, it goes to the first further copy that fits the cables, stop included, however many turns on that is.
 - If both ways take the same number of ticks, the one whose azimuth arrives first wins, and then clockwise. Arrivals within 1e-14 of each other, as a fraction, are a tie.
 - The axis that arrives first follows the target until the move ends, and has to stay inside its limits meanwhile.

@@ -59,9 +59,14 @@ A way is only clear if it would still be clear with a stop added to its end. In 
 With the mount above at azimuth 200, a target at 212 that drifts at 3 degrees a second could be met clockwise at 268.1. Stopping takes 3.75 degrees and the cables end at 270, so the move goes the other way round.
 
 ## What it assumes
-- Each axis goes as fast as its limits allow, and follows the target once it's there. The planner chooses which way to turn, but it doesn't steer around a patch or wait for a star to rise.
+- Each axis goes as fast as its limits allow, and follows the target once it's there. The planner compares just the two ways round. It doesn't steer around a patch, go a turn further to miss one, wait for a star to rise or ease onto a limit. So a refusal means that neither of those ways is clear, though some other move might be.
+- Room to stop is all that's required after a move, and no time for tracking is. A star at azimuth 269.9 may be met just before it reaches a cable limit at 270, so look at `move.end()` if you need to follow it for long.
+- A mount that starts in forbidden sky gets no move. To lead it out, make a second `Planner` with that patch shrunk until the mount is just outside it, and plan to a target that's clear of the whole patch. Then go back to the first planner. Leaving the patch out altogether works too, but then nothing keeps the move from going deeper into it.
 - A target drifts at a steady speed on each axis. A real star's path bends, by a few arcseconds in a minute and by much more near the zenith. To take that out, pass the move's duration to `star_target` as `exact_after`, and plan again.
 - Forbidden sky is checked at ticks, so a patch that's thinner than one tick's travel can be crossed between two of them.
+- A rectangle is tested on the axes' angles, even at the zenith. So the mount may point straight up at an azimuth that's outside a rectangle that reaches it. Use a circle to forbid the zenith.
+- A target that's past a limit only by rounding is past it. If the cables end at -75.1, a target at -75.1 is on the limit, but as F64s 284.9 is 3e-14 degrees past it, and is refused or met a turn away.
+- A duration that's exactly a whole number of ticks may take one more, since never rounding down matters more. With azimuth speed 3, acceleration 1 and jerk 5, going from 0 to 30 takes 13.2 seconds, and gets 13201 ticks at 1,000 a second.
 - The mount's azimuth counts how far the cables are wound. Cable limits and other azimuths have to be within 3600 degrees of 0, and elevation limits within 90. For a mount with slip rings, give wide limits and a start from 0 to 360.
 - Limits on speed, acceleration and jerk can be from 1e-6 to 1e9, and ticks a second from 1e-6 to 1e6.
 

@@ -51,6 +51,19 @@ test "the first and last ticks are checked, and of overlapping patches the first
   expect plan([disk(0.0, 45.0, 0.0)], fixed(0.0, 45.0)) == obstructed(enters(0, 0), :cable_limit)
 }
 
+test "a mount in a patch gets no move, but one with the patch shrunk leads out and no deeper" {
+  // The mount is 3.54 degrees from the circle's center, and the short way to 100 goes through that.
+  target = fixed(each(100.0, 260.0), 45.0)
+  expect plan([disk(5.0, 45.0, 10.0)], target) == obstructed(enters(0, 0), enters(0, 0))
+  expect move_of(plan([disk(5.0, 45.0, 3.5)], target)).turn == :counterclockwise
+}
+
+test "a rectangle is tested on the axes' angles, even at the zenith" {
+  tall: Patch = :rectangle(Rectangle { from_azimuth: 40.0, to_azimuth: 50.0, low: 0.0, high: 90.0 })
+  expect plan([tall], fixed(0.0, 90.0)) is :move(_)
+  expect plan([disk(45.0, 90.0, 0.0)], fixed(0.0, 90.0)) is :refused(_)
+}
+
 test "the patch that's entered first is named, wherever it is in the list" {
   walls = List.filled_by(100, index => wall(79.0 - 0.5 * F64(index), 80.0))
   expect plan(walls + walls, fixed(80.0, 45.0)) == obstructed(enters(99, 888), :cable_limit)

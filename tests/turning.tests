@@ -35,6 +35,18 @@ test "a duration of exactly whole ticks gets no more, if its arithmetic is exact
   }
 }
 
+test "it may get one more if its arithmetic isn't, as in README.md" {
+  axis = Axis { ..azimuth, max_speed: 3.0, max_acceleration: 1.0, max_jerk: 5.0 }
+  planner = Planner(Mount { azimuth: axis, elevation, ticks_per_second: 1000.0 })
+  expect move_of(planner.plan(fixed(0.0, 45.0), [fixed(30.0, 45.0)])[0]).ticks == 13201
+}
+
+test "a target that's past a limit only by rounding is past it" {
+  planner = Planner(Mount { ..mount, azimuth: Axis { ..azimuth, low: -75.1 } })
+  outcomes = planner.plan(fixed(0.0, 45.0), [fixed(-75.1, 45.0), fixed(284.9, 45.0)])
+  expect outcomes[0] is :move(_) and outcomes[1] == obstructed(:cable_limit, :cable_limit)
+}
+
 test "the slower axis sets the time, and the azimuth still takes the shorter turn" {
   move = move_of(outcome(fixed(0.0, 20.0), fixed(340.0, 80.0)))
   expect (move.turn, move.ticks) == (Turn.counterclockwise, 1800)
