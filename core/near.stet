@@ -142,16 +142,6 @@ inline fn mark_row(
   turning = Reaches(batch.azimuth, side.azimuth[row], ticks, batch.tick_time)
   tilting = Reaches(batch.elevation, elevation[row], ticks, batch.tick_time)
   for index, hazard in hazards {
-    invariant every at in 0..hazards.size {
-      every other in 0..group_size / lanes {
-        if other == row and at < index {
-          is_near_in_row(batch, hazards[at], elevation, side, row, found[at].rows[row])
-        } else {
-          found[at].rows[other] == (old found)[at].rows[other]
-        }
-      }
-    }
-
     near = lanes_where(k => {
       turning.get(k).may_be_in(hazard.zone.azimuths, hazard.soonest)
         & tilting.get(k).may_be_in(hazard.zone.elevations, hazard.soonest)

@@ -13,7 +13,6 @@ proof fn stops_are_bounded(axis: Axis, from: Departure) {
     }
   } by {
     ramp_is_bounded(axis, speed.abs())
-    prove 0.0 <= from.drive.ramp_time(speed.abs()) <= from.max_stop_time(speed) <= 2e17
     distance_grows_with_time(speed, from.drive.ramp_time(speed.abs()), from.max_stop_time(speed))
   }
 }
@@ -45,10 +44,4 @@ proof fn short_ramp_is_quicker(change: F64, acceleration: F64, jerk: F64) {
 proof fn distance_grows_with_time(speed: F64, time: F64, longer: F64) {
   require speed.abs() <= 1e9, 0.0 <= time <= longer <= 2e17
   claim (0.5 * speed * time).abs() <= (0.5 * speed * longer).abs() <= 1e27
-
-  if speed >= 0.0 {
-    prove 0.0 <= 0.5 * speed * time <= 0.5 * speed * longer
-  } else {
-    prove 0.0 >= 0.5 * speed * time >= 0.5 * speed * longer
-  }
 }

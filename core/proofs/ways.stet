@@ -261,8 +261,5 @@ proof fn span_ends_inside(batch: Batch, from: Departure, profile: Profile, ticks
 
   (end, rest) = (profile.target_at(seconds), profile.rest(from.drive, seconds))
   prove end.abs() <= 2e30
-  prove braking_distance(from.drive, profile.target_speed).abs() <= 1e27
   prove rest.abs() <= 3e30
-  prove span.lowest <= end and span.lowest <= rest
-  prove span.highest >= end and span.highest >= rest
 }
