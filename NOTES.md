@@ -8,15 +8,18 @@ None.
 2. The cables are never overwound, and neither axis passes its limits, even for a moment.
 3. The telescope never points at forbidden sky at any tick of a move.
 4. A move starts from what the mount is doing, and ends on the target, moving with it.
-5. I get the quicker way that's clear and leaves room to stop, and a refusal only if neither way is clear, with the true reason.
+5. I get the quicker way that's clear and leaves room to stop, and a refusal only if neither way is clear, with the true reason. Where detours are tried, rule 11 applies instead.
 6. A duration is a whole number of ticks, rounded up and never down.
 7. Every target gets exactly one result, and the other targets in the batch make no difference to it.
 8. At the end of any move that I'm given, the mount can still stop without passing a limit or pointing at forbidden sky at any tick.
+9. A detour keeps every rule that a direct move keeps, from its first tick to the end of its stop, with no jump where legs join.
+10. Asking for detours never loses me a target, and never costs me a tick.
+11. Where detours are tried, I get the quickest that's clear of the detours and the other direct way, and a refusal only if none is.
 
 ## Other rules
 - Room to stop is all that's required after a move. No time for tracking is.
 - A mount that starts in forbidden sky gets no move.
-- The planner compares just two ways, one each way round, in which each axis goes as fast as it can. It doesn't steer around a patch, go a turn further to miss one, wait for a star to rise or ease onto a limit.
+- Without a clearance, the planner compares just two ways, one each way round, in which each axis goes as fast as it can. It doesn't steer around a patch, go a turn further to miss one, wait for a star to rise or ease onto a limit.
 - A target drifts at a steady speed on each axis.
 - Forbidden sky is checked at every tick, including a move's first and last, and not between ticks.
 - A target that's past a limit only by rounding is past it.
@@ -28,8 +31,19 @@ None.
 - A target that the mount is already tracking takes 0 ticks. If their azimuths differ by rounding, as -0.1 and 359.9 do, it takes a move of a fraction of a millisecond, rounded up.
 - A move of 0 ticks needs room to stop too.
 - A closed way gets the first of these reasons that its move or its stop has: an elevation limit, the cables, and then the first tick in forbidden sky.
-- A move may start exactly on a limit, and end on one unless its target is drifting past it. Where an axis turns back, it keeps 1e-9 degrees from one.
+- A move may start exactly on a limit, and end on one unless its target is drifting past it. So may each leg of a detour. Where an axis turns back within a move or a leg, it keeps 1e-9 degrees from one.
 - A tick within 1e-9 degrees of a patch counts as in it. For a circle that margin grows with the radius, and is about 1e-7 at 179 degrees.
 - The tick that a refusal names is only as exact as the positions, which are rounded by about 1e-12 degrees. That shows only if the mount moves less than that in a tick.
 - Patches stay still, so a circle for the Sun needs room for its motion during a move.
 - A rectangle goes all the way round if its azimuths are a turn or more apart, less 1e-9 degrees for rounding.
+- A clearance from 0.001 to 30 degrees asks for detours. Any other makes the planner fail, with a reason of its own.
+- A rectangle is its own box, and has none if it goes all the way round. A circle's box is the smallest that holds it, or if it reaches the zenith or the nadir, 90 degrees of azimuth and its radius in elevation to each side of its center.
+- The waypoints are the corners of each box, widened by the clearance in the axes' angles. A corner beyond an elevation limit moves onto it. A corner counts at every winding that's inside the cable limits and within 360 degrees of the start's azimuth, ends included.
+- Detours are tried for a target only if it would get a move with no patches, and forbidden sky closes that move or its stop.
+- Each leg of a detour is a direct move. One to a waypoint ends at rest on it, at that winding, and the next starts at that tick. Each waypoint is reached at the earliest tick that such legs allow.
+- The last leg is either of the two ways from the last waypoint to the target, which has been drifting since the detour began.
+- Each leg is rounded up to a whole tick by itself, so each may take the one extra tick.
+- In a tie in ticks, fewer waypoints win. Then the detour whose last waypoint is reached first wins, then the one where that has the lesser azimuth, and then the lower elevation. The same rule picks the route to each waypoint.
+- If no detour is clear and neither direct way is, the refusal gives the reasons for the two direct ways.
+- A detour's turn is counterclockwise if it ends at a lesser azimuth than it began, and otherwise clockwise.
+- A detour of more than 2^56 ticks isn't offered, since a move can't count them. That's over 2,000 years at the highest tick rate.
