@@ -5,6 +5,7 @@ pub module
 must only panic explicitly
 must terminate
 
+import ./core/corners
 import ./core/mount
 import ./core/move
 import ./core/planner
@@ -37,6 +38,7 @@ pub type Intrusion = move.Intrusion
 pub type AxisName = mount.AxisName
 pub type MountError = mount.MountError
 pub type BadPatch = sky.BadPatch
+pub type BadClearance = corners.BadClearance
 pub type StartError = mount.StartError
 
 // The target for a star whose hour angle, which grows westward, is given for the start of the move.

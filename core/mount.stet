@@ -93,4 +93,4 @@ fn Axis.has_usable_rates(self) -> Bool {
   [@max_speed, @max_acceleration, @max_jerk].all(rate => min_rate <= rate <= max_rate)
 }
 
-fn Axis.allows(self, position: F64) -> Bool { @low <= position <= @high }
+internal fn Axis.allows(self, position: F64) -> Bool { @low <= position <= @high }

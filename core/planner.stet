@@ -2,6 +2,7 @@
 
 part laws, proofs/planner
 
+import ./corners { BadClearance, Corner, corners_of }
 import ./course { Course }
 import ./lanes { Slot, Slots, SlotsLeft, group_size, lanes }
 import ./mount {
@@ -14,17 +15,25 @@ import ./solve { Profiles }
 import ./sweep { Found, Sweep, first_intrusion, whole }
 import ./ways { Batch, Side, Way, Ways, ends_inside, is_rounded_up, is_turns_from, way_to }
 
-// The sky has a copy of each patch for every turn of the cables that it's on.
-pub type Planner { mount: Mount, sky: List<Zone> }
+// The sky has a copy of each patch for every turn of the cables that it's on. There are no
+// corners unless the builder asked for detours.
+pub type Planner { mount: Mount, sky: List<Zone>, corners: List<Corner> }
   claim @mount.is_usable()
 
-pub fn Planner.new(mount: Mount, forbidden: [Patch] = []) -> Planner fails MountError | BadPatch {
+// A clearance asks for detours, and says how many degrees their waypoints are from the patches.
+pub fn Planner.new(mount: Mount, forbidden: [Patch] = [], clearance: F64? = none) -> Planner
+    fails MountError | BadPatch | BadClearance {
   // The laws are about the mount that's kept, so it has to be the builder's.
   claim if succeeds { result.mount == mount }
-  claim succeeds == (mount.is_usable() and forbidden.all(patch => is_valid(patch)))
+  claim succeeds
+    == (mount.is_usable()
+      and forbidden.all(patch => is_valid(patch))
+      and (clearance is not some(degrees) or 0.001 <= degrees <= 30.0))
 
   check_mount(mount)
-  Planner { mount, sky: copies_between(zones_of(forbidden), mount.azimuth.low, mount.azimuth.high) }
+  sky = copies_between(zones_of(forbidden), mount.azimuth.low, mount.azimuth.high)
+  degrees = clearance else return Planner { mount, sky, corners: [] }
+  Planner { mount, sky, corners: corners_of(mount, forbidden, degrees) }
 }
 
 // Returns an outcome for each target, in the same order.

@@ -71,10 +71,14 @@ fn circle_zone(index: Size, circle: Circle) -> Zone {
   }
 }
 
+// Without the margin, rounding could turn a whole band into a line.
+internal fn Rectangle.goes_all_the_way_round(self) -> Bool {
+  (@to_azimuth - @from_azimuth).abs() >= full_turn - rounding_margin
+}
+
 fn rectangle_zone(index: Size, rectangle: Rectangle) -> Zone {
-  // Without the margin, rounding could turn a whole band into a line.
   apart = rectangle.to_azimuth - rectangle.from_azimuth
-  width = if apart.abs() >= full_turn - rounding_margin {
+  width = if rectangle.goes_all_the_way_round() {
     full_turn
   } else if apart < 0.0 {
     apart + full_turn

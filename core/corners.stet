@@ -1,0 +1,75 @@
+// The places that a detour may go through: the corners of a box around each patch.
+
+import ./mount { Mount, full_turn }
+import ./profile { Span }
+import ./sky { Circle, Patch }
+
+const min_clearance = 0.001
+const max_clearance = 30.0
+
+pub data BadClearance {}
+
+BadClearance is Shown {
+  fn text(self) -> Text { "the clearance must be from 0.001 to 30 degrees" }
+}
+
+// Its azimuth says how far the cables are wound.
+pub data Corner { azimuth: F64, elevation: F64 }
+
+// A corner's azimuth is less than 11 turns from 0, and the cable limits are at most 10.
+const max_turns = 21
+
+// Every winding of each corner that's inside the cable limits, in order of azimuth and then
+// elevation. That order settles ties between detours.
+pub fn corners_of(mount: Mount, patches: [Patch], clearance: F64) -> List<Corner>
+    fails BadClearance {
+  require mount.elevation.low <= mount.elevation.high
+  claim succeeds == (0.001 <= clearance <= 30.0)
+
+  if not (min_clearance <= clearance <= max_clearance) { fail BadClearance {} }
+
+  var corners = List<Corner>()
+  for patch in patches {
+    box = box_of(patch) else continue
+    for side in [box.left - clearance, box.right + clearance] {
+      for level in [box.elevations.lowest - clearance, box.elevations.highest + clearance] {
+        elevation = level.clamp(mount.elevation.low, mount.elevation.high)
+        for turns in -max_turns..=max_turns {
+          azimuth = side + full_turn * F64(turns)
+          if mount.azimuth.allows(azimuth) { corners.push(Corner { azimuth, elevation }) }
+        }
+      }
+    }
+  }
+
+  corners.sort_by(corner => (corner.azimuth, corner.elevation))
+  corners.dedup()
+  corners
+}
+
+// It runs clockwise from `left` to `right`, which may be given on different turns.
+data Bounds { left: F64, right: F64, elevations: Span }
+
+fn box_of(patch: Patch) -> Bounds? {
+  match patch {
+    :circle(c) => Bounds {
+      left: c.azimuth - half_width(c),
+      right: c.azimuth + half_width(c),
+      elevations: Span { lowest: c.elevation - c.radius, highest: c.elevation + c.radius },
+    }
+    :rectangle(r) if r.goes_all_the_way_round() => none
+    :rectangle(r) => Bounds {
+      left: r.from_azimuth,
+      right: r.to_azimuth,
+      elevations: Span { lowest: r.low, highest: r.high },
+    }
+  }
+}
+
+fn half_width(circle: Circle) -> F64 {
+  if circle.elevation.abs() + circle.radius >= 90.0 { return 90.0 }
+
+  // Rounding can take this just over 1, for a circle that all but reaches the zenith.
+  sine = circle.radius.to_radians().sin() / circle.elevation.to_radians().cos()
+  min(sine, 1.0).asin().to_degrees()
+}
