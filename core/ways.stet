@@ -1,8 +1,9 @@
 // Works out the two ways to each target in a group, one for each turning direction, and holds them
 // to the mount's limits.
 
-part limits, proofs/ways
+part legs, limits, proofs/ways
 
+import ./corners { Corner }
 import ./lanes { Lane, Row, Slot, Slots, group_size, lanes, lanes_where, row_of }
 import ./mount { Mount, Pointing, full_turn, max_angle, max_ticks }
 import ./move { Refusal, Turn }
