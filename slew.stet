@@ -10,6 +10,7 @@ import ./core/mount
 import ./core/move
 import ./core/planner
 import ./core/profile
+import ./core/route
 import ./core/sky
 import ./core/stars
 
@@ -27,6 +28,7 @@ pub type Planner = planner.Planner
 pub type Outcome = move.Outcome
 pub type Move = move.Move
 pub type Turn = move.Turn
+pub type Waypoint = route.Waypoint
 pub type Setpoint = move.Setpoint
 pub type AxisState = profile.AxisState
 pub type Refusal = move.Refusal

@@ -1,8 +1,11 @@
 // What the planner returns for a target: a move, or the reason there is none.
 
+import hint
+
 import ./course { Course }
 import ./mount { AxisName, Pointing }
 import ./profile { AxisState }
+import ./route { Cost, Route, Waypoint }
 
 // Seen from above, clockwise is toward greater azimuths.
 pub type Turn = clockwise | counterclockwise
@@ -10,14 +13,19 @@ pub type Turn = clockwise | counterclockwise
 pub data Setpoint { azimuth: AxisState, elevation: AxisState }
 
 pub type Move {
+  // A detour's is counterclockwise only if it ends at a lesser azimuth than it began.
   pub readonly turn: Turn,
 
   // The first tick at which both axes are on the target, and moving with it.
   pub readonly ticks: Size,
 
   internal ticks_per_second: F64,
+
+  // A detour follows its route first, and these courses are its last leg. The targets that go by
+  // one route share it.
   internal azimuth: Course,
   internal elevation: Course,
+  internal route: Frozen<Route>? = none,
 }
 
 pub Move is Equal
@@ -32,14 +40,55 @@ internal inline fn Move.new(
   Move { turn, ticks, ticks_per_second, azimuth, elevation }
 }
 
+// The detour that follows a route and then makes this direct move. It's none if it would have too
+// many ticks to count.
+internal fn Move.after(self, route: Frozen<Route>) -> Move? {
+  Move {
+    ..self,
+    turn: if @end().azimuth < route.start_azimuth { :counterclockwise } else { :clockwise },
+    ticks: try Size.of(route.end.tick + @ticks),
+    route,
+  }
+}
+
+internal inline fn Move.cost(self) -> Cost {
+  Cost { ticks: @ticks, waypoints: @route?.legs.size else 0 }
+}
+
+// Where a detour comes to rest on its way, in order. A direct move has none.
+pub fn Move.waypoints(self) -> List<Waypoint> {
+  route = @route else return []
+  route.legs.map(leg => leg.end)
+}
+
 pub fn Move.seconds(self) -> F64 { F64(@ticks) / @ticks_per_second }
 
 // What the controller should command at a tick. Tick 0 is the start.
 pub inline fn Move.at(self, tick: Int) -> Setpoint {
   require 0 <= tick <= @ticks
 
-  time = F64(tick) / @ticks_per_second
-  Setpoint { azimuth: @azimuth.at(time), elevation: @elevation.at(time) }
+  if @route is some(route) { return @detour_at(route.value, tick) }
+  setpoint_at(@azimuth, @elevation, F64(tick) / @ticks_per_second)
+}
+
+// It's kept out of line, so that a loop over a direct move's ticks stays small.
+fn Move.detour_at(self, route: Route, tick: Size) -> Setpoint {
+  hint.no_inline()
+
+  var began: Size = 0
+  for leg in route.legs {
+    if tick < leg.end.tick {
+      return setpoint_at(leg.azimuth, leg.elevation, F64(tick - began) / @ticks_per_second)
+    }
+
+    began = leg.end.tick
+  }
+
+  setpoint_at(@azimuth, @elevation, F64(tick - began) / @ticks_per_second)
+}
+
+inline fn setpoint_at(azimuth: Course, elevation: Course, time: F64) -> Setpoint {
+  Setpoint { azimuth: azimuth.at(time), elevation: elevation.at(time) }
 }
 
 // The mount's state at the last tick, from which another move can be planned.

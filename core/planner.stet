@@ -1,15 +1,18 @@
 // Plans a batch of targets, and chooses between the two ways to each.
 
-part laws, proofs/planner
+part detours, laws, proofs/planner
 
 import ./corners { BadClearance, Corner, corners_of }
 import ./course { Course }
 import ./lanes { Slot, Slots, SlotsLeft, group_size, lanes }
 import ./mount {
-  Axis, Mount, MountError, Pointing, StartError, check_mount, check_start, max_ticks,
+  Axis, Mount, MountError, Pointing, StartError, check_mount, check_start, full_turn, max_angle,
+  max_ticks,
 }
 import ./move { Intrusion, Move, Obstacle, Obstacles, Outcome, Turn }
 import ./profile { AxisState, Departure, Drive, Profile, braking_distance, greater }
+import ./route { Cost, Route, unreached }
+import ./routes { routes_from }
 import ./sky { BadPatch, Patch, Zone, copies_between, is_valid, zones_of }
 import ./solve { Profiles }
 import ./sweep { Found, Sweep, first_intrusion, whole }
@@ -69,6 +72,7 @@ pub fn Planner.plan(self, start: Pointing, targets: [Pointing]) -> List<Outcome>
     plan_group(batch, @sky, targets[first..first + group.size], edit group)
   })
 
+  if not @corners.is_empty() { @steer(start, targets, edit outcomes) }
   outcomes
 }
 

@@ -15,17 +15,26 @@ internal inline fn Waypoint.pointing(self) -> Pointing {
 pub data Leg { azimuth: Course, elevation: Course, end: Waypoint }
 
 // It ends where its last leg does. With no legs, that's the start, at tick 0.
-pub data Route { legs: List<Leg>, end: Waypoint }
+pub data Route { start_azimuth: F64, legs: List<Leg>, end: Waypoint }
 
 pub fn Route.new(start: Pointing) -> Route {
-  Route { legs: [], end: Waypoint { azimuth: start.azimuth, elevation: start.elevation, tick: 0 } }
+  Route {
+    start_azimuth: start.azimuth,
+    legs: [],
+    end: Waypoint { azimuth: start.azimuth, elevation: start.elevation, tick: 0 },
+  }
 }
 
-pub fn Route.then(self, leg: Leg) -> Route { Route { legs: @legs + [leg], end: leg.end } }
+pub fn Route.then(self, leg: Leg) -> Route {
+  Route { start_azimuth: @start_azimuth, legs: @legs + [leg], end: leg.end }
+}
 
 // Fewer ticks win, and then fewer waypoints.
 pub data Cost { ticks: Int, waypoints: Int }
 
 pub Cost is Ordered
+
+// This is more than any route or move costs.
+pub const unreached = Cost { ticks: Int.max_value(), waypoints: 0 }
 
 pub inline fn Route.cost(self) -> Cost { Cost { ticks: @end.tick, waypoints: @legs.size } }

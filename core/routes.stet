@@ -5,15 +5,13 @@ import ./corners { Corner }
 import ./course { Course }
 import ./lanes { Slots, group_size }
 import ./mount { Mount, Pointing, full_turn }
-import ./route { Cost, Leg, Route, Waypoint }
+import ./route { Cost, Leg, Route, Waypoint, unreached }
 import ./sky { Zone }
 import ./sweep { Sweep, whole }
 import ./ways { Batch, Legs, Way }
 
 // A corner, and the best route to it that's been found so far.
 data Waiting { corner: Corner, route: Route? = none }
-
-const unreached = Cost { ticks: Int.max_value(), waypoints: 0 }
 
 fn Waiting.cost(self) -> Cost { @route?.cost() else unreached }
 
