@@ -13,6 +13,11 @@ pub type Turn = clockwise | counterclockwise
 pub data Setpoint { azimuth: AxisState, elevation: AxisState }
 
 pub type Move {
+  // A detour follows its route, and then the courses below, which are its last leg. The targets
+  // that go by one route share it. Every outcome that's replaced or dropped is tested for one,
+  // which is quickest if it's the first field.
+  internal route: Frozen<Route>? = none,
+
   // A detour's is counterclockwise only if it ends at a lesser azimuth than it began.
   pub readonly turn: Turn,
 
@@ -20,12 +25,8 @@ pub type Move {
   pub readonly ticks: Size,
 
   internal ticks_per_second: F64,
-
-  // A detour follows its route first, and these courses are its last leg. The targets that go by
-  // one route share it.
   internal azimuth: Course,
   internal elevation: Course,
-  internal route: Frozen<Route>? = none,
 }
 
 pub Move is Equal
