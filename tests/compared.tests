@@ -1,13 +1,15 @@
 // The planner against the plain one, in random scenes.
 
 import random
-import slew { Axis, AxisState, Circle, Mount, Outcome, Planner, Pointing, Rectangle, Turn }
+import slew { Axis, AxisState, Circle, Mount, Move, Outcome, Planner, Pointing, Rectangle, Turn }
 
-import ./helpers { mount }
+import ./helpers { mount, move_of }
 import ./plain { PlainOutcome, Scene }
+import ./plain_detours { Trip, trip_at }
 import ./round { round_scene, round_targets }
 import ./scenes {
-  any_patch, any_scene, any_targets, between, cramped_scene, fast_targets, log_between,
+  any_clearance, any_patch, any_scene, any_targets, between, blocked_scene, cramped_scene,
+  fast_targets, log_between,
 }
 
 fn is_close(a: AxisState, b: AxisState) -> Bool {
@@ -167,4 +169,64 @@ test "none reaches a fast target sooner, though it goes round many times meanwhi
   }
 
   expect_best_winding(scene, target, 150)
+}
+
+// Returns how many waypoints each move has.
+fn expect_plain_detours(scene: Scene, clearance: F64, targets: [Pointing]) -> List<Int> {
+  routes = plain_detours.routes_of(scene, clearance)
+  var counts = List<Int>()
+  for index, found in Planner(scene.mount, scene.forbidden, clearance).plan(scene.start, targets) {
+    match plain_detours.plan(scene, routes, targets[index]) {
+      :refused(why) => expect found == :refused(why)
+      :trip(trip) => {
+        expect_same_trip(scene, move_of(found), trip)
+        counts.push(trip.route.waypoints.size)
+      }
+    }
+  }
+
+  counts
+}
+
+fn expect_same_trip(scene: Scene, move: Move, trip: Trip) {
+  expect (move.turn, move.ticks) == (trip.turn, trip.ticks)
+  expect move.waypoints().map(at => at.tick) == trip.route.waypoints.map(at => at.tick)
+  for index, found in move.waypoints() {
+    expect found.azimuth.is_near(trip.route.waypoints[index].azimuth, 1e-9)
+    expect found.elevation.is_near(trip.route.waypoints[index].elevation, 1e-9)
+  }
+
+  for part in 0..=16 {
+    tick = move.ticks * part / 16
+    expected = trip_at(scene.mount, trip, tick)
+    expect is_close(move.at(tick).azimuth, expected.azimuth)
+    expect is_close(move.at(tick).elevation, expected.elevation)
+  }
+}
+
+test "with a clearance, it gives the plain planner's detours and refusals" (seed: u32) {
+  set_time_limit(120s)
+  var rng = random.new(seed)
+  scene = blocked_scene(edit rng)
+  _ = expect_plain_detours(scene, any_clearance(edit rng), any_targets(edit rng, scene, 6))
+}
+
+test "it does for fast targets near limits and patches, where a detour's stop matters" (seed: u32) {
+  set_time_limit(120s)
+  var rng = random.new(seed)
+  scene = cramped_scene(edit rng)
+  _ = expect_plain_detours(scene, any_clearance(edit rng), fast_targets(edit rng, scene, 6))
+}
+
+test "the blocked scenes do call for detours, of one waypoint and of several" {
+  set_time_limit(120s)
+  var rng = random.new(1), counts = List<Int>()
+  for _ in 0..30 {
+    scene = blocked_scene(edit rng)
+    counts.append(
+      expect_plain_detours(scene, any_clearance(edit rng), any_targets(edit rng, scene, 10))
+    )
+  }
+
+  expect counts.count(count => count > 0) >= 30 and counts.has(2) and counts.has(3)
 }

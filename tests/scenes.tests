@@ -158,3 +158,31 @@ fn near_limit(edit rng: Rng, axis: Axis) -> F64 {
 fn fast_speed(edit rng: Rng, axis: Axis) -> F64 {
   if rng.chance(0.2) { 0.0 } else { between(edit rng, -0.5, 0.5) * axis.max_speed }
 }
+
+pub fn any_clearance(edit rng: Rng) -> F64 {
+  if rng.chance(0.5) { between(edit rng, 0.2, 5.0) } else { log_between(edit rng, 0.001, 30.0) }
+}
+
+// Large patches stand to one side of the mount, so that many moves are blocked. Walls rise from
+// below or hang from above, and a detour may have to weave between them.
+pub fn blocked_scene(edit rng: Rng) -> Scene {
+  var scene = Scene { ..any_scene(edit rng), forbidden: [] }
+  scene.mount.ticks_per_second = log_between(edit rng, 0.5, 5.0)
+  side = if scene.start.azimuth < 0.0 { 1.0 } else { -1.0 }
+  for _ in 0..1 + rng.below(5) {
+    azimuth = scene.start.azimuth + side * between(edit rng, -30.0, 150.0)
+    (elevation, width) = (between(edit rng, 15.0, 80.0), between(edit rng, 5.0, 40.0))
+    wall = Rectangle { from_azimuth: azimuth, to_azimuth: azimuth + width, low: -90.0, high: 90.0 }
+    patch: Patch = match rng.below(3) {
+      0 => :circle(Circle { azimuth, elevation, radius: width })
+      1 => :rectangle(Rectangle { ..wall, high: elevation })
+      else => :rectangle(Rectangle { ..wall, low: elevation })
+    }
+
+    if not plain.is_in(patch, scene.start.azimuth, scene.start.elevation) {
+      scene.forbidden.push(patch)
+    }
+  }
+
+  scene
+}
