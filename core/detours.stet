@@ -11,7 +11,7 @@ fn Planner.steer(self, start: Pointing, targets: [Pointing], edit outcomes: [Out
   blocked = find_blocked(Batch(@mount, start), targets, outcomes)
   if not blocked.has(true) { return }
 
-  routes = routes_from(@mount, @sky, start, @corners).map(route => Frozen.of(route))
+  routes = routes_from(@mount, @sky, start, @corners)
   outcomes.parallel_chunks(group_size, (first, edit group) => {
     end = first + group.size
     for route in routes {

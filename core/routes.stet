@@ -16,19 +16,24 @@ data Waiting { corner: Corner, route: Route? = none }
 fn Waiting.cost(self) -> Cost { @route?.cost() else unreached }
 
 // Returns a route for each corner that can be reached, in order of cost and then of the corners.
-pub fn routes_from(mount: Mount, sky: [Zone], start: Pointing, corners: [Corner]) -> List<Route> {
+pub fn routes_from(
+  mount: Mount,
+  sky: [Zone],
+  start: Pointing,
+  corners: [Corner],
+) -> List<Frozen<Route>> {
   var waiting = corners
     .filter(corner => (corner.azimuth - start.azimuth).abs() <= full_turn)
     .map(corner => Waiting { corner })
   try_legs(Batch(mount, start), sky, Route(start), edit waiting)
 
-  var routes = List<Route>()
+  var routes = List<Frozen<Route>>()
   while waiting.find_min_by(next => next.cost()) is some(at) {
     decreases waiting.size
 
     route = waiting.remove(at).route else break
     try_legs(Batch(mount, route.end.pointing()), sky, route, edit waiting)
-    routes.push(route)
+    routes.push(Frozen.of(route))
   }
 
   routes

@@ -3,10 +3,10 @@
 import random
 import slew { Axis, AxisState, Circle, Mount, Move, Outcome, Planner, Pointing, Rectangle, Turn }
 
-import ./helpers { mount, move_of }
+import ./helpers { fixed, mount, move_of }
 import ./plain { PlainOutcome, Scene }
 import ./plain_detours { Trip, trip_at }
-import ./round { round_scene, round_targets }
+import ./round { round_clearance, round_scene, round_targets }
 import ./scenes {
   any_clearance, any_patch, any_scene, any_targets, between, blocked_scene, cramped_scene,
   fast_targets, log_between,
@@ -229,4 +229,29 @@ test "the blocked scenes do call for detours, of one waypoint and of several" {
   }
 
   expect counts.count(count => count > 0) >= 30 and counts.has(2) and counts.has(3)
+}
+
+fn plain_ticks(scene: Scene, clearance: F64, targets: [Pointing]) -> List<Int?> {
+  routes = plain_detours.routes_of(scene, clearance)
+  targets.map(target => {
+    if plain_detours.plan(scene, routes, target) is :trip(trip) { some(trip.ticks) } else { none }
+  })
+}
+
+// Each leg that's exactly a whole number of ticks may take one more. For a still target that's all
+// that changes, so the total is from the plain planner's with no such ticks to that with them all.
+test "a detour to a still target takes the plain planner's ticks in round scenes" (seed: u32) {
+  set_time_limit(120s)
+  var rng = random.new(seed)
+  (scene, clearance) = (round_scene(edit rng), round_clearance(edit rng))
+  targets = round_targets(edit rng, scene, 10).map(at => fixed(at.azimuth, at.elevation))
+  fewest = plain_ticks(scene, clearance, targets)
+  most = plain_ticks(Scene { ..scene, late: [:clockwise, :counterclockwise] }, clearance, targets)
+  for index, found in Planner(scene.mount, scene.forbidden, clearance).plan(scene.start, targets) {
+    if found is :move(move) {
+      expect fewest[index] is some(low) and most[index] is some(high) and low <= move.ticks <= high
+    } else {
+      expect fewest[index] is none
+    }
+  }
 }

@@ -141,3 +141,56 @@ test "with no clear detour, a refusal gives the reasons for the direct ways" {
   expect refusal(outcome([sun], fixed(50.0, 45.0), north))
     == "clockwise overwinds the cables, and counterclockwise enters forbidden patch 0 at tick 0"
 }
+
+const ledge: Patch =
+  :rectangle(Rectangle { from_azimuth: 40.0, to_azimuth: 50.0, low: 44.0, high: 46.0 })
+
+test "of two detours that tie, the one whose last waypoint is lower wins" {
+  // Over and under are mirror images.
+  expect_move(outcome([ledge], north, fixed(90.0, 45.0)), :clockwise, 28500, [(51.0, 43.0, 15750)])
+}
+
+test "a direct way wins a tie with a detour" {
+  expect_move(outcome([ledge], north, fixed(174.0, 45.0)), :counterclockwise, 49500, [])
+  expect_move(outcome([ledge], north, fixed(173.996, 45.0)), :clockwise, 49499, [
+    (51.0, 43.0, 15750),
+  ])
+}
+
+test "a target that would get no move with no patches gets no detour" {
+  // It's too low when the mount could first meet it, though it has risen by the time of a detour.
+  rising = Pointing { ..fixed(80.0, 5.0), elevation_speed: 0.3 }
+  expect outcome([sun], north, rising) == :refused(:elevation_limit)
+}
+
+test "a target may drift past 3600 degrees before the last leg starts" {
+  start = fixed(-20.0, 45.0)
+  near = move_of(outcome([sun], start, Pointing { ..fixed(359.0, 45.0), azimuth_speed: 3.0 }))
+  far = move_of(outcome([sun], start, Pointing { ..fixed(3599.0, 45.0), azimuth_speed: 3.0 }))
+  expect near.waypoints().size == 1
+  expect (far.ticks, far.waypoints()) == (near.ticks, near.waypoints())
+}
+
+test "a detour with too many ticks to count isn't offered, and spoils no other target" {
+  // The gaps between the ledges are at alternate ends, and crossing takes 3e14 ticks.
+  creeping = Mount {
+    azimuth: Axis { ..azimuth, low: -160.0, high: 160.0, max_speed: 1e-6 },
+    elevation: Axis { ..mount.elevation, low: 0.0, max_speed: 1e-6 },
+    ticks_per_second: 1e6,
+  }
+
+  ledges = List.filled_by(260, at => {
+    (low, shift) = (0.25 * F64(at + 1), if at % 2 == 0 { 10.0 } else { -10.0 })
+    Patch.rectangle(Rectangle {
+      from_azimuth: shift - 160.0,
+      to_azimuth: shift + 160.0,
+      low,
+      high: low + 0.05,
+    })
+  })
+
+  outcomes =
+    Planner(creeping, ledges, 0.01).plan(fixed(0.0, 0.0), [fixed(0.0, 55.1), fixed(0.0, 70.0)])
+  expect outcomes[0] is :move(move) and move.ticks > 1 << 55 and move.end() == fixed(0.0, 55.1)
+  expect outcomes[1] is :refused(:obstructed(_))
+}

@@ -4,8 +4,11 @@ import random { Rng }
 import slew { Axis, AxisState, Mount, Move, Planner, Pointing, Setpoint }
 
 import ./plain { Scene, Stop, can_stop, is_in }
-import ./round { round_scene, round_targets }
-import ./scenes { any_scene, any_targets, between, cramped_scene, fast_targets, log_between }
+import ./round { round_clearance, round_scene, round_targets }
+import ./scenes {
+  any_clearance, any_scene, any_targets, between, blocked_scene, cramped_scene, fast_targets,
+  log_between,
+}
 
 // These allow nothing for rounding.
 fn expect_within(axis: Axis, state: AxisState) {
@@ -58,10 +61,23 @@ fn expect_smooth(axis: Axis, step: F64, p: [F64]) {
   expect (p[3] - 3.0 * p[2] + 3.0 * p[1] - p[0]).abs() <= axis.max_jerk * step * step * step + 1e-11
 }
 
-fn expect_every_tick(scene: Scene, targets: [Pointing]) {
-  for index, outcome in Planner(scene.mount, scene.forbidden).plan(scene.start, targets) {
+// It's exactly on each waypoint at that tick, and at rest.
+fn expect_waypoints(move: Move) {
+  expect move.waypoints().map(waypoint => waypoint.tick).is_sorted()
+  for waypoint in move.waypoints() {
+    now = move.at(waypoint.tick)
+    expect now.azimuth == AxisState { position: waypoint.azimuth, speed: 0.0, acceleration: 0.0 }
+    expect now.elevation
+      == AxisState { position: waypoint.elevation, speed: 0.0, acceleration: 0.0 }
+  }
+}
+
+fn expect_every_tick(scene: Scene, targets: [Pointing], clearance: F64? = none) {
+  planner = Planner(scene.mount, scene.forbidden, clearance)
+  for index, outcome in planner.plan(scene.start, targets) {
     :move(move) = outcome else continue
     expect_ends(scene.start, targets[index], move)
+    expect_waypoints(move)
     expect_room_to_stop(scene, move)
     for tick in 0..=move.ticks { expect_safe(scene, move, tick) }
 
@@ -96,6 +112,39 @@ test "every tick is, for fast targets near limits and patches" (seed: u32) {
   var rng = random.new(seed)
   scene = cramped_scene(edit rng)
   expect_every_tick(scene, fast_targets(edit rng, scene, 12))
+}
+
+test "every tick of a detour is, including where its legs join" (seed: u32) {
+  var rng = random.new(seed)
+  var scene = blocked_scene(edit rng)
+  scene.mount.ticks_per_second = log_between(edit rng, 0.5, 30.0)
+  expect_every_tick(scene, any_targets(edit rng, scene, 12), any_clearance(edit rng))
+
+  round = round_scene(edit rng)
+  expect_every_tick(round, round_targets(edit rng, round, 20), round_clearance(edit rng))
+
+  cramped = cramped_scene(edit rng)
+  expect_every_tick(cramped, fast_targets(edit rng, cramped, 12), any_clearance(edit rng))
+}
+
+fn expect_no_worse(scene: Scene, targets: [Pointing], clearance: F64) {
+  steered = Planner(scene.mount, scene.forbidden, clearance).plan(scene.start, targets)
+  for index, direct in Planner(scene.mount, scene.forbidden).plan(scene.start, targets) {
+    if steered[index] is :move(detour) and not detour.waypoints().is_empty() {
+      expect direct is not :move(move) or detour.ticks < move.ticks
+    } else {
+      expect steered[index] == direct
+    }
+  }
+}
+
+test "asking for detours changes an outcome only to a detour that's better" (seed: u32) {
+  var rng = random.new(seed)
+  scene = blocked_scene(edit rng)
+  expect_no_worse(scene, any_targets(edit rng, scene, 50), any_clearance(edit rng))
+
+  round = round_scene(edit rng)
+  expect_no_worse(round, round_targets(edit rng, round, 50), round_clearance(edit rng))
 }
 
 test "a move of one ramp starts from the mount's state, and may start on a limit" (seed: u32) {
@@ -214,9 +263,16 @@ test "the rules hold for the most extreme mounts, on moves that start or end on 
   var targets = List<Pointing>()
   for _ in 0..30 { targets.push(extreme_pointing(edit rng, mount)) }
 
-  for index, outcome in Planner(mount, scene.forbidden).plan(scene.start, targets) {
+  expect_at_samples(scene, targets, none)
+  expect_at_samples(scene, targets, any_clearance(edit rng))
+}
+
+fn expect_at_samples(scene: Scene, targets: [Pointing], clearance: F64?) {
+  mount = scene.mount
+  for index, outcome in Planner(mount, scene.forbidden, clearance).plan(scene.start, targets) {
     :move(move) = outcome else continue
     expect_ends(scene.start, targets[index], move)
+    expect_waypoints(move)
     expect_room_to_stop(scene, move)
     stop = Stop(mount, move.at(move.ticks))
     for shift in 0..54 {
@@ -238,10 +294,19 @@ fn expect_independent(seed: u32, count: Size) {
 
   cramped = cramped_scene(edit rng)
   expect_same_alone(edit rng, cramped, fast_targets(edit rng, cramped, count))
+
+  blocked = blocked_scene(edit rng)
+  clearance = any_clearance(edit rng)
+  expect_same_alone(edit rng, blocked, any_targets(edit rng, blocked, count), clearance)
 }
 
-fn expect_same_alone(edit rng: Rng, scene: Scene, take good: List<Pointing>) {
-  planner = Planner(scene.mount, scene.forbidden)
+fn expect_same_alone(
+  edit rng: Rng,
+  scene: Scene,
+  take good: List<Pointing>,
+  clearance: F64? = none,
+) {
+  planner = Planner(scene.mount, scene.forbidden, clearance)
   var targets = good
   for edit target in targets {
     if rng.chance(0.05) { target.azimuth = F64.nan() }
