@@ -52,8 +52,14 @@ fn patches(count: Size) -> List<Patch> {
   found
 }
 
-fn time_batch(sky: Str, forbidden: [Patch], from: Pointing, targets: [Pointing]) {
-  planner = Planner(mount, forbidden)
+fn time_batch(
+  sky: Str,
+  forbidden: [Patch],
+  from: Pointing,
+  targets: [Pointing],
+  clearance: F64? = none,
+) {
+  planner = Planner(mount, forbidden, clearance)
   var best = 1h, moves = 0, ticks = 0
   for _ in 0..max(3, 200_000 / targets.size) {
     began = Clock.monotonic()
@@ -86,6 +92,10 @@ fn main() {
   }
 
   time_batch("8 patches", patches(8), start, stars(1_000_000))
+
+  for (count, size) in [(8, 10_000), (64, 10_000), (8, 1_000_000)] {
+    time_batch("{count} patches, with detours", patches(count), start, stars(size), 1.0)
+  }
 
   // A satellite's drift is too fast for the planner's rough bounds to settle much.
   satellites = stars(10_000).map(star => {

@@ -1,5 +1,6 @@
 // Times a survey night's scheduling: 1,000 batches of 10,000 stars, one after another. What it
-// prints on standard output doesn't depend on speed, so two builds can be compared by it.
+// prints on standard output doesn't depend on speed, so two builds can be compared by it. Give it
+// a clearance, as in `night 1`, to plan with detours.
 
 import random
 import slew { Axis, Circle, Mount, Move, Obstacle, Outcome, Patch, Planner, Pointing, Rectangle }
@@ -113,10 +114,11 @@ fn pick(outcomes: [Outcome], from: Size) -> Move {
 }
 
 fn main() {
-  planner = Planner(mount, forbidden)
+  clearance = Env.args().first().map(arg => arg.to_float() else panic("a clearance is a number"))
+  planner = Planner(mount, forbidden, clearance)
   var stars = stars_above_horizon(), start = Pointing { azimuth: 150.0, elevation: 50.0 }
   var rng = random.new(2), totals = Totals {}
-  var converting = 0s, planning = 0s, reading = 0s, following = 0s
+  var converting = 0s, planning = 0s, reading = 0s, following = 0s, slowest = 0s
   for _ in 0..batches {
     began = Clock.monotonic()
     turn_sky(edit stars)
@@ -135,6 +137,7 @@ fn main() {
 
     converting += converted - began
     planning += planned - converted
+    slowest = max(slowest, planned - converted)
     reading += read - planned
     following += Clock.monotonic() - read
   }
@@ -145,4 +148,5 @@ fn main() {
   Log.line(
     "{(converting + planning + reading + following).ms()} ms: targets {converting.ms()}, plans {planning.ms()}, outcomes {reading.ms()}, ticks {following.ms()}"
   )
+  Log.line("the slowest plan took {slowest}")
 }

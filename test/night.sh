@@ -15,3 +15,12 @@ END
 
 STET_CORES=1 "$folder/night" | diff "$folder/expected" -
 "$folder/night" | diff "$folder/expected" -
+
+# The same night with detours. One core gave these totals too, but takes too long to run here.
+cat > "$folder/expected" <<END
+6427824 moves of 211717476017 ticks, 2590728 out of reach
+981448 obstructed, with checksum 30178733759
+32049983 ticks read, with checksum 1594121535.3
+END
+
+"$folder/night" 1 | diff "$folder/expected" -
