@@ -2,7 +2,7 @@
 
 import ./mount { Mount, full_turn }
 import ./profile { Span }
-import ./sky { Circle, Patch }
+import ./sky { Circle, Patch, is_valid }
 
 const min_clearance = 0.001
 const max_clearance = 30.0
@@ -16,6 +16,11 @@ BadClearance is Shown {
 // Its azimuth says how far the cables are wound.
 pub data Corner { azimuth: F64, elevation: F64 }
 
+pub spec fn Corner.is_inside(self, mount: Mount) -> Bool {
+  mount.azimuth.low <= @azimuth <= mount.azimuth.high
+    and mount.elevation.low <= @elevation <= mount.elevation.high
+}
+
 // A corner's azimuth is less than 11 turns from 0, and the cable limits are at most 10.
 const max_turns = 21
 
@@ -24,21 +29,26 @@ const max_turns = 21
 pub fn corners_of(mount: Mount, patches: [Patch], clearance: F64) -> List<Corner>
     fails BadClearance {
   require mount.elevation.low <= mount.elevation.high
+  proved require patches.all(patch => is_valid(patch))
   claim succeeds == (0.001 <= clearance <= 30.0)
+  claim if succeeds {
+    every corner in result { corner.is_inside(mount) }
+  }
 
   if not (min_clearance <= clearance <= max_clearance) { fail BadClearance {} }
 
   var corners = List<Corner>()
   for patch in patches {
+    invariant every corner in corners { corner.is_inside(mount) }
+
     box = box_of(patch) else continue
-    for side in [box.left - clearance, box.right + clearance] {
-      for level in [box.elevations.lowest - clearance, box.elevations.highest + clearance] {
-        elevation = level.clamp(mount.elevation.low, mount.elevation.high)
-        for turns in -max_turns..=max_turns {
-          azimuth = side + full_turn * F64(turns)
-          if mount.azimuth.allows(azimuth) { corners.push(Corner { azimuth, elevation }) }
-        }
-      }
+    (left, right) = (box.left - clearance, box.right + clearance)
+    low = (box.elevations.lowest - clearance).clamp(mount.elevation.low, mount.elevation.high)
+    high = (box.elevations.highest + clearance).clamp(mount.elevation.low, mount.elevation.high)
+    for (azimuth, elevation) in [(left, low), (left, high), (right, low), (right, high)] {
+      invariant every corner in corners { corner.is_inside(mount) }
+
+      corners.append(windings_of(mount, Corner { azimuth, elevation }))
     }
   }
 
@@ -47,10 +57,28 @@ pub fn corners_of(mount: Mount, patches: [Patch], clearance: F64) -> List<Corner
   corners
 }
 
+fn windings_of(mount: Mount, corner: Corner) -> List<Corner> {
+  claim every found in result {
+    mount.azimuth.allows(found.azimuth) and identical(found.elevation, corner.elevation)
+  }
+
+  var found = List<Corner>()
+  for turns in -max_turns..max_turns + 1 {
+    azimuth = corner.azimuth + full_turn * F64(turns)
+    if mount.azimuth.allows(azimuth) { found.push(Corner { ..corner, azimuth }) }
+  }
+
+  found
+}
+
 // It runs clockwise from `left` to `right`, which may be given on different turns.
 data Bounds { left: F64, right: F64, elevations: Span }
 
 fn box_of(patch: Patch) -> Bounds? {
+  claim if is_valid(patch) and result is some(box) {
+    -270.0 <= box.elevations.lowest <= 270.0 and -270.0 <= box.elevations.highest <= 270.0
+  }
+
   match patch {
     :circle(c) => Bounds {
       left: c.azimuth - half_width(c),

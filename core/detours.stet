@@ -3,29 +3,127 @@
 
 part of planner
 
+// Detours are tried for the target.
+internal spec fn Planner.steers(self, start: Pointing, target: Pointing) -> Bool {
+  batch = Batch(@mount, start)
+  not @corners.is_empty()
+    and is_blocked(outcome_for(batch, [], target), outcome_for(batch, @sky, target))
+}
+
+// The direct outcome from a waypoint, to where the target is when the mount gets there.
+internal spec fn Planner.last_leg(self, from: Waypoint, target: Pointing) -> Outcome {
+  seconds = F64(from.tick) / @mount.ticks_per_second
+  outcome_for(Batch(@mount, from.pointing()), @sky, drifted(target, seconds))
+}
+
+internal spec fn Planner.detour_by(self, route: Frozen<Route>, target: Pointing) -> Move? {
+  opaque
+
+  claim if result is some(detour) {
+    identical(detour.route, some(route)) and detour.ticks >= route.end.tick
+  }
+
+  :move(last_leg) = @last_leg(route.end, target) else return none
+  last_leg.after(route)
+}
+
+// The first of least cost, of a direct outcome and the detours by the first `count` routes.
+internal spec fn Planner.best_by(
+  self,
+  routes: [Frozen<Route>],
+  count: Int,
+  target: Pointing,
+  direct: Outcome,
+) -> Outcome {
+  require 0 <= count <= routes.size
+  decreases count
+  claim identical(result, direct)
+    or (result is :move(move)
+      and move.cost() < cost_of(direct)
+      and any at in 0..count { identical(@detour_by(routes[at], target), some(move)) })
+  claim every at in 0..count {
+    @detour_by(routes[at], target) is not some(detour) or cost_of(result) <= detour.cost()
+  }
+
+  if count == 0 { return direct }
+  @better_by(routes[count - 1], target, @best_by(routes, count - 1, target, direct))
+}
+
+internal spec fn Planner.better_by(
+  self,
+  route: Frozen<Route>,
+  target: Pointing,
+  best: Outcome,
+) -> Outcome {
+  if @detour_by(route, target) is some(detour) and detour.cost() < cost_of(best) {
+    :move(detour)
+  } else {
+    best
+  }
+}
+
 // The outcomes start as the direct ones.
 fn Planner.steer(self, start: Pointing, targets: [Pointing], edit outcomes: [Outcome]) {
   require targets.size == outcomes.size
-  claim outcomes.size == old outcomes.size
+  spec batch = Batch(@mount, start)
+  proved require not @corners.is_empty(),
+    every place, target in targets { identical(outcomes[place], outcome_for(batch, @sky, target)) }
+  claim every place, target in targets { @is_outcome(start, target, outcomes[place]) }
 
   blocked = find_blocked(Batch(@mount, start), targets, outcomes)
+  prove every place, target in targets { blocked[place] == @steers(start, target) }
   if not blocked.has(true) { return }
 
   routes = routes_from(@mount, @sky, start, @corners)
   outcomes.parallel_chunks(group_size, (first, edit group) => {
-    end = first + group.size
-    for route in routes {
-      @try_route(route, targets[first..end], blocked[first..end], edit group)
+    invariant every place, target in targets {
+      direct = outcome_for(batch, @sky, target)
+      identical(
+        outcomes[place],
+        if place < first and blocked[place] {
+          @best_by(routes, routes.size, target, direct)
+        } else {
+          direct
+        },
+      )
     }
+
+    end = first + group.size
+    @steer_group(routes, targets[first..end], blocked[first..end], edit group)
   })
+}
+
+fn Planner.steer_group(
+  self,
+  routes: [Frozen<Route>],
+  targets: [Pointing],
+  blocked: [Bool],
+  edit outcomes: [Outcome],
+) {
+  require targets.size == outcomes.size <= group_size, blocked.size == targets.size
+  claim @have_tried(routes, routes.size, targets, blocked, old outcomes, outcomes)
+
+  for count, route in routes {
+    invariant @have_tried(routes, count, targets, blocked, old outcomes, outcomes)
+
+    @try_route(route, targets, blocked, edit outcomes)
+  }
 }
 
 fn find_blocked(batch: Batch, targets: [Pointing], outcomes: [Outcome]) -> List<Bool> {
   require targets.size == outcomes.size
   claim result.size == targets.size
+  claim every place, target in targets {
+    result[place] == is_blocked(outcome_for(batch, [], target), outcomes[place])
+  }
 
   var blocked = List.filled(targets.size, false)
   blocked.parallel_chunks(group_size, (first, edit group) => {
+    invariant every place in 0..targets.size {
+      place >= first
+        or blocked[place] == is_blocked(outcome_for(batch, [], targets[place]), outcomes[place])
+    }
+
     in_open_sky = direct_outcomes(batch, [], targets[first..first + group.size])
     for at in 0..group.size {
       group[at] = is_blocked(in_open_sky[at], outcomes[first + at])
@@ -44,6 +142,7 @@ inline fn is_blocked(in_open_sky: Outcome, direct: Outcome) -> Bool {
 fn direct_outcomes(batch: Batch, sky: [Zone], targets: [Pointing]) -> List<Outcome> {
   require targets.size <= group_size
   claim result.size == targets.size
+  claim every place, target in targets { identical(result[place], outcome_for(batch, sky, target)) }
 
   var outcomes = List.filled_by(targets.size, _ => Outcome.refused(:elevation_limit))
   plan_group(batch, sky, targets, edit outcomes)
@@ -59,12 +158,15 @@ fn Planner.try_route(
   edit outcomes: [Outcome],
 ) {
   require targets.size == outcomes.size <= group_size, blocked.size == targets.size
-
-  var places = List<Size>()
-  for place in 0..targets.size {
-    if blocked[place] and route.cost() < cost_of(outcomes[place]) { places.push(place) }
+  claim every place, target in targets {
+    before = (old outcomes)[place]
+    identical(
+      outcomes[place],
+      if blocked[place] { @better_by(route, target, before) } else { before },
+    )
   }
 
+  places = places_to_try(route.cost(), blocked, outcomes)
   if places.is_empty() { return }
 
   seconds = F64(route.end.tick) / @mount.ticks_per_second
@@ -75,12 +177,45 @@ fn Planner.try_route(
   )
 
   for at, place in places {
-    :move(last_leg) = last_legs[at] else continue
-    cost = Cost { ticks: route.end.tick + last_leg.ticks, waypoints: route.legs.size }
-    if cost < cost_of(outcomes[place]) and last_leg.after(route) is some(detour) {
-      outcomes[place] = :move(detour)
+    invariant every other, target in targets {
+      before = (old outcomes)[other]
+      identical(
+        outcomes[other],
+        if places[..at].has(other) { @better_by(route, target, before) } else { before },
+      )
     }
+
+    prove identical(last_legs[at], @last_leg(route.end, targets[place]))
+    improve(route, last_legs[at], edit outcomes[place])
   }
+}
+
+// The places of the blocked targets whose outcomes cost more than a route does by itself.
+fn places_to_try(cost: Cost, blocked: [Bool], outcomes: [Outcome]) -> List<Size> {
+  require blocked.size == outcomes.size
+  claim result.size <= outcomes.size and result.all(place => place < outcomes.size)
+  claim every place, outcome in outcomes {
+    result.has(place) == (blocked[place] and cost < cost_of(outcome))
+  }
+
+  var places = List<Size>()
+  for place, outcome in outcomes {
+    invariant places.size <= place and places.all(done => done < place)
+    invariant every done in 0..place {
+      places.has(done) == (blocked[done] and cost < cost_of(outcomes[done]))
+    }
+
+    if blocked[place] and cost < cost_of(outcome) { places.push(place) }
+  }
+
+  places
+}
+
+// The cost is tested first, so that a detour is only made if it's wanted.
+inline fn improve(route: Frozen<Route>, last_leg: Outcome, edit best: Outcome) {
+  :move(leg) = last_leg else return
+  cost = Cost { ticks: route.end.tick + leg.ticks, waypoints: route.legs.size }
+  if cost < cost_of(best) and leg.after(route) is some(detour) { best = :move(detour) }
 }
 
 inline fn cost_of(outcome: Outcome) -> Cost {
@@ -90,6 +225,12 @@ inline fn cost_of(outcome: Outcome) -> Cost {
 // Where a target is after a time. An azimuth that has drifted out of a target's range is brought
 // back by whole turns. An elevation that has is far past the limits, and heading away from them.
 inline fn drifted(target: Pointing, seconds: F64) -> Pointing {
+  spec unwrapped = target.azimuth + target.azimuth_speed * seconds
+  claim if unwrapped.abs() <= 3600.0 { result.azimuth == unwrapped }
+  claim identical(result.elevation, target.elevation + target.elevation_speed * seconds)
+  claim identical(result.azimuth_speed, target.azimuth_speed)
+    and identical(result.elevation_speed, target.elevation_speed)
+
   azimuth = target.azimuth + target.azimuth_speed * seconds
   Pointing {
     ..target,

@@ -45,7 +45,12 @@ pub proof fn targets_in_range_are_tried(planner: Planner, start: Pointing, targe
   claim if planner.plan(start, [target]) returns _ { planner.tries(start, target) }
 }
 
-// Rule 5. A target is refused exactly when both of its ways are closed, and the reason says why.
+pub spec fn is_detour(outcome: Outcome) -> Bool {
+  outcome is :move(move) and move.route is not none
+}
+
+// Rule 5. A target that gets no detour is refused exactly when both of its ways are closed, and the
+// reason says why.
 pub proof fn refusals_are_true(planner: Planner, start: Pointing, targets: [Pointing], at: Size) {
   require at < targets.size
 
@@ -53,7 +58,9 @@ pub proof fn refusals_are_true(planner: Planner, start: Pointing, targets: [Poin
   spec right = planner.obstacle(start, target, :clockwise)
   spec left = planner.obstacle(start, target, :counterclockwise)
 
-  claim if planner.plan(start, targets) returns outcomes and planner.tries(start, target) {
+  claim if planner.plan(start, targets) returns outcomes
+      and planner.tries(start, target)
+      and not is_detour(outcomes[at]) {
     (outcomes[at] is :refused(_)) == (right is not none and left is not none)
   }
 
@@ -73,7 +80,7 @@ pub proof fn refusals_are_true(planner: Planner, start: Pointing, targets: [Poin
   }
 }
 
-// Rule 5. A move takes a way that isn't closed, and no such way has fewer ticks.
+// Rule 5. A direct move takes a way that isn't closed, and no such way has fewer ticks.
 pub proof fn moves_are_clear_and_quickest(
   planner: Planner,
   start: Pointing,
@@ -85,12 +92,15 @@ pub proof fn moves_are_clear_and_quickest(
 
   spec target = targets[at]
 
-  claim if planner.plan(start, targets) returns outcomes and outcomes[at] is :move(move) {
+  claim if planner.plan(start, targets) returns outcomes
+      and outcomes[at] is :move(move)
+      and move.route is none {
     planner.tries(start, target) and planner.obstacle(start, target, move.turn) is none
   }
 
   claim if planner.plan(start, targets) returns outcomes
       and outcomes[at] is :move(move)
+      and move.route is none
       and planner.obstacle(start, target, turn) is none {
     not (way_to(Batch(planner.mount, start), turn, target).ticks
       < way_to(Batch(planner.mount, start), move.turn, target).ticks)
@@ -100,7 +110,7 @@ pub proof fn moves_are_clear_and_quickest(
 // The proofs about a move's last tick cover moves of up to a year.
 pub spec fn is_covered(move: Move) -> Bool { move.seconds() <= 366.0 * 86400.0 }
 
-// Rule 6. A move ends at the first tick by which both axes have met the target.
+// Rule 6. A direct move ends at the first tick by which both axes have met the target.
 pub proof fn durations_are_rounded_up(
   planner: Planner,
   start: Pointing,
@@ -111,20 +121,23 @@ pub proof fn durations_are_rounded_up(
 
   claim if planner.plan(start, targets) returns outcomes
       and outcomes[at] is :move(move)
+      and move.route is none
       and is_covered(move) {
     way = way_to(Batch(planner.mount, start), move.turn, targets[at])
     meeting = max(way.azimuth.meeting_time(), way.elevation.meeting_time())
     F64(move.ticks - 1) / planner.mount.ticks_per_second < meeting <= move.seconds()
   } by {
     is_planned(planner, start, targets, at)
-    if planner.plan(start, targets) returns outcomes and outcomes[at] is :move(move) {
+    if planner.plan(start, targets) returns outcomes
+        and outcomes[at] is :move(move)
+        and move.route is none {
       batch = Batch(planner.mount, start)
       last_tick_is_right(batch, move.turn, way_to(batch, move.turn, targets[at]), targets[at])
     }
   }
 }
 
-// Rule 4. At its last tick a move is exactly on the target, and moving with it.
+// Rule 4. At its last tick a direct move is exactly on the target, and moving with it.
 pub proof fn moves_end_on_target(planner: Planner, start: Pointing, targets: [Pointing], at: Size) {
   require at < targets.size
 
@@ -132,6 +145,7 @@ pub proof fn moves_end_on_target(planner: Planner, start: Pointing, targets: [Po
 
   claim if planner.plan(start, targets) returns outcomes
       and outcomes[at] is :move(move)
+      and move.route is none
       and is_covered(move) {
     last = move.at(move.ticks)
     wound = way_to(Batch(planner.mount, start), move.turn, target).azimuth.target
@@ -140,7 +154,9 @@ pub proof fn moves_end_on_target(planner: Planner, start: Pointing, targets: [Po
       and is_following(last.elevation, target.elevation, target.elevation_speed, move.seconds())
   } by {
     is_planned(planner, start, targets, at)
-    if planner.plan(start, targets) returns outcomes and outcomes[at] is :move(move) {
+    if planner.plan(start, targets) returns outcomes
+        and outcomes[at] is :move(move)
+        and move.route is none {
       batch = Batch(planner.mount, start)
       last_tick_is_right(batch, move.turn, way_to(batch, move.turn, targets[at]), targets[at])
     }
@@ -170,7 +186,16 @@ pub proof fn acceleration_is_limited(
       and move.at(tick).elevation.acceleration.abs() <= planner.mount.elevation.max_acceleration
   } by {
     is_planned(planner, start, targets, at)
-    if planner.plan(start, targets) returns outcomes and outcomes[at] is :move(move) {
+    if planner.plan(start, targets) returns outcomes
+        and outcomes[at] is :move(move)
+        and move.route is not none {
+      is_steered(planner, start, targets, at)
+      detour_keeps_to_acceleration(planner, start, targets[at], move, tick)
+    }
+
+    if planner.plan(start, targets) returns outcomes
+        and outcomes[at] is :move(move)
+        and move.route is none {
       batch = Batch(planner.mount, start)
       way = way_to(batch, move.turn, targets[at])
       course.keeps_to_acceleration(
@@ -211,8 +236,13 @@ pub proof fn moves_end_inside_limits(
   } by {
     is_planned(planner, start, targets, at)
     if planner.plan(start, targets) returns outcomes and outcomes[at] is :move(move) {
-      batch = Batch(planner.mount, start)
-      last_tick_is_inside(batch, move.turn, way_to(batch, move.turn, target), target)
+      if move.route is none {
+        batch = Batch(planner.mount, start)
+        last_tick_is_inside(batch, move.turn, way_to(batch, move.turn, target), target)
+      } else {
+        is_steered(planner, start, targets, at)
+        detour_ends_inside(planner, start, target, move)
+      }
     }
   }
 }
@@ -245,8 +275,158 @@ pub proof fn moves_leave_room_to_stop(
   } by {
     is_planned(planner, start, targets, at)
     if planner.plan(start, targets) returns outcomes and outcomes[at] is :move(move) {
-      batch = Batch(planner.mount, start)
-      last_tick_is_inside(batch, move.turn, way_to(batch, move.turn, target), target)
+      if move.route is none {
+        batch = Batch(planner.mount, start)
+        last_tick_is_inside(batch, move.turn, way_to(batch, move.turn, target), target)
+      } else {
+        is_steered(planner, start, targets, at)
+        detour_ends_inside(planner, start, target, move)
+      }
     }
   }
+}
+
+// Rule 10. With a clearance, a target keeps the outcome that it had without one, bit for bit, or
+// else gets a detour in place of a refusal or of a move with more ticks.
+pub proof fn detours_never_cost(
+  mount: Mount,
+  forbidden: [Patch],
+  clearance: F64,
+  start: Pointing,
+  targets: [Pointing],
+  at: Size,
+) {
+  require at < targets.size
+
+  claim if Planner(mount, forbidden) returns plain
+      and Planner(mount, forbidden, clearance) returns steering
+      and plain.plan(start, targets) returns before
+      and steering.plan(start, targets) returns after {
+    not is_detour(before[at])
+      and (identical(after[at], before[at])
+        or (after[at] is :move(detour)
+          and detour.route is not none
+          and (before[at] is not :move(direct) or detour.ticks < direct.ticks)))
+  }
+}
+
+// Rule 11. Given a corner to go by, detours are tried exactly when the quicker of the ways that are
+// inside the limits is found to enter forbidden sky. No other target gets one.
+pub proof fn detours_are_for_blocked_moves(
+  planner: Planner,
+  start: Pointing,
+  targets: [Pointing],
+  at: Size,
+) {
+  require at < targets.size
+
+  spec target = targets[at]
+
+  claim planner.steers(start, target)
+    == (not planner.corners.is_empty()
+      and outcome_for(Batch(planner.mount, start), [], target) is :move(move)
+      and planner.obstacle(start, target, move.turn) is some(:forbidden_sky(_)))
+
+  claim if planner.plan(start, targets) returns outcomes and is_detour(outcomes[at]) {
+    planner.steers(start, target)
+  }
+}
+
+// Rule 11, in part. Where detours are tried, none by a route that was found has fewer ticks than
+// the outcome, or as many and fewer waypoints. So the target is refused only if there's none.
+pub proof fn detours_are_quickest(
+  planner: Planner,
+  start: Pointing,
+  targets: [Pointing],
+  at: Size,
+) {
+  require at < targets.size
+
+  spec target = targets[at]
+
+  claim if planner.plan(start, targets) returns outcomes
+      and planner.steers(start, target)
+      and routes_from(planner.mount, planner.sky, start, planner.corners) returns routes {
+    every route in routes {
+      if planner.last_leg(route.end, target) is :move(leg)
+          and route.end.tick + leg.ticks <= 1 << 56 {
+        outcomes[at] is :move(move)
+          and (move.ticks < route.end.tick + leg.ticks
+            or (move.ticks == route.end.tick + leg.ticks
+              and (move.route is not some(own) or own.legs.size <= route.legs.size)))
+      }
+    }
+  }
+}
+
+// Rule 9. A detour follows a route from the start whose legs aren't found closed. From that route's
+// last tick, it gives the setpoints of the direct move from its last waypoint.
+pub proof fn detours_are_made_of_moves(
+  planner: Planner,
+  start: Pointing,
+  targets: [Pointing],
+  at: Size,
+  tick: Size,
+) {
+  require at < targets.size
+
+  claim if planner.plan(start, targets) returns outcomes
+      and outcomes[at] is :move(move)
+      and move.route is some(route) {
+    is_route(planner.mount, planner.sky, start, route.value)
+      and planner.last_leg(route.end, targets[at]) is :move(leg)
+      and move.ticks == route.end.tick + leg.ticks
+      and (tick > leg.ticks or identical(move.at(route.end.tick + tick), leg.at(tick)))
+  } by {
+    is_steered(planner, start, targets, at)
+    if planner.plan(start, targets) returns outcomes
+        and outcomes[at] is :move(move)
+        and move.route is not none {
+      follows_last_leg(planner, start, targets[at], move, tick)
+    }
+  }
+}
+
+// Rules 4 and 6, for a detour. Its last leg ends at the first tick by which both axes have met the
+// target. It's then exactly on the target, which has been drifting since tick 0, and moving with
+// it.
+pub proof fn detours_end_on_target(
+  planner: Planner,
+  start: Pointing,
+  targets: [Pointing],
+  at: Size,
+) {
+  require at < targets.size
+
+  claim if planner.plan(start, targets) returns outcomes
+      and outcomes[at] is :move(move)
+      and move.route is some(route)
+      and is_covered(move) {
+    planner.ends_on_target(move, route.end, targets[at])
+  } by {
+    is_steered(planner, start, targets, at)
+    if planner.plan(start, targets) returns outcomes
+        and outcomes[at] is :move(move)
+        and move.route is not none {
+      detour_ends_on_target(planner, start, targets[at], move)
+    }
+  }
+}
+
+internal spec fn Planner.ends_on_target(
+  self,
+  move: Move,
+  from: Waypoint,
+  target: Pointing,
+) -> Bool {
+  :move(leg) = @last_leg(from, target) else return false
+  later = drifted(target, F64(from.tick) / @mount.ticks_per_second)
+  way = way_to(Batch(@mount, from.pointing()), leg.turn, later)
+  meeting = max(way.azimuth.meeting_time(), way.elevation.meeting_time())
+  last = move.at(move.ticks)
+  move.ticks == from.tick + leg.ticks
+    and F64(leg.ticks - 1) / @mount.ticks_per_second < meeting <= leg.seconds()
+    and is_turns_from(way.azimuth.target, later.azimuth)
+    and is_following(last.azimuth, way.azimuth.target, target.azimuth_speed, leg.seconds())
+    and is_following(last.elevation, later.elevation, target.elevation_speed, leg.seconds())
 }

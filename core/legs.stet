@@ -2,17 +2,42 @@
 
 part of ways
 
+// The leg that one corner gets, whatever else is in its group.
+pub spec fn leg_to(batch: Batch, corner: Corner) -> Way {
+  opaque
+
+  claim identical(result.azimuth.target, corner.azimuth)
+    and identical(result.elevation.target, corner.elevation)
+  claim if batch.is_usable()
+      and corner.azimuth.abs() <= 3600.0
+      and corner.elevation.abs() <= 3600.0 {
+    result.azimuth.is_sound(batch.azimuth.drive)
+      and result.elevation.is_sound(batch.elevation.drive)
+  }
+
+  azimuth = profile_for(batch.azimuth, corner.azimuth, 0.0)
+  elevation = profile_for(batch.elevation, corner.elevation, 0.0)
+  way_of(azimuth, elevation, verdict_on(batch, azimuth, elevation))
+}
+
 pub data Legs { elevation: List<Profiles>, side: Side } where side.azimuth.size == elevation.size
 
 pub simd fn Legs.new(batch: Batch, corners: [Corner]) -> Legs {
   require corners.size <= group_size
   claim result.elevation.size == corners.size.ceil_div(lanes)
+  claim every slot, corner in corners { identical(result.way(batch, slot), leg_to(batch, corner)) }
 
   azimuth = solve(batch.azimuth, at_rest(corners.map(corner => corner.azimuth)))
   elevation = solve(batch.elevation, at_rest(corners.map(corner => corner.elevation)))
   var ticks = List<Row>(), open = Slots {}, past_elevation_limit = Slots {}
   for row in 0..azimuth.size {
     invariant ticks.size == row
+    invariant every done in 0..row {
+      checked = check(batch, azimuth[done], elevation[done])
+      identical(ticks[done], checked.ticks)
+        and open.rows[done] == checked.open()
+        and past_elevation_limit.rows[done] == checked.past_elevation_limit
+    }
 
     found = check(batch, azimuth[row], elevation[row])
     ticks.push(found.ticks)
@@ -31,6 +56,12 @@ pub inline fn Legs.way(self, batch: Batch, slot: Slot) -> Way {
 
 // Spare lanes repeat the last position.
 inline fn at_rest(positions: [F64]) -> List<Goals> {
+  claim result.size == positions.size.ceil_div(lanes)
+  claim every slot, position in positions {
+    identical(result[slot / lanes].position[slot % lanes], position)
+      and identical(result[slot / lanes].speed[slot % lanes], 0.0)
+  }
+
   List.filled_by(positions.size.ceil_div(lanes), row => Goals {
     position: row_of(k => positions[min(row * lanes + k, positions.size - 1)]),
     speed: [0.0; lanes],

@@ -44,9 +44,15 @@ internal inline fn Move.new(
 // The detour that follows a route and then makes this direct move. It's none if it would have too
 // many ticks to count.
 internal fn Move.after(self, route: Frozen<Route>) -> Move? {
+  claim (result is not none) == (route.end.tick + @ticks <= 1 << 56)
+  claim if result is some(detour) {
+    detour.ticks == route.end.tick + @ticks
+      and identical(detour, Move { ..self, route, turn: detour.turn, ticks: detour.ticks })
+  }
+
   Move {
     ..self,
-    turn: if @end().azimuth < route.start_azimuth { :counterclockwise } else { :clockwise },
+    turn: if @end().azimuth < route.start.azimuth { :counterclockwise } else { :clockwise },
     ticks: try Size.of(route.end.tick + @ticks),
     route,
   }
@@ -74,10 +80,28 @@ pub inline fn Move.at(self, tick: Int) -> Setpoint {
 
 // It's kept out of line, so that a loop over a direct move's ticks stays small.
 fn Move.detour_at(self, route: Route, tick: Size) -> Setpoint {
+  claim if tick >= route.end.tick {
+    identical(
+      result,
+      setpoint_at(@azimuth, @elevation, F64(tick - route.end.tick) / @ticks_per_second),
+    )
+  } else {
+    any at, leg in route.legs {
+      began = route.tick_after(at)
+      began <= tick < leg.end.tick
+        and identical(
+          result,
+          setpoint_at(leg.azimuth, leg.elevation, F64(tick - began) / @ticks_per_second),
+        )
+    }
+  }
+
   hint.no_inline()
 
   var began: Size = 0
-  for leg in route.legs {
+  for at, leg in route.legs {
+    invariant began <= tick and began == route.tick_after(at)
+
     if tick < leg.end.tick {
       return setpoint_at(leg.azimuth, leg.elevation, F64(tick - began) / @ticks_per_second)
     }

@@ -1,6 +1,6 @@
 // Plans a batch of targets, and chooses between the two ways to each.
 
-part detours, laws, proofs/planner
+part detours, laws, proofs/detours, proofs/planner
 
 import ./corners { BadClearance, Corner, corners_of }
 import ./course { Course }
@@ -11,23 +11,25 @@ import ./mount {
 }
 import ./move { Intrusion, Move, Obstacle, Obstacles, Outcome, Turn }
 import ./profile { AxisState, Departure, Drive, Profile, braking_distance, greater }
-import ./route { Cost, Route, unreached }
-import ./routes { routes_from }
+import ./route { Cost, Route, Waypoint, unreached }
+import ./routes { is_clear_leg, is_route, routes_from }
 import ./sky { BadPatch, Patch, Zone, copies_between, is_valid, zones_of }
 import ./solve { Profiles }
 import ./sweep { Found, Sweep, first_intrusion, whole }
-import ./ways { Batch, Side, Way, Ways, ends_inside, is_rounded_up, is_turns_from, way_to }
+import ./ways { Batch, Side, Way, Ways, ends_inside, is_rounded_up, is_turns_from, leg_to, way_to }
 
 // The sky has a copy of each patch for every turn of the cables that it's on. There are no
 // corners unless the builder asked for detours.
 pub type Planner { mount: Mount, sky: List<Zone>, corners: List<Corner> }
   claim @mount.is_usable()
+  claim every corner in @corners { corner.is_inside(@mount) }
 
 // A clearance asks for detours, and says how many degrees their waypoints are from the patches.
 pub fn Planner.new(mount: Mount, forbidden: [Patch] = [], clearance: F64? = none) -> Planner
     fails MountError | BadPatch | BadClearance {
   // The laws are about the mount that's kept, so it has to be the builder's.
   claim if succeeds { result.mount == mount }
+  claim if succeeds and clearance is none { result.corners.is_empty() }
   claim succeeds
     == (mount.is_usable()
       and forbidden.all(patch => is_valid(patch))
@@ -45,8 +47,7 @@ pub fn Planner.plan(self, start: Pointing, targets: [Pointing]) -> List<Outcome>
 
   // Each outcome is the one that its own target gets, whatever the others are.
   claim if succeeds {
-    batch = Batch(@mount, start)
-    every place, target in targets { identical(result[place], outcome_for(batch, @sky, target)) }
+    every place, target in targets { @is_outcome(start, target, result[place]) }
   }
 
   // Only the start can fail a call, so no target can spoil the batch.
@@ -76,9 +77,25 @@ pub fn Planner.plan(self, start: Pointing, targets: [Pointing]) -> List<Outcome>
   outcomes
 }
 
-// The outcome for one target, with no groups, slots or lanes.
+// The outcome that one target gets, whatever is in its batch.
+internal spec fn Planner.is_outcome(
+  self,
+  start: Pointing,
+  target: Pointing,
+  outcome: Outcome,
+) -> Bool {
+  direct = outcome_for(Batch(@mount, start), @sky, target)
+  if not @steers(start, target) { return identical(outcome, direct) }
+  if not (routes_from(@mount, @sky, start, @corners) returns _) { return false }
+  routes = routes_from(@mount, @sky, start, @corners)
+  identical(outcome, @best_by(routes, routes.size, target, direct))
+}
+
+// The direct outcome for one target, with no groups, slots or lanes.
 pub spec fn outcome_for(batch: Batch, sky: [Zone], target: Pointing) -> Outcome {
   opaque
+
+  claim not is_detour(result)
 
   if batch.screen(target) is some(refusal) { return :refused(refusal) }
   if not batch.may_reach(target) { return :refused(:elevation_limit) }
@@ -111,6 +128,8 @@ pub spec fn obstacle_to(batch: Batch, sky: [Zone], way: Way) -> Obstacle? {
 
 pub spec fn move_for(batch: Batch, turn: Turn, way: Way) -> Move {
   opaque
+
+  claim result.route is none and result.turn == turn
 
   Move(
     turn,

@@ -1,14 +1,51 @@
 // Finds the quickest clear route from the start to each corner, by Dijkstra's method. Patches stay
 // still, so a leg is the same whenever it starts, and a batch's targets all share these routes.
 
+part proofs/routes
+
 import ./corners { Corner }
 import ./course { Course }
-import ./lanes { Slots, group_size }
-import ./mount { Mount, Pointing, full_turn }
+import ./lanes { Slot, Slots, group_size, lanes }
+import ./mount { Mount, Pointing, full_turn, max_ticks }
 import ./route { Cost, Leg, Route, Waypoint, unreached }
 import ./sky { Zone }
-import ./sweep { Sweep, whole }
-import ./ways { Batch, Legs, Way }
+import ./sweep { Sweep, first_intrusion, whole }
+import ./ways { Batch, Legs, Way, leg_to }
+
+// Each leg goes to a place inside the limits by a way that isn't found closed, and starts where and
+// when the last one ended.
+pub spec fn is_clear(mount: Mount, sky: [Zone], route: Route) -> Bool {
+  every at, leg in route.legs {
+    is_clear_leg(mount, sky, route.state_after(at), route.tick_after(at), leg)
+  }
+}
+
+pub spec fn is_clear_leg(
+  mount: Mount,
+  sky: [Zone],
+  from: Pointing,
+  first_tick: Int,
+  leg: Leg,
+) -> Bool {
+  opaque
+
+  claim if result { leg.end.corner().is_inside(mount) }
+
+  batch = Batch(mount, from)
+  way = leg_to(batch, leg.end.corner())
+  leg.end.corner().is_inside(mount)
+    and way.is_open
+    and first_intrusion(batch, way, sky) is none
+    and identical(leg.azimuth, Course(way.azimuth, batch.azimuth.drive))
+    and identical(leg.elevation, Course(way.elevation, batch.elevation.drive))
+    and leg.end.tick == first_tick + way.ticks.to_int_clamped(0, max_ticks)
+}
+
+pub spec fn is_route(mount: Mount, sky: [Zone], start: Pointing, route: Route) -> Bool {
+  opaque
+
+  identical(route.start, start) and not route.legs.is_empty() and is_clear(mount, sky, route)
+}
 
 // A corner, and the best route to it that's been found so far.
 data Waiting { corner: Corner, route: Route? = none }
@@ -22,52 +59,95 @@ pub fn routes_from(
   start: Pointing,
   corners: [Corner],
 ) -> List<Frozen<Route>> {
+  proved require every corner in corners { corner.is_inside(mount) }
+  claim every route in result { is_route(mount, sky, start, route.value) }
+
   var waiting = corners
     .filter(corner => (corner.azimuth - start.azimuth).abs() <= full_turn)
     .map(corner => Waiting { corner })
-  try_legs(Batch(mount, start), sky, Route(start), edit waiting)
+  try_legs(mount, sky, Route(start), edit waiting)
 
   var routes = List<Frozen<Route>>()
   while waiting.find_min_by(next => next.cost()) is some(at) {
     decreases waiting.size
+    invariant are_sound(mount, sky, start, waiting)
+    invariant every route in routes { is_route(mount, sky, start, route.value) }
 
     route = waiting.remove(at).route else break
-    try_legs(Batch(mount, route.end.pointing()), sky, route, edit waiting)
+    try_legs(mount, sky, route, edit waiting)
     routes.push(Frozen.of(route))
   }
 
   routes
 }
 
-// Tries a leg to each corner from the end of a route, which is where `batch` starts.
-fn try_legs(batch: Batch, sky: [Zone], route: Route, edit waiting: [Waiting]) {
+// Tries a leg to each corner from the end of a route.
+fn try_legs(mount: Mount, sky: [Zone], route: Route, edit waiting: [Waiting]) {
+  proved require is_clear(mount, sky, route), are_sound(mount, sky, route.start, waiting)
+  claim are_sound(mount, sky, route.start, waiting)
+
   for group in 0..waiting.size.ceil_div(group_size) {
+    invariant are_sound(mount, sky, route.start, waiting)
+
     first = group * group_size
-    try_group(batch, sky, route, edit waiting[first..min(first + group_size, waiting.size)])
+    try_group(mount, sky, route, edit waiting[first..min(first + group_size, waiting.size)])
   }
 }
 
-fn try_group(batch: Batch, sky: [Zone], route: Route, edit waiting: [Waiting]) {
+fn try_group(mount: Mount, sky: [Zone], route: Route, edit waiting: [Waiting]) {
   require waiting.size <= group_size
+  proved require is_clear(mount, sky, route), are_sound(mount, sky, route.start, waiting)
+  claim are_sound(mount, sky, route.start, waiting)
 
+  batch = Batch(mount, route.state_after(route.legs.size))
   legs = Legs(batch, waiting.map(next => next.corner))
+  clear = clear_among(batch, sky, legs, improving(batch, route, legs, waiting))
+  for slot in clear.each(waiting.size) {
+    invariant are_sound(mount, sky, route.start, waiting)
+    invariant every at, next in waiting { identical(next.corner, (old waiting)[at].corner) }
+    invariant every other: Slot {
+      if _rest.has(other) { other < waiting.size and clear.has(other) }
+    }
 
-  // A leg is only swept if it would be an improvement.
-  var wanted = Slots {}
+    leg = leg_after(route, batch, legs.way(batch, slot)) else continue
+    prove identical(legs.way(batch, slot), leg_to(batch, waiting[slot].corner))
+    prove identical(leg.end.corner(), waiting[slot].corner)
+    prove is_clear_leg(mount, sky, route.state_after(route.legs.size), route.end.tick, leg)
+    longer = route.then(leg)
+    proof one_more_leg(mount, sky, route, leg, longer)
+    waiting[slot].route = longer
+  }
+}
+
+// The open legs that would be an improvement. Only those have to be swept.
+fn improving(batch: Batch, route: Route, legs: Legs, waiting: [Waiting]) -> Slots {
+  require waiting.size <= legs.elevation.size * lanes
+  claim every slot: Slot { legs.side.open.has(slot) or not result.has(slot) }
+
+  var found = Slots {}
   for slot in legs.side.open.each(waiting.size) {
+    invariant every other: Slot {
+      legs.side.open.has(other) or not (found.has(other) or _rest.has(other))
+    }
+
     ticks = route.end.tick + whole(legs.way(batch, slot).ticks)
     cost = Cost { ticks, waypoints: route.legs.size + 1 }
-    if cost < waiting[slot].cost() { wanted.add(slot) }
+    if cost < waiting[slot].cost() { found.add(slot) }
+  }
+
+  found
+}
+
+fn clear_among(batch: Batch, sky: [Zone], legs: Legs, wanted: Slots) -> Slots {
+  claim every slot in 0..legs.elevation.size * lanes {
+    result.has(slot)
+      == (wanted.has(slot) and first_intrusion(batch, legs.way(batch, slot), sky) is none)
   }
 
   sweep = Sweep(batch, sky, legs.elevation, legs.side)
   var found = sweep.begin()
   sweep.walk(wanted, edit found)
-
-  for slot in wanted.without(found.blocked).each(waiting.size) {
-    leg = leg_after(route, batch, legs.way(batch, slot)) else continue
-    waiting[slot].route = route.then(leg)
-  }
+  wanted.without(found.blocked)
 }
 
 // It's none if there would be too many ticks to count.

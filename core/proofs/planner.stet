@@ -90,11 +90,13 @@ spec fn is_writing(
   }
 }
 
-// A move that's returned is made from an open way, which leads to its target.
+// A direct move that's returned is made from an open way, which leads to its target.
 proof fn is_planned(planner: Planner, start: Pointing, targets: [Pointing], at: Size) {
   require at < targets.size
 
-  claim if planner.plan(start, targets) returns outcomes and outcomes[at] is :move(move) {
+  claim if planner.plan(start, targets) returns outcomes
+      and outcomes[at] is :move(move)
+      and move.route is none {
     batch = Batch(planner.mount, start)
     way = way_to(batch, move.turn, targets[at])
     batch.is_usable()
