@@ -47,6 +47,40 @@ pub spec fn is_route(mount: Mount, sky: [Zone], start: Pointing, route: Route) -
   identical(route.start, start) and not route.legs.is_empty() and is_clear(mount, sky, route)
 }
 
+// It's one of the corners, at a winding that's within 360 degrees of the start.
+pub spec fn is_waypoint(corners: [Corner], start: Pointing, place: Corner) -> Bool {
+  (any corner in corners { identical(corner, place) })
+    and (place.azimuth - start.azimuth).abs() <= 360.0
+}
+
+// One of the routes ends at this place, and costs no more than this.
+pub spec fn is_reached(routes: [Frozen<Route>], place: Corner, cost: Cost) -> Bool {
+  any route in routes {
+    identical(route.end.corner(), place) and route.cost() <= cost
+  }
+}
+
+// No clear route through the waypoints gets to its end in fewer ticks than one that's returned, or
+// in as many with fewer waypoints.
+pub proof fn routes_are_quickest(
+  mount: Mount,
+  sky: [Zone],
+  start: Pointing,
+  corners: [Corner],
+  other: Route,
+) {
+  require every corner in corners { corner.is_inside(mount) }
+  require is_route(mount, sky, start, other),
+    every leg in other.legs { is_waypoint(corners, start, leg.end.corner()) }
+  claim if routes_from(mount, sky, start, corners) returns routes {
+    is_reached(routes, other.end.corner(), other.cost())
+  } by {
+    if routes_from(mount, sky, start, corners) returns routes {
+      keeps_up_with(mount, sky, start, corners, routes, other, other.legs.size)
+    }
+  }
+}
+
 // A corner, and the best route to it that's been found so far.
 data Waiting { corner: Corner, route: Route? = none }
 
@@ -61,6 +95,8 @@ pub fn routes_from(
 ) -> List<Frozen<Route>> {
   proved require every corner in corners { corner.is_inside(mount) }
   claim every route in result { is_route(mount, sky, start, route.value) }
+  claim every route in result { is_waypoint(corners, start, route.end.corner()) }
+  claim cannot_be_improved(mount, sky, start, corners, result)
 
   var waiting = corners
     .filter(corner => (corner.azimuth - start.azimuth).abs() <= full_turn)
@@ -72,11 +108,29 @@ pub fn routes_from(
     decreases waiting.size
     invariant are_sound(mount, sky, start, waiting)
     invariant every route in routes { is_route(mount, sky, start, route.value) }
+    invariant are_shared_out(corners, start, routes, waiting)
+    invariant every route in routes {
+      every next in waiting { route.cost() <= next.cost() }
+    }
 
-    route = waiting.remove(at).route else break
+    invariant is_spent(mount, sky, Route(start), routes, waiting)
+    invariant every from in routes { is_spent(mount, sky, from.value, routes, waiting) }
+
+    spec (before, found) = (waiting, routes)
+    proof if waiting[at].route is none {
+      all_are_reached(mount, sky, start, corners, routes, waiting)
+    }
+
+    route = waiting.remove(at).route else return routes
+    spec (settled, others) = (route, waiting)
     try_legs(mount, sky, route, edit waiting)
     routes.push(Frozen.of(route))
+    proof one_more_route(
+      mount, sky, start, corners, found, before, at, settled, others, routes, waiting,
+    )
   }
+
+  proof all_are_reached(mount, sky, start, corners, routes, waiting)
 
   routes
 }
@@ -85,9 +139,11 @@ pub fn routes_from(
 fn try_legs(mount: Mount, sky: [Zone], route: Route, edit waiting: [Waiting]) {
   proved require is_clear(mount, sky, route), are_sound(mount, sky, route.start, waiting)
   claim are_sound(mount, sky, route.start, waiting)
+  claim are_offered(mount, sky, route, old waiting, waiting, waiting.size)
 
   for group in 0..waiting.size.ceil_div(group_size) {
     invariant are_sound(mount, sky, route.start, waiting)
+    invariant are_offered(mount, sky, route, old waiting, waiting, group * group_size)
 
     first = group * group_size
     try_group(mount, sky, route, edit waiting[first..min(first + group_size, waiting.size)])
@@ -98,13 +154,27 @@ fn try_group(mount: Mount, sky: [Zone], route: Route, edit waiting: [Waiting]) {
   require waiting.size <= group_size
   proved require is_clear(mount, sky, route), are_sound(mount, sky, route.start, waiting)
   claim are_sound(mount, sky, route.start, waiting)
+  claim are_offered(mount, sky, route, old waiting, waiting, waiting.size)
 
   batch = Batch(mount, route.state_after(route.legs.size))
   legs = Legs(batch, waiting.map(next => next.corner))
   clear = clear_among(batch, sky, legs, improving(batch, route, legs, waiting))
+  prove every at, next in waiting { identical(legs.way(batch, at), leg_to(batch, next.corner)) }
+  prove every at, next in waiting {
+    clear.has(at) or next.cost() <= offer(mount, sky, route, next.corner)
+  }
+
   for slot in clear.each(waiting.size) {
     invariant are_sound(mount, sky, route.start, waiting)
     invariant every at, next in waiting { identical(next.corner, (old waiting)[at].corner) }
+    invariant every at, next in waiting {
+      if clear.has(at) and not _rest.has(at) {
+        next.cost() == least((old waiting)[at].cost(), offer(mount, sky, route, next.corner))
+      } else {
+        identical(next, (old waiting)[at])
+      }
+    }
+
     invariant every other: Slot {
       if _rest.has(other) { other < waiting.size and clear.has(other) }
     }
@@ -122,12 +192,19 @@ fn try_group(mount: Mount, sky: [Zone], route: Route, edit waiting: [Waiting]) {
 // The open legs that would be an improvement. Only those have to be swept.
 fn improving(batch: Batch, route: Route, legs: Legs, waiting: [Waiting]) -> Slots {
   require waiting.size <= legs.elevation.size * lanes
-  claim every slot: Slot { legs.side.open.has(slot) or not result.has(slot) }
+  require waiting.size <= group_size
+  claim every slot, next in waiting {
+    result.has(slot) == improves(route, legs.way(batch, slot), next)
+  }
 
   var found = Slots {}
   for slot in legs.side.open.each(waiting.size) {
     invariant every other: Slot {
-      legs.side.open.has(other) or not (found.has(other) or _rest.has(other))
+      not _rest.has(other) or (legs.side.open.has(other) and other < waiting.size)
+    }
+
+    invariant every other, next in waiting {
+      found.has(other) == (not _rest.has(other) and improves(route, legs.way(batch, other), next))
     }
 
     ticks = route.end.tick + whole(legs.way(batch, slot).ticks)
