@@ -430,3 +430,42 @@ internal spec fn Planner.ends_on_target(
     and is_following(last.azimuth, way.azimuth.target, target.azimuth_speed, leg.seconds())
     and is_following(last.elevation, later.elevation, target.elevation_speed, leg.seconds())
 }
+
+// Rules 6 and 9. A leg to a waypoint ends at the first tick by which both axes have got there. It's
+// then exactly on the waypoint, and at rest.
+pub proof fn legs_end_on_waypoints(
+  mount: Mount,
+  sky: [Zone],
+  from: Pointing,
+  first_tick: Size,
+  leg: Leg,
+) {
+  spec batch = Batch(mount, from)
+
+  require batch.is_usable(), is_clear_leg(mount, sky, from, first_tick, leg)
+
+  spec way = leg_to(batch, leg.end.corner())
+  spec meeting = max(way.azimuth.meeting_time(), way.elevation.meeting_time())
+  spec ticks = leg.end.tick - first_tick
+  spec seconds = F64(ticks) / mount.ticks_per_second
+  claim if seconds <= 366.0 * 86400.0 {
+    F64(ticks - 1) / mount.ticks_per_second < meeting <= seconds
+      and is_following(leg.azimuth.at(seconds), leg.end.azimuth, 0.0, seconds)
+      and is_following(leg.elevation.at(seconds), leg.end.elevation, 0.0, seconds)
+  }
+
+  if not (seconds <= 366.0 * 86400.0) { return }
+  prove leg.end.azimuth.abs() <= 3600.0 and leg.end.elevation.abs() <= 3600.0
+  prove way.azimuth.meeting_time() >= 0.0 and way.elevation.meeting_time() >= 0.0
+  short_legs_convert(way.ticks, mount.ticks_per_second)
+  prove not (way.ticks / mount.ticks_per_second > 9e7)
+  prove is_rounded_up(
+    way.ticks,
+    greater(way.azimuth.meeting_time(), way.elevation.meeting_time()),
+    mount.ticks_per_second,
+  )
+  prove way.ticks.to_int(0, max_ticks) == ticks
+  prove way.azimuth.meeting_time() <= seconds and way.elevation.meeting_time() <= seconds
+  axis_follows(way.azimuth, batch.azimuth.drive, leg.end.azimuth, 0.0, seconds)
+  axis_follows(way.elevation, batch.elevation.drive, leg.end.elevation, 0.0, seconds)
+}

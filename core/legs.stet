@@ -8,6 +8,8 @@ pub spec fn leg_to(batch: Batch, corner: Corner) -> Way {
 
   claim identical(result.azimuth.target, corner.azimuth)
     and identical(result.elevation.target, corner.elevation)
+  claim result.azimuth.target_speed == 0.0 and result.elevation.target_speed == 0.0
+  claim is_timed(batch, result.azimuth, result.elevation, result.ticks)
   claim if batch.is_usable()
       and corner.azimuth.abs() <= 3600.0
       and corner.elevation.abs() <= 3600.0 {

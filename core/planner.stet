@@ -11,7 +11,7 @@ import ./mount {
 }
 import ./move { Intrusion, Move, Obstacle, Obstacles, Outcome, Turn }
 import ./profile { AxisState, Departure, Drive, Profile, braking_distance, greater }
-import ./route { Cost, Route, Waypoint, unreached }
+import ./route { Cost, Leg, Route, Waypoint, unreached }
 import ./routes { is_clear_leg, is_route, routes_from }
 import ./sky { BadPatch, Patch, Zone, copies_between, is_valid, zones_of }
 import ./solve { Profiles }

@@ -234,3 +234,8 @@ proof fn detour_keeps_to_acceleration(
     }
   }
 }
+
+proof fn short_legs_convert(ticks: F64, rate: F64) {
+  require 1e-6 <= rate <= 1e6
+  claim if ticks / rate > 9e7 { F64(ticks.to_int_clamped(0, max_ticks)) / rate > 8e7 }
+}
