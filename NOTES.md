@@ -43,6 +43,7 @@ None.
 - Each leg of a detour is a direct move. One to a waypoint ends at rest on it, at that winding, and the next starts at that tick. Each waypoint is reached at the earliest tick that such legs allow.
 - The last leg is either of the two ways from the last waypoint to the target, which has been drifting since the detour began.
 - Each leg is rounded up to a whole tick by itself, so each may take the one extra tick.
+- A detour's end is only as exact as its target's drift, which is rounded to about 1e-16 of its size. That's 3e-10 degrees for a target that goes round 6,000 times meanwhile.
 - In a tie in ticks, fewer waypoints win. Then the detour whose last waypoint is reached first wins, then the one where that has the lesser azimuth, and then the lower elevation. The same rule picks the route to each waypoint.
 - If no detour is clear and neither direct way is, the refusal gives the reasons for the two direct ways.
 - A detour's turn is counterclockwise if it ends at a lesser azimuth than it began, and otherwise clockwise.

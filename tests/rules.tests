@@ -39,7 +39,10 @@ fn expect_ends(start: Pointing, target: Pointing, move: Move) {
 
   last = move.at(move.ticks)
   turns = (last.azimuth.position - target.azimuth - target.azimuth_speed * move.seconds()) / 360.0
-  expect turns.is_near(turns.round(), 1e-13)
+
+  // A target may go round thousands of times during a detour, and no F64 holds that to 1e-13 turns.
+  drift = if move.waypoints().is_empty() { 0.0 } else { turns.abs() }
+  expect turns.is_near(turns.round(), max(1e-13, 4.0 * F64.epsilon() * drift))
   expect last.elevation.position.is_near(
     target.elevation + target.elevation_speed * move.seconds(),
     1e-11,
@@ -247,6 +250,14 @@ fn extreme_pointing(edit rng: Rng, mount: Mount) -> Pointing {
 test "the rules hold for the most extreme mounts, on moves that start or end on a limit" (
   seed: u32,
 ) {
+  expect_extreme(seed)
+}
+
+test "they hold for a detour of nine months, in which its target goes round 6,067 times" {
+  expect_extreme(51392)
+}
+
+fn expect_extreme(seed: u32) {
   var rng = random.new(seed)
   mount = Mount {
     azimuth: extreme_axis(edit rng, 3600.0),
