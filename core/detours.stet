@@ -71,7 +71,6 @@ fn Planner.steer(self, start: Pointing, targets: [Pointing], edit outcomes: [Out
   claim every place, target in targets { @is_outcome(start, target, outcomes[place]) }
 
   blocked = find_blocked(Batch(@mount, start), targets, outcomes)
-  prove every place, target in targets { blocked[place] == @steers(start, target) }
   if not blocked.has(true) { return }
 
   routes = routes_from(@mount, @sky, start, @corners)
@@ -101,13 +100,15 @@ fn Planner.steer_group(
   edit outcomes: [Outcome],
 ) {
   require targets.size == outcomes.size <= group_size, blocked.size == targets.size
-  claim @have_tried(routes, routes.size, targets, blocked, old outcomes, outcomes)
-
-  for count, route in routes {
-    invariant @have_tried(routes, count, targets, blocked, old outcomes, outcomes)
-
-    @try_route(route, targets, blocked, edit outcomes)
+  claim every place, target in targets {
+    direct = (old outcomes)[place]
+    identical(
+      outcomes[place],
+      if blocked[place] { @best_by(routes, routes.size, target, direct) } else { direct },
+    )
   }
+
+  for route in routes { @try_route(route, targets, blocked, edit outcomes) }
 }
 
 fn find_blocked(batch: Batch, targets: [Pointing], outcomes: [Outcome]) -> List<Bool> {
@@ -119,11 +120,6 @@ fn find_blocked(batch: Batch, targets: [Pointing], outcomes: [Outcome]) -> List<
 
   var blocked = List.filled(targets.size, false)
   blocked.parallel_chunks(group_size, (first, edit group) => {
-    invariant every place in 0..targets.size {
-      place >= first
-        or blocked[place] == is_blocked(outcome_for(batch, [], targets[place]), outcomes[place])
-    }
-
     in_open_sky = direct_outcomes(batch, [], targets[first..first + group.size])
     for at in 0..group.size {
       group[at] = is_blocked(in_open_sky[at], outcomes[first + at])
@@ -185,7 +181,6 @@ fn Planner.try_route(
       )
     }
 
-    prove identical(last_legs[at], @last_leg(route.end, targets[place]))
     improve(route, last_legs[at], edit outcomes[place])
   }
 }
@@ -201,9 +196,6 @@ fn places_to_try(cost: Cost, blocked: [Bool], outcomes: [Outcome]) -> List<Size>
   var places = List<Size>()
   for place, outcome in outcomes {
     invariant places.size <= place and places.all(done => done < place)
-    invariant every done in 0..place {
-      places.has(done) == (blocked[done] and cost < cost_of(outcomes[done]))
-    }
 
     if blocked[place] and cost < cost_of(outcome) { places.push(place) }
   }

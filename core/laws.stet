@@ -377,13 +377,6 @@ pub proof fn detours_are_made_of_moves(
       and planner.last_leg(route.end, targets[at]) is :move(leg)
       and move.ticks == route.end.tick + leg.ticks
       and (tick > leg.ticks or identical(move.at(route.end.tick + tick), leg.at(tick)))
-  } by {
-    is_steered(planner, start, targets, at)
-    if planner.plan(start, targets) returns outcomes
-        and outcomes[at] is :move(move)
-        and move.route is not none {
-      follows_last_leg(planner, start, targets[at], move, tick)
-    }
   }
 }
 
@@ -458,14 +451,12 @@ pub proof fn legs_end_on_waypoints(
   prove leg.end.azimuth.abs() <= 3600.0 and leg.end.elevation.abs() <= 3600.0
   prove way.azimuth.meeting_time() >= 0.0 and way.elevation.meeting_time() >= 0.0
   short_legs_convert(way.ticks, mount.ticks_per_second)
-  prove not (way.ticks / mount.ticks_per_second > 9e7)
   prove is_rounded_up(
     way.ticks,
     greater(way.azimuth.meeting_time(), way.elevation.meeting_time()),
     mount.ticks_per_second,
   )
   prove way.ticks.to_int(0, max_ticks) == ticks
-  prove way.azimuth.meeting_time() <= seconds and way.elevation.meeting_time() <= seconds
   axis_follows(way.azimuth, batch.azimuth.drive, leg.end.azimuth, 0.0, seconds)
   axis_follows(way.elevation, batch.elevation.drive, leg.end.elevation, 0.0, seconds)
 }

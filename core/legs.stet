@@ -33,7 +33,6 @@ pub simd fn Legs.new(batch: Batch, corners: [Corner]) -> Legs {
   elevation = solve(batch.elevation, at_rest(corners.map(corner => corner.elevation)))
   var ticks = List<Row>(), open = Slots {}, past_elevation_limit = Slots {}
   for row in 0..azimuth.size {
-    invariant ticks.size == row
     invariant every done in 0..row {
       checked = check(batch, azimuth[done], elevation[done])
       identical(ticks[done], checked.ticks)

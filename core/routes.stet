@@ -142,7 +142,6 @@ fn try_legs(mount: Mount, sky: [Zone], route: Route, edit waiting: [Waiting]) {
   claim are_offered(mount, sky, route, old waiting, waiting, waiting.size)
 
   for group in 0..waiting.size.ceil_div(group_size) {
-    invariant are_sound(mount, sky, route.start, waiting)
     invariant are_offered(mount, sky, route, old waiting, waiting, group * group_size)
 
     first = group * group_size
@@ -166,7 +165,6 @@ fn try_group(mount: Mount, sky: [Zone], route: Route, edit waiting: [Waiting]) {
 
   for slot in clear.each(waiting.size) {
     invariant are_sound(mount, sky, route.start, waiting)
-    invariant every at, next in waiting { identical(next.corner, (old waiting)[at].corner) }
     invariant every at, next in waiting {
       if clear.has(at) and not _rest.has(at) {
         next.cost() == least((old waiting)[at].cost(), offer(mount, sky, route, next.corner))
@@ -180,9 +178,7 @@ fn try_group(mount: Mount, sky: [Zone], route: Route, edit waiting: [Waiting]) {
     }
 
     leg = leg_after(route, batch, legs.way(batch, slot)) else continue
-    prove identical(legs.way(batch, slot), leg_to(batch, waiting[slot].corner))
     prove identical(leg.end.corner(), waiting[slot].corner)
-    prove is_clear_leg(mount, sky, route.state_after(route.legs.size), route.end.tick, leg)
     longer = route.then(leg)
     proof one_more_leg(mount, sky, route, leg, longer)
     waiting[slot].route = longer

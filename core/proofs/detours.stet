@@ -1,26 +1,6 @@
-// Words for the invariants in detours.stet, and lemmas for the laws about detours.
+// Lemmas for the laws about detours.
 
 part of planner
-
-// Each blocked target has the best outcome that the first `count` routes give.
-spec fn Planner.have_tried(
-  self,
-  routes: [Frozen<Route>],
-  count: Int,
-  targets: [Pointing],
-  blocked: [Bool],
-  direct: [Outcome],
-  now: [Outcome],
-) -> Bool {
-  0 <= count <= routes.size
-    and targets.size == blocked.size == direct.size == now.size
-    and every place, target in targets {
-      identical(
-        now[place],
-        if blocked[place] { @best_by(routes, count, target, direct[place]) } else { direct[place] },
-      )
-    }
-}
 
 spec fn Planner.is_detour_to(self, start: Pointing, target: Pointing, move: Move) -> Bool {
   Batch(@mount, start).is_usable()
@@ -102,7 +82,6 @@ proof fn detour_ends_on_target(planner: Planner, start: Pointing, target: Pointi
     planner.ends_on_target(move, route.end, target)
   }
 
-  follows_last_leg(planner, start, target, move, 0)
   if move.route is some(route)
       and planner.last_leg(route.end, target) is :move(leg)
       and is_covered(move) {
@@ -128,7 +107,6 @@ proof fn detour_ends_inside(planner: Planner, start: Pointing, target: Pointing,
     stops_inside(first.elevation, move.at(move.ticks).elevation)
   }
 
-  follows_last_leg(planner, start, target, move, 0)
   if move.route is some(route)
       and planner.last_leg(route.end, target) is :move(leg)
       and is_covered(move) {
@@ -136,7 +114,6 @@ proof fn detour_ends_inside(planner: Planner, start: Pointing, target: Pointing,
     later = drifted(target, F64(route.end.tick) / planner.mount.ticks_per_second)
     follows_last_leg(planner, start, target, move, leg.ticks)
     part_is_shorter(leg.ticks, move.ticks, planner.mount.ticks_per_second)
-    prove 0.0 <= leg.seconds() <= move.seconds()
     is_way(batch, planner.sky, later)
     drifts_less(target.azimuth_speed, leg.seconds(), move.seconds())
     drifts_less(target.elevation_speed, leg.seconds(), move.seconds())

@@ -167,11 +167,6 @@ proof fn one_more_route(
   prove every k, was in before {
     k == at or identical(waiting[if k < at { k } else { k - 1 }].corner, was.corner)
   }
-
-  prove every k, done in found { identical(routes[k], done) }
-  prove every done in routes { done.cost() <= route.cost() }
-  prove is_spent(mount, sky, route, routes, waiting)
-  prove every from in found { is_spent(mount, sky, from.value, routes, waiting) }
 }
 
 proof fn all_are_reached(
@@ -209,9 +204,7 @@ proof fn keeps_up_with(
   spec end = other.legs[count - 1].end
   claim is_reached(routes, end.corner(), Cost { ticks: end.tick, waypoints: count })
 
-  if count == 1 {
-    one_leg_further(mount, sky, start, corners, routes, Route(start), other, 0)
-  } else {
+  if count > 1 {
     keeps_up_with(mount, sky, start, corners, routes, other, count - 1)
     last = other.legs[count - 2].end
     prove every from in routes {
@@ -244,7 +237,4 @@ proof fn one_leg_further(
 
   spec end = other.legs[at].end
   claim is_reached(routes, end.corner(), Cost { ticks: end.tick, waypoints: at + 1 })
-
-  prove is_clear_leg(mount, sky, other.state_after(at), other.tick_after(at), other.legs[at])
-  prove offer(mount, sky, from, end.corner()) <= (Cost { ticks: end.tick, waypoints: at + 1 })
 }
