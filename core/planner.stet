@@ -228,6 +228,8 @@ inline fn give_slots(
     if batch.screen(target) is some(refusal) {
       outcomes[place] = :refused(refusal)
     } else {
+      // Replacing an outcome has to read it first, in case it holds a route.
+      outcomes.prefetch(place)
       places[count] = u16(place)
       count += Int(batch.may_reach(target))
     }
