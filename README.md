@@ -1,5 +1,5 @@
 # slew
-Says how soon a telescope can be tracking each of thousands of drifting targets. Give it each axis's limits on speed, acceleration and jerk, the cable limits and the forbidden patches of sky. For each target it returns the quicker clear way round, as a move that a controller can follow tick by tick, or the reason that neither way is clear.
+Says how soon a telescope can be tracking each of thousands of drifting targets. Give it each axis's limits on speed, acceleration and jerk, the cable limits and the forbidden patches of sky. For each target it returns the quicker clear way round, as a move that a controller can follow tick by tick, or the reason that neither way is clear. If you ask for [detours](#detours), it also steers around forbidden sky.
 
 Add it to a Stet program with `stet add PATH/TO/THIS/FOLDER telescope/slew`. Angles are in degrees, and times are in seconds.
 
@@ -42,10 +42,12 @@ demo/main.stet plans moves to some bright stars. To build and run it: `stet buil
 | Call | What it does |
 |-|-|
 | `Planner(mount, forbidden)` | Checks the mount and the patches, which are `:circle`s and `:rectangle`s, and fails if one makes no sense. |
+| `Planner(mount, forbidden, clearance: 1.0)` | The same, and asks for detours. It fails with `BadClearance` unless that's from 0.001 to 30 degrees. |
 | `planner.plan(start, targets)` | Returns an outcome for each target, in order. The mount may already be moving, but not accelerating. |
 | `move.ticks`, `move.seconds()`, `move.turn` | How long the move takes, rounded up to a whole tick, and which way it turns. |
 | `move.at(tick)` | Each axis's position, speed and acceleration, for a tick from 0 to `move.ticks`. |
 | `move.end()` | The mount's state at the last tick, to plan the next move from. |
+| `move.waypoints()` | A detour's waypoints in order, each with its `azimuth`, `elevation` and `tick`. A direct move has none. |
 | `slew.star_target(latitude, declination, hour_angle)` | Makes a target from a star's place, with no refraction or other correction. |
 
 A refusal is `:invalid_target`, `:too_fast` with the axis, `:elevation_limit`, or `:obstructed` with what's in the way in each direction: a limit, or a patch and the tick at which the move or its stop would enter it.
@@ -58,8 +60,46 @@ A way is only clear if it would still be clear with a stop added to its end. In 
 
 With the mount above at azimuth 200, a target at 212 that drifts at 3 degrees a second could be met clockwise at 268.1. Stopping takes 3.75 degrees and the cables end at 270, so the move goes the other way round.
 
+## Detours
+Give the planner a clearance, and it steers around forbidden sky. With the mount, the Sun and the start above, this target would otherwise be refused:
+
+```stet
+planner = Planner(mount, [:circle(sun)], clearance: 1.0)
+if planner.plan(start, [Pointing { azimuth: 80.0, elevation: 50.0 }])[0] is :move(move) {
+  Console.print("{move.ticks} ticks, {move.turn.name}")
+  for by in move.waypoints() {
+    Console.print("by ({by.azimuth.to_fixed(3)}, {by.elevation}) at tick {by.tick}")
+  }
+}
+```
+```text
+26001 ticks, clockwise
+by (65.216, 56) at tick 19304
+```
+
+A detour is one move, which a controller follows like any other. Its ticks, seconds, setpoints and last state cover the whole of it. Its turn is counterclockwise if it ends at a lesser azimuth than it began, and otherwise clockwise.
+
+**Waypoints** are the corners of each patch's box, widened by the clearance on all four sides, in the axes' angles.
+- A rectangle is its own box. One that goes all the way round has none.
+- A circle's box is the smallest that holds it. If the circle reaches the zenith or the nadir, the box is 90 degrees of azimuth, and the radius in elevation, to each side of its center.
+- A corner beyond an elevation limit moves onto that limit. A corner counts at every winding that's inside the cable limits and within 360 degrees of the start's azimuth.
+
+**Legs** go through as many waypoints as are needed, and each is held to the rules of a direct move. The mount comes to rest on each waypoint, at the earliest tick that such legs allow, and leaves at that same tick. The last leg goes either way round to the target, which has been drifting since tick 0, and needs room to stop.
+
+**Detours are tried** only for a target that would get a move with no patches, if forbidden sky closes that move or its stop. If none is clear and nor is the other direct way, the refusal gives the reasons for the two direct ways. Otherwise these decide, in order, and they also pick the route to each waypoint:
+1. The fewest ticks.
+2. The fewest waypoints, so a direct way beats a detour.
+3. The last waypoint that's reached soonest, then the one with the lesser azimuth, and then the lower one.
+4. Between two last legs from one waypoint, the one whose azimuth arrives first, and then clockwise.
+
+Their limits:
+- The clearance only places waypoints, so a leg may pass closer to a patch than that. To keep a distance, make the patch larger.
+- A route that needs other waypoints isn't found, and nor is one that waits or doesn't stop at a corner. So a refusal doesn't mean that no move is clear.
+- Each leg is rounded up by itself, so each may take the one extra tick that's described below.
+- A detour of more than 2^56 ticks isn't offered. That's over 2,000 years at a million ticks a second.
+
 ## What it assumes
-- Each axis goes as fast as its limits allow, and follows the target once it's there. The planner compares just the two ways round. It doesn't steer around a patch, go a turn further to miss one, wait for a star to rise or ease onto a limit. So a refusal means that neither of those ways is clear, though some other move might be.
+- Each axis goes as fast as its limits allow, and follows the target once it's there. Without a clearance, the planner compares just the two ways round. It doesn't steer around a patch, go a turn further to miss one, wait for a star to rise or ease onto a limit. So a refusal means that neither of those ways is clear, though some other move might be.
 - Room to stop is all that's required after a move, and no time for tracking is. A star at azimuth 269.9 may be met just before it reaches a cable limit at 270, so look at `move.end()` if you need to follow it for long.
 - A mount that starts in forbidden sky gets no move. To lead it out, make a second `Planner` with that patch shrunk until the mount is just outside it, and plan to a target that's clear of the whole patch. Then go back to the first planner. Leaving the patch out altogether works too, but then nothing keeps the move from going deeper into it.
 - A target drifts at a steady speed on each axis. A real star's path bends, by a few arcseconds in a minute and by much more near the zenith. To take that out, pass the move's duration to `star_target` as `exact_after`, and plan again.
@@ -77,6 +117,8 @@ With the mount above at azimuth 200, a target at 212 that drifts at 3 degrees a 
 3. They rule out the patches that the move and its stop can't come near (core/near.stet).
 4. They step along the quicker way and its stop toward each remaining patch, and along the other way only if that's blocked, passing over ticks that can't be in the patch (core/sweep.stet, core/walk.stet, core/walkers.stet).
 
+With a clearance, it then finds the targets whose moves were blocked. If there are any, it finds the quickest route to each waypoint, once for the batch and on one core (core/corners.stet, core/routes.stet). From the end of each route, it plans last legs by the same four steps (core/detours.stet).
+
 `star_target` is inlined, so that a simple loop over stars is vectorized.
 
 These times are from a Xeon with AVX-512, at 1,000 ticks a second. With only AVX2, plans take about a third longer. An outcome takes 192 bytes. Set `STET_CORES` to use fewer cores, which changes no result.
@@ -91,18 +133,32 @@ These times are from a Xeon with AVX-512, at 1,000 ticks a second. With only AVX
 
 bench/main.stet prints those. bench/night.stet schedules a survey night of 1,000 batches, each of 10,000 stars, with 12 patches. That takes 0.6 s and 5 MB on four cores, or 1.1 s and 4 MB on one.
 
+These times are with detours, on an EPYC with AVX-512. Finding the routes takes about 0.3 ms with 12 patches, however few targets need them. It grows with the square of the patches or faster, and 10,000 targets among 1,000 patches take about 5 seconds.
+
+| Targets | Patches | One core | Four cores |
+|-:|-:|-:|-:|
+| 10,000 | 8 | 6 ms | 2 ms |
+| 10,000 | the survey night's 12 | 21 ms | 6 ms |
+| 10,000 | 64 | 145 ms | 46 ms |
+| 1,000,000 | 8 | 630 ms | 180 ms |
+
+The survey night's times are the mean of its batches. To run it with a clearance of 1, give it the argument `1`.
+
 ## What's proved, and what's tested
-The proofs tie `plan` to a description of how one target is planned by itself, with no groups, lanes or batch (`outcome_for` in core/planner.stet). The rules in core/laws.stet are proved from that. The description shares its formulas with the code, so it doesn't show that they describe the real motion. The tests do that. A program that adds the package proves some of this again, which takes about half a minute the first time that it runs `stet prove`.
+The proofs tie `plan` to a description of how one target is planned by itself, with no groups, lanes or batch (`is_outcome` in core/planner.stet). The rules in core/laws.stet are proved from that. The description shares its formulas with the code, so it doesn't show that they describe the real motion. The tests do that. A program that adds the package proves some of this again, which takes about half a minute the first time that it runs `stet prove`.
 
 Proved, for calls that return:
-- `plan` fails exactly when the start is outside the mount's limits on position or speed, whatever the targets are. `Planner` fails exactly when the mount is outside the ranges above or a patch is invalid, and it keeps the mount as it was given.
+- `plan` fails exactly when the start is outside the mount's limits on position or speed, whatever the targets are. `Planner` fails exactly when the mount is outside the ranges above, a patch is invalid or the clearance is out of range, and it keeps the mount as it was given.
 - Each target gets one outcome, in its own place, and it's the same bit for bit in any batch. That assumes that Stet's parallel loop gives a plain loop's result.
-- A target whose ways are worked out is refused exactly when both are found closed, and the refusal gives what was found in each. The ways are worked out for every valid target that's slower than the mount and starts inside the elevation limits. `:invalid_target` and `:too_fast` are always true.
-- A move takes a way that wasn't found closed, and of two such ways, never the one with more ticks.
-- The acceleration that `move.at` gives is never more than the axis has. That its positions and speeds agree with it is only tested.
+- A target whose ways are worked out, and that gets no detour, is refused exactly when both are found closed, and the refusal gives what was found in each. The ways are worked out for every valid target that's slower than the mount and starts inside the elevation limits. `:invalid_target` and `:too_fast` are always true.
+- A direct move takes a way that wasn't found closed, and of two such ways, never the one with more ticks.
+- Without a clearance no target gets a detour. With one, a target keeps its outcome bit for bit, or gets a detour in place of a refusal or of a move with more ticks. It only gets one if the move that it would have with no patches is found to enter forbidden sky.
+- A detour is a chain of legs that weren't found closed, each planned from where and when the last ended, and then the direct move from its last waypoint.
+- No such chain through the planner's waypoints reaches one in fewer ticks than the route that's found to it, or in as many with fewer waypoints. Where detours are tried, no last leg from one of those routes beats the outcome in that way, so a target is refused only if there's none. Placing the waypoints is only tested, apart from their being inside the limits.
+- The acceleration that `move.at` gives, in a direct move or a detour, is never more than the axis has. That its positions and speeds agree with it is only tested.
 - For a move of up to a year:
-  - It ends at the first whole tick by which both axes' computed meeting times have passed.
-  - At that tick it's exactly on the target, give or take whole turns, and moving with it.
+  - It ends at the first whole tick by which both axes' computed meeting times have passed. So does each leg of a detour, and one to a waypoint ends exactly on it, at rest.
+  - At that tick it's exactly on the target, give or take whole turns, and moving with it. For a detour, the target's drift is rounded once more, at the last waypoint. If its azimuth is past 3600 degrees by then, bringing it back by whole turns is only tested.
   - At that tick both axes are inside their limits, if the target has drifted by no more than a million degrees. So is the place where each would come to rest, by the planner's formula for the braking distance. That the formula gives the real stop is only tested.
 - Every loop ends, and no index or sum can panic. That leaves `move.at` with a tick that's outside the move, and three calls of `panic` that no test reaches: for a search that doesn't converge, a move of over 2^53 ticks, and an angle that isn't finite though it was checked.
 
@@ -114,9 +170,10 @@ Only tested (tests/, and the .tests files in core/):
   - The rough bounds agree with the exact check.
 - **That the two ways go to the right turns of the cables.** Under an open sky no other winding is quicker, for stars or for fast targets that go round many times during the move.
 - **The limits on speed and jerk, and that a move starts from the mount's state and has no jump in it.** Every tick is checked in random and round scenes, with jerk taken from the positions. So are moves of a single ramp, and of a few F64 steps, at a limit. Mounts at the ends of the allowed ranges are checked at sample ticks.
+- **Where the waypoints are, a detour's turn, the list that `move.waypoints()` gives, and ties beyond the count of waypoints.** Detours match the plain planner's, which tries legs between all waypoints until none improves, in random scenes of walls and circles and for fast targets. In round scenes their ticks do, for still targets. Every tick of a detour gets the checks above, across its joins too, so that a leg starts with no jump is only tested.
 - **That the meeting times are the shortest.** They match the plain planner's, and cases worked out by hand. That no other shape of motion would be quicker is a known result for a jerk-limited axis, and isn't checked here.
 - Which way wins a tie in ticks.
-- A whole night's totals are the same on one core as on all (test/night.sh).
+- A whole night's totals are the same on one core as on all, and its totals with detours don't change (test/night.sh).
 - `star_target` agrees with the same formulas worked by the standard functions, to 3e-13 degrees on the sky.
 
-The mount, the patches, the start and each target are checked at run time, as they come in.
+The mount, the patches, the clearance, the start and each target are checked at run time, as they come in.
