@@ -1,7 +1,5 @@
 // What the planner returns for a target: a move, or the reason there is none.
 
-import hint
-
 import ./course { Course }
 import ./mount { AxisName, Pointing }
 import ./profile { AxisState }
@@ -78,7 +76,6 @@ pub inline fn Move.at(self, tick: Int) -> Setpoint {
   setpoint_at(@azimuth, @elevation, F64(tick) / @ticks_per_second)
 }
 
-// It's kept out of line, so that a loop over a direct move's ticks stays small.
 fn Move.detour_at(self, route: Route, tick: Size) -> Setpoint {
   claim if tick >= route.end.tick {
     identical(
@@ -95,8 +92,6 @@ fn Move.detour_at(self, route: Route, tick: Size) -> Setpoint {
         )
     }
   }
-
-  hint.no_inline()
 
   var began: Size = 0
   for at, leg in route.legs {
