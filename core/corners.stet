@@ -1,6 +1,6 @@
 // The places that a detour may go through: the corners of a box around each patch.
 
-import ./mount { Mount, full_turn }
+import ./mount { Axis, Mount, full_turn }
 import ./profile { Span }
 import ./sky { Circle, Patch, is_valid }
 
@@ -28,8 +28,7 @@ const max_turns = 21
 // elevation. That order settles ties between detours.
 pub fn corners_of(mount: Mount, patches: [Patch], clearance: F64) -> List<Corner>
     fails BadClearance {
-  require mount.elevation.low <= mount.elevation.high
-  proved require patches.all(patch => is_valid(patch))
+  proved require mount.is_usable(), patches.all(patch => is_valid(patch))
   claim succeeds == (0.001 <= clearance <= 30.0)
   claim if succeeds {
     every corner in result { corner.is_inside(mount) }
@@ -43,8 +42,8 @@ pub fn corners_of(mount: Mount, patches: [Patch], clearance: F64) -> List<Corner
 
     box = box_of(patch) else continue
     (left, right) = (box.left - clearance, box.right + clearance)
-    low = (box.elevations.lowest - clearance).clamp(mount.elevation.low, mount.elevation.high)
-    high = (box.elevations.highest + clearance).clamp(mount.elevation.low, mount.elevation.high)
+    low = onto_limits(mount.elevation, box.elevations.lowest - clearance)
+    high = onto_limits(mount.elevation, box.elevations.highest + clearance)
     for (azimuth, elevation) in [(left, low), (left, high), (right, low), (right, high)] {
       invariant every corner in corners { corner.is_inside(mount) }
 
@@ -56,6 +55,10 @@ pub fn corners_of(mount: Mount, patches: [Patch], clearance: F64) -> List<Corner
   corners.dedup()
   corners
 }
+
+// `clamp` would have a guard that only the claims rule out, and a user's `stet add` would then have
+// to prove them all.
+fn onto_limits(axis: Axis, angle: F64) -> F64 { min(max(angle, axis.low), axis.high) }
 
 fn windings_of(mount: Mount, corner: Corner) -> List<Corner> {
   claim every found in result {

@@ -1,4 +1,3 @@
-import ./mount { Axis }
 import ./sky { Rectangle }
 
 const azimuth = Axis {
