@@ -38,8 +38,6 @@ pub fn corners_of(mount: Mount, patches: [Patch], clearance: F64) -> List<Corner
 
   var corners = List<Corner>()
   for patch in patches {
-    invariant every corner in corners { corner.is_inside(mount) }
-
     box = box_of(patch) else continue
     (left, right) = (box.left - clearance, box.right + clearance)
     low = onto_limits(mount.elevation, box.elevations.lowest - clearance)

@@ -142,6 +142,7 @@ fn try_legs(mount: Mount, sky: [Zone], route: Route, edit waiting: [Waiting]) {
   claim are_offered(mount, sky, route, old waiting, waiting, waiting.size)
 
   for group in 0..waiting.size.ceil_div(group_size) {
+    // The groups so far have each been offered a leg from this route.
     invariant are_offered(mount, sky, route, old waiting, waiting, group * group_size)
 
     first = group * group_size
