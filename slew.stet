@@ -11,6 +11,7 @@ import ./core/move
 import ./core/planner
 import ./core/profile
 import ./core/route
+import ./core/settling
 import ./core/sky
 import ./core/stars
 
@@ -41,6 +42,7 @@ pub type AxisName = mount.AxisName
 pub type MountError = mount.MountError
 pub type BadPatch = sky.BadPatch
 pub type BadClearance = corners.BadClearance
+pub type BadSettlingTime = settling.BadSettlingTime
 pub type StartError = mount.StartError
 
 // The target for a star whose hour angle, which grows westward, is given for the start of the move.

@@ -5,7 +5,7 @@ part of planner
 
 // Detours are tried for the target.
 internal spec fn Planner.steers(self, start: Pointing, target: Pointing) -> Bool {
-  batch = Batch(@mount, start)
+  batch = @batch_from(start)
   not @corners.is_empty()
     and is_blocked(outcome_for(batch, [], target), outcome_for(batch, @sky, target))
 }
@@ -13,7 +13,7 @@ internal spec fn Planner.steers(self, start: Pointing, target: Pointing) -> Bool
 // The direct outcome from a waypoint, to where the target is when the mount gets there.
 internal spec fn Planner.last_leg(self, from: Waypoint, target: Pointing) -> Outcome {
   seconds = F64(from.tick) / @mount.ticks_per_second
-  outcome_for(Batch(@mount, from.pointing()), @sky, drifted(target, seconds))
+  outcome_for(@batch_from(from.pointing()), @sky, drifted(target, seconds))
 }
 
 internal spec fn Planner.detour_by(self, route: Frozen<Route>, target: Pointing) -> Move? {
@@ -65,12 +65,12 @@ internal spec fn Planner.better_by(
 // The outcomes start as the direct ones.
 fn Planner.steer(self, start: Pointing, targets: [Pointing], edit outcomes: [Outcome]) {
   require targets.size == outcomes.size
-  spec batch = Batch(@mount, start)
+  spec batch = @batch_from(start)
   proved require not @corners.is_empty(),
     every place, target in targets { identical(outcomes[place], outcome_for(batch, @sky, target)) }
   claim every place, target in targets { @is_outcome(start, target, outcomes[place]) }
 
-  blocked = find_blocked(Batch(@mount, start), targets, outcomes)
+  blocked = find_blocked(@batch_from(start), targets, outcomes)
   if not blocked.has(true) { return }
 
   routes = routes_from(@mount, @sky, start, @corners)
@@ -167,7 +167,7 @@ fn Planner.try_route(
 
   seconds = F64(route.end.tick) / @mount.ticks_per_second
   last_legs = direct_outcomes(
-    Batch(@mount, route.end.pointing()),
+    @batch_from(route.end.pointing()),
     @sky,
     places.map(place => drifted(targets[place], seconds)),
   )

@@ -1,4 +1,5 @@
-// Rounds a row of ways up to whole ticks, and holds them and their stops to the limits on position.
+// Rounds a row of ways up to whole ticks, adds their settling, and holds them and their stops to
+// the limits on position.
 
 part of ways
 
@@ -85,7 +86,7 @@ spec fn exact_verdict(batch: Batch, azimuth: Profile, elevation: Profile) -> Ver
     span_ends_inside(batch, batch.elevation, elevation, result.ticks)
   }
 
-  ticks = ticks_for(duration(azimuth, elevation), batch.ticks_per_second)
+  ticks = batch.settled(ticks_for(duration(azimuth, elevation), batch.ticks_per_second))
   wound = azimuth.span(batch.azimuth.drive, ticks / batch.ticks_per_second)
   tilted = elevation.span(batch.elevation.drive, ticks / batch.ticks_per_second)
   Verdict {
@@ -100,7 +101,7 @@ spec fn exact_verdict(batch: Batch, azimuth: Profile, elevation: Profile) -> Ver
 // This only looks at where they meet the target.
 spec fn rough_verdict(batch: Batch, azimuth: Profile, elevation: Profile) -> Verdict {
   Verdict {
-    ticks: (duration(azimuth, elevation) * batch.ticks_per_second).ceil(),
+    ticks: batch.settled((duration(azimuth, elevation) * batch.ticks_per_second).ceil()),
     is_under: azimuth.meeting() < batch.azimuth.low,
     is_over: azimuth.meeting() > batch.azimuth.high,
     is_past_elevation_limit: elevation.meeting() < batch.elevation.low
@@ -148,7 +149,10 @@ inline fn duration(azimuth: Profile, elevation: Profile) -> F64 {
   greater(azimuth.meeting_time(), elevation.meeting_time())
 }
 
-// Rough bounds settle nearly every row, without the divisions and square roots of the exact check.
+// The last tick of a way that has met its target at this one.
+inline fn Batch.settled(self, meeting_tick: F64) -> F64 { meeting_tick + F64(@settling_ticks) }
+
+// Rough bounds decide nearly every row, without the divisions and square roots of the exact check.
 // Only a lane that needs the exact check takes its answer, so no lane affects another.
 inline fn check(batch: Batch, azimuth: Profiles, elevation: Profiles) -> Checked {
   claim every k in 0..lanes {
@@ -169,10 +173,11 @@ inline fn check(batch: Batch, azimuth: Profiles, elevation: Profiles) -> Checked
   }
 }
 
-// Whether the way ends so near a tick, or comes so near a limit, that it needs the exact check.
+// Whether the way meets its target so near a tick, or comes so near a limit, that it needs the
+// exact check.
 inline fn is_close_call(batch: Batch, azimuth: Profile, elevation: Profile) -> Bool {
   length = duration(azimuth, elevation) * batch.ticks_per_second
-  end_time = length.ceil() * batch.tick_time
+  end_time = batch.settled(length.ceil()) * batch.tick_time
   is_near_tick(length)
     | is_near_limit(batch.azimuth, azimuth, end_time)
     | is_near_limit(batch.elevation, elevation, end_time)
@@ -202,7 +207,7 @@ inline fn check_roughly(batch: Batch, azimuth: Profiles, elevation: Profiles) ->
   wind = row_of(k => azimuth.get(batch.azimuth, k).meeting())
   tilt = row_of(k => elevation.get(batch.elevation, k).meeting())
   Checked {
-    ticks: row_of(k => (seconds[k] * batch.ticks_per_second).ceil()),
+    ticks: row_of(k => batch.settled((seconds[k] * batch.ticks_per_second).ceil())),
     under: lanes_where(k => wind[k] < batch.azimuth.low),
     over: lanes_where(k => wind[k] > batch.azimuth.high),
     past_elevation_limit: lanes_where(
@@ -220,10 +225,8 @@ simd fn check_exactly(batch: Batch, azimuth: Profiles, elevation: Profiles) -> C
   }
 
   ticks = row_of(k => {
-    ticks_for(
-      duration(azimuth.get(batch.azimuth, k), elevation.get(batch.elevation, k)),
-      batch.ticks_per_second,
-    )
+    seconds = duration(azimuth.get(batch.azimuth, k), elevation.get(batch.elevation, k))
+    batch.settled(ticks_for(seconds, batch.ticks_per_second))
   })
 
   end_time = row_of(k => ticks[k] / batch.ticks_per_second)
@@ -251,7 +254,7 @@ inline fn passed_limits(from: Departure, profiles: Profiles, end_time: Row) -> (
 
 // The first tick whose time isn't before `seconds`. Multiplying and rounding up could be off by one
 // either way, since the product is itself rounded.
-inline fn ticks_for(seconds: F64, ticks_per_second: F64) -> F64 {
+pub inline fn ticks_for(seconds: F64, ticks_per_second: F64) -> F64 {
   claim if 1e-6 <= ticks_per_second <= 1e6 and 0.0 <= seconds <= 1e8 {
     is_rounded_up(result, seconds, ticks_per_second)
   } by {

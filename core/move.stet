@@ -19,7 +19,8 @@ pub type Move {
   // A detour's is counterclockwise only if it ends at a lesser azimuth than it began.
   pub readonly turn: Turn,
 
-  // The first tick at which both axes are on the target, and moving with it.
+  // The first tick at which both axes are on the target, and moving with it, plus those in which
+  // the mount settles.
   pub readonly ticks: Size,
 
   internal ticks_per_second: F64,

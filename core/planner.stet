@@ -6,13 +6,14 @@ import ./corners { BadClearance, Corner, corners_of }
 import ./course { Course }
 import ./lanes { Slot, Slots, SlotsLeft, group_size, lanes }
 import ./mount {
-  Axis, Mount, MountError, Pointing, StartError, check_mount, check_start, full_turn, max_angle,
-  max_ticks,
+  Axis, Mount, MountError, Pointing, StartError, Tick, check_mount, check_start, full_turn,
+  max_angle, max_ticks,
 }
 import ./move { Intrusion, Move, Obstacle, Obstacles, Outcome, Turn }
 import ./profile { AxisState, Departure, Drive, Profile, braking_distance, greater }
 import ./route { Cost, Leg, Route, Waypoint, unreached }
 import ./routes { is_clear_leg, is_route, routes_from }
+import ./settling { BadSettlingTime, settling_ticks_of }
 import ./sky { BadPatch, Patch, Zone, copies_between, is_valid, zones_of }
 import ./solve { Profiles }
 import ./sweep { Found, Sweep, first_intrusion, whole }
@@ -20,25 +21,37 @@ import ./ways { Batch, Side, Way, Ways, ends_inside, is_rounded_up, is_turns_fro
 
 // The sky has a copy of each patch for every turn of the cables that it's on. There are no
 // corners unless the builder asked for detours.
-pub type Planner { mount: Mount, sky: List<Zone>, corners: List<Corner> }
+pub type Planner { mount: Mount, sky: List<Zone>, corners: List<Corner>, settling_ticks: Tick }
   claim @mount.is_usable()
   claim every corner in @corners { corner.is_inside(@mount) }
 
-// A clearance asks for detours, and says how many degrees their waypoints are from the patches.
-pub fn Planner.new(mount: Mount, forbidden: [Patch] = [], clearance: F64? = none) -> Planner
-    fails MountError | BadPatch | BadClearance {
+// A clearance asks for detours, and says how many degrees their waypoints are from the patches. The
+// settling time is how many seconds each move follows its target for, once it has met it.
+pub fn Planner.new(
+  mount: Mount,
+  forbidden: [Patch] = [],
+  clearance: F64? = none,
+  settling_time: F64 = 0.0,
+) -> Planner fails MountError | BadPatch | BadClearance | BadSettlingTime {
   // The laws are about the mount that's kept, so it has to be the builder's.
   claim if succeeds { result.mount == mount }
   claim if succeeds and clearance is none { result.corners.is_empty() }
   claim succeeds
     == (mount.is_usable()
       and forbidden.all(patch => is_valid(patch))
-      and (clearance is not some(degrees) or 0.001 <= degrees <= 30.0))
+      and (clearance is not some(degrees) or 0.001 <= degrees <= 30.0)
+      and 0.0 <= settling_time <= 600.0)
 
   check_mount(mount)
   sky = copies_between(zones_of(forbidden), mount.azimuth.low, mount.azimuth.high)
-  degrees = clearance else return Planner { mount, sky, corners: [] }
-  Planner { mount, sky, corners: corners_of(mount, forbidden, degrees) }
+  settling_ticks = settling_ticks_of(mount, settling_time)
+  degrees = clearance else return Planner { mount, sky, corners: [], settling_ticks }
+  Planner { mount, sky, corners: corners_of(mount, forbidden, degrees), settling_ticks }
+}
+
+// What the moves to targets from a start or a waypoint have in common.
+internal inline fn Planner.batch_from(self, start: Pointing) -> Batch {
+  Batch(@mount, start, @settling_ticks)
 }
 
 // Returns an outcome for each target, in the same order.
@@ -59,7 +72,7 @@ pub fn Planner.plan(self, start: Pointing, targets: [Pointing]) -> List<Outcome>
 
   check_start(@mount, start)
 
-  batch = Batch(@mount, start)
+  batch = @batch_from(start)
   var outcomes = List.filled_by(targets.size, _ => Outcome.refused(:elevation_limit))
   outcomes.parallel_chunks(group_size, (first, edit group) => {
     invariant every place in 0..targets.size {
@@ -84,7 +97,7 @@ internal spec fn Planner.is_outcome(
   target: Pointing,
   outcome: Outcome,
 ) -> Bool {
-  direct = outcome_for(Batch(@mount, start), @sky, target)
+  direct = outcome_for(@batch_from(start), @sky, target)
   if not @steers(start, target) { return identical(outcome, direct) }
   if not (routes_from(@mount, @sky, start, @corners) returns _) { return false }
   routes = routes_from(@mount, @sky, start, @corners)

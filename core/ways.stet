@@ -5,13 +5,21 @@ part legs, limits, proofs/ways
 
 import ./corners { Corner }
 import ./lanes { Lane, Row, Slot, Slots, group_size, lanes, lanes_where, row_of }
-import ./mount { Mount, Pointing, full_turn, max_angle, max_ticks }
+import ./mount { Mount, Pointing, Tick, full_turn, max_angle, max_ticks }
 import ./move { Refusal, Turn }
 import ./profile { Departure, Profile, braking_distance, greater, lesser }
 import ./solve { Goals, Profiles, profile_for, solve }
 
 // What all of a batch's moves have in common.
-pub data Batch { azimuth: Departure, elevation: Departure, ticks_per_second: F64, tick_time: F64 }
+pub data Batch {
+  azimuth: Departure,
+  elevation: Departure,
+  ticks_per_second: F64,
+  tick_time: F64,
+
+  // How long each follows its target once it has met it. A leg to a waypoint doesn't settle.
+  settling_ticks: Tick,
+}
 
 // No copy of a target that's more turns than this past the nearest can fit the cables, which are at
 // most 20 turns long. The axis gains their length on the target. The target's drift adds as much
@@ -26,12 +34,13 @@ pub spec fn Batch.is_usable(self) -> Bool {
     and @tick_time == 1.0 / @ticks_per_second
 }
 
-pub fn Batch.new(mount: Mount, start: Pointing) -> Batch {
+pub fn Batch.new(mount: Mount, start: Pointing, settling_ticks: Tick = 0) -> Batch {
   Batch {
     azimuth: Departure(mount.azimuth, start.azimuth, start.azimuth_speed),
     elevation: Departure(mount.elevation, start.elevation, start.elevation_speed),
     ticks_per_second: mount.ticks_per_second,
     tick_time: 1.0 / mount.ticks_per_second,
+    settling_ticks,
   }
 }
 
@@ -56,8 +65,8 @@ pub inline fn Batch.may_reach(self, target: Pointing) -> Bool {
   @elevation.may_reach(target.elevation, target.elevation_speed)
 }
 
-// One way to one target. If it isn't open, its move or the stop after that passes an elevation
-// limit or overwinds the cables.
+// One way to one target, whose ticks include its settling. If it isn't open, its move or the stop
+// after that passes an elevation limit or overwinds the cables.
 pub data Way {
   azimuth: Profile,
   elevation: Profile,
