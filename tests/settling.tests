@@ -104,3 +104,63 @@ test "a way that's closed before its meeting keeps its reason" {
     == "clockwise enters forbidden patch 0 at tick 10787, and counterclockwise overwinds the cables"
   expect refusal(outcome(north, fixed(100.0, 10.0))) == "the move passes an elevation limit"
 }
+
+fn wall(from_azimuth: F64, to_azimuth: F64) -> Patch {
+  :rectangle(Rectangle { from_azimuth, to_azimuth, low: 0.0, high: 90.0 })
+}
+
+test "it goes the long way round if the short way would overwind the cables as it settles" {
+  // The short way meets it at 269.982, which leaves 4.5 seconds.
+  (start, target) = (fixed(200.0, 45.0), Pointing { ..fixed(269.9, 45.0), azimuth_speed: 0.004 })
+  short = move_of(outcome(start, target, 4.4, forbidden: []))
+  expect (short.turn, short.ticks) == (Turn.clockwise, 20493 + 4400)
+
+  long = move_of(outcome(start, target, 4.6, forbidden: []))
+  expect long.turn == :counterclockwise and long.end().azimuth.is_near(-89.78, 0.01)
+}
+
+test "a way goes as many turns further as its settling needs" {
+  // The target drifts back by 1,800 degrees as the mount settles.
+  wide = Mount { ..mount, azimuth: Axis { ..azimuth, low: 0.0, high: 3600.0 } }
+  target = Pointing { ..fixed(100.0, 45.0), azimuth_speed: -3.0 }
+  move = move_of(Planner(wide, settling_time: 600.0).plan(north, [target])[0])
+  expect move.turn == :clockwise and 3.75 <= move.end().azimuth < 3.75 + 360.0 * 4.0 / 7.0
+}
+
+test "a target that would set while the mount settles or stops is refused" {
+  // It's on the limit after 10 seconds, and the stop takes 0.0007 degrees.
+  setting = Pointing { ..fixed(0.0, 15.1), elevation_speed: -0.01 }
+  expect move_of(outcome(setting, setting, 9.9)).ticks == 9900
+  expect outcome(setting, setting, each(9.95, 11.0, 600.0)) == :refused(:elevation_limit)
+}
+
+test "a target that would drift into a patch, or right through it, is refused" {
+  // It's at the wall after 10 seconds, and the stop takes 0.022 degrees.
+  target = Pointing { ..fixed(39.0, 45.0), azimuth_speed: 0.1 }
+  forbidden = [wall(40.0, 41.0)]
+  expect move_of(outcome(target, target, 9.7, forbidden: forbidden)).ticks == 9700
+
+  (settling_time, tick) = each((9.9, 10004), (12.0, 10000), (600.0, 10000))
+  expect refusal(outcome(target, target, settling_time, each(none, 1.0), forbidden))
+    == "clockwise enters forbidden patch 0 at tick {tick}, and counterclockwise overwinds the cables"
+}
+
+test "the stop starts when the settling ends, and no sooner" {
+  // A stop from the start would swerve into the circle, which the target is leaving.
+  nimble = Mount { ..mount, azimuth: Axis { ..azimuth, max_acceleration: 100.0, max_jerk: 1000.0 } }
+  behind: Patch = :circle(Circle { azimuth: -10.0, elevation: 52.0, radius: 9.4 })
+  target = Pointing { ..north, azimuth_speed: 3.0, elevation_speed: 1.0 }
+  expect Planner(nimble, [behind]).plan(target, [target])[0] is :refused(_)
+  expect move_of(Planner(nimble, [behind], none, 2.5).plan(target, [target])[0]).ticks == 2500
+}
+
+test "a detour's last leg is held to the sky as it settles" {
+  // The detour meets it at 85.212, and the wall is 4.8 degrees further on.
+  target = Pointing { ..fixed(3.3, 45.0), azimuth_speed: 3.0 }
+  forbidden = [sun, wall(90.0, 95.0)]
+  detour = move_of(outcome(north, target, 0.3, 1.0, forbidden))
+  expect (detour.ticks, detour.waypoints().size) == (27304 + 300, 1)
+
+  long = move_of(outcome(north, target, 0.4, 1.0, forbidden))
+  expect (long.turn, long.ticks, waypoints(long)) == (Turn.counterclockwise, 54065 + 400, [])
+}
