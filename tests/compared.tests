@@ -1,15 +1,15 @@
 // The planner against the plain one, in random scenes.
 
 import random
-import slew { Axis, AxisState, Circle, Mount, Move, Outcome, Planner, Pointing, Rectangle, Turn }
+import slew { Axis, AxisState, Circle, Mount, Move, Outcome, Pointing, Rectangle, Turn }
 
 import ./helpers { fixed, mount, move_of }
 import ./plain { PlainOutcome, Scene }
 import ./plain_detours { Trip, trip_at }
-import ./round { round_clearance, round_scene, round_targets }
+import ./round { round_clearance, round_scene, round_settling_time, round_targets }
 import ./scenes {
-  any_clearance, any_patch, any_scene, any_targets, between, blocked_scene, cramped_scene,
-  fast_targets, log_between,
+  any_clearance, any_patch, any_scene, any_settling_time, any_targets, between, blocked_scene,
+  cramped_scene, fast_targets, log_between, planner_for,
 }
 
 fn is_close(a: AxisState, b: AxisState) -> Bool {
@@ -38,7 +38,7 @@ fn expect_same(scene: Scene, found: Outcome, plain_outcome: PlainOutcome) {
 }
 
 fn expect_plain(scene: Scene, targets: [Pointing]) {
-  outcomes = Planner(scene.mount, scene.forbidden).plan(scene.start, targets)
+  outcomes = planner_for(scene).plan(scene.start, targets)
   for index, target in targets {
     expect_same(scene, outcomes[index], plain.plan(scene, target))
   }
@@ -53,7 +53,7 @@ test "it gives the plain planner's moves and refusals" (seed: u32) {
 // Rounding may add a tick to a duration that's exactly whole, and to no other (NOTES.md).
 fn expect_plain_or_late(scene: Scene, targets: [Pointing]) {
   choices: List<List<Turn>> = [[:clockwise], [:counterclockwise], [:clockwise, :counterclockwise]]
-  for index, found in Planner(scene.mount, scene.forbidden).plan(scene.start, targets) {
+  for index, found in planner_for(scene).plan(scene.start, targets) {
     var expected = plain.plan(scene, targets[index])
     for late in choices {
       if is_same_answer(found, expected) { break }
@@ -111,7 +111,7 @@ test "it does for real stars at 1,000 ticks a second, each move starting where t
     }
 
     expect_plain(scene, stars)
-    for outcome in Planner(scene.mount, scene.forbidden).plan(scene.start, stars) {
+    for outcome in planner_for(scene).plan(scene.start, stars) {
       if outcome is :move(move) { scene.start = move.end() }
     }
   }
@@ -123,6 +123,19 @@ test "it does for fast targets near limits and patches, where the stop often dec
   expect_plain(scene, fast_targets(edit rng, scene, 20))
 }
 
+test "it does with a settling time, in each of those kinds of scene" (seed: u32) {
+  set_time_limit(120s)
+  var rng = random.new(seed)
+  scene = Scene { ..any_scene(edit rng), settling_time: any_settling_time(edit rng) }
+  expect_plain(scene, any_targets(edit rng, scene, 10))
+
+  cramped = Scene { ..cramped_scene(edit rng), settling_time: any_settling_time(edit rng) }
+  expect_plain(cramped, fast_targets(edit rng, cramped, 10))
+
+  round = Scene { ..round_scene(edit rng), settling_time: round_settling_time(edit rng) }
+  expect_plain_or_late(round, round_targets(edit rng, round, 15))
+}
+
 // This tries every winding of the cables, so it would notice a poor rule for picking two of them.
 fn expect_best_winding(scene: Scene, target: Pointing, most_turns: Int) {
   var clear = List<Int>()
@@ -131,7 +144,7 @@ fn expect_best_winding(scene: Scene, target: Pointing, most_turns: Int) {
     if plain.obstacle_to(scene, move) is none { clear.push(move.ticks) }
   }
 
-  found = Planner(scene.mount).plan(scene.start, [target])[0]
+  found = planner_for(scene).plan(scene.start, [target])[0]
   ticks = if found is :move(move) { some(Int(move.ticks)) } else { none }
   expect ticks == clear.min()
 }
@@ -171,11 +184,25 @@ test "none reaches a fast target sooner, though it goes round many times meanwhi
   expect_best_winding(scene, target, 150)
 }
 
+test "none reaches a target sooner if it goes round many times as the mount settles" (seed: u32) {
+  var rng = random.new(seed)
+  var scene = Scene { ..any_scene(edit rng), forbidden: [] }
+  reach = log_between(edit rng, 100.0, 3600.0)
+  scene.mount.azimuth = Axis { ..scene.mount.azimuth, low: -reach, high: reach }
+  scene.start = Pointing { azimuth: reach * between(edit rng, -1.0, 1.0), elevation: 50.0 }
+
+  // It drifts by up to the whole length of the cables.
+  azimuth_speed = scene.mount.azimuth.max_speed * between(edit rng, -0.9, 0.9)
+  scene.settling_time = min(between(edit rng, 0.0, 2.0) * reach / azimuth_speed.abs(), 600.0)
+  target = Pointing { azimuth: between(edit rng, 0.0, 360.0), elevation: 40.0, azimuth_speed }
+  expect_best_winding(scene, target, 60)
+}
+
 // Returns how many waypoints each move has.
 fn expect_plain_detours(scene: Scene, clearance: F64, targets: [Pointing]) -> List<Int> {
   routes = plain_detours.routes_of(scene, clearance)
   var counts = List<Int>()
-  for index, found in Planner(scene.mount, scene.forbidden, clearance).plan(scene.start, targets) {
+  for index, found in planner_for(scene, clearance).plan(scene.start, targets) {
     match plain_detours.plan(scene, routes, targets[index]) {
       :refused(why) => expect found == :refused(why)
       :trip(trip) => {
@@ -218,6 +245,16 @@ test "it does for fast targets near limits and patches, where a detour's stop ma
   _ = expect_plain_detours(scene, any_clearance(edit rng), fast_targets(edit rng, scene, 6))
 }
 
+test "it does with a settling time, which only a detour's last leg has" (seed: u32) {
+  set_time_limit(120s)
+  var rng = random.new(seed)
+  scene = Scene { ..blocked_scene(edit rng), settling_time: any_settling_time(edit rng) }
+  _ = expect_plain_detours(scene, any_clearance(edit rng), any_targets(edit rng, scene, 4))
+
+  cramped = Scene { ..cramped_scene(edit rng), settling_time: any_settling_time(edit rng) }
+  _ = expect_plain_detours(cramped, any_clearance(edit rng), fast_targets(edit rng, cramped, 4))
+}
+
 test "the blocked scenes do call for detours, of one waypoint and of several" {
   set_time_limit(120s)
   var rng = random.new(1), counts = List<Int>()
@@ -247,7 +284,7 @@ test "a detour to a still target takes the plain planner's ticks in round scenes
   targets = round_targets(edit rng, scene, 10).map(at => fixed(at.azimuth, at.elevation))
   fewest = plain_ticks(scene, clearance, targets)
   most = plain_ticks(Scene { ..scene, late: [:clockwise, :counterclockwise] }, clearance, targets)
-  for index, found in Planner(scene.mount, scene.forbidden, clearance).plan(scene.start, targets) {
+  for index, found in planner_for(scene, clearance).plan(scene.start, targets) {
     if found is :move(move) {
       expect fewest[index] is some(low) and most[index] is some(high) and low <= move.ticks <= high
     } else {

@@ -175,7 +175,18 @@ pub fn is_in(patch: Patch, azimuth: F64, elevation: F64) -> Bool {
 
 // A way that's `late` takes a tick more if its duration is exactly a whole number of ticks, as it
 // may when the planner's rounding puts its meeting just after that tick.
-pub data Scene { mount: Mount, forbidden: List<Patch>, start: Pointing, late: List<Turn> = [] }
+pub data Scene {
+  mount: Mount,
+  forbidden: List<Patch>,
+  start: Pointing,
+  settling_time: F64 = 0.0,
+  late: List<Turn> = [],
+}
+
+pub fn settling_ticks(scene: Scene) -> Int {
+  ticks = ((scene.settling_time - hair) * scene.mount.ticks_per_second).ceil()
+  ticks.to_int() else panic("it's finite")
+}
 
 fn Scene.azimuth_chase(self, target: Pointing, turns: Int) -> Chase {
   Chase {
@@ -202,8 +213,8 @@ pub fn move_to(scene: Scene, target: Pointing, turns: Int) -> PlainMove {
   seconds = max(azimuth.seconds(), elevation.seconds())
   turn: Turn = if around.falls_short() { :clockwise } else { :counterclockwise }
   nudge = if scene.late.has(turn) and seconds > 0.0 { hair } else { -hair }
-  ticks = ((seconds + nudge) * scene.mount.ticks_per_second).ceil()
-  PlainMove { turn, ticks: ticks.to_int() else panic("it's finite"), azimuth, elevation }
+  met = ((seconds + nudge) * scene.mount.ticks_per_second).ceil().to_int() else panic("it's finite")
+  PlainMove { turn, ticks: met + settling_ticks(scene), azimuth, elevation }
 }
 
 pub fn obstacle_to(scene: Scene, move: PlainMove) -> Obstacle? {

@@ -98,7 +98,7 @@ pub fn routes_of(scene: Scene, clearance: F64) -> List<PlainRoute> {
   var changed: List<PlainRoute> = [PlainRoute {}]
   while not changed.is_empty() {
     route = changed.remove(0)
-    from = after(scene, route)
+    from = Scene { ..after(scene, route), settling_time: 0.0 }
     for at, place in places {
       leg = plain.move_to(from, place, 0)
       if not is_better(route, leg, best[at]) or plain.obstacle_to(from, leg) is not none {

@@ -66,6 +66,10 @@ pub fn round_scene(edit rng: Rng) -> Scene {
 
 pub fn round_clearance(edit rng: Rng) -> F64 { one_of(edit rng, [0.5, 1.0, 5.0, 10.0, 30.0]) }
 
+pub fn round_settling_time(edit rng: Rng) -> F64 {
+  one_of(edit rng, [0.25, 1.0, 2.5, 4.0, 10.0, 60.0])
+}
+
 // They're aimed at the limits, the start, the far side of the sky and the patches' edges.
 pub fn round_targets(edit rng: Rng, scene: Scene, count: Size) -> List<Pointing> {
   (cables, tilt, start) = (scene.mount.azimuth, scene.mount.elevation, scene.start)

@@ -2,9 +2,13 @@
 // round.tests has scenes that do.
 
 import random { Rng }
-import slew { Axis, Circle, Mount, Patch, Pointing, Rectangle }
+import slew { Axis, Circle, Mount, Patch, Planner, Pointing, Rectangle }
 
 import ./plain { Scene }
+
+pub fn planner_for(scene: Scene, clearance: F64? = none) -> Planner {
+  Planner(scene.mount, scene.forbidden, clearance, scene.settling_time)
+}
 
 pub fn between(edit rng: Rng, low: F64, high: F64) -> F64 { low + (high - low) * rng.float() }
 
@@ -161,6 +165,11 @@ fn fast_speed(edit rng: Rng, axis: Axis) -> F64 {
 
 pub fn any_clearance(edit rng: Rng) -> F64 {
   if rng.chance(0.5) { between(edit rng, 0.2, 5.0) } else { log_between(edit rng, 0.001, 30.0) }
+}
+
+// Most are a few seconds, some are less than a tick, and some are minutes.
+pub fn any_settling_time(edit rng: Rng) -> F64 {
+  if rng.chance(0.5) { between(edit rng, 0.0, 10.0) } else { log_between(edit rng, 0.01, 600.0) }
 }
 
 // Large patches stand to one side of the mount, so that many moves are blocked. Walls rise from
