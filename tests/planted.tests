@@ -3,14 +3,15 @@
 // takes no plain planner, so it works for moves of millions of ticks.
 
 import random { Rng }
-import slew {
-  Axis, Circle, Mount, Move, Obstacle, Outcome, Patch, Planner, Pointing, Rectangle, Setpoint,
-}
+import slew { Axis, Circle, Mount, Move, Obstacle, Outcome, Patch, Pointing, Rectangle, Setpoint }
 
 import ./helpers
 import ./plain { Scene, Stop, is_in }
 import ./round { round_scene, round_targets }
-import ./scenes { any_scene, any_targets, between, cramped_scene, fast_targets, log_between }
+import ./scenes {
+  any_scene, any_settling_time, any_targets, between, cramped_scene, fast_targets, log_between,
+  planner_for,
+}
 
 // Favors the ends, where a move's ramps are.
 fn any_tick(edit rng: Rng, ticks: Int) -> Int {
@@ -61,7 +62,8 @@ fn obstacle_in(found: Outcome, move: Move) -> Obstacle? {
 }
 
 fn expect_found(edit rng: Rng, scene: Scene, target: Pointing) {
-  :move(move) = Planner(scene.mount).plan(scene.start, [target])[0] else return
+  :move(move) =
+    planner_for(Scene { ..scene, forbidden: [] }).plan(scene.start, [target])[0] else return
   stop = Stop(scene.mount, move.at(move.ticks))
   for draw in 0..15 {
     tick = if draw < 10 {
@@ -78,7 +80,7 @@ fn expect_found(edit rng: Rng, scene: Scene, target: Pointing) {
     }
 
     expect is_in(patch, now.azimuth.position, now.elevation.position)
-    found = Planner(scene.mount, [patch]).plan(scene.start, [target])[0]
+    found = planner_for(Scene { ..scene, forbidden: [patch] }).plan(scene.start, [target])[0]
     if found is :move(other) {
       expect other.turn != move.turn
     } else {
@@ -106,6 +108,14 @@ test "it is on short moves to fast targets, whose stops are as long" (seed: u32)
   var scene = cramped_scene(edit rng)
   scene.mount.ticks_per_second = log_between(edit rng, 1.0, 1e6)
   for target in fast_targets(edit rng, scene, 10) { expect_found(edit rng, scene, target) }
+}
+
+test "it is on moves that settle, for up to ten minutes" (seed: u32) {
+  var rng = random.new(seed)
+  var scene = Scene { ..any_scene(edit rng), settling_time: any_settling_time(edit rng) }
+  scene.mount.ticks_per_second = log_between(edit rng, 1.0, 1e6)
+  targets = any_targets(edit rng, scene, 6) + fast_targets(edit rng, scene, 4)
+  for target in targets { expect_found(edit rng, scene, target) }
 }
 
 // With no ramp to allow for, only the curve of the sky brings such a move toward a circle sooner.

@@ -4,10 +4,10 @@ import random { Rng }
 import slew { Axis, AxisState, Mount, Move, Planner, Pointing, Setpoint }
 
 import ./plain { Scene, Stop, can_stop, is_in }
-import ./round { round_clearance, round_scene, round_targets }
+import ./round { round_clearance, round_scene, round_settling_time, round_targets }
 import ./scenes {
-  any_clearance, any_scene, any_targets, between, blocked_scene, cramped_scene, fast_targets,
-  log_between,
+  any_clearance, any_scene, any_settling_time, any_targets, between, blocked_scene, cramped_scene,
+  fast_targets, log_between, planner_for,
 }
 
 // These allow nothing for rounding.
@@ -51,6 +51,24 @@ fn expect_ends(start: Pointing, target: Pointing, move: Move) {
   expect (last.elevation.speed, last.elevation.acceleration) == (target.elevation_speed, 0.0)
 }
 
+// Samples the ticks of the last settling time, whose last `expect_ends` finds on the target.
+fn expect_settled(scene: Scene, target: Pointing, move: Move) {
+  rate = scene.mount.ticks_per_second
+  var ticks = (scene.settling_time * rate).floor().to_int() else panic("it's finite")
+  while F64(ticks) / rate < scene.settling_time { ticks += 1 }
+  expect ticks <= move.ticks
+
+  for shift in 0..30 {
+    now = move.at(move.ticks - (ticks >> shift))
+    expect (now.azimuth.speed, now.azimuth.acceleration) == (target.azimuth_speed, 0.0)
+    expect (now.elevation.speed, now.elevation.acceleration) == (target.elevation_speed, 0.0)
+
+    (end, before) = (move.end(), F64(ticks >> shift) / rate)
+    expect now.azimuth.position.is_near(end.azimuth - target.azimuth_speed * before, 1e-9)
+    expect now.elevation.position.is_near(end.elevation - target.elevation_speed * before, 1e-9)
+  }
+}
+
 fn expect_room_to_stop(scene: Scene, move: Move) {
   last = move.at(move.ticks)
   expect can_stop(scene.mount.azimuth, last.azimuth)
@@ -76,10 +94,11 @@ fn expect_waypoints(move: Move) {
 }
 
 fn expect_every_tick(scene: Scene, targets: [Pointing], clearance: F64? = none) {
-  planner = Planner(scene.mount, scene.forbidden, clearance)
+  planner = planner_for(scene, clearance)
   for index, outcome in planner.plan(scene.start, targets) {
     :move(move) = outcome else continue
     expect_ends(scene.start, targets[index], move)
+    expect_settled(scene, targets[index], move)
     expect_waypoints(move)
     expect_room_to_stop(scene, move)
     for tick in 0..=move.ticks { expect_safe(scene, move, tick) }
@@ -130,9 +149,22 @@ test "every tick of a detour is, including where its legs join" (seed: u32) {
   expect_every_tick(cramped, fast_targets(edit rng, cramped, 12), any_clearance(edit rng))
 }
 
+test "every tick is with a settling time, and the move ends settled on its target" (seed: u32) {
+  set_time_limit(120s)
+  var rng = random.new(seed)
+  scene = Scene { ..blocked_scene(edit rng), settling_time: any_settling_time(edit rng) }
+  expect_every_tick(scene, any_targets(edit rng, scene, 8), any_clearance(edit rng))
+
+  round = Scene { ..round_scene(edit rng), settling_time: round_settling_time(edit rng) }
+  expect_every_tick(round, round_targets(edit rng, round, 10), round_clearance(edit rng))
+
+  cramped = Scene { ..cramped_scene(edit rng), settling_time: any_settling_time(edit rng) }
+  expect_every_tick(cramped, fast_targets(edit rng, cramped, 8))
+}
+
 fn expect_no_worse(scene: Scene, targets: [Pointing], clearance: F64) {
-  steered = Planner(scene.mount, scene.forbidden, clearance).plan(scene.start, targets)
-  for index, direct in Planner(scene.mount, scene.forbidden).plan(scene.start, targets) {
+  steered = planner_for(scene, clearance).plan(scene.start, targets)
+  for index, direct in planner_for(scene).plan(scene.start, targets) {
     if steered[index] is :move(detour) and not detour.waypoints().is_empty() {
       expect direct is not :move(move) or detour.ticks < move.ticks
     } else {
@@ -148,6 +180,9 @@ test "asking for detours changes an outcome only to a detour that's better" (see
 
   round = round_scene(edit rng)
   expect_no_worse(round, round_targets(edit rng, round, 50), round_clearance(edit rng))
+
+  settling = Scene { ..scene, settling_time: any_settling_time(edit rng) }
+  expect_no_worse(settling, any_targets(edit rng, scene, 50), any_clearance(edit rng))
 }
 
 test "a move of one ramp starts from the mount's state, and may start on a limit" (seed: u32) {
@@ -276,13 +311,17 @@ fn expect_extreme(seed: u32) {
 
   expect_at_samples(scene, targets, none)
   expect_at_samples(scene, targets, any_clearance(edit rng))
+
+  settling_time = [1e-300, any_settling_time(edit rng), 600.0][rng.below(3)]
+  expect_at_samples(Scene { ..scene, settling_time }, targets, any_clearance(edit rng))
 }
 
 fn expect_at_samples(scene: Scene, targets: [Pointing], clearance: F64?) {
   mount = scene.mount
-  for index, outcome in Planner(mount, scene.forbidden, clearance).plan(scene.start, targets) {
+  for index, outcome in planner_for(scene, clearance).plan(scene.start, targets) {
     :move(move) = outcome else continue
     expect_ends(scene.start, targets[index], move)
+    expect_settled(scene, targets[index], move)
     expect_waypoints(move)
     expect_room_to_stop(scene, move)
     stop = Stop(mount, move.at(move.ticks))
@@ -309,6 +348,9 @@ fn expect_independent(seed: u32, count: Size) {
   blocked = blocked_scene(edit rng)
   clearance = any_clearance(edit rng)
   expect_same_alone(edit rng, blocked, any_targets(edit rng, blocked, count), clearance)
+
+  settling = Scene { ..blocked, settling_time: any_settling_time(edit rng) }
+  expect_same_alone(edit rng, settling, any_targets(edit rng, blocked, count), clearance)
 }
 
 fn expect_same_alone(
@@ -317,7 +359,7 @@ fn expect_same_alone(
   take good: List<Pointing>,
   clearance: F64? = none,
 ) {
-  planner = Planner(scene.mount, scene.forbidden, clearance)
+  planner = planner_for(scene, clearance)
   var targets = good
   for edit target in targets {
     if rng.chance(0.05) { target.azimuth = F64.nan() }
