@@ -58,8 +58,9 @@ fn time_batch(
   from: Pointing,
   targets: [Pointing],
   clearance: F64? = none,
+  settling_time: F64 = 0.0,
 ) {
-  planner = Planner(mount, forbidden, clearance)
+  planner = Planner(mount, forbidden, clearance, settling_time)
   var best = 1h, moves = 0, ticks = 0
   for _ in 0..max(3, 200_000 / targets.size) {
     began = Clock.monotonic()
@@ -95,6 +96,12 @@ fn main() {
 
   for (count, size) in [(8, 10_000), (64, 10_000), (8, 1_000_000)] {
     time_batch("{count} patches, with detours", patches(count), start, stars(size), 1.0)
+  }
+
+  for seconds in [2.5, 600.0] {
+    sky = "8 patches, settling for {seconds} s"
+    time_batch(sky, patches(8), start, stars(10_000), none, seconds)
+    time_batch("{sky}, with detours", patches(8), start, stars(10_000), 1.0, seconds)
   }
 
   // A satellite's drift is too fast for the planner's rough bounds to settle much.
