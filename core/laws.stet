@@ -21,7 +21,7 @@ pub proof fn others_make_no_difference(
 
 // What the planner finds in the way of turning one way to a target, if anything.
 pub spec fn Planner.obstacle(self, start: Pointing, target: Pointing, turn: Turn) -> Obstacle? {
-  batch = Batch(@mount, start)
+  batch = @batch_from(start)
   obstacle_to(batch, @sky, way_to(batch, turn, target))
 }
 
@@ -35,7 +35,7 @@ pub spec fn Planner.accepts(self, target: Pointing) -> Bool {
 
 // Its ways are worked out. The others stay outside the elevation limits for too long to be met.
 pub spec fn Planner.tries(self, start: Pointing, target: Pointing) -> Bool {
-  @accepts(target) and Batch(@mount, start).may_reach(target)
+  @accepts(target) and @batch_from(start).may_reach(target)
 }
 
 // So a target that starts inside the elevation limits is always tried.
@@ -102,15 +102,20 @@ pub proof fn moves_are_clear_and_quickest(
       and outcomes[at] is :move(move)
       and move.route is none
       and planner.obstacle(start, target, turn) is none {
-    not (way_to(Batch(planner.mount, start), turn, target).ticks
-      < way_to(Batch(planner.mount, start), move.turn, target).ticks)
+    not (way_to(planner.batch_from(start), turn, target).ticks
+      < way_to(planner.batch_from(start), move.turn, target).ticks)
   }
 }
 
 // The proofs about a move's last tick cover moves of up to a year.
 pub spec fn is_covered(move: Move) -> Bool { move.seconds() <= 366.0 * 86400.0 }
 
-// Rule 6. A direct move ends at the first tick by which both axes have met the target.
+pub spec fn is_first_tick_by(seconds: F64, tick: Int, ticks_per_second: F64) -> Bool {
+  tick >= 0 and F64(tick - 1) / ticks_per_second < seconds <= F64(tick) / ticks_per_second
+}
+
+// Rule 6. A direct move ends its settling ticks after the first tick by which both axes have met
+// the target.
 pub proof fn durations_are_rounded_up(
   planner: Planner,
   start: Pointing,
@@ -123,15 +128,15 @@ pub proof fn durations_are_rounded_up(
       and outcomes[at] is :move(move)
       and move.route is none
       and is_covered(move) {
-    way = way_to(Batch(planner.mount, start), move.turn, targets[at])
+    way = way_to(planner.batch_from(start), move.turn, targets[at])
     meeting = max(way.azimuth.meeting_time(), way.elevation.meeting_time())
-    F64(move.ticks - 1) / planner.mount.ticks_per_second < meeting <= move.seconds()
+    is_first_tick_by(meeting, move.ticks - planner.settling_ticks, planner.mount.ticks_per_second)
   } by {
     is_planned(planner, start, targets, at)
     if planner.plan(start, targets) returns outcomes
         and outcomes[at] is :move(move)
         and move.route is none {
-      batch = Batch(planner.mount, start)
+      batch = planner.batch_from(start)
       last_tick_is_right(batch, move.turn, way_to(batch, move.turn, targets[at]), targets[at])
     }
   }
@@ -148,7 +153,7 @@ pub proof fn moves_end_on_target(planner: Planner, start: Pointing, targets: [Po
       and move.route is none
       and is_covered(move) {
     last = move.at(move.ticks)
-    wound = way_to(Batch(planner.mount, start), move.turn, target).azimuth.target
+    wound = way_to(planner.batch_from(start), move.turn, target).azimuth.target
     is_turns_from(wound, target.azimuth)
       and is_following(last.azimuth, wound, target.azimuth_speed, move.seconds())
       and is_following(last.elevation, target.elevation, target.elevation_speed, move.seconds())
@@ -157,7 +162,7 @@ pub proof fn moves_end_on_target(planner: Planner, start: Pointing, targets: [Po
     if planner.plan(start, targets) returns outcomes
         and outcomes[at] is :move(move)
         and move.route is none {
-      batch = Batch(planner.mount, start)
+      batch = planner.batch_from(start)
       last_tick_is_right(batch, move.turn, way_to(batch, move.turn, targets[at]), targets[at])
     }
   }
@@ -196,7 +201,7 @@ pub proof fn acceleration_is_limited(
     if planner.plan(start, targets) returns outcomes
         and outcomes[at] is :move(move)
         and move.route is none {
-      batch = Batch(planner.mount, start)
+      batch = planner.batch_from(start)
       way = way_to(batch, move.turn, targets[at])
       course.keeps_to_acceleration(
         way.azimuth,
@@ -237,7 +242,7 @@ pub proof fn moves_end_inside_limits(
     is_planned(planner, start, targets, at)
     if planner.plan(start, targets) returns outcomes and outcomes[at] is :move(move) {
       if move.route is none {
-        batch = Batch(planner.mount, start)
+        batch = planner.batch_from(start)
         last_tick_is_inside(batch, move.turn, way_to(batch, move.turn, target), target)
       } else {
         is_steered(planner, start, targets, at)
@@ -276,7 +281,7 @@ pub proof fn moves_leave_room_to_stop(
     is_planned(planner, start, targets, at)
     if planner.plan(start, targets) returns outcomes and outcomes[at] is :move(move) {
       if move.route is none {
-        batch = Batch(planner.mount, start)
+        batch = planner.batch_from(start)
         last_tick_is_inside(batch, move.turn, way_to(batch, move.turn, target), target)
       } else {
         is_steered(planner, start, targets, at)
@@ -324,7 +329,7 @@ pub proof fn detours_are_for_blocked_moves(
 
   claim planner.steers(start, target)
     == (not planner.corners.is_empty()
-      and outcome_for(Batch(planner.mount, start), [], target) is :move(move)
+      and outcome_for(planner.batch_from(start), [], target) is :move(move)
       and planner.obstacle(start, target, move.turn) is some(:forbidden_sky(_)))
 
   claim if planner.plan(start, targets) returns outcomes and is_detour(outcomes[at]) {
@@ -380,9 +385,9 @@ pub proof fn detours_are_made_of_moves(
   }
 }
 
-// Rules 4 and 6, for a detour. Its last leg ends at the first tick by which both axes have met the
-// target. It's then exactly on the target, which has been drifting since tick 0, and moving with
-// it.
+// Rules 4 and 6, for a detour. Its last leg ends its settling ticks after the first tick by which
+// both axes have met the target. It's then exactly on the target, which has been drifting since
+// tick 0, and moving with it.
 pub proof fn detours_end_on_target(
   planner: Planner,
   start: Pointing,
@@ -414,11 +419,11 @@ internal spec fn Planner.ends_on_target(
 ) -> Bool {
   :move(leg) = @last_leg(from, target) else return false
   later = drifted(target, F64(from.tick) / @mount.ticks_per_second)
-  way = way_to(Batch(@mount, from.pointing()), leg.turn, later)
+  way = way_to(@batch_from(from.pointing()), leg.turn, later)
   meeting = max(way.azimuth.meeting_time(), way.elevation.meeting_time())
   last = move.at(move.ticks)
   move.ticks == from.tick + leg.ticks
-    and F64(leg.ticks - 1) / @mount.ticks_per_second < meeting <= leg.seconds()
+    and is_first_tick_by(meeting, leg.ticks - @settling_ticks, @mount.ticks_per_second)
     and is_turns_from(way.azimuth.target, later.azimuth)
     and is_following(last.azimuth, way.azimuth.target, target.azimuth_speed, leg.seconds())
     and is_following(last.elevation, later.elevation, target.elevation_speed, leg.seconds())
@@ -451,10 +456,10 @@ pub proof fn legs_end_on_waypoints(
   prove leg.end.azimuth.abs() <= 3600.0 and leg.end.elevation.abs() <= 3600.0
   prove way.azimuth.meeting_time() >= 0.0 and way.elevation.meeting_time() >= 0.0
   short_legs_convert(way.ticks, mount.ticks_per_second)
-  prove is_rounded_up(
+  prove is_settled_after(
+    batch,
     way.ticks,
     greater(way.azimuth.meeting_time(), way.elevation.meeting_time()),
-    mount.ticks_per_second,
   )
   prove way.ticks.to_int(0, max_ticks) == ticks
   axis_follows(way.azimuth, batch.azimuth.drive, leg.end.azimuth, 0.0, seconds)

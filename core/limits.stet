@@ -22,12 +22,20 @@ pub spec fn is_rounded_up(ticks: F64, seconds: F64, ticks_per_second: F64) -> Bo
     and F64(whole - 1) / ticks_per_second < seconds <= F64(whole) / ticks_per_second
 }
 
+// `ticks` is the batch's settling ticks past the first whole tick whose time isn't before
+// `seconds`.
+pub spec fn is_settled_after(batch: Batch, ticks: F64, seconds: F64) -> Bool {
+  whole = ticks.to_int(0, max_ticks) else return false
+  (met, rate) = (whole - batch.settling_ticks, batch.ticks_per_second)
+  F64(whole) == ticks and met >= 0 and F64(met - 1) / rate < seconds <= F64(met) / rate
+}
+
 // The proof covers ways of up to 9e7 seconds, which is nearly three years.
 pub spec fn is_timed(batch: Batch, azimuth: Profile, elevation: Profile, ticks: F64) -> Bool {
   seconds = duration(azimuth, elevation)
   not (1e-6 <= batch.ticks_per_second <= 1e6 and seconds >= 0.0)
     or ticks / batch.ticks_per_second > 9e7
-    or is_rounded_up(ticks, seconds, batch.ticks_per_second)
+    or is_settled_after(batch, ticks, seconds)
 }
 
 // The axis isn't past a limit at the last tick, or once it has stopped. The proof covers targets
@@ -59,7 +67,9 @@ spec fn verdict_on(batch: Batch, azimuth: Profile, elevation: Profile) -> Verdic
 
   claim is_timed(batch, azimuth, elevation, result.ticks) by {
     if has_time(batch, azimuth, elevation) and not is_close_call(batch, azimuth, elevation) {
-      ceiling_is_rounded_up(duration(azimuth, elevation), batch.ticks_per_second)
+      seconds = duration(azimuth, elevation)
+      ceiling_is_rounded_up(seconds, batch.ticks_per_second)
+      settling_is_exact(batch, (seconds * batch.ticks_per_second).ceil(), seconds)
     }
   }
 
@@ -80,7 +90,13 @@ spec fn verdict_on(batch: Batch, azimuth: Profile, elevation: Profile) -> Verdic
 spec fn exact_verdict(batch: Batch, azimuth: Profile, elevation: Profile) -> Verdict {
   opaque
 
-  claim is_timed(batch, azimuth, elevation, result.ticks)
+  claim is_timed(batch, azimuth, elevation, result.ticks) by {
+    if has_time(batch, azimuth, elevation) {
+      seconds = duration(azimuth, elevation)
+      settling_is_exact(batch, ticks_for(seconds, batch.ticks_per_second), seconds)
+    }
+  }
+
   claim result.is_safe_at_end(batch, azimuth, elevation) by {
     span_ends_inside(batch, batch.azimuth, azimuth, result.ticks)
     span_ends_inside(batch, batch.elevation, elevation, result.ticks)

@@ -17,7 +17,9 @@ import ./settling { BadSettlingTime, settling_ticks_of }
 import ./sky { BadPatch, Patch, Zone, copies_between, is_valid, zones_of }
 import ./solve { Profiles }
 import ./sweep { Found, Sweep, first_intrusion, whole }
-import ./ways { Batch, Side, Way, Ways, ends_inside, is_rounded_up, is_turns_from, leg_to, way_to }
+import ./ways {
+  Batch, Side, Way, Ways, ends_inside, is_settled_after, is_turns_from, leg_to, way_to,
+}
 
 // The sky has a copy of each patch for every turn of the cables that it's on. There are no
 // corners unless the builder asked for detours.

@@ -3,7 +3,7 @@
 part of planner
 
 spec fn Planner.is_detour_to(self, start: Pointing, target: Pointing, move: Move) -> Bool {
-  Batch(@mount, start).is_usable()
+  @batch_from(start).is_usable()
     and move.route is some(route)
     and is_route(@mount, @sky, start, route.value)
     and identical(@detour_by(route, target), some(move))
@@ -47,7 +47,7 @@ proof fn follows_last_leg(
   require planner.is_detour_to(start, target, move)
 
   claim move.route is some(route)
-    and Batch(planner.mount, route.end.pointing()).is_usable()
+    and planner.batch_from(route.end.pointing()).is_usable()
     and planner.last_leg(route.end, target) is :move(leg)
     and move.ticks == route.end.tick + leg.ticks
     and move.ticks_per_second == planner.mount.ticks_per_second
@@ -59,7 +59,7 @@ proof fn follows_last_leg(
       and route.legs[route.legs.size - 1].end.corner().is_inside(planner.mount)
     can_start_from(planner.mount, route.end)
     is_way(
-      Batch(planner.mount, route.end.pointing()),
+      planner.batch_from(route.end.pointing()),
       planner.sky,
       drifted(target, F64(route.end.tick) / planner.mount.ticks_per_second),
     )
@@ -85,7 +85,7 @@ proof fn detour_ends_on_target(planner: Planner, start: Pointing, target: Pointi
   if move.route is some(route)
       and planner.last_leg(route.end, target) is :move(leg)
       and is_covered(move) {
-    batch = Batch(planner.mount, route.end.pointing())
+    batch = planner.batch_from(route.end.pointing())
     later = drifted(target, F64(route.end.tick) / planner.mount.ticks_per_second)
     follows_last_leg(planner, start, target, move, leg.ticks)
     part_is_shorter(leg.ticks, move.ticks, planner.mount.ticks_per_second)
@@ -98,7 +98,7 @@ proof fn detour_ends_on_target(planner: Planner, start: Pointing, target: Pointi
 proof fn detour_ends_inside(planner: Planner, start: Pointing, target: Pointing, move: Move) {
   require planner.is_detour_to(start, target, move)
 
-  spec first = Batch(planner.mount, start)
+  spec first = planner.batch_from(start)
   claim if is_covered(move) and target.azimuth_speed.abs() * move.seconds() <= 1e6 {
     stops_inside(first.azimuth, move.at(move.ticks).azimuth)
   }
@@ -110,7 +110,7 @@ proof fn detour_ends_inside(planner: Planner, start: Pointing, target: Pointing,
   if move.route is some(route)
       and planner.last_leg(route.end, target) is :move(leg)
       and is_covered(move) {
-    batch = Batch(planner.mount, route.end.pointing())
+    batch = planner.batch_from(route.end.pointing())
     later = drifted(target, F64(route.end.tick) / planner.mount.ticks_per_second)
     follows_last_leg(planner, start, target, move, leg.ticks)
     part_is_shorter(leg.ticks, move.ticks, planner.mount.ticks_per_second)
@@ -199,7 +199,7 @@ proof fn detour_keeps_to_acceleration(
         leg_is_gentle(planner, start, route.value, at, tick - route.tick_after(at))
       }
     } else {
-      batch = Batch(planner.mount, route.end.pointing())
+      batch = planner.batch_from(route.end.pointing())
       later = drifted(target, F64(route.end.tick) / planner.mount.ticks_per_second)
       is_way(batch, planner.sky, later)
       way_is_gentle(

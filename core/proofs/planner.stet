@@ -97,7 +97,7 @@ proof fn is_planned(planner: Planner, start: Pointing, targets: [Pointing], at: 
   claim if planner.plan(start, targets) returns outcomes
       and outcomes[at] is :move(move)
       and move.route is none {
-    batch = Batch(planner.mount, start)
+    batch = planner.batch_from(start)
     way = way_to(batch, move.turn, targets[at])
     batch.is_usable()
       and batch.screen(targets[at]) is none
@@ -114,7 +114,8 @@ proof fn last_tick_is_right(batch: Batch, turn: Turn, way: Way, target: Pointing
   spec meeting = max(way.azimuth.meeting_time(), way.elevation.meeting_time())
   claim if is_covered(move) {
     F64(move.ticks) == way.ticks
-      and F64(move.ticks - 1) / batch.ticks_per_second < meeting <= move.seconds()
+      and meeting <= move.seconds()
+      and is_first_tick_by(meeting, move.ticks - batch.settling_ticks, batch.ticks_per_second)
   }
 
   claim if is_covered(move) {
@@ -127,11 +128,12 @@ proof fn last_tick_is_right(batch: Batch, turn: Turn, way: Way, target: Pointing
   prove way.azimuth.meeting_time() >= 0.0 and way.elevation.meeting_time() >= 0.0
   short_ways_convert(way.ticks, batch.ticks_per_second)
   prove not (way.ticks / batch.ticks_per_second > 9e7)
-  prove is_rounded_up(
+  prove is_settled_after(
+    batch,
     way.ticks,
     greater(way.azimuth.meeting_time(), way.elevation.meeting_time()),
-    batch.ticks_per_second,
   )
+  part_is_shorter(move.ticks - batch.settling_ticks, move.ticks, batch.ticks_per_second)
   prove way.azimuth.meeting_time() <= move.seconds()
     and way.elevation.meeting_time() <= move.seconds()
   prove identical(

@@ -128,6 +128,28 @@ proof fn ceiling_is_rounded_up(seconds: F64, rate: F64) {
   }
 }
 
+// Adding the settling ticks rounds nothing, in a way that's short enough for the proof to cover.
+proof fn settling_is_exact(batch: Batch, met: F64, seconds: F64) {
+  spec rate = batch.ticks_per_second
+
+  require 1e-6 <= rate <= 1e6, met / rate > 9e7 or is_rounded_up(met, seconds, rate)
+
+  claim batch.settled(met) / rate > 9e7 or is_settled_after(batch, batch.settled(met), seconds)
+
+  if met / rate > 9e7 {
+    prove batch.settled(met) >= met
+  } else {
+    sum_is_exact(met.to_int_clamped(0, max_ticks), batch.settling_ticks, rate)
+  }
+}
+
+proof fn sum_is_exact(a: Tick, b: Tick, rate: F64) {
+  require 1e-6 <= rate <= 1e6
+
+  spec sum = F64(a) + F64(b)
+  claim sum / rate > 9e7 or (sum.to_int(0, max_ticks) == a + b and F64(a + b) == sum)
+}
+
 proof fn rough_verdict_ends_inside(batch: Batch, azimuth: Profile, elevation: Profile) {
   require not is_close_call(batch, azimuth, elevation)
   claim rough_verdict(batch, azimuth, elevation).is_safe_at_end(batch, azimuth, elevation)
