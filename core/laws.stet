@@ -465,3 +465,66 @@ pub proof fn legs_end_on_waypoints(
   axis_follows(way.azimuth, batch.azimuth.drive, leg.end.azimuth, 0.0, seconds)
   axis_follows(way.elevation, batch.elevation.drive, leg.end.elevation, 0.0, seconds)
 }
+
+// The setpoint is exactly on the target, give or take whole turns, and moving with it.
+pub spec fn is_tracking(now: Setpoint, target: Pointing, seconds: F64) -> Bool {
+  is_following(now.elevation, target.elevation, target.elevation_speed, seconds)
+    and any wound: F64 {
+      is_turns_from(wound, target.azimuth)
+        and is_following(now.azimuth, wound, target.azimuth_speed, seconds)
+    }
+}
+
+// A detour's target is reckoned from where it is at the last waypoint.
+pub spec fn is_on_target(move: Move, tick: Int, target: Pointing, rate: F64) -> Bool {
+  if not (0 <= tick <= move.ticks) { return false }
+  route = move.route else return is_tracking(move.at(tick), target, F64(tick) / rate)
+  later = drifted(target, F64(route.end.tick) / rate)
+  tick >= route.end.tick and is_tracking(move.at(tick), later, F64(tick - route.end.tick) / rate)
+}
+
+// Rule 12. A move or a detour is on its target at every tick from one that's at least the builder's
+// settling time before its end.
+pub proof fn moves_end_settled(
+  mount: Mount,
+  forbidden: [Patch],
+  clearance: F64?,
+  settling_time: F64,
+  start: Pointing,
+  targets: [Pointing],
+  at: Size,
+  before_end: Size,
+) {
+  require at < targets.size
+
+  spec rate = mount.ticks_per_second
+
+  claim if Planner(mount, forbidden, clearance, settling_time) returns planner
+      and planner.plan(start, targets) returns outcomes
+      and outcomes[at] is :move(move)
+      and is_covered(move) {
+    F64(planner.settling_ticks) / rate >= settling_time
+      and (before_end > planner.settling_ticks
+        or is_on_target(move, move.ticks - before_end, targets[at], rate))
+  } by {
+    if Planner(mount, forbidden, clearance, settling_time) returns planner
+        and planner.plan(start, targets) returns outcomes
+        and outcomes[at] is :move(move)
+        and before_end <= planner.settling_ticks {
+      if move.route is none {
+        is_planned(planner, start, targets, at)
+        batch = planner.batch_from(start)
+        way_settles(
+          batch,
+          move.turn,
+          way_to(batch, move.turn, targets[at]),
+          targets[at],
+          before_end,
+        )
+      } else {
+        is_steered(planner, start, targets, at)
+        detour_settles(planner, start, targets[at], move, before_end)
+      }
+    }
+  }
+}

@@ -9,7 +9,7 @@ import ./mount {
   Axis, Mount, MountError, Pointing, StartError, Tick, check_mount, check_start, full_turn,
   max_angle, max_ticks,
 }
-import ./move { Intrusion, Move, Obstacle, Obstacles, Outcome, Turn }
+import ./move { Intrusion, Move, Obstacle, Obstacles, Outcome, Setpoint, Turn }
 import ./profile { AxisState, Departure, Drive, Profile, braking_distance, greater }
 import ./route { Cost, Leg, Route, Waypoint, unreached }
 import ./routes { is_clear_leg, is_route, routes_from }
@@ -38,6 +38,10 @@ pub fn Planner.new(
   // The laws are about the mount that's kept, so it has to be the builder's.
   claim if succeeds { result.mount == mount }
   claim if succeeds and clearance is none { result.corners.is_empty() }
+  claim if succeeds {
+    is_first_tick_by(settling_time, result.settling_ticks, mount.ticks_per_second)
+  }
+
   claim succeeds
     == (mount.is_usable()
       and forbidden.all(patch => is_valid(patch))

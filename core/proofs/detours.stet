@@ -95,6 +95,32 @@ proof fn detour_ends_on_target(planner: Planner, start: Pointing, target: Pointi
   }
 }
 
+proof fn detour_settles(
+  planner: Planner,
+  start: Pointing,
+  target: Pointing,
+  move: Move,
+  before_end: Size,
+) {
+  require planner.is_detour_to(start, target, move), before_end <= planner.settling_ticks
+  claim if is_covered(move) {
+    is_on_target(move, move.ticks - before_end, target, planner.mount.ticks_per_second)
+  }
+
+  if move.route is some(route)
+      and planner.last_leg(route.end, target) is :move(leg)
+      and is_covered(move) {
+    batch = planner.batch_from(route.end.pointing())
+    later = drifted(target, F64(route.end.tick) / planner.mount.ticks_per_second)
+    follows_last_leg(planner, start, target, move, leg.ticks)
+    part_is_shorter(leg.ticks, move.ticks, planner.mount.ticks_per_second)
+    prove is_covered(leg)
+    is_way(batch, planner.sky, later)
+    way_settles(batch, leg.turn, way_to(batch, leg.turn, later), later, before_end)
+    follows_last_leg(planner, start, target, move, leg.ticks - before_end)
+  }
+}
+
 proof fn detour_ends_inside(planner: Planner, start: Pointing, target: Pointing, move: Move) {
   require planner.is_detour_to(start, target, move)
 

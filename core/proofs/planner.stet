@@ -161,6 +161,28 @@ proof fn last_tick_is_right(batch: Batch, turn: Turn, way: Way, target: Pointing
   )
 }
 
+proof fn way_settles(batch: Batch, turn: Turn, way: Way, target: Pointing, before_end: Size) {
+  require batch.is_usable(), batch.screen(target) is none, way.leads_to(batch, target)
+  require before_end <= batch.settling_ticks
+
+  spec move = move_for(batch, turn, way)
+  spec tick = move.ticks - before_end
+  spec seconds = F64(tick) / batch.ticks_per_second
+  claim if is_covered(move) { tick >= 0 and is_tracking(move.at(tick), target, seconds) }
+
+  if not is_covered(move) { return }
+  last_tick_is_right(batch, turn, way, target)
+  part_is_shorter(move.ticks - batch.settling_ticks, tick, batch.ticks_per_second)
+  part_is_shorter(tick, move.ticks, batch.ticks_per_second)
+  prove way.azimuth.meeting_time() <= seconds and way.elevation.meeting_time() <= seconds
+  prove identical(move.at(tick).azimuth, Course(way.azimuth, batch.azimuth.drive).at(seconds))
+  prove identical(move.at(tick).elevation, Course(way.elevation, batch.elevation.drive).at(seconds))
+  axis_follows(way.azimuth, batch.azimuth.drive, way.azimuth.target, target.azimuth_speed, seconds)
+  axis_follows(
+    way.elevation, batch.elevation.drive, target.elevation, target.elevation_speed, seconds,
+  )
+}
+
 proof fn axis_follows(profile: Profile, drive: Drive, position: F64, speed: F64, seconds: F64) {
   require profile.target == position, profile.target_speed == speed, speed.abs() <= 1e9
   require 0.0 <= seconds <= 1e8, profile.meeting_time() <= seconds
