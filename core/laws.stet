@@ -284,7 +284,6 @@ pub proof fn moves_leave_room_to_stop(
         batch = planner.batch_from(start)
         last_tick_is_inside(batch, move.turn, way_to(batch, move.turn, target), target)
       } else {
-        is_steered(planner, start, targets, at)
         detour_ends_inside(planner, start, target, move)
       }
     }

@@ -90,7 +90,6 @@ proof fn detour_ends_on_target(planner: Planner, start: Pointing, target: Pointi
     follows_last_leg(planner, start, target, move, leg.ticks)
     part_is_shorter(leg.ticks, move.ticks, planner.mount.ticks_per_second)
     prove is_covered(leg)
-    is_way(batch, planner.sky, later)
     last_tick_is_right(batch, leg.turn, way_to(batch, leg.turn, later), later)
   }
 }

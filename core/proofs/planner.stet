@@ -175,9 +175,9 @@ proof fn way_settles(batch: Batch, turn: Turn, way: Way, target: Pointing, befor
   part_is_shorter(move.ticks - batch.settling_ticks, tick, batch.ticks_per_second)
   part_is_shorter(tick, move.ticks, batch.ticks_per_second)
   prove way.azimuth.meeting_time() <= seconds and way.elevation.meeting_time() <= seconds
-  prove identical(move.at(tick).azimuth, Course(way.azimuth, batch.azimuth.drive).at(seconds))
-  prove identical(move.at(tick).elevation, Course(way.elevation, batch.elevation.drive).at(seconds))
   axis_follows(way.azimuth, batch.azimuth.drive, way.azimuth.target, target.azimuth_speed, seconds)
+
+  // The same goes for the other axis.
   axis_follows(
     way.elevation, batch.elevation.drive, target.elevation, target.elevation_speed, seconds,
   )
