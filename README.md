@@ -1,5 +1,5 @@
 # slew
-Says how soon a telescope can be tracking each of thousands of drifting targets. Give it each axis's limits on speed, acceleration and jerk, the cable limits and the forbidden patches of sky. For each target it returns the quicker clear way round, as a move that a controller can follow tick by tick, or the reason that neither way is clear. If you ask for [detours](#detours), it also steers around forbidden sky.
+Says how soon a telescope can be tracking each of thousands of drifting targets. Give it each axis's limits on speed, acceleration and jerk, the cable limits and the forbidden patches of sky. For each target it returns the quicker clear way round, as a move that a controller can follow tick by tick, or the reason that neither way is clear. If you ask for [detours](#detours), it also steers around forbidden sky. If you give it a [settling time](#settling), each move ends by following its target for that long.
 
 Add it to a Stet program with `stet add PATH/TO/THIS/FOLDER telescope/slew`. Angles are in degrees, and times are in seconds.
 
@@ -43,8 +43,9 @@ demo/main.stet plans moves to some bright stars. To build and run it: `stet buil
 |-|-|
 | `Planner(mount, forbidden)` | Checks the mount and the patches, which are `:circle`s and `:rectangle`s, and fails if one makes no sense. |
 | `Planner(mount, forbidden, clearance: 1.0)` | The same, and asks for detours. It fails with `BadClearance` unless that's from 0.001 to 30 degrees. |
+| `Planner(mount, forbidden, settling_time: 2.5)` | Has each move settle on its target, with a clearance or without. It fails with `BadSettlingTime` unless that's from 0 to 600 seconds. |
 | `planner.plan(start, targets)` | Returns an outcome for each target, in order. The mount may already be moving, but not accelerating. |
-| `move.ticks`, `move.seconds()`, `move.turn` | How long the move takes, rounded up to a whole tick, and which way it turns. |
+| `move.ticks`, `move.seconds()`, `move.turn` | How long the move takes, rounded up to a whole tick and with any settling, and which way it turns. |
 | `move.at(tick)` | Each axis's position, speed and acceleration, for a tick from 0 to `move.ticks`. |
 | `move.end()` | The mount's state at the last tick, to plan the next move from. |
 | `move.waypoints()` | A detour's waypoints in order, each with its `azimuth`, `elevation` and `tick`. A direct move has none. |
@@ -98,9 +99,27 @@ Their limits:
 - Each leg is rounded up by itself, so each may take the one extra tick that's described below.
 - A detour of more than 2^56 ticks isn't offered. That's over 2,000 years at a million ticks a second.
 
+## Settling
+A mount shakes for a few seconds after a slew. Give the planner a settling time, and when a move ends, the mount has been on the target, and moving with it, for at least that long. With the mount, the Sun, the start and the first target above:
+
+```stet
+planner = Planner(mount, [:circle(sun)], settling_time: 2.5)
+if planner.plan(start, targets)[0] is :move(move) {
+  Console.print("{move.ticks} ticks, {move.seconds()} seconds")
+}
+```
+```text
+15490 ticks, 15.49 seconds
+```
+
+- The settling time is rounded up to whole ticks, by itself. Here the mount meets the target at tick 12990, and follows it for 2500 more.
+- Those ticks are part of the move, so its ticks, seconds, setpoints and last state cover them. Every move gets them, even one to a target that the mount is already tracking.
+- They're held to the limits and the forbidden sky like any others, and the stop starts from the last of them. So a target that would drift past a limit or into a patch meanwhile is reached another way, or refused. Settling is never cut short to fit.
+- For detours too, write `Planner(mount, forbidden, clearance: 1.0, settling_time: 2.5)`. A detour settles once, on the target, and not at its waypoints.
+
 ## What it assumes
 - Each axis goes as fast as its limits allow, and follows the target once it's there. Without a clearance, the planner compares just the two ways round. It doesn't steer around a patch, go a turn further to miss one, wait for a star to rise or ease onto a limit. So a refusal means that neither of those ways is clear, though some other move might be.
-- Room to stop is all that's required after a move, and no time for tracking is. A star at azimuth 269.9 may be met just before it reaches a cable limit at 270, so look at `move.end()` if you need to follow it for long.
+- Room to stop is all that's required after a move, and no time for tracking is, beyond the move's own settling. A star at azimuth 269.9 may be met just before it reaches a cable limit at 270, so look at `move.end()` if you need to follow it for long.
 - A mount that starts in forbidden sky gets no move. To lead it out, make a second `Planner` with that patch shrunk until the mount is just outside it, and plan to a target that's clear of the whole patch. Then go back to the first planner. Leaving the patch out altogether works too, but then nothing keeps the move from going deeper into it.
 - A target drifts at a steady speed on each axis. A real star's path bends, by a few arcseconds in a minute and by much more near the zenith. To take that out, pass the move's duration to `star_target` as `exact_after`, and plan again.
 - Forbidden sky is checked at ticks, so a patch that's thinner than one tick's travel can be crossed between two of them.
@@ -113,7 +132,7 @@ Their limits:
 ## How it works
 `plan` shares a batch among all the cores, in groups of 448 targets. In a group, eight SIMD lanes each take one target and turning direction.
 1. They find the meeting time: directly for a move that cruises at full speed, and by Newton's method for a shorter one (core/solve.stet, core/search.stet).
-2. They hold the whole move and its stop to the axis and cable limits, including where an axis turns back (core/ways.stet, core/limits.stet).
+2. They add the settling ticks, and hold the whole move and its stop to the axis and cable limits, including where an axis turns back (core/ways.stet, core/limits.stet).
 3. They rule out the patches that the move and its stop can't come near (core/near.stet).
 4. They step along the quicker way and its stop toward each remaining patch, and along the other way only if that's blocked, passing over ticks that can't be in the patch (core/sweep.stet, core/walk.stet, core/walkers.stet).
 
@@ -144,11 +163,13 @@ These times are with detours, on an EPYC with AVX-512. Finding the routes takes 
 
 The survey night's times are the mean of its batches. To run it with a clearance of 1, give it the argument `1`.
 
+A settling time of a few seconds adds nothing measurable to a plan of 10,000 targets among 8 patches. One of 600 seconds adds about a third to such a plan with detours.
+
 ## What's proved, and what's tested
 The proofs tie `plan` to a description of how one target is planned by itself, with no groups, lanes or batch (`is_outcome` in core/planner.stet). The rules in core/laws.stet are proved from that. The description shares its formulas with the code, so it doesn't show that they describe the real motion. The tests do that. A program that adds the package proves some of this again, which takes about half a minute the first time that it runs `stet prove`.
 
 Proved, for calls that return:
-- `plan` fails exactly when the start is outside the mount's limits on position or speed, whatever the targets are. `Planner` fails exactly when the mount is outside the ranges above, a patch is invalid or the clearance is out of range, and it keeps the mount as it was given.
+- `plan` fails exactly when the start is outside the mount's limits on position or speed, whatever the targets are. `Planner` fails exactly when the mount is outside the ranges above, a patch is invalid, or the clearance or the settling time is out of range. It keeps the mount as it was given, and its settling ticks are the fewest that last the settling time.
 - Each target gets one outcome, in its own place, and it's the same bit for bit in any batch. That assumes that Stet's parallel loop gives a plain loop's result.
 - A target whose ways are worked out, and that gets no detour, is refused exactly when both are found closed, and the refusal gives what was found in each. The ways are worked out for every valid target that's slower than the mount and starts inside the elevation limits. `:invalid_target` and `:too_fast` are always true.
 - A direct move takes a way that wasn't found closed, and of two such ways, never the one with more ticks.
@@ -157,14 +178,14 @@ Proved, for calls that return:
 - No such chain through the planner's waypoints reaches one in fewer ticks than the route that's found to it, or in as many with fewer waypoints. Where detours are tried, no last leg from one of those routes beats the outcome in that way, so a target is refused only if there's none. Placing the waypoints is only tested, apart from their being inside the limits.
 - The acceleration that `move.at` gives, in a direct move or a detour, is never more than the axis has. That its positions and speeds agree with it is only tested.
 - For a move of up to a year:
-  - It ends at the first whole tick by which both axes' computed meeting times have passed. So does each leg of a detour, and one to a waypoint ends exactly on it, at rest.
-  - At that tick it's exactly on the target, give or take whole turns, and moving with it. For a detour, the target's drift is rounded once more, at the last waypoint. If its azimuth is past 3600 degrees by then, bringing it back by whole turns is only tested.
-  - At that tick both axes are inside their limits, if the target has drifted by no more than a million degrees. So is the place where each would come to rest, by the planner's formula for the braking distance. That the formula gives the real stop is only tested.
+  - It ends just its settling ticks after the first whole tick by which both axes' computed meeting times have passed. So does a detour's last leg. A leg to a waypoint ends at that first tick, exactly on the waypoint and at rest.
+  - From that first tick to its last, which takes at least the settling time, it's exactly on the target, give or take whole turns, and moving with it. For a detour, the target's drift is rounded once more, at the last waypoint. If its azimuth is past 3600 degrees by then, bringing it back by whole turns is only tested.
+  - At its last tick both axes are inside their limits, if the target has drifted by no more than a million degrees. So is the place where each would come to rest, by the planner's formula for the braking distance. That the formula gives the real stop is only tested.
 - Every loop ends, and no index or sum can panic. That leaves `move.at` with a tick that's outside the move, and three calls of `panic` that no test reaches: for a search that doesn't converge, a move of over 2^53 ticks, and an angle that isn't finite though it was checked.
 
 Only tested (tests/, and the .tests files in core/):
-- **That a way is found closed exactly when it really is.** So keeping inside the limits before the last tick, and clear of forbidden sky in the move and its stop, are only tested. So are the shortcuts: the rough bounds on the limits, refusing a target that's far outside the elevation limits without working out its ways, ruling out patches as not near, and passing over ticks.
-  - Moves and refusals match those of a slow, plain planner that shares no code with this one, and looks at every tick of each move and stop. The scenes are random ones at up to 2,000 ticks a second, ones with fast targets near limits and patches, and ones of round numbers, where ways tie and moves end on a tick, a limit or a patch's edge.
+- **That a way is found closed exactly when it really is.** So keeping inside the limits before the last tick, and clear of forbidden sky in the move, its settling and its stop, are only tested. So are the shortcuts: the rough bounds on the limits, refusing a target that's far outside the elevation limits without working out its ways, ruling out patches as not near, and passing over ticks.
+  - Moves and refusals match those of a slow, plain planner that shares no code with this one, and looks at every tick of each move and stop. The scenes are random ones at up to 2,000 ticks a second, ones with fast targets near limits and patches, and ones of round numbers, where ways tie and moves end on a tick, a limit or a patch's edge. Each kind is tried with settling times too.
   - A patch that's planted so that one tick of a move or its stop just touches it is found, at up to a million ticks a second.
   - A stop that's worked out separately, from the last state of a returned move, stays inside the limits and in clear sky.
   - The rough bounds agree with the exact check.
@@ -176,4 +197,4 @@ Only tested (tests/, and the .tests files in core/):
 - A whole night's totals are the same on one core as on all, and its totals with detours don't change (test/night.sh).
 - `star_target` agrees with the same formulas worked by the standard functions, to 3e-13 degrees on the sky.
 
-The mount, the patches, the clearance, the start and each target are checked at run time, as they come in.
+The mount, the patches, the clearance, the settling time, the start and each target are checked at run time, as they come in.
