@@ -296,14 +296,15 @@ pub proof fn detours_never_cost(
   mount: Mount,
   forbidden: [Patch],
   clearance: F64,
+  settling_time: F64,
   start: Pointing,
   targets: [Pointing],
   at: Size,
 ) {
   require at < targets.size
 
-  claim if Planner(mount, forbidden) returns plain
-      and Planner(mount, forbidden, clearance) returns steering
+  claim if Planner(mount, forbidden, none, settling_time) returns plain
+      and Planner(mount, forbidden, clearance, settling_time) returns steering
       and plain.plan(start, targets) returns before
       and steering.plan(start, targets) returns after {
     not is_detour(before[at])
