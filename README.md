@@ -166,24 +166,45 @@ The survey night's times are the mean of its batches. To run it with a clearance
 A settling time of a few seconds adds nothing measurable to a plan of 10,000 targets among 8 patches. One of 600 seconds adds about a third to such a plan with detours.
 
 ## What's proved, and what's tested
-The proofs tie `plan` to a description of how one target is planned by itself, with no groups, lanes or batch (`is_outcome` in core/planner.stet). The rules in core/laws.stet are proved from that. The description shares its formulas with the code, so it doesn't show that they describe the real motion. The tests do that. A program that adds the package proves some of this again, which takes about half a minute the first time that it runs `stet prove`.
+**That a move stays clear of forbidden sky, inside the limits on the way, and within the speed and jerk limits is only tested.** The proofs cover how the planner chooses among ways, how it counts ticks, and how a move ends. They leave two gaps, which the rules below share:
+- A way is *found closed* if the planner's own check says that it passes a limit or enters a patch. That the check is right is only tested, so a planner that missed a patch, or found every way closed, would still meet these rules.
+- The proofs use the planner's own formulas for meeting times, setpoints and braking. That those describe a real motion, which arrives with no jump, is only tested.
 
-Proved, for calls that return:
-- `plan` fails exactly when the start is outside the mount's limits on position or speed, whatever the targets are. `Planner` fails exactly when the mount is outside the ranges above, a patch is invalid, or the clearance or the settling time is out of range. It keeps the mount as it was given, and its settling ticks are the fewest that last the settling time.
+### Proved
+These hold for calls that return. Most of them are in core/laws.stet.
+
+**Input and batches**
+- `Planner` fails exactly when the mount, the clearance or the settling time is outside its range, or a patch fails its check. Which patches fail it is only tested. The planner keeps the mount as it was given.
+- `plan` fails exactly when the start is outside the mount's limits on position or speed, whatever the targets are.
 - Each target gets one outcome, in its own place, and it's the same bit for bit in any batch. That assumes that Stet's parallel loop gives a plain loop's result.
-- A target whose ways are worked out, and that gets no detour, is refused exactly when both are found closed, and the refusal gives what was found in each. The ways are worked out for every valid target that's slower than the mount and starts inside the elevation limits. `:invalid_target` and `:too_fast` are always true.
-- A direct move takes a way that wasn't found closed, and of two such ways, never the one with more ticks.
-- Without a clearance no target gets a detour. With one, a target keeps its outcome bit for bit, or gets a detour in place of a refusal or of a move with more ticks. It only gets one if the move that it would have with no patches is found to enter forbidden sky.
-- A detour is a chain of legs that weren't found closed, each planned from where and when the last ended, and then the direct move from its last waypoint.
-- No such chain through the planner's waypoints reaches one in fewer ticks than the route that's found to it, or in as many with fewer waypoints. Where detours are tried, no last leg from one of those routes beats the outcome in that way, so a target is refused only if there's none. Placing the waypoints is only tested, apart from their being inside the limits.
-- The acceleration that `move.at` gives, in a direct move or a detour, is never more than the axis has. That its positions and speeds agree with it is only tested.
-- For a move of up to a year:
-  - It ends just its settling ticks after the first whole tick by which both axes' computed meeting times have passed. So does a detour's last leg. A leg to a waypoint ends at that first tick, exactly on the waypoint and at rest.
-  - From that first tick to its last, which takes at least the settling time, it's exactly on the target, give or take whole turns, and moving with it. For a detour, the target's drift is rounded once more, at the last waypoint. If its azimuth is past 3600 degrees by then, bringing it back by whole turns is only tested.
-  - At its last tick both axes are inside their limits, if the target has drifted by no more than a million degrees. So is the place where each would come to rest, by the planner's formula for the braking distance. That the formula gives the real stop is only tested.
-- Every loop ends, and no index or sum can panic. That leaves `move.at` with a tick that's outside the move, and three calls of `panic` that no test reaches: for a search that doesn't converge, a move of over 2^53 ticks, and an angle that isn't finite though it was checked.
+- A target is only called `:invalid_target` or `:too_fast` if it is.
+- Every loop ends, and no index or sum can panic. `move.at` does panic for a tick that's outside the move. There are also three calls of `panic` that no test reaches: for a search that doesn't converge, a move of over 2^53 ticks, and an angle that isn't finite though it was checked.
 
-Only tested (tests/, and the .tests files in core/):
+**Choosing a way**
+- A direct move takes a way that wasn't found closed. Of two such ways, it never takes the one with more ticks.
+- A target that gets no detour is refused exactly when both ways are found closed, and the refusal says what was found in each. That covers valid targets that are slower than the mount and start inside the elevation limits.
+
+**Detours**
+- A target only gets a detour if there's a clearance, and the move that it would have with no patches is found to enter forbidden sky.
+- A clearance never loses a target or costs a tick. The target keeps its outcome bit for bit, or gets a detour in place of a refusal or a slower move.
+- A detour is a chain of legs that weren't found closed, each planned from where and when the last ended. Its last leg is the direct move from its last waypoint.
+- Each waypoint is reached by the best such chain: the one with the fewest ticks, and then the fewest waypoints.
+- Where detours are tried, none that follows one of those best chains beats the outcome, and the target is refused only if none gets to it.
+- Waypoints are inside the limits. That they're at the patches' corners, with none left out, is only tested.
+
+**Setpoints**
+- The acceleration that `move.at` gives is never more than the axis has. That its positions and speeds agree with it is only tested.
+
+**How a move or a detour ends,** if it takes up to a year
+- The time to meet the target is rounded up to a whole tick, for each leg by itself. Then come the settling ticks, which are the fewest that last the settling time.
+- From the tick at which it meets the target to its last, `move.at` is exactly on the target, give or take whole turns, and moving with it. For a detour, the target's drift is rounded once more, at the last waypoint. If its azimuth is past 3600 degrees by then, bringing it back by whole turns is only tested.
+- A leg to a waypoint is planned to end exactly on it, at rest, and doesn't settle. That `move.at` gives that at the waypoint's tick, where the next leg starts, is only tested.
+- At the last tick both axes are inside their limits, and have room to brake to rest inside them. That covers targets that drift by up to a million degrees. That `move.end()` gives that tick's state is only tested.
+
+A program that adds the package proves some of this again, which takes about half a minute the first time that it runs `stet prove`.
+
+### Only tested
+The tests are in tests/, and the .tests files in core/.
 - **That a way is found closed exactly when it really is.** So keeping inside the limits before the last tick, and clear of forbidden sky in the move, its settling and its stop, are only tested. So are the shortcuts: the rough bounds on the limits, refusing a target that's far outside the elevation limits without working out its ways, ruling out patches as not near, and passing over ticks.
   - Moves and refusals match those of a slow, plain planner that shares no code with this one, and looks at every tick of each move and stop. The scenes are random ones at up to 2,000 ticks a second, ones with fast targets near limits and patches, and ones of round numbers, where ways tie and moves end on a tick, a limit or a patch's edge. Each kind is tried with settling times too.
   - A patch that's planted so that one tick of a move or its stop just touches it is found, at up to a million ticks a second.
