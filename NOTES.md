@@ -35,7 +35,10 @@ None.
 - A move may start exactly on a limit, and end on one unless its target is drifting past it. So may each leg of a detour. Where an axis turns back within a move or a leg, it keeps 1e-9 degrees from one.
 - A tick within 1e-9 degrees of a patch counts as in it. For a circle that margin grows with the radius, and is about 1e-7 at 179 degrees.
 - The tick that a refusal names is only as exact as the positions, which are rounded by about 1e-12 degrees. That shows only if the mount moves less than that in a tick.
-- Patches stay still, so a circle for the Sun needs room for its motion during a move.
+- Patches stay still, so a circle for the Sun needs 0.25 degrees more radius for each minute until a move and its stop are over, settling included.
+- A start is taken to have no acceleration. So a move may only be broken off, to plan again, at a tick at which neither axis is accelerating.
+- A start that's outside a limit by any amount makes the plan fail, and one that can't brake inside it gets no move. It takes a planner with a wider limit to bring the mount back.
+- With a clearance, among a skyline of 3,600 rectangles or 1,000 overlapping circles, one target takes 5 seconds at most, whether it gets a move or not. 10,000 take 20 at most on four cores.
 - A rectangle goes all the way round if its azimuths are a turn or more apart, less 1e-9 degrees for rounding.
 - A clearance from 0.001 to 30 degrees asks for detours. Any other makes the planner fail, with a reason of its own.
 - A rectangle is its own box, and has none if it goes all the way round. A circle's box is the smallest that holds it, or if it reaches the zenith or the nadir, 90 degrees of azimuth and its radius in elevation to each side of its center.
