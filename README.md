@@ -37,6 +37,8 @@ fn main() {
 no move: clockwise enters forbidden patch 0 at tick 10460, and counterclockwise overwinds the cables
 ```
 
+**Patches stay still, and the Sun doesn't, so add 0.25 degrees to its radius for each minute.** Count from the time for which you worked out its place, until the move, its settling and its stop are over, and for as long as the mount then stays there. Round up. So to keep 10 degrees from the Sun for 2 minutes, forbid 10.5. Check `move.seconds()` against the time that you allowed, and make a new `Planner` before that runs out.
+
 demo/main.stet plans moves to some bright stars. To build and run it: `stet build demo/main.stet -o tmp/demo && tmp/demo`.
 
 | Call | What it does |
@@ -115,6 +117,7 @@ if planner.plan(start, targets)[0] is :move(move) {
 - The settling time is rounded up to whole ticks, by itself. Here the mount meets the target at tick 12990, and follows it for 2500 more.
 - Those ticks are part of the move, so its ticks, seconds, setpoints and last state cover them. Every move gets them, even one to a target that the mount is already tracking.
 - They're held to the limits and the forbidden sky like any others, and the stop starts from the last of them. So a target that would drift past a limit or into a patch meanwhile is reached another way, or refused. Settling is never cut short to fit.
+- **Patches stay still while the mount settles, so add 0.25 degrees to the Sun's radius for each minute** of the whole move. With 600 seconds of settling and a radius of 10, the move to (50, 55.5) takes 615.5 seconds, and at latitude -30 it ends 9 degrees from the real Sun. A radius of 13 keeps 10 degrees for 12 minutes, and has that target refused.
 - For detours too, write `Planner(mount, forbidden, clearance: 1.0, settling_time: 2.5)`. A detour settles once, on the target, and not at its waypoints.
 
 ## What it assumes

@@ -1,0 +1,48 @@
+// What README.md tells a builder to do about the planner's limits. These cases use its mount.
+
+import slew { Axis, Circle, Mount, Move, Outcome, Patch, Planner, Pointing, Turn }
+
+import ./helpers { azimuth, fixed, move_of }
+import ./plain { is_in }
+
+const mount = Mount {
+  azimuth,
+  elevation: Axis { low: 15.0, high: 89.0, max_speed: 2.0, max_acceleration: 1.0, max_jerk: 2.0 },
+  ticks_per_second: 1000.0,
+}
+
+const sun = Circle { azimuth: 50.0, elevation: 45.0, radius: 10.0 }
+const north = fixed(0.0, 45.0)
+
+fn settled(radius: F64, target: Pointing) -> Outcome {
+  Planner(mount, [:circle(Circle { ..sun, radius })], settling_time: 600.0).plan(north, [target])[0]
+}
+
+// At latitude -30, this Sun starts at (50, 45).
+fn ends_near_real_sun(move: Move) -> Bool {
+  real = slew.star_target(-30.0, 2.2966, -32.8277 + move.seconds() / 240.0) else panic("it's real")
+  patch: Patch = :circle(Circle { ..sun, azimuth: real.azimuth, elevation: real.elevation })
+  is_in(patch, move.end().azimuth, move.end().elevation)
+}
+
+test "a patch stays still, so a long move may end inside the real Sun's radius" {
+  move = move_of(settled(10.0, fixed(50.0, 55.5)))
+  expect move.ticks == 615500 and ends_near_real_sun(move)
+}
+
+test "a quarter of a degree more for each minute keeps it out" {
+  expect settled(13.0, fixed(50.0, 55.5)) is :refused(why)
+    and "{why}"
+      == "clockwise enters forbidden patch 0 at tick 10978, and counterclockwise overwinds the cables"
+
+  move = move_of(settled(13.0, fixed(50.0, 58.5)))
+  expect (move.turn, move.ticks) == (Turn.clockwise, 615500)
+
+  for across in 20..80 {
+    for up in 30..65 {
+      if settled(13.0, fixed(F64(across), F64(up))) is :move(other) {
+        expect other.seconds() <= 720.0 and not ends_near_real_sun(other)
+      }
+    }
+  }
+}
