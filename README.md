@@ -46,7 +46,7 @@ demo/main.stet plans moves to some bright stars. To build and run it: `stet buil
 | `Planner(mount, forbidden)` | Checks the mount and the patches, which are `:circle`s and `:rectangle`s, and fails if one makes no sense. |
 | `Planner(mount, forbidden, clearance: 1.0)` | The same, and asks for detours. It fails with `BadClearance` unless that's from 0.001 to 30 degrees. |
 | `Planner(mount, forbidden, settling_time: 2.5)` | Has each move settle on its target, with a clearance or without. It fails with `BadSettlingTime` unless that's from 0 to 600 seconds. |
-| `planner.plan(start, targets)` | Returns an outcome for each target, in order. The mount may already be moving, but not accelerating. |
+| `planner.plan(start, targets)` | Returns an outcome for each target, in order. The mount may already be moving, but [not accelerating](#breaking-off-a-move). |
 | `move.ticks`, `move.seconds()`, `move.turn` | How long the move takes, rounded up to a whole tick and with any settling, and which way it turns. |
 | `move.at(tick)` | Each axis's position, speed and acceleration, for a tick from 0 to `move.ticks`. |
 | `move.end()` | The mount's state at the last tick, to plan the next move from. |
@@ -119,6 +119,57 @@ if planner.plan(start, targets)[0] is :move(move) {
 - They're held to the limits and the forbidden sky like any others, and the stop starts from the last of them. So a target that would drift past a limit or into a patch meanwhile is reached another way, or refused. Settling is never cut short to fit.
 - **Patches stay still while the mount settles, so add 0.25 degrees to the Sun's radius for each minute** of the whole move. With 600 seconds of settling and a radius of 10, the move to (50, 55.5) takes 615.5 seconds, and at latitude -30 it ends 9 degrees from the real Sun. A radius of 13 keeps 10 degrees for 12 minutes, and has that target refused.
 - For detours too, write `Planner(mount, forbidden, clearance: 1.0, settling_time: 2.5)`. A detour settles once, on the target, and not at its waypoints.
+
+## Breaking off a move
+**Only plan again from a tick at which neither axis is accelerating.** A start has no acceleration, so `plan` can't tell if the mount has some, and the new move begins with none. From tick 1000 of the first move above, the azimuth's would jump from -2 to 0, which is 1,000 times its jerk limit.
+
+Look for the next such tick, keep to the old move until then, and start the new one there. A move's last tick is always one, and so is each waypoint's. In a short move there may be no other.
+
+```stet
+import telescope/slew { Axis, Circle, Mount, Move, Planner, Pointing }
+
+const mount = Mount {
+  azimuth: Axis { low: -270.0, high: 270.0, max_speed: 4.0, max_acceleration: 2.0, max_jerk: 2.0 },
+  elevation: Axis { low: 15.0, high: 89.0, max_speed: 2.0, max_acceleration: 1.0, max_jerk: 2.0 },
+  ticks_per_second: 1000.0,
+}
+
+fn next_steady_tick(move: Move, from: Int) -> Int {
+  for tick in from..move.ticks {
+    now = move.at(tick)
+    if now.azimuth.acceleration == 0.0 and now.elevation.acceleration == 0.0 { return tick }
+  }
+
+  move.ticks
+}
+
+fn main() {
+  planner = Planner(mount, [:circle(Circle { azimuth: 50.0, elevation: 45.0, radius: 10.0 })])
+  star = Pointing { azimuth: 320.0, elevation: 60.0, azimuth_speed: 0.004, elevation_speed: -0.002 }
+  :move(move) = planner.plan(Pointing { azimuth: 0.0, elevation: 45.0 }, [star])[0] else return
+
+  tick = next_steady_tick(move, 1000)
+  now = move.at(tick)
+  start = Pointing {
+    azimuth: now.azimuth.position,
+    elevation: now.elevation.position,
+    azimuth_speed: now.azimuth.speed,
+    elevation_speed: now.elevation.speed,
+  }
+
+  Console.print("break off at tick {tick}, at ({start.azimuth}, {start.elevation})")
+  match planner.plan(start, [Pointing { azimuth: 0.0, elevation: 70.0 }])[0] {
+    :move(next) => Console.print("{next.ticks} ticks, {next.turn.name}")
+    :refused(why) => Console.print("keep to the old move: {why}")
+  }
+}
+```
+```text
+break off at tick 3000, at (-6, 48.5)
+12000 ticks, clockwise
+```
+
+That tick is the new move's tick 0, so give each target as it will be then. Leave enough ticks before it to plan in.
 
 ## What it assumes
 - Each axis goes as fast as its limits allow, and follows the target once it's there. Without a clearance, the planner compares just the two ways round. It doesn't steer around a patch, go a turn further to miss one, wait for a star to rise or ease onto a limit. So a refusal means that neither of those ways is clear, though some other move might be.

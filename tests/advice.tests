@@ -46,3 +46,33 @@ test "a quarter of a degree more for each minute keeps it out" {
     }
   }
 }
+
+fn next_steady_tick(move: Move, from: Int) -> Int {
+  for tick in from..move.ticks {
+    now = move.at(tick)
+    if now.azimuth.acceleration == 0.0 and now.elevation.acceleration == 0.0 { return tick }
+  }
+
+  move.ticks
+}
+
+test "a move that's broken off where neither axis is accelerating runs smoothly into the next" {
+  planner = Planner(mount, [:circle(sun)])
+  star = Pointing { ..fixed(320.0, 60.0), azimuth_speed: 0.004, elevation_speed: -0.002 }
+  move = move_of(planner.plan(north, [star])[0])
+  expect move.at(1000).azimuth.acceleration == -2.0
+  expect next_steady_tick(move, 1000) == 3000
+
+  now = move.at(3000)
+  start = Pointing {
+    azimuth: now.azimuth.position,
+    elevation: now.elevation.position,
+    azimuth_speed: now.azimuth.speed,
+    elevation_speed: now.elevation.speed,
+  }
+
+  expect start == Pointing { ..fixed(-6.0, 48.5), azimuth_speed: -4.0, elevation_speed: 2.0 }
+  next = move_of(planner.plan(start, [fixed(0.0, 70.0)])[0])
+  expect (next.turn, next.ticks) == (Turn.clockwise, 12000)
+  expect next.at(0) == now
+}
