@@ -171,6 +171,28 @@ break off at tick 3000, at (-6, 48.5)
 
 That tick is the new move's tick 0, so give each target as it will be then. Leave enough ticks before it to plan in.
 
+## Starting on or past a limit
+**The limits allow nothing for an encoder's error.** From (0, 14.9999), the plan above fails with "the mount starts outside its elevation limits". From (0, 15), sinking at 0.0001 degrees a second, every target is refused, since the mount would pass the limit as it braked. The cable limits are as strict.
+
+To bring the mount back:
+1. Make a second `Planner`, with the same patches and no clearance. Widen that limit enough to hold the mount and let it brake, but no further than it can safely go.
+2. Plan to a still target that's straight in from the limit, and well inside it. Use this planner for nothing else, since it only keeps to the wider limit.
+3. Once that move is over, go back to the first planner, from `move.end()`.
+
+```stet
+wider = Mount { ..mount, elevation: Axis { ..mount.elevation, low: 14.0 } }
+parked = Pointing { azimuth: 0.0, elevation: 14.9999 }
+inside = Pointing { azimuth: 0.0, elevation: 45.0 }
+if Planner(wider, [:circle(sun)]).plan(parked, [inside])[0] is :move(move) {
+  Console.print("{move.ticks} ticks")
+}
+```
+```text
+17501 ticks
+```
+
+An elevation limit can't be widened past 90 degrees, or a cable limit past 3600. There, have the controller hold the mount still on the limit, and plan from that setpoint. To avoid all this, park a little inside the limits.
+
 ## What it assumes
 - Each axis goes as fast as its limits allow, and follows the target once it's there. Without a clearance, the planner compares just the two ways round. It doesn't steer around a patch, go a turn further to miss one, wait for a star to rise or ease onto a limit. So a refusal means that neither of those ways is clear, though some other move might be.
 - Room to stop is all that's required after a move, and no time for tracking is, beyond the move's own settling. A star at azimuth 269.9 may be met just before it reaches a cable limit at 270, so look at `move.end()` if you need to follow it for long.

@@ -76,3 +76,27 @@ test "a move that's broken off where neither axis is accelerating runs smoothly 
   expect (next.turn, next.ticks) == (Turn.clockwise, 12000)
   expect next.at(0) == now
 }
+
+test "a mount that's just past a limit, or sinking from one, gets no move" {
+  planner = Planner(mount, [:circle(sun)])
+  expect planner.plan(fixed(0.0, 14.9999), [north]) fails :outside_limits(:elevation)
+  expect "{slew.StartError.outside_limits(:elevation)}"
+    == "the mount starts outside its elevation limits"
+
+  sinking = Pointing { ..fixed(0.0, 15.0), elevation_speed: -0.0001 }
+  expect planner.plan(sinking, [north]) == [:refused(:elevation_limit)]
+}
+
+const wider = Mount { ..mount, elevation: Axis { ..mount.elevation, low: 14.0 } }
+
+expect move_of(Planner(wider, [:circle(sun)]).plan(fixed(0.0, 14.9999), [north])[0]).ticks == 17501
+
+test "a planner with a wider limit brings it back, and takes it no further out than it must" {
+  start = each(fixed(0.0, 14.9999), Pointing { ..fixed(0.0, 15.0), elevation_speed: -0.0001 })
+  back = move_of(Planner(wider, [:circle(sun)]).plan(start, [north])[0])
+  for tick in 0..=back.ticks {
+    expect back.at(tick).elevation.position > start.elevation - 1e-6
+  }
+
+  expect Planner(mount, [:circle(sun)]).plan(back.end(), [fixed(320.0, 60.0)])[0] is :move(_)
+}
