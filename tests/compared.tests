@@ -9,7 +9,7 @@ import ./plain_detours { Trip, trip_at }
 import ./round { round_clearance, round_scene, round_settling_time, round_targets }
 import ./scenes {
   any_clearance, any_patch, any_scene, any_settling_time, any_targets, between, blocked_scene,
-  cramped_scene, fast_targets, log_between, planner_for,
+  cramped_scene, crowded_scene, fast_targets, log_between, planner_for,
 }
 
 fn is_close(a: AxisState, b: AxisState) -> Bool {
@@ -253,6 +253,13 @@ test "it does with a settling time, which only a detour's last leg has" (seed: u
 
   cramped = Scene { ..cramped_scene(edit rng), settling_time: any_settling_time(edit rng) }
   _ = expect_plain_detours(cramped, any_clearance(edit rng), fast_targets(edit rng, cramped, 4))
+}
+
+test "it does among patches that hide each other's corners" (seed: u32) {
+  set_time_limit(120s)
+  var rng = random.new(seed)
+  scene = crowded_scene(edit rng)
+  _ = expect_plain_detours(scene, any_clearance(edit rng), any_targets(edit rng, scene, 6))
 }
 
 test "the blocked scenes do call for detours, of one waypoint and of several" {

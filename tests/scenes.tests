@@ -195,3 +195,28 @@ pub fn blocked_scene(edit rng: Rng) -> Scene {
 
   scene
 }
+
+// A stretch of skyline or a track of circles stands to one side of the mount. The patches touch or
+// overlap, so they hide each other's corners, and one that closes a leg closes many others.
+pub fn crowded_scene(edit rng: Rng) -> Scene {
+  var scene = Scene { ..any_scene(edit rng), forbidden: [] }
+  scene.mount.ticks_per_second = log_between(edit rng, 0.5, 2.0)
+  side = if scene.start.azimuth < 0.0 { 1.0 } else { -1.0 }
+  var azimuth = scene.start.azimuth + side * between(edit rng, 10.0, 40.0)
+  var elevation = between(edit rng, 25.0, 65.0)
+  (step, radius) = (log_between(edit rng, 0.5, 5.0), between(edit rng, 5.0, 20.0))
+  circles = [0.0, 0.5, 1.0][rng.below(3)]
+  for _ in 0..8 + rng.below(10) {
+    wall = Rectangle { from_azimuth: azimuth, to_azimuth: azimuth + step, low: -90.0, high: elevation }
+    scene.forbidden.push(
+      if rng.chance(circles) { :circle(Circle { azimuth, elevation, radius }) } else { :rectangle(wall) }
+    )
+
+    azimuth += side * step
+    elevation = (elevation + between(edit rng, -1.0, 1.0) * step).clamp(0.0, 85.0)
+  }
+
+  start = scene.start
+  scene.forbidden.retain(patch => not plain.is_in(patch, start.azimuth, start.elevation))
+  scene
+}
