@@ -95,6 +95,52 @@ pub spec fn is_near(batch: Batch, way: Way, hazard: Hazard) -> Bool {
       .may_be_in(hazard.zone.elevations, hazard.soonest)
 }
 
+pub inline fn comes_near(batch: Batch, way: Way, hazard: Hazard) -> Bool {
+  claim result == is_near(batch, way, hazard)
+
+  (turning, tilting) = reaches_of(batch, way)
+  turning.may_be_in(hazard.zone.azimuths, hazard.soonest)
+    & tilting.may_be_in(hazard.zone.elevations, hazard.soonest)
+}
+
+inline fn reaches_of(batch: Batch, way: Way) -> (Reach, Reach) {
+  end_time = way.ticks * batch.tick_time
+  (Reach(batch.azimuth, way.azimuth, end_time), Reach(batch.elevation, way.elevation, end_time))
+}
+
+// Everywhere that some ways may go. None of them is near a zone that's outside it.
+pub data Extent { azimuths: Span, elevations: Span }
+
+pub fn Extent.new(batch: Batch, elevation: [Profiles], side: Side, wanted: Slots) -> Extent {
+  require elevation.size == side.azimuth.size
+
+  var azimuths = nowhere, elevations = nowhere
+  for slot in wanted.each(elevation.size * lanes) {
+    (turning, tilting) = reaches_of(batch, side.way(batch, elevation, slot))
+    (azimuths, elevations) = (turning.added_to(azimuths), tilting.added_to(elevations))
+  }
+
+  Extent { azimuths, elevations }
+}
+
+const nowhere = Span { lowest: F64.infinity(), highest: -F64.infinity() }
+
+pub inline fn Extent.misses(self, zone: Zone) -> Bool {
+  @azimuths.is_apart_from(zone.azimuths) or @elevations.is_apart_from(zone.elevations)
+}
+
+// Of every `step`th zone, the indexes of those that it doesn't miss.
+pub fn Extent.zones_in(self, sky: [Zone], step: Size) -> List<Size> {
+  require step > 0
+
+  var found = List<Size>()
+  for at in 0..sky.size by step {
+    if not @misses(sky[at]) { found.push(at) }
+  }
+
+  found
+}
+
 // For each hazard, which of a side's ways are near it.
 pub simd fn find_near(
   batch: Batch,
@@ -114,6 +160,25 @@ pub simd fn find_near(
   if hazards.is_empty() { return found }
 
   for row in 0..elevation.size { mark_row(batch, hazards, elevation, side, row, edit found) }
+
+  found
+}
+
+// The same, but only for the rows that have a wanted way.
+pub simd fn find_near_among(
+  batch: Batch,
+  hazards: [Hazard],
+  elevation: [Profiles],
+  side: Side,
+  wanted: Slots,
+) -> List<Slots> {
+  require elevation.size == side.azimuth.size
+  claim result.size == hazards.size
+
+  var found = List.filled(hazards.size, Slots {})
+  for row in 0..elevation.size {
+    if wanted.rows[row] != 0 { mark_row(batch, hazards, elevation, side, row, edit found) }
+  }
 
   found
 }
@@ -225,6 +290,10 @@ inline fn Reach.may_be_in(self, range: Span, from_time: F64) -> Bool {
   left = greater(lines, @stray)
   (greater(@meeting - left, @lowest) <= range.highest)
     & (lesser(@meeting + left, @highest) >= range.lowest)
+}
+
+inline fn Reach.added_to(self, span: Span) -> Span {
+  Span { lowest: lesser(@lowest, span.lowest), highest: greater(@highest, span.highest) }
 }
 
 // A reach for each lane, stored by field.

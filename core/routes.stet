@@ -9,7 +9,7 @@ import ./lanes { Slot, Slots, group_size, lanes }
 import ./mount { Mount, Pointing, full_turn, max_ticks }
 import ./route { Cost, Leg, Route, Waypoint, unreached }
 import ./sky { Zone }
-import ./sweep { Sweep, first_intrusion, whole }
+import ./sweep { clear_among, first_intrusion, whole }
 import ./ways { Batch, Legs, Way, leg_to }
 
 // Each leg goes to a place inside the limits by a way that isn't found closed, and starts where and
@@ -81,8 +81,8 @@ pub proof fn routes_are_quickest(
   }
 }
 
-// A corner, and the best route to it that's been found so far.
-data Waiting { corner: Corner, route: Route? = none }
+// A corner, the best route to it that's been found so far, and the zone that last blocked a leg.
+data Waiting { corner: Corner, route: Route? = none, suspect: Size = 0 }
 
 fn Waiting.cost(self) -> Cost { @route?.cost() else unreached }
 
@@ -158,7 +158,12 @@ fn try_group(mount: Mount, sky: [Zone], route: Route, edit waiting: [Waiting]) {
 
   batch = Batch(mount, route.state_after(route.legs.size))
   legs = Legs(batch, waiting.map(next => next.corner))
-  clear = clear_among(batch, sky, legs, improving(batch, route, legs, waiting))
+  wanted = improving(batch, route, legs, waiting)
+  if wanted.is_empty() { return }
+
+  var suspects = waiting.map(next => next.suspect)
+  clear = clear_among(batch, sky, legs.elevation, legs.side, wanted, edit suspects)
+  for at, suspect in suspects { waiting[at].suspect = suspect }
   prove every at, next in waiting { identical(legs.way(batch, at), leg_to(batch, next.corner)) }
   prove every at, next in waiting {
     clear.has(at) or next.cost() <= offer(mount, sky, route, next.corner)
@@ -210,18 +215,6 @@ fn improving(batch: Batch, route: Route, legs: Legs, waiting: [Waiting]) -> Slot
   }
 
   found
-}
-
-fn clear_among(batch: Batch, sky: [Zone], legs: Legs, wanted: Slots) -> Slots {
-  claim every slot in 0..legs.elevation.size * lanes {
-    result.has(slot)
-      == (wanted.has(slot) and first_intrusion(batch, legs.way(batch, slot), sky) is none)
-  }
-
-  sweep = Sweep(batch, sky, legs.elevation, legs.side)
-  var found = sweep.begin()
-  sweep.walk(wanted, edit found)
-  wanted.without(found.blocked)
 }
 
 // It's none if there would be too many ticks to count.

@@ -1,12 +1,15 @@
 // Finds the first tick at which each of a side's ways is in forbidden sky, in its move or its stop.
 // A lane takes one way and one hazard that it comes near.
 
-part proofs/sweep
+part sieve, proofs/sweep
 
 import ./lanes { Lane, Slot, Slots, each_bit, group_size, lanes }
 import ./mount { Tick, max_ticks }
 import ./move { Intrusion }
-import ./near { Hazard, are_in_order, are_all_in, find_near, hazards_along, is_listed, is_near }
+import ./near {
+  Extent, Hazard, are_in_order, are_all_in, comes_near, find_near, find_near_among, hazards_along,
+  is_listed, is_near,
+}
 import ./sky { Zone }
 import ./solve { Profiles }
 import ./walk { Walk }

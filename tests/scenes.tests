@@ -207,9 +207,19 @@ pub fn crowded_scene(edit rng: Rng) -> Scene {
   (step, radius) = (log_between(edit rng, 0.5, 5.0), between(edit rng, 5.0, 20.0))
   circles = [0.0, 0.5, 1.0][rng.below(3)]
   for _ in 0..8 + rng.below(10) {
-    wall = Rectangle { from_azimuth: azimuth, to_azimuth: azimuth + step, low: -90.0, high: elevation }
+    wall = Rectangle {
+      from_azimuth: azimuth,
+      to_azimuth: azimuth + step,
+      low: -90.0,
+      high: elevation,
+    }
+
     scene.forbidden.push(
-      if rng.chance(circles) { :circle(Circle { azimuth, elevation, radius }) } else { :rectangle(wall) }
+      if rng.chance(circles) {
+        :circle(Circle { azimuth, elevation, radius })
+      } else {
+        :rectangle(wall)
+      }
     )
 
     azimuth += side * step

@@ -1,0 +1,64 @@
+import random
+
+import ./corners { Corner }
+import ./mount { Axis, Mount, Pointing }
+import ./sky { Circle, Patch, Rectangle, copies_between, zones_of }
+import ./ways { Legs }
+
+const readme = Mount {
+  azimuth: Axis { low: -270.0, high: 270.0, max_speed: 4.0, max_acceleration: 2.0, max_jerk: 2.0 },
+  elevation: Axis { low: 15.0, high: 89.0, max_speed: 2.0, max_acceleration: 1.0, max_jerk: 2.0 },
+  ticks_per_second: 1000.0,
+}
+
+fn any_place(edit rng: random.Rng) -> Corner {
+  Corner { azimuth: 540.0 * rng.float() - 270.0, elevation: 15.0 + 74.0 * rng.float() }
+}
+
+// However many there are, they block about half of all ways.
+fn any_sky(edit rng: random.Rng, count: Size) -> List<Zone> {
+  var patches = List<Patch>()
+  for _ in 0..count {
+    Corner { azimuth, elevation } = any_place(edit rng)
+    size = min(200.0 * rng.float() / F64(count), 20.0)
+    patches.push(
+      if rng.chance(0.5) {
+        :circle(Circle { azimuth, elevation, radius: size })
+      } else {
+        :rectangle(Rectangle {
+          from_azimuth: azimuth,
+          to_azimuth: azimuth + size,
+          low: elevation - size,
+          high: elevation,
+        })
+      }
+    )
+  }
+
+  copies_between(zones_of(patches), -270.0, 270.0)
+}
+
+test "the sieve keeps just the ways that a sweep finds clear, whatever the suspects" (seed: u32) {
+  var rng = random.new(seed)
+  sky = any_sky(edit rng, [0, 3, 100, 1000][rng.below(4)])
+  start = any_place(edit rng)
+  batch = Batch(readme, Pointing { azimuth: start.azimuth, elevation: start.elevation })
+
+  var corners = List<Corner>(), suspects = List<Size>(), wanted = Slots {}
+  for slot in 0..rng.below(group_size + 1) {
+    corners.push(any_place(edit rng))
+    suspects.push(rng.below(sky.size + 1))
+    if rng.chance(0.7) { wanted.add(slot) }
+  }
+
+  legs = Legs(batch, corners)
+  sweep = Sweep(batch, sky, legs.elevation, legs.side)
+  var found = sweep.begin()
+  sweep.walk(wanted, edit found)
+
+  // The second time, each blocked way's suspect is a zone that it enters.
+  for _ in 0..2 {
+    expect clear_among(batch, sky, legs.elevation, legs.side, wanted, edit suspects)
+      == wanted.without(found.blocked)
+  }
+}
