@@ -108,7 +108,16 @@ fn Planner.steer_group(
     )
   }
 
-  for route in routes { @try_route(route, targets, blocked, edit outcomes) }
+  var suspects = Suspects {}
+  for route in routes {
+    @try_route(route, targets, blocked, edit suspects, edit outcomes)
+  }
+}
+
+// For each place in a group, the zone that last blocked a leg to it in each direction.
+data Suspects {
+  clockwise: [Size; group_size] = [0; group_size],
+  counterclockwise: [Size; group_size] = [0; group_size],
 }
 
 fn find_blocked(batch: Batch, targets: [Pointing], outcomes: [Outcome]) -> List<Bool> {
@@ -120,7 +129,7 @@ fn find_blocked(batch: Batch, targets: [Pointing], outcomes: [Outcome]) -> List<
 
   var blocked = List.filled(targets.size, false)
   blocked.parallel_chunks(group_size, (first, edit group) => {
-    in_open_sky = direct_outcomes(batch, [], targets[first..first + group.size])
+    in_open_sky = open_sky_outcomes(batch, targets[first..first + group.size])
     for at in 0..group.size {
       group[at] = is_blocked(in_open_sky[at], outcomes[first + at])
     }
@@ -135,13 +144,13 @@ inline fn is_blocked(in_open_sky: Outcome, direct: Outcome) -> Bool {
   direct is not :move(given) or given.turn != wanted.turn
 }
 
-fn direct_outcomes(batch: Batch, sky: [Zone], targets: [Pointing]) -> List<Outcome> {
+fn open_sky_outcomes(batch: Batch, targets: [Pointing]) -> List<Outcome> {
   require targets.size <= group_size
   claim result.size == targets.size
-  claim every place, target in targets { identical(result[place], outcome_for(batch, sky, target)) }
+  claim every place, target in targets { identical(result[place], outcome_for(batch, [], target)) }
 
   var outcomes = List.filled_by(targets.size, _ => Outcome.refused(:elevation_limit))
-  plan_group(batch, sky, targets, edit outcomes)
+  plan_group(batch, [], targets, edit outcomes)
   outcomes
 }
 
@@ -151,6 +160,7 @@ fn Planner.try_route(
   route: Frozen<Route>,
   targets: [Pointing],
   blocked: [Bool],
+  edit suspects: Suspects,
   edit outcomes: [Outcome],
 ) {
   require targets.size == outcomes.size <= group_size, blocked.size == targets.size
@@ -162,52 +172,94 @@ fn Planner.try_route(
     )
   }
 
-  places = places_to_try(route.cost(), blocked, outcomes)
+  var places = places_to_try(route.cost(), blocked, outcomes)
   if places.is_empty() { return }
 
   seconds = F64(route.end.tick) / @mount.ticks_per_second
-  last_legs = direct_outcomes(
-    @batch_from(route.end.pointing()),
-    @sky,
-    places.map(place => drifted(targets[place], seconds)),
+  batch = @batch_from(route.end.pointing())
+  later = targets.map(target => drifted(target, seconds))
+  places.retain(place => batch.screen(later[place]) is none and batch.may_reach(later[place]))
+
+  ways = Ways(batch, later, places)
+  costs = places.map(place => cost_of(outcomes[place]))
+  chosen = choose(
+    improving(
+      batch,
+      @sky,
+      route,
+      ways.elevation,
+      ways.clockwise,
+      places,
+      costs,
+      edit suspects.clockwise,
+    ),
+    improving(
+      batch,
+      @sky,
+      route,
+      ways.elevation,
+      ways.counterclockwise,
+      places,
+      costs,
+      edit suspects.counterclockwise,
+    ),
+    ways.quicker_counterclockwise(batch),
   )
 
-  for at, place in places {
-    invariant every other, target in targets {
-      before = (old outcomes)[other]
-      identical(
-        outcomes[other],
-        if places[..at].has(other) { @better_by(route, target, before) } else { before },
-      )
+  for slot, place in places {
+    if chosen.neither.has(slot) { continue }
+    last_leg = if chosen.clockwise.has(slot) {
+      move_of(batch, :clockwise, ways.clockwise.way(batch, ways.elevation, slot))
+    } else {
+      move_of(batch, :counterclockwise, ways.counterclockwise.way(batch, ways.elevation, slot))
     }
 
-    improve(route, last_legs[at], edit outcomes[place])
+    if last_leg.after(route) is some(detour) { outcomes[place] = :move(detour) }
   }
 }
 
 // The places of the blocked targets whose outcomes cost more than a route does by itself.
-fn places_to_try(cost: Cost, blocked: [Bool], outcomes: [Outcome]) -> List<Size> {
-  require blocked.size == outcomes.size
+fn places_to_try(cost: Cost, blocked: [Bool], outcomes: [Outcome]) -> List<u16> {
+  require blocked.size == outcomes.size <= group_size
   claim result.size <= outcomes.size and result.all(place => place < outcomes.size)
   claim every place, outcome in outcomes {
-    result.has(place) == (blocked[place] and cost < cost_of(outcome))
+    result.has(u16(place)) == (blocked[place] and cost < cost_of(outcome))
   }
 
-  var places = List<Size>()
+  var places = List<u16>()
   for place, outcome in outcomes {
     invariant places.size <= place and places.all(done => done < place)
 
-    if blocked[place] and cost < cost_of(outcome) { places.push(place) }
+    if blocked[place] and cost < cost_of(outcome) { places.push(u16(place)) }
   }
 
   places
 }
 
-// The cost is tested first, so that a detour is only made if it's wanted.
-inline fn improve(route: Frozen<Route>, last_leg: Outcome, edit best: Outcome) {
-  :move(leg) = last_leg else return
-  cost = Cost { ticks: route.end.tick + leg.ticks, waypoints: route.legs.size }
-  if cost < cost_of(best) and leg.after(route) is some(detour) { best = :move(detour) }
+// A side's clear ways that would make a detour of less than its slot's cost. The cost is tested
+// first, since it rules out most ways, and takes no search of the sky.
+fn improving(
+  batch: Batch,
+  sky: [Zone],
+  route: Frozen<Route>,
+  elevation: [Profiles],
+  side: Side,
+  places: [u16],
+  costs: [Cost],
+  edit suspects: [Size; group_size],
+) -> Slots {
+  var wanted = Slots {}
+  for slot in side.open.each(places.size) {
+    ticks = route.end.tick + whole(side.way(batch, elevation, slot).ticks)
+    if (Cost { ticks, waypoints: route.legs.size }) < costs[slot] { wanted.add(slot) }
+  }
+
+  if wanted.is_empty() { return wanted }
+
+  var by_slot = places.map(place => suspects[place])
+  clear = clear_among(batch, sky, elevation, side, wanted, edit by_slot)
+  for slot, place in places { suspects[place] = by_slot[slot] }
+  clear
 }
 
 inline fn cost_of(outcome: Outcome) -> Cost {

@@ -16,7 +16,7 @@ import ./routes { is_clear_leg, is_route, routes_from }
 import ./settling { BadSettlingTime, settling_ticks_of }
 import ./sky { BadPatch, Patch, Zone, copies_between, is_valid, zones_of }
 import ./solve { Profiles }
-import ./sweep { Found, Sweep, first_intrusion, whole }
+import ./sweep { Found, Sweep, clear_among, first_intrusion, whole }
 import ./ways {
   Batch, Side, Way, Ways, ends_inside, is_settled_after, is_turns_from, leg_to, way_to,
 }

@@ -30,8 +30,6 @@ pub fn clear_among(
         and first_intrusion(batch, side.way(batch, elevation, slot), sky) is none)
   }
 
-  if wanted.is_empty() { return wanted }
-
   sieve = Sieve { batch, sky, elevation, side }
   var clear = wanted, rows = List<Walks>()
   sieve.try_suspects(edit clear, edit suspects, edit rows)
