@@ -2,7 +2,7 @@
 
 import ./mount { Axis, Mount, full_turn }
 import ./profile { Span }
-import ./sky { Circle, Patch, is_valid }
+import ./sky { Circle, Patch, Zone, is_valid }
 
 const min_clearance = 0.001
 const max_clearance = 30.0
@@ -52,6 +52,39 @@ pub fn corners_of(mount: Mount, patches: [Patch], clearance: F64) -> List<Corner
   corners.sort_by(corner => (corner.azimuth, corner.elevation))
   corners.dedup()
   corners
+}
+
+// Leaves out corners that are in forbidden sky. No leg to one is clear, so a search would try one
+// from every waypoint. It only looks within a turn of the start, where the waypoints are.
+pub fn unburied(corners: [Corner], sky: [Zone], start_azimuth: F64) -> List<Corner> {
+  claim every corner in result {
+    any given in corners { identical(corner, given) }
+  }
+
+  claim every given in corners {
+    (any corner in result { identical(corner, given) })
+      or any zone in sky { zone.buries(given.azimuth, given.elevation) }
+  }
+
+  var is_buried = List.filled(corners.size, false)
+  for zone in sky {
+    if zone.azimuths.gap(start_azimuth) > full_turn { continue }
+
+    // The corners are in order of azimuth.
+    first = corners.partition_point(corner => corner.azimuth < zone.azimuths.lowest)
+    for at in first..corners.size {
+      Corner { azimuth, elevation } = corners[at]
+      if azimuth > zone.azimuths.highest { break }
+      if not is_buried[at] and zone.buries(azimuth, elevation) { is_buried[at] = true }
+    }
+  }
+
+  var kept = List<Corner>()
+  for at, corner in corners {
+    if not is_buried[at] { kept.push(corner) }
+  }
+
+  kept
 }
 
 // `clamp` would have a guard that only the claims rule out, and a user's `stet add` would then have

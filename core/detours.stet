@@ -62,6 +62,13 @@ internal spec fn Planner.better_by(
   }
 }
 
+// The quickest route to each waypoint that has one.
+internal fn Planner.routes(self, start: Pointing) -> List<Frozen<Route>> {
+  claim every route in result { is_route(@mount, @sky, start, route.value) }
+
+  routes_from(@mount, @sky, start, unburied(@corners, @sky, start.azimuth))
+}
+
 // The outcomes start as the direct ones.
 fn Planner.steer(self, start: Pointing, targets: [Pointing], edit outcomes: [Outcome]) {
   require targets.size == outcomes.size
@@ -73,7 +80,7 @@ fn Planner.steer(self, start: Pointing, targets: [Pointing], edit outcomes: [Out
   blocked = find_blocked(@batch_from(start), targets, outcomes)
   if not blocked.has(true) { return }
 
-  routes = routes_from(@mount, @sky, start, @corners)
+  routes = @routes(start)
   outcomes.parallel_chunks(group_size, (first, edit group) => {
     invariant every place, target in targets {
       direct = outcome_for(batch, @sky, target)

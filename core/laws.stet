@@ -351,7 +351,7 @@ pub proof fn detours_are_quickest(
 
   claim if planner.plan(start, targets) returns outcomes
       and planner.steers(start, target)
-      and routes_from(planner.mount, planner.sky, start, planner.corners) returns routes {
+      and planner.routes(start) returns routes {
     every route in routes {
       if planner.last_leg(route.end, target) is :move(leg)
           and route.end.tick + leg.ticks <= 1 << 56 {

@@ -2,7 +2,7 @@
 
 part detours, laws, proofs/detours, proofs/planner
 
-import ./corners { BadClearance, Corner, corners_of }
+import ./corners { BadClearance, Corner, corners_of, unburied }
 import ./course { Course }
 import ./lanes { Slot, Slots, SlotsLeft, group_size, lanes }
 import ./mount {
@@ -105,8 +105,8 @@ internal spec fn Planner.is_outcome(
 ) -> Bool {
   direct = outcome_for(@batch_from(start), @sky, target)
   if not @steers(start, target) { return identical(outcome, direct) }
-  if not (routes_from(@mount, @sky, start, @corners) returns _) { return false }
-  routes = routes_from(@mount, @sky, start, @corners)
+  if not (@routes(start) returns _) { return false }
+  routes = @routes(start)
   identical(outcome, @best_by(routes, routes.size, target, direct))
 }
 

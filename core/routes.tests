@@ -1,6 +1,8 @@
-import ./corners { corners_of }
+import random
+
+import ./corners { corners_of, unburied }
 import ./mount { Axis }
-import ./sky { Patch, Rectangle, copies_between, zones_of }
+import ./sky { Circle, Patch, Rectangle, copies_between, zones_of }
 
 const readme = Mount {
   azimuth: Axis { low: -270.0, high: 270.0, max_speed: 4.0, max_acceleration: 2.0, max_jerk: 2.0 },
@@ -52,4 +54,35 @@ test "there may be more corners than a group holds" {
   routes = waypoints(readme, posts, Pointing { azimuth: 0.0, elevation: 50.0 })
   expect routes.size == corners_of(readme, posts, 1.0).size and routes.size > group_size
   expect routes.all(route => route.size == 1)
+}
+
+test "a corner is left out if it's in a patch, even where two patches meet" {
+  patches = [mast(20.0, 21.0, 30.0), mast(21.0, 22.0, 30.0), mast(22.0, 23.0, 20.0)]
+  sky = copies_between(zones_of(patches), -270.0, 270.0)
+  corners = corners_of(readme, patches, 1.0)
+  kept = unburied(corners, sky, 0.0)
+  expect corners.filter(corner => not kept.has(corner)).map(at => (at.azimuth, at.elevation))
+    == [(20.0, 15.0), (21.0, 15.0), (21.0, 21.0), (22.0, 15.0), (23.0, 15.0)]
+}
+
+// Whole degrees put many corners exactly on an edge.
+test "leaving out the corners that are in patches changes no route" (seed: u32) {
+  var rng = random.new(seed), patches = List<Patch>()
+  for _ in 0..12 {
+    (azimuth, elevation) = (F64(rng.below(40)), F64(15 + rng.below(76)))
+    size = F64(rng.below(15))
+    patches.push(
+      if rng.chance(0.5) {
+        :circle(Circle { azimuth, elevation, radius: size })
+      } else {
+        mast(azimuth, azimuth + size, elevation)
+      }
+    )
+  }
+
+  sky = copies_between(zones_of(patches), -270.0, 270.0)
+  corners = corners_of(readme, patches, F64(1 + rng.below(3)))
+  start = Pointing { azimuth: F64(rng.below(541) - 270), elevation: F64(15 + rng.below(75)) }
+  expect routes_from(readme, sky, start, unburied(corners, sky, start.azimuth))
+    == routes_from(readme, sky, start, corners)
 }

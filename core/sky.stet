@@ -97,6 +97,15 @@ fn grown(low: F64, high: F64) -> Span {
   Span { lowest: low - rounding_margin, highest: high + rounding_margin }
 }
 
+// Whether a direction is in the zone by more than rounding, so that any way that ends there is
+// found in it. A patch's own edge is that far in.
+pub inline fn Zone.buries(self, azimuth: F64, elevation: F64) -> Bool {
+  depth = 0.5 * rounding_margin
+  if @azimuths.gap(azimuth) > -depth or @elevations.gap(elevation) > -depth { return false }
+  cone = @cone else return true
+  cone.bearing(azimuth - @azimuths.middle(), elevation).distance < cone.chord - depth.to_radians()
+}
+
 pub fn copies_between(zones: [Zone], low: F64, high: F64) -> List<Zone> {
   var found = List<Zone>()
   for zone in zones {
