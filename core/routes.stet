@@ -141,13 +141,12 @@ fn try_legs(mount: Mount, sky: [Zone], route: Route, edit waiting: [Waiting]) {
   claim are_sound(mount, sky, route.start, waiting)
   claim are_offered(mount, sky, route, old waiting, waiting, waiting.size)
 
-  for group in 0..waiting.size.ceil_div(group_size) {
+  waiting.parallel_chunks(group_size, (first, edit group) => {
     // The groups so far have each been offered a leg from this route.
-    invariant are_offered(mount, sky, route, old waiting, waiting, group * group_size)
+    invariant are_offered(mount, sky, route, old waiting, waiting, first)
 
-    first = group * group_size
-    try_group(mount, sky, route, edit waiting[first..min(first + group_size, waiting.size)])
-  }
+    try_group(mount, sky, route, edit group)
+  })
 }
 
 fn try_group(mount: Mount, sky: [Zone], route: Route, edit waiting: [Waiting]) {
