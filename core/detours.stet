@@ -66,6 +66,8 @@ internal spec fn Planner.better_by(
 internal fn Planner.routes(self, start: Pointing) -> List<Frozen<Route>> {
   claim every route in result { is_route(@mount, @sky, start, route.value) }
 
+  // No leg from forbidden sky is clear.
+  if @sky.any(zone => zone.buries(start.azimuth, start.elevation)) { return [] }
   routes_from(@mount, @sky, start, unburied(@corners, @sky, start.azimuth))
 }
 
@@ -115,16 +117,30 @@ fn Planner.steer_group(
     )
   }
 
-  var suspects = Suspects {}
+  places = places_of(blocked)
+  if places.is_empty() { return }
+
+  var suspects = [[Size(0); group_size]; 2]
   for route in routes {
-    @try_route(route, targets, blocked, edit suspects, edit outcomes)
+    @try_route(route, targets, places, edit suspects, edit outcomes)
   }
 }
 
-// For each place in a group, the zone that last blocked a leg to it in each direction.
-data Suspects {
-  clockwise: [Size; group_size] = [0; group_size],
-  counterclockwise: [Size; group_size] = [0; group_size],
+// For each turning direction and each place in a group, the zone that last blocked a leg there.
+type Suspects = [[Size; group_size]; 2]
+
+fn places_of(blocked: [Bool]) -> List<Size> {
+  claim result.size <= blocked.size and result.all(place => place < blocked.size)
+  claim every place in 0..blocked.size { result.has(place) == blocked[place] }
+
+  var places = List<Size>()
+  for place in 0..blocked.size {
+    invariant places.size <= place and places.all(done => done < place)
+
+    if blocked[place] { places.push(place) }
+  }
+
+  places
 }
 
 fn find_blocked(batch: Batch, targets: [Pointing], outcomes: [Outcome]) -> List<Bool> {
@@ -161,111 +177,71 @@ fn open_sky_outcomes(batch: Batch, targets: [Pointing]) -> List<Outcome> {
   outcomes
 }
 
-// Tries a last leg from the end of a route to each of a group's blocked targets.
+// Tries a last leg from the end of a route to the target at each of the blocked places.
 fn Planner.try_route(
   self,
   route: Frozen<Route>,
   targets: [Pointing],
-  blocked: [Bool],
+  blocked: [Size],
   edit suspects: Suspects,
   edit outcomes: [Outcome],
 ) {
-  require targets.size == outcomes.size <= group_size, blocked.size == targets.size
+  require targets.size == outcomes.size <= group_size, blocked.size <= targets.size
+  require blocked.all(place => place < targets.size)
   claim every place, target in targets {
     before = (old outcomes)[place]
     identical(
       outcomes[place],
-      if blocked[place] { @better_by(route, target, before) } else { before },
+      if blocked.has(place) { @better_by(route, target, before) } else { before },
     )
   }
 
-  var places = places_to_try(route.cost(), blocked, outcomes)
+  var places = blocked.filter(place => route.cost() < cost_of(outcomes[place]))
   if places.is_empty() { return }
 
   seconds = F64(route.end.tick) / @mount.ticks_per_second
   batch = @batch_from(route.end.pointing())
-  later = targets.map(target => drifted(target, seconds))
-  places.retain(place => batch.screen(later[place]) is none and batch.may_reach(later[place]))
-
-  ways = Ways(batch, later, places)
-  costs = places.map(place => cost_of(outcomes[place]))
-  chosen = choose(
-    improving(
-      batch,
-      @sky,
-      route,
-      ways.elevation,
-      ways.clockwise,
-      places,
-      costs,
-      edit suspects.clockwise,
-    ),
-    improving(
-      batch,
-      @sky,
-      route,
-      ways.elevation,
-      ways.counterclockwise,
-      places,
-      costs,
-      edit suspects.counterclockwise,
-    ),
-    ways.quicker_counterclockwise(batch),
-  )
-
-  for slot, place in places {
-    if chosen.neither.has(slot) { continue }
-    last_leg = if chosen.clockwise.has(slot) {
-      move_of(batch, :clockwise, ways.clockwise.way(batch, ways.elevation, slot))
-    } else {
-      move_of(batch, :counterclockwise, ways.counterclockwise.way(batch, ways.elevation, slot))
-    }
-
-    if last_leg.after(route) is some(detour) { outcomes[place] = :move(detour) }
+  places.retain(place => needs_slot(batch, drifted(targets[place], seconds)))
+  later = places.map(place => drifted(targets[place], seconds))
+  ways = Ways(batch, later, List.filled_by(later.size, slot => u16(slot)))
+  right = @improving(batch, route, ways, :clockwise, places, outcomes, edit suspects)
+  left = @improving(batch, route, ways, :counterclockwise, places, outcomes, edit suspects)
+  chosen = choose(right, left, ways.quicker_counterclockwise(batch))
+  for slot in Slots.first(places.size).without(chosen.neither).each(places.size) {
+    turn: Turn = if chosen.clockwise.has(slot) { :clockwise } else { :counterclockwise }
+    last_leg = move_of(batch, turn, ways.side(turn).way(batch, ways.elevation, slot))
+    if last_leg.after(route) is some(detour) { outcomes[places[slot]] = :move(detour) }
   }
 }
 
-// The places of the blocked targets whose outcomes cost more than a route does by itself.
-fn places_to_try(cost: Cost, blocked: [Bool], outcomes: [Outcome]) -> List<u16> {
-  require blocked.size == outcomes.size <= group_size
-  claim result.size <= outcomes.size and result.all(place => place < outcomes.size)
-  claim every place, outcome in outcomes {
-    result.has(u16(place)) == (blocked[place] and cost < cost_of(outcome))
-  }
-
-  var places = List<u16>()
-  for place, outcome in outcomes {
-    invariant places.size <= place and places.all(done => done < place)
-
-    if blocked[place] and cost < cost_of(outcome) { places.push(u16(place)) }
-  }
-
-  places
-}
-
-// A side's clear ways that would make a detour of less than its slot's cost. The cost is tested
-// first, since it rules out most ways, and takes no search of the sky.
-fn improving(
+// The clear ways in one direction that would make a detour of less cost than their targets'
+// outcomes. The cost is tested first, since it rules out most ways with no search of the sky.
+fn Planner.improving(
+  self,
   batch: Batch,
-  sky: [Zone],
   route: Frozen<Route>,
-  elevation: [Profiles],
-  side: Side,
-  places: [u16],
-  costs: [Cost],
-  edit suspects: [Size; group_size],
+  ways: Ways,
+  turn: Turn,
+  places: [Size],
+  outcomes: [Outcome],
+  edit suspects: Suspects,
 ) -> Slots {
+  require places.size <= ways.elevation.size * lanes, outcomes.size <= group_size
+  require places.all(place => place < outcomes.size)
+
+  side = ways.side(turn)
   var wanted = Slots {}
   for slot in side.open.each(places.size) {
-    ticks = route.end.tick + whole(side.way(batch, elevation, slot).ticks)
-    if (Cost { ticks, waypoints: route.legs.size }) < costs[slot] { wanted.add(slot) }
+    ticks = route.end.tick + whole(side.way(batch, ways.elevation, slot).ticks)
+    cost = Cost { ticks, waypoints: route.legs.size }
+    if cost < cost_of(outcomes[places[slot]]) { wanted.add(slot) }
   }
 
   if wanted.is_empty() { return wanted }
 
-  var by_slot = places.map(place => suspects[place])
-  clear = clear_among(batch, sky, elevation, side, wanted, edit by_slot)
-  for slot, place in places { suspects[place] = by_slot[slot] }
+  var by_slot = places.map(place => suspects[Int(turn)][place])
+  clear = clear_among(batch, @sky, ways.elevation, side, wanted, edit by_slot)
+  for slot, place in places { suspects[Int(turn)][place] = by_slot[slot] }
   clear
 }
 

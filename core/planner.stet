@@ -198,6 +198,10 @@ fn plan_group(batch: Batch, sky: [Zone], targets: [Pointing], edit outcomes: [Ou
   write_refusals(ways, decision, places[..count], proof_only(answers), edit outcomes)
 }
 
+inline fn needs_slot(batch: Batch, target: Pointing) -> Bool {
+  batch.screen(target) is none and batch.may_reach(target)
+}
+
 // Has `places` say which target has each slot, and returns how many do. One that's refused
 // outright gets none, and nor does one that's far outside the elevation limits.
 inline fn give_slots(

@@ -14,6 +14,9 @@ const coarse_steps: [Size; 3] = [1009, 101, 11]
 
 const zones_at_once = 64
 
+// With no more than this, a sweep is quicker.
+const few_zones = 10
+
 // The suspects are indexes in the sky, one for each slot that's in use.
 pub fn clear_among(
   batch: Batch,
@@ -28,6 +31,13 @@ pub fn clear_among(
     result.has(slot)
       == (wanted.has(slot)
         and first_intrusion(batch, side.way(batch, elevation, slot), sky) is none)
+  }
+
+  if sky.size <= few_zones {
+    sweep = Sweep(batch, sky, elevation, side)
+    var found = sweep.begin()
+    sweep.walk(wanted, edit found)
+    return wanted.without(found.blocked)
   }
 
   sieve = Sieve { batch, sky, elevation, side }

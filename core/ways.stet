@@ -180,6 +180,10 @@ pub inline fn Side.way_at(self, batch: Batch, elevation: [Profiles], row: Size, 
 pub data Ways { elevation: List<Profiles>, clockwise: Side, counterclockwise: Side }
   where clockwise.azimuth.size == elevation.size == counterclockwise.azimuth.size
 
+pub inline fn Ways.side(self, turn: Turn) -> read Side {
+  if turn is :clockwise { @clockwise } else { @counterclockwise }
+}
+
 // Gives a slot to the target at each of `places`, which has to have passed `screen`.
 pub simd fn Ways.new(batch: Batch, targets: [Pointing], places: [u16]) -> Ways {
   require places.size <= group_size, places.all(place => place < targets.size)

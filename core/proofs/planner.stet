@@ -2,10 +2,6 @@
 
 part of planner
 
-spec fn needs_slot(batch: Batch, target: Pointing) -> Bool {
-  batch.screen(target) is none and batch.may_reach(target)
-}
-
 // The outcome that a slot's two ways call for.
 spec fn outcome_in(ways: Ways, batch: Batch, sky: [Zone], slot: Slot) -> Outcome {
   require slot < ways.elevation.size * lanes
