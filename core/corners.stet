@@ -68,11 +68,15 @@ pub fn unburied(corners: [Corner], sky: [Zone], start_azimuth: F64) -> List<Corn
 
   var is_buried = List.filled(corners.size, false)
   for zone in sky {
+    invariant are_buried(corners, sky, is_buried)
+
     if zone.azimuths.gap(start_azimuth) > full_turn { continue }
 
     // The corners are in order of azimuth.
     first = corners.partition_point(corner => corner.azimuth < zone.azimuths.lowest)
     for at in first..corners.size {
+      invariant are_buried(corners, sky, is_buried)
+
       Corner { azimuth, elevation } = corners[at]
       if azimuth > zone.azimuths.highest { break }
       if not is_buried[at] and zone.buries(azimuth, elevation) { is_buried[at] = true }
@@ -81,10 +85,20 @@ pub fn unburied(corners: [Corner], sky: [Zone], start_azimuth: F64) -> List<Corn
 
   var kept = List<Corner>()
   for at, corner in corners {
+    invariant every done in 0..at {
+      is_buried[done] or any found in kept { identical(found, corners[done]) }
+    }
+
     if not is_buried[at] { kept.push(corner) }
   }
 
   kept
+}
+
+spec fn are_buried(corners: [Corner], sky: [Zone], marked: [Bool]) -> Bool {
+  marked.size == corners.size and every at, corner in corners {
+    not marked[at] or any zone in sky { zone.buries(corner.azimuth, corner.elevation) }
+  }
 }
 
 // `clamp` would have a guard that only the claims rule out, and a user's `stet add` would then have

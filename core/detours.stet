@@ -203,15 +203,86 @@ fn Planner.try_route(
   batch = @batch_from(route.end.pointing())
   places.retain(place => needs_slot(batch, drifted(targets[place], seconds)))
   later = places.map(place => drifted(targets[place], seconds))
-  ways = Ways(batch, later, List.filled_by(later.size, slot => u16(slot)))
+  prove every place, target in targets {
+    if blocked.has(place) and not places.has(place) {
+      identical(@better_by(route, target, outcomes[place]), outcomes[place])
+    }
+  }
+
+  spec answers =
+    range_list(0, targets.size).map(place => @better_by(route, targets[place], outcomes[place]))
+  prove every slot, place in places {
+    identical(
+      answers[place],
+      improved(route, outcome_for(batch, @sky, later[slot]), outcomes[place]),
+    )
+  }
+
+  @try_last_legs(batch, route, later, places, proof_only(answers), edit suspects, edit outcomes)
+}
+
+// Each target is where it will be at the route's end, and has its outcome at one of the places.
+fn Planner.try_last_legs(
+  self,
+  batch: Batch,
+  route: Frozen<Route>,
+  targets: [Pointing],
+  places: [Size],
+  answers: ProofOnly<List<Outcome>>,
+  edit suspects: Suspects,
+  edit outcomes: [Outcome],
+) {
+  require targets.size == places.size <= group_size, outcomes.size <= group_size
+  require places.all(place => place < outcomes.size)
+  proved require answers.size == outcomes.size,
+    every target in targets { needs_slot(batch, target) },
+    every slot, place in places {
+      identical(
+        answers[place],
+        improved(route, outcome_for(batch, @sky, targets[slot]), outcomes[place]),
+      )
+    }
+
+  claim every place, outcome in outcomes {
+    identical(outcome, if places.has(place) { answers[place] } else { (old outcomes)[place] })
+  }
+
+  ways = Ways(batch, targets, List.filled_by(targets.size, slot => u16(slot)))
   right = @improving(batch, route, ways, :clockwise, places, outcomes, edit suspects)
   left = @improving(batch, route, ways, :counterclockwise, places, outcomes, edit suspects)
   chosen = choose(right, left, ways.quicker_counterclockwise(batch))
+  prove every slot, place in places {
+    identical(answers[place], improved(route, outcome_in(ways, batch, @sky, slot), outcomes[place]))
+  }
+
+  prove every slot, place in places {
+    identical(answers[place], chosen.outcome(batch, route, ways, slot, outcomes[place]))
+  } by {
+    choice_is_right(chosen, batch, @sky, route, ways, slot, outcomes[place])
+  }
+
   for slot in Slots.first(places.size).without(chosen.neither).each(places.size) {
-    turn: Turn = if chosen.clockwise.has(slot) { :clockwise } else { :counterclockwise }
+    invariant every place, outcome in outcomes {
+      identical(outcome, (old outcomes)[place])
+        or (places.has(place) and identical(outcome, answers[place]))
+    }
+
+    invariant every other: Slot {
+      if _rest.has(other) { other < places.size and not chosen.neither.has(other) }
+    }
+
+    invariant every other, place in places {
+      _rest.has(other) or identical(outcomes[place], answers[place])
+    }
+
+    turn = chosen.turn(slot)
     last_leg = move_of(batch, turn, ways.side(turn).way(batch, ways.elevation, slot))
     if last_leg.after(route) is some(detour) { outcomes[places[slot]] = :move(detour) }
   }
+}
+
+inline fn Choice.turn(self, slot: Slot) -> Turn {
+  if @clockwise.has(slot) { :clockwise } else { :counterclockwise }
 }
 
 // The clear ways in one direction that would make a detour of less cost than their targets'
@@ -228,10 +299,29 @@ fn Planner.improving(
 ) -> Slots {
   require places.size <= ways.elevation.size * lanes, outcomes.size <= group_size
   require places.all(place => place < outcomes.size)
+  claim every slot, place in places {
+    way = ways.side(turn).way(batch, ways.elevation, slot)
+    result.has(slot)
+      == (improves(route, way, outcomes[place]) and first_intrusion(batch, way, @sky) is none)
+  }
+
+  claim every slot in 0..places.size {
+    is_countable(ways.side(turn).way(batch, ways.elevation, slot))
+  }
 
   side = ways.side(turn)
   var wanted = Slots {}
   for slot in side.open.each(places.size) {
+    invariant every other: Slot {
+      not _rest.has(other) or (side.open.has(other) and other < places.size)
+    }
+
+    invariant every other, place in places {
+      way = side.way(batch, ways.elevation, other)
+      wanted.has(other) == (not _rest.has(other) and improves(route, way, outcomes[place]))
+        and (_rest.has(other) or is_countable(way))
+    }
+
     ticks = route.end.tick + whole(side.way(batch, ways.elevation, slot).ticks)
     cost = Cost { ticks, waypoints: route.legs.size }
     if cost < cost_of(outcomes[places[slot]]) { wanted.add(slot) }

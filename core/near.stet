@@ -113,9 +113,26 @@ pub data Extent { azimuths: Span, elevations: Span }
 
 pub fn Extent.new(batch: Batch, elevation: [Profiles], side: Side, wanted: Slots) -> Extent {
   require elevation.size == side.azimuth.size
+  claim every slot in 0..elevation.size * lanes {
+    every hazard: Hazard {
+      if wanted.has(slot) and result.misses(hazard.zone) {
+        not is_near(batch, side.way(batch, elevation, slot), hazard)
+      }
+    }
+  }
 
   var azimuths = nowhere, elevations = nowhere
   for slot in wanted.each(elevation.size * lanes) {
+    invariant not (azimuths.lowest.is_nan() or azimuths.highest.is_nan())
+    invariant not (elevations.lowest.is_nan() or elevations.highest.is_nan())
+    invariant every done in 0..elevation.size * lanes {
+      reaches = reaches_of(batch, side.way(batch, elevation, done))
+      if wanted.has(done) and not _rest.has(done) {
+        reaches.0.is_within(azimuths.lowest, azimuths.highest)
+          and reaches.1.is_within(elevations.lowest, elevations.highest)
+      }
+    }
+
     (turning, tilting) = reaches_of(batch, side.way(batch, elevation, slot))
     (azimuths, elevations) = (turning.added_to(azimuths), tilting.added_to(elevations))
   }
@@ -132,6 +149,8 @@ pub inline fn Extent.misses(self, zone: Zone) -> Bool {
 // Of every `step`th zone, the indexes of those that it doesn't miss.
 pub fn Extent.zones_in(self, sky: [Zone], step: Size) -> List<Size> {
   require step > 0
+  claim result.all(at => at < sky.size)
+  claim every at, zone in sky { step != 1 or @misses(zone) or result.has(at) }
 
   var found = List<Size>()
   for at in 0..sky.size by step {
@@ -174,6 +193,13 @@ pub simd fn find_near_among(
 ) -> List<Slots> {
   require elevation.size == side.azimuth.size
   claim result.size == hazards.size
+  claim every at, hazard in hazards {
+    every slot in 0..elevation.size * lanes {
+      if wanted.has(slot) {
+        result[at].has(slot) == is_near(batch, side.way(batch, elevation, slot), hazard)
+      }
+    }
+  }
 
   var found = List.filled(hazards.size, Slots {})
   for row in 0..elevation.size {

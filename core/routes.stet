@@ -144,6 +144,7 @@ fn try_legs(mount: Mount, sky: [Zone], route: Route, edit waiting: [Waiting]) {
   waiting.parallel_chunks(group_size, (first, edit group) => {
     // The groups so far have each been offered a leg from this route.
     invariant are_offered(mount, sky, route, old waiting, waiting, first)
+    invariant are_sound(mount, sky, route.start, waiting)
 
     try_group(mount, sky, route, edit group)
   })
@@ -151,8 +152,9 @@ fn try_legs(mount: Mount, sky: [Zone], route: Route, edit waiting: [Waiting]) {
 
 fn try_group(mount: Mount, sky: [Zone], route: Route, edit waiting: [Waiting]) {
   require waiting.size <= group_size
-  proved require is_clear(mount, sky, route), are_sound(mount, sky, route.start, waiting)
-  claim are_sound(mount, sky, route.start, waiting)
+  proved require is_clear(mount, sky, route)
+  spec was_sound = are_sound(mount, sky, route.start, old waiting)
+  claim if was_sound { are_sound(mount, sky, route.start, waiting) }
   claim are_offered(mount, sky, route, old waiting, waiting, waiting.size)
 
   batch = Batch(mount, route.state_after(route.legs.size))
@@ -169,12 +171,12 @@ fn try_group(mount: Mount, sky: [Zone], route: Route, edit waiting: [Waiting]) {
   }
 
   for slot in clear.each(waiting.size) {
-    invariant are_sound(mount, sky, route.start, waiting)
+    invariant if was_sound { are_sound(mount, sky, route.start, waiting) }
     invariant every at, next in waiting {
       if clear.has(at) and not _rest.has(at) {
         next.cost() == least((old waiting)[at].cost(), offer(mount, sky, route, next.corner))
       } else {
-        identical(next, (old waiting)[at])
+        identical((next.corner, next.route), ((old waiting)[at].corner, (old waiting)[at].route))
       }
     }
 
@@ -185,7 +187,7 @@ fn try_group(mount: Mount, sky: [Zone], route: Route, edit waiting: [Waiting]) {
     leg = leg_after(route, batch, legs.way(batch, slot)) else continue
     prove identical(leg.end.corner(), waiting[slot].corner)
     longer = route.then(leg)
-    proof one_more_leg(mount, sky, route, leg, longer)
+    proof if was_sound { one_more_leg(mount, sky, route, leg, longer) }
     waiting[slot].route = longer
   }
 }

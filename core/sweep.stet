@@ -1,7 +1,7 @@
 // Finds the first tick at which each of a side's ways is in forbidden sky, in its move or its stop.
 // A lane takes one way and one hazard that it comes near.
 
-part sieve, proofs/sweep
+part sieve, proofs/sieve, proofs/sweep
 
 import ./lanes { Lane, Slot, Slots, each_bit, group_size, lanes }
 import ./mount { Tick, max_ticks }

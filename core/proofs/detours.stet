@@ -241,3 +241,66 @@ proof fn short_legs_convert(ticks: F64, rate: F64) {
   require 1e-6 <= rate <= 1e6
   claim if ticks / rate > 9e7 { F64(ticks.to_int_clamped(0, max_ticks)) / rate > 8e7 }
 }
+
+spec fn is_countable(way: Way) -> Bool {
+  not way.is_open or way.ticks.to_int(0, max_ticks) is not none
+}
+
+spec fn improves(route: Frozen<Route>, way: Way, best: Outcome) -> Bool {
+  way.is_open
+    and way.ticks.to_int(0, max_ticks) is some(ticks)
+    and Cost { ticks: route.end.tick + ticks, waypoints: route.legs.size } < cost_of(best)
+}
+
+// This is `better_by`, given the last leg.
+spec fn improved(route: Frozen<Route>, last_leg: Outcome, best: Outcome) -> Outcome {
+  if last_leg is :move(leg) and leg.after(route) is some(detour) and detour.cost() < cost_of(best) {
+    :move(detour)
+  } else {
+    best
+  }
+}
+
+// The detour by a slot's chosen way, if there is one.
+spec fn Choice.outcome(
+  self,
+  batch: Batch,
+  route: Frozen<Route>,
+  ways: Ways,
+  slot: Slot,
+  best: Outcome,
+) -> Outcome {
+  if slot >= ways.elevation.size * lanes or @neither.has(slot) { return best }
+  way = ways.side(@turn(slot)).way(batch, ways.elevation, slot)
+  detour = move_for(batch, @turn(slot), way).after(route) else return best
+  :move(detour)
+}
+
+// A way that's no improvement can't be quicker than one that is, so it needn't be swept.
+proof fn choice_is_right(
+  chosen: Choice,
+  batch: Batch,
+  sky: [Zone],
+  route: Frozen<Route>,
+  ways: Ways,
+  slot: Slot,
+  best: Outcome,
+) {
+  require slot < ways.elevation.size * lanes
+
+  spec right = ways.clockwise.way(batch, ways.elevation, slot)
+  spec left = ways.counterclockwise.way(batch, ways.elevation, slot)
+  spec by_right = improves(route, right, best) and first_intrusion(batch, right, sky) is none
+  spec by_left = improves(route, left, best) and first_intrusion(batch, left, sky) is none
+
+  require not (right.is_open and right.is_past_elevation_limit),
+    not (left.is_open and left.is_past_elevation_limit)
+  require is_countable(right), is_countable(left)
+  require chosen.neither.has(slot) == not (by_right or by_left)
+  require chosen.clockwise.has(slot) == (by_right and not (by_left and left.is_quicker_than(right)))
+
+  claim identical(
+    improved(route, better_of(batch, sky, right, left), best),
+    chosen.outcome(batch, route, ways, slot, best),
+  )
+}
