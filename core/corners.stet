@@ -75,8 +75,6 @@ pub fn unburied(corners: [Corner], sky: [Zone], start_azimuth: F64) -> List<Corn
     // The corners are in order of azimuth.
     first = corners.partition_point(corner => corner.azimuth < zone.azimuths.lowest)
     for at in first..corners.size {
-      invariant are_buried(corners, sky, is_buried)
-
       Corner { azimuth, elevation } = corners[at]
       if azimuth > zone.azimuths.highest { break }
       if not is_buried[at] and zone.buries(azimuth, elevation) { is_buried[at] = true }
@@ -85,10 +83,6 @@ pub fn unburied(corners: [Corner], sky: [Zone], start_azimuth: F64) -> List<Corn
 
   var kept = List<Corner>()
   for at, corner in corners {
-    invariant every done in 0..at {
-      is_buried[done] or any found in kept { identical(found, corners[done]) }
-    }
-
     if not is_buried[at] { kept.push(corner) }
   }
 

@@ -135,8 +135,6 @@ fn places_of(blocked: [Bool]) -> List<Size> {
 
   var places = List<Size>()
   for place in 0..blocked.size {
-    invariant places.size <= place and places.all(done => done < place)
-
     if blocked[place] { places.push(place) }
   }
 

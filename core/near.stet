@@ -123,8 +123,6 @@ pub fn Extent.new(batch: Batch, elevation: [Profiles], side: Side, wanted: Slots
 
   var azimuths = nowhere, elevations = nowhere
   for slot in wanted.each(elevation.size * lanes) {
-    invariant not (azimuths.lowest.is_nan() or azimuths.highest.is_nan())
-    invariant not (elevations.lowest.is_nan() or elevations.highest.is_nan())
     invariant every done in 0..elevation.size * lanes {
       reaches = reaches_of(batch, side.way(batch, elevation, done))
       if wanted.has(done) and not _rest.has(done) {

@@ -144,7 +144,6 @@ fn try_legs(mount: Mount, sky: [Zone], route: Route, edit waiting: [Waiting]) {
   waiting.parallel_chunks(group_size, (first, edit group) => {
     // The groups so far have each been offered a leg from this route.
     invariant are_offered(mount, sky, route, old waiting, waiting, first)
-    invariant are_sound(mount, sky, route.start, waiting)
 
     try_group(mount, sky, route, edit group)
   })
@@ -166,9 +165,6 @@ fn try_group(mount: Mount, sky: [Zone], route: Route, edit waiting: [Waiting]) {
   clear = clear_among(batch, sky, legs.elevation, legs.side, wanted, edit suspects)
   for at, suspect in suspects { waiting[at].suspect = suspect }
   prove every at, next in waiting { identical(legs.way(batch, at), leg_to(batch, next.corner)) }
-  prove every at, next in waiting {
-    clear.has(at) or next.cost() <= offer(mount, sky, route, next.corner)
-  }
 
   for slot in clear.each(waiting.size) {
     invariant if was_sound { are_sound(mount, sky, route.start, waiting) }

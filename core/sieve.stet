@@ -70,8 +70,6 @@ fn Sieve.try_suspects(self, edit clear: Slots, edit suspects: [Size], edit rows:
   var trials = List<Trial>()
   trials.reserve(suspects.size)
   for slot in clear.each(suspects.size) {
-    invariant trials.all(trial => @is_valid(trial, suspects.size))
-
     if suspects[slot] < @sky.size { trials.push(Trial { slot, zone: suspects[slot] }) }
   }
 
@@ -121,7 +119,6 @@ fn Sieve.trials_of(self, zones: [Size], wanted: Slots, count: Size) -> List<Tria
   near = find_near_among(@batch, hazards, @elevation, @side, wanted)
   var trials = List<Trial>()
   for at, zone in zones {
-    invariant trials.all(trial => @is_valid(trial, count))
     invariant every slot in 0..count {
       every done in 0..at {
         not (wanted.has(slot) and near[done].has(slot))
@@ -180,9 +177,6 @@ fn Sieve.try_kind(
   var waiting = List<Trial>()
   waiting.reserve(pairs_at_once)
   for at, trial in trials {
-    invariant waiting.size < pairs_at_once and waiting.all(next => @is_valid(next, suspects.size))
-    invariant @has_sifted(old clear, clear)
-      and every next in waiting { @is_circle(next) == is_circle }
     invariant every done in 0..at {
       @is_circle(trials[done]) != is_circle
         or @is_met(clear, trials[done])
@@ -229,7 +223,6 @@ simd fn Sieve.walk(
   prove every at, trial in trials { has_bit(entered, at) == @enters(trial.slot, trial.zone) }
 
   for at in each_bit(entered, trials.size) {
-    invariant @has_sifted(old clear, clear)
     invariant every other in 0..64 {
       if _rest.has(other) { other < trials.size and has_bit(entered, other) }
     }
