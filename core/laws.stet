@@ -337,6 +337,29 @@ pub proof fn detours_are_for_blocked_moves(
   }
 }
 
+pub spec fn Planner.is_buried(self, azimuth: F64, elevation: F64) -> Bool {
+  any zone in @sky { zone.buries(azimuth, elevation) }
+}
+
+// Rule 11, in part. The routes that are found are as quick as any clear one through the corners,
+// unless that starts or rests at a place that's found to be inside a patch.
+pub proof fn no_route_is_missed(planner: Planner, start: Pointing, other: Route) {
+  require is_route(planner.mount, planner.sky, start, other)
+  require not planner.is_buried(start.azimuth, start.elevation)
+  require every leg in other.legs {
+    is_waypoint(planner.corners, start, leg.end.corner())
+      and not planner.is_buried(leg.end.azimuth, leg.end.elevation)
+  }
+
+  claim if planner.routes(start) returns routes {
+    is_reached(routes, other.end.corner(), other.cost())
+  } by {
+    if unburied(planner.corners, planner.sky, start.azimuth) returns corners {
+      routes_are_quickest(planner.mount, planner.sky, start, corners, other)
+    }
+  }
+}
+
 // Rule 11, in part. Where detours are tried, none by a route that was found has fewer ticks than
 // the outcome, or as many and fewer waypoints. So the target is refused only if there's none.
 pub proof fn detours_are_quickest(

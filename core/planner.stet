@@ -12,7 +12,9 @@ import ./mount {
 import ./move { Intrusion, Move, Obstacle, Obstacles, Outcome, Setpoint, Turn }
 import ./profile { AxisState, Departure, Drive, Profile, braking_distance, greater }
 import ./route { Cost, Leg, Route, Waypoint, unreached }
-import ./routes { is_clear_leg, is_route, routes_from }
+import ./routes {
+  is_clear_leg, is_reached, is_route, is_waypoint, routes_are_quickest, routes_from,
+}
 import ./settling { BadSettlingTime, settling_ticks_of }
 import ./sky { BadPatch, Patch, Zone, copies_between, is_valid, zones_of }
 import ./solve { Profiles }
