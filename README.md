@@ -99,6 +99,7 @@ Their limits:
 - The clearance only places waypoints, so a leg may pass closer to a patch than that. To keep a distance, make the patch larger.
 - A route that needs other waypoints isn't found, and nor is one that waits or doesn't stop at a corner. So a refusal doesn't mean that no move is clear.
 - Each leg is rounded up by itself, so each may take the one extra tick that's described below.
+- Among thousands of patches, a plan with detours [takes seconds](#crowded-skies).
 - A detour of more than 2^56 ticks isn't offered. That's over 2,000 years at a million ticks a second.
 
 ## Settling
@@ -212,7 +213,7 @@ An elevation limit can't be widened past 90 degrees, or a cable limit past 3600.
 3. They rule out the patches that the move and its stop can't come near (core/near.stet).
 4. They step along the quicker way and its stop toward each remaining patch, and along the other way only if that's blocked, passing over ticks that can't be in the patch (core/sweep.stet, core/walk.stet, core/walkers.stet).
 
-With a clearance, it then finds the targets whose moves were blocked. If there are any, it finds the quickest route to each waypoint, once for the batch and on one core (core/corners.stet, core/routes.stet). From the end of each route, it plans last legs by the same four steps (core/detours.stet).
+With a clearance, it then finds the targets whose moves were blocked. If there are any, it finds the quickest route to each waypoint, once for the batch, leaving out corners that are inside a patch (core/corners.stet, core/routes.stet). From the end of each route, it plans last legs (core/detours.stet). A leg is only held to the sky if it would be an improvement. Any patch that it enters rules it out, so the one that last blocked a leg to the same place is tried first (core/sieve.stet).
 
 `star_target` is inlined, so that a simple loop over stars is vectorized.
 
@@ -228,18 +229,41 @@ These times are from a Xeon with AVX-512, at 1,000 ticks a second. With only AVX
 
 bench/main.stet prints those. bench/night.stet schedules a survey night of 1,000 batches, each of 10,000 stars, with 12 patches. That takes 0.6 s and 5 MB on four cores, or 1.1 s and 4 MB on one.
 
-These times are with detours, on an EPYC with AVX-512. Finding the routes takes about 0.3 ms with 12 patches, however few targets need them. It grows with the square of the patches or faster, and 10,000 targets among 1,000 patches take about 5 seconds.
+These times are with detours, on an EPYC with AVX-512. Finding the routes takes about 0.2 ms with 12 patches, however few targets need them.
 
 | Targets | Patches | One core | Four cores |
 |-:|-:|-:|-:|
 | 10,000 | 8 | 6 ms | 2 ms |
-| 10,000 | the survey night's 12 | 21 ms | 6 ms |
-| 10,000 | 64 | 145 ms | 46 ms |
-| 1,000,000 | 8 | 630 ms | 180 ms |
+| 10,000 | the survey night's 12 | 18 ms | 5 ms |
+| 10,000 | 64 | 75 ms | 21 ms |
+| 1,000,000 | 8 | 580 ms | 150 ms |
 
 The survey night's times are the mean of its batches. To run it with a clearance of 1, give it the argument `1`.
 
-A settling time of a few seconds adds nothing measurable to a plan of 10,000 targets among 8 patches. One of 600 seconds adds about a third to such a plan with detours.
+A settling time of a few seconds adds nothing measurable to a plan of 10,000 targets among 8 patches. One of 600 seconds adds about a tenth to such a plan with detours.
+
+### Crowded skies
+These times are from the same EPYC, with the mount above and a clearance of 1. The skyline is the Sun and a horizon of 3,600 rectangles, and the track is 1,000 overlapping circles of radius 20. One target takes as long whether it gets a move or not. bench/crowded/main.stet prints these.
+
+| Targets | Sky | One core | Four cores |
+|-:|-|-:|-:|
+| 1 | the skyline | 2.4 s | 1.2 s |
+| 10,000 | the skyline | 4 s | 1.5 to 1.9 s |
+| 1 | the track | 0.3 s | 0.2 s |
+| 10,000 | the track | 1.1 s | 0.4 s |
+
+Other skylines, roofs, tracks and rings of those sizes took up to 2 seconds for one target on four cores, and 6 for 10,000. With cables of 20 turns, they took up to 3 and 13.
+
+The routes are found again in each call of `plan` in which a move is blocked, so put your targets in one batch. That takes time with the square of the patches, or faster, and **these skies are still slow,** even on four cores:
+
+| Sky | One target | 10,000 targets |
+|-|-:|-:|
+| Thousands of scattered patches: 3,600 circles of radius 0.2 | 10 s | 13 s |
+| The same, with cables of 20 turns | 27 s | 44 s |
+| A maze: 3,600 slats that rise and hang in turn | 11 s | 11 s |
+| Many more patches: 10,000 circles on the track | 14 s | 21 s |
+
+A skyline of 7,200 rectangles takes 4 seconds, and 1,000 scattered circles take 1. To speed up a slow sky, cover groups of its patches with fewer, larger ones.
 
 ## What's proved, and what's tested
 **That a move stays clear of forbidden sky, inside the limits on the way, and within the speed and jerk limits is only tested.** The proofs cover how the planner chooses among ways, how it counts ticks, and how a move ends. They leave two gaps, which the rules below share:
@@ -264,7 +288,7 @@ These hold for calls that return. Most of them are in core/laws.stet.
 - A target only gets a detour if there's a clearance, and the move that it would have with no patches is found to enter forbidden sky.
 - A clearance never loses a target or costs a tick. The target keeps its outcome bit for bit, or gets a detour in place of a refusal or a slower move.
 - A detour is a chain of legs that weren't found closed, each planned from where and when the last ended. Its last leg is the direct move from its last waypoint.
-- Each waypoint is reached by the best such chain: the one with the fewest ticks, and then the fewest waypoints.
+- Each waypoint is reached by the best such chain: the one with the fewest ticks, and then the fewest waypoints. That leaves out chains that start or rest at a place that's found to be inside a patch. That none of those is clear is only tested.
 - Where detours are tried, none that follows one of those best chains beats the outcome, and the target is refused only if none gets to it.
 - Waypoints are inside the limits. That they're at the patches' corners, with none left out, is only tested.
 
@@ -288,10 +312,12 @@ The tests are in tests/, and the .tests files in core/.
   - The rough bounds agree with the exact check.
 - **That the two ways go to the right turns of the cables.** Under an open sky no other winding is quicker, for stars or for fast targets that go round many times during the move.
 - **The limits on speed and jerk, and that a move starts from the mount's state and has no jump in it.** Every tick is checked in random and round scenes, with jerk taken from the positions. So are moves of a single ramp, and of a few F64 steps, at a limit. Mounts at the ends of the allowed ranges are checked at sample ticks.
-- **Where the waypoints are, a detour's turn, the list that `move.waypoints()` gives, and ties beyond the count of waypoints.** Detours match the plain planner's, which tries legs between all waypoints until none improves, in random scenes of walls and circles and for fast targets. In round scenes their ticks do, for still targets. Every tick of a detour gets the checks above, across its joins too, so that a leg starts with no jump is only tested.
+- **Where the waypoints are, a detour's turn, the list that `move.waypoints()` gives, and ties beyond the count of waypoints.** Detours match the plain planner's, which tries legs between all waypoints until none improves, in random scenes of walls and circles, among patches that hide each other's corners, and for fast targets. In round scenes their ticks do, for still targets. Every tick of a detour gets the checks above, across its joins too, so that a leg starts with no jump is only tested.
 - **That the meeting times are the shortest.** They match the plain planner's, and cases worked out by hand. That no other shape of motion would be quicker is a known result for a jerk-limited axis, and isn't checked here.
 - Which way wins a tie in ticks.
 - A whole night's totals are the same on one core as on all, and its totals with detours don't change (test/night.sh).
+- **How long detours take.** In the two crowded skies above, and in eight that are drawn at random, one target takes 5 seconds at most and 10,000 take 20. Their answers are those of a planner that swept every leg against every patch (test/crowded.sh, test/drawn.sh).
+- The advice on the Sun's radius, breaking off a move and starting past a limit works in the cases above (tests/advice.tests).
 - `star_target` agrees with the same formulas worked by the standard functions, to 3e-13 degrees on the sky.
 
 The mount, the patches, the clearance, the settling time, the start and each target are checked at run time, as they come in.

@@ -1,4 +1,5 @@
 # Reviews
+Both bugs below have since been fixed, and README.md now says what to do about gaps 8, 9 and 11.
 
 ## 2027-01-09, at 3e5556b
 One bug was found, in speed. No wrong answer, broken limit or panic was.
