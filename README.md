@@ -45,7 +45,7 @@ demo/main.stet plans moves to some bright stars. To build and run it: `stet buil
 |-|-|
 | `Planner(mount, forbidden)` | Checks the mount and the patches, which are `:circle`s and `:rectangle`s, and fails if one makes no sense. |
 | `Planner(mount, forbidden, clearance: 1.0)` | The same, and asks for detours. It fails with `BadClearance` unless that's from 0.001 to 30 degrees. |
-| `Planner(mount, forbidden, settling_time: 2.5)` | Has each move settle on its target, with a clearance or without. It fails with `BadSettlingTime` unless that's from 0 to 600 seconds. |
+| `Planner(mount, forbidden, settling_time: 2.5)` | Has each move settle on its target, with a clearance or without. It fails with `BadSettlingTime` unless that's from 0 to 600 seconds. It's 0 if none is given. |
 | `planner.plan(start, targets)` | Returns an outcome for each target, in order. The mount may already be moving, but [not accelerating](#breaking-off-a-move). |
 | `move.ticks`, `move.seconds()`, `move.turn` | How long the move takes, rounded up to a whole tick and with any settling, and which way it turns. |
 | `move.at(tick)` | Each axis's position, speed and acceleration, for a tick from 0 to `move.ticks`. |
@@ -85,7 +85,7 @@ A detour is one move, which a controller follows like any other. Its ticks, seco
 **Waypoints** are the corners of each patch's box, widened by the clearance on all four sides, in the axes' angles.
 - A rectangle is its own box. One that goes all the way round has none.
 - A circle's box is the smallest that holds it. If the circle reaches the zenith or the nadir, the box is 90 degrees of azimuth, and the radius in elevation, to each side of its center.
-- A corner beyond an elevation limit moves onto that limit. A corner counts at every winding that's inside the cable limits and within 360 degrees of the start's azimuth.
+- A corner beyond an elevation limit moves onto that limit. A corner counts at every winding that's inside the cable limits and within 360 degrees of the start's azimuth, ends included.
 
 **Legs** go through as many waypoints as are needed, and each is held to the rules of a direct move. The mount comes to rest on each waypoint, at the earliest tick that such legs allow, and leaves at that same tick. The last leg goes either way round to the target, which has been drifting since tick 0, and needs room to stop.
 
@@ -195,11 +195,11 @@ if Planner(wider, [:circle(sun)]).plan(parked, [inside])[0] is :move(move) {
 An elevation limit can't be widened past 90 degrees, or a cable limit past 3600. There, have the controller hold the mount still on the limit, and plan from that setpoint. To avoid all this, park a little inside the limits.
 
 ## What it assumes
-- Each axis goes as fast as its limits allow, and follows the target once it's there. Without a clearance, the planner compares just the two ways round. It doesn't steer around a patch, go a turn further to miss one, wait for a star to rise or ease onto a limit. So a refusal means that neither of those ways is clear, though some other move might be.
+- Each axis goes as fast as its limits allow, and follows the target once it's there, so it has to stay inside its limits until the other arrives. Without a clearance, the planner compares just the two ways round. It doesn't steer around a patch, go a turn further to miss one, wait for a star to rise or ease onto a limit. So a refusal means that neither of those ways is clear, though some other move might be.
 - Room to stop is all that's required after a move, and no time for tracking is, beyond the move's own settling. A star at azimuth 269.9 may be met just before it reaches a cable limit at 270, so look at `move.end()` if you need to follow it for long.
 - A mount that starts in forbidden sky gets no move. To lead it out, make a second `Planner` with that patch shrunk until the mount is just outside it, and plan to a target that's clear of the whole patch. Then go back to the first planner. Leaving the patch out altogether works too, but then nothing keeps the move from going deeper into it.
 - A target drifts at a steady speed on each axis. A real star's path bends, by a few arcseconds in a minute and by much more near the zenith. To take that out, pass the move's duration to `star_target` as `exact_after`, and plan again.
-- Forbidden sky is checked at ticks, so a patch that's thinner than one tick's travel can be crossed between two of them.
+- Forbidden sky is checked at every tick, including a move's first and last, and not between them. So a patch that's thinner than one tick's travel can be crossed between two of them.
 - A rectangle is tested on the axes' angles, even at the zenith. So the mount may point straight up at an azimuth that's outside a rectangle that reaches it. Use a circle to forbid the zenith.
 - A target that's past a limit only by rounding is past it. If the cables end at -75.1, a target at -75.1 is on the limit, but as F64s 284.9 is 3e-14 degrees past it, and is refused or met a turn away.
 - A duration that's exactly a whole number of ticks may take one more, since never rounding down matters more. With azimuth speed 3, acceleration 1 and jerk 5, going from 0 to 30 takes 13.2 seconds, and gets 13201 ticks at 1,000 a second.
