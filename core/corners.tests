@@ -1,26 +1,9 @@
-import ./sky { Rectangle }
+import ../tests/helpers { azimuth, circle, readme_mount, rectangle }
 
-const azimuth = Axis {
-  low: -180.0,
-  high: 180.0,
-  max_speed: 4.0,
-  max_acceleration: 2.0,
-  max_jerk: 2.0,
-}
-
-const elevation = Axis { ..azimuth, low: 15.0, high: 89.0 }
-const short = Mount { azimuth, elevation, ticks_per_second: 1000.0 }
+const short = Mount { ..readme_mount, azimuth: Axis { ..azimuth, low: -180.0, high: 180.0 } }
 
 fn places(mount: Mount, patch: Patch) -> List<(F64, F64)> {
   corners_of(mount, [patch], 1.0).map(corner => (corner.azimuth.round_to(3), corner.elevation))
-}
-
-fn circle(center_azimuth: F64, center_elevation: F64, radius: F64) -> Patch {
-  :circle(Circle { azimuth: center_azimuth, elevation: center_elevation, radius })
-}
-
-fn rectangle(from_azimuth: F64, to_azimuth: F64, low: F64, high: F64) -> Patch {
-  :rectangle(Rectangle { from_azimuth, to_azimuth, low, high })
 }
 
 test "a circle's box is the smallest that holds it" {

@@ -1,13 +1,4 @@
-const azimuth = Axis {
-  low: -270.0,
-  high: 270.0,
-  max_speed: 4.0,
-  max_acceleration: 2.0,
-  max_jerk: 2.0,
-}
-
-const elevation = Axis { ..azimuth, low: 15.0, high: 90.0 }
-const mount = Mount { azimuth, elevation, ticks_per_second: 100.0 }
+import ../tests/helpers { azimuth, elevation, mount }
 
 expect check_mount(mount) succeeds
 

@@ -1,15 +1,10 @@
 import random
 
+import ../tests/helpers { circle, readme_mount, rectangle }
 import ./corners { Corner }
-import ./mount { Axis, Mount, Pointing }
-import ./sky { Circle, Patch, Rectangle, copies_between, zones_of }
+import ./mount { Pointing }
+import ./sky { Patch, copies_between, zones_of }
 import ./ways { Legs }
-
-const readme = Mount {
-  azimuth: Axis { low: -270.0, high: 270.0, max_speed: 4.0, max_acceleration: 2.0, max_jerk: 2.0 },
-  elevation: Axis { low: 15.0, high: 89.0, max_speed: 2.0, max_acceleration: 1.0, max_jerk: 2.0 },
-  ticks_per_second: 1000.0,
-}
 
 fn any_place(edit rng: random.Rng) -> Corner {
   Corner { azimuth: 540.0 * rng.float() - 270.0, elevation: 15.0 + 74.0 * rng.float() }
@@ -23,14 +18,9 @@ fn any_sky(edit rng: random.Rng, count: Size) -> List<Zone> {
     size = min(200.0 * rng.float() / F64(count), 20.0)
     patches.push(
       if rng.chance(0.5) {
-        :circle(Circle { azimuth, elevation, radius: size })
+        circle(azimuth, elevation, size)
       } else {
-        :rectangle(Rectangle {
-          from_azimuth: azimuth,
-          to_azimuth: azimuth + size,
-          low: elevation - size,
-          high: elevation,
-        })
+        rectangle(azimuth, azimuth + size, elevation - size, elevation)
       }
     )
   }
@@ -42,7 +32,7 @@ test "the sieve keeps just the ways that a sweep finds clear, whatever the suspe
   var rng = random.new(seed)
   sky = any_sky(edit rng, [0, 3, 100, 1000][rng.below(4)])
   start = any_place(edit rng)
-  batch = Batch(readme, Pointing { azimuth: start.azimuth, elevation: start.elevation })
+  batch = Batch(readme_mount, Pointing { azimuth: start.azimuth, elevation: start.elevation })
 
   var corners = List<Corner>(), suspects = List<Size>(), wanted = Slots {}
   for slot in 0..rng.below(group_size + 1) {

@@ -1,28 +1,18 @@
 // What README.md tells a builder to do about the planner's limits. These cases use its mount.
 
-import slew { Axis, Circle, Mount, Move, Outcome, Patch, Planner, Pointing, Turn }
+import slew { Axis, Mount, Move, Outcome, Planner, Pointing, Turn }
 
-import ./helpers { azimuth, fixed, move_of }
+import ./helpers { circle, fixed, move_of, north, outcome, readme_mount, star, sun }
 import ./plain { is_in }
 
-const mount = Mount {
-  azimuth,
-  elevation: Axis { low: 15.0, high: 89.0, max_speed: 2.0, max_acceleration: 1.0, max_jerk: 2.0 },
-  ticks_per_second: 1000.0,
-}
-
-const sun = Circle { azimuth: 50.0, elevation: 45.0, radius: 10.0 }
-const north = fixed(0.0, 45.0)
-
 fn settled(radius: F64, target: Pointing) -> Outcome {
-  Planner(mount, [:circle(Circle { ..sun, radius })], settling_time: 600.0).plan(north, [target])[0]
+  outcome(Planner(readme_mount, [circle(50.0, 45.0, radius)], settling_time: 600.0), north, target)
 }
 
 // At latitude -30, this Sun starts at (50, 45).
 fn ends_near_real_sun(move: Move) -> Bool {
   real = slew.star_target(-30.0, 2.2966, -32.8277 + move.seconds() / 240.0) else panic("it's real")
-  patch: Patch = :circle(Circle { ..sun, azimuth: real.azimuth, elevation: real.elevation })
-  is_in(patch, move.end().azimuth, move.end().elevation)
+  is_in(circle(real.azimuth, real.elevation, 10.0), move.end().azimuth, move.end().elevation)
 }
 
 test "a patch stays still, so a long move may end inside the real Sun's radius" {
@@ -57,8 +47,7 @@ fn next_steady_tick(move: Move, from: Int) -> Int {
 }
 
 test "a move that's broken off where neither axis is accelerating runs smoothly into the next" {
-  planner = Planner(mount, [:circle(sun)])
-  star = Pointing { ..fixed(320.0, 60.0), azimuth_speed: 0.004, elevation_speed: -0.002 }
+  planner = Planner(readme_mount, [sun])
   move = move_of(planner.plan(north, [star])[0])
   expect move.at(1000).azimuth.acceleration == -2.0
   expect next_steady_tick(move, 1000) == 3000
@@ -78,7 +67,7 @@ test "a move that's broken off where neither axis is accelerating runs smoothly 
 }
 
 test "a mount that's just past a limit, or sinking from one, gets no move" {
-  planner = Planner(mount, [:circle(sun)])
+  planner = Planner(readme_mount, [sun])
   expect planner.plan(fixed(0.0, 14.9999), [north]) fails :outside_limits(:elevation)
   expect "{slew.StartError.outside_limits(:elevation)}"
     == "the mount starts outside its elevation limits"
@@ -87,16 +76,16 @@ test "a mount that's just past a limit, or sinking from one, gets no move" {
   expect planner.plan(sinking, [north]) == [:refused(:elevation_limit)]
 }
 
-const wider = Mount { ..mount, elevation: Axis { ..mount.elevation, low: 14.0 } }
+const wider = Mount { ..readme_mount, elevation: Axis { ..readme_mount.elevation, low: 14.0 } }
 
-expect move_of(Planner(wider, [:circle(sun)]).plan(fixed(0.0, 14.9999), [north])[0]).ticks == 17501
+expect move_of(Planner(wider, [sun]).plan(fixed(0.0, 14.9999), [north])[0]).ticks == 17501
 
 test "a planner with a wider limit brings it back, and takes it no further out than it must" {
   start = each(fixed(0.0, 14.9999), Pointing { ..fixed(0.0, 15.0), elevation_speed: -0.0001 })
-  back = move_of(Planner(wider, [:circle(sun)]).plan(start, [north])[0])
+  back = move_of(Planner(wider, [sun]).plan(start, [north])[0])
   for tick in 0..=back.ticks {
     expect back.at(tick).elevation.position > start.elevation - 1e-6
   }
 
-  expect Planner(mount, [:circle(sun)]).plan(back.end(), [fixed(320.0, 60.0)])[0] is :move(_)
+  expect Planner(readme_mount, [sun]).plan(back.end(), [fixed(320.0, 60.0)])[0] is :move(_)
 }

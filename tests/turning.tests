@@ -4,6 +4,8 @@ import slew { Axis, Mount, Planner, Pointing, Turn }
 
 import ./helpers { azimuth, elevation, fixed, mount, move_of, obstructed, outcome }
 
+const open_sky = Planner(mount)
+
 test "it takes the short way round, unless that would overwind the cables" {
   (from, to, turn, end, ticks) = each(
     (0.0, 100.0, Turn.clockwise, 100.0, 2800),
@@ -17,20 +19,20 @@ test "it takes the short way round, unless that would overwind the cables" {
     (-270.0, 90.0, Turn.clockwise, -270.0, 0),
   )
 
-  move = move_of(outcome(fixed(from, 45.0), fixed(to, 45.0)))
+  move = move_of(outcome(open_sky, fixed(from, 45.0), fixed(to, 45.0)))
   expect (move.turn, move.end(), move.ticks) == (turn, fixed(end, 45.0), ticks)
 }
 
 test "a duration is rounded up to a whole tick" {
   (to, ticks) = each((99.9999, 2800), (100.0, 2800), (100.0001, 2801), (100.039, 2801), (1e-12, 1))
-  move = move_of(outcome(fixed(0.0, 45.0), fixed(to, 45.0)))
+  move = move_of(outcome(open_sky, fixed(0.0, 45.0), fixed(to, 45.0)))
   expect move.ticks == ticks
   expect move.seconds() == F64(ticks) / 100.0
 }
 
 test "a duration of exactly whole ticks gets no more, if its arithmetic is exact" {
   targets = List.filled_by(169, step => fixed(12.0 + F64(step), 45.0))
-  for step, found in Planner(mount).plan(fixed(0.0, 45.0), targets) {
+  for step, found in open_sky.plan(fixed(0.0, 45.0), targets) {
     expect move_of(found).ticks == 600 + 25 * step
   }
 }
@@ -48,7 +50,7 @@ test "a target that's past a limit only by rounding is past it" {
 }
 
 test "the slower axis sets the time, and the azimuth still takes the shorter turn" {
-  move = move_of(outcome(fixed(0.0, 20.0), fixed(340.0, 80.0)))
+  move = move_of(outcome(open_sky, fixed(0.0, 20.0), fixed(340.0, 80.0)))
   expect (move.turn, move.ticks) == (Turn.counterclockwise, 1800)
 
   slow = Mount { ..mount, elevation: Axis { ..elevation, max_speed: 0.5 } }
@@ -66,10 +68,10 @@ test "a tie goes clockwise, though rounding makes the two ways' times differ" {
 
 test "the mount's speed and the target's drift can make the longer turn quicker" {
   turning = Pointing { ..fixed(0.0, 45.0), azimuth_speed: 4.0 }
-  expect move_of(outcome(turning, fixed(184.0, 45.0))).turn == :clockwise
+  expect move_of(outcome(open_sky, turning, fixed(184.0, 45.0))).turn == :clockwise
 
   approaching = Pointing { ..fixed(200.0, 45.0), azimuth_speed: -1.0 }
-  move = move_of(outcome(fixed(0.0, 45.0), approaching))
+  move = move_of(outcome(open_sky, fixed(0.0, 45.0), approaching))
   expect move.turn == :clockwise
   expect move.end().azimuth.is_near(200.0 - move.seconds(), 1e-12)
   expect move.end().azimuth_speed == -1.0
@@ -78,7 +80,7 @@ test "the mount's speed and the target's drift can make the longer turn quicker"
 test "a target that drifts off the cable's end during the move is met a turn further on" {
   side = each(1.0, -1.0)
   target = Pointing { ..fixed(-269.98 * side, 80.0), azimuth_speed: -0.004 * side }
-  move = move_of(outcome(fixed(-269.99 * side, 20.0), target))
+  move = move_of(outcome(open_sky, fixed(-269.99 * side, 20.0), target))
   expect move.end().azimuth.is_near((90.02 - 0.004 * move.seconds()) * side, 1e-12)
 }
 
@@ -120,23 +122,24 @@ test "overshooting a limit on the way is refused, though both ends are inside it
   // Stopping from full speed and turning back takes 5.917 degrees.
   side = each(1.0, -1.0)
   target = fixed(200.0 * side, 45.0)
-  expect outcome(Pointing { ..fixed(264.08 * side, 45.0), azimuth_speed: 4.0 * side }, target)
-    is :move(_)
-  expect outcome(Pointing { ..fixed(264.09 * side, 45.0), azimuth_speed: 4.0 * side }, target)
-    == obstructed(:cable_limit, :cable_limit)
+  inside = Pointing { ..fixed(264.08 * side, 45.0), azimuth_speed: 4.0 * side }
+  expect outcome(open_sky, inside, target) is :move(_)
+
+  closer = Pointing { ..inside, azimuth: 264.09 * side }
+  expect outcome(open_sky, closer, target) == obstructed(:cable_limit, :cable_limit)
 }
 
 test "running up to a drifting target can't dip under the elevation limit" {
   // The mount turns 1.9 degrees below where they meet, which from 20 degrees is at about 16.
   rising = Pointing { ..fixed(0.0, 5.0), elevation_speed: 2.0 }
-  expect outcome(fixed(0.0, 20.0), rising) == :refused(:elevation_limit)
-  expect outcome(fixed(0.0, 24.0), rising) is :move(_)
+  expect outcome(open_sky, fixed(0.0, 20.0), rising) == :refused(:elevation_limit)
+  expect outcome(open_sky, fixed(0.0, 24.0), rising) is :move(_)
 }
 
 test "a target that sets while the azimuth is still turning is refused" {
   setting = Pointing { ..fixed(100.0, 15.1), elevation_speed: -0.004 }
-  expect outcome(fixed(90.0, 20.0), setting) is :move(_)
-  expect outcome(fixed(0.0, 20.0), setting) == :refused(:elevation_limit)
+  expect outcome(open_sky, fixed(90.0, 20.0), setting) is :move(_)
+  expect outcome(open_sky, fixed(0.0, 20.0), setting) == :refused(:elevation_limit)
 }
 
 test "a move's stop may end on a limit that its target is drifting toward, but the move may not" {
@@ -183,8 +186,8 @@ test "the smallest move onto a limit doesn't pass it" {
 test "a target that's below the limit is met if it rises in time" {
   // The elevation takes about 20 seconds to come down.
   rising = Pointing { ..fixed(0.0, 14.9), elevation_speed: 0.006 }
-  expect outcome(fixed(0.0, 85.0), rising) is :move(_)
-  expect outcome(fixed(0.0, 20.0), rising) == :refused(:elevation_limit)
+  expect outcome(open_sky, fixed(0.0, 85.0), rising) is :move(_)
+  expect outcome(open_sky, fixed(0.0, 20.0), rising) == :refused(:elevation_limit)
 }
 
 test "cables of less than a turn leave some sky out of reach" {
@@ -239,16 +242,16 @@ test "a bad target gets its own refusal, in its place among the others" {
   ]
 
   start = fixed(0.0, 45.0)
-  outcomes = Planner(mount).plan(start, targets)
+  outcomes = open_sky.plan(start, targets)
   expect outcomes[..5].all(found => found == :refused(:invalid_target))
   expect outcomes[5..] == [
-    outcome(start, good),
+    outcome(open_sky, start, good),
     :refused(:too_fast(:azimuth)),
     :refused(:too_fast(:elevation)),
     :refused(:elevation_limit),
   ]
 }
 
-expect Planner(mount).plan(fixed(0.0, 45.0), []).is_empty()
-expect Planner(mount).plan(fixed(271.0, 45.0), []) fails :outside_limits(:azimuth)
+expect open_sky.plan(fixed(0.0, 45.0), []).is_empty()
+expect open_sky.plan(fixed(271.0, 45.0), []) fails :outside_limits(:azimuth)
 expect Planner(Mount { ..mount, ticks_per_second: 0.0 }) fails :bad_tick_rate
