@@ -316,7 +316,7 @@ The tests are in tests/, and the .tests files in core/.
 - **That the meeting times are the shortest.** They match the plain planner's, and cases worked out by hand. That no other shape of motion would be quicker is a known result for a jerk-limited axis, and isn't checked here.
 - Which way wins a tie in ticks.
 - A whole night's totals are the same on one core as on all, and its totals with detours don't change (test/night.sh).
-- **How long detours take.** In the two crowded skies above, and in eight that are drawn at random, one target takes 5 seconds at most and 10,000 take 20. Their answers are those of a planner that swept every leg against every patch (test/crowded.sh, test/drawn.sh).
+- **How long detours take.** In the two crowded skies above, and in eight that are drawn at random, one target takes 5 seconds at most and 10,000 take 20. Their answers are those of a planner that swept every leg against every patch (test/crowded.sh, test/crowded_at_random.sh).
 - The advice on the Sun's radius, breaking off a move and starting past a limit works in the cases above (tests/advice.tests).
 - `star_target` agrees with the same formulas worked by the standard functions, to 3e-13 degrees on the sky.
 

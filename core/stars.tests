@@ -27,7 +27,7 @@ test "a star gets the plain path's target, apart from rounding" (seed: u32) {
   }
 }
 
-test "so does a star at a pole, on the meridian or at the zenith" {
+test "a star at a pole, on the meridian or at the zenith gets the plain path's target" {
   angles = [-90.0, -30.0, 0.0, 30.0, 90.0, 90.1, F64.nan()]
   for latitude in angles {
     for declination in angles {

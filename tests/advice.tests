@@ -20,7 +20,7 @@ test "a patch stays still, so a long move may end inside the real Sun's radius" 
   expect move.ticks == 615500 and ends_near_real_sun(move)
 }
 
-test "a quarter of a degree more for each minute keeps it out" {
+test "a quarter of a degree more for each minute keeps a move out of the real Sun" {
   expect settled(13.0, fixed(50.0, 55.5)) is :refused(why)
     and "{why}"
       == "clockwise enters forbidden patch 0 at tick 10978, and counterclockwise overwinds the cables"
@@ -80,7 +80,7 @@ const wider = Mount { ..readme_mount, elevation: Axis { ..readme_mount.elevation
 
 expect move_of(Planner(wider, [sun]).plan(fixed(0.0, 14.9999), [north])[0]).ticks == 17501
 
-test "a planner with a wider limit brings it back, and takes it no further out than it must" {
+test "a planner with a wider limit brings a mount back, and takes it no further out than it must" {
   start = each(fixed(0.0, 14.9999), Pointing { ..fixed(0.0, 15.0), elevation_speed: -0.0001 })
   back = move_of(Planner(wider, [sun]).plan(start, [north])[0])
   for tick in 0..=back.ticks {

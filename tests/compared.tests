@@ -44,7 +44,7 @@ fn expect_plain(scene: Scene, targets: [Pointing]) {
   }
 }
 
-test "it gives the plain planner's moves and refusals" (seed: u32) {
+test "moves and refusals match the plain planner's in random scenes" (seed: u32) {
   var rng = random.new(seed)
   scene = any_scene(edit rng)
   expect_plain(scene, any_targets(edit rng, scene, 20))
@@ -64,13 +64,13 @@ fn expect_plain_or_late(scene: Scene, targets: [Pointing]) {
   }
 }
 
-test "it does in scenes of round numbers, which are full of ties" (seed: u32) {
+test "moves match the plain planner's in round scenes, which are full of ties" (seed: u32) {
   var rng = random.new(seed)
   scene = round_scene(edit rng)
   expect_plain_or_late(scene, round_targets(edit rng, scene, 30))
 }
 
-test "it does in a crowded sky, where a way meets many patches" {
+test "moves match the plain planner's in a crowded sky, where a way meets many patches" {
   var rng = random.new(each(1, 2, 3, 4))
   var scene = any_scene(edit rng)
   scene.mount.ticks_per_second = 2.0
@@ -82,7 +82,7 @@ test "it does in a crowded sky, where a way meets many patches" {
   expect_plain(scene, any_targets(edit rng, scene, 80))
 }
 
-test "it does at hundreds of ticks a second, where steps along a move are long" (seed: u32) {
+test "moves match the plain planner's at hundreds of ticks a second, in long steps" (seed: u32) {
   set_time_limit(120s)
   var rng = random.new(seed)
   var scene = any_scene(edit rng)
@@ -90,7 +90,7 @@ test "it does at hundreds of ticks a second, where steps along a move are long" 
   expect_plain(scene, any_targets(edit rng, scene, 2))
 }
 
-test "it does for real stars at 1,000 ticks a second, each move starting where the last ended" {
+test "moves from one real star to the next match the plain planner's at 1,000 ticks a second" {
   set_time_limit(120s)
   var rng = random.new(1)
   var scene = Scene {
@@ -117,13 +117,13 @@ test "it does for real stars at 1,000 ticks a second, each move starting where t
   }
 }
 
-test "it does for fast targets near limits and patches, where the stop often decides" (seed: u32) {
+test "moves match the plain planner's for fast targets near limits and patches" (seed: u32) {
   var rng = random.new(seed)
   scene = cramped_scene(edit rng)
   expect_plain(scene, fast_targets(edit rng, scene, 20))
 }
 
-test "it does with a settling time, in each of those kinds of scene" (seed: u32) {
+test "moves that settle match the plain planner's in random, cramped and round scenes" (seed: u32) {
   set_time_limit(120s)
   var rng = random.new(seed)
   scene = Scene { ..any_scene(edit rng), settling_time: any_settling_time(edit rng) }
@@ -158,7 +158,7 @@ test "under an open sky, no other winding of the cables reaches a star sooner" (
   }
 }
 
-test "none reaches a fast target sooner, though it goes round many times meanwhile" (seed: u32) {
+test "no other winding reaches a fast target sooner, though it goes round many times" (seed: u32) {
   var rng = random.new(seed)
   var scene = Scene { ..any_scene(edit rng), forbidden: [] }
 
@@ -184,7 +184,7 @@ test "none reaches a fast target sooner, though it goes round many times meanwhi
   expect_best_winding(scene, target, 150)
 }
 
-test "none reaches a target sooner if it goes round many times as the mount settles" (seed: u32) {
+test "no other winding is quicker for a target that goes round as the mount settles" (seed: u32) {
   var rng = random.new(seed)
   var scene = Scene { ..any_scene(edit rng), forbidden: [] }
   reach = log_between(edit rng, 100.0, 3600.0)
@@ -231,21 +231,21 @@ fn expect_same_trip(scene: Scene, move: Move, trip: Trip) {
   }
 }
 
-test "with a clearance, it gives the plain planner's detours and refusals" (seed: u32) {
+test "detours and refusals match the plain planner's among walls and circles" (seed: u32) {
   set_time_limit(120s)
   var rng = random.new(seed)
   scene = blocked_scene(edit rng)
   _ = expect_plain_detours(scene, any_clearance(edit rng), any_targets(edit rng, scene, 6))
 }
 
-test "it does for fast targets near limits and patches, where a detour's stop matters" (seed: u32) {
+test "detours match the plain planner's for fast targets near limits and patches" (seed: u32) {
   set_time_limit(120s)
   var rng = random.new(seed)
   scene = cramped_scene(edit rng)
   _ = expect_plain_detours(scene, any_clearance(edit rng), fast_targets(edit rng, scene, 6))
 }
 
-test "it does with a settling time, which only a detour's last leg has" (seed: u32) {
+test "detours that settle after their last leg match the plain planner's" (seed: u32) {
   set_time_limit(120s)
   var rng = random.new(seed)
   scene = Scene { ..blocked_scene(edit rng), settling_time: any_settling_time(edit rng) }
@@ -255,7 +255,7 @@ test "it does with a settling time, which only a detour's last leg has" (seed: u
   _ = expect_plain_detours(cramped, any_clearance(edit rng), fast_targets(edit rng, cramped, 4))
 }
 
-test "it does among patches that hide each other's corners" (seed: u32) {
+test "detours match the plain planner's among patches that hide each other's corners" (seed: u32) {
   set_time_limit(120s)
   var rng = random.new(seed)
   scene = crowded_scene(edit rng)

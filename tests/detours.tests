@@ -28,7 +28,7 @@ fn expect_move_by(found: Outcome, turn: Turn, ticks: Int, by: List<(F64, F64, In
   expect (move.turn, move.ticks, waypoints(move)) == (turn, ticks, by)
 }
 
-test "it steers round the Sun, by as much as the clearance says" {
+test "a detour steers round the Sun, by as much as the clearance says" {
   target = fixed(80.0, 50.0)
   expect_move_by(outcome(sunny, north, target), :clockwise, 26001, [(65.216, 56.0, 19304)])
   wide = outcome(steering([sun], 5.0), north, target)
@@ -70,7 +70,7 @@ test "a detour starts from what the mount is doing, and meets a target that has 
   expect (end.azimuth_speed, end.elevation_speed) == (0.1, -0.05)
 }
 
-test "it climbs over a mast, unless that reaches the elevation limit" {
+test "a detour climbs over a mast, unless that reaches the elevation limit" {
   (start, target) = (fixed(0.0, 20.0), fixed(50.0, 20.0))
   low = outcome(steering([wall(20.0, 30.0, 40.0)]), start, target)
   expect_move_by(low, :clockwise, 32000, [(19.0, 41.0, 13000), (31.0, 41.0, 19000)])
@@ -82,13 +82,13 @@ test "it climbs over a mast, unless that reaches the elevation limit" {
     == "clockwise enters forbidden patch 0 at tick 6500, and counterclockwise overwinds the cables"
 }
 
-test "it goes round a large circle by as many corners as it needs" {
+test "a detour goes round a large circle by as many corners as it needs" {
   found = outcome(steering([circle(0.0, 40.0, 30.0)]), fixed(-40.0, 20.0), fixed(40.0, 20.0))
   by: List<(F64, F64, Int)> = [(-41.746, 71.0, 28000), (41.746, 71.0, 51873), (41.746, 15.0, 82373)]
   expect_move_by(found, :clockwise, 87373, by)
 }
 
-test "it goes under a circle that covers the zenith" {
+test "a detour goes under a circle that covers the zenith" {
   found = outcome(steering([circle(0.0, 70.0, 30.0)]), fixed(-80.0, 55.0), fixed(80.0, 55.0))
   expect_move_by(found, :clockwise, 56250, [(91.0, 39.0, 45750)])
 }

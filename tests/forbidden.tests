@@ -12,7 +12,7 @@ fn plan(forbidden: [Patch], target: Pointing) -> Outcome {
   outcome(Planner(mount, forbidden), north, target)
 }
 
-test "it goes the long way round if the short way is blocked" {
+test "a move goes the long way round if the short way is blocked" {
   move = move_of(plan([each(wall(40.0, 50.0, 60.0), circle(50.0, 48.0, 5.0))], fixed(100.0, 45.0)))
   expect (move.turn, move.ticks) == (Turn.counterclockwise, 6800)
 }

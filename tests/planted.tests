@@ -96,21 +96,21 @@ test "a patch that one tick touches is found, at up to a million ticks a second"
   for target in any_targets(edit rng, scene, 10) { expect_found(edit rng, scene, target) }
 }
 
-test "it is on moves that start or end on a limit, or with an axis that stays still" (seed: u32) {
+test "a touched patch is found on moves from or to a limit, or with one axis still" (seed: u32) {
   var rng = random.new(seed)
   var scene = round_scene(edit rng)
   scene.mount.ticks_per_second = [10.0, 1000.0, 1e6][rng.below(3)]
   for target in round_targets(edit rng, scene, 10) { expect_found(edit rng, scene, target) }
 }
 
-test "it is on short moves to fast targets, whose stops are as long" (seed: u32) {
+test "a touched patch is found on short moves to fast targets, and their long stops" (seed: u32) {
   var rng = random.new(seed)
   var scene = cramped_scene(edit rng)
   scene.mount.ticks_per_second = log_between(edit rng, 1.0, 1e6)
   for target in fast_targets(edit rng, scene, 10) { expect_found(edit rng, scene, target) }
 }
 
-test "it is on moves that settle, for up to ten minutes" (seed: u32) {
+test "a touched patch is found on moves that settle, for up to ten minutes" (seed: u32) {
   var rng = random.new(seed)
   var scene = Scene { ..any_scene(edit rng), settling_time: any_settling_time(edit rng) }
   scene.mount.ticks_per_second = log_between(edit rng, 1.0, 1e6)
@@ -119,7 +119,7 @@ test "it is on moves that settle, for up to ten minutes" (seed: u32) {
 }
 
 // With no ramp to allow for, only the curve of the sky brings such a move toward a circle sooner.
-test "it is on moves that spin round the sky at a steady speed" (seed: u32) {
+test "a touched patch is found on moves that spin round the sky at a steady speed" (seed: u32) {
   var rng = random.new(seed)
   scene = Scene {
     mount: Mount {

@@ -124,19 +124,21 @@ test "every tick of a move is smooth, inside the limits and in clear sky, with r
   expect_every_tick(scene, any_targets(edit rng, scene, 12))
 }
 
-test "every tick is, in scenes of round numbers too" (seed: u32) {
+test "every tick of a move is smooth and safe in scenes of round numbers" (seed: u32) {
   var rng = random.new(seed)
   scene = round_scene(edit rng)
   expect_every_tick(scene, round_targets(edit rng, scene, 20))
 }
 
-test "every tick is, for fast targets near limits and patches" (seed: u32) {
+test "every tick of a move is smooth and safe for fast targets near limits and patches" (
+  seed: u32,
+) {
   var rng = random.new(seed)
   scene = cramped_scene(edit rng)
   expect_every_tick(scene, fast_targets(edit rng, scene, 12))
 }
 
-test "every tick of a detour is, including where its legs join" (seed: u32) {
+test "every tick of a detour is smooth and safe, including where its legs join" (seed: u32) {
   var rng = random.new(seed)
   var scene = blocked_scene(edit rng)
   scene.mount.ticks_per_second = log_between(edit rng, 0.5, 30.0)
@@ -149,7 +151,7 @@ test "every tick of a detour is, including where its legs join" (seed: u32) {
   expect_every_tick(cramped, fast_targets(edit rng, cramped, 12), any_clearance(edit rng))
 }
 
-test "every tick is with a settling time, and the move ends settled on its target" (seed: u32) {
+test "a move that settles is smooth and safe at every tick, and ends on its target" (seed: u32) {
   set_time_limit(120s)
   var rng = random.new(seed)
   scene = Scene { ..blocked_scene(edit rng), settling_time: any_settling_time(edit rng) }
@@ -288,7 +290,7 @@ test "the rules hold for the most extreme mounts, on moves that start or end on 
   expect_extreme(seed)
 }
 
-test "they hold for a detour of nine months, in which its target goes round 6,067 times" {
+test "the rules hold for a detour of nine months, in which its target goes round 6,067 times" {
   expect_extreme(51392)
 }
 

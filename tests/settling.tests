@@ -83,7 +83,7 @@ test "a way that's closed before its meeting keeps its reason" {
     == "the move passes an elevation limit"
 }
 
-test "it goes the long way round if the short way would overwind the cables as it settles" {
+test "a move goes the long way round if the short way would overwind the cables as it settles" {
   // The short way meets it at 269.982, which leaves 4.5 seconds.
   (start, target) = (fixed(200.0, 45.0), Pointing { ..fixed(269.9, 45.0), azimuth_speed: 0.004 })
   short = move_of(outcome(settling(4.4, forbidden: []), start, target))

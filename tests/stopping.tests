@@ -20,7 +20,7 @@ fn expect_move_to(found: Outcome, turn: Turn, ticks: Int, end_azimuth: F64) {
   expect move.end().azimuth.is_near(end_azimuth, 1e-9)
 }
 
-test "it goes the long way round if the short way leaves no room to stop" {
+test "a move goes the long way round if the short way leaves no room to stop" {
   start = fixed(200.0, 45.0)
   expect_move_to(outcome(open_sky, start, drifting(212.0, 3.0)), :counterclockwise, 52822, 10.466)
   expect_move_to(outcome(open_sky, start, drifting(211.0, 3.0)), :clockwise, 17708, 264.124)
@@ -73,7 +73,7 @@ test "a still target may be on both limits, and a star needs no time for trackin
   expect_move_to(outcome(open_sky, start, drifting(269.9, 0.004)), :clockwise, 20493, 269.981972)
 }
 
-test "it goes the long way round if the short way's stop would enter a patch" {
+test "a move goes the long way round if the short way's stop would enter a patch" {
   (start, target) = (fixed(0.0, 45.0), drifting(3.3, 3.0))
   expect_move_to(outcome(open_sky, start, target), :clockwise, 10008, 33.324)
 

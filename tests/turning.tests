@@ -6,7 +6,7 @@ import ./helpers { azimuth, elevation, fixed, mount, move_of, obstructed, outcom
 
 const open_sky = Planner(mount)
 
-test "it takes the short way round, unless that would overwind the cables" {
+test "a move takes the short way round, unless that would overwind the cables" {
   (from, to, turn, end, ticks) = each(
     (0.0, 100.0, Turn.clockwise, 100.0, 2800),
     (0.0, 260.0, Turn.counterclockwise, -100.0, 2800),
@@ -30,14 +30,14 @@ test "a duration is rounded up to a whole tick" {
   expect move.seconds() == F64(ticks) / 100.0
 }
 
-test "a duration of exactly whole ticks gets no more, if its arithmetic is exact" {
+test "a duration of exactly whole ticks gets no extra tick, if its arithmetic is exact" {
   targets = List.filled_by(169, step => fixed(12.0 + F64(step), 45.0))
   for step, found in open_sky.plan(fixed(0.0, 45.0), targets) {
     expect move_of(found).ticks == 600 + 25 * step
   }
 }
 
-test "it may get one more if its arithmetic isn't, as in README.md" {
+test "a duration of exactly whole ticks may get one more, as in README.md" {
   axis = Axis { ..azimuth, max_speed: 3.0, max_acceleration: 1.0, max_jerk: 5.0 }
   planner = Planner(Mount { azimuth: axis, elevation, ticks_per_second: 1000.0 })
   expect move_of(planner.plan(fixed(0.0, 45.0), [fixed(30.0, 45.0)])[0]).ticks == 13201
