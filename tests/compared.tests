@@ -247,6 +247,14 @@ test "detours match the plain planner's for fast targets near limits and patches
 
 test "detours that settle after their last leg match the plain planner's" (seed: u32) {
   set_time_limit(120s)
+  expect_plain_settling_detours(seed)
+}
+
+test "a detour that ends at the azimuth where it began is clockwise, as the plain planner's is" {
+  expect_plain_settling_detours(282)
+}
+
+fn expect_plain_settling_detours(seed: u32) {
   var rng = random.new(seed)
   scene = Scene { ..blocked_scene(edit rng), settling_time: any_settling_time(edit rng) }
   _ = expect_plain_detours(scene, any_clearance(edit rng), any_targets(edit rng, scene, 4))

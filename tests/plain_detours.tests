@@ -155,7 +155,7 @@ fn trip_of(scene: Scene, route: PlainRoute, last_leg: PlainMove) -> Trip {
   end = plain.state_at(last_leg.azimuth, F64(last_leg.ticks) / scene.mount.ticks_per_second)
   turn: Turn = if route.legs.is_empty() {
     last_leg.turn
-  } else if end.position < scene.start.azimuth {
+  } else if end.position < scene.start.azimuth - plain.hair {
     :counterclockwise
   } else {
     :clockwise
