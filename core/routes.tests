@@ -1,6 +1,6 @@
 import random
 
-import ../tests/helpers { circle, fixed, readme_mount, wall }
+import ../tests/helpers { circle, fixed, mast, readme_mount, wall }
 import ./corners { corners_of, unburied }
 import ./mount { Axis }
 import ./sky { Patch, copies_between, zones_of }
@@ -12,7 +12,7 @@ fn found_routes(mount: Mount, patches: [Patch], start: Pointing) -> List<List<(F
 }
 
 test "each corner gets its quickest route, and they come in order" {
-  expect found_routes(readme_mount, [wall(20.0, 30.0, 40.0)], fixed(0.0, 20.0)) == [
+  expect found_routes(readme_mount, [mast], fixed(0.0, 20.0)) == [
     [(19.0, 15.0, 7750)],
     [(19.0, 41.0, 13000)],
     [(19.0, 41.0, 13000), (31.0, 41.0, 19000)],
@@ -40,7 +40,7 @@ test "a corner counts at the windings within 360 degrees of the start" {
 test "a leg that would overshoot a limit is closed" {
   // The mount can't stop rising in time, whichever corner it makes for.
   start = Pointing { azimuth: 0.0, elevation: 88.0, elevation_speed: 2.0 }
-  expect found_routes(readme_mount, [wall(20.0, 30.0, 40.0)], start) == []
+  expect found_routes(readme_mount, [mast], start) == []
 }
 
 test "there may be more corners than a group holds" {

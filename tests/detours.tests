@@ -3,8 +3,8 @@
 import slew { Axis, BadClearance, Mount, Move, Outcome, Patch, Planner, Pointing, Turn }
 
 import ./helpers {
-  azimuth, circle, fixed, move_of, north, outcome, readme_mount, rectangle, refusal, star, sun,
-  wall, waypoints,
+  azimuth, circle, fixed, mast, move_of, north, outcome, readme_mount, rectangle, refusal, star,
+  sun, wall, waypoints,
 }
 
 test "a clearance has to be from 0.001 to 30 degrees, with patches or without" {
@@ -22,6 +22,8 @@ fn steering(forbidden: [Patch], clearance: F64? = 1.0) -> Planner {
 }
 
 const sunny = steering([sun])
+const round_sun: List<(F64, F64, Int)> = [(65.216, 56.0, 19304)]
+const over_mast: List<(F64, F64, Int)> = [(19.0, 41.0, 13000), (31.0, 41.0, 19000)]
 
 fn expect_move_by(found: Outcome, turn: Turn, ticks: Int, by: List<(F64, F64, Int)>) {
   move = move_of(found)
@@ -30,7 +32,7 @@ fn expect_move_by(found: Outcome, turn: Turn, ticks: Int, by: List<(F64, F64, In
 
 test "a detour steers round the Sun, by as much as the clearance says" {
   target = fixed(80.0, 50.0)
-  expect_move_by(outcome(sunny, north, target), :clockwise, 26001, [(65.216, 56.0, 19304)])
+  expect_move_by(outcome(sunny, north, target), :clockwise, 26001, round_sun)
   wide = outcome(steering([sun], 5.0), north, target)
   expect_move_by(wide, :clockwise, 27804, [(69.216, 60.0, 20304)])
 
@@ -72,14 +74,62 @@ test "a detour starts from what the mount is doing, and meets a target that has 
 
 test "a detour climbs over a mast, unless that reaches the elevation limit" {
   (start, target) = (fixed(0.0, 20.0), fixed(50.0, 20.0))
-  low = outcome(steering([wall(20.0, 30.0, 40.0)]), start, target)
-  expect_move_by(low, :clockwise, 32000, [(19.0, 41.0, 13000), (31.0, 41.0, 19000)])
+  low = outcome(steering([mast]), start, target)
+  expect_move_by(low, :clockwise, 32000, over_mast)
 
   tall = outcome(steering([wall(20.0, 30.0, 88.5)]), start, target)
   expect_move_by(tall, :clockwise, 80000, [(19.0, 89.0, 37000), (31.0, 89.0, 43000)])
 
   expect refusal(outcome(steering([wall(20.0, 30.0, 89.0)]), start, target))
     == "clockwise enters forbidden patch 0 at tick 6500, and counterclockwise overwinds the cables"
+}
+
+test "a mount that's just clear of a mast gets a detour, and one on its edge doesn't" {
+  (planner, target) = (steering([mast]), fixed(50.0, 20.0))
+  expect_move_by(outcome(planner, fixed(19.9999995, 20.0), target), :clockwise, 32000, over_mast)
+  expect refusal(outcome(planner, fixed(20.0, 20.0), target))
+    == "clockwise enters forbidden patch 0 at tick 0, and counterclockwise overwinds the cables"
+}
+
+test "a corner that's just clear of a roof is a waypoint, and one on its edge isn't" {
+  (start, target) = (fixed(0.0, 20.0), fixed(50.0, 20.0))
+  clear = steering([mast, rectangle(0.0, 360.0, 41.0000005, 90.0)])
+  expect_move_by(outcome(clear, start, target), :clockwise, 32000, over_mast)
+
+  touching = steering([mast, rectangle(0.0, 360.0, 41.0, 90.0)])
+  expect refusal(outcome(touching, start, target))
+    == "clockwise enters forbidden patch 0 at tick 6500, and counterclockwise overwinds the cables"
+}
+
+test "the Sun gives the same detour and refusal when it's given twelve times" {
+  planner = steering(List.filled(12, sun))
+  expect_move_by(outcome(planner, north, fixed(80.0, 50.0)), :clockwise, 26001, round_sun)
+  expect refusal(outcome(planner, north, fixed(50.0, 45.0)))
+    == "clockwise enters forbidden patch 0 at tick 10460, and counterclockwise overwinds the cables"
+}
+
+test "a band that goes all the way round has no waypoints, so only direct moves are offered" {
+  planner = steering([rectangle(0.0, 360.0, 50.0, 55.0)])
+  expect refusal(outcome(planner, north, fixed(20.0, 60.0)))
+    == "clockwise enters forbidden patch 0 at tick 3750, and counterclockwise overwinds the cables"
+  expect_move_by(outcome(planner, north, fixed(20.0, 30.0)), :clockwise, 10000, [])
+}
+
+test "each bad target is told its first fault, and a good one beside them gets its detour" {
+  good = fixed(80.0, 50.0)
+  outcomes = sunny.plan(north, [
+    Pointing { ..good, azimuth_speed: 4.0, elevation_speed: 2.0 },
+    Pointing { ..good, elevation_speed: -2.0 },
+    Pointing { ..good, azimuth: 3601.0, azimuth_speed: 4.0 },
+    good,
+  ])
+
+  expect outcomes[..3].map(refusal) == [
+    "the target drifts too fast for the azimuth axis",
+    "the target drifts too fast for the elevation axis",
+    "the target's numbers must be finite, and its angles within 3600 degrees of 0",
+  ]
+  expect_move_by(outcomes[3], :clockwise, 26001, round_sun)
 }
 
 test "a detour goes round a large circle by as many corners as it needs" {

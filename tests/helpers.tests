@@ -30,6 +30,8 @@ pub const sun = circle(50.0, 45.0, 10.0)
 pub const north = fixed(0.0, 45.0)
 pub const star = Pointing { ..fixed(320.0, 60.0), azimuth_speed: 0.004, elevation_speed: -0.002 }
 
+pub const mast = wall(20.0, 30.0, 40.0)
+
 pub fn fixed(azimuth_angle: F64, elevation_angle: F64) -> Pointing {
   Pointing { azimuth: azimuth_angle, elevation: elevation_angle }
 }

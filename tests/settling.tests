@@ -3,7 +3,7 @@
 import slew { Axis, AxisState, BadSettlingTime, Mount, Move, Patch, Planner, Pointing, Turn }
 
 import ./helpers {
-  azimuth, circle, fixed, move_of, north, outcome, readme_mount, refusal, star, sun, wall,
+  azimuth, circle, fixed, mast, move_of, north, outcome, readme_mount, refusal, star, sun, wall,
   waypoints,
 }
 
@@ -69,7 +69,6 @@ test "a detour settles once, on its target" {
   expect (move.turn, move.ticks) == (Turn.clockwise, 28501)
   expect waypoints(move) == [(65.216, 56.0, 19304)]
 
-  mast = wall(20.0, 30.0, 40.0)
   over = move_of(
     outcome(settling(2.5, clearance: 1.0, forbidden: [mast]), fixed(0.0, 20.0), fixed(50.0, 20.0))
   )
