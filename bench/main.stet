@@ -104,7 +104,7 @@ fn main() {
     time_batch("{sky}, with detours", patches(8), start, stars(10_000), 1.0, seconds)
   }
 
-  // A satellite's drift is too fast for the planner's rough bounds to settle much.
+  // A satellite's drift is too fast for the planner's rough bounds to decide much.
   satellites = stars(10_000).map(star => {
     Pointing {
       ..star,

@@ -25,7 +25,7 @@ pub spec fn Corner.is_inside(self, mount: Mount) -> Bool {
 const max_turns = 21
 
 // Every winding of each corner that's inside the cable limits, in order of azimuth and then
-// elevation. That order settles ties between detours.
+// elevation. That order breaks ties between detours.
 pub fn corners_of(mount: Mount, patches: [Patch], clearance: F64) -> List<Corner>
     fails BadClearance {
   proved require mount.is_usable(), patches.all(patch => is_valid(patch))

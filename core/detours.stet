@@ -320,7 +320,7 @@ fn Planner.improving(
         and (_rest.has(other) or is_countable(way))
     }
 
-    ticks = route.end.tick + whole(side.way(batch, ways.elevation, slot).ticks)
+    ticks = route.end.tick + to_tick(side.way(batch, ways.elevation, slot).ticks)
     cost = Cost { ticks, waypoints: route.legs.size }
     if cost < cost_of(outcomes[places[slot]]) { wanted.add(slot) }
   }

@@ -12,6 +12,13 @@ const min_rate = 1e-6
 const max_rate = 1e9
 const max_ticks_per_second = 1e6
 
+// Rows of lanes keep their ticks as floats, which are whole numbers.
+pub inline fn to_tick(number: F64) -> Tick {
+  claim number.to_int(0, max_ticks) == result and number.to_int_clamped(0, max_ticks) == result
+
+  number.to_int(0, max_ticks) else panic("a mount's ranges bound a move inside its limits")
+}
+
 // How far a computed position has to stay from a limit, so that rounding can't take it across.
 pub const rounding_margin = 1e-9
 

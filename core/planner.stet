@@ -7,7 +7,7 @@ import ./course { Course }
 import ./lanes { Slot, Slots, SlotsLeft, group_size, lanes }
 import ./mount {
   Axis, Mount, MountError, Pointing, StartError, Tick, check_mount, check_start, full_turn,
-  max_angle, max_ticks,
+  max_angle, max_ticks, to_tick,
 }
 import ./move { Intrusion, Move, Obstacle, Obstacles, Outcome, Setpoint, Turn }
 import ./profile { AxisState, Departure, Drive, Profile, braking_distance, greater }
@@ -18,7 +18,7 @@ import ./routes {
 import ./settling { BadSettlingTime, settling_ticks_of }
 import ./sky { BadPatch, Patch, Zone, copies_between, is_valid, zones_of }
 import ./solve { Profiles }
-import ./sweep { Found, Sweep, clear_among, first_intrusion, whole }
+import ./sweep { Found, Sweep, clear_among, first_intrusion }
 import ./ways {
   Batch, Side, Way, Ways, ends_inside, is_settled_after, is_turns_from, leg_to, way_to,
 }
@@ -297,7 +297,7 @@ inline fn decide(batch: Batch, sky: [Zone], ways: Ways) -> Decision {
       right_sky,
       slot,
       first_intrusion(batch, right.way(batch, ways.elevation, slot), sky),
-      right_sweep.is_settled(right_sky, slot),
+      right_sweep.is_swept(right_sky, slot),
     )
   }
 
@@ -306,7 +306,7 @@ inline fn decide(batch: Batch, sky: [Zone], ways: Ways) -> Decision {
       left_sky,
       slot,
       first_intrusion(batch, left.way(batch, ways.elevation, slot), sky),
-      left_sweep.is_settled(left_sky, slot),
+      left_sweep.is_swept(left_sky, slot),
     )
   }
 
@@ -318,13 +318,13 @@ inline fn decide(batch: Batch, sky: [Zone], ways: Ways) -> Decision {
 
   prove every slot in 0..ways.elevation.size * lanes {
     if right.open.has(slot) and not chosen.counterclockwise.has(slot) {
-      right_sweep.is_settled(right_sky, slot)
+      right_sweep.is_swept(right_sky, slot)
     }
   }
 
   prove every slot in 0..ways.elevation.size * lanes {
     if left.open.has(slot) and not chosen.clockwise.has(slot) {
-      left_sweep.is_settled(left_sky, slot)
+      left_sweep.is_swept(left_sky, slot)
     }
   }
 
@@ -406,7 +406,7 @@ inline fn move_of(batch: Batch, turn: Turn, way: Way) -> Move {
 
   Move(
     turn,
-    ticks: whole(way.ticks),
+    ticks: to_tick(way.ticks),
     ticks_per_second: batch.ticks_per_second,
     azimuth: Course(way.azimuth, batch.azimuth.drive),
     elevation: Course(way.elevation, batch.elevation.drive),

@@ -6,10 +6,10 @@ part proofs/routes
 import ./corners { Corner }
 import ./course { Course }
 import ./lanes { Slot, Slots, group_size, lanes }
-import ./mount { Mount, Pointing, full_turn, max_ticks }
+import ./mount { Mount, Pointing, full_turn, max_ticks, to_tick }
 import ./route { Cost, Leg, Route, Waypoint, unreached }
 import ./sky { Zone }
-import ./sweep { clear_among, first_intrusion, whole }
+import ./sweep { clear_among, first_intrusion }
 import ./ways { Batch, Legs, Way, leg_to }
 
 // Each leg goes to a place inside the limits by a way that isn't found closed, and starts where and
@@ -122,11 +122,11 @@ pub fn routes_from(
     }
 
     route = waiting.remove(at).route else return routes
-    spec (settled, others) = (route, waiting)
+    spec (cheapest, others) = (route, waiting)
     try_legs(mount, sky, route, edit waiting)
     routes.push(Frozen.of(route))
     proof one_more_route(
-      mount, sky, start, corners, found, before, at, settled, others, routes, waiting,
+      mount, sky, start, corners, found, before, at, cheapest, others, routes, waiting,
     )
   }
 
@@ -206,7 +206,7 @@ fn improving(batch: Batch, route: Route, legs: Legs, waiting: [Waiting]) -> Slot
       found.has(other) == (not _rest.has(other) and improves(route, legs.way(batch, other), next))
     }
 
-    ticks = route.end.tick + whole(legs.way(batch, slot).ticks)
+    ticks = route.end.tick + to_tick(legs.way(batch, slot).ticks)
     cost = Cost { ticks, waypoints: route.legs.size + 1 }
     if cost < waiting[slot].cost() { found.add(slot) }
   }
@@ -222,7 +222,7 @@ fn leg_after(route: Route, batch: Batch, way: Way) -> Leg? {
     end: Waypoint {
       azimuth: way.azimuth.target,
       elevation: way.elevation.target,
-      tick: try Size.of(route.end.tick + whole(way.ticks)),
+      tick: try Size.of(route.end.tick + to_tick(way.ticks)),
     },
   }
 }

@@ -70,21 +70,21 @@ inline fn Search.shape(self, from: Departure) -> Shape {
 }
 
 // Where a search stops.
-spec fn settled(drive: Drive, search: Search) -> Search {
+spec fn converged(drive: Drive, search: Search) -> Search {
   decreases search.short_ramp.ordered_bits()
   claim identical(result, Search { ..search, short_ramp: result.short_ramp })
   claim if search.short_ramp >= 0.0 { 0.0 <= result.short_ramp <= search.short_ramp }
 
   next = search.next(drive)
   if next < search.short_ramp {
-    settled(drive, Search { ..search, short_ramp: next })
+    converged(drive, Search { ..search, short_ramp: next })
   } else {
     search
   }
 }
 
 spec fn searched(from: Departure, search: Search) -> Profile {
-  settled(from.drive, search).finish(from)
+  converged(from.drive, search).finish(from)
 }
 
 // A search for each lane, stored by field.
@@ -130,11 +130,11 @@ inline fn Searches.new(from: Departure, goals: Goals) -> Searches {
 // Returns the lanes that moved.
 inline fn Searches.step(edit self, drive: Drive) -> u8 {
   claim every k in 0..lanes {
-    identical(settled(drive, @get(k)), settled(drive, (old self).get(k)))
+    identical(converged(drive, @get(k)), converged(drive, (old self).get(k)))
   }
 
   claim if result == 0 {
-    every k in 0..lanes { identical(settled(drive, @get(k)), @get(k)) }
+    every k in 0..lanes { identical(converged(drive, @get(k)), @get(k)) }
   }
 
   next = row_of(k => @get(k).next(drive))
@@ -179,10 +179,10 @@ inline fn begin_searches(from: Departure, goals: [Goals], slots: [Slot]) -> List
 }
 
 // Rows take their steps in turn, so that each can work while another waits for a result.
-inline fn settle(drive: Drive, edit searches: [Searches]) {
+inline fn converge(drive: Drive, edit searches: [Searches]) {
   claim every row in 0..searches.size {
     every k in 0..lanes {
-      identical(searches[row].get(k), settled(drive, (old searches)[row].get(k)))
+      identical(searches[row].get(k), converged(drive, (old searches)[row].get(k)))
     }
   }
 
@@ -194,7 +194,7 @@ inline fn settle(drive: Drive, edit searches: [Searches]) {
       invariant if moved == 0 {
         every done in 0..row {
           every k in 0..lanes {
-            identical(settled(drive, searches[done].get(k)), searches[done].get(k))
+            identical(converged(drive, searches[done].get(k)), searches[done].get(k))
           }
         }
       }

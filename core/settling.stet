@@ -1,7 +1,6 @@
 // How long a move follows its target after meeting it, while the mount stops shaking.
 
-import ./mount { Mount, Tick }
-import ./sweep { whole }
+import ./mount { Mount, Tick, to_tick }
 import ./ways { is_rounded_up, ticks_for }
 
 const max_settling_time = 600.0
@@ -18,5 +17,5 @@ pub fn settling_ticks_of(mount: Mount, seconds: F64) -> Tick fails BadSettlingTi
   claim if succeeds { is_rounded_up(F64(result), seconds, mount.ticks_per_second) }
 
   if not (0.0 <= seconds <= max_settling_time) { fail BadSettlingTime {} }
-  whole(ticks_for(seconds, mount.ticks_per_second))
+  to_tick(ticks_for(seconds, mount.ticks_per_second))
 }

@@ -116,7 +116,7 @@ pub simd fn solve(from: Departure, goals: [Goals]) -> List<Profiles> {
 
   slots = short.list(goals.size * lanes)
   var searches = begin_searches(from, goals, slots)
-  settle(from.drive, edit searches)
+  converge(from.drive, edit searches)
 
   finish_searches(from, proof_only(goals), searches, slots, edit profiles)
   prove every row in 0..goals.size {

@@ -4,7 +4,7 @@
 part sieve, proofs/sieve, proofs/sweep
 
 import ./lanes { Lane, Slot, Slots, each_bit, group_size, lanes }
-import ./mount { Tick, max_ticks }
+import ./mount { max_ticks, to_tick }
 import ./move { Intrusion }
 import ./near {
   Extent, Hazard, are_in_order, are_all_in, comes_near, find_near, find_near_among, hazards_along,
@@ -115,7 +115,7 @@ pub spec fn Sweep.is_true(self, found: Found) -> Bool {
 }
 
 // A way's first intrusion has been found, if it has one.
-pub spec fn Sweep.is_settled(self, found: Found, slot: Int) -> Bool {
+pub spec fn Sweep.is_swept(self, found: Found, slot: Int) -> Bool {
   0 <= slot < found.intrusions.size == @elevation.size * lanes
     and found.intrusions[slot] == @earliest_for(slot)
 }
@@ -140,11 +140,11 @@ pub fn Sweep.walk(self, wanted: Slots, edit found: Found) {
   proved require @is_true(found)
   claim found.intrusions.size == old found.intrusions.size and @is_true(found)
   claim every slot in 0..found.intrusions.size {
-    if wanted.has(slot) or @is_settled(old found, slot) { @is_settled(found, slot) }
+    if wanted.has(slot) or @is_swept(old found, slot) { @is_swept(found, slot) }
   }
 
   var circles = List<Pair>(), rectangles = List<Pair>(), rows = List<Walks>()
-  var unsettled = wanted
+  var pending = wanted
   for at, hazard in @hazards {
     invariant @has_improved(old found, found)
       and @are_near(circles, true)
@@ -152,7 +152,7 @@ pub fn Sweep.walk(self, wanted: Slots, edit found: Found) {
     invariant every slot in 0..found.intrusions.size {
       every other in 0..@hazards.size {
         pair = Pair { slot, hazard: other }
-        if wanted.has(slot) and (other < at or not unsettled.has(slot)) {
+        if wanted.has(slot) and (other < at or not pending.has(slot)) {
           @is_met(found, pair) or circles.has(pair) or rectangles.has(pair)
         }
       }
@@ -160,10 +160,10 @@ pub fn Sweep.walk(self, wanted: Slots, edit found: Found) {
 
     if @near[at].is_empty() { continue }
     if hazard.zone.cone is none {
-      @pair_up(at, found, edit unsettled, edit rectangles)
+      @pair_up(at, found, edit pending, edit rectangles)
       @walk_until(pairs_at_once - 1, false, edit rectangles, edit rows, edit found)
     } else {
-      @pair_up(at, found, edit unsettled, edit circles)
+      @pair_up(at, found, edit pending, edit circles)
       @walk_until(pairs_at_once - 1, true, edit circles, edit rows, edit found)
     }
   }
@@ -177,14 +177,8 @@ pub fn Sweep.walk(self, wanted: Slots, edit found: Found) {
   }
 }
 
-// Adds a pair for each unsettled way that's near a hazard.
-inline fn Sweep.pair_up(
-  self,
-  at: Size,
-  found: Found,
-  edit unsettled: Slots,
-  edit pairs: List<Pair>,
-) {
+// Adds a pair for each pending way that's near a hazard.
+inline fn Sweep.pair_up(self, at: Size, found: Found, edit pending: Slots, edit pairs: List<Pair>) {
   require at < @hazards.size, found.intrusions.size == @elevation.size * lanes
   require pairs.all(pair => @is_valid(pair))
   spec is_circle = @hazards[at].zone.cone is not none
@@ -193,20 +187,20 @@ inline fn Sweep.pair_up(
   claim @are_near(pairs, is_circle)
   claim every pair in old pairs { pairs.has(pair) }
   claim every slot in 0..found.intrusions.size {
-    if (old unsettled).has(slot) {
+    if (old pending).has(slot) {
       pair = Pair { slot, hazard: at }
-      if unsettled.has(slot) {
+      if pending.has(slot) {
         pairs.has(pair) or @is_met(found, pair)
       } else {
         every later in at..@hazards.size { @is_met(found, Pair { slot, hazard: later }) }
       }
     } else {
-      not unsettled.has(slot)
+      not pending.has(slot)
     }
   }
 
   soonest = soonest_into(@hazards[at])
-  for slot in @near[at].among(unsettled).each(found.intrusions.size) {
+  for slot in @near[at].among(pending).each(found.intrusions.size) {
     invariant pairs.all(pair => @is_valid(pair))
     invariant @are_near(pairs, is_circle)
     invariant every pair in old pairs { pairs.has(pair) }
@@ -215,8 +209,8 @@ inline fn Sweep.pair_up(
     }
 
     invariant every other in 0..found.intrusions.size {
-      if (old unsettled).has(other) {
-        if unsettled.has(other) {
+      if (old pending).has(other) {
+        if pending.has(other) {
           _rest.has(other)
             or not @near[at].has(other)
             or pairs.has(Pair { slot: other, hazard: at })
@@ -224,13 +218,13 @@ inline fn Sweep.pair_up(
           is_before(found.intrusions[other], soonest)
         }
       } else {
-        not unsettled.has(other)
+        not pending.has(other)
       }
     }
 
     // The hazards are in order, so a way that's blocked before this one needs no more of them.
     if is_before(found.intrusions[slot], soonest) {
-      unsettled.remove(slot)
+      pending.remove(slot)
     } else {
       pairs.push(Pair { slot, hazard: at })
     }
@@ -300,7 +294,7 @@ fn Sweep.note_finishes(self, pairs: [Pair], finishes: Finishes, edit found: Foun
     invariant every other, pair in pairs { _rest.has(other) or @is_met(found, pair) }
 
     pair = pairs[at]
-    tick = whole(finishes.tick[at / lanes][at % lanes])
+    tick = to_tick(finishes.tick[at / lanes][at % lanes])
     found.note(pair.slot, Intrusion { patch: @hazards[pair.hazard].zone.index, tick })
   }
 }
@@ -342,10 +336,4 @@ inline fn Found.note(edit self, slot: Slot, intrusion: Intrusion) {
 
   if is_before(intrusion, @intrusions[slot]) { @intrusions[slot] = intrusion }
   @blocked.add(slot)
-}
-
-pub inline fn whole(number: F64) -> Tick {
-  claim number.to_int(0, max_ticks) == result and number.to_int_clamped(0, max_ticks) == result
-
-  number.to_int(0, max_ticks) else panic("a mount's ranges bound a move inside its limits")
 }

@@ -6,7 +6,7 @@ import slew {
 }
 
 // Numbers that are this close are taken as equal, so that a tie in a scene of round numbers is
-// settled as it would be without rounding.
+// broken as it would be without rounding.
 pub const hair = 1e-10
 
 // What NOTES.md says a move keeps from a patch, and from a limit at which it turns back.

@@ -120,7 +120,7 @@ spec fn cannot_be_improved(
     and every from in routes { meets_offers(mount, sky, corners, start, from.value, routes) }
 }
 
-// One round of the search: the cheapest corner's route is settled, and is offered to the others.
+// One round of the search: the cheapest corner's route is final, and is offered to the others.
 proof fn one_more_route(
   mount: Mount,
   sky: [Zone],

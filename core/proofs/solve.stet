@@ -41,7 +41,7 @@ spec fn is_search_for(from: Departure, goals: [Goals], slot: Slot, search: Searc
 spec fn are_on_course(drive: Drive, now: [Searches], first: [Searches]) -> Bool {
   now.size == first.size and every row in 0..now.size {
     every k in 0..lanes {
-      identical(settled(drive, now[row].get(k)), settled(drive, first[row].get(k)))
+      identical(converged(drive, now[row].get(k)), converged(drive, first[row].get(k)))
     }
   }
 }
@@ -88,7 +88,7 @@ proof fn search_is_sound(from: Departure, position: F64, speed: F64) {
   claim searched(from, Search(from, position, speed)).is_sound(from.drive)
 
   search_begins_in_range(from, position, speed)
-  finish_is_sound(from, settled(from.drive, Search(from, position, speed)))
+  finish_is_sound(from, converged(from.drive, Search(from, position, speed)))
 }
 
 spec fn Search.is_in_range(self) -> Bool {
