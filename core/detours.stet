@@ -274,7 +274,7 @@ fn Planner.try_last_legs(
     }
 
     turn = chosen.turn(slot)
-    last_leg = move_of(batch, turn, ways.side(turn).way(batch, ways.elevation, slot))
+    last_leg = move_of(batch, turn, ways.side(turn).way(batch, slot))
     if last_leg.after(route) is some(detour) { outcomes[places[slot]] = :move(detour) }
   }
 }
@@ -295,17 +295,15 @@ fn Planner.improving(
   outcomes: [Outcome],
   edit suspects: Suspects,
 ) -> Slots {
-  require places.size <= ways.elevation.size * lanes, outcomes.size <= group_size
+  require places.size <= ways.slots(), outcomes.size <= group_size
   require places.all(place => place < outcomes.size)
   claim every slot, place in places {
-    way = ways.side(turn).way(batch, ways.elevation, slot)
+    way = ways.side(turn).way(batch, slot)
     result.has(slot)
       == (improves(route, way, outcomes[place]) and first_intrusion(batch, way, @sky) is none)
   }
 
-  claim every slot in 0..places.size {
-    is_countable(ways.side(turn).way(batch, ways.elevation, slot))
-  }
+  claim every slot in 0..places.size { is_countable(ways.side(turn).way(batch, slot)) }
 
   side = ways.side(turn)
   var wanted = Slots {}
@@ -315,12 +313,12 @@ fn Planner.improving(
     }
 
     invariant every other, place in places {
-      way = side.way(batch, ways.elevation, other)
+      way = side.way(batch, other)
       wanted.has(other) == (not _rest.has(other) and improves(route, way, outcomes[place]))
         and (_rest.has(other) or is_countable(way))
     }
 
-    ticks = route.end.tick + to_tick(side.way(batch, ways.elevation, slot).ticks)
+    ticks = route.end.tick + to_tick(side.way(batch, slot).ticks)
     cost = Cost { ticks, waypoints: route.legs.size }
     if cost < cost_of(outcomes[places[slot]]) { wanted.add(slot) }
   }
@@ -328,7 +326,7 @@ fn Planner.improving(
   if wanted.is_empty() { return wanted }
 
   var by_slot = places.map(place => suspects[Int(turn)][place])
-  clear = clear_among(batch, @sky, ways.elevation, side, wanted, edit by_slot)
+  clear = clear_among(batch, @sky, side, wanted, edit by_slot)
   for slot, place in places { suspects[Int(turn)][place] = by_slot[slot] }
   clear
 }

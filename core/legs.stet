@@ -22,37 +22,15 @@ pub spec fn leg_to(batch: Batch, corner: Corner) -> Way {
   way_of(azimuth, elevation, verdict_on(batch, azimuth, elevation))
 }
 
-pub data Legs { elevation: List<Profiles>, side: Side } where side.azimuth.size == elevation.size
-
-pub simd fn Legs.new(batch: Batch, corners: [Corner]) -> Legs {
+pub simd fn legs_to(batch: Batch, corners: [Corner]) -> Side {
   require corners.size <= group_size
-  claim result.elevation.size == corners.size.ceil_div(lanes)
+  claim result.rows() == corners.size.ceil_div(lanes)
   claim every slot, corner in corners { identical(result.way(batch, slot), leg_to(batch, corner)) }
 
   azimuth = solve(batch.azimuth, at_rest(corners.map(corner => corner.azimuth)))
   elevation = solve(batch.elevation, at_rest(corners.map(corner => corner.elevation)))
-  var ticks = List<Row>(), open = Slots {}, past_elevation_limit = Slots {}
-  for row in 0..azimuth.size {
-    invariant every done in 0..row {
-      checked = check(batch, azimuth[done], elevation[done])
-      identical(ticks[done], checked.ticks)
-        and open.rows[done] == checked.open()
-        and past_elevation_limit.rows[done] == checked.past_elevation_limit
-    }
-
-    found = check(batch, azimuth[row], elevation[row])
-    ticks.push(found.ticks)
-    open.rows[row] = found.open()
-    past_elevation_limit.rows[row] = found.past_elevation_limit
-  }
-
-  Legs { elevation, side: Side { azimuth, ticks, open, past_elevation_limit } }
-}
-
-pub inline fn Legs.way(self, batch: Batch, slot: Slot) -> Way {
-  require slot < @elevation.size * lanes
-
-  @side.way(batch, @elevation, slot)
+  checked = List.filled_by(azimuth.size, row => check(batch, azimuth[row], elevation[row]))
+  Side(azimuth, Frozen.of(elevation), checked, corners.size)
 }
 
 // Spare lanes repeat the last position.

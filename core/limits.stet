@@ -126,7 +126,7 @@ spec fn rough_verdict(batch: Batch, azimuth: Profile, elevation: Profile) -> Ver
 }
 
 // A verdict for each lane, stored by field.
-data Checked { ticks: Row, under: u8, over: u8, past_elevation_limit: u8 }
+pub data Checked { ticks: Row, under: u8, over: u8, past_elevation_limit: u8 }
 
 spec fn Checked.get(self, k: Lane) -> Verdict {
   Verdict {

@@ -35,18 +35,12 @@ pub spec fn are_in_order(hazards: [Hazard]) -> Bool {
 }
 
 // Lists the hazards on the azimuths that a side's ways cover. No way is near the others.
-pub simd fn hazards_along(
-  batch: Batch,
-  sky: [Zone],
-  elevation: [Profiles],
-  side: Side,
-) -> List<Hazard> {
-  require elevation.size == side.azimuth.size
+pub simd fn hazards_along(batch: Batch, sky: [Zone], side: Side) -> List<Hazard> {
   claim are_in_order(result) and are_all_in(batch, sky, result)
-  claim every slot in 0..elevation.size * lanes {
+  claim every slot in 0..side.slots() {
     every zone in sky {
       is_listed(batch, zone, result)
-        or not is_near(batch, side.way(batch, elevation, slot), Hazard(batch, zone))
+        or not is_near(batch, side.way(batch, slot), Hazard(batch, zone))
     }
   }
 
@@ -111,27 +105,26 @@ inline fn reaches_of(batch: Batch, way: Way) -> (Reach, Reach) {
 // Everywhere that some ways may go. None of them is near a zone that's outside it.
 pub data Extent { azimuths: Span, elevations: Span }
 
-pub fn Extent.new(batch: Batch, elevation: [Profiles], side: Side, wanted: Slots) -> Extent {
-  require elevation.size == side.azimuth.size
-  claim every slot in 0..elevation.size * lanes {
+pub fn Extent.new(batch: Batch, side: Side, wanted: Slots) -> Extent {
+  claim every slot in 0..side.slots() {
     every hazard: Hazard {
       if wanted.has(slot) and result.misses(hazard.zone) {
-        not is_near(batch, side.way(batch, elevation, slot), hazard)
+        not is_near(batch, side.way(batch, slot), hazard)
       }
     }
   }
 
   var azimuths = nowhere, elevations = nowhere
-  for slot in wanted.each(elevation.size * lanes) {
-    invariant every done in 0..elevation.size * lanes {
-      reaches = reaches_of(batch, side.way(batch, elevation, done))
+  for slot in wanted.each(side.slots()) {
+    invariant every done in 0..side.slots() {
+      reaches = reaches_of(batch, side.way(batch, done))
       if wanted.has(done) and not _rest.has(done) {
         reaches.0.is_within(azimuths.lowest, azimuths.highest)
           and reaches.1.is_within(elevations.lowest, elevations.highest)
       }
     }
 
-    (turning, tilting) = reaches_of(batch, side.way(batch, elevation, slot))
+    (turning, tilting) = reaches_of(batch, side.way(batch, slot))
     (azimuths, elevations) = (turning.added_to(azimuths), tilting.added_to(elevations))
   }
 
@@ -159,24 +152,18 @@ pub fn Extent.zones_in(self, sky: [Zone], step: Size) -> List<Size> {
 }
 
 // For each hazard, which of a side's ways are near it.
-pub simd fn find_near(
-  batch: Batch,
-  hazards: [Hazard],
-  elevation: [Profiles],
-  side: Side,
-) -> List<Slots> {
-  require elevation.size == side.azimuth.size
+pub simd fn find_near(batch: Batch, hazards: [Hazard], side: Side) -> List<Slots> {
   claim result.size == hazards.size
   claim every at, hazard in hazards {
-    every slot in 0..elevation.size * lanes {
-      result[at].has(slot) == is_near(batch, side.way(batch, elevation, slot), hazard)
+    every slot in 0..side.slots() {
+      result[at].has(slot) == is_near(batch, side.way(batch, slot), hazard)
     }
   }
 
   var found = List.filled(hazards.size, Slots {})
   if hazards.is_empty() { return found }
 
-  for row in 0..elevation.size { mark_row(batch, hazards, elevation, side, row, edit found) }
+  for row in 0..side.rows() { mark_row(batch, hazards, side, row, edit found) }
 
   found
 }
@@ -185,72 +172,63 @@ pub simd fn find_near(
 pub simd fn find_near_among(
   batch: Batch,
   hazards: [Hazard],
-  elevation: [Profiles],
   side: Side,
   wanted: Slots,
 ) -> List<Slots> {
-  require elevation.size == side.azimuth.size
   claim result.size == hazards.size
   claim every at, hazard in hazards {
-    every slot in 0..elevation.size * lanes {
+    every slot in 0..side.slots() {
       if wanted.has(slot) {
-        result[at].has(slot) == is_near(batch, side.way(batch, elevation, slot), hazard)
+        result[at].has(slot) == is_near(batch, side.way(batch, slot), hazard)
       }
     }
   }
 
   var found = List.filled(hazards.size, Slots {})
-  for row in 0..elevation.size {
-    if wanted.rows[row] != 0 { mark_row(batch, hazards, elevation, side, row, edit found) }
+  for row in 0..side.rows() {
+    if wanted.rows[row] != 0 { mark_row(batch, hazards, side, row, edit found) }
   }
 
   found
 }
 
 // Tests a row against every hazard, while its bounds are in registers.
-inline fn mark_row(
-  batch: Batch,
-  hazards: [Hazard],
-  elevation: [Profiles],
-  side: Side,
-  row: Size,
-  edit found: [Slots],
-) {
-  require row < elevation.size == side.azimuth.size, found.size == hazards.size
+inline fn mark_row(batch: Batch, hazards: [Hazard], side: Side, row: Size, edit found: [Slots]) {
+  require row < side.rows(), found.size == hazards.size
   claim every at in 0..hazards.size {
     every other in 0..group_size / lanes {
       if other == row {
-        is_near_in_row(batch, hazards[at], elevation, side, row, found[at].rows[row])
+        is_near_in_row(batch, hazards[at], side, row, found[at].rows[row])
       } else {
         found[at].rows[other] == (old found)[at].rows[other]
       }
     }
   }
 
-  ticks = side.ticks[row]
+  ticks = side.checked[row].ticks
   turning = Reaches(batch.azimuth, side.azimuth[row], ticks, batch.tick_time)
-  tilting = Reaches(batch.elevation, elevation[row], ticks, batch.tick_time)
+  tilting = Reaches(batch.elevation, side.elevation.value[row], ticks, batch.tick_time)
   for index, hazard in hazards {
     near = lanes_where(k => {
       turning.get(k).may_be_in(hazard.zone.azimuths, hazard.soonest)
         & tilting.get(k).may_be_in(hazard.zone.elevations, hazard.soonest)
     })
 
-    prove is_near_in_row(batch, hazard, elevation, side, row, near)
+    prove is_near_in_row(batch, hazard, side, row, near)
     found[index].rows[row] = near
   }
 }
 
 // Everywhere that the azimuth may go, in any of a side's ways.
 inline fn covered(batch: Batch, side: Side) -> Span {
-  claim every row in 0..side.azimuth.size {
+  claim every row in 0..side.rows() {
     every k in 0..lanes {
       reach_in(batch, side, row, k).is_within(result.lowest, result.highest)
     }
   }
 
   var lowest = [F64.infinity(); lanes], highest = [-F64.infinity(); lanes]
-  for row in 0..side.azimuth.size {
+  for row in 0..side.rows() {
     invariant every k in 0..lanes { not lowest[k].is_nan() and not highest[k].is_nan() }
     invariant every done in 0..row {
       every k in 0..lanes {
@@ -258,7 +236,7 @@ inline fn covered(batch: Batch, side: Side) -> Span {
       }
     }
 
-    reach = Reaches(batch.azimuth, side.azimuth[row], side.ticks[row], batch.tick_time)
+    reach = Reaches(batch.azimuth, side.azimuth[row], side.checked[row].ticks, batch.tick_time)
     lowest = row_of(k => lesser(reach.lowest[k], lowest[k]))
     highest = row_of(k => greater(reach.highest[k], highest[k]))
   }

@@ -17,7 +17,6 @@ import ./routes {
 }
 import ./settling { BadSettlingTime, settling_ticks_of }
 import ./sky { BadPatch, Patch, Zone, copies_between, is_valid, zones_of }
-import ./solve { Profiles }
 import ./sweep { Found, Sweep, clear_among, first_intrusion }
 import ./ways {
   Batch, Side, Way, Ways, ends_inside, is_settled_after, is_turns_from, leg_to, way_to,
@@ -181,7 +180,6 @@ fn plan_group(batch: Batch, sky: [Zone], targets: [Pointing], edit outcomes: [Ou
     batch,
     :clockwise,
     ways.clockwise,
-    ways.elevation,
     decision.chosen.clockwise,
     places[..count],
     proof_only(answers),
@@ -191,7 +189,6 @@ fn plan_group(batch: Batch, sky: [Zone], targets: [Pointing], edit outcomes: [Ou
     batch,
     :counterclockwise,
     ways.counterclockwise,
-    ways.elevation,
     decision.chosen.counterclockwise,
     places[..count],
     proof_only(answers),
@@ -267,14 +264,14 @@ inline fn give_slots(
 data Decision { chosen: Choice, right_sky: Found, left_sky: Found }
 
 inline fn decide(batch: Batch, sky: [Zone], ways: Ways) -> Decision {
-  claim result.right_sky.intrusions.size == ways.elevation.size * lanes
-  claim result.left_sky.intrusions.size == ways.elevation.size * lanes
-  claim every slot in 0..ways.elevation.size * lanes { result.is_right(batch, sky, ways, slot) }
+  claim result.right_sky.intrusions.size == ways.slots()
+  claim result.left_sky.intrusions.size == ways.slots()
+  claim every slot in 0..ways.slots() { result.is_right(batch, sky, ways, slot) }
 
   (right, left) = (ways.clockwise, ways.counterclockwise)
   is_left_quicker = ways.quicker_counterclockwise(batch)
-  right_sweep = Sweep(batch, sky, ways.elevation, right)
-  left_sweep = Sweep(batch, sky, ways.elevation, left)
+  right_sweep = Sweep(batch, sky, right)
+  left_sweep = Sweep(batch, sky, left)
   var right_sky = right_sweep.begin(), left_sky = left_sweep.begin()
 
   // A target's other way is only swept if its quicker one turns out to be blocked.
@@ -286,26 +283,26 @@ inline fn decide(batch: Batch, sky: [Zone], ways: Ways) -> Decision {
   left_sweep.walk(first.clockwise.among(right_sky.blocked).among(left.open), edit left_sky)
 
   // The second sweeps change nothing that the first ones found.
-  prove every slot in 0..ways.elevation.size * lanes {
+  prove every slot in 0..ways.slots() {
     if first.counterclockwise.has(slot) {
       left_sky.blocked.has(slot) == first_left.blocked.has(slot)
     }
   }
 
-  prove every slot in 0..ways.elevation.size * lanes {
+  prove every slot in 0..ways.slots() {
     is_known(
       right_sky,
       slot,
-      first_intrusion(batch, right.way(batch, ways.elevation, slot), sky),
+      first_intrusion(batch, right.way(batch, slot), sky),
       right_sweep.is_swept(right_sky, slot),
     )
   }
 
-  prove every slot in 0..ways.elevation.size * lanes {
+  prove every slot in 0..ways.slots() {
     is_known(
       left_sky,
       slot,
-      first_intrusion(batch, left.way(batch, ways.elevation, slot), sky),
+      first_intrusion(batch, left.way(batch, slot), sky),
       left_sweep.is_swept(left_sky, slot),
     )
   }
@@ -316,22 +313,20 @@ inline fn decide(batch: Batch, sky: [Zone], ways: Ways) -> Decision {
     is_left_quicker,
   )
 
-  prove every slot in 0..ways.elevation.size * lanes {
+  prove every slot in 0..ways.slots() {
     if right.open.has(slot) and not chosen.counterclockwise.has(slot) {
       right_sweep.is_swept(right_sky, slot)
     }
   }
 
-  prove every slot in 0..ways.elevation.size * lanes {
+  prove every slot in 0..ways.slots() {
     if left.open.has(slot) and not chosen.clockwise.has(slot) {
       left_sweep.is_swept(left_sky, slot)
     }
   }
 
   decision = Decision { chosen, right_sky, left_sky }
-  prove every slot in 0..ways.elevation.size * lanes {
-    decision.is_right(batch, sky, ways, slot)
-  } by {
+  prove every slot in 0..ways.slots() { decision.is_right(batch, sky, ways, slot) } by {
     decision_is_right(decision, batch, sky, ways, slot)
   }
 
@@ -377,18 +372,17 @@ inline fn write_moves(
   batch: Batch,
   turn: Turn,
   side: Side,
-  elevation: [Profiles],
   chosen: Slots,
   places: [u16],
   answers: ProofOnly<List<Outcome>>,
   edit outcomes: [Outcome],
 ) {
-  require places.size <= elevation.size * lanes, elevation.size == side.azimuth.size
+  require places.size <= side.slots()
   require places.all(place => place < outcomes.size)
   proved require answers.size == outcomes.size,
     every slot, place in places {
       if chosen.has(slot) {
-        identical(answers[place], :move(move_for(batch, turn, side.way(batch, elevation, slot))))
+        identical(answers[place], :move(move_for(batch, turn, side.way(batch, slot))))
       }
     }
 
@@ -397,7 +391,7 @@ inline fn write_moves(
   for slot in chosen.each(places.size) {
     invariant is_writing(old outcomes, outcomes, answers, places, chosen, _rest)
 
-    outcomes[places[slot]] = :move(move_of(batch, turn, side.way(batch, elevation, slot)))
+    outcomes[places[slot]] = :move(move_of(batch, turn, side.way(batch, slot)))
   }
 }
 

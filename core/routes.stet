@@ -10,7 +10,7 @@ import ./mount { Mount, Pointing, full_turn, max_ticks, to_tick }
 import ./route { Cost, Leg, Route, Waypoint, unreached }
 import ./sky { Zone }
 import ./sweep { clear_among, first_intrusion }
-import ./ways { Batch, Legs, Way, leg_to }
+import ./ways { Batch, Side, Way, leg_to, legs_to }
 
 // Each leg goes to a place inside the limits by a way that isn't found closed, and starts where and
 // when the last one ended.
@@ -157,12 +157,12 @@ fn try_group(mount: Mount, sky: [Zone], route: Route, edit waiting: [Waiting]) {
   claim are_offered(mount, sky, route, old waiting, waiting, waiting.size)
 
   batch = Batch(mount, route.state_after(route.legs.size))
-  legs = Legs(batch, waiting.map(next => next.corner))
+  legs = legs_to(batch, waiting.map(next => next.corner))
   wanted = improving(batch, route, legs, waiting)
   if wanted.is_empty() { return }
 
   var suspects = waiting.map(next => next.suspect)
-  clear = clear_among(batch, sky, legs.elevation, legs.side, wanted, edit suspects)
+  clear = clear_among(batch, sky, legs, wanted, edit suspects)
   for at, suspect in suspects { waiting[at].suspect = suspect }
   prove every at, next in waiting { identical(legs.way(batch, at), leg_to(batch, next.corner)) }
 
@@ -189,17 +189,17 @@ fn try_group(mount: Mount, sky: [Zone], route: Route, edit waiting: [Waiting]) {
 }
 
 // The open legs that would be an improvement. Only those have to be swept.
-fn improving(batch: Batch, route: Route, legs: Legs, waiting: [Waiting]) -> Slots {
-  require waiting.size <= legs.elevation.size * lanes
+fn improving(batch: Batch, route: Route, legs: Side, waiting: [Waiting]) -> Slots {
+  require waiting.size <= legs.slots()
   require waiting.size <= group_size
   claim every slot, next in waiting {
     result.has(slot) == improves(route, legs.way(batch, slot), next)
   }
 
   var found = Slots {}
-  for slot in legs.side.open.each(waiting.size) {
+  for slot in legs.open.each(waiting.size) {
     invariant every other: Slot {
-      not _rest.has(other) or (legs.side.open.has(other) and other < waiting.size)
+      not _rest.has(other) or (legs.open.has(other) and other < waiting.size)
     }
 
     invariant every other, next in waiting {

@@ -21,26 +21,24 @@ const few_zones = 10
 pub fn clear_among(
   batch: Batch,
   sky: [Zone],
-  elevation: [Profiles],
   side: Side,
   wanted: Slots,
   edit suspects: [Size],
 ) -> Slots {
-  require elevation.size == side.azimuth.size, suspects.size <= elevation.size * lanes
+  require suspects.size <= side.slots()
   claim every slot in 0..suspects.size {
     result.has(slot)
-      == (wanted.has(slot)
-        and first_intrusion(batch, side.way(batch, elevation, slot), sky) is none)
+      == (wanted.has(slot) and first_intrusion(batch, side.way(batch, slot), sky) is none)
   }
 
   if sky.size <= few_zones {
-    sweep = Sweep(batch, sky, elevation, side)
+    sweep = Sweep(batch, sky, side)
     var found = sweep.begin()
     sweep.walk(wanted, edit found)
     return wanted.without(found.blocked)
   }
 
-  sieve = Sieve { batch, sky, elevation, side }
+  sieve = Sieve { batch, sky, side }
   var clear = wanted, rows = List<Walks>()
   sieve.try_suspects(edit clear, edit suspects, edit rows)
   for step in coarse_steps {
@@ -53,8 +51,7 @@ pub fn clear_among(
   clear
 }
 
-type Sieve { batch: Batch, sky: [Zone], elevation: [Profiles], side: read Side }
-  where elevation.size == side.azimuth.size
+type Sieve { batch: Batch, sky: [Zone], side: read Side }
 
 // A way, and the index of a zone that it may enter.
 data Trial { slot: Slot, zone: Size }
@@ -64,7 +61,7 @@ inline fn Sieve.is_valid(self, trial: Trial, count: Size) -> Bool {
 }
 
 fn Sieve.try_suspects(self, edit clear: Slots, edit suspects: [Size], edit rows: List<Walks>) {
-  require suspects.size <= @elevation.size * lanes
+  require suspects.size <= @side.slots()
   claim @has_sifted(old clear, clear)
 
   var trials = List<Trial>()
@@ -83,13 +80,13 @@ fn Sieve.try_every(
   edit suspects: [Size],
   edit rows: List<Walks>,
 ) {
-  require step > 0, suspects.size <= @elevation.size * lanes
+  require step > 0, suspects.size <= @side.slots()
   claim @has_sifted(old clear, clear)
   claim every slot in 0..suspects.size { not (step == 1 and clear.has(slot) and @is_blocked(slot)) }
 
   if clear.is_empty() { return }
 
-  zones = Extent(@batch, @elevation, @side, clear).zones_in(@sky, step)
+  zones = Extent(@batch, @side, clear).zones_in(@sky, step)
   for part in 0..zones.size.ceil_div(zones_at_once) {
     invariant @has_sifted(old clear, clear)
     invariant every slot in 0..suspects.size {
@@ -107,7 +104,7 @@ fn Sieve.try_every(
 
 // A trial of each zone for each way that's near it.
 fn Sieve.trials_of(self, zones: [Size], wanted: Slots, count: Size) -> List<Trial> {
-  require zones.all(zone => zone < @sky.size), count <= @elevation.size * lanes
+  require zones.all(zone => zone < @sky.size), count <= @side.slots()
   claim result.all(trial => @is_valid(trial, count))
   claim every slot in 0..count {
     every zone in zones {
@@ -116,7 +113,7 @@ fn Sieve.trials_of(self, zones: [Size], wanted: Slots, count: Size) -> List<Tria
   }
 
   hazards = zones.map(zone => Hazard(@batch, @sky[zone]))
-  near = find_near_among(@batch, hazards, @elevation, @side, wanted)
+  near = find_near_among(@batch, hazards, @side, wanted)
   var trials = List<Trial>()
   for at, zone in zones {
     invariant every slot in 0..count {
@@ -151,8 +148,7 @@ fn Sieve.try_all(
   edit suspects: [Size],
   edit rows: List<Walks>,
 ) {
-  require suspects.size <= @elevation.size * lanes,
-    trials.all(trial => @is_valid(trial, suspects.size))
+  require suspects.size <= @side.slots(), trials.all(trial => @is_valid(trial, suspects.size))
   claim @has_sifted(old clear, clear)
   claim every trial in trials { @is_met(clear, trial) }
 
@@ -169,8 +165,7 @@ fn Sieve.try_kind(
   edit suspects: [Size],
   edit rows: List<Walks>,
 ) {
-  require suspects.size <= @elevation.size * lanes,
-    trials.all(trial => @is_valid(trial, suspects.size))
+  require suspects.size <= @side.slots(), trials.all(trial => @is_valid(trial, suspects.size))
   claim @has_sifted(old clear, clear)
   claim every trial in trials { @is_circle(trial) != is_circle or @is_met(clear, trial) }
 
@@ -210,7 +205,7 @@ simd fn Sieve.walk(
   edit suspects: [Size],
   edit rows: List<Walks>,
 ) {
-  require trials.size <= pairs_at_once, suspects.size <= @elevation.size * lanes
+  require trials.size <= pairs_at_once, suspects.size <= @side.slots()
   require trials.all(trial => @is_valid(trial, suspects.size))
   proved require every trial in trials { @is_circle(trial) == is_circle }
   claim @has_sifted(old clear, clear)
@@ -237,7 +232,7 @@ simd fn Sieve.walk(
 // Gives a lane to each trial, and returns a bit for each whose way is near its zone.
 inline fn Sieve.load(self, trials: [Trial], edit rows: [Walks]) -> u64 {
   require trials.size <= pairs_at_once, trials.size <= rows.size * lanes
-  require trials.all(trial => @is_valid(trial, @elevation.size * lanes))
+  require trials.all(trial => @is_valid(trial, @side.slots()))
   claim every at, trial in trials { @is_loaded(rows[at / lanes], at % lanes, trial, true) }
   claim every at, trial in trials { has_bit(result, at) == @is_near(trial) }
 
@@ -252,7 +247,7 @@ inline fn Sieve.load(self, trials: [Trial], edit rows: [Walks]) -> u64 {
       has_bit(near, done) == (done < at and @is_near(trials[done]))
     }
 
-    (way, hazard) = (@side.way(batch, @elevation, trial.slot), Hazard(batch, @sky[trial.zone]))
+    (way, hazard) = (@side.way(batch, trial.slot), Hazard(batch, @sky[trial.zone]))
     rows[at / lanes].set(at % lanes, Walk(way, hazard), F64(hazard.first_tick))
     if comes_near(batch, way, hazard) { near |= u64(1) << at }
   }

@@ -11,7 +11,6 @@ import ./near {
   is_listed, is_near,
 }
 import ./sky { Zone }
-import ./solve { Profiles }
 import ./walk { Walk }
 import ./walkers { Finishes, Walks, rows_at_once, walk_rows }
 import ./ways { Batch, Side, Way }
@@ -69,30 +68,28 @@ inline fn is_before(a: Intrusion, b: Intrusion) -> Bool { (a.tick, a.patch) < (b
 pub type Sweep {
   pub readonly batch: Batch,
   pub readonly sky: [Zone],
-  pub readonly elevation: [Profiles],
   pub readonly side: read Side,
   hazards: List<Hazard>,
   near: List<Slots>,
-} where near.size == hazards.size and elevation.size == side.azimuth.size
+} where near.size == hazards.size
   claim are_in_order(@hazards)
-  claim every slot in 0..@elevation.size * lanes {
-    stand_for(@batch, @side.way(@batch, @elevation, slot), @hazards, @sky)
+  claim every slot in 0..@side.slots() {
+    stand_for(@batch, @side.way(@batch, slot), @hazards, @sky)
   }
   claim every at, hazard in @hazards {
-    every slot in 0..@elevation.size * lanes {
-      @near[at].has(slot) == is_near(@batch, @side.way(@batch, @elevation, slot), hazard)
+    every slot in 0..@side.slots() {
+      @near[at].has(slot) == is_near(@batch, @side.way(@batch, slot), hazard)
     }
   }
 
-pub fn Sweep.new(batch: Batch, sky: [Zone], elevation: [Profiles], side: Side) -> Sweep {
-  require elevation.size == side.azimuth.size
+pub fn Sweep.new(batch: Batch, sky: [Zone], side: Side) -> Sweep {
   claim identical(result.batch, batch) and identical(result.sky, sky)
-  claim identical(result.elevation, elevation) and identical(result.side, side)
+  claim identical(result.side, side)
 
-  hazards = hazards_along(batch, sky, elevation, side)
+  hazards = hazards_along(batch, sky, side)
 
-  near = find_near(batch, hazards, elevation, side)
-  Sweep { batch, sky, elevation, side, hazards, near }
+  near = find_near(batch, hazards, side)
+  Sweep { batch, sky, side, hazards, near }
 }
 
 // The earliest intrusion that's been found for each way.
@@ -103,40 +100,40 @@ pub type Found { pub readonly blocked: Slots, pub readonly intrusions: List<Intr
   }
 
 pub fn Sweep.begin(self) -> Found {
-  claim result.intrusions.size == @elevation.size * lanes and @is_true(result)
+  claim result.intrusions.size == @side.slots() and @is_true(result)
 
-  Found { blocked: Slots {}, intrusions: List.filled(@elevation.size * lanes, no_intrusion) }
+  Found { blocked: Slots {}, intrusions: List.filled(@side.slots(), no_intrusion) }
 }
 
 // Nothing that's been found is earlier than a way's first intrusion.
 pub spec fn Sweep.is_true(self, found: Found) -> Bool {
-  found.intrusions.size == @elevation.size * lanes
+  found.intrusions.size == @side.slots()
     and every slot, at in found.intrusions { not is_before(at, @earliest_for(slot)) }
 }
 
 // A way's first intrusion has been found, if it has one.
 pub spec fn Sweep.is_swept(self, found: Found, slot: Int) -> Bool {
-  0 <= slot < found.intrusions.size == @elevation.size * lanes
+  0 <= slot < found.intrusions.size == @side.slots()
     and found.intrusions[slot] == @earliest_for(slot)
 }
 
 spec fn Sweep.earliest_for(self, slot: Int) -> Intrusion {
-  if not (0 <= slot < @elevation.size * lanes) { return no_intrusion }
-  earliest(@batch, @side.way(@batch, @elevation, slot), @sky, @sky.size)
+  if not (0 <= slot < @side.slots()) { return no_intrusion }
+  earliest(@batch, @side.way(@batch, slot), @sky, @sky.size)
 }
 
 // A way, and the index of a hazard that it's near.
 data Pair { slot: Slot, hazard: Size }
 
 inline fn Sweep.is_valid(self, pair: Pair) -> Bool {
-  pair.slot < @elevation.size * lanes and pair.hazard < @hazards.size
+  pair.slot < @side.slots() and pair.hazard < @hazards.size
 }
 
 const pairs_at_once = rows_at_once * lanes
 
 // Finds which of the `wanted` ways enter forbidden sky, and where.
 pub fn Sweep.walk(self, wanted: Slots, edit found: Found) {
-  require found.intrusions.size == @elevation.size * lanes
+  require found.intrusions.size == @side.slots()
   proved require @is_true(found)
   claim found.intrusions.size == old found.intrusions.size and @is_true(found)
   claim every slot in 0..found.intrusions.size {
@@ -179,7 +176,7 @@ pub fn Sweep.walk(self, wanted: Slots, edit found: Found) {
 
 // Adds a pair for each pending way that's near a hazard.
 inline fn Sweep.pair_up(self, at: Size, found: Found, edit pending: Slots, edit pairs: List<Pair>) {
-  require at < @hazards.size, found.intrusions.size == @elevation.size * lanes
+  require at < @hazards.size, found.intrusions.size == @side.slots()
   require pairs.all(pair => @is_valid(pair))
   spec is_circle = @hazards[at].zone.cone is not none
   proved require @are_near(pairs, is_circle)
@@ -240,7 +237,7 @@ inline fn Sweep.walk_until(
   edit rows: List<Walks>,
   edit found: Found,
 ) {
-  require found.intrusions.size == @elevation.size * lanes
+  require found.intrusions.size == @side.slots()
   require pairs.all(pair => @is_valid(pair))
   proved require @is_true(found), @are_near(pairs, is_circle)
   claim pairs.all(pair => @is_valid(pair))
@@ -264,7 +261,7 @@ simd fn Sweep.walk_pairs(
   edit rows: List<Walks>,
   edit found: Found,
 ) {
-  require pairs.size <= pairs_at_once, found.intrusions.size == @elevation.size * lanes
+  require pairs.size <= pairs_at_once, found.intrusions.size == @side.slots()
   require pairs.all(pair => @is_valid(pair))
   proved require @is_true(found), @are_near(pairs, is_circle)
   claim found.intrusions.size == old found.intrusions.size
@@ -279,7 +276,7 @@ simd fn Sweep.walk_pairs(
 }
 
 fn Sweep.note_finishes(self, pairs: [Pair], finishes: Finishes, edit found: Found) {
-  require pairs.size <= pairs_at_once, found.intrusions.size == @elevation.size * lanes
+  require pairs.size <= pairs_at_once, found.intrusions.size == @side.slots()
   require pairs.all(pair => @is_valid(pair))
   proved require @is_true(found), @are_finishes_of(pairs, finishes)
   claim found.intrusions.size == old found.intrusions.size
@@ -312,7 +309,7 @@ inline fn Sweep.load(self, pairs: [Pair], edit rows: [Walks]) {
     }
 
     hazard = @hazards[pair.hazard]
-    walk = Walk(@side.way(batch, @elevation, pair.slot), hazard)
+    walk = Walk(@side.way(batch, pair.slot), hazard)
     rows[at / lanes].set(at % lanes, walk, F64(hazard.first_tick))
   }
 

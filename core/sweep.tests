@@ -4,7 +4,7 @@ import ../tests/helpers { circle, readme_mount, rectangle }
 import ./corners { Corner }
 import ./mount { Pointing }
 import ./sky { Patch, copies_between, zones_of }
-import ./ways { Legs }
+import ./ways { legs_to }
 
 fn any_place(edit rng: random.Rng) -> Corner {
   Corner { azimuth: 540.0 * rng.float() - 270.0, elevation: 15.0 + 74.0 * rng.float() }
@@ -41,14 +41,13 @@ test "the sieve keeps just the ways that a sweep finds clear, whatever the suspe
     if rng.chance(0.7) { wanted.add(slot) }
   }
 
-  legs = Legs(batch, corners)
-  sweep = Sweep(batch, sky, legs.elevation, legs.side)
+  legs = legs_to(batch, corners)
+  sweep = Sweep(batch, sky, legs)
   var found = sweep.begin()
   sweep.walk(wanted, edit found)
 
   // The second time, each blocked way's suspect is a zone that it enters.
   for _ in 0..2 {
-    expect clear_among(batch, sky, legs.elevation, legs.side, wanted, edit suspects)
-      == wanted.without(found.blocked)
+    expect clear_among(batch, sky, legs, wanted, edit suspects) == wanted.without(found.blocked)
   }
 }

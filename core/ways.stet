@@ -150,35 +150,68 @@ spec fn way_of(azimuth: Profile, elevation: Profile, verdict: Verdict) -> Way {
   }
 }
 
-// The ways to a group's targets in one turning direction, stored by field.
+// The ways to a group's targets in one turning direction, or to a group's corners, stored by field.
+// The two sides to the same targets share their elevation profiles.
 pub data Side {
   azimuth: List<Profiles>,
-  ticks: List<Row>,
+  elevation: Frozen<List<Profiles>>,
+  checked: List<Checked>,
   open: Slots,
   past_elevation_limit: Slots,
-} where azimuth.size == ticks.size <= group_size / lanes
+} where azimuth.size == elevation.value.size and azimuth.size == checked.size <= group_size / lanes
 
-pub inline fn Side.way(self, batch: Batch, elevation: [Profiles], slot: Slot) -> Way {
-  require slot < @azimuth.size * lanes, elevation.size == @azimuth.size
+// Only the first `count` slots are in use, so no other is open.
+inline fn Side.new(
+  take azimuth: List<Profiles>,
+  take elevation: Frozen<List<Profiles>>,
+  take checked: List<Checked>,
+  count: Size,
+) -> Side {
+  require azimuth.size == elevation.value.size, azimuth.size == checked.size <= group_size / lanes
+  claim identical(result.azimuth, azimuth) and identical(result.elevation, elevation)
+  claim identical(result.checked, checked)
+  claim every slot in 0..min(count, result.slots()) {
+    row = result.checked[slot / lanes]
+    result.open.has(slot) == has_bit(row.open(), slot % lanes)
+      and result.past_elevation_limit.has(slot) == has_bit(row.past_elevation_limit, slot % lanes)
+  }
 
-  @way_at(batch, elevation, slot / lanes, slot % lanes)
+  var open = Slots {}, past_elevation_limit = Slots {}
+  for row, found in checked {
+    open.rows[row] = found.open()
+    past_elevation_limit.rows[row] = found.past_elevation_limit
+  }
+
+  Side { azimuth, elevation, checked, open: open.among(Slots.first(count)), past_elevation_limit }
 }
 
-pub inline fn Side.way_at(self, batch: Batch, elevation: [Profiles], row: Size, k: Lane) -> Way {
-  require row < @azimuth.size, elevation.size == @azimuth.size
+pub inline fn Side.rows(self) -> Size { @azimuth.size }
+
+// This counts the spare lanes of the last row.
+pub inline fn Side.slots(self) -> Size { @azimuth.size * lanes }
+
+pub inline fn Side.way(self, batch: Batch, slot: Slot) -> Way {
+  require slot < @slots()
+
+  @way_at(batch, slot / lanes, slot % lanes)
+}
+
+pub inline fn Side.way_at(self, batch: Batch, row: Size, k: Lane) -> Way {
+  require row < @rows()
 
   Way {
     azimuth: @azimuth[row].get(batch.azimuth, k),
-    elevation: elevation[row].get(batch.elevation, k),
-    ticks: @ticks[row][k],
+    elevation: @elevation.value[row].get(batch.elevation, k),
+    ticks: @checked[row].ticks[k],
     is_open: @open.has(row * lanes + k),
     is_past_elevation_limit: @past_elevation_limit.has(row * lanes + k),
   }
 }
 
-// Both ways to a target have the same elevation profile.
-pub data Ways { elevation: List<Profiles>, clockwise: Side, counterclockwise: Side }
-  where clockwise.azimuth.size == elevation.size == counterclockwise.azimuth.size
+pub data Ways { clockwise: Side, counterclockwise: Side }
+  where clockwise.azimuth.size == counterclockwise.azimuth.size
+
+pub inline fn Ways.slots(self) -> Size { @clockwise.slots() }
 
 pub inline fn Ways.side(self, turn: Turn) -> read Side {
   if turn is :clockwise { @clockwise } else { @counterclockwise }
@@ -187,17 +220,14 @@ pub inline fn Ways.side(self, turn: Turn) -> read Side {
 // Gives a slot to the target at each of `places`, which has to have passed `screen`.
 pub simd fn Ways.new(batch: Batch, targets: [Pointing], places: [u16]) -> Ways {
   require places.size <= group_size, places.all(place => place < targets.size)
-  claim result.elevation.size == places.size.ceil_div(lanes)
+  claim result.clockwise.rows() == places.size.ceil_div(lanes)
   claim every slot, place in places {
-    identical(
-      result.clockwise.way(batch, result.elevation, slot),
-      way_to(batch, :clockwise, targets[place]),
-    )
+    identical(result.clockwise.way(batch, slot), way_to(batch, :clockwise, targets[place]))
   }
 
   claim every slot, place in places {
     identical(
-      result.counterclockwise.way(batch, result.elevation, slot),
+      result.counterclockwise.way(batch, slot),
       way_to(batch, :counterclockwise, targets[place]),
     )
   }
@@ -231,11 +261,10 @@ pub simd fn Ways.new(batch: Batch, targets: [Pointing], places: [u16]) -> Ways {
     elevations.push(Goals { position: elevation, speed: elevation_speed })
   }
 
-  elevation = solve(batch.elevation, elevations)
+  elevation = Frozen.of(solve(batch.elevation, elevations))
   Ways {
-    clockwise: Side(batch, :clockwise, aims, elevation, places.size),
-    counterclockwise: Side(batch, :counterclockwise, aims, elevation, places.size),
-    elevation,
+    clockwise: Side.turning(batch, :clockwise, aims, elevation, places.size),
+    counterclockwise: Side.turning(batch, :counterclockwise, aims, elevation, places.size),
   }
 }
 
@@ -249,16 +278,16 @@ pub inline fn Way.is_quicker_than(self, other: Way) -> Bool {
 }
 
 pub simd fn Ways.quicker_counterclockwise(self, batch: Batch) -> Slots {
-  claim every slot in 0..@elevation.size * lanes {
-    result.has(slot) == @counterclockwise.way(batch, @elevation, slot)
-      .is_quicker_than(@clockwise.way(batch, @elevation, slot))
+  claim every slot in 0..@slots() {
+    result.has(slot)
+      == @counterclockwise.way(batch, slot).is_quicker_than(@clockwise.way(batch, slot))
   }
 
   var found = Slots {}
-  for row in 0..@elevation.size {
+  for row in 0..@clockwise.rows() {
     found.rows[row] = lanes_where(k => {
-      left = @counterclockwise.way_at(batch, @elevation, row, k)
-      left.is_quicker_than(@clockwise.way_at(batch, @elevation, row, k))
+      left = @counterclockwise.way_at(batch, row, k)
+      left.is_quicker_than(@clockwise.way_at(batch, row, k))
     })
   }
 
@@ -305,35 +334,32 @@ inline fn Aims.goals(self, turn: Turn, extra_turns: Turns) -> Goals {
   Goals { position: row_of(k => @get(k).copy_at(turn, extra_turns)), speed: @speed }
 }
 
-simd fn Side.new(
+simd fn Side.turning(
   batch: Batch,
   turn: Turn,
   aims: [Aims],
-  elevation: [Profiles],
+  take elevation: Frozen<List<Profiles>>,
   count: Size,
 ) -> Side {
-  require elevation.size == aims.size <= group_size / lanes
-  claim result.azimuth.size == aims.size
+  require elevation.value.size == aims.size <= group_size / lanes
+  claim result.rows() == aims.size
   claim every slot in 0..min(count, aims.size * lanes) {
     identical(
-      result.way(batch, elevation, slot),
-      way_in(batch, turn, aims[slot / lanes], elevation[slot / lanes], slot % lanes),
+      result.way(batch, slot),
+      way_in(batch, turn, aims[slot / lanes], elevation.value[slot / lanes], slot % lanes),
     )
   }
 
   var azimuth = solve(batch.azimuth, aims.map(row => row.goals(turn, 0)))
-  var ticks = List<Row>(), open = Slots {}, past_elevation_limit = Slots {}
-  ticks.reserve(aims.size)
+  var checked = List<Checked>()
+  checked.reserve(aims.size)
   for row in 0..aims.size {
-    invariant azimuth.size == aims.size and ticks.size == row
+    invariant azimuth.size == aims.size and checked.size == row
 
-    found = hold_to_limits(batch, turn, aims[row], elevation[row], edit azimuth[row])
-    ticks.push(found.ticks)
-    open.rows[row] = found.open()
-    past_elevation_limit.rows[row] = found.past_elevation_limit
+    checked.push(hold_to_limits(batch, turn, aims[row], elevation.value[row], edit azimuth[row]))
   }
 
-  Side { azimuth, ticks, open: open.among(Slots.first(count)), past_elevation_limit }
+  Side(azimuth, elevation, checked, count)
 }
 
 inline fn hold_to_limits(

@@ -270,8 +270,8 @@ spec fn Choice.outcome(
   slot: Slot,
   best: Outcome,
 ) -> Outcome {
-  if slot >= ways.elevation.size * lanes or @neither.has(slot) { return best }
-  way = ways.side(@turn(slot)).way(batch, ways.elevation, slot)
+  if slot >= ways.slots() or @neither.has(slot) { return best }
+  way = ways.side(@turn(slot)).way(batch, slot)
   detour = move_for(batch, @turn(slot), way).after(route) else return best
   :move(detour)
 }
@@ -286,10 +286,10 @@ proof fn choice_is_right(
   slot: Slot,
   best: Outcome,
 ) {
-  require slot < ways.elevation.size * lanes
+  require slot < ways.slots()
 
-  spec right = ways.clockwise.way(batch, ways.elevation, slot)
-  spec left = ways.counterclockwise.way(batch, ways.elevation, slot)
+  spec right = ways.clockwise.way(batch, slot)
+  spec left = ways.counterclockwise.way(batch, slot)
   spec by_right = improves(route, right, best) and first_intrusion(batch, right, sky) is none
   spec by_left = improves(route, left, best) and first_intrusion(batch, left, sky) is none
 

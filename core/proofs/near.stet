@@ -2,26 +2,19 @@
 
 part of near
 
-spec fn is_near_in_row(
-  batch: Batch,
-  hazard: Hazard,
-  elevation: [Profiles],
-  side: Side,
-  row: Int,
-  near: u8,
-) -> Bool {
-  elevation.size == side.azimuth.size and 0 <= row < elevation.size and every k in 0..lanes {
-    has_bit(near, k) == is_near(batch, side.way_at(batch, elevation, row, k), hazard)
+spec fn is_near_in_row(batch: Batch, hazard: Hazard, side: Side, row: Int, near: u8) -> Bool {
+  0 <= row < side.rows() and every k in 0..lanes {
+    has_bit(near, k) == is_near(batch, side.way_at(batch, row, k), hazard)
   }
 }
 
 spec fn reach_in(batch: Batch, side: Side, row: Size, k: Lane) -> Reach {
-  require row < side.azimuth.size
+  require row < side.rows()
 
   Reach(
     batch.azimuth,
     side.azimuth[row].get(batch.azimuth, k),
-    side.ticks[row][k] * batch.tick_time,
+    side.checked[row].ticks[k] * batch.tick_time,
   )
 }
 

@@ -4,26 +4,21 @@ part of planner
 
 // The outcome that a slot's two ways call for.
 spec fn outcome_in(ways: Ways, batch: Batch, sky: [Zone], slot: Slot) -> Outcome {
-  require slot < ways.elevation.size * lanes
+  require slot < ways.slots()
 
-  better_of(
-    batch,
-    sky,
-    ways.clockwise.way(batch, ways.elevation, slot),
-    ways.counterclockwise.way(batch, ways.elevation, slot),
-  )
+  better_of(batch, sky, ways.clockwise.way(batch, slot), ways.counterclockwise.way(batch, slot))
 }
 
 // The decision leads to that outcome.
 spec fn Decision.is_right(self, batch: Batch, sky: [Zone], ways: Ways, slot: Slot) -> Bool {
-  if not (slot < ways.elevation.size * lanes
+  if not (slot < ways.slots()
       and slot < @right_sky.intrusions.size
       and slot < @left_sky.intrusions.size) {
     return false
   }
 
-  right = ways.clockwise.way(batch, ways.elevation, slot)
-  left = ways.counterclockwise.way(batch, ways.elevation, slot)
+  right = ways.clockwise.way(batch, slot)
+  left = ways.counterclockwise.way(batch, slot)
   if (right.is_open and right.is_past_elevation_limit)
       or (left.is_open and left.is_past_elevation_limit) {
     return true
@@ -284,10 +279,10 @@ spec fn is_known(found: Found, slot: Slot, first: Intrusion?, is_swept: Bool) ->
 }
 
 proof fn decision_is_right(decision: Decision, batch: Batch, sky: [Zone], ways: Ways, slot: Slot) {
-  require slot < ways.elevation.size * lanes
+  require slot < ways.slots()
 
-  spec right = ways.clockwise.way(batch, ways.elevation, slot)
-  spec left = ways.counterclockwise.way(batch, ways.elevation, slot)
+  spec right = ways.clockwise.way(batch, slot)
+  spec left = ways.counterclockwise.way(batch, slot)
   spec goes_right = decision.chosen.clockwise.has(slot)
   spec goes_left = decision.chosen.counterclockwise.has(slot)
   spec is_right_clear = right.is_open and not decision.right_sky.blocked.has(slot)

@@ -3,9 +3,9 @@
 part of sweep
 
 spec fn Sieve.enters(self, slot: Int, zone: Int) -> Bool {
-  0 <= slot < @elevation.size * lanes
+  0 <= slot < @side.slots()
     and 0 <= zone < @sky.size
-    and intrusion_into(@batch, @side.way(@batch, @elevation, slot), Hazard(@batch, @sky[zone])).tick
+    and intrusion_into(@batch, @side.way(@batch, slot), Hazard(@batch, @sky[zone])).tick
       <= max_ticks
 }
 
@@ -14,8 +14,7 @@ spec fn Sieve.is_blocked(self, slot: Int) -> Bool {
 
   claim result == any zone in 0..@sky.size { @enters(slot, zone) }
 
-  0 <= slot < @elevation.size * lanes
-    and first_intrusion(@batch, @side.way(@batch, @elevation, slot), @sky) is not none
+  0 <= slot < @side.slots() and first_intrusion(@batch, @side.way(@batch, slot), @sky) is not none
 }
 
 // No way has been added, and only blocked ones have been taken out.
@@ -31,15 +30,15 @@ spec fn Sieve.is_met(self, clear: Slots, trial: Trial) -> Bool {
 }
 
 spec fn Sieve.is_loaded(self, walks: Walks, k: Lane, trial: Trial, is_trimmed: Bool) -> Bool {
-  if not (trial.slot < @elevation.size * lanes and trial.zone < @sky.size) { return false }
+  if not (trial.slot < @side.slots() and trial.zone < @sky.size) { return false }
   hazard = Hazard(@batch, @sky[trial.zone])
-  walk = Walk(@side.way(@batch, @elevation, trial.slot), hazard)
+  walk = Walk(@side.way(@batch, trial.slot), hazard)
   identical(walks.get(@batch, k), if is_trimmed { walk.trimmed(@batch) } else { walk })
     and identical(walks.first_tick[k], F64(hazard.first_tick))
 }
 
 spec fn Sieve.is_near(self, trial: Trial) -> Bool {
-  trial.slot < @elevation.size * lanes
+  trial.slot < @side.slots()
     and trial.zone < @sky.size
-    and is_near(@batch, @side.way(@batch, @elevation, trial.slot), Hazard(@batch, @sky[trial.zone]))
+    and is_near(@batch, @side.way(@batch, trial.slot), Hazard(@batch, @sky[trial.zone]))
 }

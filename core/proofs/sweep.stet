@@ -4,7 +4,7 @@ part of sweep
 
 spec fn Sweep.intrusion_of(self, pair: Pair) -> Intrusion {
   if not @is_valid(pair) { return no_intrusion }
-  intrusion_into(@batch, @side.way(@batch, @elevation, pair.slot), @hazards[pair.hazard])
+  intrusion_into(@batch, @side.way(@batch, pair.slot), @hazards[pair.hazard])
 }
 
 // Walking this pair would find nothing earlier than what's been found.
@@ -30,7 +30,7 @@ spec fn Sweep.are_near(self, pairs: [Pair], is_circle: Bool) -> Bool {
 
 spec fn Sweep.is_loaded(self, walks: Walks, k: Lane, pair: Pair, is_trimmed: Bool) -> Bool {
   if not @is_valid(pair) { return false }
-  walk = Walk(@side.way(@batch, @elevation, pair.slot), @hazards[pair.hazard])
+  walk = Walk(@side.way(@batch, pair.slot), @hazards[pair.hazard])
   identical(walks.get(@batch, k), if is_trimmed { walk.trimmed(@batch) } else { walk })
     and identical(walks.first_tick[k], F64(@hazards[pair.hazard].first_tick))
 }
