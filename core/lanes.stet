@@ -88,6 +88,12 @@ pub inline fn Slots.without(self, other: Slots) -> Slots {
   rest
 }
 
+pub inline fn Slots.all() -> Slots {
+  claim every slot: Slot { result.has(slot) }
+
+  Slots { rows: [u8.max_value(); group_size / lanes] }
+}
+
 pub fn Slots.first(count: Size) -> Slots {
   claim every slot: Slot { result.has(slot) == (slot < count) }
 

@@ -151,30 +151,8 @@ pub fn Extent.zones_in(self, sky: [Zone], step: Size) -> List<Size> {
   found
 }
 
-// For each hazard, which of a side's ways are near it.
-pub simd fn find_near(batch: Batch, hazards: [Hazard], side: Side) -> List<Slots> {
-  claim result.size == hazards.size
-  claim every at, hazard in hazards {
-    every slot in 0..side.slots() {
-      result[at].has(slot) == is_near(batch, side.way(batch, slot), hazard)
-    }
-  }
-
-  var found = List.filled(hazards.size, Slots {})
-  if hazards.is_empty() { return found }
-
-  for row in 0..side.rows() { mark_row(batch, hazards, side, row, edit found) }
-
-  found
-}
-
-// The same, but only for the rows that have a wanted way.
-pub simd fn find_near_among(
-  batch: Batch,
-  hazards: [Hazard],
-  side: Side,
-  wanted: Slots,
-) -> List<Slots> {
+// For each hazard, which of a side's wanted ways are near it. It may name others in their rows.
+pub simd fn find_near(batch: Batch, hazards: [Hazard], side: Side, wanted: Slots) -> List<Slots> {
   claim result.size == hazards.size
   claim every at, hazard in hazards {
     every slot in 0..side.slots() {
@@ -185,6 +163,8 @@ pub simd fn find_near_among(
   }
 
   var found = List.filled(hazards.size, Slots {})
+  if hazards.is_empty() { return found }
+
   for row in 0..side.rows() {
     if wanted.rows[row] != 0 { mark_row(batch, hazards, side, row, edit found) }
   }

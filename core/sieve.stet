@@ -38,227 +38,156 @@ pub fn clear_among(
     return wanted.without(found.blocked)
   }
 
-  sieve = Sieve { batch, sky, side }
-  var clear = wanted, rows = List<Walks>()
-  sieve.try_suspects(edit clear, edit suspects, edit rows)
+  var sieve = Sieve { batch, sky, side, clear: wanted }
+  sieve.culprits.reserve(suspects.size)
+  spec first = sieve
+  sieve.try_suspects(suspects)
   for step in coarse_steps {
-    invariant sieve.has_sifted(wanted, clear)
+    invariant sieve.is_sifted_from(first)
 
-    if step < sky.size { sieve.try_every(step, edit clear, edit suspects, edit rows) }
+    if step < sky.size { sieve.try_every(step) }
   }
 
-  sieve.try_every(1, edit clear, edit suspects, edit rows)
-  clear
+  sieve.try_every(1)
+  for culprit in sieve.culprits {
+    if culprit.slot < suspects.size { suspects[culprit.slot] = culprit.zone }
+  }
+
+  sieve.clear
 }
 
-type Sieve { batch: Batch, sky: [Zone], side: read Side }
-
-// A way, and the index of a zone that it may enter.
-data Trial { slot: Slot, zone: Size }
-
-inline fn Sieve.is_valid(self, trial: Trial, count: Size) -> Bool {
-  trial.slot < count and trial.zone < @sky.size
+// The ways that haven't been ruled out yet, and a culprit for each that has.
+type Sieve {
+  batch: Batch,
+  sky: [Zone],
+  side: read Side,
+  clear: Slots,
+  culprits: List<Culprit> = [],
 }
 
-fn Sieve.try_suspects(self, edit clear: Slots, edit suspects: [Size], edit rows: List<Walks>) {
+// A way's slot, and the index in the sky of a zone that it enters.
+data Culprit { slot: Slot, zone: Size }
+
+// Holds each way to its own suspect. Neighbors often have the same one, and share its hazard.
+fn Sieve.try_suspects(edit self, suspects: [Size]) {
   require suspects.size <= @side.slots()
-  claim @has_sifted(old clear, clear)
+  claim @is_sifted_from(old self)
 
-  var trials = List<Trial>()
-  trials.reserve(suspects.size)
-  for slot in clear.each(suspects.size) {
-    if suspects[slot] < @sky.size { trials.push(Trial { slot, zone: suspects[slot] }) }
+  (batch, sky, side) = (@batch, @sky, @side)
+  var zones = List<Size>(), hazards = List<Hazard>(), pairs = List<Pair>()
+  zones.reserve(suspects.size)
+  hazards.reserve(suspects.size)
+  pairs.reserve(suspects.size)
+  for slot in @clear.each(suspects.size) {
+    invariant zones.size == hazards.size
+    invariant pairs.all(pair => pair.slot < side.slots() and pair.hazard < hazards.size)
+    invariant @is_own(Pairing { batch, side, hazards }, zones)
+    invariant every pair in pairs { Pairing { batch, side, hazards }.is_near(pair) }
+
+    zone = suspects[slot]
+    if zone >= sky.size { continue }
+    if zones.last() != zone {
+      zones.push(zone)
+      hazards.push(Hazard(batch, sky[zone]))
+    }
+
+    pair = Pair { slot, hazard: hazards.size - 1 }
+    if comes_near(batch, side.way(batch, slot), hazards[pair.hazard]) { pairs.push(pair) }
   }
 
-  @try_all(trials, edit clear, edit suspects, edit rows)
+  var queue = Queue(batch, side, hazards)
+  for pair in pairs {
+    invariant identical(queue.pairing, Pairing { batch, side, hazards })
+
+    queue.add(pair)
+  }
+
+  @rule_out(queue.walk_until(0), zones)
 }
 
-fn Sieve.try_every(
-  self,
-  step: Size,
-  edit clear: Slots,
-  edit suspects: [Size],
-  edit rows: List<Walks>,
-) {
-  require step > 0, suspects.size <= @side.slots()
-  claim @has_sifted(old clear, clear)
-  claim every slot in 0..suspects.size { not (step == 1 and clear.has(slot) and @is_blocked(slot)) }
+// Holds the ways to every `step`th zone.
+fn Sieve.try_every(edit self, step: Size) {
+  require step > 0
+  claim @is_sifted_from(old self)
+  claim every slot: Slot {
+    not (step == 1 and @clear.has(slot) and is_blocked(@batch, @sky, @side, slot))
+  }
 
-  if clear.is_empty() { return }
+  if @clear.is_empty() { return }
 
-  zones = Extent(@batch, @side, clear).zones_in(@sky, step)
+  zones = Extent(@batch, @side, @clear).zones_in(@sky, step)
   for part in 0..zones.size.ceil_div(zones_at_once) {
-    invariant @has_sifted(old clear, clear)
-    invariant every slot in 0..suspects.size {
-      every at, zone in zones {
-        at >= part * zones_at_once or @is_met(clear, Trial { slot, zone })
-      }
+    invariant @is_sifted_from(old self)
+    invariant every slot: Slot {
+      every at, zone in zones { at >= part * zones_at_once or @is_met(slot, zone) }
     }
 
     first = part * zones_at_once
-    trials = @trials_of(zones[first..min(first + zones_at_once, zones.size)], clear, suspects.size)
-    @try_all(trials, edit clear, edit suspects, edit rows)
-    if clear.is_empty() { return }
+    @try_zones(zones[first..min(first + zones_at_once, zones.size)])
+    if @clear.is_empty() { return }
   }
 }
 
-// A trial of each zone for each way that's near it.
-fn Sieve.trials_of(self, zones: [Size], wanted: Slots, count: Size) -> List<Trial> {
-  require zones.all(zone => zone < @sky.size), count <= @side.slots()
-  claim result.all(trial => @is_valid(trial, count))
-  claim every slot in 0..count {
-    every zone in zones {
-      result.has(Trial { slot, zone }) or @is_met(wanted, Trial { slot, zone })
-    }
+// Holds each way to the zones that it's near, until one rules it out.
+fn Sieve.try_zones(edit self, zones: [Size]) {
+  require zones.all(zone => zone < @sky.size)
+  claim @is_sifted_from(old self)
+  claim every slot: Slot {
+    every zone in zones { @is_met(slot, zone) }
   }
 
-  hazards = zones.map(zone => Hazard(@batch, @sky[zone]))
-  near = find_near_among(@batch, hazards, @side, wanted)
-  var trials = List<Trial>()
-  for at, zone in zones {
-    invariant every slot in 0..count {
+  (batch, sky, side) = (@batch, @sky, @side)
+  hazards = zones.map(zone => Hazard(batch, sky[zone]))
+  near = find_near(batch, hazards, side, @clear)
+  var queue = Queue(batch, side, hazards)
+  for at in 0..zones.size {
+    invariant @is_sifted_from(old self) and @is_own(queue.pairing, zones)
+    invariant every slot: Slot {
       every done in 0..at {
-        not (wanted.has(slot) and near[done].has(slot))
-          or trials.has(Trial { slot, zone: zones[done] })
+        @is_met(slot, zones[done]) or queue.has(Pair { slot, hazard: done })
       }
     }
 
     if near[at].is_empty() { continue }
-    spec before = trials
-    for slot in near[at].among(wanted).each(count) {
-      invariant trials.all(trial => @is_valid(trial, count))
-      invariant every trial in before { trials.has(trial) }
-      invariant every other in 0..count {
-        not (wanted.has(other) and near[at].has(other))
-          or _rest.has(other)
-          or trials.has(Trial { slot: other, zone })
+    spec before = queue
+    for slot in near[at].among(@clear).each(side.slots()) {
+      invariant identical(queue.pairing, before.pairing)
+      invariant every pair: Pair {
+        if before.has(pair) { queue.has(pair) }
       }
 
-      trials.push(Trial { slot, zone })
+      invariant every other: Slot {
+        if other < side.slots() and @clear.has(other) and near[at].has(other) {
+          _rest.has(other) or queue.has(Pair { slot: other, hazard: at })
+        } else {
+          not _rest.has(other)
+        }
+      }
+
+      queue.add(Pair { slot, hazard: at })
     }
+
+    @rule_out(queue.walk_until(pairs_at_once - 1), zones)
   }
 
-  trials
+  @rule_out(queue.walk_until(0), zones)
 }
 
-fn Sieve.try_all(
-  self,
-  trials: [Trial],
-  edit clear: Slots,
-  edit suspects: [Size],
-  edit rows: List<Walks>,
-) {
-  require suspects.size <= @side.slots(), trials.all(trial => @is_valid(trial, suspects.size))
-  claim @has_sifted(old clear, clear)
-  claim every trial in trials { @is_met(clear, trial) }
-
-  @try_kind(trials, false, edit clear, edit suspects, edit rows)
-  @try_kind(trials, true, edit clear, edit suspects, edit rows)
-}
-
-// Circles and rectangles are walked apart. A way that's been ruled out meanwhile is passed over.
-fn Sieve.try_kind(
-  self,
-  trials: [Trial],
-  is_circle: Bool,
-  edit clear: Slots,
-  edit suspects: [Size],
-  edit rows: List<Walks>,
-) {
-  require suspects.size <= @side.slots(), trials.all(trial => @is_valid(trial, suspects.size))
-  claim @has_sifted(old clear, clear)
-  claim every trial in trials { @is_circle(trial) != is_circle or @is_met(clear, trial) }
-
-  var waiting = List<Trial>()
-  waiting.reserve(pairs_at_once)
-  for at, trial in trials {
-    invariant every done in 0..at {
-      @is_circle(trials[done]) != is_circle
-        or @is_met(clear, trials[done])
-        or waiting.has(trials[done])
-    }
-
-    if not clear.has(trial.slot) or @is_circle(trial) != is_circle { continue }
-    waiting.push(trial)
-    if waiting.size == pairs_at_once {
-      @walk(waiting, is_circle, edit clear, edit suspects, edit rows)
-      waiting.clear()
-    }
+// The entries' hazards were made from these zones.
+inline fn Sieve.rule_out(edit self, entries: [Entry], zones: [Size]) {
+  require entries.all(entry => entry.pair.hazard < zones.size)
+  proved require every entry in entries {
+    enters(@batch, @sky, @side, entry.pair.slot, zones[entry.pair.hazard])
   }
 
-  if not waiting.is_empty() {
-    @walk(waiting, is_circle, edit clear, edit suspects, edit rows)
+  claim @is_sifted_from(old self)
+  claim every entry in entries { not @clear.has(entry.pair.slot) }
+
+  for at, entry in entries {
+    invariant @is_sifted_from(old self)
+    invariant every done in 0..at { not @clear.has(entries[done].pair.slot) }
+
+    @clear.remove(entry.pair.slot)
+    @culprits.push(Culprit { slot: entry.pair.slot, zone: zones[entry.pair.hazard] })
   }
-}
-
-inline fn Sieve.is_circle(self, trial: Trial) -> Bool {
-  require trial.zone < @sky.size
-
-  @sky[trial.zone].cone is not none
-}
-
-simd fn Sieve.walk(
-  self,
-  trials: [Trial],
-  is_circle: Bool,
-  edit clear: Slots,
-  edit suspects: [Size],
-  edit rows: List<Walks>,
-) {
-  require trials.size <= pairs_at_once, suspects.size <= @side.slots()
-  require trials.all(trial => @is_valid(trial, suspects.size))
-  proved require every trial in trials { @is_circle(trial) == is_circle }
-  claim @has_sifted(old clear, clear)
-  claim every trial in trials { @is_met(clear, trial) }
-
-  count = trials.size.ceil_div(lanes)
-  rows.grow_to(count, Walks {})
-  near = @load(trials, edit rows[..count])
-  entered = near & walk_rows(@batch, rows[..count], is_circle).inside
-  prove every at, trial in trials { has_bit(entered, at) == @enters(trial.slot, trial.zone) }
-
-  for at in each_bit(entered, trials.size) {
-    invariant every other in 0..64 {
-      if _rest.has(other) { other < trials.size and has_bit(entered, other) }
-    }
-
-    invariant every other, trial in trials { _rest.has(other) or @is_met(clear, trial) }
-
-    clear.remove(trials[at].slot)
-    suspects[trials[at].slot] = trials[at].zone
-  }
-}
-
-// Gives a lane to each trial, and returns a bit for each whose way is near its zone.
-inline fn Sieve.load(self, trials: [Trial], edit rows: [Walks]) -> u64 {
-  require trials.size <= pairs_at_once, trials.size <= rows.size * lanes
-  require trials.all(trial => @is_valid(trial, @side.slots()))
-  claim every at, trial in trials { @is_loaded(rows[at / lanes], at % lanes, trial, true) }
-  claim every at, trial in trials { has_bit(result, at) == @is_near(trial) }
-
-  batch = @batch
-  var near: u64 = 0
-  for at, trial in trials {
-    invariant every done in 0..at {
-      @is_loaded(rows[done / lanes], done % lanes, trials[done], false)
-    }
-
-    invariant every done in 0..64 {
-      has_bit(near, done) == (done < at and @is_near(trials[done]))
-    }
-
-    (way, hazard) = (@side.way(batch, trial.slot), Hazard(batch, @sky[trial.zone]))
-    rows[at / lanes].set(at % lanes, Walk(way, hazard), F64(hazard.first_tick))
-    if comes_near(batch, way, hazard) { near |= u64(1) << at }
-  }
-
-  for row in 0..rows.size {
-    invariant every at, trial in trials {
-      @is_loaded(rows[at / lanes], at % lanes, trial, at / lanes < row)
-    }
-
-    rows[row].trim(batch, used: trials.size - row * lanes)
-  }
-
-  near
 }

@@ -1,18 +1,16 @@
 // Finds the first tick at which each of a side's ways is in forbidden sky, in its move or its stop.
-// A lane takes one way and one hazard that it comes near.
 
 part sieve, proofs/sieve, proofs/sweep
 
-import ./lanes { Lane, Slot, Slots, each_bit, group_size, lanes }
-import ./mount { max_ticks, to_tick }
+import ./lanes { Slot, Slots, group_size }
+import ./mount { max_ticks }
 import ./move { Intrusion }
 import ./near {
-  Extent, Hazard, are_in_order, are_all_in, comes_near, find_near, find_near_among, hazards_along,
-  is_listed, is_near,
+  Extent, Hazard, are_in_order, are_all_in, comes_near, find_near, hazards_along, is_listed,
+  is_near,
 }
+import ./pairs { Entry, Pair, Pairing, Queue, entry_tick, pairs_at_once }
 import ./sky { Zone }
-import ./walk { Walk }
-import ./walkers { Finishes, Walks, rows_at_once, walk_rows }
 import ./ways { Batch, Side, Way }
 
 // This comes after every real intrusion.
@@ -49,13 +47,8 @@ spec fn intrusion_into(batch: Batch, way: Way, hazard: Hazard) -> Intrusion {
   claim not is_before(result, soonest_into(hazard))
   claim result == no_intrusion or result.tick <= max_ticks
 
-  (walk, is_circle) = (Walk(way, hazard).trimmed(batch), hazard.zone.cone is not none)
-  finish = walk.finish(batch, is_circle, F64(hazard.first_tick))
-  if is_near(batch, way, hazard) and walk.approach(batch, is_circle, finish).is_inside() {
-    Intrusion { patch: hazard.zone.index, tick: finish.to_int_clamped(0, max_ticks) }
-  } else {
-    no_intrusion
-  }
+  tick = entry_tick(batch, way, hazard) else return no_intrusion
+  Intrusion { patch: hazard.zone.index, tick }
 }
 
 inline fn soonest_into(hazard: Hazard) -> Intrusion {
@@ -88,7 +81,7 @@ pub fn Sweep.new(batch: Batch, sky: [Zone], side: Side) -> Sweep {
 
   hazards = hazards_along(batch, sky, side)
 
-  near = find_near(batch, hazards, side)
+  near = find_near(batch, hazards, side, Slots.all())
   Sweep { batch, sky, side, hazards, near }
 }
 
@@ -122,15 +115,6 @@ spec fn Sweep.earliest_for(self, slot: Int) -> Intrusion {
   earliest(@batch, @side.way(@batch, slot), @sky, @sky.size)
 }
 
-// A way, and the index of a hazard that it's near.
-data Pair { slot: Slot, hazard: Size }
-
-inline fn Sweep.is_valid(self, pair: Pair) -> Bool {
-  pair.slot < @side.slots() and pair.hazard < @hazards.size
-}
-
-const pairs_at_once = rows_at_once * lanes
-
 // Finds which of the `wanted` ways enter forbidden sky, and where.
 pub fn Sweep.walk(self, wanted: Slots, edit found: Found) {
   require found.intrusions.size == @side.slots()
@@ -140,33 +124,26 @@ pub fn Sweep.walk(self, wanted: Slots, edit found: Found) {
     if wanted.has(slot) or @is_swept(old found, slot) { @is_swept(found, slot) }
   }
 
-  var circles = List<Pair>(), rectangles = List<Pair>(), rows = List<Walks>()
-  var pending = wanted
-  for at, hazard in @hazards {
-    invariant @has_improved(old found, found)
-      and @are_near(circles, true)
-      and @are_near(rectangles, false)
+  if wanted.is_empty() { return }
+
+  var queue = Queue(@batch, @side, @hazards), pending = wanted
+  for at in 0..@hazards.size {
+    invariant @has_improved(old found, found) and @is_own(queue)
     invariant every slot in 0..found.intrusions.size {
       every other in 0..@hazards.size {
         pair = Pair { slot, hazard: other }
         if wanted.has(slot) and (other < at or not pending.has(slot)) {
-          @is_met(found, pair) or circles.has(pair) or rectangles.has(pair)
+          @is_met(found, pair) or queue.has(pair)
         }
       }
     }
 
     if @near[at].is_empty() { continue }
-    if hazard.zone.cone is none {
-      @pair_up(at, found, edit pending, edit rectangles)
-      @walk_until(pairs_at_once - 1, false, edit rectangles, edit rows, edit found)
-    } else {
-      @pair_up(at, found, edit pending, edit circles)
-      @walk_until(pairs_at_once - 1, true, edit circles, edit rows, edit found)
-    }
+    @pair_up(at, found, edit pending, edit queue)
+    @note(queue.walk_until(pairs_at_once - 1), edit found)
   }
 
-  @walk_until(0, true, edit circles, edit rows, edit found)
-  @walk_until(0, false, edit rectangles, edit rows, edit found)
+  @note(queue.walk_until(0), edit found)
   prove every slot in 0..found.intrusions.size {
     every other in 0..@hazards.size {
       if wanted.has(slot) { @is_met(found, Pair { slot, hazard: other }) }
@@ -175,19 +152,20 @@ pub fn Sweep.walk(self, wanted: Slots, edit found: Found) {
 }
 
 // Adds a pair for each pending way that's near a hazard.
-inline fn Sweep.pair_up(self, at: Size, found: Found, edit pending: Slots, edit pairs: List<Pair>) {
+inline fn Sweep.pair_up(self, at: Size, found: Found, edit pending: Slots, edit queue: Queue) {
   require at < @hazards.size, found.intrusions.size == @side.slots()
-  require pairs.all(pair => @is_valid(pair))
-  spec is_circle = @hazards[at].zone.cone is not none
-  proved require @are_near(pairs, is_circle)
-  claim pairs.all(pair => @is_valid(pair))
-  claim @are_near(pairs, is_circle)
-  claim every pair in old pairs { pairs.has(pair) }
+  require queue.pairing.hazards.size == @hazards.size, queue.pairing.side.slots() == @side.slots()
+  proved require @is_own(queue)
+  claim identical(queue.pairing, old queue.pairing)
+  claim every pair: Pair {
+    if (old queue).has(pair) { queue.has(pair) }
+  }
+
   claim every slot in 0..found.intrusions.size {
     if (old pending).has(slot) {
       pair = Pair { slot, hazard: at }
       if pending.has(slot) {
-        pairs.has(pair) or @is_met(found, pair)
+        queue.has(pair) or @is_met(found, pair)
       } else {
         every later in at..@hazards.size { @is_met(found, Pair { slot, hazard: later }) }
       }
@@ -198,9 +176,11 @@ inline fn Sweep.pair_up(self, at: Size, found: Found, edit pending: Slots, edit 
 
   soonest = soonest_into(@hazards[at])
   for slot in @near[at].among(pending).each(found.intrusions.size) {
-    invariant pairs.all(pair => @is_valid(pair))
-    invariant @are_near(pairs, is_circle)
-    invariant every pair in old pairs { pairs.has(pair) }
+    invariant identical(queue.pairing, old queue.pairing)
+    invariant every pair: Pair {
+      if (old queue).has(pair) { queue.has(pair) }
+    }
+
     invariant every other: Slot {
       if _rest.has(other) { other < found.intrusions.size and @near[at].has(other) }
     }
@@ -210,7 +190,7 @@ inline fn Sweep.pair_up(self, at: Size, found: Found, edit pending: Slots, edit 
         if pending.has(other) {
           _rest.has(other)
             or not @near[at].has(other)
-            or pairs.has(Pair { slot: other, hazard: at })
+            or queue.has(Pair { slot: other, hazard: at })
         } else {
           is_before(found.intrusions[other], soonest)
         }
@@ -223,102 +203,28 @@ inline fn Sweep.pair_up(self, at: Size, found: Found, edit pending: Slots, edit 
     if is_before(found.intrusions[slot], soonest) {
       pending.remove(slot)
     } else {
-      pairs.push(Pair { slot, hazard: at })
+      queue.add(Pair { slot, hazard: at })
     }
   }
 }
 
-// Walks pairs from the end of the list, until there are no more than `most`.
-inline fn Sweep.walk_until(
-  self,
-  most: Size,
-  is_circle: Bool,
-  edit pairs: List<Pair>,
-  edit rows: List<Walks>,
-  edit found: Found,
-) {
+inline fn Sweep.note(self, entries: [Entry], edit found: Found) {
   require found.intrusions.size == @side.slots()
-  require pairs.all(pair => @is_valid(pair))
-  proved require @is_true(found), @are_near(pairs, is_circle)
-  claim pairs.all(pair => @is_valid(pair))
-  claim pairs.size <= most and found.intrusions.size == old found.intrusions.size
-  claim @has_improved(old found, found) and @are_near(pairs, is_circle)
-  claim every pair in old pairs { pairs.has(pair) or @is_met(found, pair) }
-
-  while pairs.size > most {
-    invariant @has_improved(old found, found) and pairs.is_prefix_of(old pairs)
-
-    rest = max(pairs.size - pairs_at_once, 0)
-    @walk_pairs(pairs[rest..], is_circle, edit rows, edit found)
-    pairs.truncate(rest)
-  }
-}
-
-simd fn Sweep.walk_pairs(
-  self,
-  pairs: [Pair],
-  is_circle: Bool,
-  edit rows: List<Walks>,
-  edit found: Found,
-) {
-  require pairs.size <= pairs_at_once, found.intrusions.size == @side.slots()
-  require pairs.all(pair => @is_valid(pair))
-  proved require @is_true(found), @are_near(pairs, is_circle)
-  claim found.intrusions.size == old found.intrusions.size
-  claim @has_improved(old found, found)
-  claim every pair in pairs { @is_met(found, pair) }
-
-  count = pairs.size.ceil_div(lanes)
-  rows.grow_to(count, Walks {})
-  @load(pairs, edit rows[..count])
-  finishes = walk_rows(@batch, rows[..count], is_circle)
-  @note_finishes(pairs, finishes, edit found)
-}
-
-fn Sweep.note_finishes(self, pairs: [Pair], finishes: Finishes, edit found: Found) {
-  require pairs.size <= pairs_at_once, found.intrusions.size == @side.slots()
-  require pairs.all(pair => @is_valid(pair))
-  proved require @is_true(found), @are_finishes_of(pairs, finishes)
-  claim found.intrusions.size == old found.intrusions.size
-  claim @has_improved(old found, found)
-  claim every pair in pairs { @is_met(found, pair) }
-
-  for at in each_bit(finishes.inside, pairs.size) {
-    invariant every other in 0..64 {
-      if _rest.has(other) { other < pairs.size and has_bit(finishes.inside, other) }
-    }
-
-    invariant every other, pair in pairs { _rest.has(other) or @is_met(found, pair) }
-
-    pair = pairs[at]
-    tick = to_tick(finishes.tick[at / lanes][at % lanes])
-    found.note(pair.slot, Intrusion { patch: @hazards[pair.hazard].zone.index, tick })
-  }
-}
-
-// Gives a lane to each pair.
-inline fn Sweep.load(self, pairs: [Pair], edit rows: [Walks]) {
-  require pairs.size <= rows.size * lanes
-  require pairs.all(pair => @is_valid(pair))
-  claim every at, pair in pairs { @is_loaded(rows[at / lanes], at % lanes, pair, true) }
-
-  batch = @batch
-  for at, pair in pairs {
-    invariant every done in 0..at {
-      @is_loaded(rows[done / lanes], done % lanes, pairs[done], false)
-    }
-
-    hazard = @hazards[pair.hazard]
-    walk = Walk(@side.way(batch, pair.slot), hazard)
-    rows[at / lanes].set(at % lanes, walk, F64(hazard.first_tick))
+  require entries.all(
+    entry => entry.pair.slot < @side.slots() and entry.pair.hazard < @hazards.size
+  )
+  proved require @is_true(found), @pairing().are_true(entries)
+  claim found.intrusions.size == old found.intrusions.size and @has_improved(old found, found)
+  claim every pair: Pair {
+    if pair.slot < @side.slots() and @pairing().is_reported(entries, pair) { @is_met(found, pair) }
   }
 
-  for row in 0..rows.size {
-    invariant every at, pair in pairs {
-      @is_loaded(rows[at / lanes], at % lanes, pair, at / lanes < row)
-    }
+  for at, entry in entries {
+    invariant @has_improved(old found, found)
+    invariant every done in 0..at { @is_met(found, entries[done].pair) }
 
-    rows[row].trim(batch, used: pairs.size - row * lanes)
+    patch = @hazards[entry.pair.hazard].zone.index
+    found.note(entry.pair.slot, Intrusion { patch, tick: entry.tick })
   }
 }
 
