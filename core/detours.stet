@@ -1,5 +1,9 @@
 // Gives a detour to each target whose move is closed by forbidden sky, if that's an improvement.
-// A last leg is planned like any direct move, from the end of a route.
+// The routes to the waypoints are found once for a batch. Each group of targets then tries the
+// routes in turn, with a last leg from the end of each, which is planned like any direct move.
+//
+// A target's place is its index in its group. Only some need a last leg from a given route, and
+// each of those is given a slot, so `places` says whose way is in each slot.
 
 part of planner
 
@@ -79,8 +83,8 @@ fn Planner.steer(self, start: Pointing, targets: [Pointing], edit outcomes: [Out
     every place, target in targets { identical(outcomes[place], outcome_for(batch, @sky, target)) }
   claim every place, target in targets { @is_outcome(start, target, outcomes[place]) }
 
-  blocked = find_blocked(@batch_from(start), targets, outcomes)
-  if not blocked.has(true) { return }
+  needs_detour = find_blocked(@batch_from(start), targets, outcomes)
+  if not needs_detour.has(true) { return }
 
   routes = @routes(start)
   outcomes.parallel_chunks(group_size, (first, edit group) => {
@@ -88,7 +92,7 @@ fn Planner.steer(self, start: Pointing, targets: [Pointing], edit outcomes: [Out
       direct = outcome_for(batch, @sky, target)
       identical(
         outcomes[place],
-        if place < first and blocked[place] {
+        if place < first and needs_detour[place] {
           @best_by(routes, routes.size, target, direct)
         } else {
           direct
@@ -97,50 +101,11 @@ fn Planner.steer(self, start: Pointing, targets: [Pointing], edit outcomes: [Out
     }
 
     end = first + group.size
-    @steer_group(routes, targets[first..end], blocked[first..end], edit group)
+    @steer_group(routes, targets[first..end], places_of(needs_detour[first..end]), edit group)
   })
 }
 
-fn Planner.steer_group(
-  self,
-  routes: [Frozen<Route>],
-  targets: [Pointing],
-  blocked: [Bool],
-  edit outcomes: [Outcome],
-) {
-  require targets.size == outcomes.size <= group_size, blocked.size == targets.size
-  claim every place, target in targets {
-    direct = (old outcomes)[place]
-    identical(
-      outcomes[place],
-      if blocked[place] { @best_by(routes, routes.size, target, direct) } else { direct },
-    )
-  }
-
-  places = places_of(blocked)
-  if places.is_empty() { return }
-
-  var suspects = [[Size(0); group_size]; 2]
-  for route in routes {
-    @try_route(route, targets, places, edit suspects, edit outcomes)
-  }
-}
-
-// For each turning direction and each place in a group, the zone that last blocked a leg there.
-type Suspects = [[Size; group_size]; 2]
-
-fn places_of(blocked: [Bool]) -> List<Size> {
-  claim result.size <= blocked.size and result.all(place => place < blocked.size)
-  claim every place in 0..blocked.size { result.has(place) == blocked[place] }
-
-  var places = List<Size>()
-  for place in 0..blocked.size {
-    if blocked[place] { places.push(place) }
-  }
-
-  places
-}
-
+// Returns a flag for each target, which says whether its move is blocked.
 fn find_blocked(batch: Batch, targets: [Pointing], outcomes: [Outcome]) -> List<Bool> {
   require targets.size == outcomes.size
   claim result.size == targets.size
@@ -148,15 +113,15 @@ fn find_blocked(batch: Batch, targets: [Pointing], outcomes: [Outcome]) -> List<
     result[place] == is_blocked(outcome_for(batch, [], target), outcomes[place])
   }
 
-  var blocked = List.filled(targets.size, false)
-  blocked.parallel_chunks(group_size, (first, edit group) => {
+  var flags = List.filled(targets.size, false)
+  flags.parallel_chunks(group_size, (first, edit group) => {
     in_open_sky = open_sky_outcomes(batch, targets[first..first + group.size])
     for at in 0..group.size {
       group[at] = is_blocked(in_open_sky[at], outcomes[first + at])
     }
   })
 
-  blocked
+  flags
 }
 
 // Whether a target would get a move with no patches, and forbidden sky closes that move.
@@ -175,48 +140,90 @@ fn open_sky_outcomes(batch: Batch, targets: [Pointing]) -> List<Outcome> {
   outcomes
 }
 
-// Tries a last leg from the end of a route to the target at each of the blocked places.
+fn places_of(flags: [Bool]) -> List<Size> {
+  claim result.size <= flags.size and result.all(place => place < flags.size)
+  claim every place in 0..flags.size { result.has(place) == flags[place] }
+
+  var places = List<Size>()
+  for place in 0..flags.size {
+    if flags[place] { places.push(place) }
+  }
+
+  places
+}
+
+// For each place in a group, the sieve's suspect in each turning direction.
+data Suspects { clockwise: [Size; group_size], counterclockwise: [Size; group_size] }
+
+// Tries every route for the targets at these places.
+fn Planner.steer_group(
+  self,
+  routes: [Frozen<Route>],
+  targets: [Pointing],
+  places: [Size],
+  edit outcomes: [Outcome],
+) {
+  require targets.size == outcomes.size <= group_size, places.size <= targets.size
+  require places.all(place => place < targets.size)
+  claim every place, target in targets {
+    direct = (old outcomes)[place]
+    identical(
+      outcomes[place],
+      if places.has(place) { @best_by(routes, routes.size, target, direct) } else { direct },
+    )
+  }
+
+  if places.is_empty() { return }
+
+  var suspects = Suspects { clockwise: [0; group_size], counterclockwise: [0; group_size] }
+  for route in routes {
+    @try_route(route, targets, places, edit suspects, edit outcomes)
+  }
+}
+
+// Tries a last leg from the end of a route to the target at each of these places.
 fn Planner.try_route(
   self,
   route: Frozen<Route>,
   targets: [Pointing],
-  blocked: [Size],
+  places: [Size],
   edit suspects: Suspects,
   edit outcomes: [Outcome],
 ) {
-  require targets.size == outcomes.size <= group_size, blocked.size <= targets.size
-  require blocked.all(place => place < targets.size)
+  require targets.size == outcomes.size <= group_size, places.size <= targets.size
+  require places.all(place => place < targets.size)
   claim every place, target in targets {
     before = (old outcomes)[place]
     identical(
       outcomes[place],
-      if blocked.has(place) { @better_by(route, target, before) } else { before },
+      if places.has(place) { @better_by(route, target, before) } else { before },
     )
   }
 
-  var places = blocked.filter(place => route.cost() < cost_of(outcomes[place]))
-  if places.is_empty() { return }
+  // A last leg can only help if the route costs less than the target's outcome so far.
+  var hopeful = places.filter(place => route.cost() < cost_of(outcomes[place]))
+  if hopeful.is_empty() { return }
 
   seconds = F64(route.end.tick) / @mount.ticks_per_second
   batch = @batch_from(route.end.pointing())
-  places.retain(place => needs_slot(batch, drifted(targets[place], seconds)))
-  later = places.map(place => drifted(targets[place], seconds))
+  hopeful.retain(place => needs_slot(batch, drifted(targets[place], seconds)))
+  later = hopeful.map(place => drifted(targets[place], seconds))
   prove every place, target in targets {
-    if blocked.has(place) and not places.has(place) {
+    if places.has(place) and not hopeful.has(place) {
       identical(@better_by(route, target, outcomes[place]), outcomes[place])
     }
   }
 
   spec answers =
     range_list(0, targets.size).map(place => @better_by(route, targets[place], outcomes[place]))
-  prove every slot, place in places {
+  prove every slot, place in hopeful {
     identical(
       answers[place],
       improved(route, outcome_for(batch, @sky, later[slot]), outcomes[place]),
     )
   }
 
-  @try_last_legs(batch, route, later, places, proof_only(answers), edit suspects, edit outcomes)
+  @try_last_legs(batch, route, later, hopeful, proof_only(answers), edit suspects, edit outcomes)
 }
 
 // Each target is where it will be at the route's end, and has its outcome at one of the places.
@@ -246,8 +253,17 @@ fn Planner.try_last_legs(
   }
 
   ways = Ways(batch, targets, List.filled_by(targets.size, slot => u16(slot)))
-  right = @improving(batch, route, ways, :clockwise, places, outcomes, edit suspects)
-  left = @improving(batch, route, ways, :counterclockwise, places, outcomes, edit suspects)
+  (so_far, best) = (route.cost(), places.map(place => cost_of(outcomes[place])))
+  right = improving(batch, @sky, ways.clockwise, so_far, best, places, edit suspects.clockwise)
+  left = improving(
+    batch,
+    @sky,
+    ways.counterclockwise,
+    so_far,
+    best,
+    places,
+    edit suspects.counterclockwise,
+  )
   chosen = choose(right, left, ways.quicker_counterclockwise(batch))
   prove every slot, place in places {
     identical(answers[place], improved(route, outcome_in(ways, batch, @sky, slot), outcomes[place]))
@@ -281,54 +297,6 @@ fn Planner.try_last_legs(
 
 inline fn Choice.turn(self, slot: Slot) -> Turn {
   if @clockwise.has(slot) { :clockwise } else { :counterclockwise }
-}
-
-// The clear ways in one direction that would make a detour of less cost than their targets'
-// outcomes. The cost is tested first, since it rules out most ways with no search of the sky.
-fn Planner.improving(
-  self,
-  batch: Batch,
-  route: Frozen<Route>,
-  ways: Ways,
-  turn: Turn,
-  places: [Size],
-  outcomes: [Outcome],
-  edit suspects: Suspects,
-) -> Slots {
-  require places.size <= ways.slots(), outcomes.size <= group_size
-  require places.all(place => place < outcomes.size)
-  claim every slot, place in places {
-    way = ways.side(turn).way(batch, slot)
-    result.has(slot)
-      == (improves(route, way, outcomes[place]) and first_intrusion(batch, way, @sky) is none)
-  }
-
-  claim every slot in 0..places.size { is_countable(ways.side(turn).way(batch, slot)) }
-
-  side = ways.side(turn)
-  var wanted = Slots {}
-  for slot in side.open.each(places.size) {
-    invariant every other: Slot {
-      not _rest.has(other) or (side.open.has(other) and other < places.size)
-    }
-
-    invariant every other, place in places {
-      way = side.way(batch, other)
-      wanted.has(other) == (not _rest.has(other) and improves(route, way, outcomes[place]))
-        and (_rest.has(other) or is_countable(way))
-    }
-
-    ticks = route.end.tick + to_tick(side.way(batch, slot).ticks)
-    cost = Cost { ticks, waypoints: route.legs.size }
-    if cost < cost_of(outcomes[places[slot]]) { wanted.add(slot) }
-  }
-
-  if wanted.is_empty() { return wanted }
-
-  var by_slot = places.map(place => suspects[Int(turn)][place])
-  clear = clear_among(batch, @sky, side, wanted, edit by_slot)
-  for slot, place in places { suspects[Int(turn)][place] = by_slot[slot] }
-  clear
 }
 
 inline fn cost_of(outcome: Outcome) -> Cost {

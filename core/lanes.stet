@@ -33,6 +33,13 @@ pub inline fn lanes_where(is_set: fn(Lane) -> Bool) -> u8 {
   u8.wrap(found)
 }
 
+// A bit for each lane that's below `count`.
+pub inline fn first_lanes(count: Int) -> u8 {
+  claim every k in 0..lanes { has_bit(result, k) == (k < count) }
+
+  u8((1 << count.clamp(0, lanes)) - 1)
+}
+
 // A set of slots. Going through a set takes fewer wrong branches than testing each slot does.
 pub data Slots { rows: [u8; group_size / lanes] = [0; group_size / lanes] }
 
@@ -98,9 +105,7 @@ pub fn Slots.first(count: Size) -> Slots {
   claim every slot: Slot { result.has(slot) == (slot < count) }
 
   var found = Slots {}
-  for row in 0..group_size / lanes {
-    found.rows[row] = u8((1 << (count - row * lanes).clamp(0, lanes)) - 1)
-  }
+  for row in 0..group_size / lanes { found.rows[row] = first_lanes(count - row * lanes) }
 
   found
 }

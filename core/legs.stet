@@ -27,22 +27,22 @@ pub simd fn legs_to(batch: Batch, corners: [Corner]) -> Side {
   claim result.rows() == corners.size.ceil_div(lanes)
   claim every slot, corner in corners { identical(result.way(batch, slot), leg_to(batch, corner)) }
 
-  azimuth = solve(batch.azimuth, at_rest(corners.map(corner => corner.azimuth)))
-  elevation = solve(batch.elevation, at_rest(corners.map(corner => corner.elevation)))
+  azimuth = solve(batch.azimuth, at_rest(corners, corner => corner.azimuth))
+  elevation = solve(batch.elevation, at_rest(corners, corner => corner.elevation))
   checked = List.filled_by(azimuth.size, row => check(batch, azimuth[row], elevation[row]))
   Side(azimuth, Frozen.of(elevation), checked, corners.size)
 }
 
-// Spare lanes repeat the last position.
-inline fn at_rest(positions: [F64]) -> List<Goals> {
-  claim result.size == positions.size.ceil_div(lanes)
-  claim every slot, position in positions {
-    identical(result[slot / lanes].position[slot % lanes], position)
+// Spare lanes repeat the last corner.
+inline fn at_rest(corners: [Corner], position: fn(Corner) -> F64) -> List<Goals> {
+  claim result.size == corners.size.ceil_div(lanes)
+  claim every slot, corner in corners {
+    identical(result[slot / lanes].position[slot % lanes], position(corner))
       and identical(result[slot / lanes].speed[slot % lanes], 0.0)
   }
 
-  List.filled_by(positions.size.ceil_div(lanes), row => Goals {
-    position: row_of(k => positions[min(row * lanes + k, positions.size - 1)]),
+  List.filled_by(corners.size.ceil_div(lanes), row => Goals {
+    position: row_of(k => position(corners[min(row * lanes + k, corners.size - 1)])),
     speed: [0.0; lanes],
   })
 }

@@ -144,6 +144,7 @@ pub fn Extent.zones_in(self, sky: [Zone], step: Size) -> List<Size> {
   claim every at, zone in sky { step != 1 or @misses(zone) or result.has(at) }
 
   var found = List<Size>()
+  found.reserve(sky.size.ceil_div(step))
   for at in 0..sky.size by step {
     if not @misses(sky[at]) { found.push(at) }
   }

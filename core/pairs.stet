@@ -64,6 +64,9 @@ pub type Queue {
   circles: List<Pair> = [],
   rectangles: List<Pair> = [],
   rows: List<Walks> = [],
+
+  // What the latest walk found.
+  pub readonly entries: List<Entry> = [],
 } where circles.all(pair => pairing.has(pair)) and rectangles.all(pair => pairing.has(pair))
   claim @pairing.are_near(@circles, true) and @pairing.are_near(@rectangles, false)
 
@@ -88,21 +91,20 @@ pub inline fn Queue.add(edit self, pair: Pair) {
   }
 }
 
-// Walks pairs until no more than `most` of each kind are left, and returns their entries.
-pub inline fn Queue.walk_until(edit self, most: Size) -> List<Entry> {
+// Walks pairs until no more than `most` of each kind are left.
+pub inline fn Queue.walk_until(edit self, most: Size) {
   claim identical(@pairing, old @pairing)
-  claim result.all(entry => @pairing.has(entry.pair))
-  claim @pairing.are_true(result)
+  claim @entries.all(entry => @pairing.has(entry.pair))
+  claim @pairing.are_true(@entries)
   claim every pair: Pair {
     if (old self).has(pair) {
-      (most > 0 and @has(pair)) or @pairing.is_reported(result, pair)
+      (most > 0 and @has(pair)) or @pairing.is_reported(@entries, pair)
     }
   }
 
-  var entries = List<Entry>()
-  @pairing.walk_kind(most, true, edit @circles, edit @rows, edit entries)
-  @pairing.walk_kind(most, false, edit @rectangles, edit @rows, edit entries)
-  entries
+  @entries.clear()
+  @pairing.walk_kind(most, true, edit @circles, edit @rows, edit @entries)
+  @pairing.walk_kind(most, false, edit @rectangles, edit @rows, edit @entries)
 }
 
 // Takes pairs from the end of the list.

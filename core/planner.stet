@@ -4,6 +4,7 @@ part detours, laws, proofs/detours, proofs/planner
 
 import ./corners { BadClearance, Corner, corners_of, unburied }
 import ./course { Course }
+import ./improving { improves, improving, is_countable }
 import ./lanes { Slot, Slots, SlotsLeft, group_size, lanes }
 import ./mount {
   Axis, Mount, MountError, Pointing, StartError, Tick, check_mount, check_start, full_turn,
@@ -17,7 +18,7 @@ import ./routes {
 }
 import ./settling { BadSettlingTime, settling_ticks_of }
 import ./sky { BadPatch, Patch, Zone, copies_between, is_valid, zones_of }
-import ./sweep { Found, Sweep, clear_among, first_intrusion }
+import ./sweep { Found, Sweep, first_intrusion }
 import ./ways {
   Batch, Side, Way, Ways, ends_inside, is_settled_after, is_turns_from, leg_to, way_to,
 }

@@ -3,14 +3,17 @@
 
 part proofs/routes
 
+import parallel
+
 import ./corners { Corner }
 import ./course { Course }
-import ./lanes { Slot, Slots, group_size, lanes }
+import ./improving { improving }
+import ./lanes { Slot, group_size }
 import ./mount { Mount, Pointing, full_turn, max_ticks, to_tick }
 import ./route { Cost, Leg, Route, Waypoint, unreached }
 import ./sky { Zone }
-import ./sweep { clear_among, first_intrusion }
-import ./ways { Batch, Side, Way, leg_to, legs_to }
+import ./sweep { first_intrusion }
+import ./ways { Batch, Way, leg_to, legs_to }
 
 // Each leg goes to a place inside the limits by a way that isn't found closed, and starts where and
 // when the last one ended.
@@ -81,8 +84,8 @@ pub proof fn routes_are_quickest(
   }
 }
 
-// A corner, the best route to it that's been found so far, and the zone that last blocked a leg.
-data Waiting { corner: Corner, route: Route? = none, suspect: Size = 0 }
+// A corner, and the best route to it that's been found so far.
+data Waiting { corner: Corner, route: Route? = none }
 
 fn Waiting.cost(self) -> Cost { @route?.cost() else unreached }
 
@@ -101,11 +104,13 @@ pub fn routes_from(
   var waiting = corners
     .filter(corner => (corner.azimuth - start.azimuth).abs() <= full_turn)
     .map(corner => Waiting { corner })
-  try_legs(mount, sky, Route(start), edit waiting)
+  var suspects = List.filled(waiting.size, Size(0))
+  try_legs(mount, sky, Route(start), edit waiting, edit suspects)
 
   var routes = List<Frozen<Route>>()
   while waiting.find_min_by(next => next.cost()) is some(at) {
     decreases waiting.size
+    invariant suspects.size == waiting.size
     invariant are_sound(mount, sky, start, waiting)
     invariant every route in routes { is_route(mount, sky, start, route.value) }
     invariant are_shared_out(corners, start, routes, waiting)
@@ -122,8 +127,9 @@ pub fn routes_from(
     }
 
     route = waiting.remove(at).route else return routes
+    _ = suspects.remove(at)
     spec (cheapest, others) = (route, waiting)
-    try_legs(mount, sky, route, edit waiting)
+    try_legs(mount, sky, route, edit waiting, edit suspects)
     routes.push(Frozen.of(route))
     proof one_more_route(
       mount, sky, start, corners, found, before, at, cheapest, others, routes, waiting,
@@ -135,22 +141,41 @@ pub fn routes_from(
   routes
 }
 
-// Tries a leg to each corner from the end of a route.
-fn try_legs(mount: Mount, sky: [Zone], route: Route, edit waiting: [Waiting]) {
+// Tries a leg to each corner from the end of a route. Each corner has a suspect for the sieve.
+fn try_legs(
+  mount: Mount,
+  sky: [Zone],
+  route: Route,
+  edit waiting: [Waiting],
+  edit suspects: [Size],
+) {
+  require suspects.size == waiting.size
   proved require is_clear(mount, sky, route), are_sound(mount, sky, route.start, waiting)
   claim are_sound(mount, sky, route.start, waiting)
   claim are_offered(mount, sky, route, old waiting, waiting, waiting.size)
 
-  waiting.parallel_chunks(group_size, (first, edit group) => {
+  parallel.each_index(waiting.size.ceil_div(group_size), group => {
     // The groups so far have each been offered a leg from this route.
-    invariant are_offered(mount, sky, route, old waiting, waiting, first)
+    invariant are_offered(mount, sky, route, old waiting, waiting, group * group_size)
 
-    try_group(mount, sky, route, edit group)
+    try_group(
+      mount,
+      sky,
+      route,
+      edit waiting.chunk_up_to(group, group_size),
+      edit suspects.chunk_up_to(group, group_size),
+    )
   })
 }
 
-fn try_group(mount: Mount, sky: [Zone], route: Route, edit waiting: [Waiting]) {
-  require waiting.size <= group_size
+fn try_group(
+  mount: Mount,
+  sky: [Zone],
+  route: Route,
+  edit waiting: [Waiting],
+  edit suspects: [Size],
+) {
+  require suspects.size == waiting.size <= group_size
   proved require is_clear(mount, sky, route)
   spec was_sound = are_sound(mount, sky, route.start, old waiting)
   claim if was_sound { are_sound(mount, sky, route.start, waiting) }
@@ -158,26 +183,24 @@ fn try_group(mount: Mount, sky: [Zone], route: Route, edit waiting: [Waiting]) {
 
   batch = Batch(mount, route.state_after(route.legs.size))
   legs = legs_to(batch, waiting.map(next => next.corner))
-  wanted = improving(batch, route, legs, waiting)
-  if wanted.is_empty() { return }
-
-  var suspects = waiting.map(next => next.suspect)
-  clear = clear_among(batch, sky, legs, wanted, edit suspects)
-  for at, suspect in suspects { waiting[at].suspect = suspect }
+  so_far = Cost { ticks: route.end.tick, waypoints: route.legs.size + 1 }
+  best = waiting.map(next => next.cost())
+  places = List.filled_by(waiting.size, slot => Size(slot))
+  better = improving(batch, sky, legs, so_far, best, places, edit suspects)
   prove every at, next in waiting { identical(legs.way(batch, at), leg_to(batch, next.corner)) }
 
-  for slot in clear.each(waiting.size) {
+  for slot in better.each(waiting.size) {
     invariant if was_sound { are_sound(mount, sky, route.start, waiting) }
     invariant every at, next in waiting {
-      if clear.has(at) and not _rest.has(at) {
+      if better.has(at) and not _rest.has(at) {
         next.cost() == least((old waiting)[at].cost(), offer(mount, sky, route, next.corner))
       } else {
-        identical((next.corner, next.route), ((old waiting)[at].corner, (old waiting)[at].route))
+        identical(next, (old waiting)[at])
       }
     }
 
     invariant every other: Slot {
-      if _rest.has(other) { other < waiting.size and clear.has(other) }
+      if _rest.has(other) { other < waiting.size and better.has(other) }
     }
 
     leg = leg_after(route, batch, legs.way(batch, slot)) else continue
@@ -186,32 +209,6 @@ fn try_group(mount: Mount, sky: [Zone], route: Route, edit waiting: [Waiting]) {
     proof if was_sound { one_more_leg(mount, sky, route, leg, longer) }
     waiting[slot].route = longer
   }
-}
-
-// The open legs that would be an improvement. Only those have to be swept.
-fn improving(batch: Batch, route: Route, legs: Side, waiting: [Waiting]) -> Slots {
-  require waiting.size <= legs.slots()
-  require waiting.size <= group_size
-  claim every slot, next in waiting {
-    result.has(slot) == improves(route, legs.way(batch, slot), next)
-  }
-
-  var found = Slots {}
-  for slot in legs.open.each(waiting.size) {
-    invariant every other: Slot {
-      not _rest.has(other) or (legs.open.has(other) and other < waiting.size)
-    }
-
-    invariant every other, next in waiting {
-      found.has(other) == (not _rest.has(other) and improves(route, legs.way(batch, other), next))
-    }
-
-    ticks = route.end.tick + to_tick(legs.way(batch, slot).ticks)
-    cost = Cost { ticks, waypoints: route.legs.size + 1 }
-    if cost < waiting[slot].cost() { found.add(slot) }
-  }
-
-  found
 }
 
 // It's none if there would be too many ticks to count.

@@ -17,16 +17,17 @@ const zones_at_once = 64
 // With no more than this, a sweep is quicker.
 const few_zones = 10
 
-// The suspects are indexes in the sky, one for each slot that's in use.
+// `places` says where the way in each slot leads, and each place's suspect is an index in the sky.
 pub fn clear_among(
   batch: Batch,
   sky: [Zone],
   side: Side,
   wanted: Slots,
+  places: [Size],
   edit suspects: [Size],
 ) -> Slots {
-  require suspects.size <= side.slots()
-  claim every slot in 0..suspects.size {
+  require places.size <= side.slots(), places.all(place => place < suspects.size)
+  claim every slot in 0..places.size {
     result.has(slot)
       == (wanted.has(slot) and first_intrusion(batch, side.way(batch, slot), sky) is none)
   }
@@ -39,9 +40,9 @@ pub fn clear_among(
   }
 
   var sieve = Sieve { batch, sky, side, clear: wanted }
-  sieve.culprits.reserve(suspects.size)
+  sieve.culprits.reserve(places.size)
   spec first = sieve
-  sieve.try_suspects(suspects)
+  sieve.try_suspects(places, suspects)
   for step in coarse_steps {
     invariant sieve.is_sifted_from(first)
 
@@ -50,7 +51,7 @@ pub fn clear_among(
 
   sieve.try_every(1)
   for culprit in sieve.culprits {
-    if culprit.slot < suspects.size { suspects[culprit.slot] = culprit.zone }
+    if culprit.slot < places.size { suspects[places[culprit.slot]] = culprit.zone }
   }
 
   sieve.clear
@@ -68,30 +69,35 @@ type Sieve {
 // A way's slot, and the index in the sky of a zone that it enters.
 data Culprit { slot: Slot, zone: Size }
 
-// Holds each way to its own suspect. Neighbors often have the same one, and share its hazard.
-fn Sieve.try_suspects(edit self, suspects: [Size]) {
-  require suspects.size <= @side.slots()
+// Holds each way to its own suspect. Many have the same one, and share its hazard.
+fn Sieve.try_suspects(edit self, places: [Size], suspects: [Size]) {
+  require places.size <= @side.slots(), places.all(place => place < suspects.size)
   claim @is_sifted_from(old self)
 
   (batch, sky, side) = (@batch, @sky, @side)
   var zones = List<Size>(), hazards = List<Hazard>(), pairs = List<Pair>()
-  zones.reserve(suspects.size)
-  hazards.reserve(suspects.size)
-  pairs.reserve(suspects.size)
-  for slot in @clear.each(suspects.size) {
+  zones.reserve(places.size)
+  hazards.reserve(places.size)
+  pairs.reserve(places.size)
+
+  // By a zone's low bits, the last hazard that was made, which may be for another zone.
+  var latest = [Size(0); 64]
+  for slot in @clear.each(places.size) {
     invariant zones.size == hazards.size
     invariant pairs.all(pair => pair.slot < side.slots() and pair.hazard < hazards.size)
     invariant @is_own(Pairing { batch, side, hazards }, zones)
     invariant every pair in pairs { Pairing { batch, side, hazards }.is_near(pair) }
 
-    zone = suspects[slot]
+    zone = suspects[places[slot]]
     if zone >= sky.size { continue }
-    if zones.last() != zone {
+    edit hazard = latest[zone % latest.size]
+    if zones.get(hazard) != zone {
+      hazard = zones.size
       zones.push(zone)
       hazards.push(Hazard(batch, sky[zone]))
     }
 
-    pair = Pair { slot, hazard: hazards.size - 1 }
+    pair = Pair { slot, hazard }
     if comes_near(batch, side.way(batch, slot), hazards[pair.hazard]) { pairs.push(pair) }
   }
 
@@ -102,7 +108,8 @@ fn Sieve.try_suspects(edit self, suspects: [Size]) {
     queue.add(pair)
   }
 
-  @rule_out(queue.walk_until(0), zones)
+  queue.walk_until(0)
+  @rule_out(queue.entries, zones)
 }
 
 // Holds the ways to every `step`th zone.
@@ -167,10 +174,12 @@ fn Sieve.try_zones(edit self, zones: [Size]) {
       queue.add(Pair { slot, hazard: at })
     }
 
-    @rule_out(queue.walk_until(pairs_at_once - 1), zones)
+    queue.walk_until(pairs_at_once - 1)
+    @rule_out(queue.entries, zones)
   }
 
-  @rule_out(queue.walk_until(0), zones)
+  queue.walk_until(0)
+  @rule_out(queue.entries, zones)
 }
 
 // The entries' hazards were made from these zones.

@@ -140,10 +140,12 @@ pub fn Sweep.walk(self, wanted: Slots, edit found: Found) {
 
     if @near[at].is_empty() { continue }
     @pair_up(at, found, edit pending, edit queue)
-    @note(queue.walk_until(pairs_at_once - 1), edit found)
+    queue.walk_until(pairs_at_once - 1)
+    @note(queue.entries, edit found)
   }
 
-  @note(queue.walk_until(0), edit found)
+  queue.walk_until(0)
+  @note(queue.entries, edit found)
   prove every slot in 0..found.intrusions.size {
     every other in 0..@hazards.size {
       if wanted.has(slot) { @is_met(found, Pair { slot, hazard: other }) }

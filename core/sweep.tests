@@ -46,8 +46,11 @@ test "the sieve keeps just the ways that a sweep finds clear, whatever the suspe
   var found = sweep.begin()
   sweep.walk(wanted, edit found)
 
+  places = List.filled_by(corners.size, slot => Size(slot)).reversed()
+
   // The second time, each blocked way's suspect is a zone that it enters.
   for _ in 0..2 {
-    expect clear_among(batch, sky, legs, wanted, edit suspects) == wanted.without(found.blocked)
+    expect clear_among(batch, sky, legs, wanted, places, edit suspects)
+      == wanted.without(found.blocked)
   }
 }

@@ -4,7 +4,7 @@
 part legs, limits, proofs/ways
 
 import ./corners { Corner }
-import ./lanes { Lane, Row, Slot, Slots, group_size, lanes, lanes_where, row_of }
+import ./lanes { Lane, Row, Slot, Slots, first_lanes, group_size, lanes, lanes_where, row_of }
 import ./mount { Mount, Pointing, Tick, full_turn, max_angle, max_ticks }
 import ./move { Refusal, Turn }
 import ./profile { Departure, Profile, braking_distance, greater, lesser }
@@ -178,11 +178,11 @@ inline fn Side.new(
 
   var open = Slots {}, past_elevation_limit = Slots {}
   for row, found in checked {
-    open.rows[row] = found.open()
+    open.rows[row] = found.open() & first_lanes(count - row * lanes)
     past_elevation_limit.rows[row] = found.past_elevation_limit
   }
 
-  Side { azimuth, elevation, checked, open: open.among(Slots.first(count)), past_elevation_limit }
+  Side { azimuth, elevation, checked, open, past_elevation_limit }
 }
 
 pub inline fn Side.rows(self) -> Size { @azimuth.size }

@@ -242,16 +242,6 @@ proof fn short_legs_convert(ticks: F64, rate: F64) {
   claim if ticks / rate > 9e7 { F64(ticks.to_int_clamped(0, max_ticks)) / rate > 8e7 }
 }
 
-spec fn is_countable(way: Way) -> Bool {
-  not way.is_open or way.ticks.to_int(0, max_ticks) is not none
-}
-
-spec fn improves(route: Frozen<Route>, way: Way, best: Outcome) -> Bool {
-  way.is_open
-    and way.ticks.to_int(0, max_ticks) is some(ticks)
-    and Cost { ticks: route.end.tick + ticks, waypoints: route.legs.size } < cost_of(best)
-}
-
 // This is `better_by`, given the last leg.
 spec fn improved(route: Frozen<Route>, last_leg: Outcome, best: Outcome) -> Outcome {
   if last_leg is :move(leg) and leg.after(route) is some(detour) and detour.cost() < cost_of(best) {
@@ -290,8 +280,10 @@ proof fn choice_is_right(
 
   spec right = ways.clockwise.way(batch, slot)
   spec left = ways.counterclockwise.way(batch, slot)
-  spec by_right = improves(route, right, best) and first_intrusion(batch, right, sky) is none
-  spec by_left = improves(route, left, best) and first_intrusion(batch, left, sky) is none
+  spec by_right =
+    improves(route.cost(), right, cost_of(best)) and first_intrusion(batch, right, sky) is none
+  spec by_left =
+    improves(route.cost(), left, cost_of(best)) and first_intrusion(batch, left, sky) is none
 
   require not (right.is_open and right.is_past_elevation_limit),
     not (left.is_open and left.is_past_elevation_limit)

@@ -17,11 +17,6 @@ proof fn one_more_leg(mount: Mount, sky: [Zone], route: Route, leg: Leg, longer:
   claim is_route(mount, sky, route.start, longer)
 }
 
-spec fn improves(route: Route, way: Way, next: Waiting) -> Bool {
-  ticks = route.end.tick + way.ticks.to_int_clamped(0, max_ticks)
-  way.is_open and Cost { ticks, waypoints: route.legs.size + 1 } < next.cost()
-}
-
 // The cost of going on from a route to a corner, by one clear leg.
 spec fn offer(mount: Mount, sky: [Zone], route: Route, corner: Corner) -> Cost {
   opaque
