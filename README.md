@@ -288,7 +288,7 @@ These hold for calls that return. Most of them are in core/laws.stet.
 - A target only gets a detour if there's a clearance, and the move that it would have with no patches is found to enter forbidden sky.
 - A clearance never loses a target or costs a tick. The target keeps its outcome bit for bit, or gets a detour in place of a refusal or a slower move.
 - A detour is a chain of legs that weren't found closed, each planned from where and when the last ended. Its last leg is the direct move from its last waypoint.
-- Each waypoint is reached by the best such chain: the one with the fewest ticks, and then the fewest waypoints. That leaves out chains that start or rest at a place that's found to be inside a patch. That none of those is clear is only tested.
+- Each waypoint is reached by the best such chain: the one with the fewest ticks, and then the fewest waypoints. A corner that's inside a patch is passed over, and every leg to it is proved to be found closed. This leaves out a mount that starts inside a patch, and that no chain from there is clear is only tested. It also leaves out legs of 2^53 ticks or more, which no mount's ranges allow.
 - Where detours are tried, none that follows one of those best chains beats the outcome, and the target is refused only if none gets to it.
 - Waypoints are inside the limits. That they're at the patches' corners, with none left out, is only tested.
 

@@ -337,26 +337,22 @@ pub proof fn detours_are_for_blocked_moves(
   }
 }
 
-pub spec fn Planner.is_buried(self, azimuth: F64, elevation: F64) -> Bool {
-  any zone in @sky { zone.buries(azimuth, elevation) }
-}
-
-// Rule 11, in part. The routes that are found are as quick as any clear one through the corners,
-// unless that starts or rests at a place that's found to be inside a patch.
+// Rule 11, in part. The routes that are found are as quick as any clear one through the corners.
+// That leaves out a start in forbidden sky, and legs of 2^53 ticks, which no mount's ranges allow.
 pub proof fn no_route_is_missed(planner: Planner, start: Pointing, other: Route) {
+  require check_start(planner.mount, start) succeeds
+  require every zone in planner.sky { not zone.holds(start.azimuth, start.elevation) }
   require is_route(planner.mount, planner.sky, start, other)
-  require not planner.is_buried(start.azimuth, start.elevation)
-  require every leg in other.legs {
+  require every at, leg in other.legs {
     is_waypoint(planner.corners, start, leg.end.corner())
-      and not planner.is_buried(leg.end.azimuth, leg.end.elevation)
+      and leg.end.tick < other.tick_after(at) + max_ticks
   }
 
   claim if planner.routes(start) returns routes {
     is_reached(routes, other.end.corner(), other.cost())
   } by {
-    if unburied(planner.corners, planner.sky, start.azimuth) returns corners {
-      routes_are_quickest(planner.mount, planner.sky, start, corners, other)
-    }
+    no_waypoint_is_buried(planner, start, other)
+    unburied_routes_are_found(planner, start, other)
   }
 }
 

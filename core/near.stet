@@ -7,7 +7,7 @@ part proofs/near
 
 import ./lanes { Lane, Row, Slots, group_size, lanes, lanes_where, row_of }
 import ./mount { Tick, max_ticks }
-import ./profile { Departure, Profile, Span, greater, lesser }
+import ./profile { Departure, Profile, Span, greater, lesser, resting_meets }
 import ./sky { Zone }
 import ./solve { Profiles }
 import ./ways { Batch, Side, Way }

@@ -18,7 +18,7 @@ import ./routes {
 }
 import ./settling { BadSettlingTime, settling_ticks_of }
 import ./sky { BadPatch, Patch, Zone, copies_between, is_valid, zones_of }
-import ./sweep { Found, Sweep, first_intrusion }
+import ./sweep { Found, Sweep, first_intrusion, legs_into_zones_are_blocked }
 import ./ways {
   Batch, Side, Way, Ways, ends_inside, is_settled_after, is_turns_from, leg_to, way_to,
 }

@@ -65,6 +65,11 @@ pub inline fn Span.gap(self, angle: F64) -> F64 { greater(@lowest - angle, angle
 
 pub spec fn Span.holds(self, angle: F64) -> Bool { -1e6 <= @lowest <= angle <= @highest <= 1e6 }
 
+// Whether an angle is inside a span by at least `depth`.
+pub inline fn Span.covers(self, angle: F64, depth: F64) -> Bool {
+  @lowest - angle <= -depth and angle - @highest <= -depth
+}
+
 pub inline fn Span.is_apart_from(self, other: Span) -> Bool {
   @lowest > other.highest or @highest < other.lowest
 }
@@ -89,6 +94,7 @@ pub spec fn Departure.is_usable(self) -> Bool {
     and -3600.0 <= @low <= @start <= @high <= 3600.0
     and @start_speed.abs() <= @drive.max_speed
     and 0.0 <= @longest_time <= 1e21
+    and 1e-20 <= @longest_stop <= 1e17
     and @bounds_every_stop()
 }
 
@@ -185,6 +191,15 @@ pub spec fn Profile.is_sound(self, drive: Drive) -> Bool {
     and @last_ramp_time >= 0.0
     and @peak_speed.abs() <= drive.max_speed
     and @direction.abs() == 1.0
+}
+
+// It comes to rest on this angle, in a finite time.
+pub spec fn Profile.rests_on(self, angle: F64) -> Bool {
+  identical(@target, angle)
+    and identical(@target_speed, 0.0)
+    and angle.abs() <= 3600.0
+    and 0.0 <= @cruise_end_time <= 1e24
+    and 0.0 <= @meeting_time() <= 1e24
 }
 
 pub inline fn Profile.meeting_time(self) -> F64 { @cruise_end_time + @last_ramp_time }

@@ -1,6 +1,8 @@
 import random
 
-import ../tests/helpers { circle, fixed, mast, readme_mount, wall }
+import ../tests/helpers { circle, fixed, mast, readme_mount, rectangle, wall }
+import ../tests/plain { bisect, is_in }
+import ../tests/scenes { between, log_between }
 import ./corners { corners_of, unburied }
 import ./mount { Axis }
 import ./sky { Patch, copies_between, zones_of }
@@ -79,4 +81,38 @@ test "leaving out the corners that are in patches changes no route" (seed: u32) 
   start = Pointing { azimuth: F64(rng.below(541) - 270), elevation: F64(15 + rng.below(75)) }
   expect routes_from(readme_mount, sky, start, unburied(corners, sky, start.azimuth))
     == routes_from(readme_mount, sky, start, corners)
+}
+
+// The planner doesn't search from such a start, and no proof says that it loses nothing by that.
+test "no route is found from a start that's buried, however near the patch's edge" (seed: u32) {
+  var rng = random.new(seed)
+  (azimuth, elevation) = (between(edit rng, -200.0, 200.0), between(edit rng, 30.0, 60.0))
+  radius = log_between(edit rng, 0.01, 12.0)
+  box = rectangle(azimuth - radius, azimuth + radius, elevation - radius, elevation + radius)
+  for patch in [circle(azimuth, elevation, radius), box] {
+    sky = copies_between(zones_of([patch]), -270.0, 270.0)
+    corners = corners_of(readme_mount, [patch], 1.0)
+    for _ in 0..10 {
+      // It's on the circle or on the box, give or take a little, and may be moving.
+      (bearing, off) = (between(edit rng, 0.0, 360.0), log_between(edit rng, 1e-11, 1e-3))
+      edge = on_edge(patch, azimuth, elevation, bearing)
+      start = Pointing {
+        azimuth: edge.azimuth + off * between(edit rng, -1.0, 1.0),
+        elevation: edge.elevation + off * between(edit rng, -1.0, 1.0),
+        azimuth_speed: [0.0, between(edit rng, -4.0, 4.0)][rng.below(2)],
+        elevation_speed: [0.0, between(edit rng, -2.0, 2.0)][rng.below(2)],
+      }
+
+      if sky.any(zone => zone.buries(start.azimuth, start.elevation)) {
+        expect routes_from(readme_mount, sky, start, corners).is_empty()
+      }
+    }
+  }
+}
+
+// Goes out from a place in a patch, in a straight line of the axes' angles, to the patch's edge.
+fn on_edge(patch: Patch, azimuth: F64, elevation: F64, bearing: F64) -> Pointing {
+  (across, up) = (bearing.to_radians().sin(), bearing.to_radians().cos())
+  out = bisect(0.0, 30.0, step => is_in(patch, azimuth + step * across, elevation + step * up))
+  fixed(azimuth + out * across, elevation + out * up)
 }

@@ -1,5 +1,7 @@
 // Forbidden patches of sky, and the forms in which they're tested.
 
+part proofs/sky
+
 import ./angles { sin_cos, small_sin_cos }
 import ./mount { full_turn, max_angle, rounding_margin }
 import ./profile { Span, slack }
@@ -97,11 +99,26 @@ fn grown(low: F64, high: F64) -> Span {
   Span { lowest: low - rounding_margin, highest: high + rounding_margin }
 }
 
-// Whether a direction is in the zone by more than rounding, so that any way that ends there is
-// found in it. A patch's own edge is that far in.
+// The direction is in the zone, or on its edge.
+pub spec fn Zone.holds(self, azimuth: F64, elevation: F64) -> Bool {
+  @azimuths.lowest <= azimuth <= @azimuths.highest
+    and @elevations.lowest <= elevation <= @elevations.highest
+    and (@cone is not some(cone)
+      or cone.bearing(azimuth - @azimuths.middle(), elevation).distance <= cone.chord)
+}
+
+// Whether a direction is in the zone by more than rounding, so that any way that starts or ends
+// there is found in it. A patch's own edge is that far in.
 pub inline fn Zone.buries(self, azimuth: F64, elevation: F64) -> Bool {
+  claim if result and azimuth.abs() <= 3600.0 and elevation.abs() <= 3600.0 {
+    @holds(azimuth, elevation)
+  }
+
   depth = 0.5 * rounding_margin
-  if @azimuths.gap(azimuth) > -depth or @elevations.gap(elevation) > -depth { return false }
+  if not (@azimuths.covers(azimuth, depth) and @elevations.covers(elevation, depth)) {
+    return false
+  }
+
   cone = @cone else return true
   cone.bearing(azimuth - @azimuths.middle(), elevation).distance < cone.chord - depth.to_radians()
 }

@@ -2,16 +2,18 @@
 
 part sieve, proofs/sieve, proofs/sweep
 
+import ./corners { Corner }
 import ./lanes { Slot, Slots, group_size }
 import ./mount { max_ticks }
 import ./move { Intrusion }
 import ./near {
-  Extent, Hazard, are_in_order, are_all_in, comes_near, find_near, hazards_along, is_listed,
-  is_near,
+  Extent, Hazard, are_in_order, are_all_in, comes_near, ending_in_is_near, find_near, hazards_along,
+  is_listed, is_near,
 }
 import ./pairs { Entry, Pair, Pairing, Queue, entry_tick, pairs_at_once }
 import ./sky { Zone }
-import ./ways { Batch, Side, Way }
+import ./walk { finishes_inside }
+import ./ways { Batch, Side, Way, leg_rests, leg_to }
 
 // This comes after every real intrusion.
 const no_intrusion = Intrusion { patch: 0, tick: max_ticks + 1 }
@@ -20,6 +22,23 @@ const no_intrusion = Intrusion { patch: 0, tick: max_ticks + 1 }
 pub spec fn first_intrusion(batch: Batch, way: Way, sky: [Zone]) -> Intrusion? {
   first = earliest(batch, way, sky, sky.size)
   if first.tick <= max_ticks { first } else { none }
+}
+
+// A leg to a place that a zone holds is found to enter forbidden sky.
+pub proof fn legs_into_zones_are_blocked(batch: Batch, sky: [Zone], corner: Corner, at: Size) {
+  spec way = leg_to(batch, corner)
+
+  require batch.is_usable(), corner.azimuth.abs() <= 3600.0, corner.elevation.abs() <= 3600.0
+  require way.ticks.to_int_clamped(0, max_ticks) < max_ticks
+  require at < sky.size, sky[at].holds(corner.azimuth, corner.elevation)
+
+  claim first_intrusion(batch, way, sky) is not none
+
+  hazard = Hazard(batch, sky[at])
+  leg_rests(batch, corner)
+  ending_in_is_near(batch, way, corner.azimuth, corner.elevation, hazard)
+  finishes_inside(batch, way, corner.azimuth, corner.elevation, hazard, F64(hazard.first_tick))
+  prove entry_tick(batch, way, hazard) is not none
 }
 
 // The earliest intrusion into the first `count` zones.

@@ -7,11 +7,14 @@
 // These functions are inlined into loops over lanes (walkers.stet), so each `if` in them only
 // chooses between values. Ticks are whole numbers, kept as floats so that all rows have one width.
 
+part proofs/walk
+
 import math { pi }
 
+import ./mount { max_ticks }
 import ./near { Hazard }
-import ./profile { Departure, Profile, Span, greater, lesser }
-import ./sky { Bearing, Cone }
+import ./profile { Departure, Profile, Span, greater, lesser, resting_meets, resting_stays }
+import ./sky { Bearing, Cone, distance_is_not_negative, zeros_are_alike }
 import ./ways { Batch, Way }
 
 // One axis's profile, and the zone's range on that axis.

@@ -89,6 +89,14 @@ pub spec fn Way.leads_to(self, batch: Batch, target: Pointing) -> Bool {
     and (not @is_open or ends_inside(batch, batch.elevation, @elevation, @ticks))
 }
 
+// It comes to rest on this place, in few enough ticks for an F64 to count one more.
+pub spec fn Way.rests_on(self, batch: Batch, azimuth: F64, elevation: F64) -> Bool {
+  batch.is_usable()
+    and @azimuth.rests_on(azimuth)
+    and @elevation.rests_on(elevation)
+    and 0.0 <= @ticks < F64(max_ticks)
+}
+
 pub spec fn is_turns_from(wound: F64, azimuth: F64) -> Bool {
   any turns: F64 {
     any more: Int { wound == azimuth + 360.0 * (turns.ceil() + F64(more)) }

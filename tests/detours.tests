@@ -101,6 +101,24 @@ test "a corner that's just clear of a roof is a waypoint, and one on its edge is
     == "clockwise enters forbidden patch 0 at tick 6500, and counterclockwise overwinds the cables"
 }
 
+test "a mount that's just clear of the Sun gets a detour, and one on its edge doesn't" {
+  target = fixed(50.0, 30.0)
+  clear = outcome(sunny, fixed(50.0, 55.0000005), target)
+  expect_move_by(clear, :clockwise, 27108, [(34.784, 56.0, 6804), (34.784, 34.0, 20304)])
+  expect refusal(outcome(sunny, fixed(50.0, 55.0), target))
+    == "clockwise enters forbidden patch 0 at tick 0, and counterclockwise overwinds the cables"
+}
+
+test "a corner that's just clear of a circle is a waypoint, and one on its edge isn't" {
+  (start, target) = (fixed(0.0, 20.0), fixed(50.0, 20.0))
+  clear = steering([mast, circle(19.0, 46.0000005, 5.0)])
+  expect_move_by(outcome(clear, start, target), :clockwise, 32000, over_mast)
+
+  touching = steering([mast, circle(19.0, 46.0, 5.0)])
+  expect outcome(touching, start, target) is not :move(move)
+    or not move.waypoints().any(at => (at.azimuth, at.elevation) == (19.0, 41.0))
+}
+
 test "the Sun gives the same detour and refusal when it's given twelve times" {
   planner = steering(List.filled(12, sun))
   expect_move_by(outcome(planner, north, fixed(80.0, 50.0)), :clockwise, 26001, round_sun)

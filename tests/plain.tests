@@ -85,7 +85,7 @@ fn setpoint_at(azimuth: Motion, elevation: Motion, time: F64) -> Setpoint {
 }
 
 // The number between `yes` and `no` at which `holds` stops being true, or `no` if it never does.
-fn bisect(yes: F64, no: F64, holds: fn(F64) -> Bool) -> F64 {
+pub fn bisect(yes: F64, no: F64, holds: fn(F64) -> Bool) -> F64 {
   var good = yes, bad = no
   for _ in 0..70 {
     middle = (good + bad) / 2.0

@@ -185,8 +185,7 @@ proof fn leg_is_gentle(planner: Planner, start: Pointing, route: Route, at: Size
   )
 
   from = route.state_after(at)
-  prove is_clear_leg(planner.mount, planner.sky, from, route.tick_after(at), route.legs[at])
-  if at > 0 { can_start_from(planner.mount, route.legs[at - 1].end) }
+  leg_can_start(planner, start, route, at)
   way_is_gentle(
     planner.mount,
     from,
@@ -295,4 +294,66 @@ proof fn choice_is_right(
     improved(route, better_of(batch, sky, right, left), best),
     chosen.outcome(batch, route, ways, slot, best),
   )
+}
+
+spec fn Planner.is_buried(self, azimuth: F64, elevation: F64) -> Bool {
+  any zone in @sky { zone.buries(azimuth, elevation) }
+}
+
+// The search only passes over a start or a corner that a zone buries.
+proof fn unburied_routes_are_found(planner: Planner, start: Pointing, other: Route) {
+  require is_route(planner.mount, planner.sky, start, other)
+  require not planner.is_buried(start.azimuth, start.elevation)
+  require every leg in other.legs {
+    is_waypoint(planner.corners, start, leg.end.corner())
+      and not planner.is_buried(leg.end.azimuth, leg.end.elevation)
+  }
+
+  claim if planner.routes(start) returns routes {
+    is_reached(routes, other.end.corner(), other.cost())
+  } by {
+    if unburied(planner.corners, planner.sky, start.azimuth) returns corners {
+      routes_are_quickest(planner.mount, planner.sky, start, corners, other)
+    }
+  }
+}
+
+// A leg to a buried corner is found blocked, so no clear route has one.
+proof fn no_waypoint_is_buried(planner: Planner, start: Pointing, route: Route) {
+  require Batch(planner.mount, start).is_usable(),
+    is_route(planner.mount, planner.sky, start, route)
+  require every at, leg in route.legs { leg.end.tick < route.tick_after(at) + max_ticks }
+  claim every at, leg in route.legs {
+    not planner.is_buried(leg.end.azimuth, leg.end.elevation)
+  } by {
+    leg_can_start(planner, start, route, at)
+    clear_leg_is_unburied(planner, route.state_after(at), route.tick_after(at), leg)
+  }
+}
+
+proof fn leg_can_start(planner: Planner, start: Pointing, route: Route, at: Size) {
+  require Batch(planner.mount, start).is_usable(),
+    is_route(planner.mount, planner.sky, start, route),
+    at < route.legs.size
+
+  spec from = route.state_after(at)
+  claim Batch(planner.mount, from).is_usable()
+  claim is_clear_leg(planner.mount, planner.sky, from, route.tick_after(at), route.legs[at])
+
+  if at > 0 { can_start_from(planner.mount, route.legs[at - 1].end) }
+}
+
+proof fn clear_leg_is_unburied(planner: Planner, from: Pointing, first_tick: Size, leg: Leg) {
+  spec batch = Batch(planner.mount, from)
+
+  require batch.is_usable(), is_clear_leg(planner.mount, planner.sky, from, first_tick, leg)
+  require leg.end.tick < first_tick + max_ticks
+
+  claim not planner.is_buried(leg.end.azimuth, leg.end.elevation)
+
+  prove every at, zone in planner.sky { not zone.holds(leg.end.azimuth, leg.end.elevation) } by {
+    if zone.holds(leg.end.azimuth, leg.end.elevation) {
+      legs_into_zones_are_blocked(batch, planner.sky, leg.end.corner(), at)
+    }
+  }
 }

@@ -1,4 +1,4 @@
-// Why the rough bound on a stop holds, for profile.stet.
+// Lemmas for profile.stet: why the rough bound on a stop holds, and where an axis at rest stays.
 
 part of profile
 
@@ -44,4 +44,32 @@ proof fn short_ramp_is_quicker(change: F64, acceleration: F64, jerk: F64) {
 proof fn distance_grows_with_time(speed: F64, time: F64, longer: F64) {
   require speed.abs() <= 1e9, 0.0 <= time <= longer <= 2e17
   claim (0.5 * speed * time).abs() <= (0.5 * speed * longer).abs() <= 1e27
+}
+
+pub proof fn resting_meets(from: Departure, profile: Profile, angle: F64, end_time: F64) {
+  require from.is_usable(), profile.rests_on(angle), 0.0 <= end_time <= 1e23
+  claim profile.meeting() == angle
+  claim profile.stray_at_meeting(from, end_time) == slack
+
+  prove 0.0 <= from.max_stop_distance(0.0) <= 1e27
+  prove from.max_stop_distance(0.0) == 0.0
+  prove (end_time - profile.cruise_end_time).abs() <= 1e25
+}
+
+// Adding 0 only turns -0 into 0.
+pub proof fn resting_stays(drive: Drive, profile: Profile, angle: F64, end_time: F64, time: F64) {
+  require drive.is_usable(), profile.rests_on(angle), 0.0 <= end_time <= 1e23, 0.0 <= time <= 1e23
+  require not identical(time, -0.0)
+  claim identical(profile.stop(drive, end_time).at(drive, time).position, angle + 0.0)
+
+  stop = profile.stop(drive, end_time)
+  prove drive.max_acceleration * drive.jerk_time > 0.0
+  prove 0.0 * drive.per_jerk == 0.0
+  prove drive.ramp_time(0.0) == 0.0
+  prove stop.meeting_time() == 0.0
+  prove braking_distance(drive, 0.0) == 0.0
+  prove profile.target_at(end_time) == angle
+  prove stop.target == angle
+  prove identical(0.0 * time, 0.0)
+  prove identical(stop.target_at(time), angle + 0.0)
 }

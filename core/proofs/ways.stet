@@ -285,3 +285,34 @@ proof fn span_ends_inside(batch: Batch, from: Departure, profile: Profile, ticks
   prove end.abs() <= 2e30
   prove rest.abs() <= 3e30
 }
+
+pub proof fn leg_rests(batch: Batch, corner: Corner) {
+  spec way = leg_to(batch, corner)
+
+  require batch.is_usable(), corner.azimuth.abs() <= 3600.0, corner.elevation.abs() <= 3600.0
+  require way.ticks.to_int_clamped(0, max_ticks) < max_ticks
+
+  claim way.rests_on(batch, corner.azimuth, corner.elevation)
+
+  prove way.azimuth.meeting_time() >= way.azimuth.cruise_end_time >= 0.0
+  prove way.elevation.meeting_time() >= way.elevation.cruise_end_time >= 0.0
+  prove identical(way.ticks, verdict_on(batch, way.azimuth, way.elevation).ticks)
+  ticks_bound_duration(batch, way.azimuth, way.elevation)
+  prove 0.0 <= way.ticks < F64(max_ticks)
+}
+
+proof fn ticks_bound_duration(batch: Batch, azimuth: Profile, elevation: Profile) {
+  require has_time(batch, azimuth, elevation)
+
+  spec ticks = verdict_on(batch, azimuth, elevation).ticks
+  claim ticks >= 0.0
+  claim ticks > 1e16 or duration(azimuth, elevation) <= 1e24
+
+  (seconds, rate) = (duration(azimuth, elevation), batch.ticks_per_second)
+  prove seconds * rate >= 0.0
+  prove (seconds * rate).ceil() >= 0.0 and ticks_for(seconds, rate) >= 0.0
+  if seconds > 1e24 {
+    prove seconds * rate >= 1e24 * rate >= 1e17
+    prove (seconds * rate).ceil() >= 1e17 and ticks_for(seconds, rate) >= 1e17
+  }
+}
