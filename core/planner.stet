@@ -1,6 +1,6 @@
 // Plans a batch of targets, and chooses between the two ways to each.
 
-part detours, laws, proofs/detours, proofs/planner
+part detours, laws, proofs/detour_laws, proofs/detours, proofs/direct_laws, proofs/planner
 
 import ./corners { BadClearance, Corner, corners_of, unburied }
 import ./course { Course }

@@ -8,7 +8,7 @@
 // Most moves are long enough to cruise at the speed limit, and need no search. search.stet has the
 // rest.
 
-part search, proofs/solve
+part search, proofs/solve, proofs/soundness
 
 import ./lanes { Lane, Row, Slot, Slots, group_size, lanes, lanes_where, row_of }
 import ./profile { Departure, Drive, Profile, braking_distance, greater, lesser }

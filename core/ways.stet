@@ -1,7 +1,7 @@
 // Works out the two ways to each target in a group, one for each turning direction, and holds them
 // to the mount's limits.
 
-part legs, limits, proofs/ways
+part legs, limits, proofs/limits, proofs/ways
 
 import ./corners { Corner }
 import ./lanes { Lane, Row, Slot, Slots, first_lanes, group_size, lanes, lanes_where, row_of }

@@ -1,4 +1,5 @@
-// Words for the invariants in routes.stet.
+// Words for the invariants in routes.stet, and the lemmas that its search keeps them, and so finds
+// the quickest routes.
 
 part of routes
 
