@@ -1,22 +1,23 @@
-// The rules in NOTES.md that are proved, as they hold of what `plan` returns.
+// What's proved of each rule in NOTES.md, in order, as it holds of what `plan` returns. Rule 3 is
+// only tested. A law may end by citing lemmas, which are in proofs/.
 
 part of planner
 
-// Rule 7. A target's outcome is the same, bit for bit, in any place of any batch.
-pub proof fn others_make_no_difference(
-  planner: Planner,
-  start: Pointing,
-  some_targets: [Pointing],
-  other_targets: [Pointing],
-) {
-  claim if planner.plan(start, some_targets) returns these
-      and planner.plan(start, other_targets) returns those {
-    every i, one in some_targets {
-      every j, other in other_targets {
-        if identical(one, other) { identical(these[i], those[j]) }
-      }
-    }
-  }
+// Words that several rules use.
+
+pub spec fn is_detour(outcome: Outcome) -> Bool {
+  outcome is :move(move) and move.route is not none
+}
+
+// The proofs about a last tick cover moves and legs of up to this many seconds.
+const year = 366.0 * 86400.0
+
+pub spec fn is_covered(move: Move) -> Bool { move.seconds() <= year }
+
+pub spec fn is_following(state: AxisState, position: F64, speed: F64, seconds: F64) -> Bool {
+  state.position == position + speed * seconds
+    and state.speed == speed
+    and state.acceleration == 0.0
 }
 
 // What the planner finds in the way of turning one way to a target, if anything.
@@ -24,6 +25,121 @@ pub spec fn Planner.obstacle(self, start: Pointing, target: Pointing, turn: Turn
   batch = @batch_from(start)
   obstacle_to(batch, @sky, way_to(batch, turn, target))
 }
+
+// The way that a target gets from a start in one direction.
+internal spec fn Planner.way(self, start: Pointing, target: Pointing, turn: Turn) -> Way {
+  way_to(@batch_from(start), turn, target)
+}
+
+// Where a target is when a detour leaves its last waypoint.
+internal spec fn Planner.target_at(self, from: Waypoint, target: Pointing) -> Pointing {
+  drifted(target, F64(from.tick) / @mount.ticks_per_second)
+}
+
+// Rule 1, in part: an axis's limits on acceleration.
+
+// No tick asks for more acceleration than an axis has.
+pub proof fn acceleration_is_limited(
+  planner: Planner,
+  start: Pointing,
+  targets: [Pointing],
+  at: Size,
+  tick: Size,
+) {
+  require at < targets.size
+
+  claim if planner.plan(start, targets) returns outcomes
+      and outcomes[at] is :move(move)
+      and tick <= move.ticks {
+    move.at(tick).azimuth.acceleration.abs() <= planner.mount.azimuth.max_acceleration
+      and move.at(tick).elevation.acceleration.abs() <= planner.mount.elevation.max_acceleration
+  }
+
+  move_is_gentle(planner, start, targets, at, tick)
+}
+
+// Rule 2, in part: the limits on position.
+
+// A move ends inside the limits, however its row was checked. The proof covers targets that drift
+// by up to a million degrees meanwhile.
+pub proof fn moves_end_inside_limits(
+  planner: Planner,
+  start: Pointing,
+  targets: [Pointing],
+  at: Size,
+) {
+  require at < targets.size
+
+  spec target = targets[at]
+  spec cables = planner.mount.azimuth
+  spec tilt = planner.mount.elevation
+
+  claim if planner.plan(start, targets) returns outcomes
+      and outcomes[at] is :move(move)
+      and is_covered(move)
+      and target.azimuth_speed.abs() * move.seconds() <= 1e6
+      and target.elevation_speed.abs() * move.seconds() <= 1e6 {
+    cables.low <= move.at(move.ticks).azimuth.position <= cables.high
+      and tilt.low <= move.at(move.ticks).elevation.position <= tilt.high
+  }
+
+  move_stops_inside(planner, start, targets, at)
+}
+
+// Rule 4, in part: a move ends on its target.
+
+// The setpoint is exactly on the target, at the winding that a way goes to, and moving with it.
+pub spec fn is_on_end_of(way: Way, now: Setpoint, target: Pointing, seconds: F64) -> Bool {
+  is_turns_from(way.azimuth.target, target.azimuth)
+    and is_following(now.azimuth, way.azimuth.target, target.azimuth_speed, seconds)
+    and is_following(now.elevation, target.elevation, target.elevation_speed, seconds)
+}
+
+// At its last tick a direct move is exactly on the target, and moving with it.
+pub proof fn moves_end_on_target(planner: Planner, start: Pointing, targets: [Pointing], at: Size) {
+  require at < targets.size
+
+  spec target = targets[at]
+
+  claim if planner.plan(start, targets) returns outcomes
+      and outcomes[at] is :move(move)
+      and move.route is none
+      and is_covered(move) {
+    is_on_end_of(planner.way(start, target, move.turn), move.at(move.ticks), target, move.seconds())
+  }
+
+  move_ends_right(planner, start, targets, at)
+}
+
+// At its last tick a detour is exactly on the target, which has been drifting since tick 0, and
+// moving with it.
+pub proof fn detours_end_on_target(
+  planner: Planner,
+  start: Pointing,
+  targets: [Pointing],
+  at: Size,
+) {
+  require at < targets.size
+
+  claim if planner.plan(start, targets) returns outcomes
+      and outcomes[at] is :move(move)
+      and move.route is some(route)
+      and is_covered(move) {
+    (from, later) = (route.end.pointing(), planner.target_at(route.end, targets[at]))
+    planner.last_leg(route.end, targets[at]) is :move(leg)
+      and move.ticks == route.end.tick + leg.ticks
+      and is_on_end_of(
+        planner.way(from, later, leg.turn),
+        move.at(move.ticks),
+        later,
+        leg.seconds(),
+      )
+  }
+
+  move_ends_right(planner, start, targets, at)
+}
+
+// Rule 5: the quicker clear way, or the true reason that there's none.
 
 // Its numbers are in range, and it's slower than both axes.
 pub spec fn Planner.accepts(self, target: Pointing) -> Bool {
@@ -45,12 +161,34 @@ pub proof fn targets_in_range_are_tried(planner: Planner, start: Pointing, targe
   claim if planner.plan(start, [target]) returns _ { planner.tries(start, target) }
 }
 
-pub spec fn is_detour(outcome: Outcome) -> Bool {
-  outcome is :move(move) and move.route is not none
+// A direct move takes a way that isn't closed, and no such way has fewer ticks.
+pub proof fn moves_are_clear_and_quickest(
+  planner: Planner,
+  start: Pointing,
+  targets: [Pointing],
+  at: Size,
+  turn: Turn,
+) {
+  require at < targets.size
+
+  spec target = targets[at]
+
+  claim if planner.plan(start, targets) returns outcomes
+      and outcomes[at] is :move(move)
+      and move.route is none {
+    planner.tries(start, target) and planner.obstacle(start, target, move.turn) is none
+  }
+
+  claim if planner.plan(start, targets) returns outcomes
+      and outcomes[at] is :move(move)
+      and move.route is none
+      and planner.obstacle(start, target, turn) is none {
+    not (planner.way(start, target, turn).ticks < planner.way(start, target, move.turn).ticks)
+  }
 }
 
-// Rule 5. A target that gets no detour is refused exactly when both of its ways are closed, and the
-// reason says why.
+// A target that gets no detour is refused exactly when both of its ways are closed, and the reason
+// says why.
 pub proof fn refusals_are_true(planner: Planner, start: Pointing, targets: [Pointing], at: Size) {
   require at < targets.size
 
@@ -80,42 +218,19 @@ pub proof fn refusals_are_true(planner: Planner, start: Pointing, targets: [Poin
   }
 }
 
-// Rule 5. A direct move takes a way that isn't closed, and no such way has fewer ticks.
-pub proof fn moves_are_clear_and_quickest(
-  planner: Planner,
-  start: Pointing,
-  targets: [Pointing],
-  at: Size,
-  turn: Turn,
-) {
-  require at < targets.size
-
-  spec target = targets[at]
-
-  claim if planner.plan(start, targets) returns outcomes
-      and outcomes[at] is :move(move)
-      and move.route is none {
-    planner.tries(start, target) and planner.obstacle(start, target, move.turn) is none
-  }
-
-  claim if planner.plan(start, targets) returns outcomes
-      and outcomes[at] is :move(move)
-      and move.route is none
-      and planner.obstacle(start, target, turn) is none {
-    not (way_to(planner.batch_from(start), turn, target).ticks
-      < way_to(planner.batch_from(start), move.turn, target).ticks)
-  }
-}
-
-// The proofs about a move's last tick cover moves of up to a year.
-pub spec fn is_covered(move: Move) -> Bool { move.seconds() <= 366.0 * 86400.0 }
+// Rule 6: durations are rounded up to whole ticks.
 
 pub spec fn is_first_tick_by(seconds: F64, tick: Int, ticks_per_second: F64) -> Bool {
   tick >= 0 and F64(tick - 1) / ticks_per_second < seconds <= F64(tick) / ticks_per_second
 }
 
-// Rule 6. A direct move ends its settling ticks after the first tick by which both axes have met
-// the target.
+// It's the first tick by which both of a way's axes have met the target.
+pub spec fn is_meeting_tick(way: Way, tick: Int, ticks_per_second: F64) -> Bool {
+  meeting = max(way.azimuth.meeting_time(), way.elevation.meeting_time())
+  is_first_tick_by(meeting, tick, ticks_per_second)
+}
+
+// A direct move ends its settling ticks after its meeting tick.
 pub proof fn durations_are_rounded_up(
   planner: Planner,
   start: Pointing,
@@ -128,136 +243,81 @@ pub proof fn durations_are_rounded_up(
       and outcomes[at] is :move(move)
       and move.route is none
       and is_covered(move) {
-    way = way_to(planner.batch_from(start), move.turn, targets[at])
-    meeting = max(way.azimuth.meeting_time(), way.elevation.meeting_time())
-    is_first_tick_by(meeting, move.ticks - planner.settling_ticks, planner.mount.ticks_per_second)
-  } by {
-    is_planned(planner, start, targets, at)
-    if planner.plan(start, targets) returns outcomes
-        and outcomes[at] is :move(move)
-        and move.route is none {
-      batch = planner.batch_from(start)
-      last_tick_is_right(batch, move.turn, way_to(batch, move.turn, targets[at]), targets[at])
-    }
+    way = planner.way(start, targets[at], move.turn)
+    is_meeting_tick(way, move.ticks - planner.settling_ticks, planner.mount.ticks_per_second)
   }
+
+  move_ends_right(planner, start, targets, at)
 }
 
-// Rule 4. At its last tick a direct move is exactly on the target, and moving with it.
-pub proof fn moves_end_on_target(planner: Planner, start: Pointing, targets: [Pointing], at: Size) {
-  require at < targets.size
+// A leg to a waypoint ends at its meeting tick.
+pub proof fn legs_are_rounded_up(
+  mount: Mount,
+  sky: [Zone],
+  from: Pointing,
+  first_tick: Size,
+  leg: Leg,
+) {
+  require Batch(mount, from).is_usable(), is_clear_leg(mount, sky, from, first_tick, leg)
 
-  spec target = targets[at]
+  spec ticks = leg.end.tick - first_tick
+
+  claim if F64(ticks) / mount.ticks_per_second <= year {
+    is_meeting_tick(leg_to(Batch(mount, from), leg.end.corner()), ticks, mount.ticks_per_second)
+  }
+
+  leg_ends_right(mount, sky, from, first_tick, leg)
+}
+
+// A detour's last leg ends its settling ticks after its meeting tick.
+pub proof fn last_legs_are_rounded_up(
+  planner: Planner,
+  start: Pointing,
+  targets: [Pointing],
+  at: Size,
+) {
+  require at < targets.size
 
   claim if planner.plan(start, targets) returns outcomes
       and outcomes[at] is :move(move)
-      and move.route is none
+      and move.route is some(route)
       and is_covered(move) {
-    last = move.at(move.ticks)
-    wound = way_to(planner.batch_from(start), move.turn, target).azimuth.target
-    is_turns_from(wound, target.azimuth)
-      and is_following(last.azimuth, wound, target.azimuth_speed, move.seconds())
-      and is_following(last.elevation, target.elevation, target.elevation_speed, move.seconds())
-  } by {
-    is_planned(planner, start, targets, at)
-    if planner.plan(start, targets) returns outcomes
-        and outcomes[at] is :move(move)
-        and move.route is none {
-      batch = planner.batch_from(start)
-      last_tick_is_right(batch, move.turn, way_to(batch, move.turn, targets[at]), targets[at])
-    }
+    (from, later) = (route.end.pointing(), planner.target_at(route.end, targets[at]))
+    met = move.ticks - route.end.tick - planner.settling_ticks
+    planner.last_leg(route.end, targets[at]) is :move(leg)
+      and is_meeting_tick(planner.way(from, later, leg.turn), met, planner.mount.ticks_per_second)
   }
+
+  move_ends_right(planner, start, targets, at)
 }
 
-pub spec fn is_following(state: AxisState, position: F64, speed: F64, seconds: F64) -> Bool {
-  state.position == position + speed * seconds
-    and state.speed == speed
-    and state.acceleration == 0.0
-}
+// Rule 7: the other targets make no difference. `plan` itself claims one outcome for each.
 
-// Rule 1, in part. No tick asks for more acceleration than an axis has.
-pub proof fn acceleration_is_limited(
+// A target's outcome is the same, bit for bit, in any place of any batch.
+pub proof fn others_make_no_difference(
   planner: Planner,
   start: Pointing,
-  targets: [Pointing],
-  at: Size,
-  tick: Size,
+  some_targets: [Pointing],
+  other_targets: [Pointing],
 ) {
-  require at < targets.size
-
-  claim if planner.plan(start, targets) returns outcomes
-      and outcomes[at] is :move(move)
-      and tick <= move.ticks {
-    move.at(tick).azimuth.acceleration.abs() <= planner.mount.azimuth.max_acceleration
-      and move.at(tick).elevation.acceleration.abs() <= planner.mount.elevation.max_acceleration
-  } by {
-    is_planned(planner, start, targets, at)
-    if planner.plan(start, targets) returns outcomes
-        and outcomes[at] is :move(move)
-        and move.route is not none {
-      is_steered(planner, start, targets, at)
-      detour_keeps_to_acceleration(planner, start, targets[at], move, tick)
-    }
-
-    if planner.plan(start, targets) returns outcomes
-        and outcomes[at] is :move(move)
-        and move.route is none {
-      batch = planner.batch_from(start)
-      way = way_to(batch, move.turn, targets[at])
-      course.keeps_to_acceleration(
-        way.azimuth,
-        batch.azimuth.drive,
-        F64(tick) / batch.ticks_per_second,
-      )
-      course.keeps_to_acceleration(
-        way.elevation,
-        batch.elevation.drive,
-        F64(tick) / batch.ticks_per_second,
-      )
-    }
-  }
-}
-
-// Rule 2, in part. A move ends inside the limits, however its row was checked. The proof covers
-// targets that drift by up to a million degrees meanwhile.
-pub proof fn moves_end_inside_limits(
-  planner: Planner,
-  start: Pointing,
-  targets: [Pointing],
-  at: Size,
-) {
-  require at < targets.size
-
-  spec target = targets[at]
-  spec cables = planner.mount.azimuth
-  spec tilt = planner.mount.elevation
-
-  claim if planner.plan(start, targets) returns outcomes
-      and outcomes[at] is :move(move)
-      and is_covered(move)
-      and target.azimuth_speed.abs() * move.seconds() <= 1e6
-      and target.elevation_speed.abs() * move.seconds() <= 1e6 {
-    cables.low <= move.at(move.ticks).azimuth.position <= cables.high
-      and tilt.low <= move.at(move.ticks).elevation.position <= tilt.high
-  } by {
-    is_planned(planner, start, targets, at)
-    if planner.plan(start, targets) returns outcomes and outcomes[at] is :move(move) {
-      if move.route is none {
-        batch = planner.batch_from(start)
-        last_tick_is_inside(batch, move.turn, way_to(batch, move.turn, target), target)
-      } else {
-        is_steered(planner, start, targets, at)
-        detour_ends_inside(planner, start, target, move)
+  claim if planner.plan(start, some_targets) returns these
+      and planner.plan(start, other_targets) returns those {
+    every i, one in some_targets {
+      every j, other in other_targets {
+        if identical(one, other) { identical(these[i], those[j]) }
       }
     }
   }
 }
+
+// Rule 8, in part: room to stop.
 
 // Where an axis comes to rest, if it brakes from a state with no acceleration.
 pub spec fn resting_place(axis: Axis, state: AxisState) -> F64 {
   state.position + braking_distance(Drive(axis), state.speed)
 }
 
-// Rule 8, in part. From a move's last tick, both axes can brake to rest inside their limits.
+// From a move's last tick, both axes can brake to rest inside their limits.
 pub proof fn moves_leave_room_to_stop(
   planner: Planner,
   start: Pointing,
@@ -277,21 +337,59 @@ pub proof fn moves_leave_room_to_stop(
       and target.elevation_speed.abs() * move.seconds() <= 1e6 {
     cables.low <= resting_place(cables, move.at(move.ticks).azimuth) <= cables.high
       and tilt.low <= resting_place(tilt, move.at(move.ticks).elevation) <= tilt.high
-  } by {
-    is_planned(planner, start, targets, at)
-    if planner.plan(start, targets) returns outcomes and outcomes[at] is :move(move) {
-      if move.route is none {
-        batch = planner.batch_from(start)
-        last_tick_is_inside(batch, move.turn, way_to(batch, move.turn, target), target)
-      } else {
-        detour_ends_inside(planner, start, target, move)
-      }
-    }
+  }
+
+  move_stops_inside(planner, start, targets, at)
+}
+
+// Rule 9, in part: a detour is made of direct moves. The laws for rules 1, 2, 4, 6, 8 and 12 cover
+// detours too.
+
+// A detour follows a route from the start whose legs aren't found closed. From that route's last
+// tick, it gives the setpoints of the direct move from its last waypoint.
+pub proof fn detours_are_made_of_moves(
+  planner: Planner,
+  start: Pointing,
+  targets: [Pointing],
+  at: Size,
+  tick: Size,
+) {
+  require at < targets.size
+
+  claim if planner.plan(start, targets) returns outcomes
+      and outcomes[at] is :move(move)
+      and move.route is some(route) {
+    is_route(planner.mount, planner.sky, start, route.value)
+      and planner.last_leg(route.end, targets[at]) is :move(leg)
+      and move.ticks == route.end.tick + leg.ticks
+      and (tick > leg.ticks or identical(move.at(route.end.tick + tick), leg.at(tick)))
   }
 }
 
-// Rule 10. With a clearance, a target keeps the outcome that it had without one, bit for bit, or
-// else gets a detour in place of a refusal or of a move with more ticks.
+// At its last tick, a leg to a waypoint is exactly on it, and at rest.
+pub proof fn legs_end_on_waypoints(
+  mount: Mount,
+  sky: [Zone],
+  from: Pointing,
+  first_tick: Size,
+  leg: Leg,
+) {
+  require Batch(mount, from).is_usable(), is_clear_leg(mount, sky, from, first_tick, leg)
+
+  spec seconds = F64(leg.end.tick - first_tick) / mount.ticks_per_second
+
+  claim if seconds <= year {
+    is_following(leg.azimuth.at(seconds), leg.end.azimuth, 0.0, seconds)
+      and is_following(leg.elevation.at(seconds), leg.end.elevation, 0.0, seconds)
+  }
+
+  leg_ends_right(mount, sky, from, first_tick, leg)
+}
+
+// Rule 10: asking for detours costs nothing.
+
+// With a clearance, a target keeps the outcome that it had without one, bit for bit, or else gets
+// a detour in place of a refusal or of a move with more ticks.
 pub proof fn detours_never_cost(
   mount: Mount,
   forbidden: [Patch],
@@ -315,8 +413,10 @@ pub proof fn detours_never_cost(
   }
 }
 
-// Rule 11. Given a corner to go by, detours are tried exactly when the quicker of the ways that are
-// inside the limits is found to enter forbidden sky. No other target gets one.
+// Rule 11: the quickest detour, where they're tried.
+
+// Given a corner to go by, detours are tried exactly when the quicker of the ways that are inside
+// the limits is found to enter forbidden sky. No other target gets one.
 pub proof fn detours_are_for_blocked_moves(
   planner: Planner,
   start: Pointing,
@@ -337,8 +437,8 @@ pub proof fn detours_are_for_blocked_moves(
   }
 }
 
-// Rule 11, in part. The routes that are found are as quick as any clear one through the corners.
-// That leaves out a start in forbidden sky, and legs of 2^53 ticks, which no mount's ranges allow.
+// The routes that are found are as quick as any clear one through the corners. That leaves out a
+// start in forbidden sky, and legs of 2^53 ticks or more, which no mount's ranges allow.
 pub proof fn no_route_is_missed(planner: Planner, start: Pointing, other: Route) {
   require check_start(planner.mount, start) succeeds
   require every zone in planner.sky { not zone.holds(start.azimuth, start.elevation) }
@@ -350,14 +450,14 @@ pub proof fn no_route_is_missed(planner: Planner, start: Pointing, other: Route)
 
   claim if planner.routes(start) returns routes {
     is_reached(routes, other.end.corner(), other.cost())
-  } by {
-    no_waypoint_is_buried(planner, start, other)
-    unburied_routes_are_found(planner, start, other)
   }
+
+  no_waypoint_is_buried(planner, start, other)
+  unburied_routes_are_found(planner, start, other)
 }
 
-// Rule 11, in part. Where detours are tried, none by a route that was found has fewer ticks than
-// the outcome, or as many and fewer waypoints. So the target is refused only if there's none.
+// Where detours are tried, none by a route that was found has fewer ticks than the outcome, or as
+// many and fewer waypoints. So the target is refused only if there's none.
 pub proof fn detours_are_quickest(
   planner: Planner,
   start: Pointing,
@@ -383,107 +483,7 @@ pub proof fn detours_are_quickest(
   }
 }
 
-// Rule 9. A detour follows a route from the start whose legs aren't found closed. From that route's
-// last tick, it gives the setpoints of the direct move from its last waypoint.
-pub proof fn detours_are_made_of_moves(
-  planner: Planner,
-  start: Pointing,
-  targets: [Pointing],
-  at: Size,
-  tick: Size,
-) {
-  require at < targets.size
-
-  claim if planner.plan(start, targets) returns outcomes
-      and outcomes[at] is :move(move)
-      and move.route is some(route) {
-    is_route(planner.mount, planner.sky, start, route.value)
-      and planner.last_leg(route.end, targets[at]) is :move(leg)
-      and move.ticks == route.end.tick + leg.ticks
-      and (tick > leg.ticks or identical(move.at(route.end.tick + tick), leg.at(tick)))
-  }
-}
-
-// Rules 4 and 6, for a detour. Its last leg ends its settling ticks after the first tick by which
-// both axes have met the target. It's then exactly on the target, which has been drifting since
-// tick 0, and moving with it.
-pub proof fn detours_end_on_target(
-  planner: Planner,
-  start: Pointing,
-  targets: [Pointing],
-  at: Size,
-) {
-  require at < targets.size
-
-  claim if planner.plan(start, targets) returns outcomes
-      and outcomes[at] is :move(move)
-      and move.route is some(route)
-      and is_covered(move) {
-    planner.ends_on_target(move, route.end, targets[at])
-  } by {
-    is_steered(planner, start, targets, at)
-    if planner.plan(start, targets) returns outcomes
-        and outcomes[at] is :move(move)
-        and move.route is not none {
-      detour_ends_on_target(planner, start, targets[at], move)
-    }
-  }
-}
-
-internal spec fn Planner.ends_on_target(
-  self,
-  move: Move,
-  from: Waypoint,
-  target: Pointing,
-) -> Bool {
-  :move(leg) = @last_leg(from, target) else return false
-  later = drifted(target, F64(from.tick) / @mount.ticks_per_second)
-  way = way_to(@batch_from(from.pointing()), leg.turn, later)
-  meeting = max(way.azimuth.meeting_time(), way.elevation.meeting_time())
-  last = move.at(move.ticks)
-  move.ticks == from.tick + leg.ticks
-    and is_first_tick_by(meeting, leg.ticks - @settling_ticks, @mount.ticks_per_second)
-    and is_turns_from(way.azimuth.target, later.azimuth)
-    and is_following(last.azimuth, way.azimuth.target, target.azimuth_speed, leg.seconds())
-    and is_following(last.elevation, later.elevation, target.elevation_speed, leg.seconds())
-}
-
-// Rules 6 and 9. A leg to a waypoint ends at the first tick by which both axes have got there. It's
-// then exactly on the waypoint, and at rest.
-pub proof fn legs_end_on_waypoints(
-  mount: Mount,
-  sky: [Zone],
-  from: Pointing,
-  first_tick: Size,
-  leg: Leg,
-) {
-  spec batch = Batch(mount, from)
-
-  require batch.is_usable(), is_clear_leg(mount, sky, from, first_tick, leg)
-
-  spec way = leg_to(batch, leg.end.corner())
-  spec meeting = max(way.azimuth.meeting_time(), way.elevation.meeting_time())
-  spec ticks = leg.end.tick - first_tick
-  spec seconds = F64(ticks) / mount.ticks_per_second
-  claim if seconds <= 366.0 * 86400.0 {
-    F64(ticks - 1) / mount.ticks_per_second < meeting <= seconds
-      and is_following(leg.azimuth.at(seconds), leg.end.azimuth, 0.0, seconds)
-      and is_following(leg.elevation.at(seconds), leg.end.elevation, 0.0, seconds)
-  }
-
-  if not (seconds <= 366.0 * 86400.0) { return }
-  prove leg.end.azimuth.abs() <= 3600.0 and leg.end.elevation.abs() <= 3600.0
-  prove way.azimuth.meeting_time() >= 0.0 and way.elevation.meeting_time() >= 0.0
-  short_legs_convert(way.ticks, mount.ticks_per_second)
-  prove is_settled_after(
-    batch,
-    way.ticks,
-    greater(way.azimuth.meeting_time(), way.elevation.meeting_time()),
-  )
-  prove way.ticks.to_int(0, max_ticks) == ticks
-  axis_follows(way.azimuth, batch.azimuth.drive, leg.end.azimuth, 0.0, seconds)
-  axis_follows(way.elevation, batch.elevation.drive, leg.end.elevation, 0.0, seconds)
-}
+// Rule 12: a move ends settled.
 
 // The setpoint is exactly on the target, give or take whole turns, and moving with it.
 pub spec fn is_tracking(now: Setpoint, target: Pointing, seconds: F64) -> Bool {
@@ -502,8 +502,8 @@ pub spec fn is_on_target(move: Move, tick: Int, target: Pointing, rate: F64) -> 
   tick >= route.end.tick and is_tracking(move.at(tick), later, F64(tick - route.end.tick) / rate)
 }
 
-// Rule 12. A move or a detour is on its target at every tick from one that's at least the builder's
-// settling time before its end.
+// A move or a detour is on its target at every tick from one that's at least the builder's settling
+// time before its end.
 pub proof fn moves_end_settled(
   mount: Mount,
   forbidden: [Patch],
@@ -525,25 +525,9 @@ pub proof fn moves_end_settled(
     F64(planner.settling_ticks) / rate >= settling_time
       and (before_end > planner.settling_ticks
         or is_on_target(move, move.ticks - before_end, targets[at], rate))
-  } by {
-    if Planner(mount, forbidden, clearance, settling_time) returns planner
-        and planner.plan(start, targets) returns outcomes
-        and outcomes[at] is :move(move)
-        and before_end <= planner.settling_ticks {
-      if move.route is none {
-        is_planned(planner, start, targets, at)
-        batch = planner.batch_from(start)
-        way_settles(
-          batch,
-          move.turn,
-          way_to(batch, move.turn, targets[at]),
-          targets[at],
-          before_end,
-        )
-      } else {
-        is_steered(planner, start, targets, at)
-        detour_settles(planner, start, targets[at], move, before_end)
-      }
-    }
+  }
+
+  if Planner(mount, forbidden, clearance, settling_time) returns planner {
+    move_settles(planner, start, targets, at, before_end)
   }
 }

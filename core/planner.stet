@@ -1,6 +1,12 @@
 // Plans a batch of targets, and chooses between the two ways to each.
 
-part detours, laws, proofs/detour_laws, proofs/detours, proofs/direct_laws, proofs/planner
+part detours
+part laws
+part proofs/detour_laws
+part proofs/detours
+part proofs/direct_laws
+part proofs/laws
+part proofs/planner
 
 import ./corners { BadClearance, Corner, corners_of, unburied }
 import ./course { Course }
@@ -154,7 +160,7 @@ pub spec fn move_for(batch: Batch, turn: Turn, way: Way) -> Move {
 
   Move(
     turn,
-    ticks: way.ticks.to_int(0, max_ticks) else max_ticks,
+    ticks: way.ticks.to_int_clamped(0, max_ticks),
     ticks_per_second: batch.ticks_per_second,
     azimuth: Course(way.azimuth, batch.azimuth.drive),
     elevation: Course(way.elevation, batch.elevation.drive),

@@ -9,29 +9,6 @@ spec fn Planner.is_detour_to(self, start: Pointing, target: Pointing, move: Move
     and identical(@detour_by(route, target), some(move))
 }
 
-proof fn is_steered(planner: Planner, start: Pointing, targets: [Pointing], at: Size) {
-  require at < targets.size
-
-  claim if planner.plan(start, targets) returns outcomes
-      and outcomes[at] is :move(move)
-      and move.route is not none {
-    planner.is_detour_to(start, targets[at], move)
-  }
-}
-
-// A direct move is made from an open way, which leads to its target.
-proof fn is_way(batch: Batch, sky: [Zone], target: Pointing) {
-  require batch.is_usable()
-
-  claim if outcome_for(batch, sky, target) is :move(move) {
-    way = way_to(batch, move.turn, target)
-    batch.screen(target) is none
-      and way.is_open
-      and way.leads_to(batch, target)
-      and identical(move, move_for(batch, move.turn, way))
-  }
-}
-
 proof fn can_start_from(mount: Mount, waypoint: Waypoint) {
   require mount.is_usable(), waypoint.corner().is_inside(mount)
   claim Batch(mount, waypoint.pointing()).is_usable()
@@ -58,10 +35,10 @@ proof fn follows_last_leg(
     prove not route.legs.is_empty()
       and route.legs[route.legs.size - 1].end.corner().is_inside(planner.mount)
     can_start_from(planner.mount, route.end)
-    is_way(
+    move_is_from_way(
       planner.batch_from(route.end.pointing()),
       planner.sky,
-      drifted(target, F64(route.end.tick) / planner.mount.ticks_per_second),
+      planner.target_at(route.end, target),
     )
   }
 }
@@ -71,20 +48,28 @@ proof fn drifts_less(speed: F64, part: F64, all: F64) {
   claim speed.abs() * part <= speed.abs() * all
 }
 
-proof fn detour_ends_on_target(planner: Planner, start: Pointing, target: Pointing, move: Move) {
+spec fn Planner.last_leg_ends_right(self, from: Waypoint, target: Pointing, move: Move) -> Bool {
+  @last_leg(from, target) is :move(leg)
+    and move.ticks == from.tick + leg.ticks
+    and identical(move.at(move.ticks), leg.at(leg.ticks))
+    and ends_right(@batch_from(from.pointing()), @target_at(from, target), leg)
+}
+
+proof fn detour_ends_right(planner: Planner, start: Pointing, target: Pointing, move: Move) {
   require planner.is_detour_to(start, target, move)
   claim if move.route is some(route) and is_covered(move) {
-    planner.ends_on_target(move, route.end, target)
+    planner.last_leg_ends_right(route.end, target, move)
   }
 
   if move.route is some(route)
       and planner.last_leg(route.end, target) is :move(leg)
       and is_covered(move) {
     batch = planner.batch_from(route.end.pointing())
-    later = drifted(target, F64(route.end.tick) / planner.mount.ticks_per_second)
+    later = planner.target_at(route.end, target)
     follows_last_leg(planner, start, target, move, leg.ticks)
     part_is_shorter(leg.ticks, move.ticks, planner.mount.ticks_per_second)
     prove is_covered(leg)
+    move_is_from_way(batch, planner.sky, later)
     last_tick_is_right(batch, leg.turn, way_to(batch, leg.turn, later), later)
   }
 }
@@ -105,11 +90,11 @@ proof fn detour_settles(
       and planner.last_leg(route.end, target) is :move(leg)
       and is_covered(move) {
     batch = planner.batch_from(route.end.pointing())
-    later = drifted(target, F64(route.end.tick) / planner.mount.ticks_per_second)
+    later = planner.target_at(route.end, target)
     follows_last_leg(planner, start, target, move, leg.ticks)
     part_is_shorter(leg.ticks, move.ticks, planner.mount.ticks_per_second)
     prove is_covered(leg)
-    is_way(batch, planner.sky, later)
+    move_is_from_way(batch, planner.sky, later)
     way_settles(batch, leg.turn, way_to(batch, leg.turn, later), later, before_end)
     follows_last_leg(planner, start, target, move, leg.ticks - before_end)
   }
@@ -131,41 +116,42 @@ proof fn detour_ends_inside(planner: Planner, start: Pointing, target: Pointing,
       and planner.last_leg(route.end, target) is :move(leg)
       and is_covered(move) {
     batch = planner.batch_from(route.end.pointing())
-    later = drifted(target, F64(route.end.tick) / planner.mount.ticks_per_second)
+    later = planner.target_at(route.end, target)
     follows_last_leg(planner, start, target, move, leg.ticks)
     part_is_shorter(leg.ticks, move.ticks, planner.mount.ticks_per_second)
-    is_way(batch, planner.sky, later)
+    move_is_from_way(batch, planner.sky, later)
     drifts_less(target.azimuth_speed, leg.seconds(), move.seconds())
     drifts_less(target.elevation_speed, leg.seconds(), move.seconds())
     last_tick_is_inside(batch, leg.turn, way_to(batch, leg.turn, later), later)
   }
 }
 
-spec fn is_gentle(mount: Mount, azimuth: Course, elevation: Course, time: F64) -> Bool {
-  azimuth.at(time).acceleration.abs() <= mount.azimuth.max_acceleration
-    and elevation.at(time).acceleration.abs() <= mount.elevation.max_acceleration
-}
-
-proof fn way_is_gentle(mount: Mount, from: Pointing, way: Way, tick: Size) {
+proof fn leg_ends_right(mount: Mount, sky: [Zone], from: Pointing, first_tick: Size, leg: Leg) {
   spec batch = Batch(mount, from)
 
-  require batch.is_usable(),
-    way.azimuth.is_sound(batch.azimuth.drive),
-    way.elevation.is_sound(batch.elevation.drive)
+  require batch.is_usable(), is_clear_leg(mount, sky, from, first_tick, leg)
 
-  claim is_gentle(
-    mount,
-    Course(way.azimuth, batch.azimuth.drive),
-    Course(way.elevation, batch.elevation.drive),
-    F64(tick) / mount.ticks_per_second,
-  )
+  spec way = leg_to(batch, leg.end.corner())
+  spec ticks = leg.end.tick - first_tick
+  spec seconds = F64(ticks) / mount.ticks_per_second
+  claim if seconds <= year {
+    is_meeting_tick(way, ticks, mount.ticks_per_second)
+      and is_following(leg.azimuth.at(seconds), leg.end.azimuth, 0.0, seconds)
+      and is_following(leg.elevation.at(seconds), leg.end.elevation, 0.0, seconds)
+  }
 
-  course.keeps_to_acceleration(way.azimuth, batch.azimuth.drive, F64(tick) / mount.ticks_per_second)
-  course.keeps_to_acceleration(
-    way.elevation,
-    batch.elevation.drive,
-    F64(tick) / mount.ticks_per_second,
+  if not (seconds <= year) { return }
+  prove leg.end.azimuth.abs() <= 3600.0 and leg.end.elevation.abs() <= 3600.0
+  prove way.azimuth.meeting_time() >= 0.0 and way.elevation.meeting_time() >= 0.0
+  short_ways_convert(way.ticks, mount.ticks_per_second)
+  prove is_settled_after(
+    batch,
+    way.ticks,
+    greater(way.azimuth.meeting_time(), way.elevation.meeting_time()),
   )
+  prove way.ticks.to_int(0, max_ticks) == ticks
+  axis_follows(way.azimuth, batch.azimuth.drive, leg.end.azimuth, 0.0, seconds)
+  axis_follows(way.elevation, batch.elevation.drive, leg.end.elevation, 0.0, seconds)
 }
 
 proof fn leg_is_gentle(planner: Planner, start: Pointing, route: Route, at: Size, tick: Size) {
@@ -219,8 +205,8 @@ proof fn detour_keeps_to_acceleration(
       }
     } else {
       batch = planner.batch_from(route.end.pointing())
-      later = drifted(target, F64(route.end.tick) / planner.mount.ticks_per_second)
-      is_way(batch, planner.sky, later)
+      later = planner.target_at(route.end, target)
+      move_is_from_way(batch, planner.sky, later)
       way_is_gentle(
         planner.mount,
         route.end.pointing(),
@@ -229,11 +215,6 @@ proof fn detour_keeps_to_acceleration(
       )
     }
   }
-}
-
-proof fn short_legs_convert(ticks: F64, rate: F64) {
-  require 1e-6 <= rate <= 1e6
-  claim if ticks / rate > 9e7 { F64(ticks.to_int_clamped(0, max_ticks)) / rate > 8e7 }
 }
 
 spec fn Planner.is_buried(self, azimuth: F64, elevation: F64) -> Bool {

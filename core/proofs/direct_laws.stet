@@ -2,21 +2,51 @@
 
 part of planner
 
-// A direct move that's returned is made from an open way, which leads to its target.
-proof fn is_planned(planner: Planner, start: Pointing, targets: [Pointing], at: Size) {
-  require at < targets.size
+// A direct move is made from an open way, which leads to its target.
+proof fn move_is_from_way(batch: Batch, sky: [Zone], target: Pointing) {
+  require batch.is_usable()
 
-  claim if planner.plan(start, targets) returns outcomes
-      and outcomes[at] is :move(move)
-      and move.route is none {
-    batch = planner.batch_from(start)
-    way = way_to(batch, move.turn, targets[at])
-    batch.is_usable()
-      and batch.screen(targets[at]) is none
+  claim if outcome_for(batch, sky, target) is :move(move) {
+    way = way_to(batch, move.turn, target)
+    batch.screen(target) is none
       and way.is_open
-      and way.leads_to(batch, targets[at])
+      and way.leads_to(batch, target)
       and identical(move, move_for(batch, move.turn, way))
   }
+}
+
+spec fn is_gentle(mount: Mount, azimuth: Course, elevation: Course, time: F64) -> Bool {
+  azimuth.at(time).acceleration.abs() <= mount.azimuth.max_acceleration
+    and elevation.at(time).acceleration.abs() <= mount.elevation.max_acceleration
+}
+
+proof fn way_is_gentle(mount: Mount, from: Pointing, way: Way, tick: Size) {
+  spec batch = Batch(mount, from)
+
+  require batch.is_usable(),
+    way.azimuth.is_sound(batch.azimuth.drive),
+    way.elevation.is_sound(batch.elevation.drive)
+
+  claim is_gentle(
+    mount,
+    Course(way.azimuth, batch.azimuth.drive),
+    Course(way.elevation, batch.elevation.drive),
+    F64(tick) / mount.ticks_per_second,
+  )
+
+  course.keeps_to_acceleration(way.azimuth, batch.azimuth.drive, F64(tick) / mount.ticks_per_second)
+  course.keeps_to_acceleration(
+    way.elevation,
+    batch.elevation.drive,
+    F64(tick) / mount.ticks_per_second,
+  )
+}
+
+// It ends its settling ticks after its meeting tick, and on its target.
+spec fn ends_right(batch: Batch, target: Pointing, move: Move) -> Bool {
+  way = way_to(batch, move.turn, target)
+  is_meeting_tick(way, move.ticks - batch.settling_ticks, batch.ticks_per_second)
+    and is_on_end_of(way, move.at(move.ticks), target, move.seconds())
 }
 
 proof fn last_tick_is_right(batch: Batch, turn: Turn, way: Way, target: Pointing) {
@@ -105,7 +135,7 @@ proof fn axis_follows(profile: Profile, drive: Drive, position: F64, speed: F64,
 
 proof fn short_ways_convert(ticks: F64, rate: F64) {
   require 1e-6 <= rate <= 1e6
-  claim if ticks / rate > 9e7 { F64(ticks.to_int(0, max_ticks) else max_ticks) / rate > 8e7 }
+  claim if ticks / rate > 9e7 { F64(ticks.to_int_clamped(0, max_ticks)) / rate > 8e7 }
 }
 
 // A stop from this state begins and ends inside the limits.
