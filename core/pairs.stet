@@ -155,8 +155,6 @@ simd fn Pairing.walk(
   prove @are_finishes_of(pairs, finishes)
 
   for at in each_bit(finishes.inside, pairs.size) {
-    invariant entries.all(entry => @has(entry.pair))
-    invariant @have_grown(old entries, entries)
     invariant every other in 0..64 {
       if _rest.has(other) { other < pairs.size and has_bit(finishes.inside, other) }
     }

@@ -190,7 +190,6 @@ fn try_group(
   prove every at, next in waiting { identical(legs.way(batch, at), leg_to(batch, next.corner)) }
 
   for slot in better.each(waiting.size) {
-    invariant if was_sound { are_sound(mount, sky, route.start, waiting) }
     invariant every at, next in waiting {
       if better.has(at) and not _rest.has(at) {
         next.cost() == least((old waiting)[at].cost(), offer(mount, sky, route, next.corner))

@@ -83,8 +83,6 @@ fn Sieve.try_suspects(edit self, places: [Size], suspects: [Size]) {
   // By a zone's low bits, the last hazard that was made, which may be for another zone.
   var latest = [Size(0); 64]
   for slot in @clear.each(places.size) {
-    invariant zones.size == hazards.size
-    invariant pairs.all(pair => pair.slot < side.slots() and pair.hazard < hazards.size)
     invariant @is_own(Pairing { batch, side, hazards }, zones)
     invariant every pair in pairs { Pairing { batch, side, hazards }.is_near(pair) }
 
@@ -102,11 +100,7 @@ fn Sieve.try_suspects(edit self, places: [Size], suspects: [Size]) {
   }
 
   var queue = Queue(batch, side, hazards)
-  for pair in pairs {
-    invariant identical(queue.pairing, Pairing { batch, side, hazards })
-
-    queue.add(pair)
-  }
+  for pair in pairs { queue.add(pair) }
 
   queue.walk_until(0)
   @rule_out(queue.entries, zones)
@@ -156,13 +150,7 @@ fn Sieve.try_zones(edit self, zones: [Size]) {
     }
 
     if near[at].is_empty() { continue }
-    spec before = queue
     for slot in near[at].among(@clear).each(side.slots()) {
-      invariant identical(queue.pairing, before.pairing)
-      invariant every pair: Pair {
-        if before.has(pair) { queue.has(pair) }
-      }
-
       invariant every other: Slot {
         if other < side.slots() and @clear.has(other) and near[at].has(other) {
           _rest.has(other) or queue.has(Pair { slot: other, hazard: at })
@@ -192,10 +180,7 @@ inline fn Sieve.rule_out(edit self, entries: [Entry], zones: [Size]) {
   claim @is_sifted_from(old self)
   claim every entry in entries { not @clear.has(entry.pair.slot) }
 
-  for at, entry in entries {
-    invariant @is_sifted_from(old self)
-    invariant every done in 0..at { not @clear.has(entries[done].pair.slot) }
-
+  for entry in entries {
     @clear.remove(entry.pair.slot)
     @culprits.push(Culprit { slot: entry.pair.slot, zone: zones[entry.pair.hazard] })
   }

@@ -197,11 +197,6 @@ inline fn Sweep.pair_up(self, at: Size, found: Found, edit pending: Slots, edit 
 
   soonest = soonest_into(@hazards[at])
   for slot in @near[at].among(pending).each(found.intrusions.size) {
-    invariant identical(queue.pairing, old queue.pairing)
-    invariant every pair: Pair {
-      if (old queue).has(pair) { queue.has(pair) }
-    }
-
     invariant every other: Slot {
       if _rest.has(other) { other < found.intrusions.size and @near[at].has(other) }
     }

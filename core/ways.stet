@@ -362,8 +362,6 @@ simd fn Side.turning(
   var checked = List<Checked>()
   checked.reserve(aims.size)
   for row in 0..aims.size {
-    invariant azimuth.size == aims.size and checked.size == row
-
     checked.push(hold_to_limits(batch, turn, aims[row], elevation.value[row], edit azimuth[row]))
   }
 

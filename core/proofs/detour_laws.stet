@@ -69,7 +69,6 @@ proof fn detour_ends_right(planner: Planner, start: Pointing, target: Pointing, 
     follows_last_leg(planner, start, target, move, leg.ticks)
     part_is_shorter(leg.ticks, move.ticks, planner.mount.ticks_per_second)
     prove is_covered(leg)
-    move_is_from_way(batch, planner.sky, later)
     last_tick_is_right(batch, leg.turn, way_to(batch, leg.turn, later), later)
   }
 }

@@ -116,7 +116,6 @@ proof fn way_settles(batch: Batch, turn: Turn, way: Way, target: Pointing, befor
   last_tick_is_right(batch, turn, way, target)
   part_is_shorter(move.ticks - batch.settling_ticks, tick, batch.ticks_per_second)
   part_is_shorter(tick, move.ticks, batch.ticks_per_second)
-  prove way.azimuth.meeting_time() <= seconds and way.elevation.meeting_time() <= seconds
   axis_follows(way.azimuth, batch.azimuth.drive, way.azimuth.target, target.azimuth_speed, seconds)
 
   // The same goes for the other axis.

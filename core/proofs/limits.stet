@@ -223,7 +223,6 @@ pub proof fn leg_rests(batch: Batch, corner: Corner) {
 
   prove way.azimuth.meeting_time() >= way.azimuth.cruise_end_time >= 0.0
   prove way.elevation.meeting_time() >= way.elevation.cruise_end_time >= 0.0
-  prove identical(way.ticks, verdict_on(batch, way.azimuth, way.elevation).ticks)
   ticks_bound_duration(batch, way.azimuth, way.elevation)
   prove 0.0 <= way.ticks < F64(max_ticks)
 }

@@ -33,7 +33,6 @@ pub proof fn ending_in_is_near(
   claim is_near(batch, way, hazard)
 
   end_time = way.ticks * batch.tick_time
-  prove 0.0 <= end_time <= 1e23
   reach_holds_end(
     batch.azimuth, way.azimuth, azimuth, end_time, hazard.zone.azimuths, hazard.soonest,
   )

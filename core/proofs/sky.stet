@@ -16,10 +16,6 @@ pub proof fn zeros_are_alike(cone: Cone, middle: F64, azimuth: F64, elevation: F
 
   azimuth_zeros_are_alike(cone, elevation)
   elevation_zeros_are_alike(cone, azimuth + 0.0 - middle)
-  prove identical(azimuth + 0.0 - middle, azimuth - middle)
-    or (identical(azimuth + 0.0 - middle, 0.0) and identical(azimuth - middle, -0.0))
-  prove identical(elevation + 0.0, elevation)
-    or (identical(elevation + 0.0, 0.0) and identical(elevation, -0.0))
 }
 
 proof fn azimuth_zeros_are_alike(cone: Cone, elevation: F64) {
@@ -29,8 +25,6 @@ proof fn azimuth_zeros_are_alike(cone: Cone, elevation: F64) {
 proof fn elevation_zeros_are_alike(cone: Cone, azimuth: F64) {
   claim identical(cone.bearing(azimuth, 0.0).distance, cone.bearing(azimuth, -0.0).distance)
 
-  prove identical(small_sin_cos(0.0), (0.0, 1.0)) and identical(small_sin_cos(-0.0), (-0.0, 1.0))
-
   (z, other) = (0.0 - cone.sin_elevation, -0.0 - cone.sin_elevation)
-  prove identical(z * z, other * other) by { cases cone.sin_elevation == 0.0 }
+  prove identical(z * z, other * other)
 }

@@ -92,7 +92,6 @@ proof fn circle_has_no_gap(batch: Batch, walk: Walk, time: F64, now: Place, bear
   require walk.elevation.range.gap(now.elevation.position) <= 0.0
   claim walk.approach_circle(batch, time, now, bearing).is_inside()
 
-  prove not (bearing.distance - walk.cone.chord > 0.0) and 180.0 / pi * bearing.distance >= 0.0
   prove not ((bearing.distance - walk.cone.chord) * (180.0 / pi * bearing.distance) > 0.0)
 }
 
@@ -132,7 +131,6 @@ proof fn steps_on(batch: Batch, walk: Walk, tick: F64, approach: Approach) {
   claim tick < walk.next_tick(batch, tick, approach) <= 1e16
 
   one_more_is_later(tick)
-  one_more_is_later(walk.end_tick)
   step = greater((approach.gap * batch.ticks_per_second / approach.speed).ceil(), 1.0)
   prove tick + step >= tick + 1.0
 }
@@ -142,7 +140,6 @@ proof fn one_more_is_later(tick: F64) {
   claim tick < tick + 1.0 <= 1e16
 
   n = tick.floor().to_int_clamped(0, max_ticks)
-  prove F64(n) == tick.floor() and n < max_ticks
   prove F64(n) + 1.0 == F64(n + 1)
   prove tick + 1.0 >= F64(n) + 1.0
 }
