@@ -102,7 +102,7 @@ These hold for calls that return. Most of them are in core/laws.stet, in the ord
 - A leg to a waypoint is planned to end exactly on it, at rest, and doesn't settle. That `move.at` gives that at the waypoint's tick, where the next leg starts, is only tested.
 - At the last tick both axes are inside their limits, and have room to brake to rest inside them. That covers targets that drift by up to a million degrees. That `move.end()` gives that tick's state is only tested.
 
-A program that adds the package proves some of this again, which takes about half a minute the first time that it runs `stet prove`.
+A program that adds the package proves some of this again, which takes about a minute the first time that it runs `stet prove`.
 
 ### Only tested
 The tests are in tests/, the .tests files in core/, and the scripts in test/.

@@ -11,7 +11,7 @@ part proofs/planner
 import ./corners { BadClearance, Corner, corners_of, unburied }
 import ./course { Course }
 import ./improving { improves, improving, is_countable }
-import ./lanes { Slot, Slots, SlotsLeft, group_size, lanes }
+import ./lanes { Slot, Slots, SlotsLeft, group_size }
 import ./mount {
   Axis, Mount, MountError, Pointing, StartError, Tick, check_mount, check_start, full_turn,
   max_angle, max_ticks, to_tick,

@@ -7,8 +7,7 @@ import ./lanes { Slot, Slots, group_size }
 import ./mount { max_ticks }
 import ./move { Intrusion }
 import ./near {
-  Extent, Hazard, are_in_order, are_all_in, comes_near, ending_in_is_near, find_near, hazards_along,
-  is_listed, is_near,
+  Extent, Hazard, are_in_order, comes_near, ending_in_is_near, find_near, hazards_along, is_near,
 }
 import ./pairs { Entry, Pair, Pairing, Queue, entry_tick, pairs_at_once }
 import ./sky { Zone }

@@ -1,6 +1,6 @@
 // Detours around forbidden sky. These cases use the mount in README.md.
 
-import slew { Axis, BadClearance, Mount, Move, Outcome, Patch, Planner, Pointing, Turn }
+import slew { Axis, BadClearance, Mount, Outcome, Patch, Planner, Pointing, Turn }
 
 import ./helpers {
   azimuth, circle, fixed, mast, move_of, north, outcome, readme_mount, rectangle, refusal, star,
