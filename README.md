@@ -118,7 +118,7 @@ The tests are in tests/, the .tests files in core/, and the scripts in test/.
 - **The meeting times are the shortest.** They match the plain planner's, and cases worked out by hand. That no other shape of motion would be quicker is a known result for a jerk-limited axis, and isn't checked here.
 - The right way wins a tie in ticks.
 - A whole night's totals are the same on one core as on all, and its totals with detours don't change (test/night.sh).
-- **Detours take seconds in a crowded sky.** In the [skyline and the track](#crowded-skies), and in eight that are drawn at random, one target takes 5 seconds at most, and 10,000 take 20 at most on four cores. Their answers are those of a planner that swept every leg against every patch (test/crowded.sh, test/crowded_at_random.sh).
+- **Detours take seconds in a crowded sky.** In the [skyline and the track](#crowded-skies), and in eight that are drawn at random, one target takes 5 seconds at most, and 10,000 take 20 at most on four cores. A busy machine takes longer, so a plan that misses its time is tried again for up to three minutes. The answers are those of a planner that swept every leg against every patch (test/crowded.sh, test/crowded_at_random.sh).
 - The advice on the Sun's radius, breaking off a move and starting past a limit works in this page's cases (tests/advice.tests).
 - `star_target` agrees with the same formulas worked by the standard functions, to 3e-13 degrees on the sky.
 

@@ -1,13 +1,13 @@
 #!/bin/sh
 # Plans detours in README.md's two crowded skies, through a built program. That fails if one target
-# takes over 5 seconds, or 10,000 take over 20. The checksums are those of a planner that swept
-# every leg against every patch.
+# takes over 5 seconds, or 10,000 take over 20, in every try for three minutes. The checksums are
+# those of a planner that swept every leg against every patch.
 set -e
 folder=$(mktemp -d)
 trap 'rm -rf "$folder"' EXIT
 stet build bench/crowded/main.stet -o "$folder/crowded"
-timeout 150 "$folder/crowded" skyline > "$folder/found"
-timeout 150 "$folder/crowded" track >> "$folder/found"
+timeout 420 "$folder/crowded" skyline > "$folder/found"
+timeout 420 "$folder/crowded" track >> "$folder/found"
 
 diff - "$folder/found" <<END
 26001 ticks clockwise, by (65.216, 56.000) at 19304

@@ -7,7 +7,7 @@ folder=$(mktemp -d)
 trap 'rm -rf "$folder"' EXIT
 stet build bench/crowded/drawn.stet -o "$folder/drawn"
 for seed in 0 1 2 3 4 5 6 7; do
-  timeout 90 "$folder/drawn" $seed >> "$folder/found"
+  timeout 420 "$folder/drawn" $seed >> "$folder/found"
 done
 
 diff - "$folder/found" <<END

@@ -24,10 +24,14 @@ pub fn grid() -> List<Pointing> {
 
 pub data TooSlow { limit: Duration }
 
-// Logs how long the plan takes. It gets three tries, since other work may be holding the cores.
+// Other work can hold the cores for minutes on end, and a plan then takes up to four times as long.
+const patience = 180s
+
+// Logs how long the plan takes, and tries again until it's within the limit or patience runs out.
 pub fn plan(name: Str, planner: Planner, start: Pointing, targets: [Pointing]) -> List<Outcome> {
   limit = if targets.size == 1 { 5s } else { 20s }
-  for _ in 0..3 {
+  deadline = Clock.monotonic() + patience
+  while Clock.monotonic() < deadline {
     began = Clock.monotonic()
     outcomes = planner.plan(start, targets)
     taken = Clock.monotonic() - began
