@@ -16,6 +16,7 @@ None.
 10. Asking for detours never loses me a target, and never costs me a tick.
 11. Where detours are tried, I get the quickest that's clear of the detours and the other direct way, and a refusal only if none is.
 12. When a move ends, the mount has been on the target, and moving with it, for at least the settling time.
+13. Adding the package to a program takes 10 seconds at most on four free cores, even on a machine that hasn't seen it before, and so does the first build of README.md's example.
 
 ## Other rules
 - Each way goes to the nearest copy of the target in its direction, counting from where the mount would be if it braked. If that move or its stop would pass the cable limit behind the mount, it goes to the first further copy that fits the cables, stop included, however many turns on that is.
