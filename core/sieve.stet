@@ -83,6 +83,11 @@ fn Sieve.try_suspects(edit self, places: [Size], suspects: [Size]) {
   // By a zone's low bits, the last hazard that was made, which may be for another zone.
   var latest = [Size(0); 64]
   for slot in @clear.each(places.size) {
+    // The invariants below imply this, but without it a user's copy keeps `queue.add`'s guard, and
+    // their first `stet add` takes a minute (test/added.sh). The order of its halves matters.
+    invariant zones.size == hazards.size
+      and pairs.all(pair => pair.slot < side.slots() and pair.hazard < hazards.size)
+
     invariant @is_own(Pairing { batch, side, hazards }, zones)
     invariant every pair in pairs { Pairing { batch, side, hazards }.is_near(pair) }
 
