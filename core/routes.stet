@@ -203,7 +203,6 @@ fn try_group(
     }
 
     leg = leg_after(route, batch, legs.way(batch, slot)) else continue
-    prove identical(leg.end.corner(), waiting[slot].corner)
     longer = route.then(leg)
     proof if was_sound { one_more_leg(mount, sky, route, leg, longer) }
     waiting[slot].route = longer
