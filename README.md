@@ -2,7 +2,7 @@
 This package plans a telescope's moves, and says how soon it can be tracking each of thousands of drifting targets. You give it each axis's limits on speed, acceleration and jerk, the cable limits and the forbidden patches of sky. For each target it returns the quicker clear way round, as a move that a controller can follow tick by tick, or the reason that neither way is clear. It can also [steer around](#detours) forbidden sky, and end each move with time for the mount to [settle](#settling).
 
 ## Planning a batch of moves
-Add the package to a Stet program with `stet add PATH/TO/THIS/FOLDER telescope/slew`. Make a `Planner` for your mount and its forbidden sky, and give `plan` the mount's state and a list of targets. Angles are in degrees, and times are in seconds.
+Add the package to a Stet program with `stet add PATH/TO/THIS/FOLDER telescope/slew`, which takes about 4 seconds the first time. Make a `Planner` for your mount and its forbidden sky, and give `plan` the mount's state and a list of targets. Angles are in degrees, and times are in seconds.
 
 To try this example, run `stet new DIR tool empty`, add the package in that folder, save the example as src/main.stet, and run `stet run src/main.stet`. The later examples on this page go at the end of its `main`.
 
@@ -102,7 +102,7 @@ These hold for calls that return. Most of them are in core/laws.stet, in the ord
 - A leg to a waypoint is planned to end exactly on it, at rest, and doesn't settle. That `move.at` gives that at the waypoint's tick, where the next leg starts, is only tested.
 - At the last tick both axes are inside their limits, and have room to brake to rest inside them. That covers targets that drift by up to a million degrees. That `move.end()` gives that tick's state is only tested.
 
-A program that adds the package proves some of this again, which takes about a minute the first time that it runs `stet prove`.
+A program that adds the package proves some of this again, which takes about 35 seconds on four free cores the first time that it runs `stet prove`, and twice that on a busy machine. `stet prove deps` proves all of it there. slow/first_proof.sh runs and times both.
 
 ### Only tested
 The tests are in tests/, the .tests files in core/, and the scripts in test/.
@@ -119,6 +119,7 @@ The tests are in tests/, the .tests files in core/, and the scripts in test/.
 - The right way wins a tie in ticks.
 - A whole night's totals are the same on one core as on all, and its totals with detours don't change (test/night.sh).
 - **Detours take seconds in a crowded sky.** In the [skyline and the track](#crowded-skies), and in eight that are drawn at random, one target takes 5 seconds at most, and 10,000 take 20 at most on four cores. A busy machine takes longer, so a plan that misses its time is tried again for up to three minutes. The answers are those of a planner that swept every leg against every patch (test/crowded.sh, test/crowded_at_random.sh).
+- **A first add takes 10 seconds at most on four free cores,** and so does the first build of this page's first example. Each starts with an empty cache, and gets the same three minutes of tries (test/first_add.sh). Adding takes a minute if a guard is left in the user's copy, as can happen after `stet prove --prune`, so test/added.sh fails and names the line if one is.
 - The advice on the Sun's radius, breaking off a move and starting past a limit works in this page's cases (tests/advice.tests).
 - `star_target` agrees with the same formulas worked by the standard functions, to 3e-13 degrees on the sky.
 
