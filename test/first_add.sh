@@ -22,9 +22,6 @@ quickly() {
     (cd "$to" && timeout 10 stet "$@") || status=$?
     echo "stet $1: about $(($(date +%s) - began)) s"
     if [ $status -ne 124 ]; then return $status; fi
-
-    # The scripts beside this one are timed too, so leave them the cores for a while.
-    sleep 10
   done
 
   echo "stet $1 took over 10 seconds in every try"
